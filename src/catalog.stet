@@ -1,0 +1,84 @@
+// A market that has been checked, with its records numbered and its requests put in order of age.
+import ./market { BuyerId, Listing, ListingId, Market, Request, RequestId, SellerId }
+import ./money { Money }
+import ./postage { Postage }
+
+// Why a market can't be settled.
+pub type BadMarket =
+  | repeated_id(kind: Text, id: Text)
+  | unknown_seller(listing: Text, seller: Text)
+  | unknown_buyer(request: Text, buyer: Text)
+  | placed_in_future(request: Text)
+
+pub BadMarket is Shown {
+  fn text(self) -> Text {
+    match self {
+      :repeated_id(kind, id) => "two {kind}s have the id {id}"
+      :unknown_seller(listing, seller) => "listing {listing} names an unknown seller, {seller}"
+      :unknown_buyer(request, buyer) => "request {request} names an unknown buyer, {buyer}"
+      :placed_in_future(request) => "request {request} was placed after the day being settled"
+    }
+  }
+}
+
+// The requests are sorted, so an older one has a smaller RequestId.
+pub type Catalog {
+  pub readonly market: Market,
+  pub readonly seller_of: SideTable<ListingId, SellerId>,
+  pub readonly buyer_of: SideTable<RequestId, BuyerId>,
+  by_edition: Map<Text, List<ListingId>>,
+}
+
+pub fn Catalog.new(take market: Market) -> Catalog {
+  market.requests.sort_by(request => request.placed)
+  sellers = positions("seller", market.sellers.map(seller => seller.id))
+  buyers = positions("buyer", market.buyers.map(buyer => buyer.id))
+  _ = positions("listing", market.listings.map(listing => listing.id))
+  _ = positions("request", market.requests.map(request => request.id))
+
+  var seller_of = SideTable<ListingId, SellerId>(), by_edition = Map<Text, List<ListingId>>()
+  for id: ListingId, listing in market.listings {
+    at = sellers.get(listing.seller) else fail BadMarket.unknown_seller(listing.id, listing.seller)
+    seller_of.push(SellerId.at(market.sellers, at))
+    by_edition.get_or_insert(listing.edition, []).push(id)
+  }
+
+  var buyer_of = SideTable<RequestId, BuyerId>()
+  for request in market.requests {
+    if request.placed > market.date { fail BadMarket.placed_in_future(request.id) }
+    at = buyers.get(request.buyer) else fail BadMarket.unknown_buyer(request.id, request.buyer)
+    buyer_of.push(BuyerId.at(market.buyers, at))
+  }
+
+  Catalog { market, seller_of, buyer_of, by_edition }
+}
+
+// Maps each id to its position, and fails if one is repeated.
+fn positions(kind: Str, ids: [Text]) -> Map<Text, Size> {
+  var found = Map<Text, Size>()
+  for at, id in ids {
+    if found.has(id) { fail BadMarket.repeated_id(kind, id) }
+    found[id] = at
+  }
+
+  found
+}
+
+pub fn Catalog.request(self, id: RequestId) -> read Request { @market.requests[id] }
+pub fn Catalog.listing(self, id: ListingId) -> read Listing { @market.listings[id] }
+pub fn Catalog.postage(self, seller: SellerId) -> Postage { @market.sellers[seller].postage }
+
+pub fn Catalog.allowance(self, buyer: BuyerId) -> Money {
+  @market.buyers[buyer].allowance(@market.date)
+}
+
+// The copies of the request's editions, whatever their condition and price, in listing order.
+pub fn Catalog.editions_listed(self, request: RequestId) -> List<ListingId> {
+  var listings = List<ListingId>()
+  for edition in Set.of(@request(request).editions) {
+    if @by_edition.get(edition) is some(copies) { listings.extend(copies) }
+  }
+
+  listings.sort()
+  listings
+}

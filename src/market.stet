@@ -1,0 +1,65 @@
+// What the library is given: one day's listings, the standing requests, and the people behind them.
+import json { Json }
+import time
+import ./money { Amount, Money }
+import ./postage { Postage }
+
+// The book trade's grades, from worst to best.
+pub table Condition | words: Str {
+  poor              | "poor"
+  fair              | "fair"
+  good              | "good"
+  very_good         | "very good"
+  near_fine         | "near fine"
+  fine              | "fine"
+  as_new            | "as new"
+}
+
+pub fn Condition.is_at_least(self, lowest: Condition) -> Bool { Int(self) >= Int(lowest) }
+
+pub data Seller { id: Text, postage: Postage }
+
+pub data Buyer {
+  id: Text,
+  monthly_budget: Money,
+  spent: Map<time.YearMonth, Money> = Map(),  // Before this settlement, and including postage.
+}
+
+// What the buyer may still spend in the month of `date`. It's 0, and not negative, for a buyer who
+// has lowered their budget below what they've already spent.
+pub fn Buyer.allowance(self, date: time.Date) -> Money {
+  spec spent_so_far = @spent.get(date.year_month()) else 0
+  claim result.units == max(@monthly_budget.units - spent_so_far.units, 0)
+
+  spent: Amount = @spent.get(date.year_month()) else 0
+  if spent < @monthly_budget { @monthly_budget - spent } else { 0 }
+}
+
+// One copy of a book. An edition is any text that both sides agree on, such as an ISBN.
+pub data Listing { id: Text, seller: Text, edition: Text, condition: Condition, price: Money }
+
+// A standing request for one copy of any of the editions.
+pub data Request {
+  id: Text,
+  buyer: Text,
+  placed: time.Date,
+  editions: List<Text>,
+  lowest_condition: Condition,
+  top_price: Money,  // This includes the copy's share of postage.
+}
+
+pub data Market {
+  date: time.Date,
+  contested_limit: Size,  // The most contested copies that one buyer may win.
+  sellers: List<Seller>,
+  buyers: List<Buyer>,
+  listings: List<Listing>,
+  requests: List<Request>,
+}
+
+pub Market is Json
+
+pub type SellerId = index of Market.sellers
+pub type BuyerId = index of Market.buyers
+pub type ListingId = index of Market.listings
+pub type RequestId = index of Market.requests

@@ -1,0 +1,40 @@
+// Short ways to write a market in a test.
+import time
+import ./market { Buyer, Condition, Listing, Market, Request, Seller }
+import ./money { Money }
+import ./postage { Postage }
+
+pub fn january(day: Int) -> time.Date { time.Date.of(2027, 1, day) else panic("no such day") }
+
+// Both sellers charge 4.00 for one book, 5.00 for two and 6.00 for three. Each buyer has 100.00.
+pub fn sample(listings: List<Listing>, requests: List<Request>) -> Market {
+  postage = Postage { first_book: 4, each_further: 1 }
+  Market {
+    date: january(20),
+    contested_limit: 9,
+    sellers: ["attic", "barn"].map(id => Seller { id, postage }),
+    buyers: ["ann", "bo", "cy"].map(id => Buyer { id, monthly_budget: 100 }),
+    listings,
+    requests,
+  }
+}
+
+// The id names the seller and then the edition, as in "attic/emma" or "attic/emma/2".
+pub fn listed(id: Str, price: Money, condition: Condition = :good) -> Listing {
+  [seller, edition, ..] = id.split('/').list() else panic("expected seller/edition")
+  Listing { id, seller, edition, condition, price }
+}
+
+// The id names the buyer and then the editions, as in "ann/emma" or "ann/emma+kim/2". Requests that
+// are made this way are all placed on one day, so they're served in the order that they're given.
+pub fn wanted(id: Str, top_price: Money, lowest_condition: Condition = :good) -> Request {
+  [buyer, editions, ..] = id.split('/').list() else panic("expected buyer/editions")
+  Request {
+    id,
+    buyer,
+    placed: january(10),
+    editions: editions.split('+').map(edition => copy edition),
+    lowest_condition,
+    top_price,
+  }
+}
