@@ -1,7 +1,8 @@
 // Short ways to write a market in a test.
 import time
-import ./market { Buyer, Condition, Listing, Market, Request, Seller }
+import ./market { Buyer, Condition, Listing, ListingId, Market, Request, RequestId, Seller }
 import ./money { Money }
+import ./parcel { Book }
 import ./postage { Postage }
 
 pub fn january(day: Int) -> time.Date { time.Date.of(2027, 1, day) else panic("no such day") }
@@ -35,6 +36,18 @@ pub fn wanted(id: Str, top_price: Money, lowest_condition: Condition = :good) ->
     placed: january(10),
     editions: editions.split('+').map(edition => copy edition),
     lowest_condition,
+    top_price,
+  }
+}
+
+// Listing number `n`, paired with request number `n`.
+pub fn book(n: Size, price: Money, top_price: Money) -> Book {
+  market =
+    sample(List.filled(n + 1, listed("attic/emma", 0)), List.filled(n + 1, wanted("ann/emma", 0)))
+  Book {
+    request: RequestId.at(market.requests, n),
+    listing: ListingId.at(market.listings, n),
+    price,
     top_price,
   }
 }

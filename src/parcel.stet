@@ -1,0 +1,107 @@
+// The books that one seller sends to one buyer. Every one of them is within its top price.
+import ./market { ListingId, RequestId }
+import ./money { Amount, Money }
+import ./postage { Postage, sharing_never_costs_more }
+
+// A copy, paired with a request that it could fill.
+pub data Book { request: RequestId, listing: ListingId, price: Money, top_price: Money }
+
+// The most that this book can cost in a parcel of `size` books.
+pub fn Book.cost(self, postage: Postage, size: Size) -> Amount {
+  require size > 0
+
+  @price + postage.largest_share(size)
+}
+
+pub fn Book.fits(self, postage: Postage, size: Size) -> Bool {
+  require size > 0
+
+  @cost(postage, size) <= @top_price
+}
+
+pub type Parcel { pub readonly postage: Postage, pub readonly books: List<Book> }
+  claim every book in @books { book.fits(@postage, @books.size) }
+
+pub fn Parcel.new(postage: Postage) -> Parcel { Parcel { postage, books: [] } }
+
+// The books' prices and the postage, in cents.
+pub spec fn Parcel.exact_total(self) -> Int {
+  further = @postage.each_further.units * (@books.size - 1)
+  postage = if @books.is_empty() { 0 } else { @postage.first_book.units + further }
+  @books.sum(book => book.price.units) + postage
+}
+
+pub fn Parcel.total(self) -> Amount {
+  claim result.units == @exact_total()
+
+  price_of(@books) + @postage.total(@books.size)
+}
+
+// How much the total would rise if these books joined the parcel.
+pub fn Parcel.added_cost(self, books: [Book]) -> Amount {
+  price_of(books) + @postage.total(@books.size + books.size) - @postage.total(@books.size)
+}
+
+fn price_of(books: [Book]) -> Amount {
+  claim result.units == books.sum(book => book.price.units)
+
+  Amount.units(books.sum(book => book.price.units))
+}
+
+// Whether each of these books would be within its top price if they all joined the parcel.
+pub fn Parcel.can_add(self, books: [Book]) -> Bool {
+  books.all(book => book.fits(@postage, @books.size + books.size))
+}
+
+pub fn Parcel.add(edit self, books: [Book]) {
+  require @can_add(books)
+  claim @books == old @books + books and @postage == old @postage
+
+  if not @books.is_empty() {
+    proof sharing_never_costs_more(@postage, @books.size, @books.size + books.size)
+  }
+
+  @books.extend(books)
+}
+
+// Removes a copy. That raises the others' shares of postage, so it also removes each book that goes
+// over its top price, and so on until the rest fit. Returns all the books that left.
+pub fn Parcel.remove(edit self, listing: ListingId) -> List<Book> {
+  claim every book in @books { book.listing != listing }
+  claim every book in old @books { @books.has(book) != result.has(book) }
+  claim every book in @books { (old @books).has(book) }
+  claim every book in result { (old @books).has(book) }
+  claim @postage == old @postage and @exact_total() <= (old self).exact_total()
+
+  // Any other book that left couldn't be put back.
+  claim every book in result {
+    book.listing == listing or not book.fits(@postage, @books.size + 1)
+  }
+
+  var removed = @books.filter(book => book.listing == listing)
+  @books.retain(book => book.listing != listing)
+  while @books.any(book => not book.fits(@postage, @books.size)) {
+    invariant every book in removed {
+      book.listing == listing or not book.fits(@postage, @books.size + 1)
+    }
+
+    size = @books.size
+    removed.extend(@books.filter(book => not book.fits(@postage, size)))
+    @books.retain(book => book.fits(@postage, size))
+    prove @books.size < size
+    proof sharing_never_costs_more(@postage, @books.size + 1, size)
+    proof sharing_never_costs_more(@postage, @books.size + 1, size + 1)
+  }
+
+  removed
+}
+
+// Each book's share of the postage.
+pub fn Parcel.shares(self) -> List<Amount> {
+  claim result.size == @books.size and result.sum() == @postage.total(@books.size)
+  claim every at, book in @books {
+    0 <= result[at] and book.price + result[at] <= book.top_price
+  }
+
+  @postage.shares(@books.size)
+}
