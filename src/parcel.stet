@@ -54,7 +54,7 @@ pub fn Parcel.can_add(self, books: [Book]) -> Bool {
 }
 
 pub fn Parcel.add(edit self, books: [Book]) {
-  require @can_add(books)
+  proved require @can_add(books)
   claim @books == old @books + books and @postage == old @postage
 
   if not @books.is_empty() {

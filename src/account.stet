@@ -1,0 +1,52 @@
+// One buyer's parcels, which together stay within what's left of their monthly budget.
+import ./market { ListingId, SellerId }
+import ./money { Amount, Money }
+import ./parcel { Book, Parcel }
+import ./postage { Postage }
+
+pub type Account {
+  pub readonly allowance: Money,
+  pub readonly parcels: Map<SellerId, Parcel>,  // One that has lost all its books stays, empty.
+  pub readonly bill: Amount,
+}
+  claim @bill.units == @parcels.values().sum(parcel => parcel.exact_total())
+  claim @bill <= @allowance
+
+// Why a buyer can't take some books.
+pub type Refusal = over_top_price | over_budget(added_cost: Amount)
+
+pub fn Account.new(allowance: Money) -> Account { Account { allowance, parcels: Map(), bill: 0 } }
+
+pub fn Account.parcel_size(self, seller: SellerId) -> Size {
+  if @parcels.get(seller) is some(parcel) { parcel.books.size } else { 0 }
+}
+
+// Returns how much these books would add to the bill, or fails if the buyer can't take them all.
+pub fn Account.quote(self, seller: SellerId, postage: Postage, books: [Book]) -> Amount {
+  empty = Parcel(postage)
+  parcel = @parcels.get(seller) else empty
+  if not parcel.can_add(books) { fail Refusal.over_top_price }
+  added_cost = parcel.added_cost(books)
+  if @bill + added_cost > @allowance { fail Refusal.over_budget(added_cost) }
+  added_cost
+}
+
+// Adds all the books to the seller's parcel, or fails and adds none.
+pub fn Account.add(edit self, seller: SellerId, postage: Postage, books: [Book]) {
+  claim @allowance == old @allowance
+  claim if fails { identical(self, old self) }
+
+  @bill += @quote(seller, postage, books)
+  @parcels.get_or_insert(seller, Parcel(postage)).add(books)
+}
+
+// Removes a copy, along with any books that no longer fit without it, and returns them all.
+pub fn Account.remove(edit self, seller: SellerId, listing: ListingId) -> List<Book> {
+  claim @allowance == old @allowance
+
+  edit parcel = @parcels.get(seller) else return []
+  before = parcel.total()
+  removed = parcel.remove(listing)
+  @bill -= before - parcel.total()
+  removed
+}

@@ -1,0 +1,27 @@
+import ./samples { book, sample }
+
+const rates = Postage { first_book: 4, each_further: 1 }
+
+fn seller(n: Size) -> SellerId { SellerId.at(sample([], []).sellers, n) }
+
+test "the budget covers the postage of every parcel, to the cent" {
+  var account = Account(30)
+  account.add(seller(0), rates, [book(0, 10, 99)])
+  expect account.quote(seller(0), rates, [book(1, 15, 99)]) == 16
+  expect account.add(seller(1), rates, [book(1, 12.01, 99)]) fails :over_budget(16.01)
+
+  account.add(seller(1), rates, [book(1, 12, 99)])
+  expect account.bill == 30
+}
+
+test "a book that's over its top price is refused" {
+  expect Account(30).quote(seller(0), rates, [book(0, 10, 13.99)]) fails :over_top_price
+}
+
+test "a parcel that falls apart costs nothing" {
+  var account = Account(30)
+  pair = [book(0, 10, 12.50), book(1, 10, 12.50)]
+  account.add(seller(0), rates, pair)
+  expect account.remove(seller(0), pair[0].listing) == pair
+  expect account.bill == 0 and account.parcel_size(seller(0)) == 0
+}
