@@ -1,7 +1,7 @@
 // One buyer's parcels, which together stay within what's left of their monthly budget.
 import ./market { ListingId, SellerId }
 import ./money { Amount, Money }
-import ./parcel { Book, Parcel }
+import ./parcel { Book, Parcel, has_no_repeats }
 import ./postage { Postage }
 
 pub type Account {
@@ -16,6 +16,10 @@ pub type Account {
 pub type Refusal = over_top_price | over_budget(added_cost: Amount)
 
 pub fn Account.new(allowance: Money) -> Account { Account { allowance, parcels: Map(), bill: 0 } }
+
+pub spec fn Account.holds(self, seller: SellerId, book: Book) -> Bool {
+  @parcels.get(seller) is some(parcel) and parcel.books.has(book)
+}
 
 pub fn Account.parcel_size(self, seller: SellerId) -> Size {
   if @parcels.get(seller) is some(parcel) { parcel.books.size } else { 0 }
@@ -33,8 +37,14 @@ pub fn Account.quote(self, seller: SellerId, postage: Postage, books: [Book]) ->
 
 // Adds all the books to the seller's parcel, or fails and adds none.
 pub fn Account.add(edit self, seller: SellerId, postage: Postage, books: [Book]) {
+  proved require has_no_repeats(books) and every book in books { not @holds(seller, book) }
   claim @allowance == old @allowance
   claim if fails { identical(self, old self) }
+  claim if succeeds {
+    every from: SellerId, book: Book {
+      @holds(from, book) == ((old self).holds(from, book) or (from == seller and books.has(book)))
+    }
+  }
 
   @bill += @quote(seller, postage, books)
   @parcels.get_or_insert(seller, Parcel(postage)).add(books)
@@ -43,6 +53,11 @@ pub fn Account.add(edit self, seller: SellerId, postage: Postage, books: [Book])
 // Removes a copy, along with any books that no longer fit without it, and returns them all.
 pub fn Account.remove(edit self, seller: SellerId, listing: ListingId) -> List<Book> {
   claim @allowance == old @allowance
+  claim every book in result { (old self).holds(seller, book) }
+  claim every from: SellerId, book: Book {
+    @holds(from, book)
+      == ((old self).holds(from, book) and not (from == seller and result.has(book)))
+  }
 
   edit parcel = @parcels.get(seller) else return []
   before = parcel.total()

@@ -21,6 +21,11 @@ pub fn Book.fits(self, postage: Postage, size: Size) -> Bool {
 
 pub type Parcel { pub readonly postage: Postage, pub readonly books: List<Book> }
   claim every book in @books { book.fits(@postage, @books.size) }
+  claim has_no_repeats(@books)
+
+pub spec fn has_no_repeats(books: [Book]) -> Bool {
+  every book in books { books.count(other => other == book) == 1 }
+}
 
 pub fn Parcel.new(postage: Postage) -> Parcel { Parcel { postage, books: [] } }
 
@@ -54,7 +59,8 @@ pub fn Parcel.can_add(self, books: [Book]) -> Bool {
 }
 
 pub fn Parcel.add(edit self, books: [Book]) {
-  proved require @can_add(books)
+  proved require @can_add(books) and has_no_repeats(books)
+  proved require every book in books { not @books.has(book) }
   claim @books == old @books + books and @postage == old @postage
 
   if not @books.is_empty() {

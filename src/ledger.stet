@@ -1,0 +1,102 @@
+// Who is getting which copy. A copy goes to one buyer, and a request gets at most one copy.
+import ./account { Account }
+import ./market { BuyerId, ListingId, RequestId, SellerId }
+import ./money { Money }
+import ./parcel { Book, has_no_repeats }
+import ./postage { Postage }
+
+pub data Sale { buyer: BuyerId, seller: SellerId, book: Book }
+
+pub type Ledger {
+  pub readonly accounts: List<Account>,
+  sales: Map<ListingId, Sale>,
+  filled: Map<RequestId, ListingId>,
+}
+  // The two Maps record every book in every parcel.
+  claim every sale: Sale {
+    if has_sale(@accounts, sale) { is_recorded(@sales, @filled, sale) }
+  }
+
+spec fn has_sale(accounts: [Account], sale: Sale) -> Bool {
+  accounts.get(Int(sale.buyer)) is some(account) and account.holds(sale.seller, sale.book)
+}
+
+spec fn is_recorded(
+  sales: Map<ListingId, Sale>,
+  filled: Map<RequestId, ListingId>,
+  sale: Sale,
+) -> Bool {
+  sales.get(sale.book.listing) == sale and filled.get(sale.book.request) == sale.book.listing
+}
+
+// If two books in the parcels share a copy or a request, they're the same book in the same parcel.
+// A Parcel never lists a book twice.
+pub proof fn nothing_is_sold_twice(ledger: Ledger, a: Sale, b: Sale) {
+  require has_sale(ledger.accounts, a) and has_sale(ledger.accounts, b)
+  claim if a.book.listing == b.book.listing or a.book.request == b.book.request { a == b }
+}
+
+// Takes each buyer's allowance, in order of their ids.
+pub fn Ledger.new(allowances: [Money]) -> Ledger {
+  Ledger { accounts: allowances.map(allowance => Account(allowance)), sales: Map(), filled: Map() }
+}
+
+pub fn Ledger.account(self, buyer: BuyerId) -> read Account { @accounts[Int(buyer)] }
+
+pub fn Ledger.sale_of(self, listing: ListingId) -> Sale? { @sales.get(listing) }
+
+pub fn Ledger.sale_to(self, request: RequestId) -> Sale? { @sale_of(try @filled.get(request)) }
+
+// Sells unsold copies to waiting requests, as one step. The account must have quoted for them.
+pub fn Ledger.sell(edit self, buyer: BuyerId, seller: SellerId, postage: Postage, books: [Book]) {
+  for at, book in books {
+    invariant every sale: Sale {
+      if has_sale(@accounts, sale) { is_recorded(@sales, @filled, sale) }
+    }
+
+    invariant every done in books[..at] {
+      is_recorded(@sales, @filled, Sale { buyer, seller, book: done })
+        and not has_sale(@accounts, Sale { buyer, seller, book: done })
+    }
+
+    invariant has_no_repeats(books[..at])
+
+    if @sales.has(book.listing) { panic("the copy is already sold") }
+    if @filled.has(book.request) { panic("the request is already filled") }
+    @sales[book.listing] = Sale { buyer, seller, book }
+    @filled[book.request] = book.listing
+  }
+
+  @accounts[Int(buyer)].add(seller, postage, books) catch _ {
+    panic("the account refused its quote")
+  }
+}
+
+// Takes a copy out of its parcel, if it's in one. Returns that book, and any others that went over
+// their top prices without it. Their copies are unsold again, and their requests are waiting.
+pub fn Ledger.take_back(edit self, listing: ListingId) -> List<Book> {
+  sale = @sale_of(listing) else return []
+  removed = @accounts[Int(sale.buyer)].remove(sale.seller, listing)
+  prove every book in removed {
+    has_sale(old @accounts, Sale { ..sale, book })
+      and not has_sale(@accounts, Sale { ..sale, book })
+  }
+
+  prove every book in removed { is_recorded(@sales, @filled, Sale { ..sale, book }) }
+  for book in removed {
+    invariant every kept: Sale {
+      if has_sale(@accounts, kept) { is_recorded(@sales, @filled, kept) }
+    }
+
+    prove every kept: Sale {
+      if has_sale(@accounts, kept) {
+        kept.book.listing != book.listing and kept.book.request != book.request
+      }
+    }
+
+    _ = @sales.swap_remove(book.listing)
+    _ = @filled.swap_remove(book.request)
+  }
+
+  removed
+}
