@@ -1,6 +1,6 @@
 // A market that has been checked, with its records numbered and its requests put in order of age.
 import ./market { BuyerId, Listing, ListingId, Market, Request, RequestId, SellerId }
-import ./money { Money }
+import ./parcel { Book }
 import ./postage { Postage }
 
 // Why a market can't be settled.
@@ -68,8 +68,9 @@ pub fn Catalog.request(self, id: RequestId) -> read Request { @market.requests[i
 pub fn Catalog.listing(self, id: ListingId) -> read Listing { @market.listings[id] }
 pub fn Catalog.postage(self, seller: SellerId) -> Postage { @market.sellers[seller].postage }
 
-pub fn Catalog.allowance(self, buyer: BuyerId) -> Money {
-  @market.buyers[buyer].allowance(@market.date)
+// Oldest first.
+pub fn Catalog.request_ids(self) -> List<RequestId> {
+  List.filled_by(@market.requests.size, at => RequestId.at(@market.requests, at))
 }
 
 // The copies of the request's editions, whatever their condition and price, in listing order.
@@ -81,4 +82,18 @@ pub fn Catalog.editions_listed(self, request: RequestId) -> List<ListingId> {
 
   listings.sort()
   listings
+}
+
+pub fn Catalog.is_good_enough(self, request: RequestId, listing: ListingId) -> Bool {
+  @listing(listing).condition.is_at_least(@request(request).lowest_condition)
+}
+
+pub fn Catalog.book(self, request: RequestId, listing: ListingId) -> Book {
+  Book { request, listing, price: @listing(listing).price, top_price: @request(request).top_price }
+}
+
+// The copies that have the right edition and condition, whatever their price.
+pub fn Catalog.suitable_books(self, request: RequestId) -> List<Book> {
+  listings = @editions_listed(request).filter(listing => @is_good_enough(request, listing))
+  listings.map(listing => @book(request, listing))
 }

@@ -1,0 +1,28 @@
+// Finds the best thing that a request could buy on its turn.
+part of settlement
+
+// Books from one seller that the buyer's account would accept. The first is for the request whose
+// turn it is.
+data Offer { buyer: BuyerId, seller: SellerId, books: List<Book>, added_cost: Amount }
+
+fn Settlement.best_offer(self, request: RequestId) -> Offer? {
+  books = @catalog.suitable_books(request).filter(book => @is_available(book))
+  offers = books.filter_map(book => @offer([book]) catch _ { none })
+  offers.min_by(offer => @rank(offer))
+}
+
+// Lower is better: the least added to the bill, which favors a parcel that's already coming, and
+// then the best condition.
+fn Settlement.rank(self, offer: Offer) -> (Amount, Int) {
+  (offer.added_cost, -Int(@catalog.listing(offer.books[0].listing).condition))
+}
+
+fn Settlement.is_available(self, book: Book) -> Bool { @ledger.sale_of(book.listing) is none }
+
+// Fails with the account's Refusal if the buyer can't take these books.
+fn Settlement.offer(self, books: [Book]) -> Offer {
+  buyer = @catalog.buyer_of[books[0].request]
+  seller = @catalog.seller_of[books[0].listing]
+  added_cost = @ledger.account(buyer).quote(seller, @catalog.postage(seller), books)
+  Offer { buyer, seller, books, added_cost }
+}

@@ -1,0 +1,81 @@
+// The library's entry point. `settle` shares a day's listings among the standing requests.
+//
+// This module only chooses. The ledger, its accounts and their parcels keep the rules about copies,
+// budgets and top prices, whatever is chosen here.
+part offers
+
+import ./catalog { Catalog }
+import ./ledger { Ledger }
+import ./market { BuyerId, ListingId, Market, RequestId, SellerId }
+import ./money { Amount }
+import ./outcome { Line, Miss, Outcome, Shipment }
+import ./parcel { Book, Parcel }
+
+pub type Settlement { catalog: Catalog, ledger: Ledger }
+
+// Fails with a catalog.BadMarket if the market's records don't agree with each other.
+pub fn settle(take market: Market) -> Settlement {
+  catalog = Catalog(market)
+  ledger = Ledger(catalog.market.buyers.map(buyer => buyer.allowance(catalog.market.date)))
+  var settlement = Settlement { catalog, ledger }
+  while settlement.play_round() {}
+  settlement
+}
+
+// Gives every request a turn, oldest first, and returns whether anything changed. If so, a request
+// that missed may do better in another round, since it might now have a parcel to join.
+fn Settlement.play_round(edit self) -> Bool {
+  var has_changed = false
+  for request in @catalog.request_ids() {
+    if @ledger.sale_to(request) is not none { continue }
+    offer = @best_offer(request) else continue
+    @ledger.sell(offer.buyer, offer.seller, @catalog.postage(offer.seller), offer.books)
+    has_changed = true
+  }
+
+  has_changed
+}
+
+pub fn Settlement.outcome(self) -> Outcome {
+  var outcome = Outcome { shipments: [], misses: [], unsold: [] }
+  for buyer: BuyerId, _ in @catalog.market.buyers {
+    parcels = @ledger.account(buyer).parcels
+    for seller in parcels.keys().sorted() {
+      parcel = parcels[seller]
+      if not parcel.books.is_empty() { outcome.shipments.push(@shipment(buyer, seller, parcel)) }
+    }
+  }
+
+  for id: RequestId, request in @catalog.market.requests {
+    if @ledger.sale_to(id) is none {
+      outcome.misses.push(Miss { request: request.id, buyer: request.buyer })
+    }
+  }
+
+  for id: ListingId, listing in @catalog.market.listings {
+    if @ledger.sale_of(id) is none { outcome.unsold.push(listing.id) }
+  }
+
+  outcome
+}
+
+fn Settlement.shipment(self, buyer: BuyerId, seller: SellerId, parcel: Parcel) -> Shipment {
+  shares = parcel.shares()
+  var lines = List<Line>()
+  for at, book in parcel.books {
+    lines.push(Line {
+      request: @catalog.request(book.request).id,
+      listing: @catalog.listing(book.listing).id,
+      price: book.price,
+      postage_share: shares[at],
+    })
+  }
+
+  Shipment {
+    buyer: @catalog.market.buyers[buyer].id,
+    seller: @catalog.market.sellers[seller].id,
+    lines,
+    postage: parcel.postage.total(parcel.books.size),
+    total: parcel.total(),
+  }
+}
