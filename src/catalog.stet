@@ -1,6 +1,5 @@
 // A market that has been checked, with its records numbered and its requests put in order of age.
 import ./market { BuyerId, Listing, ListingId, Market, Request, RequestId, SellerId }
-import ./parcel { Book }
 import ./postage { Postage }
 
 // Why a market can't be settled.
@@ -88,12 +87,7 @@ pub fn Catalog.is_good_enough(self, request: RequestId, listing: ListingId) -> B
   @listing(listing).condition.is_at_least(@request(request).lowest_condition)
 }
 
-pub fn Catalog.book(self, request: RequestId, listing: ListingId) -> Book {
-  Book { request, listing, price: @listing(listing).price, top_price: @request(request).top_price }
-}
-
 // The copies that have the right edition and condition, whatever their price.
-pub fn Catalog.suitable_books(self, request: RequestId) -> List<Book> {
-  listings = @editions_listed(request).filter(listing => @is_good_enough(request, listing))
-  listings.map(listing => @book(request, listing))
+pub fn Catalog.suitable_listings(self, request: RequestId) -> List<ListingId> {
+  @editions_listed(request).filter(listing => @is_good_enough(request, listing))
 }

@@ -6,7 +6,8 @@ part of settlement
 data Offer { buyer: BuyerId, seller: SellerId, books: List<Book>, added_cost: Amount }
 
 fn Settlement.best_offer(self, request: RequestId) -> Offer? {
-  books = @catalog.suitable_books(request).filter(book => @is_available(book))
+  var books = @demand.by_request[request].map(listing => @book(request, listing))
+  books.retain(book => @is_available(book))
   offers = books.filter_map(book => @offer([book]) catch _ { none })
   offers.min_by(offer => @rank(offer))
 }
@@ -15,6 +16,15 @@ fn Settlement.best_offer(self, request: RequestId) -> Offer? {
 // then the best condition.
 fn Settlement.rank(self, offer: Offer) -> (Amount, Int) {
   (offer.added_cost, -Int(@catalog.listing(offer.books[0].listing).condition))
+}
+
+fn Settlement.book(self, request: RequestId, listing: ListingId) -> Book {
+  Book {
+    request,
+    listing,
+    price: @catalog.listing(listing).price,
+    top_price: @catalog.request(request).top_price,
+  }
 }
 
 fn Settlement.is_available(self, book: Book) -> Bool { @ledger.sale_of(book.listing) is none }

@@ -5,19 +5,21 @@
 part offers
 
 import ./catalog { Catalog }
+import ./demand { Demand }
 import ./ledger { Ledger }
 import ./market { BuyerId, ListingId, Market, RequestId, SellerId }
 import ./money { Amount }
 import ./outcome { Line, Miss, Outcome, Shipment }
 import ./parcel { Book, Parcel }
 
-pub type Settlement { catalog: Catalog, ledger: Ledger }
+pub type Settlement { catalog: Catalog, demand: Demand, ledger: Ledger }
 
 // Fails with a catalog.BadMarket if the market's records don't agree with each other.
 pub fn settle(take market: Market) -> Settlement {
   catalog = Catalog(market)
   ledger = Ledger(catalog.market.buyers.map(buyer => buyer.allowance(catalog.market.date)))
-  var settlement = Settlement { catalog, ledger }
+  demand = Demand(catalog)
+  var settlement = Settlement { catalog, demand, ledger }
   while settlement.play_round() {}
   settlement
 }
