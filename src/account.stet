@@ -1,21 +1,28 @@
-// One buyer's parcels, which together stay within what's left of their monthly budget.
+// One buyer's parcels, which together stay within what's left of their monthly budget, and within
+// the limit on contested copies.
 import ./market { ListingId, SellerId }
 import ./money { Amount, Money }
-import ./parcel { Book, Parcel, has_no_repeats }
+import ./parcel { Book, Parcel, count_contested, has_no_repeats }
 import ./postage { Postage }
 
 pub type Account {
   pub readonly allowance: Money,
+  pub readonly contested_limit: Size,
   pub readonly parcels: Map<SellerId, Parcel>,  // One that has lost all its books stays, empty.
   pub readonly bill: Amount,
+  pub readonly contested_won: Size,
 }
   claim @bill.units == @parcels.values().sum(parcel => parcel.exact_total())
   claim @bill <= @allowance
+  claim @contested_won == @parcels.values().sum(parcel => count_contested(parcel.books))
+  claim @contested_won <= @contested_limit
 
 // Why a buyer can't take some books.
-pub type Refusal = over_top_price | over_budget(added_cost: Amount)
+pub type Refusal = over_top_price | over_budget(added_cost: Amount) | contested_limit
 
-pub fn Account.new(allowance: Money) -> Account { Account { allowance, parcels: Map(), bill: 0 } }
+pub fn Account.new(allowance: Money, contested_limit: Size) -> Account {
+  Account { allowance, contested_limit, parcels: Map(), bill: 0, contested_won: 0 }
+}
 
 pub spec fn Account.holds(self, seller: SellerId, book: Book) -> Bool {
   @parcels.get(seller) is some(parcel) and parcel.books.has(book)
@@ -32,13 +39,14 @@ pub fn Account.quote(self, seller: SellerId, postage: Postage, books: [Book]) ->
   if not parcel.can_add(books) { fail Refusal.over_top_price }
   added_cost = parcel.added_cost(books)
   if @bill + added_cost > @allowance { fail Refusal.over_budget(added_cost) }
+  if count_contested(books) > @contested_limit - @contested_won { fail Refusal.contested_limit }
   added_cost
 }
 
 // Adds all the books to the seller's parcel, or fails and adds none.
 pub fn Account.add(edit self, seller: SellerId, postage: Postage, books: [Book]) {
   proved require has_no_repeats(books) and every book in books { not @holds(seller, book) }
-  claim @allowance == old @allowance
+  claim @allowance == old @allowance and @contested_limit == old @contested_limit
   claim if fails { identical(self, old self) }
   claim if succeeds {
     every from: SellerId, book: Book {
@@ -47,12 +55,13 @@ pub fn Account.add(edit self, seller: SellerId, postage: Postage, books: [Book])
   }
 
   @bill += @quote(seller, postage, books)
+  @contested_won += count_contested(books)
   @parcels.get_or_insert(seller, Parcel(postage)).add(books)
 }
 
 // Removes a copy, along with any books that no longer fit without it, and returns them all.
 pub fn Account.remove(edit self, seller: SellerId, listing: ListingId) -> List<Book> {
-  claim @allowance == old @allowance
+  claim @allowance == old @allowance and @contested_limit == old @contested_limit
   claim every book in result { (old self).holds(seller, book) }
   claim every from: SellerId, book: Book {
     @holds(from, book)
@@ -60,8 +69,9 @@ pub fn Account.remove(edit self, seller: SellerId, listing: ListingId) -> List<B
   }
 
   edit parcel = @parcels.get(seller) else return []
-  before = parcel.total()
+  (total_before, contested_before) = (parcel.total(), count_contested(parcel.books))
   removed = parcel.remove(listing)
-  @bill -= before - parcel.total()
+  @bill -= total_before - parcel.total()
+  @contested_won -= contested_before - count_contested(parcel.books)
   removed
 }

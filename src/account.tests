@@ -5,7 +5,7 @@ const rates = Postage { first_book: 4, each_further: 1 }
 fn seller(n: Size) -> SellerId { SellerId.at(sample([], []).sellers, n) }
 
 test "the budget covers the postage of every parcel, to the cent" {
-  var account = Account(30)
+  var account = Account(30, 0)
   account.add(seller(0), rates, [book(0, 10, 99)])
   expect account.quote(seller(0), rates, [book(1, 15, 99)]) == 16
   expect account.add(seller(1), rates, [book(1, 12.01, 99)]) fails :over_budget(16.01)
@@ -15,13 +15,27 @@ test "the budget covers the postage of every parcel, to the cent" {
 }
 
 test "a book that's over its top price is refused" {
-  expect Account(30).quote(seller(0), rates, [book(0, 10, 13.99)]) fails :over_top_price
+  expect Account(30, 0).quote(seller(0), rates, [book(0, 10, 13.99)]) fails :over_top_price
 }
 
 test "a parcel that falls apart costs nothing" {
-  var account = Account(30)
+  var account = Account(30, 0)
   pair = [book(0, 10, 12.50), book(1, 10, 12.50)]
   account.add(seller(0), rates, pair)
   expect account.remove(seller(0), pair[0].listing) == pair
   expect account.bill == 0 and account.parcel_size(seller(0)) == 0
+}
+
+test "a contested copy counts only while it's held" {
+  var account = Account(90, 1)
+  first = Book { ..book(0, 10, 99), is_contested: true }
+  second = Book { ..book(1, 10, 99), is_contested: true }
+  expect account.add(seller(0), rates, [first, second]) fails :contested_limit
+
+  account.add(seller(0), rates, [first, book(2, 10, 99)])
+  expect account.add(seller(1), rates, [second]) fails :contested_limit
+
+  _ = account.remove(seller(0), first.listing)
+  account.add(seller(1), rates, [second])
+  expect account.contested_won == 1
 }

@@ -37,8 +37,9 @@ pub proof fn nothing_is_sold_twice(ledger: Ledger, a: Sale, b: Sale) {
 }
 
 // Takes each buyer's allowance, in order of their ids.
-pub fn Ledger.new(allowances: [Money]) -> Ledger {
-  Ledger { accounts: allowances.map(allowance => Account(allowance)), sales: Map(), filled: Map() }
+pub fn Ledger.new(allowances: [Money], contested_limit: Size) -> Ledger {
+  accounts = allowances.map(allowance => Account(allowance, contested_limit))
+  Ledger { accounts, sales: Map(), filled: Map() }
 }
 
 pub fn Ledger.account(self, buyer: BuyerId) -> read Account { @accounts[Int(buyer)] }

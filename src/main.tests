@@ -11,20 +11,21 @@ fn with_tool(scene: fn()) {
 test "the example's report" with scenarios {
   expected = """
     Parcels:
-      attic to ann: 2 books, 70.00 including 5.00 postage
-        R1 gets L1 for 40.00 + 2.50
-        R2 gets L2 for 25.00 + 2.50
-      barn to bo: 1 book, 33.50 including 3.50 postage
-        R7 gets L5 for 30.00 + 3.50
+      attic to ann: 1 book, 44.00 including 4.00 postage
+        R1 gets L1 for 40.00 + 4.00
+      attic to bo: 1 book, 29.00 including 4.00 postage
+        R4 gets L2 for 25.00 + 4.00
     Misses:
+      R2 (ann)
       R3 (bo)
-      R4 (bo)
       R5 (cy)
       R6 (cy)
+      R7 (bo)
       R8 (ann)
     Unsold:
       L3
       L4
+      L5
 
     """
 

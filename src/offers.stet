@@ -12,10 +12,11 @@ fn Settlement.best_offer(self, request: RequestId) -> Offer? {
   offers.min_by(offer => @rank(offer))
 }
 
-// Lower is better: the least added to the bill, which favors a parcel that's already coming, and
-// then the best condition.
-fn Settlement.rank(self, offer: Offer) -> (Amount, Int) {
-  (offer.added_cost, -Int(@catalog.listing(offer.books[0].listing).condition))
+// Lower is better. First comes the least added to the bill, which favors a parcel that's already
+// coming, then the best condition, and then a copy that isn't contested.
+fn Settlement.rank(self, offer: Offer) -> (Amount, Int, Bool) {
+  book = offer.books[0]
+  (offer.added_cost, -Int(@catalog.listing(book.listing).condition), book.is_contested)
 }
 
 fn Settlement.book(self, request: RequestId, listing: ListingId) -> Book {
@@ -24,6 +25,7 @@ fn Settlement.book(self, request: RequestId, listing: ListingId) -> Book {
     listing,
     price: @catalog.listing(listing).price,
     top_price: @catalog.request(request).top_price,
+    is_contested: @demand.is_contested[listing],
   }
 }
 

@@ -4,7 +4,13 @@ import ./money { Amount, Money }
 import ./postage { Postage, sharing_never_costs_more }
 
 // A copy, paired with a request that it could fill.
-pub data Book { request: RequestId, listing: ListingId, price: Money, top_price: Money }
+pub data Book {
+  request: RequestId,
+  listing: ListingId,
+  price: Money,
+  top_price: Money,
+  is_contested: Bool,
+}
 
 // The most that this book can cost in a parcel of `size` books.
 pub fn Book.cost(self, postage: Postage, size: Size) -> Amount {
@@ -53,6 +59,8 @@ fn price_of(books: [Book]) -> Amount {
   Amount.units(books.sum(book => book.price.units))
 }
 
+pub fn count_contested(books: [Book]) -> Size { books.count(book => book.is_contested) }
+
 // Whether each of these books would be within its top price if they all joined the parcel.
 pub fn Parcel.can_add(self, books: [Book]) -> Bool {
   books.all(book => book.fits(@postage, @books.size + books.size))
@@ -78,6 +86,7 @@ pub fn Parcel.remove(edit self, listing: ListingId) -> List<Book> {
   claim every book in @books { (old @books).has(book) }
   claim every book in result { (old @books).has(book) }
   claim @postage == old @postage and @exact_total() <= (old self).exact_total()
+  claim count_contested(@books) <= count_contested(old @books)
 
   // Any other book that left couldn't be put back.
   claim every book in result {

@@ -49,5 +49,6 @@ pub fn book(n: Size, price: Money, top_price: Money) -> Book {
     listing: ListingId.at(market.listings, n),
     price,
     top_price,
+    is_contested: false,
   }
 }

@@ -17,7 +17,8 @@ pub type Settlement { catalog: Catalog, demand: Demand, ledger: Ledger }
 // Fails with a catalog.BadMarket if the market's records don't agree with each other.
 pub fn settle(take market: Market) -> Settlement {
   catalog = Catalog(market)
-  ledger = Ledger(catalog.market.buyers.map(buyer => buyer.allowance(catalog.market.date)))
+  allowances = catalog.market.buyers.map(buyer => buyer.allowance(catalog.market.date))
+  ledger = Ledger(allowances, catalog.market.contested_limit)
   demand = Demand(catalog)
   var settlement = Settlement { catalog, demand, ledger }
   while settlement.play_round() {}

@@ -55,3 +55,10 @@ test "a budget goes to the oldest requests that it can cover" {
 test "an empty day settles to nothing" {
   expect settle(sample([], [])).outcome() == Outcome { shipments: [], misses: [], unsold: [] }
 }
+
+test "a buyer at the contested limit is passed over, but still gets other copies" {
+  listings = [listed("attic/emma", 10), listed("attic/kim", 10), listed("attic/nana", 10)]
+  requests = ["ann/emma", "ann/kim", "ann/nana", "bo/emma", "bo/kim"].map(id => wanted(id, 20))
+  expect settle(Market { ..sample(listings, requests), contested_limit: 1 }).sold()
+    == ["ann/emma attic/emma 12.50", "ann/nana attic/nana 12.50", "bo/kim attic/kim 14.00"]
+}
