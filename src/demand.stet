@@ -1,7 +1,7 @@
 // Which copies each request might buy, and which copies are contested. This is worked out once,
 // before any turn, so it doesn't depend on who wins what.
 import ./catalog { Catalog }
-import ./market { BuyerId, ListingId, RequestId }
+import ./market { BuyerId, ListingId, RequestId, SellerId }
 import ./money { Amount }
 
 // A copy has the right edition and condition for a request, and could be within its top price if
@@ -10,6 +10,7 @@ pub data Want { request: RequestId, listing: ListingId }
 
 pub type Demand {
   pub readonly by_request: SideTable<RequestId, List<ListingId>>,  // In listing order.
+  by_buyer: SideTable<BuyerId, List<Want>>,                        // By seller, and then by age.
   pub readonly is_contested: SideTable<ListingId, Bool>,
 }
 
@@ -17,14 +18,26 @@ pub fn Demand.new(catalog: Catalog) -> Demand {
   var requests_of = SideTable<BuyerId, List<RequestId>>.filled(catalog.market.buyers, [])
   for request in catalog.request_ids() { requests_of[catalog.buyer_of[request]].push(request) }
 
+  by_buyer = SideTable<BuyerId, List<Want>>.filled_by(
+    requests_of.items,
+    requests => wants_of_buyer(catalog, requests),
+  )
   var by_request = SideTable<RequestId, List<ListingId>>.filled(catalog.market.requests, [])
-  for requests in requests_of.items {
-    for want in wants_of_buyer(catalog, requests) { by_request[want.request].push(want.listing) }
+  for wants in by_buyer.items {
+    for want in wants { by_request[want.request].push(want.listing) }
   }
 
   for edit listings in by_request.items { listings.sort() }
   is_contested = find_contested(catalog, by_request)
-  Demand { by_request, is_contested }
+  Demand { by_request, by_buyer, is_contested }
+}
+
+// All that the buyer wants from one seller, oldest request first.
+pub fn Demand.wants_from(self, catalog: Catalog, buyer: BuyerId, seller: SellerId) -> List<Want> {
+  wants = @by_buyer[buyer]
+  start = wants.partition_point(want => catalog.seller_of[want.listing] < seller)
+  end = wants.partition_point(want => catalog.seller_of[want.listing] <= seller)
+  copy wants[start..end]
 }
 
 // Takes one buyer's requests, oldest first. The wants are ordered by seller, and then by age.

@@ -15,16 +15,15 @@ test "the example's report" with scenarios {
         R1 gets L1 for 40.00 + 4.00
       attic to bo: 1 book, 29.00 including 4.00 postage
         R4 gets L2 for 25.00 + 4.00
+      barn to cy: 2 books, 24.00 including 4.00 postage
+        R5 gets L3 for 8.00 + 2.00
+        R6 gets L4 for 12.00 + 2.00
     Misses:
       R2 (ann)
       R3 (bo)
-      R5 (cy)
-      R6 (cy)
       R7 (bo)
       R8 (ann)
     Unsold:
-      L3
-      L4
       L5
 
     """

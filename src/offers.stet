@@ -8,15 +8,25 @@ data Offer { buyer: BuyerId, seller: SellerId, books: List<Book>, added_cost: Am
 fn Settlement.best_offer(self, request: RequestId) -> Offer? {
   var books = @demand.by_request[request].map(listing => @book(request, listing))
   books.retain(book => @is_available(book))
-  offers = books.filter_map(book => @offer([book]) catch _ { none })
+
+  // Other requests are only brought along if this one can't be filled without them.
+  var offers = books.filter_map(book => @offer([book]) catch _ { none })
+  if offers.is_empty() {
+    offers = books.filter_map(book => @offer_or_bundle(book) catch _ { none })
+  }
+
   offers.min_by(offer => @rank(offer))
 }
 
-// Lower is better. First comes the least added to the bill, which favors a parcel that's already
-// coming, then the best condition, and then a copy that isn't contested.
-fn Settlement.rank(self, offer: Offer) -> (Amount, Int, Bool) {
+// Lower is better. First come the fewest companions, and then the least price and added postage,
+// which favors a parcel that's already coming. Ties go to the best condition, and then to a copy
+// that costs nobody else their book or isn't contested.
+fn Settlement.rank(self, offer: Offer) -> (Size, Amount, Int, Bool, Bool) {
   book = offer.books[0]
-  (offer.added_cost, -Int(@catalog.listing(book.listing).condition), book.is_contested)
+  cost = offer.added_cost - offer.books[1..].sum(companion => Amount(companion.price))
+  condition = @catalog.listing(book.listing).condition
+  is_held = @ledger.sale_of(book.listing) is not none
+  (offer.books.size, cost, -Int(condition), is_held, book.is_contested)
 }
 
 fn Settlement.book(self, request: RequestId, listing: ListingId) -> Book {
@@ -29,7 +39,20 @@ fn Settlement.book(self, request: RequestId, listing: ListingId) -> Book {
   }
 }
 
-fn Settlement.is_available(self, book: Book) -> Bool { @ledger.sale_of(book.listing) is none }
+// A request may have a copy that's unsold, or that another buyer's newer request is holding.
+//
+// Parcels that rely on shared postage could break each other up in a circle forever. So a request
+// can seize a given copy only once, unless it can pay all the postage itself. Then only a still
+// older request can make it let go, which can't go on forever.
+fn Settlement.is_available(self, book: Book) -> Bool {
+  sale = @ledger.sale_of(book.listing) else return true
+  if sale.buyer == @catalog.buyer_of[book.request] or is_older(sale.book.request, book.request) {
+    return false
+  }
+
+  book.fits(@catalog.postage(sale.seller), 1)
+    or not @seized.has(Want { request: book.request, listing: book.listing })
+}
 
 // Fails with the account's Refusal if the buyer can't take these books.
 fn Settlement.offer(self, books: [Book]) -> Offer {

@@ -2,17 +2,25 @@
 //
 // This module only chooses. The ledger, its accounts and their parcels keep the rules about copies,
 // budgets and top prices, whatever is chosen here.
-part offers
+part offers, bundles
 
+import ./account { Refusal }
 import ./catalog { Catalog }
-import ./demand { Demand }
+import ./demand { Demand, Want }
 import ./ledger { Ledger }
 import ./market { BuyerId, ListingId, Market, RequestId, SellerId }
 import ./money { Amount }
 import ./outcome { Line, Miss, Outcome, Shipment }
 import ./parcel { Book, Parcel }
 
-pub type Settlement { catalog: Catalog, demand: Demand, ledger: Ledger }
+pub type Settlement {
+  catalog: Catalog,
+  demand: Demand,
+  ledger: Ledger,
+
+  // Each time that a request has taken a copy from a newer one.
+  seized: Set<Want> = Set(),
+}
 
 // Fails with a catalog.BadMarket if the market's records don't agree with each other.
 pub fn settle(take market: Market) -> Settlement {
@@ -28,15 +36,32 @@ pub fn settle(take market: Market) -> Settlement {
 // Gives every request a turn, oldest first, and returns whether anything changed. If so, a request
 // that missed may do better in another round, since it might now have a parcel to join.
 fn Settlement.play_round(edit self) -> Bool {
-  var has_changed = false
-  for request in @catalog.request_ids() {
+  var turns = Heap.of(@catalog.request_ids(), is_older), has_changed = false
+  while turns.pop(is_older) is some(request) {
     if @ledger.sale_to(request) is not none { continue }
     offer = @best_offer(request) else continue
-    @ledger.sell(offer.buyer, offer.seller, @catalog.postage(offer.seller), offer.books)
+
+    // A request that loses its book goes again before any newer one, even if it has had its turn.
+    for book in @accept(offer) { turns.push(book.request, is_older) }
     has_changed = true
   }
 
   has_changed
+}
+
+fn is_older(a: RequestId, b: RequestId) -> Bool { a < b }
+
+// Buys the offer's books, and returns those that other buyers lost as a result.
+fn Settlement.accept(edit self, offer: Offer) -> List<Book> {
+  var lost = List<Book>()
+  for book in offer.books {
+    if @ledger.sale_of(book.listing) is none { continue }
+    @seized.add(Want { request: book.request, listing: book.listing })
+    lost.append(@ledger.take_back(book.listing))
+  }
+
+  @ledger.sell(offer.buyer, offer.seller, @catalog.postage(offer.seller), offer.books)
+  lost
 }
 
 pub fn Settlement.outcome(self) -> Outcome {

@@ -62,3 +62,78 @@ test "a buyer at the contested limit is passed over, but still gets other copies
   expect settle(Market { ..sample(listings, requests), contested_limit: 1 }).sold()
     == ["ann/emma attic/emma 12.50", "ann/nana attic/nana 12.50", "bo/kim attic/kim 14.00"]
 }
+
+test "two books that are too dear alone are bought together" {
+  listings = [listed("attic/emma", 10), listed("attic/kim", 10)]
+  expect settle(sample(listings, [wanted("ann/emma", 12.50), wanted("ann/kim", 12.50)])).sold()
+    == ["ann/emma attic/emma 12.50", "ann/kim attic/kim 12.50"]
+  expect settle(sample(listings, [wanted("ann/emma", 12.50), wanted("ann/kim", 12.49)])).sold()
+    == []
+}
+
+test "a parcel grows until its books fit, but one copy can't count twice" {
+  listings = [listed("attic/emma", 10), listed("attic/kim", 10), listed("attic/nana", 10)]
+  expect settle(sample(listings, ["ann/emma", "ann/kim", "ann/nana"].map(id => wanted(id, 12))))
+      .sold().size
+    == 3
+  expect settle(sample(listings, ["ann/emma", "ann/kim", "ann/kim/2"].map(id => wanted(id, 12))))
+      .sold()
+    == []
+  expect settle(sample(listings, ["ann/emma", "ann/kim+nana"].map(id => wanted(id, 12)))).sold()
+    == []
+}
+
+test "the oldest request keeps a rare copy by sharing postage with a newer one" {
+  listings = [listed("attic/emma", 10), listed("attic/kim", 10)]
+  requests = [wanted("ann/emma", 12.50), wanted("bo/emma", 90), wanted("ann/kim", 90)]
+  expect settle(sample(listings, requests)).sold()
+    == ["ann/emma attic/emma 12.50", "ann/kim attic/kim 12.50"]
+}
+
+test "the oldest companion is chosen, or else one that the budget allows" {
+  requests = [wanted("ann/emma", 12.50), wanted("ann/kim", 99), wanted("ann/nana", 99)]
+  (emma, nana) = (listed("attic/emma", 10), listed("attic/nana", 5))
+  expect settle(sample([emma, listed("attic/kim", 85), nana], requests)).sold()
+    == ["ann/emma attic/emma 12.50", "ann/kim attic/kim 87.50"]
+  expect settle(sample([emma, listed("attic/kim", 85.01), nana], requests)).sold()
+    == ["ann/emma attic/emma 12.50", "ann/nana attic/nana 7.50"]
+}
+
+test "at the contested limit, an uncontested companion is found" {
+  listings = [listed("attic/emma", 10), listed("attic/kim", 5), listed("attic/nana", 10)]
+  requests = [wanted("ann/emma", 12.50)]
+    + ["ann/kim", "ann/nana", "bo/emma", "bo/kim"].map(id => wanted(id, 20))
+  expect settle(Market { ..sample(listings, requests), contested_limit: 1 }).sold()
+    == ["ann/emma attic/emma 12.50", "ann/nana attic/nana 12.50", "bo/kim attic/kim 9.00"]
+}
+
+test "a companion can't jump the queue, and its parcel is rechecked without it" {
+  listings = [listed("attic/emma", 10), listed("attic/kim", 10)]
+  requests = [
+    wanted("ann/emma", 12.50),
+    wanted("bo/kim", 20),
+    wanted("ann/kim", 20),
+    wanted("cy/emma", 20),
+  ]
+  expect settle(sample(listings, requests)).sold()
+    == ["bo/kim attic/kim 14.00", "cy/emma attic/emma 14.00"]
+}
+
+test "a request whose parcel falls apart keeps its place in the queue" {
+  listings = ["attic/emma", "attic/kim", "barn/emma", "barn/nana"].map(id => listed(id, 10))
+  requests = [
+    wanted("ann/emma", 12.50),
+    wanted("cy/emma", 20),
+    wanted("bo/kim", 20),
+    wanted("ann/kim", 20),
+    wanted("ann/nana", 20),
+  ]
+
+  // By the time that Bo takes Kim, Cy has the barn's Emma. Ann is older, so they change places.
+  expect settle(sample(listings, requests)).sold() == [
+    "ann/emma barn/emma 12.50",
+    "ann/nana barn/nana 12.50",
+    "bo/kim attic/kim 14.00",
+    "cy/emma attic/emma 14.00",
+  ]
+}
