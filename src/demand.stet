@@ -32,6 +32,11 @@ pub fn Demand.new(catalog: Catalog) -> Demand {
   Demand { by_request, by_buyer, is_contested }
 }
 
+pub fn Demand.wants(self, request: RequestId, listing: ListingId) -> Bool {
+  listings = @by_request[request]
+  listings.get(listings.partition_point(other => other < listing)) == listing
+}
+
 // All that the buyer wants from one seller, oldest request first.
 pub fn Demand.wants_from(self, catalog: Catalog, buyer: BuyerId, seller: SellerId) -> List<Want> {
   wants = @by_buyer[buyer]

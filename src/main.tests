@@ -19,10 +19,10 @@ test "the example's report" with scenarios {
         R5 gets L3 for 8.00 + 2.00
         R6 gets L4 for 12.00 + 2.00
     Misses:
-      R2 (ann)
-      R3 (bo)
-      R7 (bo)
-      R8 (ann)
+      R2 (ann): getting L2 would pass the limit on contested copies
+      R3 (bo): L1 went to an older request
+      R7 (bo): getting L5 would add 33.50, with 31.00 left in the month's budget
+      R8 (ann): the best copy, L5, is only fair
     Unsold:
       L5
 
@@ -39,6 +39,8 @@ test "the outcome as JSON" with scenarios {
     outcome = json.parse(run_command("day.json --print json").stdout)
     line = outcome.at("shipments").item(0).at("lines").item(0)
     expect line.at("request").text() == "R1" and line.at("listing").text() == "L1"
+    reason = outcome.at("misses").item(1).at("reason")
+    expect reason.at("kind").text() == "went_to_older" and reason.at("listing").text() == "L1"
   })
 }
 

@@ -50,8 +50,7 @@ fn Settlement.is_available(self, book: Book) -> Bool {
     return false
   }
 
-  book.fits(@catalog.postage(sale.seller), 1)
-    or not @seized.has(Want { request: book.request, listing: book.listing })
+  book.fits(@catalog.postage(sale.seller), 1) or not @seized.has(want_of(book))
 }
 
 // Fails with the account's Refusal if the buyer can't take these books.

@@ -1,5 +1,6 @@
 // What the library returns, in terms of the ids that it was given.
 import json { Json }
+import ./market { Condition }
 import ./money { Amount, Money }
 
 pub data Outcome {
@@ -15,4 +16,49 @@ pub data Shipment { buyer: Text, seller: Text, lines: List<Line>, postage: Amoun
 
 pub data Line { request: Text, listing: Text, price: Money, postage_share: Amount }
 
-pub data Miss { request: Text, buyer: Text }
+pub data Miss { request: Text, buyer: Text, reason: Reason }
+
+// Why a request wasn't filled. `listing` is the copy that came closest. No reason names another
+// buyer or their request.
+pub type Reason =
+  | not_listed
+  | condition_too_low(LowCondition)
+  | over_top_price(OverPrice)
+  | parcel_lost_book(LostBook)
+  | over_budget(OverBudget)
+  | contested_limit(OneCopy)
+  | went_to_older(OneCopy)
+  | went_to_newer(OneCopy)
+  | went_to_own_request(OwnRequest)
+
+pub Reason is Json { tag = :member("kind") }
+
+pub data OneCopy { listing: Text }
+pub data LowCondition { listing: Text, condition: Condition }
+pub data OverPrice { listing: Text, cost: Amount, top_price: Money }
+pub data LostBook { listing: Text, lost: Text, cost: Amount, top_price: Money }
+pub data OwnRequest { listing: Text, request: Text }
+
+// `added_cost` includes postage, and any other books that are needed to share it.
+pub data OverBudget { listing: Text, added_cost: Amount, left: Amount }
+
+pub Reason is Shown {
+  fn text(self) -> Text {
+    match self {
+      :not_listed => "none of its editions is listed"
+      :condition_too_low(it) => "the best copy, {it.listing}, is only {it.condition.words}"
+      :over_top_price(it) =>
+        "{it.listing} would cost {it.cost} with postage, over the top price of {it.top_price}"
+      :parcel_lost_book(it) =>
+        "its parcel lost {it.lost}, so {it.listing} would cost {it.cost} with postage, "
+          + "over the top price of {it.top_price}"
+      :over_budget(it) =>
+        "getting {it.listing} would add {it.added_cost}, with {it.left} left in the month's budget"
+      :contested_limit(it) => "getting {it.listing} would pass the limit on contested copies"
+      :went_to_older(it) => "{it.listing} went to an older request"
+      :went_to_newer(it) =>
+        "{it.listing} had gone to a newer request by the time this one could afford it"
+      :went_to_own_request(it) => "{it.listing} went to the same buyer's request {it.request}"
+    }
+  }
+}

@@ -4,7 +4,7 @@ import ./outcome { Outcome, Shipment }
 
 pub fn report(outcome: Outcome) -> Text {
   parcels = outcome.shipments.flat_map(shipment => shipment_lines(shipment))
-  misses = outcome.misses.map(miss => "{miss.request} ({miss.buyer})")
+  misses = outcome.misses.map(miss => "{miss.request} ({miss.buyer}): {miss.reason}")
   section("Parcels", parcels) + section("Misses", misses) + section("Unsold", outcome.unsold)
 }
 

@@ -2,7 +2,7 @@
 //
 // This module only chooses. The ledger, its accounts and their parcels keep the rules about copies,
 // budgets and top prices, whatever is chosen here.
-part offers, bundles
+part offers, bundles, misses
 
 import ./account { Refusal }
 import ./catalog { Catalog }
@@ -10,7 +10,10 @@ import ./demand { Demand, Want }
 import ./ledger { Ledger }
 import ./market { BuyerId, ListingId, Market, RequestId, SellerId }
 import ./money { Amount }
-import ./outcome { Line, Miss, Outcome, Shipment }
+import ./outcome {
+  Line, LostBook, LowCondition, Miss, OneCopy, Outcome, OverBudget, OverPrice, OwnRequest, Reason,
+  Shipment,
+}
 import ./parcel { Book, Parcel }
 
 pub type Settlement {
@@ -20,6 +23,9 @@ pub type Settlement {
 
   // Each time that a request has taken a copy from a newer one.
   seized: Set<Want> = Set(),
+
+  // Each book that went over its top price when its parcel lost a copy, and which copy that was.
+  pushed_out: Map<Want, ListingId> = Map(),
 }
 
 // Fails with a catalog.BadMarket if the market's records don't agree with each other.
@@ -51,16 +57,28 @@ fn Settlement.play_round(edit self) -> Bool {
 
 fn is_older(a: RequestId, b: RequestId) -> Bool { a < b }
 
+fn want_of(book: Book) -> Want { Want { request: book.request, listing: book.listing } }
+
 // Buys the offer's books, and returns those that other buyers lost as a result.
 fn Settlement.accept(edit self, offer: Offer) -> List<Book> {
   var lost = List<Book>()
   for book in offer.books {
     if @ledger.sale_of(book.listing) is none { continue }
-    @seized.add(Want { request: book.request, listing: book.listing })
-    lost.append(@ledger.take_back(book.listing))
+    @seized.add(want_of(book))
+    lost.append(@take_back(book.listing))
   }
 
   @ledger.sell(offer.buyer, offer.seller, @catalog.postage(offer.seller), offer.books)
+  lost
+}
+
+// Takes a copy out of its parcel, and returns all the books that left the parcel as a result.
+fn Settlement.take_back(edit self, listing: ListingId) -> List<Book> {
+  lost = @ledger.take_back(listing)
+  for book in lost {
+    if book.listing != listing { @pushed_out[want_of(book)] = listing }
+  }
+
   lost
 }
 
@@ -76,7 +94,7 @@ pub fn Settlement.outcome(self) -> Outcome {
 
   for id: RequestId, request in @catalog.market.requests {
     if @ledger.sale_to(id) is none {
-      outcome.misses.push(Miss { request: request.id, buyer: request.buyer })
+      outcome.misses.push(Miss { request: request.id, buyer: request.buyer, reason: @explain(id) })
     }
   }
 

@@ -7,6 +7,10 @@ fn Settlement.sold(self) -> List<Text> {
   lines.map(line => "{line.request} {line.listing} {line.price + line.postage_share}").sorted()
 }
 
+fn Settlement.missed(self) -> List<Text> {
+  @outcome().misses.map(miss => "{miss.request}: {miss.reason}")
+}
+
 test "a rare copy goes to the oldest request, and not the highest" {
   oldest = Request { ..wanted("bo/emma", 14), placed: january(1) }
   settlement = settle(sample([listed("attic/emma", 10)], [wanted("ann/emma", 90), oldest]))
@@ -135,5 +139,51 @@ test "a request whose parcel falls apart keeps its place in the queue" {
     "ann/nana barn/nana 12.50",
     "bo/kim attic/kim 14.00",
     "cy/emma attic/emma 14.00",
+  ]
+}
+
+test "a miss names the copy that came closest" {
+  listings = [
+    listed("attic/emma", 1, :poor),
+    listed("attic/emma/2", 30),
+    listed("barn/emma", 20, :very_good),
+  ]
+  requests = [wanted("ann/kim", 90), wanted("bo/emma", 90, :fine), wanted("cy/emma", 23.99)]
+  expect settle(sample(listings, requests)).missed() == [
+    "ann/kim: none of its editions is listed",
+    "bo/emma: the best copy, barn/emma, is only very good",
+    "cy/emma: barn/emma would cost 24.00 with postage, over the top price of 23.99",
+  ]
+}
+
+test "a miss says where the copy went, unless it was too dear anyway" {
+  requests = [
+    wanted("ann/emma", 14),
+    wanted("ann/emma/2", 14),
+    wanted("bo/emma", 14),
+    wanted("cy/emma", 9),
+  ]
+  expect settle(sample([listed("attic/emma", 10)], requests)).missed() == [
+    "ann/emma/2: attic/emma went to the same buyer's request ann/emma",
+    "bo/emma: attic/emma went to an older request",
+    "cy/emma: attic/emma would cost 14.00 with postage, over the top price of 9.00",
+  ]
+}
+
+test "a bundle that's over budget is blamed on the budget" {
+  listings = [listed("attic/emma", 50), listed("attic/kim", 50)]
+  expect settle(sample(listings, [wanted("ann/emma", 53), wanted("ann/kim", 53)])).missed() == [
+    "ann/emma: getting attic/emma would add 105.00, with 100.00 left in the month's budget",
+    "ann/kim: getting attic/kim would add 105.00, with 100.00 left in the month's budget",
+  ]
+}
+
+test "a miss names the book that its parcel lost" {
+  listings = [listed("attic/emma", 10), listed("attic/kim", 10)]
+  requests = [wanted("ann/emma", 13), wanted("bo/kim", 20), wanted("ann/kim", 20)]
+  expect settle(sample(listings, requests)).missed() == [
+    "ann/emma: its parcel lost attic/kim, so attic/emma would cost 14.00 with postage, "
+      + "over the top price of 13.00",
+    "ann/kim: attic/kim went to an older request",
   ]
 }

@@ -1,0 +1,78 @@
+// Explains a request that wasn't filled, by the copy that came closest. Each reason is worked out
+// from the finished settlement, so that it agrees with the parcels that the buyer sees.
+part of settlement
+
+fn Settlement.explain(self, request: RequestId) -> Reason {
+  listings = @catalog.editions_listed(request)
+  reasons = listings.map(listing => @obstacle(request, listing))
+  reasons.min_by(reason => distance(reason)) else :not_listed
+}
+
+// Lower is closer. First come the copies that the buyer's own limits kept from them, then those
+// that went elsewhere, and last those that weren't what they asked for.
+fn distance(reason: Reason) -> (Int, Amount) {
+  match reason {
+    :contested_limit(_) => (0, 0)
+    :over_budget(detail) => (1, detail.added_cost)
+    :parcel_lost_book(_) => (2, 0)
+    :went_to_older(_) => (3, 0)
+    :went_to_newer(_) => (4, 0)
+    :went_to_own_request(_) => (5, 0)
+    :over_top_price(detail) => (6, detail.cost)
+    :condition_too_low(detail) => (7, Amount.units(-Int(detail.condition)))
+    :not_listed => (8, 0)
+  }
+}
+
+// What stands between a waiting request and one copy of an edition that it names.
+fn Settlement.obstacle(self, request: RequestId, listing: ListingId) -> Reason {
+  id = @catalog.listing(listing).id
+  if not @catalog.is_good_enough(request, listing) {
+    return :condition_too_low(LowCondition {
+      listing: id,
+      condition: @catalog.listing(listing).condition,
+    })
+  }
+
+  book = @book(request, listing)
+  sale = @ledger.sale_of(listing)
+  if sale is some(own) and own.buyer == @catalog.buyer_of[request] {
+    return :went_to_own_request(OwnRequest {
+      listing: id,
+      request: @catalog.request(own.book.request).id,
+    })
+  }
+
+  if not @demand.wants(request, listing) { return @too_dear(book) }
+  if sale is some(other) and is_older(other.book.request, request) {
+    return :went_to_older(OneCopy { listing: id })
+  }
+
+  _ = @offer_or_bundle(book) catch refusal { return @refused(book, refusal) }
+  if sale is none { panic("the last round would have sold this copy") }
+  :went_to_newer(OneCopy { listing: id })
+}
+
+fn Settlement.refused(self, book: Book, refusal: Refusal) -> Reason {
+  listing = @catalog.listing(book.listing).id
+  account = @ledger.account(@catalog.buyer_of[book.request])
+  match refusal {
+    :over_top_price => @too_dear(book)
+    :over_budget(added_cost) =>
+      :over_budget(OverBudget { listing, added_cost, left: account.allowance - account.bill })
+    :contested_limit => :contested_limit(OneCopy { listing })
+  }
+}
+
+// The cost is what the book would come to if it joined the buyer's parcel from that seller.
+fn Settlement.too_dear(self, book: Book) -> Reason {
+  seller = @catalog.seller_of[book.listing]
+  size = @ledger.account(@catalog.buyer_of[book.request]).parcel_size(seller) + 1
+  cost = book.cost(@catalog.postage(seller), size)
+  (listing, top_price) = (@catalog.listing(book.listing).id, book.top_price)
+  if @pushed_out.get(want_of(book)) is some(lost) {
+    return :parcel_lost_book(LostBook { listing, lost: @catalog.listing(lost).id, cost, top_price })
+  }
+
+  :over_top_price(OverPrice { listing, cost, top_price })
+}
