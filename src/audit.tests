@@ -1,0 +1,188 @@
+// Checks an outcome against the rules in NOTES.md, slowly and plainly. It sees only the market and
+// the outcome, and calls none of the library's code.
+import ./market { Listing, Market, Request }
+import ./outcome { Miss, Outcome }
+
+pub data Audit { market: Market, outcome: Outcome }
+
+fn Audit.request(self, id: Str) -> Request {
+  @market.requests.first_where(request => request.id == id) else panic("no such request")
+}
+
+fn Audit.listing(self, id: Str) -> Listing {
+  @market.listings.first_where(listing => listing.id == id) else panic("no such listing")
+}
+
+// All amounts here are in cents.
+fn Audit.postage(self, seller: Str, books: Int) -> Int {
+  rates = (@market.sellers.first_where(it => it.id == seller) else panic("no such seller")).postage
+  if books == 0 {
+    0
+  } else {
+    rates.first_book.units + rates.each_further.units * (books - 1)
+  }
+}
+
+fn Audit.cost(self, listing: Listing, books: Int) -> Int {
+  listing.price.units + @postage(listing.seller, books).ceil_div(books)
+}
+
+fn Audit.allowance(self, id: Str) -> Int {
+  buyer = @market.buyers.first_where(it => it.id == id) else panic("no such buyer")
+  max(buyer.monthly_budget.units - (buyer.spent.get(@market.date.year_month()) else 0).units, 0)
+}
+
+fn Audit.budget_left(self, buyer: Str) -> Int {
+  @allowance(buyer) - @outcome.shipments.filter(it => it.buyer == buyer).sum(it => it.total.units)
+}
+
+fn Audit.parcel_size(self, buyer: Str, seller: Str) -> Int {
+  @outcome.shipments
+    .filter(it => it.buyer == buyer and it.seller == seller)
+    .sum(it => it.lines.size)
+}
+
+fn Audit.winner(self, listing: Str) -> Request? {
+  lines = @outcome.shipments.flat_map(shipment => shipment.lines)
+  @request((try lines.first_where(line => line.listing == listing)).request)
+}
+
+fn Audit.is_older(self, a: Request, b: Request) -> Bool {
+  (a.placed, @market.requests.find(a) else 0) < (b.placed, @market.requests.find(b) else 0)
+}
+
+fn suits(request: Request, listing: Listing) -> Bool {
+  request.editions.has(listing.edition) and Int(listing.condition) >= Int(request.lowest_condition)
+}
+
+fn Audit.is_rival(self, request: Request, listing: Listing) -> Bool {
+  largest_parcel = @market.requests.count(
+    other => other.buyer == request.buyer
+      and @market.listings.any(it => it.seller == listing.seller and suits(other, it))
+  )
+  suits(request, listing)
+    and @cost(listing, largest_parcel) <= request.top_price.units
+    and @cost(listing, 1) <= @allowance(request.buyer)
+}
+
+fn Audit.is_contested(self, listing: Listing) -> Bool {
+  rivals = @market.requests.filter(request => @is_rival(request, listing))
+  rivals.any(rival => rival.buyer != rivals[0].buyer) and rivals.any(rival => {
+    most = min(rival.top_price.units, @allowance(rival.buyer))
+    @market.listings.count(it => suits(rival, it) and @cost(it, 1) <= most) < rivals.size
+  })
+}
+
+fn Audit.contested_left(self, buyer: Str) -> Int {
+  lines = @outcome.shipments.filter(it => it.buyer == buyer).flat_map(it => it.lines)
+  @market.contested_limit - lines.count(line => @is_contested(@listing(line.listing)))
+}
+
+// Whether one buyer's requests could add these copies, all from one seller, to what they've won.
+fn Audit.could_add(self, pairs: [(Request, Listing)]) -> Bool {
+  (buyer, seller) = (pairs[0].0.buyer, pairs[0].1.seller)
+  size = @parcel_size(buyer, seller)
+  postage = @postage(seller, size + pairs.size) - @postage(seller, size)
+  pairs.all(
+    ((request, it)) => suits(request, it)
+      and @cost(it, size + pairs.size) <= request.top_price.units
+  )
+    and pairs.sum(((_, it)) => it.price.units) + postage <= @budget_left(buyer)
+    and pairs.count(((_, it)) => @is_contested(it)) <= @contested_left(buyer)
+}
+
+// Rules 1 to 5.
+pub fn Audit.expect_safe(self) {
+  lines = @outcome.shipments.flat_map(shipment => shipment.lines)
+  expect (lines.map(it => it.listing) + @outcome.unsold).sorted()
+    == @market.listings.map(it => it.id).sorted()
+  expect (lines.map(it => it.request) + @outcome.misses.map(it => it.request)).sorted()
+    == @market.requests.map(it => it.id).sorted()
+
+  for shipment in @outcome.shipments {
+    postage = @postage(shipment.seller, shipment.lines.size)
+    expect @parcel_size(shipment.buyer, shipment.seller) == shipment.lines.size > 0
+    expect shipment.postage.units == postage == shipment.lines.sum(it => it.postage_share.units)
+    expect shipment.total.units == postage + shipment.lines.sum(it => it.price.units)
+    for line in shipment.lines {
+      (request, listing) = (@request(line.request), @listing(line.listing))
+      expect request.buyer == shipment.buyer and listing.seller == shipment.seller
+      expect suits(request, listing) and line.price == listing.price
+      expect line.price + line.postage_share <= request.top_price
+    }
+  }
+
+  for buyer in @market.buyers {
+    expect @budget_left(buyer.id) >= 0 and @contested_left(buyer.id) >= 0
+  }
+}
+
+// Rule 6.
+pub fn Audit.expect_served_by_age(self) {
+  for miss in @outcome.misses {
+    request = @request(miss.request)
+    for listing in @market.listings {
+      winner = @winner(listing.id) else continue
+      if winner.buyer == request.buyer or @is_older(winner, request) { continue }
+      expect @cost(listing, 1) > request.top_price.units or not @could_add([(request, listing)])
+    }
+  }
+}
+
+// No request that missed could have had an unsold copy, by itself or with one companion.
+pub fn Audit.expect_nothing_wasted(self) {
+  var pairs = List<(Request, Listing)>()
+  for miss in @outcome.misses {
+    for id in @outcome.unsold { pairs.push((@request(miss.request), @listing(id))) }
+  }
+
+  pairs.retain(((request, listing)) => suits(request, listing))
+  for a in pairs {
+    expect not @could_add([a])
+    for b in pairs {
+      if a.0.buyer != b.0.buyer or a.1.seller != b.1.seller or a.0 == b.0 or a.1 == b.1 { continue }
+      expect not @could_add([a, b])
+    }
+  }
+}
+
+// Rule 7.
+pub fn Audit.expect_true_reasons(self) {
+  for miss in @outcome.misses { expect @is_true(miss) }
+}
+
+fn Audit.is_true(self, miss: Miss) -> Bool {
+  request = @request(miss.request)
+  copies = @market.listings.filter(listing => request.editions.has(listing.edition))
+  match miss.reason {
+    :not_listed => copies.is_empty()
+    :condition_too_low(it) => copies.any(
+      one => one.id == it.listing and one.condition == it.condition
+    ) and copies.all(one => not suits(request, one) and Int(one.condition) <= Int(it.condition))
+    :over_top_price(it) => @is_too_dear(request, it.listing, it.cost.units)
+    :parcel_lost_book(it) => @is_too_dear(request, it.listing, it.cost.units)
+      and @listing(it.lost).seller == @listing(it.listing).seller
+    :over_budget(it) => @is_blocked(request, it.listing)
+      and it.added_cost.units > it.left.units == @budget_left(miss.buyer)
+    :contested_limit(it) => @is_blocked(request, it.listing)
+      and @contested_left(miss.buyer) < @market.listings.count(one => {
+        one.seller == @listing(it.listing).seller and @is_contested(one)
+      })
+    :went_to_older(it) => @winner(it.listing) is some(winner) and @is_older(winner, request)
+    :went_to_newer(it) => @winner(it.listing) is some(winner) and @is_older(request, winner)
+    :went_to_own_request(it) =>
+      @winner(it.listing) == @request(it.request) and @request(it.request).buyer == miss.buyer
+  }
+}
+
+fn Audit.is_blocked(self, request: Request, id: Str) -> Bool {
+  suits(request, @listing(id)) and not @could_add([(request, @listing(id))])
+}
+
+fn Audit.is_too_dear(self, request: Request, id: Str, cost: Int) -> Bool {
+  listing = @listing(id)
+  suits(request, listing)
+    and request.top_price.units
+      < cost
+      == @cost(listing, @parcel_size(request.buyer, listing.seller) + 1)
+}

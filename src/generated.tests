@@ -1,0 +1,65 @@
+// Small, crowded markets, where top prices are close to what books cost with postage.
+import random
+import ./audit { Audit }
+import ./market { Buyer, Condition, Listing, Market, Request, Seller }
+import ./money { Amount }
+import ./postage { Postage }
+import ./samples { january }
+import ./settlement { settle }
+
+fn cents(edit rng: random.Rng, low: Int, high: Int) -> Amount {
+  Amount.units(low + rng.below(high - low + 1))
+}
+
+fn crowded_market(seed: u64) -> Market {
+  var rng = random.new(seed)
+  (sellers, buyers, editions) = (1 + rng.below(3), 1 + rng.below(4), 2 + rng.below(9))
+  Market {
+    date: january(20),
+    contested_limit: rng.below(6),
+    sellers: List.filled_by(sellers, n => Seller {
+      id: "s{n}",
+      postage: Postage {
+        first_book: cents(edit rng, 200, 600),
+        each_further: cents(edit rng, 0, 200),
+      },
+    }),
+    buyers: List.filled_by(buyers, n => Buyer {
+      id: "b{n}",
+      monthly_budget: cents(edit rng, 1000, 9000),
+      spent: Map.of_pairs([(january(1).year_month(), cents(edit rng, 0, 2000))]),
+    }),
+    listings: List.filled_by(rng.below(14), n => Listing {
+      id: "L{n}",
+      seller: "s{rng.below(sellers)}",
+      edition: "e{rng.below(editions)}",
+      condition: Condition.all[1 + rng.below(6)],
+      price: cents(edit rng, 900, 1100),
+    }),
+    requests: List.filled_by(rng.below(16), n => Request {
+      id: "R{n}",
+      buyer: "b{rng.below(buyers)}",
+      placed: january(1 + rng.below(9)),
+      editions: List.filled_by(1 + rng.below(2), _ => "e{rng.below(editions)}"),
+      lowest_condition: Condition.all[rng.below(4)],
+      top_price: cents(edit rng, 1100, 1550),
+    }),
+  }
+}
+
+fn expect_good_settlement(seed: u64) {
+  market = crowded_market(seed)
+  audit = Audit { market, outcome: settle(market).outcome() }
+  audit.expect_safe()
+  audit.expect_served_by_age()
+  audit.expect_nothing_wasted()
+  audit.expect_true_reasons()
+}
+
+test "a settlement keeps every rule" (seed: u64) { expect_good_settlement(seed) }
+
+// Generated seeds favor a few values, and a parcel breaks up in only a few markets of a hundred.
+test "so do the first few thousand markets" {
+  set_time_limit(120s)
+  for seed in 0..3000 { expect_good_settlement(u64(seed)) }
+}
