@@ -8,6 +8,13 @@ pub fn Postage.total(self, books: Size) -> Amount {
   if books == 0 { 0 } else { @first_book + @each_further * (books - 1) }
 }
 
+// How much more a parcel of this many books costs to send than one with a book fewer.
+pub fn Postage.for_last_of(self, books: Size) -> Amount {
+  require books > 0
+
+  @total(books) - @total(books - 1)
+}
+
 // An even share, rounded up to the cent. This is what a top price has to cover.
 pub fn Postage.largest_share(self, books: Size) -> Amount {
   require books > 0

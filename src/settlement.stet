@@ -2,12 +2,12 @@
 //
 // This module only chooses. The ledger, its accounts and their parcels keep the rules about copies,
 // budgets and top prices, whatever is chosen here.
-part offers, bundles, misses
+part offers, bundles, swaps, misses
 
 import ./account { Refusal }
 import ./catalog { Catalog }
 import ./demand { Demand, Want }
-import ./ledger { Ledger }
+import ./ledger { Ledger, Sale }
 import ./market { BuyerId, ListingId, Market, RequestId, SellerId }
 import ./money { Amount }
 import ./outcome {
@@ -23,6 +23,9 @@ pub type Settlement {
 
   // Each time that a request has taken a copy from a newer one.
   seized: Set<Want> = Set(),
+
+  // Each copy that a request has swapped to. It may do so only once, so that the rounds end.
+  swapped: Set<Want> = Set(),
 
   // Each book that went over its top price when its parcel lost a copy, and which copy that was.
   pushed_out: Map<Want, ListingId> = Map(),
@@ -40,11 +43,15 @@ pub fn settle(take market: Market) -> Settlement {
 }
 
 // Gives every request a turn, oldest first, and returns whether anything changed. If so, a request
-// that missed may do better in another round, since it might now have a parcel to join.
+// may do better in another round, since it might now have a parcel to join or more to spend.
 fn Settlement.play_round(edit self) -> Bool {
   var turns = Heap.of(@catalog.request_ids(), is_older), has_changed = false
   while turns.pop(is_older) is some(request) {
-    if @ledger.sale_to(request) is not none { continue }
+    if @ledger.sale_to(request) is some(sale) {
+      if @swap_for_cheaper(sale) { has_changed = true }
+      continue
+    }
+
     offer = @best_offer(request) else continue
 
     // A request that loses its book goes again before any newer one, even if it has had its turn.

@@ -187,3 +187,18 @@ test "a miss names the book that its parcel lost" {
     "ann/kim: attic/kim went to an older request",
   ]
 }
+
+test "a book moves into a later parcel if that lowers the bill" {
+  requests = [wanted("ann/emma", 20), wanted("ann/kim", 20), wanted("bo/emma", 14)]
+  (emma, kim) = (listed("attic/emma", 10), listed("barn/kim", 10))
+  expect settle(sample([emma, kim, listed("barn/emma", 12.99)], requests)).sold()
+    == ["ann/emma barn/emma 15.49", "ann/kim barn/kim 12.50", "bo/emma attic/emma 14.00"]
+  expect settle(sample([emma, kim, listed("barn/emma", 13)], requests)).sold()
+    == ["ann/emma attic/emma 14.00", "ann/kim barn/kim 14.00"]
+}
+
+test "a book doesn't move if its parcel can't do without it" {
+  listings = [listed("attic/emma", 10), listed("attic/kim", 10), listed("barn/kim", 1)]
+  expect settle(sample(listings, [wanted("ann/emma", 12.50), wanted("ann/kim", 20)])).sold()
+    == ["ann/emma attic/emma 12.50", "ann/kim attic/kim 12.50"]
+}
