@@ -3,7 +3,7 @@
 import ./market { Listing, Market, Request }
 import ./outcome { Miss, Outcome }
 
-pub data Audit { market: Market, outcome: Outcome }
+pub data Audit { market: Market, outcome: Outcome, withdrawn: List<Text> = [] }
 
 fn Audit.request(self, id: Str) -> Request {
   @market.requests.first_where(request => request.id == id) else panic("no such request")
@@ -94,7 +94,7 @@ fn Audit.could_add(self, pairs: [(Request, Listing)]) -> Bool {
 // Rules 1 to 5.
 pub fn Audit.expect_safe(self) {
   lines = @outcome.shipments.flat_map(shipment => shipment.lines)
-  expect (lines.map(it => it.listing) + @outcome.unsold).sorted()
+  expect (lines.map(it => it.listing) + @outcome.unsold + @withdrawn).sorted()
     == @market.listings.map(it => it.id).sorted()
   expect (lines.map(it => it.request) + @outcome.misses.map(it => it.request)).sorted()
     == @market.requests.map(it => it.id).sorted()
@@ -146,6 +146,22 @@ pub fn Audit.expect_nothing_wasted(self) {
   }
 }
 
+// A withdrawal takes a book from nobody else, unless it would go over its top price in what's left
+// of its parcel.
+pub fn Audit.expect_kept(self, before: Outcome) {
+  for shipment in before.shipments {
+    var kept = shipment.lines.filter(line => not @withdrawn.has(line.listing))
+    for _ in shipment.lines {
+      size = kept.size
+      kept.retain(
+        line => @cost(@listing(line.listing), size) <= @request(line.request).top_price.units
+      )
+    }
+
+    for line in kept { expect @winner(line.listing) == @request(line.request) }
+  }
+}
+
 // Rule 7.
 pub fn Audit.expect_true_reasons(self) {
   for miss in @outcome.misses { expect @is_true(miss) }
@@ -168,6 +184,7 @@ fn Audit.is_true(self, miss: Miss) -> Bool {
       and @contested_left(miss.buyer) < @market.listings.count(one => {
         one.seller == @listing(it.listing).seller and @is_contested(one)
       })
+    :withdrawn(it) => @withdrawn.has(it.listing) and suits(request, @listing(it.listing))
     :went_to_older(it) => @winner(it.listing) is some(winner) and @is_older(winner, request)
     :went_to_newer(it) => @winner(it.listing) is some(winner) and @is_older(request, winner)
     :went_to_own_request(it) =>

@@ -25,6 +25,7 @@ pub type Catalog {
   pub readonly market: Market,
   pub readonly seller_of: SideTable<ListingId, SellerId>,
   pub readonly buyer_of: SideTable<RequestId, BuyerId>,
+  listing_positions: Map<Text, Size>,
   by_edition: Map<Text, List<ListingId>>,
 }
 
@@ -32,7 +33,7 @@ pub fn Catalog.new(take market: Market) -> Catalog {
   market.requests.sort_by(request => request.placed)
   sellers = positions("seller", market.sellers.map(seller => seller.id))
   buyers = positions("buyer", market.buyers.map(buyer => buyer.id))
-  _ = positions("listing", market.listings.map(listing => listing.id))
+  listing_positions = positions("listing", market.listings.map(listing => listing.id))
   _ = positions("request", market.requests.map(request => request.id))
 
   var seller_of = SideTable<ListingId, SellerId>(), by_edition = Map<Text, List<ListingId>>()
@@ -49,7 +50,7 @@ pub fn Catalog.new(take market: Market) -> Catalog {
     buyer_of.push(BuyerId.at(market.buyers, at))
   }
 
-  Catalog { market, seller_of, buyer_of, by_edition }
+  Catalog { market, seller_of, buyer_of, listing_positions, by_edition }
 }
 
 // Maps each id to its position, and fails if one is repeated.
@@ -66,6 +67,10 @@ fn positions(kind: Str, ids: [Text]) -> Map<Text, Size> {
 pub fn Catalog.request(self, id: RequestId) -> read Request { @market.requests[id] }
 pub fn Catalog.listing(self, id: ListingId) -> read Listing { @market.listings[id] }
 pub fn Catalog.postage(self, seller: SellerId) -> Postage { @market.sellers[seller].postage }
+
+pub fn Catalog.find_listing(self, id: Str) -> ListingId? {
+  ListingId.at(@market.listings, try @listing_positions.get(id))
+}
 
 // Oldest first.
 pub fn Catalog.request_ids(self) -> List<RequestId> {

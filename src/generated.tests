@@ -49,11 +49,22 @@ fn crowded_market(seed: u64) -> Market {
 
 fn expect_good_settlement(seed: u64) {
   market = crowded_market(seed)
-  audit = Audit { market, outcome: settle(market).outcome() }
+  var settlement = settle(market), audit = Audit { market, outcome: settlement.outcome() }
   audit.expect_safe()
   audit.expect_served_by_age()
   audit.expect_nothing_wasted()
   audit.expect_true_reasons()
+
+  for listing in market.listings.first_items(3) {
+    before = audit.outcome
+    settlement.withdraw([listing.id])
+    audit.withdrawn.push(listing.id)
+    audit.outcome = settlement.outcome()
+    audit.expect_safe()
+    audit.expect_kept(before)
+    audit.expect_nothing_wasted()
+    audit.expect_true_reasons()
+  }
 }
 
 test "a settlement keeps every rule" (seed: u64) { expect_good_settlement(seed) }

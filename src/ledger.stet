@@ -48,6 +48,8 @@ pub fn Ledger.sale_of(self, listing: ListingId) -> Sale? { @sales.get(listing) }
 
 pub fn Ledger.sale_to(self, request: RequestId) -> Sale? { @sale_of(try @filled.get(request)) }
 
+pub fn Ledger.sold_listings(self) -> List<ListingId> { @sales.keys() }
+
 // Sells unsold copies to waiting requests, as one step. The account must have quoted for them.
 pub fn Ledger.sell(edit self, buyer: BuyerId, seller: SellerId, postage: Postage, books: [Book]) {
   for at, book in books {

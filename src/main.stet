@@ -10,16 +10,20 @@ import ./settlement { settle }
 // Settles a day's secondhand listings among buyers' standing requests.
 data Options {
   file: cli.File?,          // the day's market as JSON, or else standard input
+  withdraw: List<Text>,     // after settling, withdraw this copy and recheck its parcel
   print: Output = :report,  // what to print
 }
 
 type Output = report | json
 
-Options is cli.Cli { file as "FILE", print as "--print" }
+Options is cli.Cli {
+  file as "FILE", withdraw as "--withdraw LISTING", print as "--print"
+}
 
 fn run(options: Options, input: [u8]) -> Text {
   // Strict decoding keeps a misspelled `spent` from giving a buyer their whole budget again.
-  settlement = settle(json.decode_strict<Market>(input))
+  var settlement = settle(json.decode_strict<Market>(input))
+  if not options.withdraw.is_empty() { settlement.withdraw(options.withdraw) }
   match options.print {
     :report => report(settlement.outcome())
     :json => json.pretty(json.encode(settlement.outcome())) + "\n"

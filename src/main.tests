@@ -44,6 +44,17 @@ test "the outcome as JSON" with scenarios {
   })
 }
 
+test "withdrawing copies" with scenarios {
+  with_tool(() => {
+    printed = run_command("day.json --withdraw L4 --withdraw L1").stdout
+    expect printed.contains("R5 (cy): its parcel lost L4, so L3 would cost 11.50 with postage")
+    expect printed.contains("R6 (cy): L4 was withdrawn")
+      and printed.contains("R1 (ann): L1 was withdrawn")
+    expect run_command("day.json --withdraw L9")
+      == CommandResult { exit_code: 1, stderr: "wantlists: no listing has the id L9\n" }
+  })
+}
+
 test "an id can't add a line to the report" with scenarios {
   with_tool(() => {
     printed = run_command("", input: example.replace(`"L1"`, `"L1\nforged"`)).stdout
@@ -100,7 +111,7 @@ test "damaged input doesn't hang or crash the program" (position: u16, new_byte:
   if new_byte is some(byte) { input[index] = byte } else { input.truncate(index) }
   _ = tasks.isolated(
     limits: tasks.Limits { cpu: :total(1s), memory: 1 << 28 },
-    () => run(Options { file: none }, input).size catch _ { 0 },
+    () => run(Options { file: none, withdraw: [] }, input).size catch _ { 0 },
   )
 }
 

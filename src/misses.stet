@@ -15,12 +15,13 @@ fn distance(reason: Reason) -> (Int, Amount) {
     :contested_limit(_) => (0, 0)
     :over_budget(detail) => (1, detail.added_cost)
     :parcel_lost_book(_) => (2, 0)
-    :went_to_older(_) => (3, 0)
-    :went_to_newer(_) => (4, 0)
-    :went_to_own_request(_) => (5, 0)
-    :over_top_price(detail) => (6, detail.cost)
-    :condition_too_low(detail) => (7, Amount.units(-Int(detail.condition)))
-    :not_listed => (8, 0)
+    :withdrawn(_) => (3, 0)
+    :went_to_older(_) => (4, 0)
+    :went_to_newer(_) => (5, 0)
+    :went_to_own_request(_) => (6, 0)
+    :over_top_price(detail) => (7, detail.cost)
+    :condition_too_low(detail) => (8, Amount.units(-Int(detail.condition)))
+    :not_listed => (9, 0)
   }
 }
 
@@ -44,6 +45,7 @@ fn Settlement.obstacle(self, request: RequestId, listing: ListingId) -> Reason {
   }
 
   if not @demand.wants(request, listing) { return @too_dear(book) }
+  if @withdrawn.has(listing) { return :withdrawn(OneCopy { listing: id }) }
   if sale is some(other) and is_older(other.book.request, request) {
     return :went_to_older(OneCopy { listing: id })
   }

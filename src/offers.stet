@@ -45,7 +45,8 @@ fn Settlement.book(self, request: RequestId, listing: ListingId) -> Book {
 // can seize a given copy only once, unless it can pay all the postage itself. Then only a still
 // older request can make it let go, which can't go on forever.
 fn Settlement.is_available(self, book: Book) -> Bool {
-  sale = @ledger.sale_of(book.listing) else return true
+  sale = @ledger.sale_of(book.listing) else return not @withdrawn.has(book.listing)
+  if @promised.has(book.listing) { return false }
   if sale.buyer == @catalog.buyer_of[book.request] or is_older(sale.book.request, book.request) {
     return false
   }

@@ -6,7 +6,7 @@ import ./money { Amount, Money }
 pub data Outcome {
   shipments: List<Shipment>,  // In the order that the buyers, and then the sellers, were given.
   misses: List<Miss>,         // Oldest request first.
-  unsold: List<Text>,
+  unsold: List<Text>,         // This leaves out the copies that were withdrawn.
 }
 
 pub Outcome is Json
@@ -25,6 +25,7 @@ pub type Reason =
   | condition_too_low(LowCondition)
   | over_top_price(OverPrice)
   | parcel_lost_book(LostBook)
+  | withdrawn(OneCopy)
   | over_budget(OverBudget)
   | contested_limit(OneCopy)
   | went_to_older(OneCopy)
@@ -52,12 +53,12 @@ pub Reason is Shown {
       :parcel_lost_book(it) =>
         "its parcel lost {it.lost}, so {it.listing} would cost {it.cost} with postage, "
           + "over the top price of {it.top_price}"
+      :withdrawn(it) => "{it.listing} was withdrawn"
       :over_budget(it) =>
         "getting {it.listing} would add {it.added_cost}, with {it.left} left in the month's budget"
       :contested_limit(it) => "getting {it.listing} would pass the limit on contested copies"
       :went_to_older(it) => "{it.listing} went to an older request"
-      :went_to_newer(it) =>
-        "{it.listing} had gone to a newer request by the time this one could afford it"
+      :went_to_newer(it) => "{it.listing} had already gone to a newer request"
       :went_to_own_request(it) => "{it.listing} went to the same buyer's request {it.request}"
     }
   }

@@ -29,6 +29,17 @@ pub type Settlement {
 
   // Each book that went over its top price when its parcel lost a copy, and which copy that was.
   pushed_out: Map<Want, ListingId> = Map(),
+
+  withdrawn: Set<ListingId> = Set(),
+
+  // The copies that had been sold before the latest withdrawal. Their buyers may have been told.
+  promised: Set<ListingId> = Set(),
+}
+
+pub data UnknownListing { id: Text }
+
+pub UnknownListing is Shown {
+  fn text(self) -> Text { "no listing has the id {@id}" }
 }
 
 // Fails with a catalog.BadMarket if the market's records don't agree with each other.
@@ -42,13 +53,29 @@ pub fn settle(take market: Market) -> Settlement {
   settlement
 }
 
+// Takes copies off the market, as when a seller finds that they've gone from the shelf. Each parcel
+// that loses a book is rechecked, and then the waiting requests are offered what's unsold. Books
+// that are still within their top prices stay where they are.
+//
+// It fails with UnknownListing, and changes nothing, if an id isn't one of the day's listings.
+pub fn Settlement.withdraw(edit self, ids: [Text]) {
+  listings = ids.map(id => @catalog.find_listing(id) else fail UnknownListing { id })
+  for listing in listings {
+    @withdrawn.add(listing)
+    _ = @take_back(listing)
+  }
+
+  @promised = Set.of(@ledger.sold_listings())
+  while @play_round() {}
+}
+
 // Gives every request a turn, oldest first, and returns whether anything changed. If so, a request
 // may do better in another round, since it might now have a parcel to join or more to spend.
 fn Settlement.play_round(edit self) -> Bool {
   var turns = Heap.of(@catalog.request_ids(), is_older), has_changed = false
   while turns.pop(is_older) is some(request) {
     if @ledger.sale_to(request) is some(sale) {
-      if @swap_for_cheaper(sale) { has_changed = true }
+      if not @promised.has(sale.book.listing) and @swap_for_cheaper(sale) { has_changed = true }
       continue
     }
 
@@ -63,6 +90,10 @@ fn Settlement.play_round(edit self) -> Bool {
 }
 
 fn is_older(a: RequestId, b: RequestId) -> Bool { a < b }
+
+fn Settlement.is_unsold(self, listing: ListingId) -> Bool {
+  @ledger.sale_of(listing) is none and not @withdrawn.has(listing)
+}
 
 fn want_of(book: Book) -> Want { Want { request: book.request, listing: book.listing } }
 
@@ -106,7 +137,7 @@ pub fn Settlement.outcome(self) -> Outcome {
   }
 
   for id: ListingId, listing in @catalog.market.listings {
-    if @ledger.sale_of(id) is none { outcome.unsold.push(listing.id) }
+    if @is_unsold(id) { outcome.unsold.push(listing.id) }
   }
 
   outcome

@@ -202,3 +202,47 @@ test "a book doesn't move if its parcel can't do without it" {
   expect settle(sample(listings, [wanted("ann/emma", 12.50), wanted("ann/kim", 20)])).sold()
     == ["ann/emma attic/emma 12.50", "ann/kim attic/kim 12.50"]
 }
+
+test "a withdrawal rechecks the parcel, and what drops out goes to the next in line" {
+  listings = [listed("attic/emma", 10), listed("attic/kim", 10), listed("attic/nana", 10)]
+  requests = [
+    wanted("ann/emma", 12),
+    wanted("ann/kim", 20),
+    wanted("ann/nana", 20),
+    wanted("bo/emma", 20),
+  ]
+  var settlement = settle(sample(listings, requests))
+  settlement.withdraw(["attic/kim"])
+  expect settlement.sold() == ["ann/nana attic/nana 14.00", "bo/emma attic/emma 14.00"]
+  expect settlement.outcome().unsold.is_empty()
+  expect settlement.missed() == [
+    "ann/emma: its parcel lost attic/kim, so attic/emma would cost 12.50 with postage, "
+      + "over the top price of 12.00",
+    "ann/kim: attic/kim was withdrawn",
+  ]
+}
+
+test "a withdrawn copy is replaced by an unsold one, and never by someone else's" {
+  listings = [listed("attic/emma", 10), listed("attic/emma/2", 11), listed("barn/emma", 12)]
+  var settlement = settle(sample(listings, [wanted("ann/emma", 20), wanted("bo/emma", 20)]))
+  settlement.withdraw(["attic/emma"])
+  expect settlement.sold() == ["ann/emma barn/emma 16.00", "bo/emma attic/emma/2 15.00"]
+
+  settlement.withdraw(["barn/emma", "barn/emma"])
+  expect settlement.sold() == ["bo/emma attic/emma/2 15.00"]
+  expect settlement.missed() == ["ann/emma: attic/emma was withdrawn"]
+}
+
+test "a book that drops out comes back if the lost copy can be replaced" {
+  listings = [listed("attic/emma", 10), listed("attic/kim", 10), listed("attic/kim/2", 11)]
+  requests = [wanted("ann/emma", 12.50), wanted("bo/emma", 20), wanted("ann/kim", 20)]
+  var settlement = settle(sample(listings, requests))
+  settlement.withdraw(["attic/kim"])
+  expect settlement.sold() == ["ann/emma attic/emma 12.50", "ann/kim attic/kim/2 13.50"]
+}
+
+test "an unknown id withdraws nothing" {
+  var settlement = settle(sample([listed("attic/emma", 10)], [wanted("ann/emma", 20)]))
+  expect settlement.withdraw(["attic/emma", "attic/kim"]) fails UnknownListing { id: "attic/kim" }
+  expect settlement.sold() == ["ann/emma attic/emma 14.00"]
+}

@@ -28,7 +28,7 @@ fn Settlement.swap_for_cheaper(edit self, sale: Sale) -> Bool {
 // How much the buyer would save by having `book` in place of the one in `sale`. It's none if they'd
 // save nothing, or can't have it.
 fn Settlement.saving(self, sale: Sale, book: Book) -> Amount? {
-  if @ledger.sale_of(book.listing) is not none or @swapped.has(want_of(book)) { return none }
+  if not @is_unsold(book.listing) or @swapped.has(want_of(book)) { return none }
 
   account = @ledger.account(sale.buyer)
   adds_contested = book.is_contested and not sale.book.is_contested
