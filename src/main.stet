@@ -14,7 +14,7 @@ data Options {
   print: Output = :report,  // what to print
 }
 
-type Output = report | json
+type Output = report | json | leftovers
 
 Options is cli.Cli {
   file as "FILE", withdraw as "--withdraw LISTING", print as "--print"
@@ -27,6 +27,7 @@ fn run(options: Options, input: [u8]) -> Text {
   match options.print {
     :report => report(settlement.outcome())
     :json => json.pretty(json.encode(settlement.outcome())) + "\n"
+    :leftovers => json.pretty(json.encode(settlement.leftovers())) + "\n"
   }
 }
 

@@ -55,6 +55,25 @@ test "withdrawing copies" with scenarios {
   })
 }
 
+test "the leftovers can be settled on another day" with scenarios {
+  with_tool(() => {
+    next_day = run_command("day.json --print leftovers").stdout.replace("2027-01-08", "2027-01-09")
+    expected = """
+      Parcels: none
+      Misses:
+        R2 (ann): none of its editions is listed
+        R3 (bo): none of its editions is listed
+        R7 (bo): getting L5 would add 33.50, with 31.00 left in the month's budget
+        R8 (ann): the best copy, L5, is only fair
+      Unsold:
+        L5
+
+      """
+
+    expect run_command("", input: next_day) == CommandResult { stdout: expected }
+  })
+}
+
 test "an id can't add a line to the report" with scenarios {
   with_tool(() => {
     printed = run_command("", input: example.replace(`"L1"`, `"L1\nforged"`)).stdout

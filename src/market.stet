@@ -35,6 +35,13 @@ pub fn Buyer.allowance(self, date: time.Date) -> Money {
   if spent < @monthly_budget { @monthly_budget - spent } else { 0 }
 }
 
+pub fn Buyer.spend(edit self, date: time.Date, amount: Amount) {
+  require 0 <= amount <= @allowance(date)
+  claim @allowance(date) == (old self).allowance(date) - amount
+
+  if amount > 0 { @spent.get_or_insert(date.year_month(), 0) += amount }
+}
+
 // One copy of a book. An edition is any text that both sides agree on, such as an ISBN.
 pub data Listing { id: Text, seller: Text, edition: Text, condition: Condition, price: Money }
 

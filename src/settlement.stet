@@ -163,3 +163,22 @@ fn Settlement.shipment(self, buyer: BuyerId, seller: SellerId, parcel: Parcel) -
     total: parcel.total(),
   }
 }
+
+// What's left for the next day: the waiting requests, the unsold copies, and the buyers with these
+// parcels added to their spending. The caller sets the next date and adds what's new.
+pub fn Settlement.leftovers(self) -> Market {
+  var market = Market { ..@catalog.market, listings: [], requests: [] }
+  for id: BuyerId, edit buyer in market.buyers {
+    buyer.spend(market.date, @ledger.account(id).bill)
+  }
+
+  for id: ListingId, listing in @catalog.market.listings {
+    if @is_unsold(id) { market.listings.push(listing) }
+  }
+
+  for id: RequestId, request in @catalog.market.requests {
+    if @ledger.sale_to(id) is none { market.requests.push(request) }
+  }
+
+  market
+}

@@ -246,3 +246,18 @@ test "an unknown id withdraws nothing" {
   expect settlement.withdraw(["attic/emma", "attic/kim"]) fails UnknownListing { id: "attic/kim" }
   expect settlement.sold() == ["ann/emma attic/emma 14.00"]
 }
+
+test "a budget holds from one day to the next, and starts again with the month" {
+  requests = [wanted("ann/emma", 90), wanted("ann/kim", 90)]
+  var market = settle(sample([listed("attic/emma", 60)], requests)).leftovers()
+  expect market.listings.is_empty() and market.requests == [requests[1]]
+
+  market.date = january(31)
+  market.listings.push(listed("attic/kim", 60))
+  expect settle(market).missed()
+    == ["ann/kim: getting attic/kim would add 64.00, with 36.00 left in the month's budget"]
+
+  market = settle(market).leftovers()
+  market.date = market.date.plus_days(1) else panic("February follows January")
+  expect settle(market).sold() == ["ann/kim attic/kim 64.00"]
+}
