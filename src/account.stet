@@ -36,10 +36,12 @@ pub fn Account.parcel_size(self, seller: SellerId) -> Size {
 pub fn Account.quote(self, seller: SellerId, postage: Postage, books: [Book]) -> Amount {
   empty = Parcel(postage)
   parcel = @parcels.get(seller) else empty
-  if not parcel.can_add(books) { fail Refusal.over_top_price }
   added_cost = parcel.added_cost(books)
   if @bill + added_cost > @allowance { fail Refusal.over_budget(added_cost) }
   if count_contested(books) > @contested_limit - @contested_won { fail Refusal.contested_limit }
+
+  // This comes last, since it's the only refusal that more books could cure.
+  if not parcel.can_add(books) { fail Refusal.over_top_price }
   added_cost
 }
 

@@ -2,9 +2,19 @@
 // seller and share the postage. Those books are its companions, and together they're a bundle.
 part of settlement
 
-// An offer of the book by itself, or else with companions, if only its top price is in the way.
-fn Settlement.offer_or_bundle(self, book: Book) -> Offer {
-  @offer([book]) catch :over_top_price { @bundle(book) }
+// Takes one request's available books, and returns those that are worth building a bundle for.
+//
+// Only their top price may be in the way. And of a seller's contested copies, or of their others,
+// the two cheapest will do: a companion may need one of them, but a third has nothing more to offer
+// a pair. Trying them all takes minutes when an edition is common.
+fn Settlement.bundle_starters(self, books: [Book]) -> List<Book> {
+  var too_dear = books.filter(book => @refusal([book]) == :over_top_price)
+  too_dear.sort_by(book => (@shelf_of(book), book.price, -@grade(book)))
+  too_dear.chunks_by(book => @shelf_of(book)).flat_map(shelf => copy shelf.first_items(2))
+}
+
+fn Settlement.shelf_of(self, book: Book) -> (SellerId, Bool) {
+  (@catalog.seller_of[book.listing], book.is_contested)
 }
 
 // Finds the smallest bundle for a book. If some met their top prices and the account refused them

@@ -4,7 +4,16 @@ part of settlement
 
 fn Settlement.explain(self, request: RequestId) -> Reason {
   listings = @catalog.editions_listed(request)
-  reasons = listings.map(listing => @obstacle(request, listing))
+  var reasons = listings.map(listing => @obstacle(request, listing))
+  for book in @bundle_starters(@available_books(request)) {
+    _ = @bundle(book) catch refusal {
+      reasons.push(@refused(book, refusal))
+      continue
+    }
+
+    panic("the last round would have sold this bundle")
+  }
+
   reasons.min_by(reason => distance(reason)) else :not_listed
 }
 
@@ -50,7 +59,7 @@ fn Settlement.obstacle(self, request: RequestId, listing: ListingId) -> Reason {
     return :went_to_older(OneCopy { listing: id })
   }
 
-  _ = @offer_or_bundle(book) catch refusal { return @refused(book, refusal) }
+  if @refusal([book]) is some(refusal) { return @refused(book, refusal) }
   if sale is none { panic("the last round would have sold this copy") }
   :went_to_newer(OneCopy { listing: id })
 }

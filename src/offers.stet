@@ -6,13 +6,12 @@ part of settlement
 data Offer { buyer: BuyerId, seller: SellerId, books: List<Book>, added_cost: Amount }
 
 fn Settlement.best_offer(self, request: RequestId) -> Offer? {
-  var books = @demand.by_request[request].map(listing => @book(request, listing))
-  books.retain(book => @is_available(book))
+  books = @available_books(request)
 
   // Other requests are only brought along if this one can't be filled without them.
   var offers = books.filter_map(book => @offer([book]) catch _ { none })
   if offers.is_empty() {
-    offers = books.filter_map(book => @offer_or_bundle(book) catch _ { none })
+    offers = @bundle_starters(books).filter_map(book => @bundle(book) catch _ { none })
   }
 
   offers.min_by(offer => @rank(offer))
@@ -24,9 +23,15 @@ fn Settlement.best_offer(self, request: RequestId) -> Offer? {
 fn Settlement.rank(self, offer: Offer) -> (Size, Amount, Int, Bool, Bool) {
   book = offer.books[0]
   cost = offer.added_cost - offer.books[1..].sum(companion => Amount(companion.price))
-  condition = @catalog.listing(book.listing).condition
   is_held = @ledger.sale_of(book.listing) is not none
-  (offer.books.size, cost, -Int(condition), is_held, book.is_contested)
+  (offer.books.size, cost, -@grade(book), is_held, book.is_contested)
+}
+
+fn Settlement.grade(self, book: Book) -> Int { Int(@catalog.listing(book.listing).condition) }
+
+fn Settlement.available_books(self, request: RequestId) -> List<Book> {
+  books = @demand.by_request[request].map(listing => @book(request, listing))
+  books.filter(book => @is_available(book))
 }
 
 fn Settlement.book(self, request: RequestId, listing: ListingId) -> Book {
@@ -60,4 +65,9 @@ fn Settlement.offer(self, books: [Book]) -> Offer {
   seller = @catalog.seller_of[books[0].listing]
   added_cost = @ledger.account(buyer).quote(seller, @catalog.postage(seller), books)
   Offer { buyer, seller, books, added_cost }
+}
+
+fn Settlement.refusal(self, books: [Book]) -> Refusal? {
+  _ = @offer(books) catch refusal { return refusal }
+  none
 }

@@ -261,3 +261,9 @@ test "a budget holds from one day to the next, and starts again with the month" 
   market.date = market.date.plus_days(1) else panic("February follows January")
   expect settle(market).sold() == ["ann/kim attic/kim 64.00"]
 }
+
+test "a request leaves the cheapest copy to a companion that can use no other" {
+  listings = [listed("attic/emma", 9), listed("attic/kim", 10), listed("attic/kim/2", 10)]
+  expect settle(sample(listings, [wanted("ann/emma+kim", 12.50), wanted("ann/emma", 11.50)])).sold()
+    == ["ann/emma attic/emma 11.50", "ann/emma+kim attic/kim 12.50"]
+}

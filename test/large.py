@@ -1,0 +1,69 @@
+#!/usr/bin/env python3
+"""Settles large days with the built program, and checks the spec's three promises on each."""
+import json
+import os
+import random
+import subprocess
+from collections import Counter
+from decimal import Decimal
+
+CONDITIONS = ["poor", "fair", "good", "very_good", "near_fine", "fine", "as_new"]
+rng = random.Random(1)
+
+
+def make_market(sellers, buyers, listings, requests, editions, budget):
+    return {
+        "date": "2027-01-08",
+        "contested_limit": 3,
+        "sellers": [
+            {"id": f"s{n}", "postage": {"first_book": 4, "each_further": 1}} for n in range(sellers)
+        ],
+        "buyers": [{"id": f"b{n}", "monthly_budget": budget} for n in range(buyers)],
+        "listings": [
+            {
+                "id": f"L{n}",
+                "seller": f"s{rng.randrange(sellers)}",
+                "edition": f"e{rng.randrange(editions)}",
+                "condition": rng.choice(CONDITIONS),
+                "price": rng.randint(9, 12),
+            }
+            for n in range(listings)
+        ],
+        "requests": [
+            {
+                "id": f"R{n}",
+                "buyer": f"b{rng.randrange(buyers)}",
+                "placed": f"2026-{rng.randint(1, 12):02}-{rng.randint(1, 28):02}",
+                "editions": [f"e{rng.randrange(editions)}" for _ in range(2)],
+                "lowest_condition": rng.choice(CONDITIONS[:4]),
+                "top_price": rng.randint(11, 15),
+            }
+            for n in range(requests)
+        ],
+    }
+
+
+def check(market):
+    printed = subprocess.run(
+        [os.environ["PROGRAM"], "--print", "json"],
+        input=json.dumps(market), stdout=subprocess.PIPE, text=True, check=True, timeout=60,
+    ).stdout
+    outcome = json.loads(printed, parse_float=Decimal)
+    lines = [line for shipment in outcome["shipments"] for line in shipment["lines"]]
+    top_prices = {request["id"]: request["top_price"] for request in market["requests"]}
+    bills = Counter()
+    for shipment in outcome["shipments"]:
+        bills[shipment["buyer"]] += shipment["total"]
+
+    assert lines
+    assert len({line["listing"] for line in lines}) == len(lines)
+    assert sorted(each["request"] for each in lines + outcome["misses"]) == sorted(top_prices)
+    assert all(it["price"] + it["postage_share"] <= top_prices[it["request"]] for it in lines)
+    assert all(bills[buyer["id"]] <= buyer["monthly_budget"] for buyer in market["buyers"])
+
+
+# A whole marketplace, then a few editions that everyone wants, and then two dealers who ask one
+# seller for the same editions many times over.
+check(make_market(1000, 20_000, 100_000, 200_000, editions=50_000, budget=60))
+check(make_market(50, 600, 1000, 2000, editions=3, budget=100))
+check(make_market(1, 2, 300, 300, editions=2, budget=40))
