@@ -1,7 +1,8 @@
 // Checks an outcome against the rules in NOTES.md, slowly and plainly. It sees only the market and
 // the outcome, and calls none of the library's code.
 import ./market { Listing, Market, Request }
-import ./outcome { Miss, Outcome }
+import ./money { Amount }
+import ./outcome { Line, Miss, Outcome, Shipment }
 
 pub data Audit { market: Market, outcome: Outcome, withdrawn: List<Text> = [] }
 
@@ -202,4 +203,28 @@ fn Audit.is_too_dear(self, request: Request, id: Str, cost: Int) -> Bool {
     and request.top_price.units
       < cost
       == @cost(listing, @parcel_size(request.buyer, listing.seller) + 1)
+}
+
+// With no postage to be saved by sharing, there's just one right answer: each request in turn takes
+// the best copy that's left.
+pub fn Audit.expect_plain_queue(self) {
+  var model = Audit { market: @market, outcome: Outcome { shipments: [], misses: [], unsold: [] } }
+  for request in @market.requests.sorted_by(it => it.placed) {
+    choices = @market.listings.filter(
+      it => model.winner(it.id) is none and model.could_add([(request, it)])
+    )
+    best = choices.min_by(it => (@cost(it, 1), -Int(it.condition), @is_contested(it))) else continue
+    postage = Amount.units(@postage(best.seller, 1))
+    model.outcome.shipments.push(Shipment {
+      buyer: request.buyer,
+      seller: best.seller,
+      lines: [
+        Line { request: request.id, listing: best.id, price: best.price, postage_share: postage },
+      ],
+      postage,
+      total: best.price + postage,
+    })
+  }
+
+  for listing in @market.listings { expect @winner(listing.id) == model.winner(listing.id) }
 }

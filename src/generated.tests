@@ -74,3 +74,9 @@ test "so do the first few thousand markets" {
   set_time_limit(120s)
   for seed in 0..3000 { expect_good_settlement(u64(seed)) }
 }
+
+test "with flat postage, it matches a plain queue" (seed: u64) {
+  var market = crowded_market(seed)
+  for edit seller in market.sellers { seller.postage.first_book = seller.postage.each_further }
+  Audit { market, outcome: settle(market).outcome() }.expect_plain_queue()
+}
