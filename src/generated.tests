@@ -69,10 +69,16 @@ fn expect_good_settlement(seed: u64) {
 
 test "a settlement keeps every rule" (seed: u64) { expect_good_settlement(seed) }
 
-// Generated seeds favor a few values, and a parcel breaks up in only a few markets of a hundred.
+// Generated seeds favor a few values, and few markets end with a parcel that has fallen apart.
 test "so do the first few thousand markets" {
   set_time_limit(120s)
   for seed in 0..3000 { expect_good_settlement(u64(seed)) }
+}
+
+// A longer search found these. In each, a newer request ends up with a copy that an older one
+// wanted.
+test "so do markets where the order of age can't be kept" {
+  expect_good_settlement(each(15182, 17798, 25507, 28309, 34890))
 }
 
 test "with flat postage, it matches a plain queue" (seed: u64) {

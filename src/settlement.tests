@@ -142,6 +142,17 @@ test "a request whose parcel falls apart keeps its place in the queue" {
   ]
 }
 
+// Each buyer needs a pair, and one book of each pair is wanted by another buyer's older request.
+test "three parcels that break each other up in a circle still settle" {
+  listings = ["attic/emma", "attic/kim", "attic/nana"].map(id => listed(id, 10))
+  ids = ["ann/emma", "bo/kim", "cy/nana", "ann/kim", "bo/nana", "cy/emma"]
+  settlement = settle(sample(listings, ids.map(id => wanted(id, 12.50))))
+  expect settlement.sold() == ["ann/emma attic/emma 12.50", "ann/kim attic/kim 12.50"]
+  expect settlement.missed()[0]
+    == "bo/kim: its parcel lost attic/nana, so attic/kim would cost 14.00 with postage, "
+      + "over the top price of 12.50"
+}
+
 test "a miss names the copy that came closest" {
   listings = [
     listed("attic/emma", 1, :poor),
