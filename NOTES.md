@@ -3,9 +3,12 @@
 ## Open questions
 - **What is a book's share of postage?** We split a parcel's postage evenly. Letting a book with a
   generous top price carry another's share would fill more requests, but is the looser reading.
-- **Over what period are contested copies limited?** We count them for one day's settlement.
+- **Over what period are contested copies limited?** We count them for one day's settlement, so
+  settling the leftovers starts the count again.
+- **May a buyer pass that limit if nobody else takes the copy?** We say no. The copy stays unsold,
+  and is offered again with the leftovers.
 - **When does a parcel lose a book?** We cover two cases: an older request takes the copy while the
-  day is being settled, and a seller withdraws it afterward.
+  day is being settled, and a seller withdraws it afterward. A buyer can't cancel.
 
 ## Rules that must always hold
 1. A copy goes to one buyer, and a request gets at most one copy.
@@ -13,5 +16,49 @@
 3. I never pay more than my top price, counting my share of postage, even if the parcel loses a book.
 4. My parcels never take me past my monthly budget.
 5. Nobody wins more contested copies in a day than the limit.
-6. Another buyer's newer request doesn't get a copy that I missed and could have bought by itself.
+6. When a day is settled, another buyer's newer request doesn't get a copy that I missed and could
+   have bought by itself, within my budget and the contested limit.
 7. If my request isn't filled, I'm told why, and the reason is true.
+
+## Other rules
+**Input**
+- Amounts are in one currency, with two decimal places, from 0 to 1,000,000,000.
+- Editions and ids match only if their text is exactly the same.
+- The whole day is refused for a repeated id, an unknown buyer, seller or field, a request placed
+  after the day, or postage that's higher for a further book than for the first.
+- A budget is for the calendar month of the day being settled.
+
+**Postage**
+- A buyer gets one parcel a day from each seller, at one rate for the first book and another for
+  each further one.
+- The first books in a parcel pay the odd cents, but every top price has to cover the rounded-up share.
+
+**Who gets what**
+- Requests that were placed on the same date are served in the order that they were given.
+- A request takes the copy that adds least to its buyer's bill. Ties go to the better condition, then
+  to a copy that nobody holds, then to an uncontested one, and then to the first listed.
+- If no copy is within its top price, it brings along as few of the buyer's waiting requests as will
+  share the postage enough: the oldest, or else the cheapest, or else the uncontested.
+- The search is greedy. It can miss a parcel that needs three or more books at once, and it never
+  moves a filled request's book just to help another request.
+- An older request may take a copy from another buyer's newer one. Requests that lose their books go
+  again at once, but don't get back any budget or contested wins that their buyer has used since.
+- A request that relies on shared postage can take a given copy that way only once, since parcels can
+  break each other up in a circle. So, rarely, such a request loses a copy to a newer one.
+- A filled request swaps to an unsold copy if that lowers the bill and its parcel can spare it.
+
+**Contested copies**
+- A request is a rival for a copy if the edition and condition suit it, the buyer's budget covers the
+  copy, and its top price would if all the buyer's suitable requests shared that seller's postage.
+- A copy is contested if it has rivals from two or more buyers, unless each rival can afford, with
+  full postage, at least as many copies as this one has rivals. That's fixed at the start of the day.
+
+**Withdrawals**
+- After a withdrawal, books that are still within their top prices stay where they are, though their
+  shares may rise. Waiting requests are offered only the unsold copies, oldest first.
+
+**Misses**
+- A miss gives one reason, about the copy that came closest. In order, that's one kept back by the
+  contested limit, by the budget or by a parcel that lost a book, then one that was withdrawn or went
+  to another request, then the cheapest that's too dear, and then the best in too low a condition.
+- A reason never names another buyer or their request.
