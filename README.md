@@ -62,7 +62,7 @@ whatever sales and withdrawals are made:
 - No book's price plus its share of postage is over its top price. The shares are even to within a
   cent, and add up to the parcel's postage.
 - When a parcel loses a copy, any other book that leaves with it would be over its top price if it
-  were put back alone.
+  were put back alone, with its share rounded up to the cent.
 - A buyer's parcels, with postage, never cost more than their account's allowance. An allowance is
   the monthly budget less that month's spending, or nothing if that's all gone.
 - A buyer never holds more copies that are marked as contested than the limit.
