@@ -1,4 +1,4 @@
-import ./market { Request }
+import ./market { Listing, Request }
 import ./samples { january, listed, sample, wanted }
 
 // Each filled request, with its copy and what it pays including postage.
@@ -277,4 +277,61 @@ test "a request leaves the cheapest copy to a companion that can use no other" {
   listings = [listed("attic/emma", 9), listed("attic/kim", 10), listed("attic/kim/2", 10)]
   expect settle(sample(listings, [wanted("ann/emma+kim", 12.50), wanted("ann/emma", 11.50)])).sold()
     == ["ann/emma attic/emma 11.50", "ann/emma+kim attic/kim 12.50"]
+}
+
+// Bo's newer requests make Emma and Kim contested, and Ann's first request uses up her limit.
+fn at_contested_limit(listings: List<Listing>, request: Request) -> Market {
+  requests = [wanted("ann/emma", 20), request, wanted("bo/emma", 20), wanted("bo/kim", 20)]
+  Market { ..sample([listed("attic/emma", 10)] + listings, requests), contested_limit: 1 }
+}
+
+test "a copy that only the contested limit keeps back is closer than one that's over budget" {
+  var listings: List<Listing> = [listed("barn/nana", 83), listed("barn/kim", 10)]
+  if each(false, true) { listings.reverse() }
+  expect settle(at_contested_limit(listings, wanted("ann/kim+nana", 90))).missed()[0]
+    == "ann/kim+nana: getting barn/kim would pass the limit on contested copies"
+  expect settle(at_contested_limit(listings, wanted("ann/nana", 90))).missed()[0]
+    == "ann/nana: getting barn/nana would add 87.00, with 86.00 left in the month's budget"
+}
+
+test "a copy that's over both the budget and the contested limit is blamed on the budget" {
+  var market = at_contested_limit([listed("barn/kim", 10)], wanted("ann/kim", 20))
+  market.buyers[0].monthly_budget = 27.99
+  expect settle(market).missed()[0]
+    == "ann/kim: getting barn/kim would add 14.00, with 13.99 left in the month's budget"
+}
+
+// Ann takes the attic's Emma, and then starts a parcel at the barn, where Emma would add less. Bo
+// and Cy make copies of Emma contested, but have spent their budgets on older requests.
+fn swap_at_limit(attic_emma: Listing) -> Market {
+  listings = [
+    attic_emma,
+    listed("attic/nana", 90),
+    listed("attic/nana/2", 90),
+    listed("barn/emma", 11),
+    listed("barn/kim", 10),
+  ]
+  requests = [
+    wanted("bo/nana", 99),
+    wanted("cy/nana", 99),
+    wanted("ann/emma", 20, :fair),
+    wanted("ann/kim", 20),
+    wanted("bo/emma", 20),
+    wanted("cy/emma", 20),
+  ]
+  Market { ..sample(listings, requests), contested_limit: 1 }
+}
+
+test "a buyer at the contested limit may swap one contested copy for another" {
+  settlement = settle(swap_at_limit(listed("attic/emma", 10)))
+  expect settlement.demand.is_contested.items == [true, false, false, true, false]
+  expect settlement.sold().first_items(2) == ["ann/emma barn/emma 13.50", "ann/kim barn/kim 12.50"]
+}
+
+test "a swap from an uncontested copy to a contested one needs room under the limit" {
+  market = swap_at_limit(listed("attic/emma", 10, :fair))
+  expect settle(market).sold().first_items(2)
+    == ["ann/emma barn/emma 13.50", "ann/kim barn/kim 12.50"]
+  expect settle(Market { ..market, contested_limit: 0 }).sold().first_items(2)
+    == ["ann/emma attic/emma 14.00", "ann/kim barn/kim 14.00"]
 }
