@@ -79,16 +79,22 @@ fn Audit.contested_left(self, buyer: Str) -> Int {
   @market.contested_limit - lines.count(line => @is_contested(@listing(line.listing)))
 }
 
+// What these copies, all from one seller, would add to the buyer's bill.
+fn Audit.added_cost(self, buyer: Str, books: [Listing]) -> Int {
+  seller = books[0].seller
+  size = @parcel_size(buyer, seller)
+  books.sum(it => it.price.units) + @postage(seller, size + books.size) - @postage(seller, size)
+}
+
 // Whether one buyer's requests could add these copies, all from one seller, to what they've won.
 fn Audit.could_add(self, pairs: [(Request, Listing)]) -> Bool {
   (buyer, seller) = (pairs[0].0.buyer, pairs[0].1.seller)
   size = @parcel_size(buyer, seller)
-  postage = @postage(seller, size + pairs.size) - @postage(seller, size)
   pairs.all(
     ((request, it)) => suits(request, it)
       and @cost(it, size + pairs.size) <= request.top_price.units
   )
-    and pairs.sum(((_, it)) => it.price.units) + postage <= @budget_left(buyer)
+    and @added_cost(buyer, pairs.map(((_, it)) => it)) <= @budget_left(buyer)
     and pairs.count(((_, it)) => @is_contested(it)) <= @contested_left(buyer)
 }
 
@@ -163,7 +169,8 @@ pub fn Audit.expect_kept(self, before: Outcome) {
   }
 }
 
-// Rule 7.
+// Rule 7. It isn't enough for a reason to state a fact. The budget or the contested limit may only
+// be blamed for a purchase that the top prices allow.
 pub fn Audit.expect_true_reasons(self) {
   for miss in @outcome.misses { expect @is_true(miss) }
 }
@@ -181,9 +188,13 @@ fn Audit.is_true(self, miss: Miss) -> Bool {
       and @listing(it.lost).seller == @listing(it.listing).seller
     :over_budget(it) => @is_blocked(request, it.listing)
       and it.added_cost.units > it.left.units == @budget_left(miss.buyer)
+      and @any_purchase(request, @listing(it.listing), books => {
+        @added_cost(miss.buyer, books) == it.added_cost.units
+      })
     :contested_limit(it) => @is_blocked(request, it.listing)
-      and @contested_left(miss.buyer) < @market.listings.count(one => {
-        one.seller == @listing(it.listing).seller and @is_contested(one)
+      and @any_purchase(request, @listing(it.listing), books => {
+        @added_cost(miss.buyer, books) <= @budget_left(miss.buyer)
+          and books.count(book => @is_contested(book)) > @contested_left(miss.buyer)
       })
     :withdrawn(it) => @withdrawn.has(it.listing) and suits(request, @listing(it.listing))
     :went_to_older(it) => @winner(it.listing) is some(winner) and @is_older(winner, request)
@@ -191,6 +202,57 @@ fn Audit.is_true(self, miss: Miss) -> Bool {
     :went_to_own_request(it) =>
       @winner(it.listing) == @request(it.request) and @request(it.request).buyer == miss.buyer
   }
+}
+
+fn Audit.fits(self, request: Request, listing: Listing, parcel_size: Int) -> Bool {
+  suits(request, listing) and @cost(listing, parcel_size) <= request.top_price.units
+}
+
+// Whether the copy is unsold, or is held by another buyer's newer request.
+fn Audit.is_open_to(self, request: Request, listing: Listing) -> Bool {
+  winner = @winner(listing.id) else return not @withdrawn.has(listing.id)
+  winner.buyer != request.buyer and @is_older(request, winner)
+}
+
+// Tries every way for the request to buy this copy within all the top prices, by itself or with the
+// buyer's other waiting requests. It leaves the budget and the contested limit to `is_wanted`.
+fn Audit.any_purchase(
+  self,
+  request: Request,
+  listing: Listing,
+  is_wanted: fn([Listing]) -> Bool,
+) -> Bool {
+  others = @outcome.misses
+    .filter(miss => miss.buyer == request.buyer and miss.request != request.id)
+    .map(miss => @request(miss.request))
+  shelf = @market.listings.filter(it => it.seller == listing.seller and it != listing)
+  for count in 0..=others.size {
+    size = @parcel_size(request.buyer, listing.seller) + 1 + count
+    if not (@fits(request, listing, size) and @is_open_to(request, listing)) { continue }
+    choices = others.map(other => {
+      shelf.filter(it => @fits(other, it, size) and @is_open_to(other, it)).map(it => it.id)
+    })
+
+    for ids in selections(choices, count) {
+      if is_wanted([listing] + ids.map(id => @listing(id))) { return true }
+    }
+  }
+
+  false
+}
+
+// Every set of `count` different ids that takes at most one from each list.
+fn selections(choices: [List<Text>], count: Int) -> List<List<Text>> {
+  var found = Set.of([List<Text>()])
+  for ids in choices {
+    for so_far in found.keys().filter(it => it.size < count) {
+      for id in ids {
+        if not so_far.has(id) { found.add((so_far + [id]).sorted()) }
+      }
+    }
+  }
+
+  found.keys().filter(it => it.size == count)
 }
 
 fn Audit.is_blocked(self, request: Request, id: Str) -> Bool {

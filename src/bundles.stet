@@ -2,13 +2,13 @@
 // seller and share the postage. Those books are its companions, and together they're a bundle.
 part of settlement
 
-// Takes one request's available books, and returns those that are worth building a bundle for.
+// Takes books that are too dear for one request by themselves, and returns those that are worth
+// building a bundle for.
 //
-// Only their top price may be in the way. And of a seller's contested copies, or of their others,
-// the two cheapest will do: a companion may need one of them, but a third has nothing more to offer
-// a pair. Trying them all takes minutes when an edition is common.
-fn Settlement.bundle_starters(self, books: [Book]) -> List<Book> {
-  var too_dear = books.filter(book => @refusal([book]) == :over_top_price)
+// Of a seller's contested copies, or of their others, the two cheapest will do: a companion may
+// need one of them, but a third has nothing more to offer a pair. Trying them all takes minutes
+// when an edition is common.
+fn Settlement.bundle_starters(self, take too_dear: List<Book>) -> List<Book> {
   too_dear.sort_by(book => (@shelf_of(book), book.price, -@grade(book)))
   too_dear.chunks_by(book => @shelf_of(book)).flat_map(shelf => copy shelf.first_items(2))
 }
@@ -18,30 +18,27 @@ fn Settlement.shelf_of(self, book: Book) -> (SellerId, Bool) {
 }
 
 // Finds the smallest bundle for a book. If some met their top prices and the account refused them
-// all, it fails with the reason for the first.
-fn Settlement.bundle(self, book: Book) -> Offer {
+// all, it fails with the refusal that came closest.
+fn Settlement.bundle(self, book: Book, companions: Companions) -> Offer {
   buyer = @catalog.buyer_of[book.request]
   seller = @catalog.seller_of[book.listing]
   postage = @catalog.postage(seller)
-  by_age = @companions(buyer, seller)
-
-  // The oldest requests come first. If the budget or the contested limit won't allow those, it may
-  // allow the cheapest or the uncontested.
-  by_price = by_age.sorted_by(other => other.price)
-  preferences = [by_age, by_price, by_price.sorted_by(other => other.is_contested)]
-
   already_in_parcel = @ledger.account(buyer).parcel_size(seller)
   var refusal = Refusal.over_top_price
-  for count in 2..=by_age.size {
+  for count in 2..=companions.by_age.size {
     size = already_in_parcel + count
+
+    // From here on, every bundle would be further over the budget than one that's been tried.
+    least_cost = book.price + companions.by_price[0].price * (count - 1)
+    if refusal is :over_budget(added_cost) and least_cost >= added_cost { break }
 
     // A larger parcel with the same shares lets in no new books, so it can't do any better.
     is_no_cheaper = count > 2 and postage.largest_share(size) == postage.largest_share(size - 1)
     if is_no_cheaper or not book.fits(postage, size) { continue }
-    for candidates in preferences {
+    for candidates in companions.preferences() {
       books = fill_bundle(book, candidates, count, other => other.fits(postage, size)) else continue
       return @offer(books) catch reason {
-        if refusal is :over_top_price { refusal = reason }
+        if is_closer(reason, refusal) { refusal = reason }
         continue
       }
     }
@@ -50,9 +47,27 @@ fn Settlement.bundle(self, book: Book) -> Offer {
   fail refusal
 }
 
-// The books that the buyer's waiting requests could have from this seller, oldest request first and
-// then cheapest first.
-fn Settlement.companions(self, buyer: BuyerId, seller: SellerId) -> List<Book> {
+// Whether a bundle that was refused for `a` came closer to being bought than one refused for `b`.
+fn is_closer(a: Refusal, b: Refusal) -> Bool {
+  match (a, b) {
+    (:over_budget(less), :over_budget(more)) => less < more
+    (:contested_limit, _) | (_, :over_top_price) => true
+    else => false
+  }
+}
+
+// The books that a buyer's waiting requests could have from one seller, in three orders.
+data Companions { by_age: List<Book>, by_price: List<Book>, uncontested_first: List<Book> }
+
+// The oldest requests come first. If the budget or the contested limit won't allow those, it may
+// allow the cheapest or the uncontested.
+fn Companions.preferences(self) -> [[Book]; 3] {
+  [@by_age[..], @by_price[..], @uncontested_first[..]]
+}
+
+// The companions for a book, from its buyer and its seller.
+fn Settlement.companions(self, first: Book) -> Companions {
+  (buyer, seller) = (@catalog.buyer_of[first.request], @catalog.seller_of[first.listing])
   var books = List<Book>()
   for want in @demand.wants_from(@catalog, buyer, seller) {
     if @ledger.sale_to(want.request) is not none { continue }
@@ -60,7 +75,9 @@ fn Settlement.companions(self, buyer: BuyerId, seller: SellerId) -> List<Book> {
     if @is_available(book) { books.push(book) }
   }
 
-  books.sorted_by(book => (book.request, book.price))
+  by_age = books.sorted_by(book => (book.request, book.price))
+  by_price = by_age.sorted_by(book => book.price)
+  Companions { by_age, by_price, uncontested_first: by_price.sorted_by(book => book.is_contested) }
 }
 
 // Adds the first candidates that fit until there are `count` books, with no request or copy twice.

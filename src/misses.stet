@@ -2,11 +2,31 @@
 // from the finished settlement, so that it agrees with the parcels that the buyer sees.
 part of settlement
 
-fn Settlement.explain(self, request: RequestId) -> Reason {
+// Oldest request first.
+fn Settlement.misses(self) -> List<Miss> {
+  waiting = @catalog.request_ids().filter(request => @ledger.sale_to(request) is none)
+  var reasons = SideTable<RequestId, Reason>.filled(@catalog.market.requests, :not_listed)
+
+  // A dealer may have hundreds of misses, so those of one buyer share their lists of companions.
+  for _, requests in waiting.group_by(request => @catalog.buyer_of[request]) {
+    var companions = Map<SellerId, Companions>()
+    for request in requests { reasons[request] = @explain(request, edit companions) }
+  }
+
+  waiting.map(id => Miss {
+    request: @catalog.request(id).id,
+    buyer: @catalog.request(id).buyer,
+    reason: reasons[id],
+  })
+}
+
+fn Settlement.explain(self, request: RequestId, edit known: Map<SellerId, Companions>) -> Reason {
   listings = @catalog.editions_listed(request)
   var reasons = listings.map(listing => @obstacle(request, listing))
-  for book in @bundle_starters(@available_books(request)) {
-    _ = @bundle(book) catch refusal {
+  too_dear = @available_books(request).filter(book => @cost_of(book) > book.top_price)
+  for book in @bundle_starters(too_dear) {
+    companions = known.get_or_insert_by(@catalog.seller_of[book.listing], () => @companions(book))
+    _ = @bundle(book, companions) catch refusal {
       reasons.push(@refused(book, refusal))
       continue
     }
@@ -59,6 +79,8 @@ fn Settlement.obstacle(self, request: RequestId, listing: ListingId) -> Reason {
     return :went_to_older(OneCopy { listing: id })
   }
 
+  // The account looks at the budget first, but no budget would buy a book that's too dear.
+  if @cost_of(book) > book.top_price { return @too_dear(book) }
   if @refusal([book]) is some(refusal) { return @refused(book, refusal) }
   if sale is none { panic("the last round would have sold this copy") }
   :went_to_newer(OneCopy { listing: id })
@@ -75,11 +97,15 @@ fn Settlement.refused(self, book: Book, refusal: Refusal) -> Reason {
   }
 }
 
-// The cost is what the book would come to if it joined the buyer's parcel from that seller.
-fn Settlement.too_dear(self, book: Book) -> Reason {
+// What the book would come to if it joined the buyer's parcel from that seller.
+fn Settlement.cost_of(self, book: Book) -> Amount {
   seller = @catalog.seller_of[book.listing]
   size = @ledger.account(@catalog.buyer_of[book.request]).parcel_size(seller) + 1
-  cost = book.cost(@catalog.postage(seller), size)
+  book.cost(@catalog.postage(seller), size)
+}
+
+fn Settlement.too_dear(self, book: Book) -> Reason {
+  cost = @cost_of(book)
   (listing, top_price) = (@catalog.listing(book.listing).id, book.top_price)
   if @pushed_out.get(want_of(book)) is some(lost) {
     return :parcel_lost_book(LostBook { listing, lost: @catalog.listing(lost).id, cost, top_price })

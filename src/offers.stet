@@ -11,7 +11,9 @@ fn Settlement.best_offer(self, request: RequestId) -> Offer? {
   // Other requests are only brought along if this one can't be filled without them.
   var offers = books.filter_map(book => @offer([book]) catch _ { none })
   if offers.is_empty() {
-    offers = @bundle_starters(books).filter_map(book => @bundle(book) catch _ { none })
+    too_dear = books.filter(book => @refusal([book]) == :over_top_price)
+    offers = @bundle_starters(too_dear)
+      .filter_map(book => @bundle(book, @companions(book)) catch _ { none })
   }
 
   offers.min_by(offer => @rank(offer))

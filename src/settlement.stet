@@ -121,18 +121,12 @@ fn Settlement.take_back(edit self, listing: ListingId) -> List<Book> {
 }
 
 pub fn Settlement.outcome(self) -> Outcome {
-  var outcome = Outcome { shipments: [], misses: [], unsold: [] }
+  var outcome = Outcome { shipments: [], misses: @misses(), unsold: [] }
   for buyer: BuyerId, _ in @catalog.market.buyers {
     parcels = @ledger.account(buyer).parcels
     for seller in parcels.keys().sorted() {
       parcel = parcels[seller]
       if not parcel.books.is_empty() { outcome.shipments.push(@shipment(buyer, seller, parcel)) }
-    }
-  }
-
-  for id: RequestId, request in @catalog.market.requests {
-    if @ledger.sale_to(id) is none {
-      outcome.misses.push(Miss { request: request.id, buyer: request.buyer, reason: @explain(id) })
     }
   }
 

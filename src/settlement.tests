@@ -189,6 +189,31 @@ test "a bundle that's over budget is blamed on the budget" {
   ]
 }
 
+test "neither the budget nor the contested limit is blamed for a copy that's too dear anyway" {
+  var market =
+    sample([listed("attic/emma", 10)], [wanted("ann/emma", 13), wanted("ann/emma/2", 13)])
+  if each(false, true) {
+    market.buyers[0].monthly_budget = 10
+  } else {
+    market.requests.extend([wanted("bo/emma", 20), wanted("cy/emma", 20)])
+    market.contested_limit = 0
+  }
+
+  expect settle(market).missed().first_items(2) == [
+    "ann/emma: attic/emma would cost 14.00 with postage, over the top price of 13.00",
+    "ann/emma/2: attic/emma would cost 14.00 with postage, over the top price of 13.00",
+  ]
+}
+
+test "a budget is told the cost of the cheapest bundle, even if one book alone is over it" {
+  listings = [listed("attic/emma", 10), listed("attic/kim", 30), listed("attic/nana", 5)]
+  var market =
+    sample(listings, [wanted("ann/emma", 13), wanted("ann/kim", 99), wanted("ann/nana", 8)])
+  market.buyers[0].monthly_budget = 10
+  expect settle(market).missed()[0]
+    == "ann/emma: getting attic/emma would add 20.00, with 10.00 left in the month's budget"
+}
+
 test "a miss names the book that its parcel lost" {
   listings = [listed("attic/emma", 10), listed("attic/kim", 10)]
   requests = [wanted("ann/emma", 13), wanted("bo/kim", 20), wanted("ann/kim", 20)]
