@@ -9,6 +9,9 @@
   and is offered again with the leftovers.
 - **When does a parcel lose a book?** We cover two cases: an older request takes the copy while the
   day is being settled, and a seller withdraws it afterward. A buyer can't cancel.
+- **Which reason is given when several things keep one copy from a request?** We give the first of
+  its condition, its price, a withdrawal or an older request, the budget, the contested limit, and a
+  newer request. So a larger budget may still meet the contested limit.
 
 ## Rules that must always hold
 1. A copy goes to one buyer, and a request gets at most one copy.
@@ -18,7 +21,8 @@
 5. Nobody wins more contested copies in a day than the limit.
 6. When a day is settled, another buyer's newer request doesn't get a copy that I missed and could
    have bought by itself, within my budget and the contested limit.
-7. If my request isn't filled, I'm told why, and the reason is true.
+7. If my request isn't filled, I'm told why. The reason is true, and nothing else is blamed for a copy
+   that was too dear for me anyway.
 
 ## Other rules
 **Input**
@@ -61,4 +65,8 @@
 - A miss gives one reason, about the copy that came closest. In order, that's one kept back by the
   contested limit, by the budget or by a parcel that lost a book, then one that was withdrawn or went
   to another request, then the cheapest that's too dear, and then the best in too low a condition.
+- The budget or the contested limit is blamed only for a purchase that all its top prices allow.
+- A copy that was withdrawn or went to another buyer's older request is called too dear instead, unless
+  the top price covers it alone, or in the largest parcel that the buyer's requests could fill from
+  that seller. Any other copy is priced in the buyer's parcel as it stands.
 - A reason never names another buyer or their request.

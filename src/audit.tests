@@ -169,8 +169,8 @@ pub fn Audit.expect_kept(self, before: Outcome) {
   }
 }
 
-// Rule 7. It isn't enough for a reason to state a fact. The budget or the contested limit may only
-// be blamed for a purchase that the top prices allow.
+// Rule 7. It isn't enough for a reason to state a fact: nothing else may be blamed for a copy that
+// was too dear anyway.
 pub fn Audit.expect_true_reasons(self) {
   for miss in @outcome.misses { expect @is_true(miss) }
 }
@@ -196,12 +196,39 @@ fn Audit.is_true(self, miss: Miss) -> Bool {
         @added_cost(miss.buyer, books) <= @budget_left(miss.buyer)
           and books.count(book => @is_contested(book)) > @contested_left(miss.buyer)
       })
-    :withdrawn(it) => @withdrawn.has(it.listing) and suits(request, @listing(it.listing))
-    :went_to_older(it) => @winner(it.listing) is some(winner) and @is_older(winner, request)
-    :went_to_newer(it) => @winner(it.listing) is some(winner) and @is_older(request, winner)
-    :went_to_own_request(it) =>
-      @winner(it.listing) == @request(it.request) and @request(it.request).buyer == miss.buyer
+    :withdrawn(it) => @withdrawn.has(it.listing) and @is_within_reach(request, @listing(it.listing))
+    :went_to_older(it) => @winner(it.listing) is some(winner)
+      and winner.buyer != miss.buyer
+      and @is_older(winner, request)
+      and @is_within_reach(request, @listing(it.listing))
+    :went_to_newer(it) => @winner(it.listing) is some(winner)
+      and winner.buyer != miss.buyer
+      and @is_older(request, winner)
+      and @could_add([(request, @listing(it.listing))])
+    :went_to_own_request(it) => @winner(it.listing) == @request(it.request)
+      and @request(it.request).buyer == miss.buyer
+      and @fits(request, @listing(it.listing), @size_with(request, @listing(it.listing)))
   }
+}
+
+// The size of the buyer's parcel if the request had this copy, and the rest stayed as it is.
+fn Audit.size_with(self, request: Request, listing: Listing) -> Int {
+  is_in_parcel = @winner(listing.id)?.buyer == request.buyer
+  @parcel_size(request.buyer, listing.seller) + if is_in_parcel { 0 } else { 1 }
+}
+
+// Whether the top price covers the copy alone, or in some parcel that the buyer's requests could
+// fill if they had the seller to themselves.
+fn Audit.is_within_reach(self, request: Request, listing: Listing) -> Bool {
+  requests = @market.requests.filter(it => it.buyer == request.buyer)
+  shelf = @market.listings.filter(it => it.seller == listing.seller)
+  for size in 1..=requests.size {
+    if not @fits(request, listing, size) { continue }
+    choices = requests.map(other => shelf.filter(it => @fits(other, it, size)).map(it => it.id))
+    if not selections(choices, size).is_empty() { return true }
+  }
+
+  false
 }
 
 fn Audit.fits(self, request: Request, listing: Listing, parcel_size: Int) -> Bool {
@@ -262,9 +289,7 @@ fn Audit.is_blocked(self, request: Request, id: Str) -> Bool {
 fn Audit.is_too_dear(self, request: Request, id: Str, cost: Int) -> Bool {
   listing = @listing(id)
   suits(request, listing)
-    and request.top_price.units
-      < cost
-      == @cost(listing, @parcel_size(request.buyer, listing.seller) + 1)
+    and request.top_price.units < cost == @cost(listing, @size_with(request, listing))
 }
 
 // With no postage to be saved by sharing, there's just one right answer: each request in turn takes

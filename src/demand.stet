@@ -1,5 +1,6 @@
 // Which copies each request might buy, and which copies are contested. This is worked out once,
 // before any turn, so it doesn't depend on who wins what.
+import graph
 import ./catalog { Catalog }
 import ./market { BuyerId, ListingId, RequestId, SellerId }
 import ./money { Amount }
@@ -12,6 +13,10 @@ pub type Demand {
   pub readonly by_request: SideTable<RequestId, List<ListingId>>,  // In listing order.
   by_buyer: SideTable<BuyerId, List<Want>>,                        // By seller, and then by age.
   pub readonly is_contested: SideTable<ListingId, Bool>,
+
+  // The most books that a buyer's requests could put in one parcel, if they had the seller to
+  // themselves and no budget. It's left out unless it's at least 2.
+  largest_parcels: Map<(BuyerId, SellerId), Size>,
 }
 
 pub fn Demand.new(catalog: Catalog) -> Demand {
@@ -29,12 +34,15 @@ pub fn Demand.new(catalog: Catalog) -> Demand {
 
   for edit listings in by_request.items { listings.sort() }
   is_contested = find_contested(catalog, by_request)
-  Demand { by_request, by_buyer, is_contested }
+  largest_parcels = find_largest_parcels(catalog, by_buyer)
+  Demand { by_request, by_buyer, is_contested, largest_parcels }
 }
 
-pub fn Demand.wants(self, request: RequestId, listing: ListingId) -> Bool {
-  listings = @by_request[request]
-  listings.get(listings.partition_point(other => other < listing)) == listing
+// Whether the top price covers the copy alone, or in the largest parcel that the buyer could fill.
+pub fn Demand.is_within_reach(self, catalog: Catalog, want: Want) -> Bool {
+  shelf = (catalog.buyer_of[want.request], catalog.seller_of[want.listing])
+  fits(catalog, want, 1)
+    or (@largest_parcels.get(shelf) is some(size) and fits(catalog, want, size))
 }
 
 // All that the buyer wants from one seller, oldest request first.
@@ -55,11 +63,56 @@ fn wants_of_buyer(catalog: Catalog, requests: [RequestId]) -> List<Want> {
   suitable.sort_by_int(want => Int(catalog.seller_of[want.listing]))
   var wants = List<Want>()
   for shelf in suitable.chunks_by(want => catalog.seller_of[want.listing]) {
-    largest_parcel = shelf.chunks_by(want => want.request).size
-    wants.extend(shelf.filter(want => fits(catalog, want, largest_parcel)))
+    sharers = shelf.chunks_by(want => want.request).size
+    wants.extend(shelf.filter(want => fits(catalog, want, sharers)))
   }
 
   wants
+}
+
+fn find_largest_parcels(
+  catalog: Catalog,
+  by_buyer: SideTable<BuyerId, List<Want>>,
+) -> Map<(BuyerId, SellerId), Size> {
+  var sizes = Map<(BuyerId, SellerId), Size>()
+  for wants in by_buyer.items {
+    for shelf in wants.chunks_by(want => catalog.seller_of[want.listing]) {
+      size = largest_parcel(catalog, shelf)
+      if size < 2 { continue }
+      sizes[(catalog.buyer_of[shelf[0].request], catalog.seller_of[shelf[0].listing])] = size
+    }
+  }
+
+  sizes
+}
+
+// Takes what one buyer wants from one seller, by request. A smaller parcel has larger shares, so
+// this hopes for a book for every request, and lowers its hopes until that many books fit.
+fn largest_parcel(catalog: Catalog, shelf: [Want]) -> Size {
+  var size = shelf.chunks_by(want => want.request).size
+  while size > 1 {
+    filled = most_books(shelf.filter(want => fits(catalog, want, size)))
+    if filled >= size { break }
+    size = filled
+  }
+
+  size
+}
+
+// The most of these wants that can be met at once, with no request or copy used twice.
+fn most_books(wants: [Want]) -> Size {
+  if wants.size <= 1 { return wants.size }
+
+  var requests = Map<RequestId, Int>(), copies = Map<ListingId, Int>(), edges = List<(Int, Int)>()
+  for want in wants {
+    request_node = requests.get_or_insert(want.request, requests.size + copies.size)
+    copy_node = copies.get_or_insert(want.listing, requests.size + copies.size)
+    edges.push((request_node, copy_node))
+  }
+
+  network = graph.Network.undirected(requests.size + copies.size, edges)
+    else panic("every node was numbered above")
+  network.maximum_matching().count(partner => partner is not none) / 2
 }
 
 fn fits(catalog: Catalog, want: Want, parcel_size: Size) -> Bool {

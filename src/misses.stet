@@ -23,7 +23,7 @@ fn Settlement.misses(self) -> List<Miss> {
 fn Settlement.explain(self, request: RequestId, edit known: Map<SellerId, Companions>) -> Reason {
   listings = @catalog.editions_listed(request)
   var reasons = listings.map(listing => @obstacle(request, listing))
-  too_dear = @available_books(request).filter(book => @cost_of(book) > book.top_price)
+  too_dear = @available_books(request).filter(book => @is_too_dear(book))
   for book in @bundle_starters(too_dear) {
     companions = known.get_or_insert_by(@catalog.seller_of[book.listing], () => @companions(book))
     _ = @bundle(book, companions) catch refusal {
@@ -67,20 +67,21 @@ fn Settlement.obstacle(self, request: RequestId, listing: ListingId) -> Reason {
   book = @book(request, listing)
   sale = @ledger.sale_of(listing)
   if sale is some(own) and own.buyer == @catalog.buyer_of[request] {
+    if @is_too_dear(book) { return @too_dear(book) }
     return :went_to_own_request(OwnRequest {
       listing: id,
       request: @catalog.request(own.book.request).id,
     })
   }
 
-  if not @demand.wants(request, listing) { return @too_dear(book) }
+  if not @demand.is_within_reach(@catalog, want_of(book)) { return @too_dear(book) }
   if @withdrawn.has(listing) { return :withdrawn(OneCopy { listing: id }) }
   if sale is some(other) and is_older(other.book.request, request) {
     return :went_to_older(OneCopy { listing: id })
   }
 
   // The account looks at the budget first, but no budget would buy a book that's too dear.
-  if @cost_of(book) > book.top_price { return @too_dear(book) }
+  if @is_too_dear(book) { return @too_dear(book) }
   if @refusal([book]) is some(refusal) { return @refused(book, refusal) }
   if sale is none { panic("the last round would have sold this copy") }
   :went_to_newer(OneCopy { listing: id })
@@ -97,12 +98,15 @@ fn Settlement.refused(self, book: Book, refusal: Refusal) -> Reason {
   }
 }
 
-// What the book would come to if it joined the buyer's parcel from that seller.
+// What the book would come to in the buyer's parcel from that seller, as the parcel stands.
 fn Settlement.cost_of(self, book: Book) -> Amount {
-  seller = @catalog.seller_of[book.listing]
-  size = @ledger.account(@catalog.buyer_of[book.request]).parcel_size(seller) + 1
+  (buyer, seller) = (@catalog.buyer_of[book.request], @catalog.seller_of[book.listing])
+  is_in_parcel = @ledger.sale_of(book.listing)?.buyer == buyer
+  size = @ledger.account(buyer).parcel_size(seller) + if is_in_parcel { 0 } else { 1 }
   book.cost(@catalog.postage(seller), size)
 }
+
+fn Settlement.is_too_dear(self, book: Book) -> Bool { @cost_of(book) > book.top_price }
 
 fn Settlement.too_dear(self, book: Book) -> Reason {
   cost = @cost_of(book)

@@ -181,6 +181,33 @@ test "a miss says where the copy went, unless it was too dear anyway" {
   ]
 }
 
+test "a request that the copy was too dear for isn't told that the buyer's other request got it" {
+  var requests: List<Request> = [wanted("ann/emma", each(5, 13.99)), wanted("ann/emma/2", 20)]
+  top_price = requests[0].top_price
+  if each(false, true) { requests.reverse() }
+  expect settle(sample([listed("attic/emma", 10)], requests)).missed()
+    == ["ann/emma: attic/emma would cost 14.00 with postage, over the top price of {top_price}"]
+}
+
+test "a copy that's gone was too dear anyway, unless the buyer could have filled a parcel" {
+  listings = [listed("attic/emma", 10), listed("attic/kim", 10)]
+  (bo, ann) = (wanted("bo/emma", 20), wanted("ann/emma", 12.50))
+  is_withdrawn = each(false, true)
+  gone = if is_withdrawn { "was withdrawn" } else { "went to an older request" }
+  too_dear = "would cost 14.00 with postage, over the top price of 12.50"
+  cases = [
+    (wanted("ann/emma/2", 12.50), too_dear),
+    (wanted("ann/kim", 12.49), too_dear),
+    (wanted("ann/kim", 12.50), gone),
+  ]
+
+  for (companion, reason) in cases {
+    var settlement = settle(sample(listings, [bo, ann, companion]))
+    if is_withdrawn { settlement.withdraw(["attic/emma"]) }
+    expect settlement.missed().has("ann/emma: attic/emma {reason}")
+  }
+}
+
 test "a bundle that's over budget is blamed on the budget" {
   listings = [listed("attic/emma", 50), listed("attic/kim", 50)]
   expect settle(sample(listings, [wanted("ann/emma", 53), wanted("ann/kim", 53)])).missed() == [
