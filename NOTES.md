@@ -49,7 +49,8 @@
   again at once, but don't get back any budget or contested wins that their buyer has used since.
 - A request that relies on shared postage can take a given copy that way only once, since parcels can
   break each other up in a circle. So, rarely, such a request loses a copy to a newer one.
-- A filled request swaps to an unsold copy if that lowers the bill and its parcel can spare it.
+- A filled request swaps to an unsold copy if that lowers the bill and its parcel can spare it. It
+  swaps to a given copy only once, so, rarely, it keeps a dearer one.
 
 **Contested copies**
 - A request is a rival for a copy if the edition and condition suit it, the buyer's budget covers the

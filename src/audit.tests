@@ -2,7 +2,7 @@
 // the outcome, and calls none of the library's code.
 import ./market { Listing, Market, Request }
 import ./money { Amount }
-import ./outcome { Line, Miss, Outcome, Shipment }
+import ./outcome { Line, Miss, Outcome, Reason, Shipment }
 
 pub data Audit { market: Market, outcome: Outcome, withdrawn: List<Text> = [] }
 
@@ -153,6 +153,37 @@ pub fn Audit.expect_nothing_wasted(self) {
   }
 }
 
+// No filled request could lower its buyer's bill by swapping to an unsold copy, unless it has
+// swapped to that one before. An outcome doesn't show those, so `made` has their requests and
+// copies.
+pub fn Audit.expect_no_cheaper_swap(self, made: [(Text, Text)]) {
+  for shipment in @outcome.shipments {
+    for line in shipment.lines {
+      for id in @outcome.unsold {
+        expect not @is_good_swap(shipment, line, @listing(id)) or made.has((line.request, id))
+      }
+    }
+  }
+}
+
+fn Audit.is_good_swap(self, from: Shipment, line: Line, wanted: Listing) -> Bool {
+  (held, size) = (@listing(line.listing), from.lines.size)
+  is_same_parcel = wanted.seller == from.seller
+  new_size = if is_same_parcel { size } else { @parcel_size(from.buyer, wanted.seller) + 1 }
+  if not @fits(@request(line.request), wanted, new_size) { return false }
+
+  saved = held.price.units + @postage(from.seller, size) - @postage(from.seller, size - 1)
+  added =
+    wanted.price.units + @postage(wanted.seller, new_size) - @postage(wanted.seller, new_size - 1)
+  rest_fit = is_same_parcel or from.lines.all(other => {
+    other == line or @fits(@request(other.request), @listing(other.listing), size - 1)
+  })
+
+  added < saved
+    and rest_fit
+    and (@is_contested(held) or not @is_contested(wanted) or @contested_left(from.buyer) > 0)
+}
+
 // A withdrawal takes a book from nobody else, unless it would go over its top price in what's left
 // of its parcel.
 pub fn Audit.expect_kept(self, before: Outcome) {
@@ -166,26 +197,130 @@ pub fn Audit.expect_kept(self, before: Outcome) {
     }
 
     for line in kept { expect @winner(line.listing) == @request(line.request) }
+
+    // Whoever had a book is never told simply that the price or the condition was wrong.
+    for miss in @outcome.misses.filter(
+      it => shipment.lines.any(line => line.request == it.request)
+    ) {
+      expect standing_of(miss.reason) < ranked(:price)
+    }
   }
 }
 
 // Rule 7. It isn't enough for a reason to state a fact: nothing else may be blamed for a copy that
-// was too dear anyway.
+// was too dear anyway, and no other copy may have come closer.
 pub fn Audit.expect_true_reasons(self) {
-  for miss in @outcome.misses { expect @is_true(miss) }
+  for miss in @outcome.misses {
+    expect @is_true(miss)
+    request = @request(miss.request)
+    for listing in @market.listings.filter(it => request.editions.has(it.edition)) {
+      expect standing_of(miss.reason) <= @standing(request, listing)
+      for standing in @pair_standings(request, listing) {
+        expect standing_of(miss.reason) <= standing
+      }
+    }
+  }
+}
+
+// The kinds of miss, closest first, as NOTES.md orders them.
+type Kind =
+  | limit
+  | budget
+  | lost_book
+  | withdrawn
+  | older
+  | newer
+  | own
+  | price
+  | condition
+  | unlisted
+
+// A kind's position, and then what breaks a tie. Lower is closer.
+type Standing = (Int, Int)
+
+fn ranked(kind: Kind, tie: Int = 0) -> Standing { (Int(kind), tie) }
+
+fn standing_of(reason: Reason) -> Standing {
+  match reason {
+    :contested_limit(_) => ranked(:limit)
+    :over_budget(it) => ranked(:budget, it.added_cost.units)
+    :parcel_lost_book(_) => ranked(:lost_book)
+    :withdrawn(_) => ranked(:withdrawn)
+    :went_to_older(_) => ranked(:older)
+    :went_to_newer(_) => ranked(:newer)
+    :went_to_own_request(_) => ranked(:own)
+    :over_top_price(it) => ranked(:price, it.cost.units)
+    :condition_too_low(it) => ranked(:condition, -Int(it.condition))
+    :not_listed => ranked(:unlisted)
+  }
+}
+
+// How close a waiting request came to buying one copy by itself.
+fn Audit.standing(self, request: Request, listing: Listing) -> Standing {
+  if not suits(request, listing) { return ranked(:condition, -Int(listing.condition)) }
+
+  size = @size_with(request, listing)
+  too_dear = ranked(:price, @cost(listing, size))
+  is_own = @winner(listing.id)?.buyer == request.buyer
+  if not is_own and not @is_open_to(request, listing) {
+    if not @is_within_reach(request, listing) { return too_dear }
+    return ranked(if @withdrawn.has(listing.id) { :withdrawn } else { :older })
+  }
+
+  if not @fits(request, listing, size) { return too_dear }
+  if is_own { ranked(:own) } else { @purchase_standing(request.buyer, [listing]) }
+}
+
+// How close it came to buying an unsold copy together with one other waiting request.
+fn Audit.pair_standings(self, request: Request, listing: Listing) -> List<Standing> {
+  size = @parcel_size(request.buyer, listing.seller) + 2
+  if not @outcome.unsold.has(listing.id) or not @fits(request, listing, size) { return [] }
+
+  partners = @outcome.unsold.map(id => @listing(id)).filter(it => {
+    it != listing
+      and it.seller == listing.seller
+      and @waiting_with(request).any(other => @fits(other, it, size))
+  })
+
+  partners.map(partner => @purchase_standing(request.buyer, [listing, partner]))
+}
+
+// Takes copies that are within their top prices.
+fn Audit.purchase_standing(self, buyer: Str, books: [Listing]) -> Standing {
+  added_cost = @added_cost(buyer, books)
+  if added_cost > @budget_left(buyer) { return ranked(:budget, added_cost) }
+  ranked(
+    if books.count(it => @is_contested(it)) > @contested_left(buyer) { :limit } else { :newer }
+  )
+}
+
+// The same buyer's other requests that weren't filled.
+fn Audit.waiting_with(self, request: Request) -> List<Request> {
+  @outcome.misses
+    .filter(miss => miss.buyer == request.buyer and miss.request != request.id)
+    .map(miss => @request(miss.request))
 }
 
 fn Audit.is_true(self, miss: Miss) -> Bool {
   request = @request(miss.request)
   copies = @market.listings.filter(listing => request.editions.has(listing.edition))
+  if miss.buyer != request.buyer { return false }
+
   match miss.reason {
     :not_listed => copies.is_empty()
     :condition_too_low(it) => copies.any(
       one => one.id == it.listing and one.condition == it.condition
     ) and copies.all(one => not suits(request, one) and Int(one.condition) <= Int(it.condition))
-    :over_top_price(it) => @is_too_dear(request, it.listing, it.cost.units)
+    :over_top_price(it) =>
+      @is_too_dear(request, it.listing, it.cost.units) and it.top_price == request.top_price
     :parcel_lost_book(it) => @is_too_dear(request, it.listing, it.cost.units)
+      and it.top_price == request.top_price
+      and @is_within_reach(request, @listing(it.listing))
+      and it.lost != it.listing
       and @listing(it.lost).seller == @listing(it.listing).seller
+      and @market.requests.any(other => {
+        other != request and other.buyer == miss.buyer and suits(other, @listing(it.lost))
+      })
     :over_budget(it) => @is_blocked(request, it.listing)
       and it.added_cost.units > it.left.units == @budget_left(miss.buyer)
       and @any_purchase(request, @listing(it.listing), books => {
@@ -249,9 +384,7 @@ fn Audit.any_purchase(
   listing: Listing,
   is_wanted: fn([Listing]) -> Bool,
 ) -> Bool {
-  others = @outcome.misses
-    .filter(miss => miss.buyer == request.buyer and miss.request != request.id)
-    .map(miss => @request(miss.request))
+  others = @waiting_with(request)
   shelf = @market.listings.filter(it => it.seller == listing.seller and it != listing)
   for count in 0..=others.size {
     size = @parcel_size(request.buyer, listing.seller) + 1 + count

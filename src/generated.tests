@@ -11,7 +11,7 @@ fn cents(edit rng: random.Rng, low: Int, high: Int) -> Amount {
   Amount.units(low + rng.below(high - low + 1))
 }
 
-fn crowded_market(seed: u64) -> Market {
+pub fn crowded_market(seed: u64) -> Market {
   var rng = random.new(seed)
   (sellers, buyers, editions) = (1 + rng.below(3), 1 + rng.below(4), 2 + rng.below(9))
   Market {
@@ -47,8 +47,29 @@ fn crowded_market(seed: u64) -> Market {
   }
 }
 
-fn expect_good_settlement(seed: u64) {
-  market = crowded_market(seed)
+// The same crowd, with amounts that differ widely, often tie, and may be nothing at all.
+pub fn lopsided_market(seed: u64) -> Market {
+  var market = crowded_market(seed), rng = random.new(~seed)
+  for edit seller in market.sellers {
+    each_further = cents(edit rng, 0, 1) * 100
+    seller.postage = Postage {
+      first_book: each_further + cents(edit rng, 0, 4) * 200,
+      each_further,
+    }
+  }
+
+  for edit buyer in market.buyers {
+    buyer.monthly_budget = cents(edit rng, 0, 12) * 500
+    buyer.spent.clear()
+  }
+
+  for edit listing in market.listings { listing.price = cents(edit rng, 0, 6) * 300 }
+  for edit request in market.requests { request.top_price = cents(edit rng, 0, 22) * 100 }
+  market.contested_limit = rng.below(3)
+  market
+}
+
+fn expect_good_settlement(market: Market) {
   var settlement = settle(market), audit = Audit { market, outcome: settlement.outcome() }
   audit.expect_safe()
   audit.expect_served_by_age()
@@ -67,18 +88,26 @@ fn expect_good_settlement(seed: u64) {
   }
 }
 
-test "a settlement keeps every rule" (seed: u64) { expect_good_settlement(seed) }
+test "a settlement keeps every rule" (seed: u64) {
+  expect_good_settlement(crowded_market(seed))
+  expect_good_settlement(lopsided_market(seed))
+}
 
 // Generated seeds favor a few values, and few markets end with a parcel that has fallen apart.
 test "so do the first few thousand markets" {
   set_time_limit(120s)
-  for seed in 0..3000 { expect_good_settlement(u64(seed)) }
+  for seed in 0..3000 { expect_good_settlement(crowded_market(u64(seed))) }
+}
+
+test "so do a few thousand lopsided markets" {
+  set_time_limit(120s)
+  for seed in 0..3000 { expect_good_settlement(lopsided_market(u64(seed))) }
 }
 
 // A longer search found these. In each, a newer request ends up with a copy that an older one
 // wanted.
 test "so do markets where the order of age can't be kept" {
-  expect_good_settlement(each(15182, 17798, 25507, 28309, 34890))
+  expect_good_settlement(crowded_market(each(15182, 17798, 25507, 28309, 34890)))
 }
 
 test "with flat postage, it matches a plain queue" (seed: u64) {

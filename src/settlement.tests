@@ -1,3 +1,5 @@
+import ./audit { Audit }
+import ./generated { crowded_market, lopsided_market }
 import ./market { Listing, Request }
 import ./samples { january, listed, sample, wanted }
 
@@ -386,4 +388,27 @@ test "a swap from an uncontested copy to a contested one needs room under the li
     == ["ann/emma barn/emma 13.50", "ann/kim barn/kim 12.50"]
   expect settle(Market { ..market, contested_limit: 0 }).sold().first_items(2)
     == ["ann/emma attic/emma 14.00", "ann/kim barn/kim 14.00"]
+}
+
+fn Settlement.swaps_made(self) -> List<(Text, Text)> {
+  @swapped.map(want => (@catalog.request(want.request).id, @catalog.listing(want.listing).id))
+}
+
+test "no swap that would lower a bill is left unmade" {
+  set_time_limit(120s)
+  for seed in 0..3000 {
+    for market in [crowded_market(u64(seed)), lopsided_market(u64(seed))] {
+      settlement = settle(market)
+      Audit { market, outcome: settlement.outcome() }.expect_no_cheaper_swap(
+        settlement.swaps_made()
+      )
+    }
+  }
+}
+
+// A longer search found this. R4 swaps to L4 and loses it again, and ends up with a dearer copy.
+test "a request swaps to a given copy only once" {
+  settlement = settle(crowded_market(101264))
+  expect settlement.swaps_made().has(("R4", "L4")) and settlement.outcome().unsold.has("L4")
+  expect settlement.sold().has("R4 L9 11.44")
 }
