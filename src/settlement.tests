@@ -1,3 +1,4 @@
+import time
 import ./audit { Audit }
 import ./generated { crowded_market, lopsided_market }
 import ./market { Listing, Request }
@@ -325,6 +326,17 @@ test "a budget holds from one day to the next, and starts again with the month" 
   market = settle(market).leftovers()
   market.date = market.date.plus_days(1) else panic("February follows January")
   expect settle(market).sold() == ["ann/kim attic/kim 64.00"]
+}
+
+test "the leftovers leave out a withdrawn copy, and keep its request and other months' spending" {
+  (listings, requests) =
+    ([listed("attic/emma", 10), listed("barn/kim", 5)], [wanted("ann/emma", 20)])
+  var market = sample(listings, requests)
+  market.buyers[0].spent[time.YearMonth { year: 2026, month: 12 }] = 70
+  market.buyers[0].spent[time.YearMonth { year: 2027, month: 2 }] = 30
+  var settlement = settle(market)
+  settlement.withdraw(["attic/emma"])
+  expect settlement.leftovers() == Market { ..market, listings: [listings[1]] }
 }
 
 test "a request leaves the cheapest copy to a companion that can use no other" {
