@@ -28,8 +28,34 @@ pub type Catalog {
   listing_positions: Map<Text, Size>,
   by_edition: Map<Text, List<ListingId>>,
 }
+  claim @market.has_distinct_ids()
+  claim @seller_of.items.size == @market.listings.size
+  claim every at, seller in @seller_of.items {
+    Int(seller) < @market.sellers.size and @market.sellers[seller].id == @market.listings[at].seller
+  }
+  claim @buyer_of.items.size == @market.requests.size
+  claim every at, buyer in @buyer_of.items {
+    Int(buyer) < @market.buyers.size and @market.buyers[buyer].id == @market.requests[at].buyer
+  }
+  claim every id, at in @listing_positions {
+    at < @market.listings.size and @market.listings[at].id == id
+  }
+  claim every edition, copies in @by_edition {
+    every id in copies {
+      Int(id) < @market.listings.size and @market.listings[id].edition == edition
+    }
+  }
+
+// The request and the copy both exist, and the one accepts the other.
+pub spec fn Catalog.suits(self, request: RequestId, listing: ListingId) -> Bool {
+  Int(request) < @market.requests.size
+    and Int(listing) < @market.listings.size
+    and @market.requests[request].accepts(@market.listings[listing])
+}
 
 pub fn Catalog.new(take market: Market) -> Catalog {
+  claim if succeeds { result.market.is_reordering_of(old market) }
+
   market.requests.sort_by(request => request.placed)
   sellers = positions("seller", market.sellers.map(seller => seller.id))
   buyers = positions("buyer", market.buyers.map(buyer => buyer.id))
@@ -55,6 +81,11 @@ pub fn Catalog.new(take market: Market) -> Catalog {
 
 // Maps each id to its position, and fails if one is repeated.
 fn positions(kind: Str, ids: [Text]) -> Map<Text, Size> {
+  claim if succeeds { ids.all_distinct(id => id) }
+  claim if succeeds {
+    every id, at in result { at < ids.size and ids[at] == id }
+  }
+
   var found = Map<Text, Size>()
   for at, id in ids {
     if found.has(id) { fail BadMarket.repeated_id(kind, id) }
@@ -69,6 +100,10 @@ pub fn Catalog.listing(self, id: ListingId) -> read Listing { @market.listings[i
 pub fn Catalog.postage(self, seller: SellerId) -> Postage { @market.sellers[seller].postage }
 
 pub fn Catalog.find_listing(self, id: Str) -> ListingId? {
+  claim if result is some(found) {
+    Int(found) < @market.listings.size and @market.listings[found].id == id
+  }
+
   ListingId.at(@market.listings, try @listing_positions.get(id))
 }
 
@@ -79,6 +114,11 @@ pub fn Catalog.request_ids(self) -> List<RequestId> {
 
 // The copies of the request's editions, whatever their condition and price, in listing order.
 pub fn Catalog.editions_listed(self, request: RequestId) -> List<ListingId> {
+  claim every id in result {
+    Int(id) < @market.listings.size
+      and @market.requests[request].editions.has(@market.listings[id].edition)
+  }
+
   var listings = List<ListingId>()
   for edition in Set.of(@request(request).editions) {
     if @by_edition.get(edition) is some(copies) { listings.extend(copies) }
@@ -94,5 +134,7 @@ pub fn Catalog.is_good_enough(self, request: RequestId, listing: ListingId) -> B
 
 // The copies that have the right edition and condition, whatever their price.
 pub fn Catalog.suitable_listings(self, request: RequestId) -> List<ListingId> {
+  claim every listing in result { @suits(request, listing) }
+
   @editions_listed(request).filter(listing => @is_good_enough(request, listing))
 }

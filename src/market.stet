@@ -55,6 +55,11 @@ pub data Request {
   top_price: Money,  // This includes the copy's share of postage.
 }
 
+// The copy is one of the request's editions, in at least its lowest condition.
+pub spec fn Request.accepts(self, listing: Listing) -> Bool {
+  @editions.has(listing.edition) and Int(listing.condition) >= Int(@lowest_condition)
+}
+
 pub data Market {
   date: time.Date,
   contested_limit: Size,  // The most contested copies that one buyer may win.
@@ -65,6 +70,20 @@ pub data Market {
 }
 
 pub Market is Json
+
+// No two sellers, buyers, listings or requests have the same id.
+pub spec fn Market.has_distinct_ids(self) -> Bool {
+  @sellers.all_distinct(seller => seller.id)
+    and @buyers.all_distinct(buyer => buyer.id)
+    and @listings.all_distinct(listing => listing.id)
+    and @requests.all_distinct(request => request.id)
+}
+
+// The two differ only in the order of their requests.
+pub spec fn Market.is_reordering_of(self, other: Market) -> Bool {
+  is_permutation(@requests, other.requests)
+    and identical(self, Market { ..other, requests: @requests })
+}
 
 pub type SellerId = index of Market.sellers
 pub type BuyerId = index of Market.buyers
