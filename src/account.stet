@@ -28,6 +28,11 @@ pub spec fn Account.holds(self, seller: SellerId, book: Book) -> Bool {
   @parcels.get(seller) is some(parcel) and parcel.books.has(book)
 }
 
+// The rates that a seller's parcel is priced at. They're fixed when it gets its first book.
+pub spec fn Account.rates(self, seller: SellerId) -> Postage? {
+  if @parcels.get(seller) is some(parcel) { parcel.postage } else { none }
+}
+
 pub fn Account.parcel_size(self, seller: SellerId) -> Size {
   if @parcels.get(seller) is some(parcel) { parcel.books.size } else { 0 }
 }
@@ -56,6 +61,10 @@ pub fn Account.add(edit self, seller: SellerId, postage: Postage, books: [Book])
     }
   }
 
+  claim every from: SellerId {
+    @rates(from) == (old self).rates(from) or (from == seller and @rates(from) == postage)
+  }
+
   @bill += @quote(seller, postage, books)
   @contested_won += count_contested(books)
   @parcels.get_or_insert(seller, Parcel(postage)).add(books)
@@ -64,6 +73,11 @@ pub fn Account.add(edit self, seller: SellerId, postage: Postage, books: [Book])
 // Removes a copy, along with any books that no longer fit without it, and returns them all.
 pub fn Account.remove(edit self, seller: SellerId, listing: ListingId) -> List<Book> {
   claim @allowance == old @allowance and @contested_limit == old @contested_limit
+  claim every from: SellerId { @rates(from) == (old self).rates(from) }
+  claim every book: Book {
+    if @holds(seller, book) { book.listing != listing }
+  }
+
   claim every book in result { (old self).holds(seller, book) }
   claim every from: SellerId, book: Book {
     @holds(from, book)

@@ -1,7 +1,6 @@
 // Who is getting which copy. A copy goes to one buyer, and a request gets at most one copy.
 import ./account { Account }
-import ./market { BuyerId, ListingId, RequestId, SellerId }
-import ./money { Money }
+import ./market { BuyerId, ListingId, Market, RequestId, SellerId }
 import ./parcel { Book, has_no_repeats }
 import ./postage { Postage }
 
@@ -12,10 +11,29 @@ pub type Ledger {
   sales: Map<ListingId, Sale>,
   filled: Map<RequestId, ListingId>,
 }
-  // The two Maps record every book in every parcel.
+  // The two Maps record every book in every parcel, and nothing else.
   claim every sale: Sale {
     if has_sale(@accounts, sale) { is_recorded(@sales, @filled, sale) }
   }
+  claim every listing, sale in @sales { sale.book.listing == listing and has_sale(@accounts, sale) }
+  claim every request, listing in @filled {
+    @sales.get(listing) is some(sale) and sale.book.request == request
+  }
+
+// The sale's book is in the parcel from its seller to its buyer.
+pub spec fn Ledger.has(self, sale: Sale) -> Bool { has_sale(@accounts, sale) }
+
+// Each account has its buyer's allowance and the market's contested limit, and each parcel is
+// priced at its seller's rates.
+pub spec fn Ledger.is_on_terms_of(self, market: Market) -> Bool {
+  @accounts.size == market.buyers.size and every at, account in @accounts {
+    account.allowance.units == market.buyers[at].cents_left(market.date)
+      and account.contested_limit == market.contested_limit
+      and every seller: SellerId {
+        if account.rates(seller) is some(rates) { market.charges(seller, rates) }
+      }
+  }
+}
 
 spec fn has_sale(accounts: [Account], sale: Sale) -> Bool {
   accounts.get(Int(sale.buyer)) is some(account) and account.holds(sale.seller, sale.book)
@@ -36,9 +54,12 @@ pub proof fn nothing_is_sold_twice(ledger: Ledger, a: Sale, b: Sale) {
   claim if a.book.listing == b.book.listing or a.book.request == b.book.request { a == b }
 }
 
-// Takes each buyer's allowance, in order of their ids.
-pub fn Ledger.new(allowances: [Money], contested_limit: Size) -> Ledger {
-  accounts = allowances.map(allowance => Account(allowance, contested_limit))
+pub fn Ledger.new(market: Market) -> Ledger {
+  claim result.is_on_terms_of(market)
+  claim every sale: Sale { not result.has(sale) }
+
+  accounts =
+    market.buyers.map(buyer => Account(buyer.allowance(market.date), market.contested_limit))
   Ledger { accounts, sales: Map(), filled: Map() }
 }
 
@@ -52,6 +73,18 @@ pub fn Ledger.sold_listings(self) -> List<ListingId> { @sales.keys() }
 
 // Sells unsold copies to waiting requests, as one step. The account must have quoted for them.
 pub fn Ledger.sell(edit self, buyer: BuyerId, seller: SellerId, postage: Postage, books: [Book]) {
+  claim every sale: Sale {
+    @has(sale)
+      == ((old self).has(sale)
+        or (sale.buyer == buyer and sale.seller == seller and books.has(sale.book)))
+  }
+
+  claim every market: Market {
+    if (old self).is_on_terms_of(market) and market.charges(seller, postage) {
+      @is_on_terms_of(market)
+    }
+  }
+
   for at, book in books {
     invariant every sale: Sale {
       if has_sale(@accounts, sale) { is_recorded(@sales, @filled, sale) }
@@ -63,6 +96,15 @@ pub fn Ledger.sell(edit self, buyer: BuyerId, seller: SellerId, postage: Postage
     }
 
     invariant has_no_repeats(books[..at])
+    invariant every listing, sale in @sales {
+      sale.book.listing == listing
+        and (has_sale(@accounts, sale)
+          or (sale.buyer == buyer and sale.seller == seller and books[..at].has(sale.book)))
+    }
+
+    invariant every request, listing in @filled {
+      @sales.get(listing) is some(sale) and sale.book.request == request
+    }
 
     if @sales.has(book.listing) { panic("the copy is already sold") }
     if @filled.has(book.request) { panic("the request is already filled") }
@@ -78,6 +120,19 @@ pub fn Ledger.sell(edit self, buyer: BuyerId, seller: SellerId, postage: Postage
 // Takes a copy out of its parcel, if it's in one. Returns that book, and any others that went over
 // their top prices without it. Their copies are unsold again, and their requests are waiting.
 pub fn Ledger.take_back(edit self, listing: ListingId) -> List<Book> {
+  claim @sale_of(listing) is none
+  claim every sale: Sale {
+    @has(sale) == ((old self).has(sale) and not result.has(sale.book))
+  }
+
+  claim every book in result {
+    (old self).sale_of(listing) is some(sale) and (old self).has(Sale { ..sale, book })
+  }
+
+  claim every market: Market {
+    if (old self).is_on_terms_of(market) { @is_on_terms_of(market) }
+  }
+
   sale = @sale_of(listing) else return []
   removed = @accounts[Int(sale.buyer)].remove(sale.seller, listing)
   prove every book in removed {
@@ -86,7 +141,16 @@ pub fn Ledger.take_back(edit self, listing: ListingId) -> List<Book> {
   }
 
   prove every book in removed { is_recorded(@sales, @filled, Sale { ..sale, book }) }
-  for book in removed {
+  for at, book in removed {
+    invariant every sold, other in @sales {
+      other.book.listing == sold and (has_sale(@accounts, other) or removed[at..].has(other.book))
+    }
+
+    invariant every request, sold in @filled {
+      @sales.get(sold) is some(other) and other.book.request == request
+    }
+
+    invariant every sold, other in @sales { (old @sales).get(sold) == other }
     invariant every kept: Sale {
       if has_sale(@accounts, kept) { is_recorded(@sales, @filled, kept) }
     }

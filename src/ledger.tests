@@ -7,7 +7,7 @@ test "a copy that's taken back frees the books that relied on it" {
   (ann, bo) = (BuyerId.at(market.buyers, 0), BuyerId.at(market.buyers, 1))
   seller = SellerId.at(market.sellers, 0)
   pair = [book(0, 10, 12.50), book(1, 10, 14)]
-  var ledger = Ledger([50, 50], 0)
+  var ledger = Ledger(market)
   ledger.sell(ann, seller, rates, pair)
   expect ledger.sale_to(pair[0].request) == Sale { buyer: ann, seller, book: pair[0] }
 

@@ -25,11 +25,18 @@ pub data Buyer {
   spent: Map<time.YearMonth, Money> = Map(),  // Before this settlement, and including postage.
 }
 
+pub spec fn Buyer.cents_spent(self, month: time.YearMonth) -> Int {
+  if @spent.get(month) is some(amount) { amount.units } else { 0 }
+}
+
+pub spec fn Buyer.cents_left(self, date: time.Date) -> Int {
+  max(@monthly_budget.units - @cents_spent(date.year_month()), 0)
+}
+
 // What the buyer may still spend in the month of `date`. It's 0, and not negative, for a buyer who
 // has lowered their budget below what they've already spent.
 pub fn Buyer.allowance(self, date: time.Date) -> Money {
-  spec spent_so_far = @spent.get(date.year_month()) else 0
-  claim result.units == max(@monthly_budget.units - spent_so_far.units, 0)
+  claim result.units == @cents_left(date)
 
   spent: Amount = @spent.get(date.year_month()) else 0
   if spent < @monthly_budget { @monthly_budget - spent } else { 0 }
@@ -77,6 +84,10 @@ pub spec fn Market.has_distinct_ids(self) -> Bool {
     and @buyers.all_distinct(buyer => buyer.id)
     and @listings.all_distinct(listing => listing.id)
     and @requests.all_distinct(request => request.id)
+}
+
+pub spec fn Market.charges(self, seller: SellerId, postage: Postage) -> Bool {
+  Int(seller) < @sellers.size and @sellers[seller].postage == postage
 }
 
 // The two differ only in the order of their requests.

@@ -45,8 +45,7 @@ pub UnknownListing is Shown {
 // Fails with a catalog.BadMarket if the market's records don't agree with each other.
 pub fn settle(take market: Market) -> Settlement {
   catalog = Catalog(market)
-  allowances = catalog.market.buyers.map(buyer => buyer.allowance(catalog.market.date))
-  ledger = Ledger(allowances, catalog.market.contested_limit)
+  ledger = Ledger(catalog.market)
   demand = Demand(catalog)
   var settlement = Settlement { catalog, demand, ledger }
   while settlement.play_round() {}
