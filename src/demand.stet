@@ -19,14 +19,52 @@ pub type Demand {
   largest_parcels: Map<(BuyerId, SellerId), Size>,
 }
 
+// Every want is for a copy that suits its request, and is filed under the right request and buyer.
+pub spec fn Demand.is_for(self, catalog: Catalog) -> Bool {
+  (every request: RequestId {
+    if @by_request.get(request) is some(listings) {
+      every listing in listings { catalog.suits(request, listing) }
+    }
+  }) and every at, wants in @by_buyer.items { are_wants_of(catalog, at, wants) }
+}
+
+spec fn are_wants_of(catalog: Catalog, buyer: Int, wants: [Want]) -> Bool {
+  (every want in wants {
+    catalog.suits(want.request, want.listing) and Int(catalog.buyer_of[want.request]) == buyer
+  }) and is_by_seller(catalog, wants)
+}
+
+spec fn is_by_seller(catalog: Catalog, wants: [Want]) -> Bool {
+  every later in 0..wants.size {
+    every earlier in 0..later {
+      seller_number(catalog, wants[earlier]) <= seller_number(catalog, wants[later])
+    }
+  }
+}
+
+spec fn seller_number(catalog: Catalog, want: Want) -> Int {
+  if catalog.seller_of.get(want.listing) is some(seller) { Int(seller) } else { 0 }
+}
+
 pub fn Demand.new(catalog: Catalog) -> Demand {
+  claim result.is_for(catalog)
+
   var requests_of = SideTable<BuyerId, List<RequestId>>.filled(catalog.market.buyers, [])
-  for request in catalog.request_ids() { requests_of[catalog.buyer_of[request]].push(request) }
+  for request in catalog.request_ids() {
+    invariant every at, requests in requests_of.items {
+      every id in requests {
+        Int(id) < catalog.buyer_of.items.size and Int(catalog.buyer_of[id]) == at
+      }
+    }
+
+    requests_of[catalog.buyer_of[request]].push(request)
+  }
 
   by_buyer = SideTable<BuyerId, List<Want>>.filled_by(
     requests_of.items,
     requests => wants_of_buyer(catalog, requests),
   )
+  prove every at, wants in by_buyer.items { are_wants_of(catalog, at, wants) }
   var by_request = SideTable<RequestId, List<ListingId>>.filled(catalog.market.requests, [])
   for wants in by_buyer.items {
     for want in wants { by_request[want.request].push(want.listing) }
@@ -47,6 +85,13 @@ pub fn Demand.is_within_reach(self, catalog: Catalog, want: Want) -> Bool {
 
 // All that the buyer wants from one seller, oldest request first.
 pub fn Demand.wants_from(self, catalog: Catalog, buyer: BuyerId, seller: SellerId) -> List<Want> {
+  proved require @is_for(catalog)
+  claim every want in result {
+    catalog.suits(want.request, want.listing)
+      and catalog.buyer_of[want.request] == buyer
+      and catalog.seller_of[want.listing] == seller
+  }
+
   wants = @by_buyer[buyer]
   start = wants.partition_point(want => catalog.seller_of[want.listing] < seller)
   end = wants.partition_point(want => catalog.seller_of[want.listing] <= seller)
@@ -55,19 +100,28 @@ pub fn Demand.wants_from(self, catalog: Catalog, buyer: BuyerId, seller: SellerI
 
 // Takes one buyer's requests, oldest first. The wants are ordered by seller, and then by age.
 fn wants_of_buyer(catalog: Catalog, requests: [RequestId]) -> List<Want> {
+  claim every want in result {
+    catalog.suits(want.request, want.listing) and requests.has(want.request)
+  }
+
+  claim is_by_seller(catalog, result)
+
   var suitable = List<Want>()
   for request in requests {
+    invariant every want in suitable {
+      catalog.suits(want.request, want.listing) and requests.has(want.request)
+    }
+
     for listing in catalog.suitable_listings(request) { suitable.push(Want { request, listing }) }
   }
 
   suitable.sort_by_int(want => Int(catalog.seller_of[want.listing]))
-  var wants = List<Want>()
+  var sharers = Map<SellerId, Size>()
   for shelf in suitable.chunks_by(want => catalog.seller_of[want.listing]) {
-    sharers = shelf.chunks_by(want => want.request).size
-    wants.extend(shelf.filter(want => fits(catalog, want, sharers)))
+    sharers[catalog.seller_of[shelf[0].listing]] = shelf.chunks_by(want => want.request).size
   }
 
-  wants
+  suitable.filter(want => fits(catalog, want, sharers[catalog.seller_of[want.listing]]))
 }
 
 fn find_largest_parcels(

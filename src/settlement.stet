@@ -35,6 +35,7 @@ pub type Settlement {
   // The copies that had been sold before the latest withdrawal. Their buyers may have been told.
   promised: Set<ListingId> = Set(),
 }
+  claim @demand.is_for(@catalog)
 
 pub data UnknownListing { id: Text }
 
