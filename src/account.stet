@@ -79,6 +79,12 @@ pub fn Account.remove(edit self, seller: SellerId, listing: ListingId) -> List<B
   }
 
   claim every book in result { (old self).holds(seller, book) }
+  claim every book: Book {
+    if (old @parcels).get(seller) is some(parcel) and parcel.lets_go(book, listing) {
+      every other in result { other == book }
+    }
+  }
+
   claim every from: SellerId, book: Book {
     @holds(from, book)
       == ((old self).holds(from, book) and not (from == seller and result.has(book)))

@@ -9,6 +9,8 @@ part of settlement
 // need one of them, but a third has nothing more to offer a pair. Trying them all takes minutes
 // when an edition is common.
 fn Settlement.bundle_starters(self, take too_dear: List<Book>) -> List<Book> {
+  claim every book in result { (old too_dear).has(book) }
+
   too_dear.sort_by(book => (@shelf_of(book), book.price, -@grade(book)))
   too_dear.chunks_by(book => @shelf_of(book)).flat_map(shelf => copy shelf.first_items(2))
 }
@@ -20,6 +22,8 @@ fn Settlement.shelf_of(self, book: Book) -> (SellerId, Bool) {
 // Finds the smallest bundle for a book. If some met their top prices and the account refused them
 // all, it fails with the refusal that came closest.
 fn Settlement.bundle(self, book: Book, companions: Companions) -> Offer {
+  claim if succeeds and @are_for(book, companions) { @is_sound(result) }
+
   buyer = @catalog.buyer_of[book.request]
   seller = @catalog.seller_of[book.listing]
   postage = @catalog.postage(seller)
@@ -65,8 +69,16 @@ fn Companions.preferences(self) -> [[Book]; 3] {
   [@by_age[..], @by_price[..], @uncontested_first[..]]
 }
 
+spec fn Settlement.are_for(self, first: Book, companions: Companions) -> Bool {
+  @go_with(first, companions.by_age)
+    and @go_with(first, companions.by_price)
+    and @go_with(first, companions.uncontested_first)
+}
+
 // The companions for a book, from its buyer and its seller.
 fn Settlement.companions(self, first: Book) -> Companions {
+  claim if @is_candidate(first) { @are_for(first, result) }
+
   (buyer, seller) = (@catalog.buyer_of[first.request], @catalog.seller_of[first.listing])
   var books = List<Book>()
   for want in @demand.wants_from(@catalog, buyer, seller) {
@@ -87,6 +99,10 @@ fn fill_bundle(
   count: Size,
   fits: fn(Book) -> Bool,
 ) -> List<Book>? {
+  claim if result is some(books) {
+    books.first() == first and every book in books { book == first or candidates.has(book) }
+  }
+
   var books: List<Book> = [first]
   var requests = Set.of([first.request]), listings = Set.of([first.listing])
   for book in candidates {

@@ -69,6 +69,11 @@ pub fn Ledger.sale_of(self, listing: ListingId) -> Sale? { @sales.get(listing) }
 
 pub fn Ledger.sale_to(self, request: RequestId) -> Sale? { @sale_of(try @filled.get(request)) }
 
+// Whether the rest of the sale's parcel would stay within their top prices without its book.
+pub fn Ledger.can_spare(self, sale: Sale) -> Bool {
+  @account(sale.buyer).parcels[sale.seller].can_spare(sale.book)
+}
+
 pub fn Ledger.sold_listings(self) -> List<ListingId> { @sales.keys() }
 
 // Sells unsold copies to waiting requests, as one step. The account must have quoted for them.
@@ -121,6 +126,10 @@ pub fn Ledger.sell(edit self, buyer: BuyerId, seller: SellerId, postage: Postage
 // their top prices without it. Their copies are unsold again, and their requests are waiting.
 pub fn Ledger.take_back(edit self, listing: ListingId) -> List<Book> {
   claim @sale_of(listing) is none
+  claim if (old self).sale_of(listing) is some(sale) and (old self).can_spare(sale) {
+    every book in result { book == sale.book }
+  }
+
   claim every sale: Sale {
     @has(sale) == ((old self).has(sale) and not result.has(sale.book))
   }

@@ -5,7 +5,36 @@ part of settlement
 // turn it is.
 data Offer { buyer: BuyerId, seller: SellerId, books: List<Book>, added_cost: Amount }
 
+// The book is true to the market, and its copy is there to be had.
+spec fn Settlement.is_candidate(self, book: Book) -> Bool {
+  @catalog.suits(book.request, book.listing)
+    and is_genuine(@catalog, @demand, Sale {
+      buyer: @catalog.buyer_of[book.request],
+      seller: @catalog.seller_of[book.listing],
+      book,
+    })
+    and not @withdrawn.has(book.listing)
+}
+
+// The books are all candidates for one parcel, which is the one that `first` would go in.
+spec fn Settlement.go_with(self, first: Book, books: [Book]) -> Bool {
+  @is_candidate(first) and every book in books {
+    @is_candidate(book)
+      and @catalog.buyer_of[book.request] == @catalog.buyer_of[first.request]
+      and @catalog.seller_of[book.listing] == @catalog.seller_of[first.listing]
+  }
+}
+
+spec fn Settlement.is_sound(self, offer: Offer) -> Bool {
+  offer.books.size > 0
+    and @go_with(offer.books[0], offer.books)
+    and offer.buyer == @catalog.buyer_of[offer.books[0].request]
+    and offer.seller == @catalog.seller_of[offer.books[0].listing]
+}
+
 fn Settlement.best_offer(self, request: RequestId) -> Offer? {
+  claim if result is some(offer) { @is_sound(offer) }
+
   books = @available_books(request)
 
   // Other requests are only brought along if this one can't be filled without them.
@@ -32,6 +61,8 @@ fn Settlement.rank(self, offer: Offer) -> (Size, Amount, Int, Bool, Bool) {
 fn Settlement.grade(self, book: Book) -> Int { Int(@catalog.listing(book.listing).condition) }
 
 fn Settlement.available_books(self, request: RequestId) -> List<Book> {
+  claim every book in result { book.request == request and @is_candidate(book) }
+
   books = @demand.by_request[request].map(listing => @book(request, listing))
   books.filter(book => @is_available(book))
 }
@@ -63,6 +94,8 @@ fn Settlement.is_available(self, book: Book) -> Bool {
 
 // Fails with the account's Refusal if the buyer can't take these books.
 fn Settlement.offer(self, books: [Book]) -> Offer {
+  claim if succeeds and books.size > 0 and @go_with(books[0], books) { @is_sound(result) }
+
   buyer = @catalog.buyer_of[books[0].request]
   seller = @catalog.seller_of[books[0].listing]
   added_cost = @ledger.account(buyer).quote(seller, @catalog.postage(seller), books)

@@ -78,6 +78,19 @@ pub fn Parcel.add(edit self, books: [Book]) {
   @books.extend(books)
 }
 
+// Whether the other books would stay within their top prices without this one.
+pub fn Parcel.can_spare(self, book: Book) -> Bool {
+  @books.all(other => other == book or other.fits(@postage, @books.size - 1))
+}
+
+// This is the one book with that copy, and the parcel can spare it.
+pub spec fn Parcel.lets_go(self, book: Book, listing: ListingId) -> Bool {
+  @books.has(book) and every other in @books {
+    (other == book) == (other.listing == listing)
+      and (other == book or (@books.size > 1 and other.fits(@postage, @books.size - 1)))
+  }
+}
+
 // Removes a copy. That raises the others' shares of postage, so it also removes each book that goes
 // over its top price, and so on until the rest fit. Returns all the books that left.
 pub fn Parcel.remove(edit self, listing: ListingId) -> List<Book> {
@@ -93,9 +106,29 @@ pub fn Parcel.remove(edit self, listing: ListingId) -> List<Book> {
     book.listing == listing or not book.fits(@postage, @books.size + 1)
   }
 
+  // No other book leaves if the parcel can spare the one with that copy.
+  claim every book in old @books {
+    if (old self).lets_go(book, listing) {
+      every other in result { other == book }
+    }
+  }
+
   var removed = @books.filter(book => book.listing == listing)
   @books.retain(book => book.listing != listing)
+  prove every book in old @books {
+    if (old self).lets_go(book, listing) { @books.size == (old @books).size - 1 }
+  } by {
+    proof count_same(old @books, other => other.listing == listing, other => other == book)
+  }
+
   while @books.any(book => not book.fits(@postage, @books.size)) {
+    invariant every book in old @books {
+      if (old self).lets_go(book, listing) {
+        (every other in removed { other == book })
+          and every other in @books { other.fits(@postage, @books.size) }
+      }
+    }
+
     invariant every book in removed {
       book.listing == listing or not book.fits(@postage, @books.size + 1)
     }

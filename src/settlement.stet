@@ -36,6 +36,23 @@ pub type Settlement {
   promised: Set<ListingId> = Set(),
 }
   claim @demand.is_for(@catalog)
+  claim @ledger.is_on_terms_of(@catalog.market)
+  claim every sale: Sale {
+    if @ledger.has(sale) {
+      is_genuine(@catalog, @demand, sale) and not @withdrawn.has(sale.book.listing)
+    }
+  }
+
+// The copy suits the request, and the sale has the market's own buyer, seller and prices.
+spec fn is_genuine(catalog: Catalog, demand: Demand, sale: Sale) -> Bool {
+  book = sale.book
+  catalog.suits(book.request, book.listing)
+    and sale.buyer == catalog.buyer_of[book.request]
+    and sale.seller == catalog.seller_of[book.listing]
+    and book.price == catalog.market.listings[book.listing].price
+    and book.top_price == catalog.market.requests[book.request].top_price
+    and demand.is_contested.get(book.listing) == book.is_contested
+}
 
 pub data UnknownListing { id: Text }
 
@@ -61,8 +78,8 @@ pub fn settle(take market: Market) -> Settlement {
 pub fn Settlement.withdraw(edit self, ids: [Text]) {
   listings = ids.map(id => @catalog.find_listing(id) else fail UnknownListing { id })
   for listing in listings {
-    @withdrawn.add(listing)
     _ = @take_back(listing)
+    @withdrawn.add(listing)
   }
 
   @promised = Set.of(@ledger.sold_listings())
@@ -99,6 +116,8 @@ fn want_of(book: Book) -> Want { Want { request: book.request, listing: book.lis
 
 // Buys the offer's books, and returns those that other buyers lost as a result.
 fn Settlement.accept(edit self, offer: Offer) -> List<Book> {
+  proved require @is_sound(offer)
+
   var lost = List<Book>()
   for book in offer.books {
     if @ledger.sale_of(book.listing) is none { continue }
@@ -112,6 +131,8 @@ fn Settlement.accept(edit self, offer: Offer) -> List<Book> {
 
 // Takes a copy out of its parcel, and returns all the books that left the parcel as a result.
 fn Settlement.take_back(edit self, listing: ListingId) -> List<Book> {
+  claim @ledger.sale_of(listing) is none
+
   lost = @ledger.take_back(listing)
   for book in lost {
     if book.listing != listing { @pushed_out[want_of(book)] = listing }

@@ -4,25 +4,40 @@ part of settlement
 
 // Makes the swap that saves the most, and returns whether there was one.
 fn Settlement.swap_for_cheaper(edit self, sale: Sale) -> Bool {
+  proved require @ledger.has(sale)
+
+  book = @best_swap(sale) else return false
+  seller = @catalog.seller_of[book.listing]
+
+  // Other books only leave if the new copy is from the same seller, and then they go back in.
+  var books = @ledger.take_back(sale.book.listing).filter(other => other != sale.book)
+  prove every other in books { (old @ledger).has(Sale { ..sale, book: other }) }
+  books.push(book)
+  @ledger.sell(sale.buyer, seller, @catalog.postage(seller), books)
+  @swapped.add(want_of(book))
+  true
+}
+
+fn Settlement.best_swap(self, sale: Sale) -> Book? {
+  proved require @ledger.has(sale)
+  claim if result is some(book) {
+    @is_candidate(book)
+      and book.request == sale.book.request
+      and (@catalog.seller_of[book.listing] == sale.seller or @ledger.can_spare(sale))
+  }
+
   request = sale.book.request
   var savings = @demand.by_request[request].filter_map(listing => {
     book = @book(request, listing)
     some((book, try @saving(sale, book)))
   })
 
-  if not savings.is_empty() and not @can_spare(sale) {
+  if not savings.is_empty() and not @ledger.can_spare(sale) {
     savings.retain(((book, _)) => @catalog.seller_of[book.listing] == sale.seller)
   }
 
-  (book, _) = savings.max_by(((_, saving)) => saving) else return false
-  seller = @catalog.seller_of[book.listing]
-
-  // Other books only leave if the new copy is from the same seller, and then they go back in.
-  var books = @ledger.take_back(sale.book.listing).filter(other => other != sale.book)
-  books.push(book)
-  @ledger.sell(sale.buyer, seller, @catalog.postage(seller), books)
-  @swapped.add(want_of(book))
-  true
+  (book, _) = try savings.max_by(((_, saving)) => saving)
+  book
 }
 
 // How much the buyer would save by having `book` in place of the one in `sale`. It's none if they'd
@@ -42,10 +57,4 @@ fn Settlement.saving(self, sale: Sale, book: Book) -> Amount? {
     sale.book.price + @catalog.postage(sale.seller).for_last_of(account.parcel_size(sale.seller))
   after = book.price + @catalog.postage(seller).for_last_of(size)
   if after < before { before - after } else { none }
-}
-
-// Whether the rest of the sale's parcel would stay within their top prices without its book.
-fn Settlement.can_spare(self, sale: Sale) -> Bool {
-  parcel = @ledger.account(sale.buyer).parcels[sale.seller]
-  parcel.books.all(book => book == sale.book or book.fits(parcel.postage, parcel.books.size - 1))
 }
