@@ -2,7 +2,7 @@
 //
 // This module only chooses. The ledger, its accounts and their parcels keep the rules about copies,
 // budgets and top prices, whatever is chosen here.
-part offers, bundles, swaps, misses
+part offers, bundles, swaps, misses, results
 
 import ./account { Refusal }
 import ./catalog { Catalog }
@@ -15,6 +15,7 @@ import ./outcome {
   Shipment,
 }
 import ./parcel { Book, Parcel }
+import ./promises
 
 pub type Settlement {
   catalog: Catalog,
@@ -35,6 +36,7 @@ pub type Settlement {
   // The copies that had been sold before the latest withdrawal. Their buyers may have been told.
   promised: Set<ListingId> = Set(),
 }
+  claim every method { identical(@catalog, old @catalog) }
   claim @demand.is_for(@catalog)
   claim @ledger.is_on_terms_of(@catalog.market)
   claim every sale: Sale {
@@ -54,6 +56,11 @@ spec fn is_genuine(catalog: Catalog, demand: Demand, sale: Sale) -> Bool {
     and demand.is_contested.get(book.listing) == book.is_contested
 }
 
+// This is the settlement of that market. No method changes that.
+pub spec fn Settlement.is_of(self, market: Market) -> Bool {
+  @catalog.market.is_reordering_of(market)
+}
+
 pub data UnknownListing { id: Text }
 
 pub UnknownListing is Shown {
@@ -62,6 +69,8 @@ pub UnknownListing is Shown {
 
 // Fails with a catalog.BadMarket if the market's records don't agree with each other.
 pub fn settle(take market: Market) -> Settlement {
+  claim if succeeds { result.is_of(old market) }
+
   catalog = Catalog(market)
   ledger = Ledger(catalog.market)
   demand = Demand(catalog)
@@ -139,61 +148,4 @@ fn Settlement.take_back(edit self, listing: ListingId) -> List<Book> {
   }
 
   lost
-}
-
-pub fn Settlement.outcome(self) -> Outcome {
-  var outcome = Outcome { shipments: [], misses: @misses(), unsold: [] }
-  for buyer: BuyerId, _ in @catalog.market.buyers {
-    parcels = @ledger.account(buyer).parcels
-    for seller in parcels.keys().sorted() {
-      parcel = parcels[seller]
-      if not parcel.books.is_empty() { outcome.shipments.push(@shipment(buyer, seller, parcel)) }
-    }
-  }
-
-  for id: ListingId, listing in @catalog.market.listings {
-    if @is_unsold(id) { outcome.unsold.push(listing.id) }
-  }
-
-  outcome
-}
-
-fn Settlement.shipment(self, buyer: BuyerId, seller: SellerId, parcel: Parcel) -> Shipment {
-  shares = parcel.shares()
-  var lines = List<Line>()
-  for at, book in parcel.books {
-    lines.push(Line {
-      request: @catalog.request(book.request).id,
-      listing: @catalog.listing(book.listing).id,
-      price: book.price,
-      postage_share: shares[at],
-    })
-  }
-
-  Shipment {
-    buyer: @catalog.market.buyers[buyer].id,
-    seller: @catalog.market.sellers[seller].id,
-    lines,
-    postage: parcel.postage.total(parcel.books.size),
-    total: parcel.total(),
-  }
-}
-
-// What's left for the next day: the waiting requests, the unsold copies, and the buyers with these
-// parcels added to their spending. The caller sets the next date and adds what's new.
-pub fn Settlement.leftovers(self) -> Market {
-  var market = Market { ..@catalog.market, listings: [], requests: [] }
-  for id: BuyerId, edit buyer in market.buyers {
-    buyer.spend(market.date, @ledger.account(id).bill)
-  }
-
-  for id: ListingId, listing in @catalog.market.listings {
-    if @is_unsold(id) { market.listings.push(listing) }
-  }
-
-  for id: RequestId, request in @catalog.market.requests {
-    if @ledger.sale_to(id) is none { market.requests.push(request) }
-  }
-
-  market
 }

@@ -1,0 +1,187 @@
+// Turns the ledger back into the caller's ids, as the day's outcome and the next day's market.
+part of settlement
+
+pub fn Settlement.outcome(self) -> Outcome {
+  // The spec's promises hold of the market that `settle` was given, whatever has been withdrawn.
+  claim every market: Market {
+    if @is_of(market) { promises.keeps_promises(market, result) }
+  }
+
+  shipments = @shipments()
+  proof ledger_keeps_promises(self, shipments)
+  var unsold = List<Text>()
+  for id: ListingId, listing in @catalog.market.listings {
+    if @is_unsold(id) { unsold.push(listing.id) }
+  }
+
+  Outcome { shipments, misses: @misses(), unsold }
+}
+
+proof fn ledger_keeps_promises(settlement: Settlement, shipments: [Shipment]) {
+  require settlement.is_shown_by(shipments)
+  claim promises.sells_nothing_twice(shipments)
+  claim promises.keeps_budgets(settlement.catalog.market, shipments)
+  claim every market: Market {
+    if settlement.is_of(market) {
+      market.has_distinct_ids()
+        and every shipment in shipments { promises.is_fair(market, shipment) }
+    }
+  }
+}
+
+// Each shipment is a different one of the ledger's parcels, and they add up to the buyers' bills.
+spec fn Settlement.is_shown_by(self, shipments: [Shipment]) -> Bool {
+  promises.has_one_parcel_per_seller(shipments)
+    and (every shipment in shipments { @is_sent(shipment) })
+    and every at, buyer in @catalog.market.buyers {
+      promises.billed(shipments, buyer.id) == @ledger.accounts[at].bill.units
+    }
+}
+
+spec fn Settlement.is_sent(self, shipment: Shipment) -> Bool {
+  opaque
+  promises.is_fair(@catalog.market, shipment)
+    and promises.repeats_nothing(shipment.lines)
+    and every line in shipment.lines {
+      any sale: Sale { @is_line_of(sale, shipment, line) }
+    }
+}
+
+spec fn Settlement.is_line_of(self, sale: Sale, shipment: Shipment, line: Line) -> Bool {
+  market = @catalog.market
+  @ledger.has(sale)
+    and market.requests[sale.book.request].id == line.request
+    and market.listings[sale.book.listing].id == line.listing
+    and market.buyers[sale.buyer].id == shipment.buyer
+    and market.sellers[sale.seller].id == shipment.seller
+}
+
+fn Settlement.shipments(self) -> List<Shipment> {
+  claim @is_shown_by(result)
+
+  var shipments = List<Shipment>()
+  for buyer: BuyerId, _ in @catalog.market.buyers {
+    invariant promises.has_one_parcel_per_seller(shipments)
+    invariant every shipment in shipments { @is_sent(shipment) }
+    invariant every at, other in @catalog.market.buyers {
+      if at < Int(buyer) {
+        promises.billed(shipments, other.id) == @ledger.accounts[at].bill.units
+      } else {
+        every shipment in shipments { shipment.buyer != other.id }
+      }
+    }
+
+    shipments.append(@shipments_to(buyer))
+  }
+
+  shipments
+}
+
+fn Settlement.shipments_to(self, buyer: BuyerId) -> List<Shipment> {
+  claim every shipment in result {
+    @is_sent(shipment) and shipment.buyer == @catalog.market.buyers[buyer].id
+  }
+
+  claim promises.has_one_parcel_per_seller(result)
+  claim result.sum(shipment => shipment.total.units) == @ledger.accounts[Int(buyer)].bill.units
+
+  parcels = @ledger.account(buyer).parcels
+  sellers = parcels.keys().sorted()
+  spec cents = parcels.values().sum(parcel => parcel.exact_total())
+  prove parcels.keys().map(seller => cents_from(parcels, seller))
+    == parcels.values().map(parcel => parcel.exact_total())
+  prove parcels.keys().sum(seller => cents_from(parcels, seller)) == cents
+  prove sellers.sum(seller => cents_from(parcels, seller)) == cents
+  var shipments = List<Shipment>()
+  for at, seller in sellers {
+    invariant shipments.sum(shipment => shipment.total.units)
+      == sellers[..at].sum(done => cents_from(parcels, done))
+    invariant every shipment in shipments {
+      @is_sent(shipment) and shipment.buyer == @catalog.market.buyers[buyer].id
+    }
+
+    invariant every shipment in shipments {
+      any done in sellers[..at] {
+        @catalog.market.sellers.get(Int(done))?.id == shipment.seller
+      }
+    }
+
+    invariant promises.has_one_parcel_per_seller(shipments)
+
+    parcel = parcels[seller]
+    if not parcel.books.is_empty() { shipments.push(@shipment(buyer, seller, parcel)) }
+  }
+
+  shipments
+}
+
+spec fn cents_from(parcels: Map<SellerId, Parcel>, seller: SellerId) -> Int {
+  if parcels.get(seller) is some(parcel) { parcel.exact_total() } else { 0 }
+}
+
+fn Settlement.shipment(self, buyer: BuyerId, seller: SellerId, parcel: Parcel) -> Shipment {
+  proved require Int(buyer) < @ledger.accounts.size
+  proved require @ledger.accounts[Int(buyer)].parcels.get(seller) == parcel
+    and parcel.books.size > 0
+  claim @is_sent(result) and result.total.units == parcel.exact_total()
+  claim result.buyer == @catalog.market.buyers[buyer].id
+  claim result.seller == @catalog.market.sellers[seller].id
+
+  shares = parcel.shares()
+  lines = List.filled_by(parcel.books.size, at => Line {
+    request: @catalog.request(parcel.books[at].request).id,
+    listing: @catalog.listing(parcel.books[at].listing).id,
+    price: parcel.books[at].price,
+    postage_share: shares[at],
+  })
+
+  shipment = Shipment {
+    buyer: @catalog.market.buyers[buyer].id,
+    seller: @catalog.market.sellers[seller].id,
+    lines,
+    postage: parcel.postage.total(parcel.books.size),
+    total: parcel.total(),
+  }
+
+  prove every book in parcel.books { @ledger.has(Sale { buyer, seller, book }) }
+  prove every at, line in shipment.lines {
+    @is_line_of(Sale { buyer, seller, book: parcel.books[at] }, shipment, line)
+  }
+
+  prove every at, line in shipment.lines {
+    promises.fills(
+      shipment,
+      line,
+      @catalog.market.requests[parcel.books[at].request],
+      @catalog.market.listings[parcel.books[at].listing],
+    )
+  }
+
+  prove @ledger.accounts[Int(buyer)].rates(seller) == parcel.postage
+  prove @catalog.market.charges(seller, parcel.postage)
+  prove shipment.lines.map(line => line.postage_share) == shares
+  prove shipment.lines.map(line => line.price.units) == parcel.books.map(book => book.price.units)
+  prove promises.adds_up(shipment, parcel.postage)
+  prove promises.is_fair(@catalog.market, shipment)
+  prove promises.repeats_nothing(shipment.lines)
+  shipment
+}
+
+// What's left for the next day: the waiting requests, the unsold copies, and the buyers with these
+// parcels added to their spending. The caller sets the next date and adds what's new.
+pub fn Settlement.leftovers(self) -> Market {
+  var market = Market { ..@catalog.market, listings: [], requests: [] }
+  for id: BuyerId, edit buyer in market.buyers {
+    buyer.spend(market.date, @ledger.account(id).bill)
+  }
+
+  for id: ListingId, listing in @catalog.market.listings {
+    if @is_unsold(id) { market.listings.push(listing) }
+  }
+
+  for id: RequestId, request in @catalog.market.requests {
+    if @ledger.sale_to(id) is none { market.requests.push(request) }
+  }
+
+  market
+}
