@@ -45,6 +45,10 @@ pub fn Buyer.allowance(self, date: time.Date) -> Money {
 pub fn Buyer.spend(edit self, date: time.Date, amount: Amount) {
   require 0 <= amount <= @allowance(date)
   claim @allowance(date) == (old self).allowance(date) - amount
+  claim every month: time.YearMonth {
+    added = if month == date.year_month() { amount.units } else { 0 }
+    @cents_spent(month) == (old self).cents_spent(month) + added
+  }
 
   if amount > 0 { @spent.get_or_insert(date.year_month(), 0) += amount }
 }

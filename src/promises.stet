@@ -1,6 +1,7 @@
 // The spec's promises, said of a market as it was given and an outcome as it's returned. They're
 // only for claims, and they use none of the code that settles a day. Sums are in cents.
-import ./market { Listing, Market, Request }
+import time
+import ./market { Buyer, Listing, Market, Request }
 import ./outcome { Line, Outcome, Shipment }
 import ./postage { Postage }
 
@@ -94,4 +95,33 @@ pub spec fn keeps_budgets(market: Market, shipments: [Shipment]) -> Bool {
 
 pub spec fn billed(shipments: [Shipment], buyer: Text) -> Int {
   shipments.sum(shipment => if shipment.buyer == buyer { shipment.total.units } else { 0 })
+}
+
+// The next day starts with the same buyers, who have each spent what they were billed, and with
+// nothing that has been sold or filled.
+pub spec fn carries_over(market: Market, shipments: [Shipment], next: Market) -> Bool {
+  next.buyers.size == market.buyers.size
+    and (every at, buyer in market.buyers {
+      has_paid(buyer, next.buyers[at], market.date.year_month(), billed(shipments, buyer.id))
+    })
+    and (every listing in next.listings { market.listings.has(listing) })
+    and (every request in next.requests { market.requests.has(request) })
+    and every shipment in shipments {
+      every line in shipment.lines { is_left_out(line, next) }
+    }
+}
+
+// Only one month's spending has changed.
+pub spec fn has_paid(before: Buyer, after: Buyer, paid_in: time.YearMonth, bill: Int) -> Bool {
+  after.id == before.id
+    and after.monthly_budget == before.monthly_budget
+    and every month: time.YearMonth {
+      after.cents_spent(month)
+        == before.cents_spent(month) + if month == paid_in { bill } else { 0 }
+    }
+}
+
+pub spec fn is_left_out(line: Line, next: Market) -> Bool {
+  (every listing in next.listings { listing.id != line.listing })
+    and every request in next.requests { request.id != line.request }
 }

@@ -7,6 +7,13 @@ pub fn Settlement.outcome(self) -> Outcome {
     if @is_of(market) { promises.keeps_promises(market, result) }
   }
 
+  // A copy that has been withdrawn isn't sent.
+  claim every shipment in result.shipments {
+    every line in shipment.lines { not @has_withdrawn(line.listing) }
+  }
+
+  claim @is_shown_by(result.shipments)
+
   shipments = @shipments()
   proof ledger_keeps_promises(self, shipments)
   var unsold = List<Text>()
@@ -170,18 +177,52 @@ fn Settlement.shipment(self, buyer: BuyerId, seller: SellerId, parcel: Parcel) -
 // What's left for the next day: the waiting requests, the unsold copies, and the buyers with these
 // parcels added to their spending. The caller sets the next date and adds what's new.
 pub fn Settlement.leftovers(self) -> Market {
-  var market = Market { ..@catalog.market, listings: [], requests: [] }
-  for id: BuyerId, edit buyer in market.buyers {
-    buyer.spend(market.date, @ledger.account(id).bill)
+  // Each buyer has spent just what the outcome bills them, and nothing in its parcels comes back.
+  claim if @outcome() returns outcome {
+    every market: Market {
+      if @is_of(market) { promises.carries_over(market, outcome.shipments, result) }
+    }
   }
 
+  // A copy that has been withdrawn isn't offered again.
+  claim every listing in result.listings { not @has_withdrawn(listing.id) }
+
+  var listings = List<Listing>(), requests = List<Request>()
   for id: ListingId, listing in @catalog.market.listings {
-    if @is_unsold(id) { market.listings.push(listing) }
+    invariant every kept in listings {
+      any at: ListingId {
+        @catalog.market.listings.get(Int(at)) == kept and @is_unsold(at)
+      }
+    }
+
+    if @is_unsold(id) { listings.push(listing) }
   }
 
   for id: RequestId, request in @catalog.market.requests {
-    if @ledger.sale_to(id) is none { market.requests.push(request) }
+    invariant every kept in requests {
+      any at: RequestId {
+        @catalog.market.requests.get(Int(at)) == kept and @ledger.sale_to(at) is none
+      }
+    }
+
+    if @ledger.sale_to(id) is none { requests.push(request) }
   }
 
-  market
+  Market { ..@catalog.market, buyers: @billed_buyers(), listings, requests }
+}
+
+fn Settlement.billed_buyers(self) -> List<Buyer> {
+  claim result.size == @catalog.market.buyers.size
+  claim every at, buyer in @catalog.market.buyers {
+    promises.has_paid(
+      buyer,
+      result[at],
+      @catalog.market.date.year_month(),
+      @ledger.accounts[at].bill.units,
+    )
+  }
+
+  var buyers = @catalog.market.buyers
+  for at, edit buyer in buyers { buyer.spend(@catalog.market.date, @ledger.accounts[at].bill) }
+  buyers
 }

@@ -8,7 +8,7 @@ import ./account { Refusal }
 import ./catalog { Catalog }
 import ./demand { Demand, Want }
 import ./ledger { Ledger, Sale }
-import ./market { BuyerId, ListingId, Market, RequestId, SellerId }
+import ./market { Buyer, BuyerId, Listing, ListingId, Market, Request, RequestId, SellerId }
 import ./money { Amount }
 import ./outcome {
   Line, LostBook, LowCondition, Miss, OneCopy, Outcome, OverBudget, OverPrice, OwnRequest, Reason,
@@ -37,6 +37,9 @@ pub type Settlement {
   promised: Set<ListingId> = Set(),
 }
   claim every method { identical(@catalog, old @catalog) }
+  claim every method {
+    every listing in old @withdrawn { @withdrawn.has(listing) }
+  }
   claim @demand.is_for(@catalog)
   claim @ledger.is_on_terms_of(@catalog.market)
   claim every sale: Sale {
@@ -59,6 +62,11 @@ spec fn is_genuine(catalog: Catalog, demand: Demand, sale: Sale) -> Bool {
 // This is the settlement of that market. No method changes that.
 pub spec fn Settlement.is_of(self, market: Market) -> Bool {
   @catalog.market.is_reordering_of(market)
+}
+
+// `withdraw` has taken the copy with this id. No method puts one back.
+pub spec fn Settlement.has_withdrawn(self, id: Text) -> Bool {
+  any listing in @withdrawn { @catalog.market.listings.get(Int(listing))?.id == id }
 }
 
 pub data UnknownListing { id: Text }
@@ -85,6 +93,12 @@ pub fn settle(take market: Market) -> Settlement {
 //
 // It fails with UnknownListing, and changes nothing, if an id isn't one of the day's listings.
 pub fn Settlement.withdraw(edit self, ids: [Text]) {
+  claim if succeeds {
+    every id in ids { @has_withdrawn(id) }
+  }
+
+  claim if fails { identical(self, old self) }
+
   listings = ids.map(id => @catalog.find_listing(id) else fail UnknownListing { id })
   for listing in listings {
     _ = @take_back(listing)
