@@ -79,6 +79,7 @@ pub fn Account.remove(edit self, seller: SellerId, listing: ListingId) -> List<B
   }
 
   claim every book in result { (old self).holds(seller, book) }
+  claim has_no_repeats(result)
   claim every book: Book {
     if (old @parcels).get(seller) is some(parcel) and parcel.lets_go(book, listing) {
       every other in result { other == book }

@@ -22,7 +22,7 @@ fn Settlement.shelf_of(self, book: Book) -> (SellerId, Bool) {
 // Finds the smallest bundle for a book. If some met their top prices and the account refused them
 // all, it fails with the refusal that came closest.
 fn Settlement.bundle(self, book: Book, companions: Companions) -> Offer {
-  claim if succeeds and @are_for(book, companions) { @is_sound(result) }
+  claim if succeeds and @go_with(book, [book]) and @are_for(book, companions) { @is_sound(result) }
 
   buyer = @catalog.buyer_of[book.request]
   seller = @catalog.seller_of[book.listing]
@@ -100,12 +100,21 @@ fn fill_bundle(
   fits: fn(Book) -> Bool,
 ) -> List<Book>? {
   claim if result is some(books) {
-    books.first() == first and every book in books { book == first or candidates.has(book) }
+    are_distinct(books)
+      and books.first() == first
+      and every book in books { book == first or candidates.has(book) }
   }
 
   var books: List<Book> = [first]
   var requests = Set.of([first.request]), listings = Set.of([first.listing])
   for book in candidates {
+    invariant are_distinct(books) and books.first() == first
+    invariant every chosen in books {
+      requests.has(chosen.request)
+        and listings.has(chosen.listing)
+        and (chosen == first or candidates.has(chosen))
+    }
+
     if not fits(book) or requests.has(book.request) or listings.has(book.listing) { continue }
     books.push(book)
     if books.size == count { return books }

@@ -1,7 +1,7 @@
 // Who is getting which copy. A copy goes to one buyer, and a request gets at most one copy.
 import ./account { Account }
 import ./market { BuyerId, ListingId, Market, RequestId, SellerId }
-import ./parcel { Book, has_no_repeats }
+import ./parcel { Book, are_distinct, has_no_repeats, no_repeats_means_apart }
 import ./postage { Postage }
 
 pub data Sale { buyer: BuyerId, seller: SellerId, book: Book }
@@ -78,6 +78,11 @@ pub fn Ledger.sold_listings(self) -> List<ListingId> { @sales.keys() }
 
 // Sells unsold copies to waiting requests, as one step. The account must have quoted for them.
 pub fn Ledger.sell(edit self, buyer: BuyerId, seller: SellerId, postage: Postage, books: [Book]) {
+  proved require are_distinct(books)
+  proved require every book in books {
+    @sale_of(book.listing) is none and @sale_to(book.request) is none
+  }
+
   claim every sale: Sale {
     @has(sale)
       == ((old self).has(sale)
@@ -101,6 +106,10 @@ pub fn Ledger.sell(edit self, buyer: BuyerId, seller: SellerId, postage: Postage
     }
 
     invariant has_no_repeats(books[..at])
+    invariant every next in books[at..] {
+      not @sales.has(next.listing) and not @filled.has(next.request)
+    }
+
     invariant every listing, sale in @sales {
       sale.book.listing == listing
         and (has_sale(@accounts, sale)
@@ -111,8 +120,6 @@ pub fn Ledger.sell(edit self, buyer: BuyerId, seller: SellerId, postage: Postage
       @sales.get(listing) is some(sale) and sale.book.request == request
     }
 
-    if @sales.has(book.listing) { panic("the copy is already sold") }
-    if @filled.has(book.request) { panic("the request is already filled") }
     @sales[book.listing] = Sale { buyer, seller, book }
     @filled[book.request] = book.listing
   }
@@ -125,7 +132,7 @@ pub fn Ledger.sell(edit self, buyer: BuyerId, seller: SellerId, postage: Postage
 // Takes a copy out of its parcel, if it's in one. Returns that book, and any others that went over
 // their top prices without it. Their copies are unsold again, and their requests are waiting.
 pub fn Ledger.take_back(edit self, listing: ListingId) -> List<Book> {
-  claim @sale_of(listing) is none
+  claim @sale_of(listing) is none and are_distinct(result)
   claim if (old self).sale_of(listing) is some(sale) and (old self).can_spare(sale) {
     every book in result { book == sale.book }
   }
@@ -150,6 +157,8 @@ pub fn Ledger.take_back(edit self, listing: ListingId) -> List<Book> {
   }
 
   prove every book in removed { is_recorded(@sales, @filled, Sale { ..sale, book }) }
+  proof no_repeats_means_apart(removed)
+  prove are_distinct(removed)
   for at, book in removed {
     invariant every sold, other in @sales {
       other.book.listing == sold and (has_sale(@accounts, other) or removed[at..].has(other.book))

@@ -20,6 +20,7 @@ spec fn Settlement.is_candidate(self, book: Book) -> Bool {
 spec fn Settlement.go_with(self, first: Book, books: [Book]) -> Bool {
   @is_candidate(first) and every book in books {
     @is_candidate(book)
+      and @ledger.sale_to(book.request) is none
       and @catalog.buyer_of[book.request] == @catalog.buyer_of[first.request]
       and @catalog.seller_of[book.listing] == @catalog.seller_of[first.listing]
   }
@@ -28,11 +29,13 @@ spec fn Settlement.go_with(self, first: Book, books: [Book]) -> Bool {
 spec fn Settlement.is_sound(self, offer: Offer) -> Bool {
   offer.books.size > 0
     and @go_with(offer.books[0], offer.books)
+    and are_distinct(offer.books)
     and offer.buyer == @catalog.buyer_of[offer.books[0].request]
     and offer.seller == @catalog.seller_of[offer.books[0].listing]
 }
 
 fn Settlement.best_offer(self, request: RequestId) -> Offer? {
+  proved require @ledger.sale_to(request) is none
   claim if result is some(offer) { @is_sound(offer) }
 
   books = @available_books(request)
@@ -94,7 +97,9 @@ fn Settlement.is_available(self, book: Book) -> Bool {
 
 // Fails with the account's Refusal if the buyer can't take these books.
 fn Settlement.offer(self, books: [Book]) -> Offer {
-  claim if succeeds and books.size > 0 and @go_with(books[0], books) { @is_sound(result) }
+  claim if succeeds and books.size > 0 and @go_with(books[0], books) and are_distinct(books) {
+    @is_sound(result)
+  }
 
   buyer = @catalog.buyer_of[books[0].request]
   seller = @catalog.seller_of[books[0].listing]

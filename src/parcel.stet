@@ -33,6 +33,25 @@ pub spec fn has_no_repeats(books: [Book]) -> Bool {
   every book in books { books.count(other => other == book) == 1 }
 }
 
+// No two of the books have the same copy, or the same request.
+pub spec fn are_distinct(books: [Book]) -> Bool {
+  books.all_distinct(book => book.listing) and books.all_distinct(book => book.request)
+}
+
+// A list with no repeats has different books at different positions.
+pub proof fn no_repeats_means_apart(books: [Book]) {
+  require has_no_repeats(books)
+  claim every later in 0..books.size {
+    every earlier in 0..later { books[earlier] != books[later] }
+  }
+
+  prove every later in 0..books.size { not books[..later].has(books[later]) } by {
+    prove books == books[..later] + books[later..]
+    prove books[later..].count(other => other == books[later]) >= 1
+    prove books[..later].count(other => other == books[later]) == 0
+  }
+}
+
 pub fn Parcel.new(postage: Postage) -> Parcel { Parcel { postage, books: [] } }
 
 // The books' prices and the postage, in cents.
@@ -98,6 +117,7 @@ pub fn Parcel.remove(edit self, listing: ListingId) -> List<Book> {
   claim every book in old @books { @books.has(book) != result.has(book) }
   claim every book in @books { (old @books).has(book) }
   claim every book in result { (old @books).has(book) }
+  claim is_permutation(@books + result, old @books) and has_no_repeats(result)
   claim @postage == old @postage and @exact_total() <= (old self).exact_total()
   claim count_contested(@books) <= count_contested(old @books)
 
@@ -122,6 +142,7 @@ pub fn Parcel.remove(edit self, listing: ListingId) -> List<Book> {
   }
 
   while @books.any(book => not book.fits(@postage, @books.size)) {
+    invariant is_permutation(@books + removed, old @books)
     invariant every book in old @books {
       if (old self).lets_go(book, listing) {
         (every other in removed { other == book })
@@ -139,6 +160,12 @@ pub fn Parcel.remove(edit self, listing: ListingId) -> List<Book> {
     prove @books.size < size
     proof sharing_never_costs_more(@postage, @books.size + 1, size)
     proof sharing_never_costs_more(@postage, @books.size + 1, size + 1)
+  }
+
+  prove every book in removed { removed.count(other => other == book) == 1 } by {
+    prove (@books + removed).count(other => other == book)
+      == (old @books).count(other => other == book)
+    prove removed.count(other => other == book) >= 1
   }
 
   removed

@@ -14,7 +14,7 @@ import ./outcome {
   Line, LostBook, LowCondition, Miss, OneCopy, Outcome, OverBudget, OverPrice, OwnRequest, Reason,
   Shipment,
 }
-import ./parcel { Book, Parcel }
+import ./parcel { Book, Parcel, are_distinct }
 import ./promises
 
 pub type Settlement {
@@ -142,7 +142,13 @@ fn Settlement.accept(edit self, offer: Offer) -> List<Book> {
   proved require @is_sound(offer)
 
   var lost = List<Book>()
-  for book in offer.books {
+  for at, book in offer.books {
+    invariant every sale: Sale {
+      if @ledger.has(sale) { (old @ledger).has(sale) }
+    }
+
+    invariant every freed in offer.books[..at] { @ledger.sale_of(freed.listing) is none }
+
     if @ledger.sale_of(book.listing) is none { continue }
     @seized.add(want_of(book))
     lost.append(@take_back(book.listing))
@@ -155,6 +161,9 @@ fn Settlement.accept(edit self, offer: Offer) -> List<Book> {
 // Takes a copy out of its parcel, and returns all the books that left the parcel as a result.
 fn Settlement.take_back(edit self, listing: ListingId) -> List<Book> {
   claim @ledger.sale_of(listing) is none
+  claim every sale: Sale {
+    if @ledger.has(sale) { (old @ledger).has(sale) }
+  }
 
   lost = @ledger.take_back(listing)
   for book in lost {

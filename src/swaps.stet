@@ -12,6 +12,11 @@ fn Settlement.swap_for_cheaper(edit self, sale: Sale) -> Bool {
   // Other books only leave if the new copy is from the same seller, and then they go back in.
   var books = @ledger.take_back(sale.book.listing).filter(other => other != sale.book)
   prove every other in books { (old @ledger).has(Sale { ..sale, book: other }) }
+  prove are_distinct(books)
+  prove every other in books {
+    other.listing != book.listing and other.request != book.request
+  }
+
   books.push(book)
   @ledger.sell(sale.buyer, seller, @catalog.postage(seller), books)
   @swapped.add(want_of(book))
@@ -22,6 +27,7 @@ fn Settlement.best_swap(self, sale: Sale) -> Book? {
   proved require @ledger.has(sale)
   claim if result is some(book) {
     @is_candidate(book)
+      and @ledger.sale_of(book.listing) is none
       and book.request == sale.book.request
       and (@catalog.seller_of[book.listing] == sale.seller or @ledger.can_spare(sale))
   }
