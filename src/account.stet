@@ -37,8 +37,25 @@ pub fn Account.parcel_size(self, seller: SellerId) -> Size {
   if @parcels.get(seller) is some(parcel) { parcel.books.size } else { 0 }
 }
 
+// What these books would add to the bill.
+pub spec fn Account.added_cents(self, seller: SellerId, postage: Postage, books: [Book]) -> Int {
+  (rates, size) = (@rates(seller) else postage, @parcel_size(seller))
+  books.sum(book => book.price.units) + rates.cents(size + books.size) - rates.cents(size)
+}
+
+// The books are within the budget, the contested limit and their top prices.
+pub spec fn Account.can_take(self, seller: SellerId, postage: Postage, books: [Book]) -> Bool {
+  @bill.units + @added_cents(seller, postage, books) <= @allowance.units
+    and @contested_won + books.count(book => book.is_contested) <= @contested_limit
+    and every book in books {
+      book.is_within(@rates(seller) else postage, @parcel_size(seller) + books.size)
+    }
+}
+
 // Returns how much these books would add to the bill, or fails if the buyer can't take them all.
 pub fn Account.quote(self, seller: SellerId, postage: Postage, books: [Book]) -> Amount {
+  claim succeeds == @can_take(seller, postage, books)
+
   empty = Parcel(postage)
   parcel = @parcels.get(seller) else empty
   added_cost = parcel.added_cost(books)
@@ -54,6 +71,7 @@ pub fn Account.quote(self, seller: SellerId, postage: Postage, books: [Book]) ->
 pub fn Account.add(edit self, seller: SellerId, postage: Postage, books: [Book]) {
   proved require has_no_repeats(books) and every book in books { not @holds(seller, book) }
   claim @allowance == old @allowance and @contested_limit == old @contested_limit
+  claim succeeds == (old self).can_take(seller, postage, books)
   claim if fails { identical(self, old self) }
   claim if succeeds {
     every from: SellerId, book: Book {
@@ -70,6 +88,21 @@ pub fn Account.add(edit self, seller: SellerId, postage: Postage, books: [Book])
   @parcels.get_or_insert(seller, Parcel(postage)).add(books)
 }
 
+// The account is as it was, except that these books have left the seller's parcel.
+pub spec fn Account.has_lost(self, before: Account, seller: SellerId, books: [Book]) -> Bool {
+  (every from: SellerId {
+    @rates(from) == before.rates(from)
+      and @parcel_size(from)
+        == before.parcel_size(from) - if from == seller { books.size } else { 0 }
+  })
+    and @allowance == before.allowance
+    and @contested_limit == before.contested_limit
+    and @contested_won + books.count(book => book.is_contested) == before.contested_won
+    and if @rates(seller) is some(rates) {
+      @bill.units + @added_cents(seller, rates, books) == before.bill.units
+    }
+}
+
 // Removes a copy, along with any books that no longer fit without it, and returns them all.
 pub fn Account.remove(edit self, seller: SellerId, listing: ListingId) -> List<Book> {
   claim @allowance == old @allowance and @contested_limit == old @contested_limit
@@ -80,6 +113,7 @@ pub fn Account.remove(edit self, seller: SellerId, listing: ListingId) -> List<B
 
   claim every book in result { (old self).holds(seller, book) }
   claim has_no_repeats(result)
+  claim @has_lost(old self, seller, result)
   claim every book: Book {
     if (old @parcels).get(seller) is some(parcel) and parcel.lets_go(book, listing) {
       every other in result { other == book }

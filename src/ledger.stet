@@ -76,13 +76,25 @@ pub fn Ledger.can_spare(self, sale: Sale) -> Bool {
 
 pub fn Ledger.sold_listings(self) -> List<ListingId> { @sales.keys() }
 
-// Sells unsold copies to waiting requests, as one step. The account must have quoted for them.
-pub fn Ledger.sell(edit self, buyer: BuyerId, seller: SellerId, postage: Postage, books: [Book]) {
-  proved require are_distinct(books)
-  proved require every book in books {
-    @sale_of(book.listing) is none and @sale_to(book.request) is none
-  }
+pub spec fn Ledger.can_take(
+  self,
+  buyer: BuyerId,
+  seller: SellerId,
+  postage: Postage,
+  books: [Book],
+) -> Bool {
+  Int(buyer) < @accounts.size and @accounts[Int(buyer)].can_take(seller, postage, books)
+}
 
+// The copy is unsold, and the request is waiting.
+pub spec fn Ledger.is_free(self, book: Book) -> Bool {
+  not @sales.has(book.listing) and not @filled.has(book.request)
+}
+
+// Sells unsold copies to waiting requests, as one step.
+pub fn Ledger.sell(edit self, buyer: BuyerId, seller: SellerId, postage: Postage, books: [Book]) {
+  proved require @can_take(buyer, seller, postage, books) and are_distinct(books)
+  proved require every book in books { @is_free(book) }
   claim every sale: Sale {
     @has(sale)
       == ((old self).has(sale)
@@ -125,6 +137,7 @@ pub fn Ledger.sell(edit self, buyer: BuyerId, seller: SellerId, postage: Postage
   }
 
   @accounts[Int(buyer)].add(seller, postage, books) catch _ {
+    prove false  // Every caller proves that the account can take the books.
     panic("the account refused its quote")
   }
 }
@@ -132,7 +145,17 @@ pub fn Ledger.sell(edit self, buyer: BuyerId, seller: SellerId, postage: Postage
 // Takes a copy out of its parcel, if it's in one. Returns that book, and any others that went over
 // their top prices without it. Their copies are unsold again, and their requests are waiting.
 pub fn Ledger.take_back(edit self, listing: ListingId) -> List<Book> {
+  claim @accounts.size == (old @accounts).size
+  claim every at, account in old @accounts {
+    if (old self).sale_of(listing) is some(sale) and Int(sale.buyer) == at {
+      @accounts[at].has_lost(account, sale.seller, result)
+    } else {
+      identical(@accounts[at], account)
+    }
+  }
+
   claim @sale_of(listing) is none and are_distinct(result)
+  claim every book in result { @is_free(book) }
   claim if (old self).sale_of(listing) is some(sale) and (old self).can_spare(sale) {
     every book in result { book == sale.book }
   }

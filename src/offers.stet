@@ -14,6 +14,7 @@ spec fn Settlement.is_candidate(self, book: Book) -> Bool {
       book,
     })
     and not @withdrawn.has(book.listing)
+    and @ledger.sale_of(book.listing)?.buyer != @catalog.buyer_of[book.request]
 }
 
 // The books are all candidates for one parcel, which is the one that `first` would go in.
@@ -32,6 +33,12 @@ spec fn Settlement.is_sound(self, offer: Offer) -> Bool {
     and are_distinct(offer.books)
     and offer.buyer == @catalog.buyer_of[offer.books[0].request]
     and offer.seller == @catalog.seller_of[offer.books[0].listing]
+    and @ledger.can_take(
+      offer.buyer,
+      offer.seller,
+      @catalog.market.sellers[offer.seller].postage,
+      offer.books,
+    )
 }
 
 fn Settlement.best_offer(self, request: RequestId) -> Offer? {

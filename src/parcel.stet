@@ -19,14 +19,21 @@ pub fn Book.cost(self, postage: Postage, size: Size) -> Amount {
   @price + postage.largest_share(size)
 }
 
+// The book's price and an exactly even share of the postage are within its top price.
+pub spec fn Book.is_within(self, postage: Postage, size: Int) -> Bool {
+  size > 0 and @price.units + postage.cents(size).ceil_div(size) <= @top_price.units
+}
+
 pub fn Book.fits(self, postage: Postage, size: Size) -> Bool {
   require size > 0
+  claim result == @is_within(postage, size)
 
   @cost(postage, size) <= @top_price
 }
 
 pub type Parcel { pub readonly postage: Postage, pub readonly books: List<Book> }
   claim every book in @books { book.fits(@postage, @books.size) }
+  claim every book in @books { book.is_within(@postage, @books.size) }
   claim has_no_repeats(@books)
 
 pub spec fn has_no_repeats(books: [Book]) -> Bool {

@@ -4,6 +4,10 @@ import ./money { Amount, Money }
 pub data Postage { first_book: Money, each_further: Money }
   where each_further <= first_book, "a further book can't cost more to send than the first"
 
+pub spec fn Postage.cents(self, books: Int) -> Int {
+  if books == 0 { 0 } else { @first_book.units + @each_further.units * (books - 1) }
+}
+
 pub fn Postage.total(self, books: Size) -> Amount {
   if books == 0 { 0 } else { @first_book + @each_further * (books - 1) }
 }

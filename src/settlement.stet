@@ -2,9 +2,9 @@
 //
 // This module only chooses. The ledger, its accounts and their parcels keep the rules about copies,
 // budgets and top prices, whatever is chosen here.
-part offers, bundles, swaps, misses, results
+part offers, bundles, swaps, misses, results, proofs/swaps
 
-import ./account { Refusal }
+import ./account { Account, Refusal }
 import ./catalog { Catalog }
 import ./demand { Demand, Want }
 import ./ledger { Ledger, Sale }
@@ -15,6 +15,7 @@ import ./outcome {
   Shipment,
 }
 import ./parcel { Book, Parcel, are_distinct }
+import ./postage { Postage }
 import ./promises
 
 pub type Settlement {
@@ -147,6 +148,10 @@ fn Settlement.accept(edit self, offer: Offer) -> List<Book> {
       if @ledger.has(sale) { (old @ledger).has(sale) }
     }
 
+    invariant identical(
+      @ledger.accounts[Int(offer.buyer)],
+      (old @ledger).accounts[Int(offer.buyer)],
+    )
     invariant every freed in offer.books[..at] { @ledger.sale_of(freed.listing) is none }
 
     if @ledger.sale_of(book.listing) is none { continue }
@@ -161,6 +166,12 @@ fn Settlement.accept(edit self, offer: Offer) -> List<Book> {
 // Takes a copy out of its parcel, and returns all the books that left the parcel as a result.
 fn Settlement.take_back(edit self, listing: ListingId) -> List<Book> {
   claim @ledger.sale_of(listing) is none
+  claim every buyer: BuyerId {
+    if Int(buyer) < @ledger.accounts.size and (old @ledger).sale_of(listing)?.buyer != buyer {
+      identical(@ledger.accounts[Int(buyer)], (old @ledger).accounts[Int(buyer)])
+    }
+  }
+
   claim every sale: Sale {
     if @ledger.has(sale) { (old @ledger).has(sale) }
   }

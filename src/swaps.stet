@@ -10,27 +10,27 @@ fn Settlement.swap_for_cheaper(edit self, sale: Sale) -> Bool {
   seller = @catalog.seller_of[book.listing]
 
   // Other books only leave if the new copy is from the same seller, and then they go back in.
-  var books = @ledger.take_back(sale.book.listing).filter(other => other != sale.book)
-  prove every other in books { (old @ledger).has(Sale { ..sale, book: other }) }
-  prove are_distinct(books)
-  prove every other in books {
-    other.listing != book.listing and other.request != book.request
-  }
-
+  removed = @ledger.take_back(sale.book.listing)
+  var books = removed.filter(other => other != sale.book)
   books.push(book)
+  proof swap_can_be_sold(old self, @ledger, sale, removed, book)
   @ledger.sell(sale.buyer, seller, @catalog.postage(seller), books)
   @swapped.add(want_of(book))
   true
 }
 
+// The book is an unsold copy for the same request, and the sale's parcel survives the swap.
+spec fn Settlement.can_swap(self, sale: Sale, book: Book) -> Bool {
+  @is_candidate(book)
+    and @ledger.sale_of(book.listing) is none
+    and book.request == sale.book.request
+    and @is_no_worse(sale, book)
+    and (@catalog.seller_of[book.listing] == sale.seller or @ledger.can_spare(sale))
+}
+
 fn Settlement.best_swap(self, sale: Sale) -> Book? {
   proved require @ledger.has(sale)
-  claim if result is some(book) {
-    @is_candidate(book)
-      and @ledger.sale_of(book.listing) is none
-      and book.request == sale.book.request
-      and (@catalog.seller_of[book.listing] == sale.seller or @ledger.can_spare(sale))
-  }
+  claim if result is some(book) { @can_swap(sale, book) }
 
   request = sale.book.request
   var savings = @demand.by_request[request].filter_map(listing => {
@@ -46,9 +46,45 @@ fn Settlement.best_swap(self, sale: Sale) -> Book? {
   book
 }
 
+// In place of the sale's book, this one would be within its top price and the contested limit, and
+// wouldn't raise the bill.
+spec fn Settlement.is_no_worse(self, sale: Sale, book: Book) -> Bool {
+  seller = @catalog.seller_of[book.listing]
+  is_no_worse(
+    @ledger.accounts[Int(sale.buyer)],
+    sale,
+    seller,
+    @catalog.market.sellers[seller].postage,
+    book,
+  )
+}
+
+spec fn is_no_worse(
+  account: Account,
+  sale: Sale,
+  seller: SellerId,
+  postage: Postage,
+  book: Book,
+) -> Bool {
+  held = sale.book
+  old_size = account.parcel_size(sale.seller)
+  size = account.parcel_size(seller) + if seller == sale.seller { 0 } else { 1 }
+  book.is_within(postage, size)
+    and (held.is_contested
+      or not book.is_contested
+      or account.contested_won < account.contested_limit)
+    and account.rates(sale.seller) is some(rates)
+    and book.price.units + postage.cents(size) - postage.cents(size - 1)
+      <= held.price.units + rates.cents(old_size) - rates.cents(old_size - 1)
+}
+
 // How much the buyer would save by having `book` in place of the one in `sale`. It's none if they'd
 // save nothing, or can't have it.
 fn Settlement.saving(self, sale: Sale, book: Book) -> Amount? {
+  claim if result is not none and @ledger.has(sale) and @catalog.suits(book.request, book.listing) {
+    @is_no_worse(sale, book)
+  }
+
   if not @is_unsold(book.listing) or @swapped.has(want_of(book)) { return none }
 
   account = @ledger.account(sale.buyer)

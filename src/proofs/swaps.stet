@@ -1,0 +1,91 @@
+// Why the ledger can always sell a swap: the new book, and any others that left with the old one.
+part of settlement
+
+// `ledger` is the settlement's own, after `removed` has been taken back from it.
+proof fn swap_can_be_sold(
+  settlement: Settlement,
+  ledger: Ledger,
+  sale: Sale,
+  removed: [Book],
+  book: Book,
+) {
+  require settlement.ledger.has(sale) and settlement.can_swap(sale, book)
+  require are_distinct(removed) and removed.has(sale.book)
+  require every other in removed { settlement.ledger.has(Sale { ..sale, book: other }) }
+  require settlement.catalog.seller_of[book.listing] == sale.seller
+    or every other in removed { other == sale.book }
+  require ledger.accounts.size == settlement.ledger.accounts.size
+  require ledger.accounts[Int(sale.buyer)].has_lost(
+    settlement.ledger.accounts[Int(sale.buyer)],
+    sale.seller,
+    removed,
+  )
+
+  spec seller = settlement.catalog.seller_of[book.listing]
+  spec postage = settlement.catalog.market.sellers[seller].postage
+  spec books = removed.filter(other => other != sale.book) + [book]
+  claim are_distinct(books)
+  claim ledger.can_take(sale.buyer, seller, postage, books)
+
+  spec rest = removed.filter(other => other != sale.book)
+  prove are_distinct(rest)
+  prove every other in rest {
+    other.listing != book.listing and other.request != book.request
+  }
+
+  swap_is_affordable(
+    settlement.ledger.accounts[Int(sale.buyer)],
+    ledger.accounts[Int(sale.buyer)],
+    sale,
+    removed,
+    seller,
+    postage,
+    book,
+  )
+}
+
+proof fn swap_is_affordable(
+  before: Account,
+  after: Account,
+  sale: Sale,
+  removed: [Book],
+  seller: SellerId,
+  postage: Postage,
+  book: Book,
+) {
+  require after.has_lost(before, sale.seller, removed)
+  require are_distinct(removed) and removed.has(sale.book)
+  require every other in removed { before.holds(sale.seller, other) }
+  require seller == sale.seller or every other in removed { other == sale.book }
+  require (before.rates(seller) else postage) == postage
+  require is_no_worse(before, sale, seller, postage, book)
+  claim after.can_take(seller, postage, removed.filter(other => other != sale.book) + [book])
+
+  spec rest = removed.filter(other => other != sale.book)
+  one_fewer(removed, sale.book)
+  prove (rest + [book]).sum(other => other.price.units)
+    == rest.sum(other => other.price.units) + book.price.units
+  if seller == sale.seller {
+    prove after.parcel_size(seller) + rest.size + 1 == before.parcel_size(seller)
+    prove every other in rest { other.is_within(postage, before.parcel_size(seller)) }
+  } else {
+    prove rest.size == 0
+  }
+}
+
+proof fn one_fewer(books: [Book], gone: Book) {
+  require are_distinct(books) and books.has(gone)
+
+  spec rest = books.filter(book => book != gone)
+  claim rest.size == books.size - 1
+  claim rest.sum(book => book.price.units) == books.sum(book => book.price.units) - gone.price.units
+  claim rest.count(book => book.is_contested)
+    == books.count(book => book.is_contested) - if gone.is_contested { 1 } else { 0 }
+
+  if books.find(gone) is some(at) {
+    prove books == books[..at] + [gone] + books[at + 1..]
+    prove books[..at].filter(book => book != gone) == books[..at]
+    prove books[at + 1..].filter(book => book != gone) == books[at + 1..]
+    prove rest == books[..at] + books[at + 1..]
+  }
+}
