@@ -12,3 +12,10 @@ test "only this month's spending counts against a budget" {
   buyer.monthly_budget = 10
   expect buyer.allowance(january(31)) == 0
 }
+
+// The claims and the audit both take the order of the grades from their table.
+test "the grades are in the book trade's order" {
+  grades: List<Condition> = [:poor, :fair, :good, :very_good, :near_fine, :fine, :as_new]
+  (held, lowest) = (each(0..7), each(0..7))
+  expect grades[held].is_at_least(grades[lowest]) == (held >= lowest)
+}

@@ -1,7 +1,6 @@
 import time
 import ./audit { Audit }
 import ./generated { crowded_market, lopsided_market }
-import ./market { Listing, Request }
 import ./samples { january, listed, sample, wanted }
 
 // Each filled request, with its copy and what it pays including postage.
@@ -43,6 +42,30 @@ test "a request gets just the cheapest copy, and the better of two that cost the
   settlement = settle(sample(listings, [wanted("ann/emma+kim", 90)]))
   expect settlement.sold() == ["ann/emma+kim barn/emma 14.00"]
   expect settlement.outcome().unsold == ["attic/emma", "attic/kim"]
+}
+
+test "a tie goes to a copy that nobody holds, then to an uncontested one, then to the first listed" {
+  kims = [listed("attic/kim", 10), listed("barn/kim", 10)]
+  requests = [wanted("ann/emma", 12.50), wanted("bo/kim", 20), wanted("ann/kim", 20)]
+  expect settle(sample([listed("attic/emma", 10)] + kims, requests))
+    .sold()
+    .has("bo/kim barn/kim 14.00")
+
+  rivals = [wanted("ann/emma+kim", 20), wanted("bo/emma", 20)]
+  expect settle(sample([listed("attic/emma", 10), kims[0]], rivals)).sold()
+    == ["ann/emma+kim attic/kim 14.00", "bo/emma attic/emma 14.00"]
+
+  expect settle(sample([kims[1], kims[0]], [wanted("ann/kim", 20)])).sold()
+    == ["ann/kim barn/kim 14.00"]
+}
+
+test "parcels are in the order of their sellers, and their first books pay the odd cents" {
+  listings = ["barn/emma", "attic/kim", "attic/nana"].map(id => listed(id, 10))
+  var market = sample(listings, ["ann/emma", "ann/kim", "ann/nana"].map(id => wanted(id, 20)))
+  market.sellers[0].postage.first_book = 4.01
+  lines = settle(market).outcome().shipments.flat_map(shipment => shipment.lines)
+  expect lines.map(line => "{line.listing} {line.postage_share}")
+    == ["attic/kim 2.51", "attic/nana 2.50", "barn/emma 4.00"]
 }
 
 test "a dearer copy is chosen if it saves more in postage" {
@@ -114,6 +137,68 @@ test "at the contested limit, an uncontested companion is found" {
     == ["ann/emma attic/emma 12.50", "ann/nana attic/nana 12.50", "bo/kim attic/kim 9.00"]
 }
 
+test "a bundle is chosen for having the fewest companions, even if it costs more" {
+  listings = [
+    listed("attic/emma", 10),
+    listed("attic/kim", 1),
+    listed("attic/nana", 1),
+    listed("barn/emma", 7.50),
+    listed("barn/olga", 1),
+  ]
+  requests =
+    [wanted("ann/emma", 12)] + ["ann/kim", "ann/nana", "ann/olga"].map(id => wanted(id, 20))
+  var market = sample(listings, requests)
+  market.sellers[1].postage = Postage { first_book: 9, each_further: 0 }
+  expect settle(market).sold().has("ann/emma barn/emma 12.00")
+}
+
+// Ann can't swap later, since Bo takes whichever Emma she leaves.
+test "a bundle is chosen for its first book's price and condition, and not its companion's price" {
+  listings = [
+    listed("attic/emma", 9.99),
+    listed("attic/kim", 50),
+    listed("barn/emma", 10),
+    listed("barn/nana", 5),
+  ]
+  requests = [
+    wanted("ann/emma", 12.50),
+    wanted("bo/emma", 20),
+    wanted("ann/kim", 99),
+    wanted("ann/nana", 99),
+  ]
+  expect settle(sample(listings, requests)).sold().has("ann/emma attic/emma 12.49")
+
+  copies = [listed("attic/emma", 10), listed("attic/emma/2", 10), listed("attic/emma/3", 10, :fine)]
+  expect settle(sample(copies + [listings[1]], [requests[0], requests[2]]))
+    .sold()
+    .has("ann/emma attic/emma/3 12.50")
+}
+
+test "at the contested limit, a bundle starts from a dearer copy that's uncontested" {
+  listings = [
+    listed("attic/emma", 9),
+    listed("attic/emma/2", 9),
+    listed("attic/kim", 10),
+    listed("attic/nana", 10),
+  ]
+  requests = [
+    wanted("ann/emma+kim", 12.50),
+    wanted("ann/nana", 99),
+    wanted("bo/emma", 20),
+    wanted("cy/emma", 20),
+  ]
+  market = Market { ..sample(listings + [listed("barn/nana", 1)], requests), contested_limit: 0 }
+  expect settle(market).sold() == ["ann/emma+kim attic/kim 12.50", "ann/nana attic/nana 12.50"]
+}
+
+test "a request that loses its book goes again before a newer one can spend the budget" {
+  listings = ["attic/emma", "attic/kim", "barn/emma", "barn/nana"].map(id => listed(id, 10))
+  requests = [wanted("ann/emma", 12.50)]
+    + ["bo/kim", "ann/kim", "ann/olga", "ann/nana"].map(id => wanted(id, 99))
+  expect settle(sample(listings + [listed("attic/olga", 90)], requests)).sold()
+    == ["ann/emma barn/emma 12.50", "ann/nana barn/nana 12.50", "bo/kim attic/kim 14.00"]
+}
+
 test "a companion can't jump the queue, and its parcel is rechecked without it" {
   listings = [listed("attic/emma", 10), listed("attic/kim", 10)]
   requests = [
@@ -168,6 +253,24 @@ test "a miss names the copy that came closest" {
     "bo/emma: the best copy, barn/emma, is only very good",
     "cy/emma: barn/emma would cost 24.00 with postage, over the top price of 23.99",
   ]
+}
+
+test "reasons are ranked in the order that NOTES.md gives" {
+  one = OneCopy { listing: "L1" }
+  closest_first: List<Reason> = [
+    :contested_limit(one),
+    :over_budget(OverBudget { listing: "L1", added_cost: 99, left: 0 }),
+    :parcel_lost_book(LostBook { listing: "L1", lost: "L2", cost: 99, top_price: 0 }),
+    :withdrawn(one),
+    :went_to_older(one),
+    :went_to_newer(one),
+    :went_to_own_request(OwnRequest { listing: "L1", request: "R1" }),
+    :over_top_price(OverPrice { listing: "L1", cost: 1, top_price: 0 }),
+    :condition_too_low(LowCondition { listing: "L1", condition: :fine }),
+    :not_listed,
+  ]
+
+  expect closest_first.reversed().sorted_by(reason => distance(reason)) == closest_first
 }
 
 test "a miss says where the copy went, unless it was too dear anyway" {
@@ -244,6 +347,25 @@ test "a budget is told the cost of the cheapest bundle, even if one book alone i
     == "ann/emma: getting attic/emma would add 20.00, with 10.00 left in the month's budget"
 }
 
+test "the cheapest bundle may be a larger one" {
+  listings = [
+    listed("attic/emma", 10),
+    listed("attic/kim", 10.01),
+    listed("attic/nana", 4.50),
+    listed("attic/olga", 4.50),
+  ]
+  requests = [
+    wanted("ann/emma", 12.50),
+    wanted("ann/kim", 99),
+    wanted("ann/nana", 6.50),
+    wanted("ann/olga", 6.50),
+  ]
+  var market = sample(listings, requests)
+  market.buyers[0].monthly_budget = 10
+  expect settle(market).missed()[0]
+    == "ann/emma: getting attic/emma would add 25.00, with 10.00 left in the month's budget"
+}
+
 test "a miss names the book that its parcel lost" {
   listings = [listed("attic/emma", 10), listed("attic/kim", 10)]
   requests = [wanted("ann/emma", 13), wanted("bo/kim", 20), wanted("ann/kim", 20)]
@@ -305,6 +427,20 @@ test "a book that drops out comes back if the lost copy can be replaced" {
   var settlement = settle(sample(listings, requests))
   settlement.withdraw(["attic/kim"])
   expect settlement.sold() == ["ann/emma attic/emma 12.50", "ann/kim attic/kim/2 13.50"]
+
+  settlement.withdraw(["attic/kim/2"])
+  expect settlement.missed()[0].starts_with("ann/emma: its parcel lost attic/kim/2,")
+}
+
+test "a withdrawal that frees a budget doesn't take back what a newer request was promised" {
+  listings = [listed("attic/emma", 90), listed("barn/kim", 10)]
+  var settlement =
+    settle(sample(listings, ["ann/emma", "ann/kim", "bo/kim"].map(id => wanted(id, 99))))
+  settlement.withdraw(["attic/emma"])
+  expect settlement.missed() == [
+    "ann/emma: attic/emma was withdrawn",
+    "ann/kim: barn/kim had already gone to a newer request",
+  ]
 }
 
 test "an unknown id withdraws nothing" {
