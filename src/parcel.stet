@@ -51,12 +51,6 @@ pub proof fn no_repeats_means_apart(books: [Book]) {
   claim every later in 0..books.size {
     every earlier in 0..later { books[earlier] != books[later] }
   }
-
-  prove every later in 0..books.size { not books[..later].has(books[later]) } by {
-    prove books == books[..later] + books[later..]
-    prove books[later..].count(other => other == books[later]) >= 1
-    prove books[..later].count(other => other == books[later]) == 0
-  }
 }
 
 pub fn Parcel.new(postage: Postage) -> Parcel { Parcel { postage, books: [] } }

@@ -83,8 +83,6 @@ proof fn one_fewer(books: [Book], gone: Book) {
     == books.count(book => book.is_contested) - if gone.is_contested { 1 } else { 0 }
 
   if books.find(gone) is some(at) {
-    prove books == books[..at] + [gone] + books[at + 1..]
-    prove books[..at].filter(book => book != gone) == books[..at]
     prove books[at + 1..].filter(book => book != gone) == books[at + 1..]
     prove rest == books[..at] + books[at + 1..]
   }
