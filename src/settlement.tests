@@ -145,8 +145,10 @@ test "a bundle is chosen for having the fewest companions, even if it costs more
     listed("barn/emma", 7.50),
     listed("barn/olga", 1),
   ]
-  requests =
-    [wanted("ann/emma", 12)] + ["ann/kim", "ann/nana", "ann/olga"].map(id => wanted(id, 20))
+
+  // Ann can't swap later, since Bo takes whichever Emma she leaves.
+  requests = [wanted("ann/emma", 12)]
+    + ["bo/emma", "ann/kim", "ann/nana", "ann/olga"].map(id => wanted(id, 20))
   var market = sample(listings, requests)
   market.sellers[1].postage = Postage { first_book: 9, each_further: 0 }
   expect settle(market).sold().has("ann/emma barn/emma 12.00")
