@@ -76,6 +76,7 @@ pub fn Ledger.can_spare(self, sale: Sale) -> Bool {
 
 pub fn Ledger.sold_listings(self) -> List<ListingId> { @sales.keys() }
 
+// The buyer exists, and their account can take the books.
 pub spec fn Ledger.can_take(
   self,
   buyer: BuyerId,
@@ -173,6 +174,16 @@ pub fn Ledger.take_back(edit self, listing: ListingId) -> List<Book> {
   }
 
   sale = @sale_of(listing) else return []
+
+  // No other book in the parcel has this copy.
+  prove if @can_spare(sale) {
+    @accounts[Int(sale.buyer)].parcels[sale.seller].lets_go(sale.book, listing)
+  } by {
+    prove every book in @accounts[Int(sale.buyer)].parcels[sale.seller].books {
+      is_recorded(@sales, @filled, Sale { ..sale, book })
+    }
+  }
+
   removed = @accounts[Int(sale.buyer)].remove(sale.seller, listing)
   prove every book in removed {
     has_sale(old @accounts, Sale { ..sale, book })

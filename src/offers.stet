@@ -27,6 +27,7 @@ spec fn Settlement.go_with(self, first: Book, books: [Book]) -> Bool {
   }
 }
 
+// The ledger can sell the offer, once any other buyers have given up its copies.
 spec fn Settlement.is_sound(self, offer: Offer) -> Bool {
   offer.books.size > 0
     and @go_with(offer.books[0], offer.books)

@@ -19,7 +19,7 @@ pub fn Book.cost(self, postage: Postage, size: Size) -> Amount {
   @price + postage.largest_share(size)
 }
 
-// The book's price and an exactly even share of the postage are within its top price.
+// The book's price and its share of the postage, rounded up to the cent, are within its top price.
 pub spec fn Book.is_within(self, postage: Postage, size: Int) -> Bool {
   size > 0 and @price.units + postage.cents(size).ceil_div(size) <= @top_price.units
 }

@@ -97,10 +97,12 @@ pub spec fn billed(shipments: [Shipment], buyer: Text) -> Int {
   shipments.sum(shipment => if shipment.buyer == buyer { shipment.total.units } else { 0 })
 }
 
-// The next day starts with the same buyers, who have each spent what they were billed, and with
-// nothing that has been sold or filled.
+// The next day starts on the same terms. Each buyer has spent what they were billed, and nothing
+// that has been sold or filled is left.
 pub spec fn carries_over(market: Market, shipments: [Shipment], next: Market) -> Bool {
-  next.buyers.size == market.buyers.size
+  (next.date, next.contested_limit) == (market.date, market.contested_limit)
+    and next.sellers == market.sellers
+    and next.buyers.size == market.buyers.size
     and (every at, buyer in market.buyers {
       has_paid(buyer, next.buyers[at], market.date.year_month(), billed(shipments, buyer.id))
     })

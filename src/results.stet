@@ -45,6 +45,7 @@ spec fn Settlement.is_shown_by(self, shipments: [Shipment]) -> Bool {
     }
 }
 
+// The shipment is fair, and each of its lines is a different one of the ledger's sales.
 spec fn Settlement.is_sent(self, shipment: Shipment) -> Bool {
   opaque
   promises.is_fair(@catalog.market, shipment)

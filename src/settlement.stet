@@ -1,7 +1,7 @@
 // The library's entry point. `settle` shares a day's listings among the standing requests.
 //
-// This module only chooses. The ledger, its accounts and their parcels keep the rules about copies,
-// budgets and top prices, whatever is chosen here.
+// This module chooses, and proves that the ledger can sell whatever it has chosen. The ledger, its
+// accounts and their parcels keep the rules about copies, budgets and top prices.
 part offers, bundles, swaps, misses, results, proofs/swaps
 
 import ./account { Account, Refusal }

@@ -44,6 +44,7 @@ proof fn swap_can_be_sold(
   )
 }
 
+// The parcel gets back its old size, or else lost only the one book, so nothing costs any more.
 proof fn swap_is_affordable(
   before: Account,
   after: Account,
@@ -73,6 +74,7 @@ proof fn swap_is_affordable(
   }
 }
 
+// Filtering out one book takes just that book off each total.
 proof fn one_fewer(books: [Book], gone: Book) {
   require are_distinct(books) and books.has(gone)
 
