@@ -23,6 +23,12 @@ fn Settlement.misses(self) -> List<Miss> {
 fn Settlement.explain(self, request: RequestId, edit known: Map<SellerId, Companions>) -> Reason {
   listings = @catalog.editions_listed(request)
   var reasons = listings.map(listing => @obstacle(request, listing))
+
+  // No bundle could come closer than this, so there's no need to search for one.
+  if reasons.first_where(reason => reason is :contested_limit(_)) is some(closest) {
+    return closest
+  }
+
   too_dear = @available_books(request).filter(book => @is_too_dear(book))
   for book in @bundle_starters(too_dear) {
     companions = known.get_or_insert_by(@catalog.seller_of[book.listing], () => @companions(book))
