@@ -17,7 +17,7 @@
 1. A copy goes to one buyer, and a request gets at most one copy.
 2. I only get an edition that I named, in at least the condition that I asked for.
 3. I never pay more than my top price, counting my share of postage, even if the parcel loses a book.
-4. My parcels never take me past my monthly budget.
+4. My parcels never take me past my monthly budget, over all the days of the month.
 5. Nobody wins more contested copies in a day than the limit.
 6. When a day is settled, another buyer's newer request doesn't get a copy that I missed and could
    have bought by itself, within my budget and the contested limit.
@@ -66,7 +66,8 @@
 - A miss gives one reason, about the copy that came closest. In order, that's one kept back by the
   contested limit, by the budget or by a parcel that lost a book, then one that was withdrawn or went
   to another request, then the cheapest that's too dear, and then the best in too low a condition.
-- The budget or the contested limit is blamed only for a purchase that all its top prices allow.
+- The budget or the contested limit is blamed only for a purchase that all its top prices allow. Of
+  those that are over budget, the cheapest that the search found is named.
 - A copy that was withdrawn or went to another buyer's older request is called too dear instead, unless
   the top price covers it alone, or in the largest parcel that the buyer's requests could fill from
   that seller. Any other copy is priced in the buyer's parcel as it stands.

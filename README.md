@@ -56,26 +56,52 @@ three editions take about 6 seconds.
 
 ## What's proved and what's tested
 
-Every sale goes through a ledger of buyers' accounts and their parcels. These are **proved** of it,
-whatever sales and withdrawals are made:
+These are **proved** of what `outcome` returns, for any market that `settle` accepts and after any
+withdrawals. [src/promises.stet](src/promises.stet) states them in terms of that market.
 
-- No book's price plus its share of postage is over its top price. The shares are even to within a
-  cent, and add up to the parcel's postage.
+- A copy goes to one buyer, and a request gets at most one copy. A withdrawn copy goes to nobody.
+- A buyer gets only an edition that their request named, in at least its lowest condition, from the
+  seller who listed it and at the listed price.
+- No book's price plus its share of postage is over its request's top price.
+- A buyer gets at most one parcel from each seller, at that seller's rates. The shares are even to
+  within a cent and add up to the postage, and the total is the prices plus the postage.
+- A buyer's parcels never take their spending for the month past their budget.
+
+These are **proved** of what `leftovers` returns:
+
+- Each buyer's spending for the month has risen by just what the outcome bills them. Their other
+  months, the budgets, the postage rates and the contested limit are unchanged.
+- Every listing and request in it is one of the day's, and none was sold, withdrawn or filled.
+
+These are **proved** further inside:
+
+- A buyer never holds more copies that are marked as contested than the market's limit.
 - When a parcel loses a copy, any other book that leaves with it would be over its top price if it
   were put back alone, with its share rounded up to the cent.
-- A buyer's parcels, with postage, never cost more than their account's allowance. An allowance is
-  the monthly budget less that month's spending, or nothing if that's all gone.
-- A buyer never holds more copies that are marked as contested than the limit.
+- The ledger is never asked for a sale that it would have to refuse, so no rule above rests on a
+  check that panics.
+- A withdrawal that fails changes nothing.
 
-That a copy is in one parcel at most, and that a request gets one copy at most, is **checked on
-every sale**, which panics if it would break that. It's proved that this check is enough.
+**Where the proofs stop.** They're about calls that return, and a settlement that sold nothing would
+satisfy them. They take the order of the conditions from their table, and a date's month from the
+standard library. They don't cover JSON or the printed report. From one day to the next, a budget
+holds only if the caller starts from the last leftovers, taken after any withdrawals.
 
 These are **only tested**, by examples and by an independent audit of thousands of generated markets:
 
-- that the ledger is given the right prices, budgets and postage, and the outcome copies it correctly
-- editions, conditions, and which copies are contested
-- serving by age, and that no request misses an unsold copy that it could have had alone or in a pair
-- that each miss's reason is true, and that a withdrawal leaves other parcels' books in place
+- which copies are contested
+- serving by age, that no request misses an unsold copy that it could have had alone or in a pair,
+  and that no swap to a cheaper copy is left unmade
+- that each request is either filled or listed as a miss, and that the unsold copies are all listed
+- that each miss's reason is true, blames nothing else for a copy that was too dear anyway, and is
+  at least as close as any other copy alone, or any pair of unsold copies
+- that a withdrawal leaves other parcels' books in place
+- that the leftovers lose no waiting request or unsold copy, and that budgets hold over months of
+  days that are passed on as JSON
 - that settling finishes, and doesn't panic
 
-Moving books to save postage, the leftovers and the command are tested by examples alone.
+The order of the conditions, the choice among bundles, most tie-breaks, the refusal of bad input and
+the command are tested by examples alone.
+
+One thing is **checked at run time**: `outcome` panics if, in explaining a miss, it comes upon a sale
+that should have been made.
