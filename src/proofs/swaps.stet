@@ -84,8 +84,5 @@ proof fn one_fewer(books: [Book], gone: Book) {
   claim rest.count(book => book.is_contested)
     == books.count(book => book.is_contested) - if gone.is_contested { 1 } else { 0 }
 
-  if books.find(gone) is some(at) {
-    prove books[at + 1..].filter(book => book != gone) == books[at + 1..]
-    prove rest == books[..at] + books[at + 1..]
-  }
+  if books.find(gone) is some(at) { prove rest == books[..at] + books[at + 1..] }
 }
