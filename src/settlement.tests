@@ -93,6 +93,14 @@ test "a buyer at the contested limit is passed over, but still gets other copies
     == ["ann/emma attic/emma 12.50", "ann/nana attic/nana 12.50", "bo/kim attic/kim 14.00"]
 }
 
+test "a second choice that's spoken for doesn't let one buyer pass the contested limit" {
+  listings = ["attic/emma", "attic/kim", "barn/nana"].map(id => listed(id, 10))
+  ids = ["cy/nana", "ann/emma+nana", "ann/kim+nana", "bo/emma+nana", "bo/kim+nana"]
+  market = Market { ..sample(listings, ids.map(id => wanted(id, 20))), contested_limit: 1 }
+  expect settle(market).sold()
+    == ["ann/emma+nana attic/emma 14.00", "bo/kim+nana attic/kim 14.00", "cy/nana barn/nana 14.00"]
+}
+
 test "two books that are too dear alone are bought together" {
   listings = [listed("attic/emma", 10), listed("attic/kim", 10)]
   expect settle(sample(listings, [wanted("ann/emma", 12.50), wanted("ann/kim", 12.50)])).sold()
