@@ -124,6 +124,26 @@ pub fn Audit.expect_safe(self) {
   }
 }
 
+// Rule 5 as a buyer who missed would put it, whatever is marked as contested: nobody wins more than
+// the limit of the copies that other buyers went without.
+pub fn Audit.expect_rare_copies_shared(self) {
+  left_with_nothing = @outcome.misses.map(miss => @request(miss.request)).filter(request => {
+    not @outcome.unsold.any(id => @can_afford_alone(request, @listing(id)))
+  })
+
+  for buyer in @market.buyers {
+    won = @market.listings.filter(it => @winner(it.id)?.buyer == buyer.id)
+    others = left_with_nothing.filter(request => request.buyer != buyer.id)
+    expect won.count(it => others.any(other => @can_afford_alone(other, it)))
+      <= @market.contested_limit
+  }
+}
+
+// Whether the request could have bought the copy by itself at the start of the day.
+fn Audit.can_afford_alone(self, request: Request, listing: Listing) -> Bool {
+  @fits(request, listing, 1) and @cost(listing, 1) <= @allowance(request.buyer)
+}
+
 // Rule 6.
 pub fn Audit.expect_served_by_age(self) {
   for miss in @outcome.misses {

@@ -72,6 +72,7 @@ pub fn lopsided_market(seed: u64) -> Market {
 fn expect_good_settlement(market: Market) {
   var settlement = settle(market), audit = Audit { market, outcome: settlement.outcome() }
   audit.expect_safe()
+  audit.expect_rare_copies_shared()
   audit.expect_served_by_age()
   audit.expect_nothing_wasted()
   audit.expect_true_reasons()
