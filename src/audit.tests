@@ -69,9 +69,22 @@ fn Audit.is_rival(self, request: Request, listing: Listing) -> Bool {
 fn Audit.is_contested(self, listing: Listing) -> Bool {
   rivals = @market.requests.filter(request => @is_rival(request, listing))
   rivals.any(rival => rival.buyer != rivals[0].buyer) and rivals.any(rival => {
-    most = min(rival.top_price.units, @allowance(rival.buyer))
-    @market.listings.count(it => suits(rival, it) and @cost(it, 1) <= most) < rivals.size
+    choices = @market.listings.filter(it => @can_afford_alone(rival, it))
+    choices.size < rivals.size or not @has_enough_to_go_around(choices)
   })
+}
+
+fn Audit.has_enough_to_go_around(self, choices: [Listing]) -> Bool {
+  least_wanted_first = choices.sorted_by(it => @count_rivals([it]))
+  for n in 1..=choices.size {
+    if @count_rivals(least_wanted_first[..n]) <= n { return true }
+  }
+
+  false
+}
+
+fn Audit.count_rivals(self, listings: [Listing]) -> Int {
+  @market.requests.count(request => listings.any(it => @is_rival(request, it)))
 }
 
 fn Audit.contested_left(self, buyer: Str) -> Int {

@@ -4,6 +4,7 @@ import graph
 import ./catalog { Catalog }
 import ./market { BuyerId, ListingId, RequestId, SellerId }
 import ./money { Amount }
+import ./rivals { Rivals }
 
 // A copy has the right edition and condition for a request, and could be within its top price if
 // the buyer's other requests shared the postage.
@@ -178,35 +179,31 @@ fn cost(catalog: Catalog, listing: ListingId, parcel_size: Size) -> Amount {
   catalog.listing(listing).price + postage.largest_share(parcel_size)
 }
 
-// The requests that want one copy, leaving out those whose buyers' budgets can't cover it.
-data Rivals { requests: Size, buyer: BuyerId, has_other_buyers: Bool, fewest_choices: Size }
-
 // A copy is contested if several buyers want it, unless there are plainly enough to go around: each
-// request that wants it can afford, without sharing postage, as many copies as this one has rivals.
-// Without that exception, common books would use up the limit that's meant for rare ones.
+// of its rivals can afford, without sharing postage, as many copies as this one has rivals, and is
+// sure of one of them. Without that exception, common books would use up the limit that's meant for
+// rare ones.
 fn find_contested(
   catalog: Catalog,
   by_request: SideTable<RequestId, List<ListingId>>,
 ) -> SideTable<ListingId, Bool> {
-  var rivals_for = SideTable<ListingId, Rivals?>.filled(catalog.market.listings, none)
+  rivals = Rivals(catalog, request => within_budget(catalog, request, by_request[request]))
+
+  // A request's choices count for nothing if other requests could take them all.
+  var choice_counts = SideTable<RequestId, Size>()
   for request in catalog.request_ids() {
-    buyer = catalog.buyer_of[request]
-    allowance = catalog.market.buyers[buyer].allowance(catalog.market.date)
-    listings = by_request[request].filter(listing => cost(catalog, listing, 1) <= allowance)
-    choices = listings.count(listing => fits(catalog, Want { request, listing }, 1))
-    for listing in listings {
-      so_far = rivals_for[listing]
-        else Rivals { requests: 0, buyer, has_other_buyers: false, fewest_choices: choices }
-      rivals_for[listing] = Rivals {
-        requests: so_far.requests + 1,
-        buyer,
-        has_other_buyers: so_far.has_other_buyers or so_far.buyer != buyer,
-        fewest_choices: min(so_far.fewest_choices, choices),
-      }
-    }
+    choices = within_budget(catalog, request, by_request[request])
+      .filter(listing => fits(catalog, Want { request, listing }, 1))
+    choice_counts.push(if rivals.leave_one_of(catalog, choices) { choices.size } else { 0 })
   }
 
-  SideTable<ListingId, Bool>.filled_by(rivals_for.items, found => {
-    found is some(rivals) and rivals.has_other_buyers and rivals.fewest_choices < rivals.requests
+  SideTable<ListingId, Bool>.filled_by(rivals.by_listing.items, requests => {
+    requests.any(request => catalog.buyer_of[request] != catalog.buyer_of[requests[0]])
+      and requests.any(request => choice_counts[request] < requests.size)
   })
+}
+
+fn within_budget(catalog: Catalog, request: RequestId, listings: [ListingId]) -> List<ListingId> {
+  allowance = catalog.market.buyers[catalog.buyer_of[request]].allowance(catalog.market.date)
+  listings.filter(listing => cost(catalog, listing, 1) <= allowance)
 }

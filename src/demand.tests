@@ -35,6 +35,24 @@ test "copies aren't contested when there are enough to go around" {
   expect contested(listings, [ann, wanted("bo/emma", 14, :fine)]) == [true, false]
 }
 
+test "a choice that others may take doesn't make a copy plentiful" {
+  listings = [listed("attic/emma", 10), listed("barn/kim", 10)]
+  requests = ["ann/emma+kim", "bo/emma+kim", "cy/kim"].map(id => wanted(id, 14))
+  expect contested(listings, requests) == [true, true]
+  expect contested(listings + [listed("barn/emma", 10)], requests) == [false, true, false]
+
+  // Each copy has two rivals, and each rival has two choices, but any two can shut out the third.
+  circle = ["ann/emma+kim", "bo/kim+nana", "cy/nana+emma"].map(id => wanted(id, 14))
+  expect contested(listings + [listed("barn/nana", 10)], circle) == [true, true, true]
+}
+
+test "a crowd for the best copy doesn't make the others contested" {
+  listings = [listed("attic/emma", 10, :fine), listed("attic/emma/2", 10), listed("barn/emma", 10)]
+  crowd = List.filled_by(5, n => wanted("cy/emma/{n}", 14, :fine))
+  expect contested(listings, [wanted("ann/emma", 14), wanted("bo/emma", 14)] + crowd)
+    == [true, false, false]
+}
+
 // Which requests have the first listing within reach. A book at 10.00 costs 12.50 in a parcel of
 // two, and 12.00 in one of three.
 fn reaches(requests: List<Request>) -> List<Bool> {

@@ -62,9 +62,11 @@ def check(market):
     assert all(bills[buyer["id"]] <= buyer["monthly_budget"] for buyer in market["buyers"])
 
 
-# A whole marketplace, then a few editions that everyone wants, and then two dealers who ask one
-# seller for the same editions many times over. In the last day, no two books are within a budget.
+# A whole marketplace, then a few editions that everyone wants, first scarce and then plentiful, and
+# then two dealers who ask one seller for the same editions many times over. In the last day, no two
+# books are within a budget.
 check(make_market(1000, 20_000, 100_000, 200_000, editions=50_000, budget=60))
 check(make_market(50, 600, 1000, 2000, editions=3, budget=100))
+check(make_market(50, 1000, 6000, 1500, editions=2, budget=100))
 check(make_market(1, 2, 300, 300, editions=2, budget=40))
 check(make_market(1, 2, 1000, 1000, editions=2, budget=13))
