@@ -209,6 +209,37 @@ test "a request that loses its book goes again before a newer one can spend the 
     == ["ann/emma barn/emma 12.50", "ann/nana barn/nana 12.50", "bo/kim attic/kim 14.00"]
 }
 
+// Ann holds Emma when Cy's turn comes, but only until Bo takes Kim, and she ends up with nothing.
+test "a parcel that falls apart doesn't let a buyer's newer request spend an older one's budget" {
+  listings = ["attic/emma", "attic/kim", "barn/nana"].map(id => listed(id, 10))
+  ids = ["cy/emma", "bo/kim", "cy/nana", "ann/kim", "bo/emma"]
+  var market = sample(listings, [wanted("ann/emma", 12.50)] + ids.map(id => wanted(id, 20)))
+  market.buyers[2].monthly_budget = 20
+  if each(false, true) { market.requests.swap(2, 3) }
+  expect settle(market).sold() == ["bo/kim attic/kim 14.00", "cy/emma attic/emma 14.00"]
+}
+
+// Bo's older request for Olga has used one of his two contested wins.
+test "nor does it let the newer request use up the contested limit" {
+  listings = ["attic/emma", "attic/kim", "barn/nana", "barn/olga"].map(id => listed(id, 10))
+  ids = ["bo/olga", "bo/emma", "bo/nana", "cy/kim", "ann/kim", "cy/nana", "cy/olga"]
+  market = sample(listings, [wanted("ann/emma", 12.50)] + ids.map(id => wanted(id, 20)))
+  expect settle(Market { ..market, contested_limit: 2 }).sold() == [
+    "bo/emma attic/emma 14.00",
+    "bo/olga barn/olga 14.00",
+    "cy/kim attic/kim 14.00",
+    "cy/nana barn/nana 14.00",
+  ]
+}
+
+test "nor does it let the newer request take the older one's copy" {
+  listings = [listed("attic/emma", 10), listed("attic/kim", 10)]
+  requests = [wanted("ann/emma", 12.50)]
+    + ["cy/emma", "bo/kim", "ann/kim", "cy/emma/2"].map(id => wanted(id, 20))
+  expect settle(sample(listings, requests)).sold()
+    == ["bo/kim attic/kim 14.00", "cy/emma attic/emma 14.00"]
+}
+
 test "a companion can't jump the queue, and its parcel is rechecked without it" {
   listings = [listed("attic/emma", 10), listed("attic/kim", 10)]
   requests = [
