@@ -169,6 +169,33 @@ pub fn Audit.expect_served_by_age(self) {
   }
 }
 
+// Rule 6, among one buyer's requests: none would have been filled if their newer ones had waited.
+pub fn Audit.expect_own_requests_served_by_age(self) {
+  for miss in @outcome.misses {
+    request = @request(miss.request)
+    earlier = @without_own_newer(request)
+    for listing in @market.listings.filter(it => @fits(request, it, 1)) {
+      expect not (earlier.is_open_to(request, listing) and earlier.could_add([(request, listing)]))
+    }
+  }
+}
+
+// Takes away the books of the same buyer's newer requests, except in a parcel where an older book
+// relies on shared postage.
+fn Audit.without_own_newer(self, request: Request) -> Audit {
+  var shipments = @outcome.shipments
+  for edit shipment in shipments {
+    older = shipment.lines.filter(line => @is_older(@request(line.request), request))
+    can_stand = older.all(it => @fits(@request(it.request), @listing(it.listing), older.size))
+    if shipment.buyer != request.buyer or not can_stand { continue }
+    shipment.total =
+      Amount.units(older.sum(it => it.price.units) + @postage(shipment.seller, older.size))
+    shipment.lines = older
+  }
+
+  Audit { ..self, outcome: Outcome { ..@outcome, shipments } }
+}
+
 // No request that missed could have had an unsold copy, by itself or with one companion.
 pub fn Audit.expect_nothing_wasted(self) {
   var pairs = List<(Request, Listing)>()

@@ -69,11 +69,23 @@ pub fn lopsided_market(seed: u64) -> Market {
   market
 }
 
+// The same crowd, where most requests need shared postage and the rest can pay for any copy alone,
+// so that parcels often fall apart.
+fn fragile_market(seed: u64) -> Market {
+  var market = crowded_market(seed), rng = random.new(~seed)
+  for edit seller in market.sellers { seller.postage = Postage { first_book: 6, each_further: 0 } }
+  for edit listing in market.listings { listing.condition = :fine }
+  top_prices: List<Amount> = [12, 13, 14, 20, 20]
+  for edit request in market.requests { request.top_price = top_prices[rng.below(5)] }
+  market
+}
+
 fn expect_good_settlement(market: Market) {
   var settlement = settle(market), audit = Audit { market, outcome: settlement.outcome() }
   audit.expect_safe()
   audit.expect_rare_copies_shared()
   audit.expect_served_by_age()
+  audit.expect_own_requests_served_by_age()
   audit.expect_nothing_wasted()
   audit.expect_true_reasons()
 
@@ -92,6 +104,7 @@ fn expect_good_settlement(market: Market) {
 test "a settlement keeps every rule" (seed: u64) {
   expect_good_settlement(crowded_market(seed))
   expect_good_settlement(lopsided_market(seed))
+  expect_good_settlement(fragile_market(seed))
 }
 
 // Generated seeds favor a few values, and few markets end with a parcel that has fallen apart.
@@ -103,6 +116,11 @@ test "so do the first few thousand markets" {
 test "so do a few thousand lopsided markets" {
   set_time_limit(120s)
   for seed in 0..3000 { expect_good_settlement(lopsided_market(u64(seed))) }
+}
+
+test "so do a few thousand fragile markets" {
+  set_time_limit(120s)
+  for seed in 0..3000 { expect_good_settlement(fragile_market(u64(seed))) }
 }
 
 // A longer search found these. In each, a newer request ends up with a copy that an older one
