@@ -20,7 +20,8 @@
 4. My parcels never take me past my monthly budget, over all the days of the month.
 5. Nobody wins more contested copies in a day than the limit.
 6. When a day is settled, another buyer's newer request doesn't get a copy that I missed and could
-   have bought by itself, within my budget and the contested limit.
+   have bought by itself, within my budget and the contested limit. Nor do my own newer requests
+   keep me from such a copy, unless an older one of mine needs them to share its postage.
 7. If my request isn't filled, I'm told why. The reason is true, and nothing else is blamed for a copy
    that was too dear for me anyway.
 
@@ -46,7 +47,9 @@
 - The search is greedy. It can miss a parcel that needs three or more books at once, and it never
   moves a filled request's book just to help another request.
 - An older request may take a copy from another buyer's newer one. Requests that lose their books go
-  again at once, but don't get back any budget or contested wins that their buyer has used since.
+  again at once.
+- If only its own buyer's newer requests keep it from a copy that it could buy by itself, they give
+  up their books and go again. They keep a parcel in which an older book relies on shared postage.
 - A request that relies on shared postage can take a given copy that way only once, since parcels can
   break each other up in a circle. So, rarely, such a request loses a copy to a newer one.
 - A filled request swaps to an unsold copy if that lowers the bill and its parcel can spare it. It

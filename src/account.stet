@@ -88,6 +88,30 @@ pub fn Account.add(edit self, seller: SellerId, postage: Postage, books: [Book])
   @parcels.get_or_insert(seller, Parcel(postage)).add(books)
 }
 
+// The account as it would be with only the books that `stays` picks, and the books that would go. A
+// parcel is kept whole if those books would be over their top prices without the others.
+pub fn Account.keeping(self, stays: fn(Book) -> Bool) -> (Account, List<Book>) {
+  var rest = Account(@allowance, @contested_limit), given_up = List<Book>()
+  sellers = @parcels.keys()
+  for at, seller in sellers {
+    invariant every from: SellerId, book: Book {
+      if rest.holds(from, book) { sellers[..at].has(from) }
+    }
+
+    parcel = @parcels[seller]
+    var kept = parcel.books.filter(book => stays(book))
+    if Parcel(parcel.postage).can_add(kept) {
+      given_up.append(parcel.books.filter(book => not stays(book)))
+    } else {
+      kept = parcel.books
+    }
+
+    rest.add(seller, parcel.postage, kept) catch _ { panic("fewer books never cost more") }
+  }
+
+  (rest, given_up)
+}
+
 // The account is as it was, except that these books have left the seller's parcel.
 pub spec fn Account.has_lost(self, before: Account, seller: SellerId, books: [Book]) -> Bool {
   (every from: SellerId {

@@ -49,14 +49,19 @@ fn Settlement.best_offer(self, request: RequestId) -> Offer? {
   books = @available_books(request)
 
   // Other requests are only brought along if this one can't be filled without them.
-  var offers = books.filter_map(book => @offer([book]) catch _ { none })
-  if offers.is_empty() {
-    too_dear = books.filter(book => @refusal([book]) == :over_top_price)
-    offers = @bundle_starters(too_dear)
-      .filter_map(book => @bundle(book, @companions(book)) catch _ { none })
-  }
+  if @best_single_offer(books) is some(offer) { return offer }
+  too_dear = books.filter(book => @refusal([book]) == :over_top_price)
+  @bundle_starters(too_dear)
+    .filter_map(book => @bundle(book, @companions(book)) catch _ { none })
+    .min_by(offer => @rank(offer))
+}
 
-  offers.min_by(offer => @rank(offer))
+// The best of one request's books that it can buy with no companions.
+fn Settlement.best_single_offer(self, books: [Book]) -> Offer? {
+  proved require every book in books { @go_with(book, [book]) }
+  claim if result is some(offer) { @is_sound(offer) }
+
+  books.filter_map(book => @offer([book]) catch _ { none }).min_by(offer => @rank(offer))
 }
 
 // Lower is better. First come the fewest companions, and then the least price and added postage,
@@ -95,12 +100,20 @@ fn Settlement.book(self, request: RequestId, listing: ListingId) -> Book {
 // older request can make it let go, which can't go on forever.
 fn Settlement.is_available(self, book: Book) -> Bool {
   sale = @ledger.sale_of(book.listing) else return not @withdrawn.has(book.listing)
-  if @promised.has(book.listing) { return false }
-  if sale.buyer == @catalog.buyer_of[book.request] or is_older(sale.book.request, book.request) {
+  if sale.buyer == @catalog.buyer_of[book.request] or @outranks(sale.book, book.request) {
     return false
   }
 
-  book.fits(@catalog.postage(sale.seller), 1) or not @seized.has(want_of(book))
+  @fits_alone(book) or not @seized.has(want_of(book))
+}
+
+// Whether a book that's been sold comes before a waiting request.
+fn Settlement.outranks(self, book: Book, request: RequestId) -> Bool {
+  is_older(book.request, request) or @promised.has(book.listing)
+}
+
+fn Settlement.fits_alone(self, book: Book) -> Bool {
+  book.fits(@catalog.postage(@catalog.seller_of[book.listing]), 1)
 }
 
 // Fails with the account's Refusal if the buyer can't take these books.

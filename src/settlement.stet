@@ -2,7 +2,7 @@
 //
 // This module chooses, and proves that the ledger can sell whatever it has chosen. The ledger, its
 // accounts and their parcels keep the rules about copies, budgets and top prices.
-part offers, bundles, swaps, misses, results, proofs/swaps
+part offers, bundles, room, swaps, misses, results, proofs/swaps
 
 import ./account { Account, Refusal }
 import ./catalog { Catalog }
@@ -120,14 +120,23 @@ fn Settlement.play_round(edit self) -> Bool {
       continue
     }
 
-    offer = @best_offer(request) else continue
+    lost = @fill(request) else continue
 
     // A request that loses its book goes again before any newer one, even if it has had its turn.
-    for book in @accept(offer) { turns.push(book.request, is_older) }
+    for book in lost { turns.push(book.request, is_older) }
     has_changed = true
   }
 
   has_changed
+}
+
+// Buys a book for a waiting request, and returns those that other requests lost as a result. It
+// returns none if there's nothing that the request can have.
+fn Settlement.fill(edit self, request: RequestId) -> List<Book>? {
+  proved require @ledger.sale_to(request) is none
+
+  offer = @best_offer(request) else return @fill_by_making_room(request)
+  @accept(offer)
 }
 
 fn is_older(a: RequestId, b: RequestId) -> Bool { a < b }

@@ -240,6 +240,14 @@ test "nor does it let the newer request take the older one's copy" {
     == ["bo/kim attic/kim 14.00", "cy/emma attic/emma 14.00"]
 }
 
+test "a newer request keeps its book if an older one in its parcel needs it" {
+  listings = ["attic/emma", "attic/kim", "barn/nana"].map(id => listed(id, 10))
+  var market =
+    sample(listings, [wanted("ann/emma", 12.50), wanted("ann/nana", 20), wanted("ann/kim", 20)])
+  market.buyers[0].monthly_budget = 30
+  expect settle(market).sold() == ["ann/emma attic/emma 12.50", "ann/kim attic/kim 12.50"]
+}
+
 test "a companion can't jump the queue, and its parcel is rechecked without it" {
   listings = [listed("attic/emma", 10), listed("attic/kim", 10)]
   requests = [
@@ -482,6 +490,13 @@ test "a withdrawal that frees a budget doesn't take back what a newer request wa
     "ann/emma: attic/emma was withdrawn",
     "ann/kim: barn/kim had already gone to a newer request",
   ]
+}
+
+test "nor does an older request take back what the same buyer's newer one was promised" {
+  listings = [listed("attic/emma", 10), listed("attic/emma/2", 90), listed("barn/kim", 10)]
+  var settlement = settle(sample(listings, [wanted("ann/emma", 99), wanted("ann/kim", 99)]))
+  settlement.withdraw(["attic/emma"])
+  expect settlement.sold() == ["ann/kim barn/kim 14.00"]
 }
 
 test "an unknown id withdraws nothing" {
