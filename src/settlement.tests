@@ -425,6 +425,21 @@ test "a miss names the book that its parcel lost" {
   ]
 }
 
+// Bo takes Nana from Ann's parcel of three, and then one of her older requests takes it back.
+test "a miss doesn't blame a lost book that's in the buyer's parcel" {
+  listings = [listed("attic/emma", 10), listed("attic/kim", 11), listed("attic/nana", 9)]
+  requests = [
+    wanted("ann/emma", 12),
+    wanted("ann/kim+nana", 13),
+    wanted("bo/nana", 13),
+    wanted("ann/nana", 14),
+  ]
+  settlement = settle(sample(listings, requests))
+  expect settlement.sold() == ["ann/kim+nana attic/nana 13.00"]
+  expect settlement.missed()[0]
+    == "ann/emma: attic/emma would cost 12.50 with postage, over the top price of 12.00"
+}
+
 test "a book moves into a later parcel if that lowers the bill" {
   requests = [wanted("ann/emma", 20), wanted("ann/kim", 20), wanted("bo/emma", 14)]
   (emma, kim) = (listed("attic/emma", 10), listed("barn/kim", 10))
