@@ -377,6 +377,7 @@ fn Audit.is_true(self, miss: Miss) -> Bool {
       and it.top_price == request.top_price
       and @is_within_reach(request, @listing(it.listing))
       and it.lost != it.listing
+      and @winner(it.lost)?.buyer != miss.buyer
       and @listing(it.lost).seller == @listing(it.listing).seller
       and @market.requests.any(other => {
         other != request and other.buyer == miss.buyer and suits(other, @listing(it.lost))

@@ -129,6 +129,11 @@ test "so do markets where the order of age can't be kept" {
   expect_good_settlement(crowded_market(each(15182, 17798, 25507, 28309, 34890)))
 }
 
+// A longer search found these too.
+test "so do markets where a parcel loses a copy and gets it back" {
+  expect_good_settlement(fragile_market(each(44141, 52383)))
+}
+
 test "with flat postage, it matches a plain queue" (seed: u64) {
   var market = crowded_market(seed)
   for edit seller in market.sellers { seller.postage.first_book = seller.postage.each_further }
