@@ -77,4 +77,5 @@
 - A copy that was withdrawn or went to another buyer's older request is called too dear instead, unless
   the top price covers it alone, or in the largest parcel that the buyer's requests could fill from
   that seller. Any other copy is priced in the buyer's parcel as it stands.
+- A parcel isn't said to have lost a copy that it got back.
 - A reason never names another buyer or their request.

@@ -117,9 +117,16 @@ fn Settlement.is_too_dear(self, book: Book) -> Bool { @cost_of(book) > book.top_
 fn Settlement.too_dear(self, book: Book) -> Reason {
   cost = @cost_of(book)
   (listing, top_price) = (@catalog.listing(book.listing).id, book.top_price)
-  if @pushed_out.get(want_of(book)) is some(lost) {
+  if @lost_copy(book) is some(lost) {
     return :parcel_lost_book(LostBook { listing, lost: @catalog.listing(lost).id, cost, top_price })
   }
 
   :over_top_price(OverPrice { listing, cost, top_price })
+}
+
+// The latest copy whose loss pushed this book out of its parcel, and that the buyer didn't get
+// back.
+fn Settlement.lost_copy(self, book: Book) -> ListingId? {
+  buyer = @catalog.buyer_of[book.request]
+  (try @pushed_out.get(want_of(book))).last_where(lost => @ledger.sale_of(lost)?.buyer != buyer)
 }

@@ -29,8 +29,8 @@ pub type Settlement {
   // Each copy that a request has swapped to. It may do so only once, so that the rounds end.
   swapped: Set<Want> = Set(),
 
-  // Each book that went over its top price when its parcel lost a copy, and which copy that was.
-  pushed_out: Map<Want, ListingId> = Map(),
+  // Each book that went over its top price when its parcel lost a copy, and each such copy in turn.
+  pushed_out: Map<Want, List<ListingId>> = Map(),
 
   withdrawn: Set<ListingId> = Set(),
 
@@ -187,7 +187,7 @@ fn Settlement.take_back(edit self, listing: ListingId) -> List<Book> {
 
   lost = @ledger.take_back(listing)
   for book in lost {
-    if book.listing != listing { @pushed_out[want_of(book)] = listing }
+    if book.listing != listing { @pushed_out.get_or_insert(want_of(book), []).push(listing) }
   }
 
   lost
