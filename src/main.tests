@@ -1,6 +1,7 @@
 // These tests run the real main on a simulated machine.
 import tasks
 import server/scenarios { CommandResult, run_command, start_command }
+import ./samples { listed, sample, wanted }
 
 const example: Str = embed "../examples/day.json"
 
@@ -52,6 +53,18 @@ test "withdrawing copies" with scenarios {
       and printed.contains("R1 (ann): L1 was withdrawn")
     expect run_command("day.json --withdraw L9")
       == CommandResult { exit_code: 1, stderr: "wantlists: no listing has the id L9\n" }
+  })
+}
+
+// The command saves nothing, so a second withdrawal is given after the first, in another run.
+test "a later withdrawal doesn't take away the copy that replaced an earlier one" with scenarios {
+  listings = [listed("attic/emma", 10), listed("attic/emma/2", 11), listed("attic/emma/3", 12)]
+  day = json.encode(sample(listings, [wanted("ann/emma", 20), wanted("bo/emma", 20)]))
+  with_tool(() => {
+    morning = run_command("--withdraw attic/emma/2", input: day).stdout
+    evening = run_command("--withdraw attic/emma/2 --withdraw attic/emma", input: day).stdout
+    expect morning.contains("bo/emma gets attic/emma/3")
+    expect evening.contains("bo/emma gets attic/emma/3")
   })
 }
 
