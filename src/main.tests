@@ -1,6 +1,9 @@
 // These tests run the real main on a simulated machine.
 import tasks
 import server/scenarios { CommandResult, run_command, start_command }
+import ./audit { Audit }
+import ./generated { crowded_market }
+import ./outcome { Outcome }
 import ./samples { listed, sample, wanted }
 
 const example: Str = embed "../examples/day.json"
@@ -66,6 +69,26 @@ test "a later withdrawal doesn't take away the copy that replaced an earlier one
     expect morning.contains("bo/emma gets attic/emma/3")
     expect evening.contains("bo/emma gets attic/emma/3")
   })
+}
+
+fn printed_outcome(day: Str, withdraw: [Text]) -> Outcome {
+  json.decode_strict<Outcome>(run(Options { file: none, withdraw, print: :json }, day))
+}
+
+test "each further withdrawal keeps to what the run before it printed" {
+  set_time_limit(120s)
+  for seed in 0..300 {
+    market = crowded_market(u64(seed))
+    day = json.encode(market)
+    var audit = Audit { market, outcome: printed_outcome(day, []) }
+    for listing in market.listings.first_items(4) {
+      before = audit.outcome
+      audit.withdrawn.push(listing.id)
+      audit.outcome = printed_outcome(day, audit.withdrawn)
+      audit.expect_safe()
+      audit.expect_kept(before)
+    }
+  }
 }
 
 test "the leftovers can be settled on another day" with scenarios {
