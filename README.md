@@ -27,7 +27,8 @@ The first of those prints, in part:
 [examples/day.json](examples/day.json) shows every field of the input, and only `spent` is optional.
 The conditions are `poor`, `fair`, `good`, `very_good`, `near_fine`, `fine` and `as_new`. With no
 file, the command reads standard input. It saves nothing, so to go on to the next day, take the
-leftovers, set `date`, and add the new listings and requests.
+leftovers, set `date`, and add the new listings and requests. For a further withdrawal on the same
+day, run it again with all of that day's withdrawals, in the order that they happened.
 
 It exits with 1 for a bad market or an unknown listing, 2 for a bad option or an unreadable file,
 and 3 if its output was lost.

@@ -10,7 +10,7 @@ import ./settlement { settle }
 // Settles a day's secondhand listings among buyers' standing requests.
 data Options {
   file: cli.File?,          // the day's market as JSON, or else standard input
-  withdraw: List<Text>,     // after settling, withdraw this copy and recheck its parcel
+  withdraw: List<Text>,     // after settling, withdraw each copy in turn and recheck its parcel
   print: Output = :report,  // what to print
 }
 
@@ -23,7 +23,9 @@ Options is cli.Cli {
 fn run(options: Options, input: [u8]) -> Text {
   // Strict decoding keeps a misspelled `spent` from giving a buyer their whole budget again.
   var settlement = settle(json.decode_strict<Market>(input))
-  if not options.withdraw.is_empty() { settlement.withdraw(options.withdraw) }
+
+  // One at a time, so that a run with a further withdrawal keeps to what the last run printed.
+  for id in options.withdraw { settlement.withdraw([id]) }
   match options.print {
     :report => report(settlement.outcome())
     :json => json.pretty(json.encode(settlement.outcome())) + "\n"
