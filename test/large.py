@@ -43,6 +43,27 @@ def make_market(sellers, buyers, listings, requests, editions, budget):
     }
 
 
+def stuck_dealer(copies, requests, top_price, budget):
+    """One buyer asks one seller for the same edition many times over, and needs shared postage."""
+    market = make_market(1, 1, copies, requests, editions=1, budget=budget)
+    for listing in market["listings"]:
+        listing.update(condition="fine", price=10)
+    for request in market["requests"]:
+        request["top_price"] = top_price
+
+    # Meanwhile, other buyers are buying other books from that seller.
+    others = make_market(1, 500, 500, 500, editions=500, budget=100)
+    market["buyers"] += [{**it, "id": "x" + it["id"]} for it in others["buyers"]]
+    market["listings"] += [
+        {**it, "id": "x" + it["id"], "edition": "x" + it["edition"]} for it in others["listings"]
+    ]
+    market["requests"] += [
+        {**it, "id": "x" + it["id"], "buyer": "x" + it["buyer"], "editions": ["x" + it["editions"][0]]}
+        for it in others["requests"]
+    ]
+    return market
+
+
 def check(market):
     printed = subprocess.run(
         [os.environ["PROGRAM"], "--print", "json"],
@@ -70,3 +91,6 @@ check(make_market(50, 600, 1000, 2000, editions=3, budget=100))
 check(make_market(50, 1000, 6000, 1500, editions=2, budget=100))
 check(make_market(1, 2, 300, 300, editions=2, budget=40))
 check(make_market(1, 2, 1000, 1000, editions=2, budget=13))
+
+# The budget covers one book, but the top prices need two.
+check(stuck_dealer(1000, 1000, top_price=13, budget=20))
