@@ -43,9 +43,9 @@ def make_market(sellers, buyers, listings, requests, editions, budget):
     }
 
 
-def stuck_dealer(copies, requests, top_price, budget):
-    """One buyer asks one seller for the same edition many times over, and needs shared postage."""
-    market = make_market(1, 1, copies, requests, editions=1, budget=budget)
+def stuck_dealer(copies, requests, top_price, budget, dealers=1):
+    """A buyer asks one seller for the same edition many times over, and needs shared postage."""
+    market = make_market(1, dealers, copies, requests, editions=1, budget=budget)
     for listing in market["listings"]:
         listing.update(condition="fine", price=10)
     for request in market["requests"]:
@@ -92,5 +92,9 @@ check(make_market(50, 1000, 6000, 1500, editions=2, budget=100))
 check(make_market(1, 2, 300, 300, editions=2, budget=40))
 check(make_market(1, 2, 1000, 1000, editions=2, budget=13))
 
-# The budget covers one book, but the top prices need two.
+# A dealer can't form a parcel, for each of the reasons that there are: the budget stops a pair, or
+# only a larger parcel, or the contested limit does, or there are too few copies.
 check(stuck_dealer(1000, 1000, top_price=13, budget=20))
+check(stuck_dealer(1000, 1000, top_price=12, budget=30))
+check(stuck_dealer(700, 1400, top_price=11.5, budget=9000, dealers=2))
+check(stuck_dealer(250, 2000, top_price=11.01, budget=9000))
