@@ -19,6 +19,34 @@ fn Settlement.shelf_of(self, book: Book) -> (SellerId, Bool) {
   (@catalog.seller_of[book.listing], book.is_contested)
 }
 
+// Whether the book would fit the largest bundle that the account might take. A dealer may want each
+// of a thousand copies a thousand times, so it's slow to gather companions only to be refused.
+fn Settlement.is_worth_bundling(self, book: Book) -> Bool {
+  (buyer, seller) = (@catalog.buyer_of[book.request], @catalog.seller_of[book.listing])
+  size = @ledger.account(buyer).parcel_size(seller) + @most_affordable(book)
+  book.fits(@catalog.postage(seller), size)
+}
+
+// No bundle for this book with more books than this is within the budget and the contested limit.
+fn Settlement.most_affordable(self, first: Book) -> Size {
+  (buyer, seller) = (@catalog.buyer_of[first.request], @catalog.seller_of[first.listing])
+  (account, postage) = (@ledger.account(buyer), @catalog.postage(seller))
+  already_in_parcel = account.parcel_size(seller)
+  var bill = account.bill + first.price + postage.for_last_of(already_in_parcel + 1)
+  var contested = account.contested_won + count_contested([first]), count = 1
+  for want in @demand.copies_from(@catalog, buyer, seller) {
+    book = @book(want.request, want.listing)
+    if book.listing == first.listing or not @is_open(want) { continue }
+    if book.is_contested and contested >= account.contested_limit { continue }
+    bill += book.price + postage.each_further
+    if bill > account.allowance { break }
+    contested += count_contested([book])
+    count += 1
+  }
+
+  count
+}
+
 // Finds the smallest bundle for a book. If some met their top prices and the account refused them
 // all, it fails with the refusal that came closest.
 fn Settlement.bundle(self, book: Book, companions: Companions) -> Offer {
@@ -28,9 +56,14 @@ fn Settlement.bundle(self, book: Book, companions: Companions) -> Offer {
   seller = @catalog.seller_of[book.listing]
   postage = @catalog.postage(seller)
   already_in_parcel = @ledger.account(buyer).parcel_size(seller)
+  copies = @demand.copies_from(@catalog, buyer, seller).count(want => @is_open(want))
+  most_affordable = @most_affordable(book)
   var refusal = Refusal.over_top_price
-  for count in 2..=companions.by_age.size {
+  for count in 2..=min(companions.by_age.size, copies) {
     size = already_in_parcel + count
+
+    // From here on, every bundle would be refused, and none can come closer than this.
+    if refusal is :contested_limit and count > most_affordable { break }
 
     // From here on, every bundle would be further over the budget than one that's been tried.
     least_cost = book.price + companions.by_price[0].price * (count - 1)

@@ -18,6 +18,10 @@ pub type Demand {
   // The most books that a buyer's requests could put in one parcel, if they had the seller to
   // themselves and no budget. It's left out unless it's at least 2.
   largest_parcels: Map<(BuyerId, SellerId), Size>,
+
+  // Each copy that a buyer wants, just once, with their oldest request for it. By seller, and then
+  // by price.
+  copies_by_buyer: SideTable<BuyerId, List<Want>>,
 }
 
 // Every want is for a copy that suits its request, and is filed under the right request and buyer.
@@ -74,7 +78,9 @@ pub fn Demand.new(catalog: Catalog) -> Demand {
   for edit listings in by_request.items { listings.sort() }
   is_contested = find_contested(catalog, by_request)
   largest_parcels = find_largest_parcels(catalog, by_buyer)
-  Demand { by_request, by_buyer, is_contested, largest_parcels }
+  copies_by_buyer =
+    SideTable<BuyerId, List<Want>>.filled_by(by_buyer.items, wants => one_per_copy(catalog, wants))
+  Demand { by_request, by_buyer, is_contested, largest_parcels, copies_by_buyer }
 }
 
 // Whether the top price covers the copy alone, or in the largest parcel that the buyer could fill.
@@ -97,6 +103,24 @@ pub fn Demand.wants_from(self, catalog: Catalog, buyer: BuyerId, seller: SellerI
   start = wants.partition_point(want => catalog.seller_of[want.listing] < seller)
   end = wants.partition_point(want => catalog.seller_of[want.listing] <= seller)
   copy wants[start..end]
+}
+
+// Each copy that the buyer wants from one seller, cheapest first, with their oldest request for it.
+pub fn Demand.copies_from(self, catalog: Catalog, buyer: BuyerId, seller: SellerId) -> [Want] {
+  wants = @copies_by_buyer[buyer][..]
+  start = wants.partition_point(want => catalog.seller_of[want.listing] < seller)
+  end = wants.partition_point(want => catalog.seller_of[want.listing] <= seller)
+  wants[start..end]
+}
+
+// Keeps the first want for each copy, and orders those by seller and then by price.
+fn one_per_copy(catalog: Catalog, wants: [Want]) -> List<Want> {
+  var seen = Set<ListingId>(), firsts = List<Want>()
+  for want in wants {
+    if seen.add(want.listing) { firsts.push(want) }
+  }
+
+  firsts.sorted_by(want => (catalog.seller_of[want.listing], catalog.listing(want.listing).price))
 }
 
 // Takes one buyer's requests, oldest first. The wants are ordered by seller, and then by age.

@@ -52,6 +52,7 @@ fn Settlement.best_offer(self, request: RequestId) -> Offer? {
   if @best_single_offer(books) is some(offer) { return offer }
   too_dear = books.filter(book => @refusal([book]) == :over_top_price)
   @bundle_starters(too_dear)
+    .filter(book => @is_worth_bundling(book))
     .filter_map(book => @bundle(book, @companions(book)) catch _ { none })
     .min_by(offer => @rank(offer))
 }
@@ -94,17 +95,17 @@ fn Settlement.book(self, request: RequestId, listing: ListingId) -> Book {
 }
 
 // A request may have a copy that's unsold, or that another buyer's newer request is holding.
-//
+fn Settlement.is_open(self, want: Want) -> Bool {
+  sale = @ledger.sale_of(want.listing) else return not @withdrawn.has(want.listing)
+  sale.buyer != @catalog.buyer_of[want.request] and not @outranks(sale.book, want.request)
+}
+
 // Parcels that rely on shared postage could break each other up in a circle forever. So a request
 // can seize a given copy only once, unless it can pay all the postage itself. Then only a still
 // older request can make it let go, which can't go on forever.
 fn Settlement.is_available(self, book: Book) -> Bool {
-  sale = @ledger.sale_of(book.listing) else return not @withdrawn.has(book.listing)
-  if sale.buyer == @catalog.buyer_of[book.request] or @outranks(sale.book, book.request) {
-    return false
-  }
-
-  @fits_alone(book) or not @seized.has(want_of(book))
+  @is_open(want_of(book))
+    and (@is_unsold(book.listing) or @fits_alone(book) or not @seized.has(want_of(book)))
 }
 
 // Whether a book that's been sold comes before a waiting request.

@@ -14,7 +14,7 @@ import ./outcome {
   Line, LostBook, LowCondition, Miss, OneCopy, Outcome, OverBudget, OverPrice, OwnRequest, Reason,
   Shipment,
 }
-import ./parcel { Book, Parcel, are_distinct }
+import ./parcel { Book, Parcel, are_distinct, count_contested }
 import ./postage { Postage }
 import ./promises
 
