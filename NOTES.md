@@ -2,11 +2,22 @@
 
 ## Open questions
 - **What is a book's share of postage?** We split a parcel's postage evenly. Letting a book with a
-  generous top price carry another's share would fill more requests, but is the looser reading.
+  generous top price carry another's share would fill more requests, but is the looser reading. We
+  also round each share up, so 5.01 of postage can't be split between books with 2.51 and 2.50 to spare.
 - **Over what period are contested copies limited?** We count them for one day's settlement, so
-  settling the leftovers starts the count again.
+  settling the leftovers starts the count again, even on the same date.
+- **Should a rival have to be able to buy the copy?** We count one that could if all its buyer's
+  suitable requests shared the postage, even if there aren't the copies for them. So two hopeless
+  requests can keep a copy from a buyer who is at the limit, and leave it unsold until the next day.
 - **May a buyer pass that limit if nobody else takes the copy?** We say no. The copy stays unsold,
   and is offered again with the leftovers.
+- **May a newer request pass an older one of the same buyer's?** Only to share postage. A companion
+  for the oldest request can use up the budget that a request between them needed, and a request
+  that needs shared postage itself doesn't get back what newer ones have used.
+- **Should a filled request move to help a waiting one?** We say no. If Kim is a cent cheaper from
+  another seller, it's bought there, and Emma misses for want of a book to share her postage.
+- **Will other Stet projects use the library?** It's laid out as a program, so `stet add` refuses it,
+  and callers have to be in src/. Making it a package would move and rename the command.
 - **When does a parcel lose a book?** We cover two cases: an older request takes the copy while the
   day is being settled, and a seller withdraws it afterward. A buyer can't cancel.
 - **Which reason is given when several things keep one copy from a request?** We give the first of
@@ -18,7 +29,8 @@
 2. I only get an edition that I named, in at least the condition that I asked for.
 3. I never pay more than my top price, counting my share of postage, even if the parcel loses a book.
 4. My parcels never take me past my monthly budget, over all the days of the month.
-5. Nobody wins more contested copies in a day than the limit.
+5. Nobody wins more contested copies in a day's settlement than the limit. A copy counts if another
+   buyer's request could have bought it by itself, and was left with none that it could afford.
 6. When a day is settled, another buyer's newer request doesn't get a copy that I missed and could
    have bought by itself, within my budget and the contested limit. Nor do my own newer requests
    keep me from such a copy, unless an older one of mine needs them to share its postage.
@@ -67,6 +79,8 @@
 **Withdrawals**
 - After a withdrawal, books that are still within their top prices stay where they are, though their
   shares may rise. Waiting requests are offered only the unsold copies, oldest first.
+- Copies that are given to one call of `withdraw` go at once. The command withdraws them one at a
+  time, so the first to lose a copy has the first choice of a replacement.
 
 **Misses**
 - A miss gives one reason, about the copy that came closest. In order, that's one kept back by the

@@ -53,7 +53,7 @@ fn main() {
 
 A day of 200,000 requests and 100,000 listings takes about 2 seconds and 230 MB. The time grows with
 the number of requests times the copies that suit each, so 4,000 requests for 2,000 copies of just
-three editions take about 6 seconds.
+three editions take about as long. Each withdrawal adds about a fifth of a second to the larger day.
 
 ## What's proved and what's tested
 
@@ -90,19 +90,21 @@ holds only if the caller starts from the last leftovers, taken after any withdra
 
 These are **only tested**, by examples and by an independent audit of thousands of generated markets:
 
-- which copies are contested
-- serving by age, that no request misses an unsold copy that it could have had alone or in a pair,
-  and that no swap to a cheaper copy is left unmade
+- which copies are contested, and that nobody wins more than the limit of those that others went without
+- serving by age, between buyers and among one buyer's requests
+- that no request misses an unsold copy that it could have had alone or in a pair, and that no swap
+  to a cheaper copy is left unmade
 - that each request is either filled or listed as a miss, and that the unsold copies are all listed
 - that each miss's reason is true, blames nothing else for a copy that was too dear anyway, and is
   at least as close as any other copy alone, or any pair of unsold copies
-- that a withdrawal leaves other parcels' books in place
+- that a withdrawal leaves other parcels' books in place, through the library and the command
 - that the leftovers lose no waiting request or unsold copy, and that budgets hold over months of
   days that are passed on as JSON
 - that settling finishes, and doesn't panic
 
 The order of the conditions, the choice among bundles, most tie-breaks, the refusal of bad input and
-the command are tested by examples alone.
+the rest of the command are tested by examples alone.
 
-One thing is **checked at run time**: `outcome` panics if, in explaining a miss, it comes upon a sale
-that should have been made.
+Two things are **checked at run time**. `outcome` panics if, in explaining a miss, it comes upon a
+sale that should have been made. Settling panics if newer requests give up their books for an older
+one, and it still can't be filled.
