@@ -145,6 +145,17 @@ test "at the contested limit, an uncontested companion is found" {
     == ["ann/emma attic/emma 12.50", "ann/nana attic/nana 12.50", "bo/kim attic/kim 9.00"]
 }
 
+// The bundle can't wait for Nana's turn, since by then Pip would have spent the budget.
+test "if the contested limit stops a pair, a larger bundle of uncontested copies is found" {
+  listings = ["attic/emma", "attic/kim", "attic/nana", "attic/olga"].map(id => listed(id, 10))
+  requests = [wanted("ann/emma", 12.50)]
+    + ["ann/pip", "ann/kim", "bo/kim"].map(id => wanted(id, 99))
+    + ["ann/nana", "ann/olga"].map(id => wanted(id, 12))
+  market = Market { ..sample(listings + [listed("barn/pip", 80)], requests), contested_limit: 0 }
+  expect settle(market).sold()
+    == ["ann/emma attic/emma 12.00", "ann/nana attic/nana 12.00", "ann/olga attic/olga 12.00"]
+}
+
 test "a bundle is chosen for having the fewest companions, even if it costs more" {
   listings = [
     listed("attic/emma", 10),
