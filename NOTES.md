@@ -1,28 +1,13 @@
 # Notes
 
 ## Open questions
-- **What is a book's share of postage?** We split a parcel's postage evenly. Letting a book with a
-  generous top price carry another's share would fill more requests, but is the looser reading. We
-  also round each share up, so 5.01 of postage can't be split between books with 2.51 and 2.50 to spare.
-- **Over what period are contested copies limited?** We count them for one day's settlement, so
-  settling the leftovers starts the count again, even on the same date.
-- **Should a rival have to be able to buy the copy?** We count one that could if all its buyer's
-  suitable requests shared the postage, even if there aren't the copies for them. So two hopeless
-  requests can keep a copy from a buyer who is at the limit, and leave it unsold until the next day.
-- **May a buyer pass that limit if nobody else takes the copy?** We say no. The copy stays unsold,
-  and is offered again with the leftovers.
-- **May a newer request pass an older one of the same buyer's?** Only to share postage. A companion
-  for the oldest request can use up the budget that a request between them needed, and a request
-  that needs shared postage itself doesn't get back what newer ones have used.
-- **Should a filled request move to help a waiting one?** We say no. If Kim is a cent cheaper from
-  another seller, it's bought there, and Emma misses for want of a book to share her postage.
-- **Will other Stet projects use the library?** It's laid out as a program, so `stet add` refuses it,
-  and callers have to be in src/. Making it a package would move and rename the command.
-- **When does a parcel lose a book?** We cover two cases: an older request takes the copy while the
-  day is being settled, and a seller withdraws it afterward. A buyer can't cancel.
-- **Which reason is given when several things keep one copy from a request?** We give the first of
-  its condition, its price, a withdrawal or an older request, the budget, the contested limit, and a
-  newer request. So a larger budget may still meet the contested limit.
+- **Does a held parcel that's emptied keep its date and rates for the rest of that day?** We say yes,
+  since it's only dropped if it ends the day empty. So a replacement from that seller goes in it.
+- **Is a held copy contested once it's pushed out?** We judge it as if it had been listed that morning,
+  with the requests that lost held books among its rivals. The day's own copies stay as they were
+  marked, so those requests can take unsold ones that no limit protects from each other.
+- **Who is told that a held copy was withdrawn?** Only the request that had it. To the others, it was
+  never listed.
 
 ## Rules that must always hold
 1. A copy goes to one buyer, and a request gets at most one copy.
@@ -36,24 +21,64 @@
    keep me from such a copy, unless an older one of mine needs them to share its postage.
 7. If my request isn't filled, I'm told why. The reason is true, and nothing else is blamed for a copy
    that was too dear for me anyway.
+8. A book that I've been sold stays mine and ships exactly once, when its parcel is due, unless a
+   withdrawal takes it or puts it over my top price.
+9. Over all its days, a parcel adds exactly its final total to my spending, in one month.
+10. Holding never takes me past a top price or my monthly budget.
 
 ## Other rules
+**Settled by the owner**
+- A parcel's postage is split evenly, and a generous top price doesn't carry another book's share.
+  Each share is rounded up, so 5.01 can't be split between books with 2.51 and 2.50 to spare.
+- Contested copies are counted for one settlement, so settling the leftovers starts the count again,
+  even on the same date.
+- A rival needn't be able to buy the copy. So two hopeless requests can keep a copy from a buyer who
+  is at the limit, and leave it unsold until the next day.
+- A buyer can't pass that limit even if nobody else takes the copy. It's offered again with the leftovers.
+- A newer request passes an older one of the same buyer's only to share postage. A companion for the
+  oldest request can use up the budget that a request between them needed, and a request that needs
+  shared postage itself doesn't get back what newer ones have used.
+- A filled request doesn't move to help a waiting one, even if that would cost just a cent.
+- The library is laid out as a program, so `stet add` refuses it, and callers have to be in src/.
+- A parcel loses a book when an older request takes the copy on the day that it's sold, or when the
+  seller withdraws it in any settlement up to the one that ships it. A buyer can't cancel.
+- When several things keep one copy from a request, the reason is the first of its condition, its
+  price, a withdrawal or an older request, the budget, the contested limit, and a newer request.
+
 **Input**
 - Amounts are in one currency, with two decimal places, from 0 to 1,000,000,000.
 - Editions and ids match only if their text is exactly the same.
 - The whole day is refused for a repeated id, an unknown buyer, seller or field, a request placed
   after the day, or postage that's higher for a further book than for the first.
+- It's also refused for a held parcel with an unknown or mismatched buyer or seller, no books, a book
+  that's unsuitable or over its top price, or a sale after the day or outside the parcel's month, for
+  two with one buyer and seller, and for totals above the buyer's `spent` for their month.
 - A budget is for the calendar month of the day being settled.
 
 **Postage**
-- A buyer gets one parcel a day from each seller, at one rate for the first book and another for
-  each further one.
+- A buyer has one open parcel from each seller, at one rate for the first book and another for each
+  further one.
 - The first books in a parcel pay the odd cents, but every top price has to cover the rounded-up share.
+
+**Holding**
+- A new parcel's date is the day plus the smaller of its buyer's and seller's `hold_days`, but no later
+  than the month's last day. It keeps that date and its opening rates, and ships at the first
+  settlement on or after the date.
+- Up to and in that settlement, the buyer's purchases from that seller join it, and count toward the
+  month's spending at once. Shares are worked out afresh, with earlier days' books first.
+- A parcel from an earlier month takes no more books. If the day's purchases from that seller ship
+  too, it's shown before them.
+- Wherever these notes say "by itself", "alone" or "with full postage", the copy is priced in the
+  buyer's open parcel, with just the books that are held there. Those also share the postage when a
+  rival or the largest parcel is judged.
+- Held books aren't listed to other requests, and are never swapped or given up. They don't count toward
+  a later settlement's contested limit, and their requests are neither rivals nor misses.
+- A buyer who lowers their budget keeps their held books.
 
 **Who gets what**
 - Requests that were placed on the same date are served in the order that they were given.
 - A request takes the copy that adds least to its buyer's bill. Ties go to the better condition, then
-  to a copy that nobody holds, then to an uncontested one, and then to the first listed.
+  to an unsold copy, then to an uncontested one, and then to the first listed.
 - If no copy is within its top price, it brings along as few of the buyer's waiting requests as will
   share the postage enough: the oldest, or else the cheapest, or else the uncontested.
 - The search is greedy. It can miss a parcel that needs three or more books at once, and it never
@@ -81,6 +106,10 @@
   shares may rise. Waiting requests are offered only the unsold copies, oldest first.
 - Copies that are given to one call of `withdraw` go at once. The command withdraws them one at a
   time, so the first to lose a copy has the first choice of a replacement.
+- When a held parcel's total falls, that comes off its own month's spending. One that ends the day empty
+  is dropped.
+- Requests that lose held books wait again by their original dates, and copies that are pushed out go
+  back on sale. In ties, both come first, in the order that `held` gave them.
 
 **Misses**
 - A miss gives one reason, about the copy that came closest. In order, that's one kept back by the
@@ -91,5 +120,6 @@
 - A copy that was withdrawn or went to another buyer's older request is called too dear instead, unless
   the top price covers it alone, or in the largest parcel that the buyer's requests could fill from
   that seller. Any other copy is priced in the buyer's parcel as it stands.
+- A request whose held copy was withdrawn is told so, unless another copy came closer.
 - A parcel isn't said to have lost a copy that it got back.
 - A reason never names another buyer or their request.
