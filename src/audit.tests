@@ -489,7 +489,11 @@ fn Audit.is_too_dear(self, request: Request, id: Str, cost: Int) -> Bool {
 // With no postage to be saved by sharing, there's just one right answer: each request in turn takes
 // the best copy that's left.
 pub fn Audit.expect_plain_queue(self) {
-  var model = Audit { market: @market, outcome: Outcome { shipments: [], misses: [], unsold: [] } }
+  var model = Audit {
+    market: @market,
+    outcome: Outcome { shipments: [], held: [], misses: [], unsold: [] },
+  }
+
   for request in @market.requests.sorted_by(it => it.placed) {
     choices = @market.listings.filter(
       it => model.winner(it.id) is none and model.could_add([(request, it)])
@@ -499,8 +503,15 @@ pub fn Audit.expect_plain_queue(self) {
     model.outcome.shipments.push(Shipment {
       buyer: request.buyer,
       seller: best.seller,
+      ships: @market.date,
       lines: [
-        Line { request: request.id, listing: best.id, price: best.price, postage_share: postage },
+        Line {
+          request: request.id,
+          listing: best.id,
+          price: best.price,
+          postage_share: postage,
+          sold: @market.date,
+        },
       ],
       postage,
       total: best.price + postage,

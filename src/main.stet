@@ -27,7 +27,7 @@ fn run(options: Options, input: [u8]) -> Text {
   // One at a time, so that a run with a further withdrawal keeps to what the last run printed.
   for id in options.withdraw { settlement.withdraw([id]) }
   match options.print {
-    :report => report(settlement.outcome())
+    :report => report(settlement.outcome(), settlement.date())
     :json => json.pretty(json.encode(settlement.outcome())) + "\n"
     :leftovers => json.pretty(json.encode(settlement.leftovers())) + "\n"
   }

@@ -43,6 +43,8 @@ test "the outcome as JSON" with scenarios {
     outcome = json.parse(run_command("day.json --print json").stdout)
     line = outcome.at("shipments").item(0).at("lines").item(0)
     expect line.at("request").text() == "R1" and line.at("listing").text() == "L1"
+    expect outcome.at("shipments").item(0).at("ships").text() == "2027-01-08"
+    expect line.at("sold").text() == "2027-01-08" and outcome.at("held").json() == "[]"
     reason = outcome.at("misses").item(1).at("reason")
     expect reason.at("kind").text() == "went_to_older" and reason.at("listing").text() == "L1"
   })

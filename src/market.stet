@@ -17,12 +17,21 @@ pub table Condition | words: Str {
 
 pub fn Condition.is_at_least(self, lowest: Condition) -> Bool { Int(self) >= Int(lowest) }
 
-pub data Seller { id: Text, postage: Postage }
+// How long a buyer or a seller will let a parcel wait for more books.
+pub type HoldDays = Int where 0 <= it <= 30
+
+pub data Seller { id: Text, postage: Postage, hold_days: HoldDays = 0 }
 
 pub data Buyer {
   id: Text,
   monthly_budget: Money,
   spent: Map<time.YearMonth, Money> = Map(),  // Before this settlement, and including postage.
+  hold_days: HoldDays = 0,
+}
+
+// When a parcel that's opened on this day is due. It's paid for in one month, so it stays in it.
+pub fn ship_date(opened: time.Date, buyer: Buyer, seller: Seller) -> time.Date {
+  opened.with_day(opened.day + min(buyer.hold_days, seller.hold_days))
 }
 
 pub spec fn Buyer.cents_spent(self, month: time.YearMonth) -> Int {

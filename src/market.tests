@@ -19,3 +19,22 @@ test "the grades are in the book trade's order" {
   (held, lowest) = (each(0..7), each(0..7))
   expect grades[held].is_at_least(grades[lowest]) == (held >= lowest)
 }
+
+fn due(opened: time.Date, buyer_days: HoldDays, seller_days: HoldDays) -> Text {
+  buyer = Buyer { id: "ann", monthly_budget: 50, hold_days: buyer_days }
+  seller = Seller {
+    id: "attic",
+    postage: Postage { first_book: 4, each_further: 1 },
+    hold_days: seller_days,
+  }
+
+  "{ship_date(opened, buyer, seller)}"
+}
+
+test "a parcel waits as long as both sides allow, but not past the end of the month" {
+  expect due(january(8), 7, 14) == "2027-01-15" and due(january(8), 14, 7) == "2027-01-15"
+  expect due(january(8), 0, 30) == "2027-01-08" and due(january(8), 30, 0) == "2027-01-08"
+  expect due(january(1), 30, 30) == "2027-01-31" and due(january(28), 7, 14) == "2027-01-31"
+  expect due(time.Date { year: 2028, month: 2, day: 27 }, 7, 7) == "2028-02-29"
+  expect due(time.Date { year: 9999, month: 12, day: 31 }, 30, 30) == "9999-12-31"
+}

@@ -1,20 +1,31 @@
 // What the library returns, in terms of the ids that it was given.
 import json { Json }
+import time
 import ./market { Condition }
 import ./money { Amount, Money }
 
 pub data Outcome {
   shipments: List<Shipment>,  // In the order that the buyers, and then the sellers, were given.
+  held: List<Shipment>,       // The parcels that aren't due yet, in the same order.
   misses: List<Miss>,         // Oldest request first.
   unsold: List<Text>,         // This leaves out the copies that were withdrawn.
 }
 
 pub Outcome is Json
 
-// One parcel. Its lines' shares add up to its postage.
-pub data Shipment { buyer: Text, seller: Text, lines: List<Line>, postage: Amount, total: Amount }
+pub spec fn Outcome.parcels(self) -> [Shipment] { @shipments + @held }
 
-pub data Line { request: Text, listing: Text, price: Money, postage_share: Amount }
+// One parcel. Its lines' shares add up to its postage.
+pub data Shipment {
+  buyer: Text,
+  seller: Text,
+  ships: time.Date,
+  lines: List<Line>,
+  postage: Amount,
+  total: Amount,
+}
+
+pub data Line { request: Text, listing: Text, price: Money, postage_share: Amount, sold: time.Date }
 
 pub data Miss { request: Text, buyer: Text, reason: Reason }
 

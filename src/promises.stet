@@ -7,10 +7,10 @@ import ./postage { Postage }
 
 pub spec fn keeps_promises(market: Market, outcome: Outcome) -> Bool {
   market.has_distinct_ids()
-    and sells_nothing_twice(outcome.shipments)
-    and has_one_parcel_per_seller(outcome.shipments)
-    and (every shipment in outcome.shipments { is_fair(market, shipment) })
-    and keeps_budgets(market, outcome.shipments)
+    and sells_nothing_twice(outcome.parcels())
+    and has_one_parcel_per_seller(outcome.parcels())
+    and (every shipment in outcome.parcels() { is_fair(market, shipment) })
+    and keeps_budgets(market, outcome.parcels())
 }
 
 // A copy goes to one buyer, and a request gets at most one copy.

@@ -1,19 +1,25 @@
 // An outcome as text for people to read.
 import printf
+import time
 import ./outcome { Outcome, Shipment }
 
-pub fn report(outcome: Outcome) -> Text {
-  parcels = outcome.shipments.flat_map(shipment => shipment_lines(shipment))
+pub fn report(outcome: Outcome, today: time.Date) -> Text {
+  parcels = outcome.shipments.flat_map(shipment => shipment_lines(shipment, today))
+  held = outcome.held.flat_map(shipment => shipment_lines(shipment, today))
   misses = outcome.misses.map(miss => "{miss.request} ({miss.buyer}): {miss.reason}")
-  section("Parcels", parcels) + section("Misses", misses) + section("Unsold", outcome.unsold)
+  var text = section("Parcels", parcels)
+  if not held.is_empty() { text.add(section("Held", held)) }
+  text + section("Misses", misses) + section("Unsold", outcome.unsold)
 }
 
-fn shipment_lines(shipment: Shipment) -> List<Text> {
+fn shipment_lines(shipment: Shipment, today: time.Date) -> List<Text> {
   books = shipment.lines.size.with_noun("book", "books")
   cost = "{shipment.total} including {shipment.postage} postage"
-  var lines: List<Text> = ["{shipment.seller} to {shipment.buyer}: {books}, {cost}"]
+  ships = if shipment.ships > today { ", ships {shipment.ships}" } else { "" }
+  var lines: List<Text> = ["{shipment.seller} to {shipment.buyer}: {books}, {cost}{ships}"]
   for line in shipment.lines {
-    lines.push("  {line.request} gets {line.listing} for {line.price} + {line.postage_share}")
+    sold = if line.sold < today { ", sold {line.sold}" } else { "" }
+    lines.push("  {line.request} gets {line.listing} for {line.price} + {line.postage_share}{sold}")
   }
 
   lines

@@ -8,21 +8,25 @@ pub fn Settlement.outcome(self) -> Outcome {
   }
 
   // A copy that has been withdrawn isn't sent.
-  claim every shipment in result.shipments {
+  claim every shipment in result.parcels() {
     every line in shipment.lines { not @has_withdrawn(line.listing) }
   }
 
-  claim @is_shown_by(result.shipments)
+  claim @is_shown_by(result.parcels())
 
-  shipments = @shipments()
-  proof ledger_keeps_promises(self, shipments)
+  var shipments = @shipments()
+  held = shipments.filter(parcel => not @is_due(parcel.ships))
+  shipments.retain(parcel => @is_due(parcel.ships))
+  proof ledger_keeps_promises(self, shipments + held)
   var unsold = List<Text>()
   for id: ListingId, listing in @catalog.market.listings {
     if @is_unsold(id) { unsold.push(listing.id) }
   }
 
-  Outcome { shipments, misses: @misses(), unsold }
+  Outcome { shipments, held, misses: @misses(), unsold }
 }
+
+fn Settlement.is_due(self, ships: time.Date) -> Bool { ships <= @date() }
 
 proof fn ledger_keeps_promises(settlement: Settlement, shipments: [Shipment]) {
   require settlement.is_shown_by(shipments)
@@ -141,11 +145,13 @@ fn Settlement.shipment(self, buyer: BuyerId, seller: SellerId, parcel: Parcel) -
     listing: @catalog.listing(parcel.books[at].listing).id,
     price: parcel.books[at].price,
     postage_share: shares[at],
+    sold: @date(),
   })
 
   shipment = Shipment {
     buyer: @catalog.market.buyers[buyer].id,
     seller: @catalog.market.sellers[seller].id,
+    ships: ship_date(@date(), @catalog.market.buyers[buyer], @catalog.market.sellers[seller]),
     lines,
     postage: parcel.postage.total(parcel.books.size),
     total: parcel.total(),
@@ -181,7 +187,7 @@ pub fn Settlement.leftovers(self) -> Market {
   // Each buyer has spent just what the outcome bills them, and nothing in its parcels comes back.
   claim if @outcome() returns outcome {
     every market: Market {
-      if @is_of(market) { promises.carries_over(market, outcome.shipments, result) }
+      if @is_of(market) { promises.carries_over(market, outcome.parcels(), result) }
     }
   }
 

@@ -4,11 +4,14 @@
 // accounts and their parcels keep the rules about copies, budgets and top prices.
 part offers, bundles, room, swaps, misses, results, proofs/swaps
 
+import time
 import ./account { Account, Refusal }
 import ./catalog { Catalog }
 import ./demand { Demand, Want }
 import ./ledger { Ledger, Sale }
-import ./market { Buyer, BuyerId, Listing, ListingId, Market, Request, RequestId, SellerId }
+import ./market {
+  Buyer, BuyerId, Listing, ListingId, Market, Request, RequestId, SellerId, ship_date,
+}
 import ./money { Amount }
 import ./outcome {
   Line, LostBook, LowCondition, Miss, OneCopy, Outcome, OverBudget, OverPrice, OwnRequest, Reason,
@@ -69,6 +72,9 @@ pub spec fn Settlement.is_of(self, market: Market) -> Bool {
 pub spec fn Settlement.has_withdrawn(self, id: Text) -> Bool {
   any listing in @withdrawn { @catalog.market.listings.get(Int(listing))?.id == id }
 }
+
+// The day being settled.
+pub fn Settlement.date(self) -> time.Date { @catalog.market.date }
 
 pub data UnknownListing { id: Text }
 

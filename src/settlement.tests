@@ -83,7 +83,8 @@ test "a budget goes to the oldest requests that it can cover" {
 }
 
 test "an empty day settles to nothing" {
-  expect settle(sample([], [])).outcome() == Outcome { shipments: [], misses: [], unsold: [] }
+  expect settle(sample([], [])).outcome()
+    == Outcome { shipments: [], held: [], misses: [], unsold: [] }
 }
 
 test "a buyer at the contested limit is passed over, but still gets other copies" {
