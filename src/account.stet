@@ -1,14 +1,14 @@
 // One buyer's parcels, which together stay within what's left of their monthly budget, and within
 // the limit on contested copies.
-import ./market { ListingId, SellerId }
+import ./market { ListingId }
 import ./money { Amount, Money }
-import ./parcel { Book, Parcel, count_contested, has_no_repeats }
+import ./parcel { Book, Parcel, Slot, count_contested, has_no_repeats }
 import ./postage { Postage }
 
 pub type Account {
   pub readonly allowance: Money,
   pub readonly contested_limit: Size,
-  pub readonly parcels: Map<SellerId, Parcel>,  // One that has lost all its books stays, empty.
+  pub readonly parcels: Map<Slot, Parcel>,  // One that has lost all its books stays, empty.
   pub readonly bill: Amount,
   pub readonly contested_won: Size,
 }
@@ -24,40 +24,40 @@ pub fn Account.new(allowance: Money, contested_limit: Size) -> Account {
   Account { allowance, contested_limit, parcels: Map(), bill: 0, contested_won: 0 }
 }
 
-pub spec fn Account.holds(self, seller: SellerId, book: Book) -> Bool {
-  @parcels.get(seller) is some(parcel) and parcel.books.has(book)
+pub spec fn Account.holds(self, slot: Slot, book: Book) -> Bool {
+  @parcels.get(slot) is some(parcel) and parcel.books.has(book)
 }
 
-// The rates that a seller's parcel is priced at. They're fixed when it gets its first book.
-pub spec fn Account.rates(self, seller: SellerId) -> Postage? {
-  if @parcels.get(seller) is some(parcel) { parcel.postage } else { none }
+// The rates that a parcel is priced at. They're fixed when it gets its first book.
+pub spec fn Account.rates(self, slot: Slot) -> Postage? {
+  if @parcels.get(slot) is some(parcel) { parcel.postage } else { none }
 }
 
-pub fn Account.parcel_size(self, seller: SellerId) -> Size {
-  if @parcels.get(seller) is some(parcel) { parcel.books.size } else { 0 }
+pub fn Account.parcel_size(self, slot: Slot) -> Size {
+  if @parcels.get(slot) is some(parcel) { parcel.books.size } else { 0 }
 }
 
 // What these books would add to the bill.
-pub spec fn Account.added_cents(self, seller: SellerId, postage: Postage, books: [Book]) -> Int {
-  (rates, size) = (@rates(seller) else postage, @parcel_size(seller))
+pub spec fn Account.added_cents(self, slot: Slot, postage: Postage, books: [Book]) -> Int {
+  (rates, size) = (@rates(slot) else postage, @parcel_size(slot))
   books.sum(book => book.price.units) + rates.cents(size + books.size) - rates.cents(size)
 }
 
 // The books are within the budget, the contested limit and their top prices.
-pub spec fn Account.can_take(self, seller: SellerId, postage: Postage, books: [Book]) -> Bool {
-  @bill.units + @added_cents(seller, postage, books) <= @allowance.units
+pub spec fn Account.can_take(self, slot: Slot, postage: Postage, books: [Book]) -> Bool {
+  @bill.units + @added_cents(slot, postage, books) <= @allowance.units
     and @contested_won + books.count(book => book.is_contested) <= @contested_limit
     and every book in books {
-      book.is_within(@rates(seller) else postage, @parcel_size(seller) + books.size)
+      book.is_within(@rates(slot) else postage, @parcel_size(slot) + books.size)
     }
 }
 
 // Returns how much these books would add to the bill, or fails if the buyer can't take them all.
-pub fn Account.quote(self, seller: SellerId, postage: Postage, books: [Book]) -> Amount {
-  claim succeeds == @can_take(seller, postage, books)
+pub fn Account.quote(self, slot: Slot, postage: Postage, books: [Book]) -> Amount {
+  claim succeeds == @can_take(slot, postage, books)
 
   empty = Parcel(postage)
-  parcel = @parcels.get(seller) else empty
+  parcel = @parcels.get(slot) else empty
   added_cost = parcel.added_cost(books)
   if @bill + added_cost > @allowance { fail Refusal.over_budget(added_cost) }
   if count_contested(books) > @contested_limit - @contested_won { fail Refusal.contested_limit }
@@ -67,38 +67,38 @@ pub fn Account.quote(self, seller: SellerId, postage: Postage, books: [Book]) ->
   added_cost
 }
 
-// Adds all the books to the seller's parcel, or fails and adds none.
-pub fn Account.add(edit self, seller: SellerId, postage: Postage, books: [Book]) {
-  proved require has_no_repeats(books) and every book in books { not @holds(seller, book) }
+// Adds all the books to the slot's parcel, or fails and adds none.
+pub fn Account.add(edit self, slot: Slot, postage: Postage, books: [Book]) {
+  proved require has_no_repeats(books) and every book in books { not @holds(slot, book) }
   claim @allowance == old @allowance and @contested_limit == old @contested_limit
-  claim succeeds == (old self).can_take(seller, postage, books)
+  claim succeeds == (old self).can_take(slot, postage, books)
   claim if fails { identical(self, old self) }
   claim if succeeds {
-    every from: SellerId, book: Book {
-      @holds(from, book) == ((old self).holds(from, book) or (from == seller and books.has(book)))
+    every from: Slot, book: Book {
+      @holds(from, book) == ((old self).holds(from, book) or (from == slot and books.has(book)))
     }
   }
 
-  claim every from: SellerId {
-    @rates(from) == (old self).rates(from) or (from == seller and @rates(from) == postage)
+  claim every from: Slot {
+    @rates(from) == (old self).rates(from) or (from == slot and @rates(from) == postage)
   }
 
-  @bill += @quote(seller, postage, books)
+  @bill += @quote(slot, postage, books)
   @contested_won += count_contested(books)
-  @parcels.get_or_insert(seller, Parcel(postage)).add(books)
+  @parcels.get_or_insert(slot, Parcel(postage)).add(books)
 }
 
 // The account as it would be with only the books that `stays` picks, and the books that would go. A
 // parcel is kept whole if those books would be over their top prices without the others.
 pub fn Account.keeping(self, stays: fn(Book) -> Bool) -> (Account, List<Book>) {
   var rest = Account(@allowance, @contested_limit), given_up = List<Book>()
-  sellers = @parcels.keys()
-  for at, seller in sellers {
-    invariant every from: SellerId, book: Book {
-      if rest.holds(from, book) { sellers[..at].has(from) }
+  slots = @parcels.keys()
+  for at, slot in slots {
+    invariant every from: Slot, book: Book {
+      if rest.holds(from, book) { slots[..at].has(from) }
     }
 
-    parcel = @parcels[seller]
+    parcel = @parcels[slot]
     var kept = parcel.books.filter(book => stays(book))
     if Parcel(parcel.postage).can_add(kept) {
       given_up.append(parcel.books.filter(book => not stays(book)))
@@ -106,50 +106,48 @@ pub fn Account.keeping(self, stays: fn(Book) -> Bool) -> (Account, List<Book>) {
       kept = parcel.books
     }
 
-    rest.add(seller, parcel.postage, kept) catch _ { panic("fewer books never cost more") }
+    rest.add(slot, parcel.postage, kept) catch _ { panic("fewer books never cost more") }
   }
 
   (rest, given_up)
 }
 
-// The account is as it was, except that these books have left the seller's parcel.
-pub spec fn Account.has_lost(self, before: Account, seller: SellerId, books: [Book]) -> Bool {
-  (every from: SellerId {
+// The account is as it was, except that these books have left the slot's parcel.
+pub spec fn Account.has_lost(self, before: Account, slot: Slot, books: [Book]) -> Bool {
+  (every from: Slot {
     @rates(from) == before.rates(from)
-      and @parcel_size(from)
-        == before.parcel_size(from) - if from == seller { books.size } else { 0 }
+      and @parcel_size(from) == before.parcel_size(from) - if from == slot { books.size } else { 0 }
   })
     and @allowance == before.allowance
     and @contested_limit == before.contested_limit
     and @contested_won + books.count(book => book.is_contested) == before.contested_won
-    and if @rates(seller) is some(rates) {
-      @bill.units + @added_cents(seller, rates, books) == before.bill.units
+    and if @rates(slot) is some(rates) {
+      @bill.units + @added_cents(slot, rates, books) == before.bill.units
     }
 }
 
 // Removes a copy, along with any books that no longer fit without it, and returns them all.
-pub fn Account.remove(edit self, seller: SellerId, listing: ListingId) -> List<Book> {
+pub fn Account.remove(edit self, slot: Slot, listing: ListingId) -> List<Book> {
   claim @allowance == old @allowance and @contested_limit == old @contested_limit
-  claim every from: SellerId { @rates(from) == (old self).rates(from) }
+  claim every from: Slot { @rates(from) == (old self).rates(from) }
   claim every book: Book {
-    if @holds(seller, book) { book.listing != listing }
+    if @holds(slot, book) { book.listing != listing }
   }
 
-  claim every book in result { (old self).holds(seller, book) }
+  claim every book in result { (old self).holds(slot, book) }
   claim has_no_repeats(result)
-  claim @has_lost(old self, seller, result)
+  claim @has_lost(old self, slot, result)
   claim every book: Book {
-    if (old @parcels).get(seller) is some(parcel) and parcel.lets_go(book, listing) {
+    if (old @parcels).get(slot) is some(parcel) and parcel.lets_go(book, listing) {
       every other in result { other == book }
     }
   }
 
-  claim every from: SellerId, book: Book {
-    @holds(from, book)
-      == ((old self).holds(from, book) and not (from == seller and result.has(book)))
+  claim every from: Slot, book: Book {
+    @holds(from, book) == ((old self).holds(from, book) and not (from == slot and result.has(book)))
   }
 
-  edit parcel = @parcels.get(seller) else return []
+  edit parcel = @parcels.get(slot) else return []
   (total_before, contested_before) = (parcel.total(), count_contested(parcel.books))
   removed = parcel.remove(listing)
   @bill -= total_before - parcel.total()

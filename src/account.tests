@@ -1,8 +1,6 @@
-import ./samples { book, sample }
+import ./samples { book, seller }
 
 const rates = Postage { first_book: 4, each_further: 1 }
-
-fn seller(n: Size) -> SellerId { SellerId.at(sample([], []).sellers, n) }
 
 test "the budget covers the postage of every parcel, to the cent" {
   var account = Account(30, 0)

@@ -22,19 +22,19 @@ fn Settlement.shelf_of(self, book: Book) -> (SellerId, Bool) {
 // Whether the book would fit the largest bundle that the account might take. A dealer may want each
 // of a thousand copies a thousand times, so it's slow to gather companions only to be refused.
 fn Settlement.is_worth_bundling(self, book: Book) -> Bool {
-  (buyer, seller) = (@catalog.buyer_of[book.request], @catalog.seller_of[book.listing])
-  size = @ledger.account(buyer).parcel_size(seller) + @most_affordable(book)
-  book.fits(@catalog.postage(seller), size)
+  (buyer, slot) = @parcel_for(book)
+  size = @ledger.account(buyer).parcel_size(slot) + @most_affordable(book)
+  book.fits(@catalog.postage(buyer, slot), size)
 }
 
 // No bundle for this book with more books than this is within the budget and the contested limit.
 fn Settlement.most_affordable(self, first: Book) -> Size {
-  (buyer, seller) = (@catalog.buyer_of[first.request], @catalog.seller_of[first.listing])
-  (account, postage) = (@ledger.account(buyer), @catalog.postage(seller))
-  already_in_parcel = account.parcel_size(seller)
+  (buyer, slot) = @parcel_for(first)
+  (account, postage) = (@ledger.account(buyer), @catalog.postage(buyer, slot))
+  already_in_parcel = account.parcel_size(slot)
   var bill = account.bill + first.price + postage.for_last_of(already_in_parcel + 1)
   var contested = account.contested_won + count_contested([first]), count = 1
-  for want in @demand.copies_from(@catalog, buyer, seller) {
+  for want in @demand.copies_from(@catalog, buyer, slot.seller) {
     book = @book(want.request, want.listing)
     if book.listing == first.listing or not @is_open(want) { continue }
     if book.is_contested and contested >= account.contested_limit { continue }
@@ -52,11 +52,10 @@ fn Settlement.most_affordable(self, first: Book) -> Size {
 fn Settlement.bundle(self, book: Book, companions: Companions) -> Offer {
   claim if succeeds and @go_with(book, [book]) and @are_for(book, companions) { @is_sound(result) }
 
-  buyer = @catalog.buyer_of[book.request]
-  seller = @catalog.seller_of[book.listing]
-  postage = @catalog.postage(seller)
-  already_in_parcel = @ledger.account(buyer).parcel_size(seller)
-  copies = @demand.copies_from(@catalog, buyer, seller).count(want => @is_open(want))
+  (buyer, slot) = @parcel_for(book)
+  postage = @catalog.postage(buyer, slot)
+  already_in_parcel = @ledger.account(buyer).parcel_size(slot)
+  copies = @demand.copies_from(@catalog, buyer, slot.seller).count(want => @is_open(want))
   most_affordable = @most_affordable(book)
   var refusal = Refusal.over_top_price
   for count in 2..=min(companions.by_age.size, copies) {

@@ -1,5 +1,6 @@
 // A market that has been checked, with its records numbered and its requests put in order of age.
 import ./market { BuyerId, Listing, ListingId, Market, Request, RequestId, SellerId }
+import ./parcel { Slot }
 import ./postage { Postage }
 
 // Why a market can't be settled.
@@ -97,7 +98,20 @@ fn positions(kind: Str, ids: [Text]) -> Map<Text, Size> {
 
 pub fn Catalog.request(self, id: RequestId) -> read Request { @market.requests[id] }
 pub fn Catalog.listing(self, id: ListingId) -> read Listing { @market.listings[id] }
-pub fn Catalog.postage(self, seller: SellerId) -> Postage { @market.sellers[seller].postage }
+
+// The parcel that the copy would go in, if it were bought today.
+pub fn Catalog.slot_for(self, listing: ListingId) -> Slot {
+  Slot { seller: @seller_of[listing], month: @market.date.year_month() }
+}
+
+// The rates for one of a buyer's parcels.
+pub fn Catalog.postage(self, _buyer: BuyerId, slot: Slot) -> Postage {
+  @market.sellers[slot.seller].postage
+}
+
+pub spec fn Catalog.charges(self, buyer: BuyerId, slot: Slot, postage: Postage) -> Bool {
+  Int(slot.seller) < @market.sellers.size and @postage(buyer, slot) == postage
+}
 
 pub fn Catalog.find_listing(self, id: Str) -> ListingId? {
   claim if result is some(found) {

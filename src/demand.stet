@@ -195,12 +195,12 @@ fn most_books(wants: [Want]) -> Size {
 }
 
 fn fits(catalog: Catalog, want: Want, parcel_size: Size) -> Bool {
-  cost(catalog, want.listing, parcel_size) <= catalog.request(want.request).top_price
+  cost(catalog, want, parcel_size) <= catalog.request(want.request).top_price
 }
 
-fn cost(catalog: Catalog, listing: ListingId, parcel_size: Size) -> Amount {
-  postage = catalog.postage(catalog.seller_of[listing])
-  catalog.listing(listing).price + postage.largest_share(parcel_size)
+fn cost(catalog: Catalog, want: Want, parcel_size: Size) -> Amount {
+  postage = catalog.postage(catalog.buyer_of[want.request], catalog.slot_for(want.listing))
+  catalog.listing(want.listing).price + postage.largest_share(parcel_size)
 }
 
 // A copy is contested if several buyers want it, unless there are plainly enough to go around: each
@@ -229,5 +229,5 @@ fn find_contested(
 
 fn within_budget(catalog: Catalog, request: RequestId, listings: [ListingId]) -> List<ListingId> {
   allowance = catalog.market.buyers[catalog.buyer_of[request]].allowance(catalog.market.date)
-  listings.filter(listing => cost(catalog, listing, 1) <= allowance)
+  listings.filter(listing => cost(catalog, Want { request, listing }, 1) <= allowance)
 }

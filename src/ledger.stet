@@ -1,10 +1,11 @@
 // Who is getting which copy. A copy goes to one buyer, and a request gets at most one copy.
 import ./account { Account }
-import ./market { BuyerId, ListingId, Market, RequestId, SellerId }
-import ./parcel { Book, are_distinct, has_no_repeats, no_repeats_means_apart }
+import ./catalog { Catalog }
+import ./market { BuyerId, ListingId, RequestId }
+import ./parcel { Book, Slot, are_distinct, has_no_repeats, no_repeats_means_apart }
 import ./postage { Postage }
 
-pub data Sale { buyer: BuyerId, seller: SellerId, book: Book }
+pub data Sale { buyer: BuyerId, slot: Slot, book: Book }
 
 pub type Ledger {
   pub readonly accounts: List<Account>,
@@ -24,19 +25,22 @@ pub type Ledger {
 pub spec fn Ledger.has(self, sale: Sale) -> Bool { has_sale(@accounts, sale) }
 
 // Each account has its buyer's allowance and the market's contested limit, and each parcel is
-// priced at its seller's rates.
-pub spec fn Ledger.is_on_terms_of(self, market: Market) -> Bool {
+// priced at the catalog's rates.
+pub spec fn Ledger.is_on_terms_of(self, catalog: Catalog) -> Bool {
+  market = catalog.market
   @accounts.size == market.buyers.size and every at, account in @accounts {
     account.allowance.units == market.buyers[at].cents_left(market.date)
       and account.contested_limit == market.contested_limit
-      and every seller: SellerId {
-        if account.rates(seller) is some(rates) { market.charges(seller, rates) }
+      and every slot: Slot {
+        if account.rates(slot) is some(rates) {
+          catalog.charges(BuyerId.at(market.buyers, at), slot, rates)
+        }
       }
   }
 }
 
 spec fn has_sale(accounts: [Account], sale: Sale) -> Bool {
-  accounts.get(Int(sale.buyer)) is some(account) and account.holds(sale.seller, sale.book)
+  accounts.get(Int(sale.buyer)) is some(account) and account.holds(sale.slot, sale.book)
 }
 
 spec fn is_recorded(
@@ -54,10 +58,11 @@ pub proof fn nothing_is_sold_twice(ledger: Ledger, a: Sale, b: Sale) {
   claim if a.book.listing == b.book.listing or a.book.request == b.book.request { a == b }
 }
 
-pub fn Ledger.new(market: Market) -> Ledger {
-  claim result.is_on_terms_of(market)
+pub fn Ledger.new(catalog: Catalog) -> Ledger {
+  claim result.is_on_terms_of(catalog)
   claim every sale: Sale { not result.has(sale) }
 
+  market = catalog.market
   accounts =
     market.buyers.map(buyer => Account(buyer.allowance(market.date), market.contested_limit))
   Ledger { accounts, sales: Map(), filled: Map() }
@@ -71,7 +76,7 @@ pub fn Ledger.sale_to(self, request: RequestId) -> Sale? { @sale_of(try @filled.
 
 // Whether the rest of the sale's parcel would stay within their top prices without its book.
 pub fn Ledger.can_spare(self, sale: Sale) -> Bool {
-  @account(sale.buyer).parcels[sale.seller].can_spare(sale.book)
+  @account(sale.buyer).parcels[sale.slot].can_spare(sale.book)
 }
 
 pub fn Ledger.sold_listings(self) -> List<ListingId> { @sales.keys() }
@@ -80,11 +85,11 @@ pub fn Ledger.sold_listings(self) -> List<ListingId> { @sales.keys() }
 pub spec fn Ledger.can_take(
   self,
   buyer: BuyerId,
-  seller: SellerId,
+  slot: Slot,
   postage: Postage,
   books: [Book],
 ) -> Bool {
-  Int(buyer) < @accounts.size and @accounts[Int(buyer)].can_take(seller, postage, books)
+  Int(buyer) < @accounts.size and @accounts[Int(buyer)].can_take(slot, postage, books)
 }
 
 // The copy is unsold, and the request is waiting.
@@ -93,18 +98,18 @@ pub spec fn Ledger.is_free(self, book: Book) -> Bool {
 }
 
 // Sells unsold copies to waiting requests, as one step.
-pub fn Ledger.sell(edit self, buyer: BuyerId, seller: SellerId, postage: Postage, books: [Book]) {
-  proved require @can_take(buyer, seller, postage, books) and are_distinct(books)
+pub fn Ledger.sell(edit self, buyer: BuyerId, slot: Slot, postage: Postage, books: [Book]) {
+  proved require @can_take(buyer, slot, postage, books) and are_distinct(books)
   proved require every book in books { @is_free(book) }
   claim every sale: Sale {
     @has(sale)
       == ((old self).has(sale)
-        or (sale.buyer == buyer and sale.seller == seller and books.has(sale.book)))
+        or (sale.buyer == buyer and sale.slot == slot and books.has(sale.book)))
   }
 
-  claim every market: Market {
-    if (old self).is_on_terms_of(market) and market.charges(seller, postage) {
-      @is_on_terms_of(market)
+  claim every catalog: Catalog {
+    if (old self).is_on_terms_of(catalog) and catalog.charges(buyer, slot, postage) {
+      @is_on_terms_of(catalog)
     }
   }
 
@@ -114,8 +119,8 @@ pub fn Ledger.sell(edit self, buyer: BuyerId, seller: SellerId, postage: Postage
     }
 
     invariant every done in books[..at] {
-      is_recorded(@sales, @filled, Sale { buyer, seller, book: done })
-        and not has_sale(@accounts, Sale { buyer, seller, book: done })
+      is_recorded(@sales, @filled, Sale { buyer, slot, book: done })
+        and not has_sale(@accounts, Sale { buyer, slot, book: done })
     }
 
     invariant has_no_repeats(books[..at])
@@ -126,18 +131,18 @@ pub fn Ledger.sell(edit self, buyer: BuyerId, seller: SellerId, postage: Postage
     invariant every listing, sale in @sales {
       sale.book.listing == listing
         and (has_sale(@accounts, sale)
-          or (sale.buyer == buyer and sale.seller == seller and books[..at].has(sale.book)))
+          or (sale.buyer == buyer and sale.slot == slot and books[..at].has(sale.book)))
     }
 
     invariant every request, listing in @filled {
       @sales.get(listing) is some(sale) and sale.book.request == request
     }
 
-    @sales[book.listing] = Sale { buyer, seller, book }
+    @sales[book.listing] = Sale { buyer, slot, book }
     @filled[book.request] = book.listing
   }
 
-  @accounts[Int(buyer)].add(seller, postage, books) catch _ {
+  @accounts[Int(buyer)].add(slot, postage, books) catch _ {
     prove false  // Every caller proves that the account can take the books.
     panic("the account refused its quote")
   }
@@ -149,7 +154,7 @@ pub fn Ledger.take_back(edit self, listing: ListingId) -> List<Book> {
   claim @accounts.size == (old @accounts).size
   claim every at, account in old @accounts {
     if (old self).sale_of(listing) is some(sale) and Int(sale.buyer) == at {
-      @accounts[at].has_lost(account, sale.seller, result)
+      @accounts[at].has_lost(account, sale.slot, result)
     } else {
       identical(@accounts[at], account)
     }
@@ -169,22 +174,22 @@ pub fn Ledger.take_back(edit self, listing: ListingId) -> List<Book> {
     (old self).sale_of(listing) is some(sale) and (old self).has(Sale { ..sale, book })
   }
 
-  claim every market: Market {
-    if (old self).is_on_terms_of(market) { @is_on_terms_of(market) }
+  claim every catalog: Catalog {
+    if (old self).is_on_terms_of(catalog) { @is_on_terms_of(catalog) }
   }
 
   sale = @sale_of(listing) else return []
 
   // No other book in the parcel has this copy.
   prove if @can_spare(sale) {
-    @accounts[Int(sale.buyer)].parcels[sale.seller].lets_go(sale.book, listing)
+    @accounts[Int(sale.buyer)].parcels[sale.slot].lets_go(sale.book, listing)
   } by {
-    prove every book in @accounts[Int(sale.buyer)].parcels[sale.seller].books {
+    prove every book in @accounts[Int(sale.buyer)].parcels[sale.slot].books {
       is_recorded(@sales, @filled, Sale { ..sale, book })
     }
   }
 
-  removed = @accounts[Int(sale.buyer)].remove(sale.seller, listing)
+  removed = @accounts[Int(sale.buyer)].remove(sale.slot, listing)
   prove every book in removed {
     has_sale(old @accounts, Sale { ..sale, book })
       and not has_sale(@accounts, Sale { ..sale, book })

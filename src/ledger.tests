@@ -1,20 +1,20 @@
-import ./samples { book, sample }
+import ./samples { book, sample, seller }
 
 const rates = Postage { first_book: 4, each_further: 1 }
 
 test "a copy that's taken back frees the books that relied on it" {
   market = sample([], [])
   (ann, bo) = (BuyerId.at(market.buyers, 0), BuyerId.at(market.buyers, 1))
-  seller = SellerId.at(market.sellers, 0)
+  slot = seller(0)
   pair = [book(0, 10, 12.50), book(1, 10, 14)]
-  var ledger = Ledger(market)
-  ledger.sell(ann, seller, rates, pair)
-  expect ledger.sale_to(pair[0].request) == Sale { buyer: ann, seller, book: pair[0] }
+  var ledger = Ledger(Catalog(market))
+  ledger.sell(ann, slot, rates, pair)
+  expect ledger.sale_to(pair[0].request) == Sale { buyer: ann, slot, book: pair[0] }
 
   expect ledger.take_back(pair[1].listing) == [pair[1], pair[0]]
   expect ledger.sale_to(pair[0].request) is none and ledger.sale_of(pair[0].listing) is none
   expect ledger.take_back(pair[1].listing).is_empty()
 
-  ledger.sell(bo, seller, rates, [pair[1]])
+  ledger.sell(bo, slot, rates, [pair[1]])
   expect ledger.account(ann).bill == 0 and ledger.account(bo).bill == 14
 }

@@ -99,10 +99,6 @@ pub spec fn Market.has_distinct_ids(self) -> Bool {
     and @requests.all_distinct(request => request.id)
 }
 
-pub spec fn Market.charges(self, seller: SellerId, postage: Postage) -> Bool {
-  Int(seller) < @sellers.size and @sellers[seller].postage == postage
-}
-
 // The two differ only in the order of their requests.
 pub spec fn Market.is_reordering_of(self, other: Market) -> Bool {
   is_permutation(@requests, other.requests)

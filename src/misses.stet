@@ -106,10 +106,10 @@ fn Settlement.refused(self, book: Book, refusal: Refusal) -> Reason {
 
 // What the book would come to in the buyer's parcel from that seller, as the parcel stands.
 fn Settlement.cost_of(self, book: Book) -> Amount {
-  (buyer, seller) = (@catalog.buyer_of[book.request], @catalog.seller_of[book.listing])
+  (buyer, slot) = @parcel_for(book)
   is_in_parcel = @ledger.sale_of(book.listing)?.buyer == buyer
-  size = @ledger.account(buyer).parcel_size(seller) + if is_in_parcel { 0 } else { 1 }
-  book.cost(@catalog.postage(seller), size)
+  size = @ledger.account(buyer).parcel_size(slot) + if is_in_parcel { 0 } else { 1 }
+  book.cost(@catalog.postage(buyer, slot), size)
 }
 
 fn Settlement.is_too_dear(self, book: Book) -> Bool { @cost_of(book) > book.top_price }

@@ -3,14 +3,14 @@ part of settlement
 
 // Books from one seller that the buyer's account would accept. The first is for the request whose
 // turn it is.
-data Offer { buyer: BuyerId, seller: SellerId, books: List<Book>, added_cost: Amount }
+data Offer { buyer: BuyerId, slot: Slot, books: List<Book>, added_cost: Amount }
 
 // The book is true to the market, and its copy is there to be had.
 spec fn Settlement.is_candidate(self, book: Book) -> Bool {
   @catalog.suits(book.request, book.listing)
     and is_genuine(@catalog, @demand, Sale {
       buyer: @catalog.buyer_of[book.request],
-      seller: @catalog.seller_of[book.listing],
+      slot: @catalog.slot_for(book.listing),
       book,
     })
     and not @withdrawn.has(book.listing)
@@ -33,11 +33,11 @@ spec fn Settlement.is_sound(self, offer: Offer) -> Bool {
     and @go_with(offer.books[0], offer.books)
     and are_distinct(offer.books)
     and offer.buyer == @catalog.buyer_of[offer.books[0].request]
-    and offer.seller == @catalog.seller_of[offer.books[0].listing]
+    and offer.slot == @catalog.slot_for(offer.books[0].listing)
     and @ledger.can_take(
       offer.buyer,
-      offer.seller,
-      @catalog.market.sellers[offer.seller].postage,
+      offer.slot,
+      @catalog.postage(offer.buyer, offer.slot),
       offer.books,
     )
 }
@@ -94,6 +94,11 @@ fn Settlement.book(self, request: RequestId, listing: ListingId) -> Book {
   }
 }
 
+// Where the book would go if it were bought today.
+fn Settlement.parcel_for(self, book: Book) -> (BuyerId, Slot) {
+  (@catalog.buyer_of[book.request], @catalog.slot_for(book.listing))
+}
+
 // A request may have a copy that's unsold, or that another buyer's newer request is holding.
 fn Settlement.is_open(self, want: Want) -> Bool {
   sale = @ledger.sale_of(want.listing) else return not @withdrawn.has(want.listing)
@@ -114,7 +119,8 @@ fn Settlement.outranks(self, book: Book, request: RequestId) -> Bool {
 }
 
 fn Settlement.fits_alone(self, book: Book) -> Bool {
-  book.fits(@catalog.postage(@catalog.seller_of[book.listing]), 1)
+  (buyer, slot) = @parcel_for(book)
+  book.fits(@catalog.postage(buyer, slot), 1)
 }
 
 // Fails with the account's Refusal if the buyer can't take these books.
@@ -123,10 +129,9 @@ fn Settlement.offer(self, books: [Book]) -> Offer {
     @is_sound(result)
   }
 
-  buyer = @catalog.buyer_of[books[0].request]
-  seller = @catalog.seller_of[books[0].listing]
-  added_cost = @ledger.account(buyer).quote(seller, @catalog.postage(seller), books)
-  Offer { buyer, seller, books, added_cost }
+  (buyer, slot) = @parcel_for(books[0])
+  added_cost = @ledger.account(buyer).quote(slot, @catalog.postage(buyer, slot), books)
+  Offer { buyer, slot, books, added_cost }
 }
 
 fn Settlement.refusal(self, books: [Book]) -> Refusal? {

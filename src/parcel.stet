@@ -1,7 +1,11 @@
 // The books that one seller sends to one buyer. Every one of them is within its top price.
-import ./market { ListingId, RequestId }
+import time
+import ./market { ListingId, RequestId, SellerId }
 import ./money { Amount, Money }
 import ./postage { Postage, sharing_never_costs_more }
+
+// Which of a buyer's parcels. They have at most one from each seller for each month's spending.
+pub data Slot { seller: SellerId, month: time.YearMonth }
 
 // A copy, paired with a request that it could fill.
 pub data Book {

@@ -65,7 +65,7 @@ spec fn Settlement.is_line_of(self, sale: Sale, shipment: Shipment, line: Line) 
     and market.requests[sale.book.request].id == line.request
     and market.listings[sale.book.listing].id == line.listing
     and market.buyers[sale.buyer].id == shipment.buyer
-    and market.sellers[sale.seller].id == shipment.seller
+    and market.sellers[sale.slot.seller].id == shipment.seller
 }
 
 fn Settlement.shipments(self) -> List<Shipment> {
@@ -98,46 +98,45 @@ fn Settlement.shipments_to(self, buyer: BuyerId) -> List<Shipment> {
   claim result.sum(shipment => shipment.total.units) == @ledger.accounts[Int(buyer)].bill.units
 
   parcels = @ledger.account(buyer).parcels
-  sellers = parcels.keys().sorted()
+  slots = parcels.keys().sorted_by(slot => (slot.seller, slot.month))
   spec cents = parcels.values().sum(parcel => parcel.exact_total())
-  prove parcels.keys().map(seller => cents_from(parcels, seller))
+  prove parcels.keys().map(slot => cents_from(parcels, slot))
     == parcels.values().map(parcel => parcel.exact_total())
-  prove parcels.keys().sum(seller => cents_from(parcels, seller)) == cents
-  prove sellers.sum(seller => cents_from(parcels, seller)) == cents
+  prove parcels.keys().sum(slot => cents_from(parcels, slot)) == cents
+  prove slots.sum(slot => cents_from(parcels, slot)) == cents
   var shipments = List<Shipment>()
-  for at, seller in sellers {
+  for at, slot in slots {
     invariant shipments.sum(shipment => shipment.total.units)
-      == sellers[..at].sum(done => cents_from(parcels, done))
+      == slots[..at].sum(done => cents_from(parcels, done))
     invariant every shipment in shipments {
       @is_sent(shipment) and shipment.buyer == @catalog.market.buyers[buyer].id
     }
 
     invariant every shipment in shipments {
-      any done in sellers[..at] {
-        @catalog.market.sellers.get(Int(done))?.id == shipment.seller
+      any done in slots[..at] {
+        @catalog.market.sellers.get(Int(done.seller))?.id == shipment.seller
       }
     }
 
     invariant promises.has_one_parcel_per_seller(shipments)
 
-    parcel = parcels[seller]
-    if not parcel.books.is_empty() { shipments.push(@shipment(buyer, seller, parcel)) }
+    parcel = parcels[slot]
+    if not parcel.books.is_empty() { shipments.push(@shipment(buyer, slot, parcel)) }
   }
 
   shipments
 }
 
-spec fn cents_from(parcels: Map<SellerId, Parcel>, seller: SellerId) -> Int {
-  if parcels.get(seller) is some(parcel) { parcel.exact_total() } else { 0 }
+spec fn cents_from(parcels: Map<Slot, Parcel>, slot: Slot) -> Int {
+  if parcels.get(slot) is some(parcel) { parcel.exact_total() } else { 0 }
 }
 
-fn Settlement.shipment(self, buyer: BuyerId, seller: SellerId, parcel: Parcel) -> Shipment {
+fn Settlement.shipment(self, buyer: BuyerId, slot: Slot, parcel: Parcel) -> Shipment {
   proved require Int(buyer) < @ledger.accounts.size
-  proved require @ledger.accounts[Int(buyer)].parcels.get(seller) == parcel
-    and parcel.books.size > 0
+  proved require @ledger.accounts[Int(buyer)].parcels.get(slot) == parcel and parcel.books.size > 0
   claim @is_sent(result) and result.total.units == parcel.exact_total()
   claim result.buyer == @catalog.market.buyers[buyer].id
-  claim result.seller == @catalog.market.sellers[seller].id
+  claim result.seller == @catalog.market.sellers[slot.seller].id
 
   shares = parcel.shares()
   lines = List.filled_by(parcel.books.size, at => Line {
@@ -150,16 +149,16 @@ fn Settlement.shipment(self, buyer: BuyerId, seller: SellerId, parcel: Parcel) -
 
   shipment = Shipment {
     buyer: @catalog.market.buyers[buyer].id,
-    seller: @catalog.market.sellers[seller].id,
-    ships: ship_date(@date(), @catalog.market.buyers[buyer], @catalog.market.sellers[seller]),
+    seller: @catalog.market.sellers[slot.seller].id,
+    ships: ship_date(@date(), @catalog.market.buyers[buyer], @catalog.market.sellers[slot.seller]),
     lines,
     postage: parcel.postage.total(parcel.books.size),
     total: parcel.total(),
   }
 
-  prove every book in parcel.books { @ledger.has(Sale { buyer, seller, book }) }
+  prove every book in parcel.books { @ledger.has(Sale { buyer, slot, book }) }
   prove every at, line in shipment.lines {
-    @is_line_of(Sale { buyer, seller, book: parcel.books[at] }, shipment, line)
+    @is_line_of(Sale { buyer, slot, book: parcel.books[at] }, shipment, line)
   }
 
   prove every at, line in shipment.lines {
@@ -171,8 +170,8 @@ fn Settlement.shipment(self, buyer: BuyerId, seller: SellerId, parcel: Parcel) -
     )
   }
 
-  prove @ledger.accounts[Int(buyer)].rates(seller) == parcel.postage
-  prove @catalog.market.charges(seller, parcel.postage)
+  prove @ledger.accounts[Int(buyer)].rates(slot) == parcel.postage
+  prove @catalog.charges(buyer, slot, parcel.postage)
   prove shipment.lines.map(line => line.postage_share) == shares
   prove shipment.lines.map(line => line.price.units) == parcel.books.map(book => book.price.units)
   prove promises.adds_up(shipment, parcel.postage)

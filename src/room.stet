@@ -26,7 +26,8 @@ fn Settlement.fill_by_making_room(edit self, request: RequestId) -> List<Book>? 
 
 // The books of the buyer's newer requests, if this one could buy a copy by itself without them.
 fn Settlement.books_in_the_way(self, request: RequestId) -> List<Book>? {
-  account = @ledger.account(@catalog.buyer_of[request])
+  buyer = @catalog.buyer_of[request]
+  account = @ledger.account(buyer)
   if account.parcels.all((_, parcel) => parcel.books.all(book => @outranks(book, request))) {
     return none
   }
@@ -34,9 +35,9 @@ fn Settlement.books_in_the_way(self, request: RequestId) -> List<Book>? {
   (rest, given_up) = account.keeping(book => @outranks(book, request))
   freed = Set.of(given_up.map(book => book.listing))
   for listing in @demand.by_request[request] {
-    (book, seller) = (@book(request, listing), @catalog.seller_of[listing])
+    (book, slot) = (@book(request, listing), @catalog.slot_for(listing))
     if not @fits_alone(book) or not (freed.has(listing) or @is_available(book)) { continue }
-    _ = rest.quote(seller, @catalog.postage(seller), [book]) catch _ { continue }
+    _ = rest.quote(slot, @catalog.postage(buyer, slot), [book]) catch _ { continue }
     return given_up
   }
 

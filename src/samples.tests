@@ -1,8 +1,10 @@
 // Short ways to write a market in a test.
 import time
-import ./market { Buyer, Condition, Listing, ListingId, Market, Request, RequestId, Seller }
+import ./market {
+  Buyer, Condition, Listing, ListingId, Market, Request, RequestId, Seller, SellerId,
+}
 import ./money { Money }
-import ./parcel { Book }
+import ./parcel { Book, Slot }
 import ./postage { Postage }
 
 pub fn january(day: Int) -> time.Date { time.Date.of(2027, 1, day) else panic("no such day") }
@@ -22,8 +24,8 @@ pub fn sample(listings: List<Listing>, requests: List<Request>) -> Market {
 
 // The id names the seller and then the edition, as in "attic/emma" or "attic/emma/2".
 pub fn listed(id: Str, price: Money, condition: Condition = :good) -> Listing {
-  [seller, edition, ..] = id.split('/').list() else panic("expected seller/edition")
-  Listing { id, seller, edition, condition, price }
+  [name, edition, ..] = id.split('/').list() else panic("expected seller/edition")
+  Listing { id, seller: name, edition, condition, price }
 }
 
 // The id names the buyer and then the editions, as in "ann/emma" or "ann/emma+kim/2". Requests that
@@ -38,6 +40,11 @@ pub fn wanted(id: Str, top_price: Money, lowest_condition: Condition = :good) ->
     lowest_condition,
     top_price,
   }
+}
+
+// January's parcel from seller number `n`.
+pub fn seller(n: Size) -> Slot {
+  Slot { seller: SellerId.at(sample([], []).sellers, n), month: january(1).year_month() }
 }
 
 // Listing number `n`, paired with request number `n`.

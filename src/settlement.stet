@@ -17,7 +17,7 @@ import ./outcome {
   Line, LostBook, LowCondition, Miss, OneCopy, Outcome, OverBudget, OverPrice, OwnRequest, Reason,
   Shipment,
 }
-import ./parcel { Book, Parcel, are_distinct, count_contested }
+import ./parcel { Book, Parcel, Slot, are_distinct, count_contested }
 import ./postage { Postage }
 import ./promises
 
@@ -45,7 +45,7 @@ pub type Settlement {
     every listing in old @withdrawn { @withdrawn.has(listing) }
   }
   claim @demand.is_for(@catalog)
-  claim @ledger.is_on_terms_of(@catalog.market)
+  claim @ledger.is_on_terms_of(@catalog)
   claim every sale: Sale {
     if @ledger.has(sale) {
       is_genuine(@catalog, @demand, sale) and not @withdrawn.has(sale.book.listing)
@@ -57,7 +57,7 @@ spec fn is_genuine(catalog: Catalog, demand: Demand, sale: Sale) -> Bool {
   book = sale.book
   catalog.suits(book.request, book.listing)
     and sale.buyer == catalog.buyer_of[book.request]
-    and sale.seller == catalog.seller_of[book.listing]
+    and sale.slot == catalog.slot_for(book.listing)
     and book.price == catalog.market.listings[book.listing].price
     and book.top_price == catalog.market.requests[book.request].top_price
     and demand.is_contested.get(book.listing) == book.is_contested
@@ -87,7 +87,7 @@ pub fn settle(take market: Market) -> Settlement {
   claim if succeeds { result.is_of(old market) }
 
   catalog = Catalog(market)
-  ledger = Ledger(catalog.market)
+  ledger = Ledger(catalog)
   demand = Demand(catalog)
   var settlement = Settlement { catalog, demand, ledger }
   while settlement.play_round() {}
@@ -174,7 +174,7 @@ fn Settlement.accept(edit self, offer: Offer) -> List<Book> {
     lost.append(@take_back(book.listing))
   }
 
-  @ledger.sell(offer.buyer, offer.seller, @catalog.postage(offer.seller), offer.books)
+  @ledger.sell(offer.buyer, offer.slot, @catalog.postage(offer.buyer, offer.slot), offer.books)
   lost
 }
 

@@ -7,14 +7,14 @@ fn Settlement.swap_for_cheaper(edit self, sale: Sale) -> Bool {
   proved require @ledger.has(sale)
 
   book = @best_swap(sale) else return false
-  seller = @catalog.seller_of[book.listing]
+  slot = @catalog.slot_for(book.listing)
 
   // Other books only leave if the new copy is from the same seller, and then they go back in.
   removed = @ledger.take_back(sale.book.listing)
   var books = removed.filter(other => other != sale.book)
   books.push(book)
   proof swap_can_be_sold(old self, @ledger, sale, removed, book)
-  @ledger.sell(sale.buyer, seller, @catalog.postage(seller), books)
+  @ledger.sell(sale.buyer, slot, @catalog.postage(sale.buyer, slot), books)
   @swapped.add(want_of(book))
   true
 }
@@ -25,7 +25,7 @@ spec fn Settlement.can_swap(self, sale: Sale, book: Book) -> Bool {
     and @ledger.sale_of(book.listing) is none
     and book.request == sale.book.request
     and @is_no_worse(sale, book)
-    and (@catalog.seller_of[book.listing] == sale.seller or @ledger.can_spare(sale))
+    and (@catalog.slot_for(book.listing) == sale.slot or @ledger.can_spare(sale))
 }
 
 fn Settlement.best_swap(self, sale: Sale) -> Book? {
@@ -39,7 +39,7 @@ fn Settlement.best_swap(self, sale: Sale) -> Book? {
   })
 
   if not savings.is_empty() and not @ledger.can_spare(sale) {
-    savings.retain(((book, _)) => @catalog.seller_of[book.listing] == sale.seller)
+    savings.retain(((book, _)) => @catalog.slot_for(book.listing) == sale.slot)
   }
 
   (book, _) = try savings.max_by(((_, saving)) => saving)
@@ -49,12 +49,12 @@ fn Settlement.best_swap(self, sale: Sale) -> Book? {
 // In place of the sale's book, this one would be within its top price and the contested limit, and
 // wouldn't raise the bill.
 spec fn Settlement.is_no_worse(self, sale: Sale, book: Book) -> Bool {
-  seller = @catalog.seller_of[book.listing]
+  slot = @catalog.slot_for(book.listing)
   is_no_worse(
     @ledger.accounts[Int(sale.buyer)],
     sale,
-    seller,
-    @catalog.market.sellers[seller].postage,
+    slot,
+    @catalog.postage(sale.buyer, slot),
     book,
   )
 }
@@ -62,18 +62,18 @@ spec fn Settlement.is_no_worse(self, sale: Sale, book: Book) -> Bool {
 spec fn is_no_worse(
   account: Account,
   sale: Sale,
-  seller: SellerId,
+  slot: Slot,
   postage: Postage,
   book: Book,
 ) -> Bool {
   held = sale.book
-  old_size = account.parcel_size(sale.seller)
-  size = account.parcel_size(seller) + if seller == sale.seller { 0 } else { 1 }
+  old_size = account.parcel_size(sale.slot)
+  size = account.parcel_size(slot) + if slot == sale.slot { 0 } else { 1 }
   book.is_within(postage, size)
     and (held.is_contested
       or not book.is_contested
       or account.contested_won < account.contested_limit)
-    and account.rates(sale.seller) is some(rates)
+    and account.rates(sale.slot) is some(rates)
     and book.price.units + postage.cents(size) - postage.cents(size - 1)
       <= held.price.units + rates.cents(old_size) - rates.cents(old_size - 1)
 }
@@ -91,12 +91,12 @@ fn Settlement.saving(self, sale: Sale, book: Book) -> Amount? {
   adds_contested = book.is_contested and not sale.book.is_contested
   if adds_contested and account.contested_won == account.contested_limit { return none }
 
-  seller = @catalog.seller_of[book.listing]
-  size = account.parcel_size(seller) + if seller == sale.seller { 0 } else { 1 }
-  if not book.fits(@catalog.postage(seller), size) { return none }
+  slot = @catalog.slot_for(book.listing)
+  size = account.parcel_size(slot) + if slot == sale.slot { 0 } else { 1 }
+  if not book.fits(@catalog.postage(sale.buyer, slot), size) { return none }
 
-  before =
-    sale.book.price + @catalog.postage(sale.seller).for_last_of(account.parcel_size(sale.seller))
-  after = book.price + @catalog.postage(seller).for_last_of(size)
+  before = sale.book.price
+    + @catalog.postage(sale.buyer, sale.slot).for_last_of(account.parcel_size(sale.slot))
+  after = book.price + @catalog.postage(sale.buyer, slot).for_last_of(size)
   if after < before { before - after } else { none }
 }

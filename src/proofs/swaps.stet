@@ -12,20 +12,20 @@ proof fn swap_can_be_sold(
   require settlement.ledger.has(sale) and settlement.can_swap(sale, book)
   require are_distinct(removed) and removed.has(sale.book)
   require every other in removed { settlement.ledger.has(Sale { ..sale, book: other }) }
-  require settlement.catalog.seller_of[book.listing] == sale.seller
+  require settlement.catalog.slot_for(book.listing) == sale.slot
     or every other in removed { other == sale.book }
   require ledger.accounts.size == settlement.ledger.accounts.size
   require ledger.accounts[Int(sale.buyer)].has_lost(
     settlement.ledger.accounts[Int(sale.buyer)],
-    sale.seller,
+    sale.slot,
     removed,
   )
 
-  spec seller = settlement.catalog.seller_of[book.listing]
-  spec postage = settlement.catalog.market.sellers[seller].postage
+  spec slot = settlement.catalog.slot_for(book.listing)
+  spec postage = settlement.catalog.postage(sale.buyer, slot)
   spec books = removed.filter(other => other != sale.book) + [book]
   claim are_distinct(books)
-  claim ledger.can_take(sale.buyer, seller, postage, books)
+  claim ledger.can_take(sale.buyer, slot, postage, books)
 
   spec rest = removed.filter(other => other != sale.book)
   prove are_distinct(rest)
@@ -38,7 +38,7 @@ proof fn swap_can_be_sold(
     ledger.accounts[Int(sale.buyer)],
     sale,
     removed,
-    seller,
+    slot,
     postage,
     book,
   )
@@ -50,25 +50,25 @@ proof fn swap_is_affordable(
   after: Account,
   sale: Sale,
   removed: [Book],
-  seller: SellerId,
+  slot: Slot,
   postage: Postage,
   book: Book,
 ) {
-  require after.has_lost(before, sale.seller, removed)
+  require after.has_lost(before, sale.slot, removed)
   require are_distinct(removed) and removed.has(sale.book)
-  require every other in removed { before.holds(sale.seller, other) }
-  require seller == sale.seller or every other in removed { other == sale.book }
-  require (before.rates(seller) else postage) == postage
-  require is_no_worse(before, sale, seller, postage, book)
-  claim after.can_take(seller, postage, removed.filter(other => other != sale.book) + [book])
+  require every other in removed { before.holds(sale.slot, other) }
+  require slot == sale.slot or every other in removed { other == sale.book }
+  require (before.rates(slot) else postage) == postage
+  require is_no_worse(before, sale, slot, postage, book)
+  claim after.can_take(slot, postage, removed.filter(other => other != sale.book) + [book])
 
   spec rest = removed.filter(other => other != sale.book)
   one_fewer(removed, sale.book)
   prove (rest + [book]).sum(other => other.price.units)
     == rest.sum(other => other.price.units) + book.price.units
-  if seller == sale.seller {
-    prove after.parcel_size(seller) + rest.size + 1 == before.parcel_size(seller)
-    prove every other in rest { other.is_within(postage, before.parcel_size(seller)) }
+  if slot == sale.slot {
+    prove after.parcel_size(slot) + rest.size + 1 == before.parcel_size(slot)
+    prove every other in rest { other.is_within(postage, before.parcel_size(slot)) }
   } else {
     prove rest.size == 0
   }
