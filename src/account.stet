@@ -1,27 +1,59 @@
-// One buyer's parcels, which together stay within what's left of their monthly budget, and within
-// the limit on contested copies.
+// One buyer's parcels. What's added to them stays within what's left of their monthly budget, and
+// within the limit on contested copies.
+import time
 import ./market { ListingId }
 import ./money { Amount, Money }
 import ./parcel { Book, Parcel, Slot, count_contested, has_no_repeats }
 import ./postage { Postage }
 
 pub type Account {
-  pub readonly allowance: Money,
+  pub readonly month: time.YearMonth,
+  pub readonly allowance: Money,  // What the month's budget leaves for these parcels.
+
+  // The allowance, or what the held parcels came to, if the buyer has lowered their budget since.
+  pub readonly ceiling: Amount,
+
   pub readonly contested_limit: Size,
   pub readonly parcels: Map<Slot, Parcel>,  // One that has lost all its books stays, empty.
-  pub readonly bill: Amount,
+  pub readonly bill: Amount,                // For this month's parcels.
   pub readonly contested_won: Size,
 }
-  claim @bill.units == @parcels.values().sum(parcel => parcel.exact_total())
-  claim @bill <= @allowance
+  claim @bill.units == cents_in(@parcels, @month)
+  claim @bill <= @ceiling and @allowance <= @ceiling
   claim @contested_won == @parcels.values().sum(parcel => count_contested(parcel.books))
   claim @contested_won <= @contested_limit
+
+pub spec fn cents_in(parcels: Map<Slot, Parcel>, month: time.YearMonth) -> Int {
+  parcels.entry_list()
+    .sum(entry => if entry.key.month == month { entry.value.exact_total() } else { 0 })
+}
 
 // Why a buyer can't take some books.
 pub type Refusal = over_top_price | over_budget(added_cost: Amount) | contested_limit
 
-pub fn Account.new(allowance: Money, contested_limit: Size) -> Account {
-  Account { allowance, contested_limit, parcels: Map(), bill: 0, contested_won: 0 }
+pub fn Account.new(month: time.YearMonth, allowance: Money, contested_limit: Size) -> Account {
+  Account {
+    month,
+    allowance,
+    ceiling: allowance,
+    contested_limit,
+    parcels: Map(),
+    bill: 0,
+    contested_won: 0,
+  }
+}
+
+// What the buyer may still spend this month.
+pub fn Account.left(self) -> Amount {
+  claim result.units == max(@allowance.units - @bill.units, 0)
+
+  if @bill < @allowance { @allowance - @bill } else { 0 }
+}
+
+pub spec fn Account.has_limits_of(self, other: Account) -> Bool {
+  @month == other.month
+    and @allowance == other.allowance
+    and @contested_limit == other.contested_limit
 }
 
 pub spec fn Account.holds(self, slot: Slot, book: Book) -> Bool {
@@ -43,9 +75,11 @@ pub spec fn Account.added_cents(self, slot: Slot, postage: Postage, books: [Book
   books.sum(book => book.price.units) + rates.cents(size + books.size) - rates.cents(size)
 }
 
-// The books are within the budget, the contested limit and their top prices.
+// The parcel is this month's, and the books are within the budget, the contested limit and their
+// top prices.
 pub spec fn Account.can_take(self, slot: Slot, postage: Postage, books: [Book]) -> Bool {
-  @bill.units + @added_cents(slot, postage, books) <= @allowance.units
+  slot.month == @month
+    and @added_cents(slot, postage, books) <= max(@allowance.units - @bill.units, 0)
     and @contested_won + books.count(book => book.is_contested) <= @contested_limit
     and every book in books {
       book.is_within(@rates(slot) else postage, @parcel_size(slot) + books.size)
@@ -54,12 +88,13 @@ pub spec fn Account.can_take(self, slot: Slot, postage: Postage, books: [Book]) 
 
 // Returns how much these books would add to the bill, or fails if the buyer can't take them all.
 pub fn Account.quote(self, slot: Slot, postage: Postage, books: [Book]) -> Amount {
+  require slot.month == @month
   claim succeeds == @can_take(slot, postage, books)
 
   empty = Parcel(postage)
   parcel = @parcels.get(slot) else empty
   added_cost = parcel.added_cost(books)
-  if @bill + added_cost > @allowance { fail Refusal.over_budget(added_cost) }
+  if added_cost > @left() { fail Refusal.over_budget(added_cost) }
   if count_contested(books) > @contested_limit - @contested_won { fail Refusal.contested_limit }
 
   // This comes last, since it's the only refusal that more books could cure.
@@ -70,7 +105,7 @@ pub fn Account.quote(self, slot: Slot, postage: Postage, books: [Book]) -> Amoun
 // Adds all the books to the slot's parcel, or fails and adds none.
 pub fn Account.add(edit self, slot: Slot, postage: Postage, books: [Book]) {
   proved require has_no_repeats(books) and every book in books { not @holds(slot, book) }
-  claim @allowance == old @allowance and @contested_limit == old @contested_limit
+  claim @has_limits_of(old self) and @ceiling == old @ceiling
   claim succeeds == (old self).can_take(slot, postage, books)
   claim if fails { identical(self, old self) }
   claim if succeeds {
@@ -88,25 +123,40 @@ pub fn Account.add(edit self, slot: Slot, postage: Postage, books: [Book]) {
   @parcels.get_or_insert(slot, Parcel(postage)).add(books)
 }
 
+// Puts back a parcel whose books have already been sold, whatever the budget is now.
+pub fn Account.restore(edit self, slot: Slot, parcel: Parcel) {
+  require count_contested(parcel.books) <= @contested_limit - @contested_won
+  proved require not @parcels.has(slot)
+  claim @has_limits_of(old self) and @ceiling == max(old @ceiling, @bill)
+  claim @bill.units
+    == (old @bill).units + if slot.month == @month { parcel.exact_total() } else { 0 }
+  claim every from: Slot {
+    @parcels.get(from) == if from == slot { some(parcel) } else { (old @parcels).get(from) }
+  }
+
+  if slot.month == @month { @bill += parcel.total() }
+  @ceiling = max(@ceiling, @bill)
+  @contested_won += count_contested(parcel.books)
+  @parcels[slot] = parcel
+}
+
 // The account as it would be with only the books that `stays` picks, and the books that would go. A
 // parcel is kept whole if those books would be over their top prices without the others.
 pub fn Account.keeping(self, stays: fn(Book) -> Bool) -> (Account, List<Book>) {
-  var rest = Account(@allowance, @contested_limit), given_up = List<Book>()
+  var rest = Account(@month, @allowance, @contested_limit), given_up = List<Book>()
   slots = @parcels.keys()
   for at, slot in slots {
-    invariant every from: Slot, book: Book {
-      if rest.holds(from, book) { slots[..at].has(from) }
+    invariant every from: Slot {
+      if rest.parcels.has(from) { slots[..at].has(from) }
     }
 
     parcel = @parcels[slot]
-    var kept = parcel.books.filter(book => stays(book))
-    if Parcel(parcel.postage).can_add(kept) {
+    if Parcel.of(parcel.postage, parcel.books.filter(book => stays(book))) is some(kept) {
       given_up.append(parcel.books.filter(book => not stays(book)))
+      rest.restore(slot, kept)
     } else {
-      kept = parcel.books
+      rest.restore(slot, parcel)
     }
-
-    rest.add(slot, parcel.postage, kept) catch _ { panic("fewer books never cost more") }
   }
 
   (rest, given_up)
@@ -118,17 +168,18 @@ pub spec fn Account.has_lost(self, before: Account, slot: Slot, books: [Book]) -
     @rates(from) == before.rates(from)
       and @parcel_size(from) == before.parcel_size(from) - if from == slot { books.size } else { 0 }
   })
-    and @allowance == before.allowance
-    and @contested_limit == before.contested_limit
+    and @has_limits_of(before)
+    and @ceiling == before.ceiling
     and @contested_won + books.count(book => book.is_contested) == before.contested_won
     and if @rates(slot) is some(rates) {
-      @bill.units + @added_cents(slot, rates, books) == before.bill.units
+      before.bill.units
+        == @bill.units + if slot.month == @month { @added_cents(slot, rates, books) } else { 0 }
     }
 }
 
 // Removes a copy, along with any books that no longer fit without it, and returns them all.
 pub fn Account.remove(edit self, slot: Slot, listing: ListingId) -> List<Book> {
-  claim @allowance == old @allowance and @contested_limit == old @contested_limit
+  claim @has_limits_of(old self) and @ceiling == old @ceiling
   claim every from: Slot { @rates(from) == (old self).rates(from) }
   claim every book: Book {
     if @holds(slot, book) { book.listing != listing }
@@ -150,7 +201,7 @@ pub fn Account.remove(edit self, slot: Slot, listing: ListingId) -> List<Book> {
   edit parcel = @parcels.get(slot) else return []
   (total_before, contested_before) = (parcel.total(), count_contested(parcel.books))
   removed = parcel.remove(listing)
-  @bill -= total_before - parcel.total()
+  if slot.month == @month { @bill -= total_before - parcel.total() }
   @contested_won -= contested_before - count_contested(parcel.books)
   removed
 }

@@ -1,9 +1,10 @@
 import ./samples { book, seller }
 
 const rates = Postage { first_book: 4, each_further: 1 }
+const this_month = time.YearMonth { year: 2027, month: 1 }
 
 test "the budget covers the postage of every parcel, to the cent" {
-  var account = Account(30, 0)
+  var account = Account(this_month, 30, 0)
   account.add(seller(0), rates, [book(0, 10, 99)])
   expect account.quote(seller(0), rates, [book(1, 15, 99)]) == 16
   expect account.add(seller(1), rates, [book(1, 12.01, 99)]) fails :over_budget(16.01)
@@ -13,11 +14,12 @@ test "the budget covers the postage of every parcel, to the cent" {
 }
 
 test "a book that's over its top price is refused" {
-  expect Account(30, 0).quote(seller(0), rates, [book(0, 10, 13.99)]) fails :over_top_price
+  expect Account(this_month, 30, 0)
+    .quote(seller(0), rates, [book(0, 10, 13.99)]) fails :over_top_price
 }
 
 test "a parcel that falls apart costs nothing" {
-  var account = Account(30, 0)
+  var account = Account(this_month, 30, 0)
   pair = [book(0, 10, 12.50), book(1, 10, 12.50)]
   account.add(seller(0), rates, pair)
   expect account.remove(seller(0), pair[0].listing) == pair
@@ -25,7 +27,7 @@ test "a parcel that falls apart costs nothing" {
 }
 
 test "a contested copy counts only while it's held" {
-  var account = Account(90, 1)
+  var account = Account(this_month, 90, 1)
   first = Book { ..book(0, 10, 99), is_contested: true }
   second = Book { ..book(1, 10, 99), is_contested: true }
   expect account.add(seller(0), rates, [first, second]) fails :contested_limit
@@ -36,4 +38,28 @@ test "a contested copy counts only while it's held" {
   _ = account.remove(seller(0), first.listing)
   account.add(seller(1), rates, [second])
   expect account.contested_won == 1
+}
+
+fn parcel_of(books: [Book]) -> Parcel { Parcel.of(rates, books) else panic("too dear") }
+
+test "a held parcel stays when the budget is lowered, but then only a free book can join it" {
+  var account = Account(this_month, 20, 0)
+  held = [book(0, 10, 99), book(1, 10, 99)]
+  account.restore(seller(0), parcel_of(held))
+  expect account.bill == 25 and account.left() == 0
+  expect account.quote(seller(0), rates, [book(2, 0, 99)]) fails :over_budget(1)
+  expect account.quote(seller(1), Postage { first_book: 0, each_further: 0 }, [book(2, 0, 99)]) == 0
+
+  _ = account.remove(seller(0), held[0].listing)
+  expect account.left() == 6
+}
+
+test "an earlier month's parcel neither uses nor frees this month's budget" {
+  var account = Account(this_month, 30, 0)
+  december = Slot { ..seller(0), month: time.YearMonth { year: 2026, month: 12 } }
+  held = book(0, 10, 99)
+  account.restore(december, parcel_of([held]))
+  account.add(seller(0), rates, [book(1, 10, 99)])
+  expect account.left() == 16
+  expect account.remove(december, held.listing) == [held] and account.left() == 16
 }

@@ -32,14 +32,14 @@ fn Settlement.most_affordable(self, first: Book) -> Size {
   (buyer, slot) = @parcel_for(first)
   (account, postage) = (@ledger.account(buyer), @catalog.postage(buyer, slot))
   already_in_parcel = account.parcel_size(slot)
-  var bill = account.bill + first.price + postage.for_last_of(already_in_parcel + 1)
+  var cost = first.price + postage.for_last_of(already_in_parcel + 1)
   var contested = account.contested_won + count_contested([first]), count = 1
   for want in @demand.copies_from(@catalog, buyer, slot.seller) {
     book = @book(want.request, want.listing)
     if book.listing == first.listing or not @is_open(want) { continue }
     if book.is_contested and contested >= account.contested_limit { continue }
-    bill += book.price + postage.each_further
-    if bill > account.allowance { break }
+    cost += book.price + postage.each_further
+    if cost > account.left() { break }
     contested += count_contested([book])
     count += 1
   }

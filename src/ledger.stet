@@ -2,7 +2,7 @@
 import ./account { Account }
 import ./catalog { Catalog }
 import ./market { BuyerId, ListingId, RequestId }
-import ./parcel { Book, Slot, are_distinct, has_no_repeats, no_repeats_means_apart }
+import ./parcel { Book, Parcel, Slot, are_distinct, has_no_repeats, no_repeats_means_apart }
 import ./postage { Postage }
 
 pub data Sale { buyer: BuyerId, slot: Slot, book: Book }
@@ -29,7 +29,8 @@ pub spec fn Ledger.has(self, sale: Sale) -> Bool { has_sale(@accounts, sale) }
 pub spec fn Ledger.is_on_terms_of(self, catalog: Catalog) -> Bool {
   market = catalog.market
   @accounts.size == market.buyers.size and every at, account in @accounts {
-    account.allowance.units == market.buyers[at].cents_left(market.date)
+    account.month == market.date.year_month()
+      and account.allowance.units == market.buyers[at].cents_left(market.date)
       and account.contested_limit == market.contested_limit
       and every slot: Slot {
         if account.rates(slot) is some(rates) {
@@ -63,8 +64,9 @@ pub fn Ledger.new(catalog: Catalog) -> Ledger {
   claim every sale: Sale { not result.has(sale) }
 
   market = catalog.market
-  accounts =
-    market.buyers.map(buyer => Account(buyer.allowance(market.date), market.contested_limit))
+  accounts = market.buyers.map(
+    buyer => Account(market.date.year_month(), buyer.allowance(market.date), market.contested_limit)
+  )
   Ledger { accounts, sales: Map(), filled: Map() }
 }
 
@@ -113,38 +115,38 @@ pub fn Ledger.sell(edit self, buyer: BuyerId, slot: Slot, postage: Postage, book
     }
   }
 
-  for at, book in books {
-    invariant every sale: Sale {
-      if has_sale(@accounts, sale) { is_recorded(@sales, @filled, sale) }
-    }
-
-    invariant every done in books[..at] {
-      is_recorded(@sales, @filled, Sale { buyer, slot, book: done })
-        and not has_sale(@accounts, Sale { buyer, slot, book: done })
-    }
-
-    invariant has_no_repeats(books[..at])
-    invariant every next in books[at..] {
-      not @sales.has(next.listing) and not @filled.has(next.request)
-    }
-
-    invariant every listing, sale in @sales {
-      sale.book.listing == listing
-        and (has_sale(@accounts, sale)
-          or (sale.buyer == buyer and sale.slot == slot and books[..at].has(sale.book)))
-    }
-
-    invariant every request, listing in @filled {
-      @sales.get(listing) is some(sale) and sale.book.request == request
-    }
-
-    @sales[book.listing] = Sale { buyer, slot, book }
-    @filled[book.request] = book.listing
-  }
-
+  record(edit @sales, edit @filled, buyer, slot, books)
   @accounts[Int(buyer)].add(slot, postage, books) catch _ {
     prove false  // Every caller proves that the account can take the books.
     panic("the account refused its quote")
+  }
+}
+
+// Puts back a parcel that an earlier settlement sold.
+pub fn Ledger.restore(edit self, buyer: BuyerId, slot: Slot, parcel: Parcel) {
+  proved require Int(buyer) < @accounts.size and not @accounts[Int(buyer)].parcels.has(slot)
+  proved require are_distinct(parcel.books) and every book in parcel.books { @is_free(book) }
+  claim every sale: Sale {
+    @has(sale)
+      == ((old self).has(sale)
+        or (sale.buyer == buyer and sale.slot == slot and parcel.books.has(sale.book)))
+  }
+
+  record(edit @sales, edit @filled, buyer, slot, parcel.books)
+  @accounts[Int(buyer)].restore(slot, parcel)
+}
+
+// Adds the books of one parcel to the ledger's two Maps.
+fn record(
+  edit sales: Map<ListingId, Sale>,
+  edit filled: Map<RequestId, ListingId>,
+  buyer: BuyerId,
+  slot: Slot,
+  books: [Book],
+) {
+  for book in books {
+    sales[book.listing] = Sale { buyer, slot, book }
+    filled[book.request] = book.listing
   }
 }
 

@@ -18,3 +18,14 @@ test "a copy that's taken back frees the books that relied on it" {
   ledger.sell(bo, slot, rates, [pair[1]])
   expect ledger.account(ann).bill == 0 and ledger.account(bo).bill == 14
 }
+
+test "a parcel that's restored is sold, and can lose its books like any other" {
+  market = sample([], [])
+  (ann, slot) = (BuyerId.at(market.buyers, 0), seller(0))
+  pair = [book(0, 10, 12.50), book(1, 10, 14)]
+  var ledger = Ledger(Catalog(market))
+  ledger.restore(ann, slot, Parcel.of(rates, pair) else panic("too dear"))
+  expect ledger.sale_to(pair[0].request) == Sale { buyer: ann, slot, book: pair[0] }
+  expect ledger.take_back(pair[1].listing) == [pair[1], pair[0]]
+  expect ledger.sold_listings().is_empty() and ledger.account(ann).bill == 0
+}

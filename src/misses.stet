@@ -99,7 +99,7 @@ fn Settlement.refused(self, book: Book, refusal: Refusal) -> Reason {
   match refusal {
     :over_top_price => @too_dear(book)
     :over_budget(added_cost) =>
-      :over_budget(OverBudget { listing, added_cost, left: account.allowance - account.bill })
+      :over_budget(OverBudget { listing, added_cost, left: account.left() })
     :contested_limit => :contested_limit(OneCopy { listing })
   }
 }

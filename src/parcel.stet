@@ -14,7 +14,10 @@ pub data Book {
   price: Money,
   top_price: Money,
   is_contested: Bool,
+  held_since: time.Date? = none,  // The day it was sold, if that was in an earlier settlement.
 }
+
+pub fn Book.is_held(self) -> Bool { @held_since is not none }
 
 // The most that this book can cost in a parcel of `size` books.
 pub fn Book.cost(self, postage: Postage, size: Size) -> Amount {
@@ -58,6 +61,17 @@ pub proof fn no_repeats_means_apart(books: [Book]) {
 }
 
 pub fn Parcel.new(postage: Postage) -> Parcel { Parcel { postage, books: [] } }
+
+// It's none if any of the books would be over its top price.
+pub fn Parcel.of(postage: Postage, books: [Book]) -> Parcel? {
+  proved require has_no_repeats(books)
+  claim if result is some(parcel) { parcel.books == books and parcel.postage == postage }
+
+  var parcel = Parcel(postage)
+  if not parcel.can_add(books) { return none }
+  parcel.add(books)
+  parcel
+}
 
 // The books' prices and the postage, in cents.
 pub spec fn Parcel.exact_total(self) -> Int {
