@@ -1,6 +1,12 @@
 // A market that has been checked, with its records numbered and its requests put in order of age.
-import ./market { BuyerId, Listing, ListingId, Market, Request, RequestId, SellerId }
-import ./parcel { Slot }
+part held
+
+import time
+import ./market {
+  BuyerId, HeldBook, HeldParcel, Listing, ListingId, Market, Request, RequestId, SellerId,
+  ship_date,
+}
+import ./parcel { Book, Parcel, Slot }
 import ./postage { Postage }
 
 // Why a market can't be settled.
@@ -9,6 +15,7 @@ pub type BadMarket =
   | unknown_seller(listing: Text, seller: Text)
   | unknown_buyer(request: Text, buyer: Text)
   | placed_in_future(request: Text)
+  | bad_parcel(seller: Text, buyer: Text, problem: BadParcel)
 
 pub BadMarket is Shown {
   fn text(self) -> Text {
@@ -17,13 +24,18 @@ pub BadMarket is Shown {
       :unknown_seller(listing, seller) => "listing {listing} names an unknown seller, {seller}"
       :unknown_buyer(request, buyer) => "request {request} names an unknown buyer, {buyer}"
       :placed_in_future(request) => "request {request} was placed after the day being settled"
+      :bad_parcel(seller, buyer, problem) => "the held parcel from {seller} to {buyer} {problem}"
     }
   }
 }
 
 // The requests are sorted, so an older one has a smaller RequestId.
 pub type Catalog {
+  // As if the held books hadn't been sold: their copies and requests were given first, and their
+  // parcels aren't in the buyers' spending. So one that leaves its parcel already has its place.
   pub readonly market: Market,
+
+  pub readonly holds: Map<(BuyerId, SellerId), Hold>,
   pub readonly seller_of: SideTable<ListingId, SellerId>,
   pub readonly buyer_of: SideTable<RequestId, BuyerId>,
   listing_positions: Map<Text, Size>,
@@ -57,15 +69,26 @@ pub spec fn Catalog.suits(self, request: RequestId, listing: ListingId) -> Bool 
 pub fn Catalog.new(take market: Market) -> Catalog {
   claim if succeeds { result.market.is_reordering_of(old market) }
 
+  held_books = market.held.flat_map(parcel => parcel.books)
+  if not held_books.is_empty() {
+    market.listings = held_books.map(book => book.listing) + market.listings
+    market.requests = held_books.map(book => book.request) + market.requests
+  }
+
   market.requests.sort_by(request => request.placed)
-  sellers = positions("seller", market.sellers.map(seller => seller.id))
-  buyers = positions("buyer", market.buyers.map(buyer => buyer.id))
-  listing_positions = positions("listing", market.listings.map(listing => listing.id))
-  _ = positions("request", market.requests.map(request => request.id))
+  found = Positions {
+    sellers: positions("seller", market.sellers.map(seller => seller.id)),
+    buyers: positions("buyer", market.buyers.map(buyer => buyer.id)),
+    listings: positions("listing", market.listings.map(listing => listing.id)),
+    requests: positions("request", market.requests.map(request => request.id)),
+  }
+
+  holds = unpack_holds(edit market, found)
 
   var seller_of = SideTable<ListingId, SellerId>(), by_edition = Map<Text, List<ListingId>>()
   for id: ListingId, listing in market.listings {
-    at = sellers.get(listing.seller) else fail BadMarket.unknown_seller(listing.id, listing.seller)
+    at = found.sellers.get(listing.seller)
+      else fail BadMarket.unknown_seller(listing.id, listing.seller)
     seller_of.push(SellerId.at(market.sellers, at))
     by_edition.get_or_insert(listing.edition, []).push(id)
   }
@@ -73,11 +96,12 @@ pub fn Catalog.new(take market: Market) -> Catalog {
   var buyer_of = SideTable<RequestId, BuyerId>()
   for request in market.requests {
     if request.placed > market.date { fail BadMarket.placed_in_future(request.id) }
-    at = buyers.get(request.buyer) else fail BadMarket.unknown_buyer(request.id, request.buyer)
+    at = found.buyers.get(request.buyer)
+      else fail BadMarket.unknown_buyer(request.id, request.buyer)
     buyer_of.push(BuyerId.at(market.buyers, at))
   }
 
-  Catalog { market, seller_of, buyer_of, listing_positions, by_edition }
+  Catalog { market, holds, seller_of, buyer_of, listing_positions: take found.listings, by_edition }
 }
 
 // Maps each id to its position, and fails if one is repeated.
@@ -104,9 +128,21 @@ pub fn Catalog.slot_for(self, listing: ListingId) -> Slot {
   Slot { seller: @seller_of[listing], month: @market.date.year_month() }
 }
 
-// The rates for one of a buyer's parcels.
-pub fn Catalog.postage(self, _buyer: BuyerId, slot: Slot) -> Postage {
+fn Catalog.hold(self, buyer: BuyerId, slot: Slot) -> read Hold? {
+  hold = try @holds.get((buyer, slot.seller))
+  if hold.slot == slot { hold } else { none }
+}
+
+// The rates for one of a buyer's parcels. A held one keeps those that it opened with.
+pub fn Catalog.postage(self, buyer: BuyerId, slot: Slot) -> Postage {
+  if @hold(buyer, slot) is some(hold) { return hold.parcel.postage }
   @market.sellers[slot.seller].postage
+}
+
+// When one of a buyer's parcels is due. A held one keeps its date.
+pub fn Catalog.ships(self, buyer: BuyerId, slot: Slot) -> time.Date {
+  if @hold(buyer, slot) is some(hold) { return hold.ships }
+  ship_date(@market.date, @market.buyers[buyer], @market.sellers[slot.seller])
 }
 
 pub spec fn Catalog.charges(self, buyer: BuyerId, slot: Slot, postage: Postage) -> Bool {

@@ -62,6 +62,16 @@ pub fn Buyer.spend(edit self, date: time.Date, amount: Amount) {
   if amount > 0 { @spent.get_or_insert(date.year_month(), 0) += amount }
 }
 
+// Takes an amount off a month's spending, or returns false if they haven't spent that much.
+pub fn Buyer.refund(edit self, month: time.YearMonth, amount: Amount) -> Bool {
+  require amount >= 0
+
+  spent: Amount = @spent.get(month) else 0
+  if amount > spent { return false }
+  if amount > 0 { @spent[month] = spent - amount }
+  true
+}
+
 // One copy of a book. An edition is any text that both sides agree on, such as an ISBN.
 pub data Listing { id: Text, seller: Text, edition: Text, condition: Condition, price: Money }
 
@@ -80,6 +90,17 @@ pub spec fn Request.accepts(self, listing: Listing) -> Bool {
   @editions.has(listing.edition) and Int(listing.condition) >= Int(@lowest_condition)
 }
 
+pub data HeldBook { listing: Listing, request: Request, sold: time.Date }
+
+// Books that have been sold and paid for, and that their seller has set aside until `ships`.
+pub data HeldParcel {
+  buyer: Text,
+  seller: Text,
+  ships: time.Date,
+  postage: Postage,  // The seller's rates on the day that it was opened.
+  books: List<HeldBook>,
+}
+
 pub data Market {
   date: time.Date,
   contested_limit: Size,  // The most contested copies that one buyer may win.
@@ -87,6 +108,7 @@ pub data Market {
   buyers: List<Buyer>,
   listings: List<Listing>,
   requests: List<Request>,
+  held: List<HeldParcel> = [],
 }
 
 pub Market is Json

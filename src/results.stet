@@ -150,7 +150,7 @@ fn Settlement.shipment(self, buyer: BuyerId, slot: Slot, parcel: Parcel) -> Ship
   shipment = Shipment {
     buyer: @catalog.market.buyers[buyer].id,
     seller: @catalog.market.sellers[slot.seller].id,
-    ships: ship_date(@date(), @catalog.market.buyers[buyer], @catalog.market.sellers[slot.seller]),
+    ships: @catalog.ships(buyer, slot),
     lines,
     postage: parcel.postage.total(parcel.books.size),
     total: parcel.total(),

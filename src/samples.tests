@@ -1,7 +1,8 @@
 // Short ways to write a market in a test.
 import time
 import ./market {
-  Buyer, Condition, Listing, ListingId, Market, Request, RequestId, Seller, SellerId,
+  Buyer, Condition, HeldBook, HeldParcel, Listing, ListingId, Market, Request, RequestId, Seller,
+  SellerId,
 }
 import ./money { Money }
 import ./parcel { Book, Slot }
@@ -39,6 +40,17 @@ pub fn wanted(id: Str, top_price: Money, lowest_condition: Condition = :good) ->
     editions: editions.split('+').map(edition => copy edition),
     lowest_condition,
     top_price,
+  }
+}
+
+// A parcel at the sample's rates, whose books were sold on January 15 and ship on the 25th.
+pub fn held(books: List<(Listing, Request)>) -> HeldParcel {
+  HeldParcel {
+    buyer: books[0].1.buyer,
+    seller: books[0].0.seller,
+    ships: january(25),
+    postage: Postage { first_book: 4, each_further: 1 },
+    books: books.map(((listing, request)) => HeldBook { listing, request, sold: january(15) }),
   }
 }
 

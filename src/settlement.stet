@@ -9,9 +9,7 @@ import ./account { Account, Refusal }
 import ./catalog { Catalog }
 import ./demand { Demand, Want }
 import ./ledger { Ledger, Sale }
-import ./market {
-  Buyer, BuyerId, Listing, ListingId, Market, Request, RequestId, SellerId, ship_date,
-}
+import ./market { Buyer, BuyerId, Listing, ListingId, Market, Request, RequestId, SellerId }
 import ./money { Amount }
 import ./outcome {
   Line, LostBook, LowCondition, Miss, OneCopy, Outcome, OverBudget, OverPrice, OwnRequest, Reason,
