@@ -2,6 +2,7 @@
 // before any turn, so it doesn't depend on who wins what.
 import graph
 import ./catalog { Catalog }
+import ./holdings { Holdings }
 import ./market { BuyerId, ListingId, RequestId, SellerId }
 import ./money { Amount }
 import ./rivals { Rivals }
@@ -11,12 +12,13 @@ import ./rivals { Rivals }
 pub data Want { request: RequestId, listing: ListingId }
 
 pub type Demand {
+  pub readonly holdings: Holdings,
   pub readonly by_request: SideTable<RequestId, List<ListingId>>,  // In listing order.
   by_buyer: SideTable<BuyerId, List<Want>>,                        // By seller, and then by age.
   pub readonly is_contested: SideTable<ListingId, Bool>,
 
   // The most books that a buyer's requests could put in one parcel, if they had the seller to
-  // themselves and no budget. It's left out unless it's at least 2.
+  // themselves and no budget. That counts held books, and may be left out if it's under 2.
   largest_parcels: Map<(BuyerId, SellerId), Size>,
 
   // Each copy that a buyer wants, just once, with their oldest request for it. By seller, and then
@@ -54,6 +56,7 @@ spec fn seller_number(catalog: Catalog, want: Want) -> Int {
 pub fn Demand.new(catalog: Catalog) -> Demand {
   claim result.is_for(catalog)
 
+  holdings = Holdings(catalog)
   var requests_of = SideTable<BuyerId, List<RequestId>>.filled(catalog.market.buyers, [])
   for request in catalog.request_ids() {
     invariant every at, requests in requests_of.items {
@@ -62,12 +65,12 @@ pub fn Demand.new(catalog: Catalog) -> Demand {
       }
     }
 
-    requests_of[catalog.buyer_of[request]].push(request)
+    if not holdings.has_filled(request) { requests_of[catalog.buyer_of[request]].push(request) }
   }
 
   by_buyer = SideTable<BuyerId, List<Want>>.filled_by(
     requests_of.items,
-    requests => wants_of_buyer(catalog, requests),
+    requests => wants_of_buyer(catalog, holdings, requests),
   )
   prove every at, wants in by_buyer.items { are_wants_of(catalog, at, wants) }
   var by_request = SideTable<RequestId, List<ListingId>>.filled(catalog.market.requests, [])
@@ -76,18 +79,23 @@ pub fn Demand.new(catalog: Catalog) -> Demand {
   }
 
   for edit listings in by_request.items { listings.sort() }
-  is_contested = find_contested(catalog, by_request)
-  largest_parcels = find_largest_parcels(catalog, by_buyer)
+  is_contested = find_contested(catalog, holdings, by_request)
+  largest_parcels = find_largest_parcels(catalog, holdings, by_buyer)
   copies_by_buyer =
     SideTable<BuyerId, List<Want>>.filled_by(by_buyer.items, wants => one_per_copy(catalog, wants))
-  Demand { by_request, by_buyer, is_contested, largest_parcels, copies_by_buyer }
+  Demand { holdings, by_request, by_buyer, is_contested, largest_parcels, copies_by_buyer }
 }
 
 // Whether the top price covers the copy alone, or in the largest parcel that the buyer could fill.
 pub fn Demand.is_within_reach(self, catalog: Catalog, want: Want) -> Bool {
   shelf = (catalog.buyer_of[want.request], catalog.seller_of[want.listing])
-  fits(catalog, want, 1)
+  fits_alone(catalog, @holdings, want)
     or (@largest_parcels.get(shelf) is some(size) and fits(catalog, want, size))
+}
+
+// Whether the top price covers the copy with no other book of the day's to share its postage.
+pub fn fits_alone(catalog: Catalog, holdings: Holdings, want: Want) -> Bool {
+  fits(catalog, want, holdings.sharing(catalog, want.request, want.listing) + 1)
 }
 
 // All that the buyer wants from one seller, oldest request first.
@@ -124,7 +132,7 @@ fn one_per_copy(catalog: Catalog, wants: [Want]) -> List<Want> {
 }
 
 // Takes one buyer's requests, oldest first. The wants are ordered by seller, and then by age.
-fn wants_of_buyer(catalog: Catalog, requests: [RequestId]) -> List<Want> {
+fn wants_of_buyer(catalog: Catalog, holdings: Holdings, requests: [RequestId]) -> List<Want> {
   claim every want in result {
     catalog.suits(want.request, want.listing) and requests.has(want.request)
   }
@@ -137,13 +145,16 @@ fn wants_of_buyer(catalog: Catalog, requests: [RequestId]) -> List<Want> {
       catalog.suits(want.request, want.listing) and requests.has(want.request)
     }
 
-    for listing in catalog.suitable_listings(request) { suitable.push(Want { request, listing }) }
+    for listing in catalog.suitable_listings(request) {
+      if holdings.is_listed(listing) { suitable.push(Want { request, listing }) }
+    }
   }
 
   suitable.sort_by_int(want => Int(catalog.seller_of[want.listing]))
   var sharers = Map<SellerId, Size>()
   for shelf in suitable.chunks_by(want => catalog.seller_of[want.listing]) {
-    sharers[catalog.seller_of[shelf[0].listing]] = shelf.chunks_by(want => want.request).size
+    held = holdings.sharing(catalog, shelf[0].request, shelf[0].listing)
+    sharers[catalog.seller_of[shelf[0].listing]] = held + shelf.chunks_by(want => want.request).size
   }
 
   suitable.filter(want => fits(catalog, want, sharers[catalog.seller_of[want.listing]]))
@@ -151,12 +162,13 @@ fn wants_of_buyer(catalog: Catalog, requests: [RequestId]) -> List<Want> {
 
 fn find_largest_parcels(
   catalog: Catalog,
+  holdings: Holdings,
   by_buyer: SideTable<BuyerId, List<Want>>,
 ) -> Map<(BuyerId, SellerId), Size> {
-  var sizes = Map<(BuyerId, SellerId), Size>()
+  var sizes = holdings.sizes
   for wants in by_buyer.items {
     for shelf in wants.chunks_by(want => catalog.seller_of[want.listing]) {
-      size = largest_parcel(catalog, shelf)
+      size = largest_parcel(catalog, holdings, shelf)
       if size < 2 { continue }
       sizes[(catalog.buyer_of[shelf[0].request], catalog.seller_of[shelf[0].listing])] = size
     }
@@ -167,10 +179,11 @@ fn find_largest_parcels(
 
 // Takes what one buyer wants from one seller, by request. A smaller parcel has larger shares, so
 // this hopes for a book for every request, and lowers its hopes until that many books fit.
-fn largest_parcel(catalog: Catalog, shelf: [Want]) -> Size {
-  var size = shelf.chunks_by(want => want.request).size
-  while size > 1 {
-    filled = most_books(shelf.filter(want => fits(catalog, want, size)))
+fn largest_parcel(catalog: Catalog, holdings: Holdings, shelf: [Want]) -> Size {
+  held = holdings.sharing(catalog, shelf[0].request, shelf[0].listing)
+  var size = held + shelf.chunks_by(want => want.request).size
+  while size > held + 1 {
+    filled = held + most_books(shelf.filter(want => fits(catalog, want, size)))
     if filled >= size { break }
     size = filled
   }
@@ -209,15 +222,17 @@ fn cost(catalog: Catalog, want: Want, parcel_size: Size) -> Amount {
 // rare ones.
 fn find_contested(
   catalog: Catalog,
+  holdings: Holdings,
   by_request: SideTable<RequestId, List<ListingId>>,
 ) -> SideTable<ListingId, Bool> {
-  rivals = Rivals(catalog, request => within_budget(catalog, request, by_request[request]))
+  rivals =
+    Rivals(catalog, request => within_budget(catalog, holdings, request, by_request[request]))
 
   // A request's choices count for nothing if other requests could take them all.
   var choice_counts = SideTable<RequestId, Size>()
   for request in catalog.request_ids() {
-    choices = within_budget(catalog, request, by_request[request])
-      .filter(listing => fits(catalog, Want { request, listing }, 1))
+    choices = within_budget(catalog, holdings, request, by_request[request])
+      .filter(listing => fits_alone(catalog, holdings, Want { request, listing }))
     choice_counts.push(if rivals.leave_one_of(catalog, choices) { choices.size } else { 0 })
   }
 
@@ -227,7 +242,17 @@ fn find_contested(
   })
 }
 
-fn within_budget(catalog: Catalog, request: RequestId, listings: [ListingId]) -> List<ListingId> {
-  allowance = catalog.market.buyers[catalog.buyer_of[request]].allowance(catalog.market.date)
-  listings.filter(listing => cost(catalog, Want { request, listing }, 1) <= allowance)
+fn within_budget(
+  catalog: Catalog,
+  holdings: Holdings,
+  request: RequestId,
+  listings: [ListingId],
+) -> List<ListingId> {
+  buyer = catalog.buyer_of[request]
+  allowance = holdings.allowance(catalog, buyer)
+  listings.filter(listing => {
+    size = holdings.sharing(catalog, request, listing) + 1
+    postage = catalog.postage(buyer, catalog.slot_for(listing)).for_last_of(size)
+    catalog.listing(listing).price + postage <= allowance
+  })
 }

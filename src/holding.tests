@@ -1,4 +1,5 @@
 // Parcels that are held open for later books. The numbered cases are the owner's.
+import json
 import time
 import ./market { Buyer, Listing, Market, Request, Seller }
 import ./money { Amount, Money }
@@ -68,4 +69,155 @@ test "case 1: a parcel is held, and is paid for at once" {
 test "a parcel that's opened on the month's last day ships at once" {
   outcome = settle(Market { ..first_day(), date: january(31) }).outcome()
   expect outcome.held.is_empty() and outcome.shipments.map(it => it.ships) == [january(31)]
+}
+
+// The next settlement's market, which is passed on as JSON.
+fn after(
+  market: Market,
+  date: Str,
+  listings: List<Listing> = [],
+  requests: List<Request> = [],
+) -> Market {
+  var next = json.decode_strict<Market>(json.encode(settle(market).leftovers()))
+  next.date = day(date)
+  next.listings.append(listings)
+  next.requests.append(requests)
+  next
+}
+
+fn missed(settlement: Settlement) -> List<Text> {
+  settlement.outcome().misses.map(miss => "{miss.request}: {miss.reason}")
+}
+
+fn sold(settlement: Settlement) -> List<Text> {
+  outcome = settlement.outcome()
+  (outcome.shipments + outcome.held).flat_map(parcel => parcel.lines.map(line => {
+    "{line.request} {line.listing} {line.price + line.postage_share} {parcel.ships}"
+  }))
+}
+
+fn second_day() -> Market {
+  var market = after(
+    first_day(),
+    "2027-01-12",
+    [copy_of("L2", "kim", 10)],
+    [asks("R3", "bo", "kim", 20, "2026-03-01")],
+  )
+  market.sellers[0].postage = Postage { first_book: 6, each_further: 2 }
+  market
+}
+
+test "case 2: a later book joins at the opening rates" {
+  settlement = settle(second_day())
+  expect spent(settlement, 1) == 35
+  expect printed(settlement) == """
+    Parcels: none
+    Held:
+      attic to ann: 2 books, 35.00 including 5.00 postage, ships 2027-01-15
+        R1 gets L1 for 20.00 + 2.50, sold 2027-01-08
+        R2 gets L2 for 10.00 + 2.50
+    Misses:
+      R3 (bo): L2 went to an older request
+    Unsold: none
+
+    """
+}
+
+test "case 2: the parcel ships at the first settlement on or after its date" {
+  expect settle(after(second_day(), "2027-01-14")).outcome().shipments.is_empty()
+
+  settlement = settle(after(second_day(), each("2027-01-15", "2027-01-20", "2028-01-01")))
+  expect spent(settlement, 1) == 35 and settlement.leftovers().held.is_empty()
+  expect printed(settlement) == """
+    Parcels:
+      attic to ann: 2 books, 35.00 including 5.00 postage
+        R1 gets L1 for 20.00 + 2.50, sold 2027-01-08
+        R2 gets L2 for 10.00 + 2.50, sold 2027-01-12
+    Misses:
+      R3 (bo): none of its editions is listed
+    Unsold: none
+
+    """
+}
+
+test "a parcel keeps its date, and takes books in the settlement that ships it" {
+  var market =
+    after(first_day(), each("2027-01-12", "2027-01-15", "2027-01-31"), [copy_of("L2", "kim", 10)])
+  market.buyers[0].hold_days = each(0, 30)
+  expect sold(settle(market)) == ["R1 L1 22.50 2027-01-15", "R2 L2 12.50 2027-01-15"]
+}
+
+fn february() -> Market {
+  after(Market { ..first_day(), date: january(28) }, "2027-02-02", [copy_of("L2", "kim", 9)])
+}
+
+test "case 4: a parcel from an earlier month takes no more books" {
+  settlement = settle(february())
+  expect sold(settlement) == ["R1 L1 24.00 2027-01-31", "R2 L2 13.00 2027-02-09"]
+  expect settlement.outcome().shipments.size == 1 and settlement.leftovers().held.size == 1
+  expect spent(settlement, 1) == 24 and spent(settlement, 2) == 13
+
+  var market = february()
+  market.buyers[0].hold_days = 0
+  expect settle(market).outcome().shipments.map(it => it.ships) == [january(31), market.date]
+}
+
+test "case 5: a lowered budget stops a later book, but takes none away" {
+  var market = after(first_day(), "2027-01-12", [copy_of("L2", "kim", 10)])
+  market.buyers[0].monthly_budget = 35
+  expect missed(settle(market)).is_empty()
+
+  for (budget, left) in [(Money(34.99), "10.99"), (Money(5), "0.00")] {
+    market.buyers[0].monthly_budget = budget
+    settlement = settle(market)
+    expect missed(settlement)
+      == ["R2: getting L2 would add 11.00, with {left} left in the month's budget"]
+    expect sold(settlement) == ["R1 L1 24.00 2027-01-15"] and spent(settlement, 1) == 24
+  }
+}
+
+test "case 6: a held book isn't listed to an older request, and isn't swapped" {
+  older = settle(after(first_day(), "2027-01-12", [], [asks("R0", "bo", "emma", 30, "2025-01-01")]))
+  expect missed(older)[0] == "R0: none of its editions is listed"
+
+  cheaper = settle(after(first_day(), "2027-01-12", [copy_of("L3", "emma", 5)]))
+  expect sold(cheaper) == ["R1 L1 24.00 2027-01-15"] and cheaper.outcome().unsold == ["L3"]
+}
+
+test "case 7: a held book shares a rival's postage, but doesn't count toward the contested limit" {
+  var market = first_day()
+  market.requests.push(asks("R4", "bo", "emma", 30, "2026-06-01"))
+  settlement = settle(
+    after(
+      market,
+      "2027-01-12",
+      [copy_of("L2", "kim", 10), copy_of("L4", "nana", 10)],
+      [
+        asks("R5", "ann", "nana", 12, "2026-02-02"),
+        asks("R3", "bo", "kim", 20, "2026-03-01"),
+        asks("R6", "bo", "nana", 20, "2026-03-02"),
+      ],
+    )
+  )
+
+  expect sold(settlement)
+    == ["R6 L4 14.00 2027-01-12", "R1 L1 22.50 2027-01-15", "R2 L2 12.50 2027-01-15"]
+  expect missed(settlement)[0] == "R5: getting L4 would pass the limit on contested copies"
+}
+
+test "a request with a held book is no rival for another copy" {
+  market = after(
+    first_day(),
+    "2027-01-12",
+    [copy_of("L3", "emma", 5)],
+    [asks("R4", "bo", "emma", 30, "2026-06-01")],
+  )
+  expect sold(settle(Market { ..market, contested_limit: 0 }))[0] == "R4 L3 9.00 2027-01-12"
+}
+
+test "earlier days' books pay the odd cents, in whatever order they're given" {
+  var market = after(second_day(), "2027-01-13")
+  market.held[0].postage.each_further = 0.99
+  market.held[0].books.reverse()
+  expect sold(settle(market)) == ["R1 L1 22.50 2027-01-15", "R2 L2 12.49 2027-01-15"]
 }

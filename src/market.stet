@@ -51,15 +51,14 @@ pub fn Buyer.allowance(self, date: time.Date) -> Money {
   if spent < @monthly_budget { @monthly_budget - spent } else { 0 }
 }
 
-pub fn Buyer.spend(edit self, date: time.Date, amount: Amount) {
-  require 0 <= amount <= @allowance(date)
-  claim @allowance(date) == (old self).allowance(date) - amount
+pub fn Buyer.spend(edit self, paid_in: time.YearMonth, amount: Amount) {
+  require amount >= 0
   claim every month: time.YearMonth {
-    added = if month == date.year_month() { amount.units } else { 0 }
+    added = if month == paid_in { amount.units } else { 0 }
     @cents_spent(month) == (old self).cents_spent(month) + added
   }
 
-  if amount > 0 { @spent.get_or_insert(date.year_month(), 0) += amount }
+  if amount > 0 { @spent.get_or_insert(paid_in, 0) += amount }
 }
 
 // Takes an amount off a month's spending, or returns false if they haven't spent that much.

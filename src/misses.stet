@@ -21,7 +21,8 @@ fn Settlement.misses(self) -> List<Miss> {
 }
 
 fn Settlement.explain(self, request: RequestId, edit known: Map<SellerId, Companions>) -> Reason {
-  listings = @catalog.editions_listed(request)
+  listings =
+    @catalog.editions_listed(request).filter(listing => @demand.holdings.is_listed(listing))
   var reasons = listings.map(listing => @obstacle(request, listing))
 
   // No bundle could come closer than this, so there's no need to search for one.

@@ -71,8 +71,8 @@ fn Settlement.best_single_offer(self, books: [Book]) -> Offer? {
 fn Settlement.rank(self, offer: Offer) -> (Size, Amount, Int, Bool, Bool) {
   book = offer.books[0]
   cost = offer.added_cost - offer.books[1..].sum(companion => Amount(companion.price))
-  is_held = @ledger.sale_of(book.listing) is not none
-  (offer.books.size, cost, -@grade(book), is_held, book.is_contested)
+  is_taken = @ledger.sale_of(book.listing) is not none
+  (offer.books.size, cost, -@grade(book), is_taken, book.is_contested)
 }
 
 fn Settlement.grade(self, book: Book) -> Int { Int(@catalog.listing(book.listing).condition) }
@@ -99,7 +99,7 @@ fn Settlement.parcel_for(self, book: Book) -> (BuyerId, Slot) {
   (@catalog.buyer_of[book.request], @catalog.slot_for(book.listing))
 }
 
-// A request may have a copy that's unsold, or that another buyer's newer request is holding.
+// A request may have a copy that's unsold, or that another buyer's newer request has taken.
 fn Settlement.is_open(self, want: Want) -> Bool {
   sale = @ledger.sale_of(want.listing) else return not @withdrawn.has(want.listing)
   sale.buyer != @catalog.buyer_of[want.request] and not @outranks(sale.book, want.request)
@@ -115,12 +115,11 @@ fn Settlement.is_available(self, book: Book) -> Bool {
 
 // Whether a book that's been sold comes before a waiting request.
 fn Settlement.outranks(self, book: Book, request: RequestId) -> Bool {
-  is_older(book.request, request) or @promised.has(book.listing)
+  is_older(book.request, request) or @is_promised(book)
 }
 
 fn Settlement.fits_alone(self, book: Book) -> Bool {
-  (buyer, slot) = @parcel_for(book)
-  book.fits(@catalog.postage(buyer, slot), 1)
+  fits_alone(@catalog, @demand.holdings, want_of(book))
 }
 
 // Fails with the account's Refusal if the buyer can't take these books.

@@ -26,6 +26,8 @@ pub fn Settlement.outcome(self) -> Outcome {
   Outcome { shipments, held, misses: @misses(), unsold }
 }
 
+fn Settlement.date_sold(self, book: Book) -> time.Date { book.held_since else @date() }
+
 fn Settlement.is_due(self, ships: time.Date) -> Bool { ships <= @date() }
 
 proof fn ledger_keeps_promises(settlement: Settlement, shipments: [Shipment]) {
@@ -98,7 +100,7 @@ fn Settlement.shipments_to(self, buyer: BuyerId) -> List<Shipment> {
   claim result.sum(shipment => shipment.total.units) == @ledger.accounts[Int(buyer)].bill.units
 
   parcels = @ledger.account(buyer).parcels
-  slots = parcels.keys().sorted_by(slot => (slot.seller, slot.month))
+  slots = slots_in_order(parcels)
   spec cents = parcels.values().sum(parcel => parcel.exact_total())
   prove parcels.keys().map(slot => cents_from(parcels, slot))
     == parcels.values().map(parcel => parcel.exact_total())
@@ -127,6 +129,10 @@ fn Settlement.shipments_to(self, buyer: BuyerId) -> List<Shipment> {
   shipments
 }
 
+fn slots_in_order(parcels: Map<Slot, Parcel>) -> List<Slot> {
+  parcels.keys().sorted_by(slot => (slot.seller, slot.month))
+}
+
 spec fn cents_from(parcels: Map<Slot, Parcel>, slot: Slot) -> Int {
   if parcels.get(slot) is some(parcel) { parcel.exact_total() } else { 0 }
 }
@@ -144,7 +150,7 @@ fn Settlement.shipment(self, buyer: BuyerId, slot: Slot, parcel: Parcel) -> Ship
     listing: @catalog.listing(parcel.books[at].listing).id,
     price: parcel.books[at].price,
     postage_share: shares[at],
-    sold: @date(),
+    sold: @date_sold(parcel.books[at]),
   })
 
   shipment = Shipment {
@@ -180,8 +186,9 @@ fn Settlement.shipment(self, buyer: BuyerId, slot: Slot, parcel: Parcel) -> Ship
   shipment
 }
 
-// What's left for the next day: the waiting requests, the unsold copies, and the buyers with these
-// parcels added to their spending. The caller sets the next date and adds what's new.
+// What's left for the next day: the waiting requests, the unsold copies, the parcels that aren't
+// due, and the buyers with all the parcels added to their spending. The caller sets the next date
+// and adds what's new.
 pub fn Settlement.leftovers(self) -> Market {
   // Each buyer has spent just what the outcome bills them, and nothing in its parcels comes back.
   claim if @outcome() returns outcome {
@@ -214,7 +221,34 @@ pub fn Settlement.leftovers(self) -> Market {
     if @ledger.sale_to(id) is none { requests.push(request) }
   }
 
-  Market { ..@catalog.market, buyers: @billed_buyers(), listings, requests }
+  Market { ..@catalog.market, buyers: @billed_buyers(), listings, requests, held: @held_parcels() }
+}
+
+fn Settlement.held_parcels(self) -> List<HeldParcel> {
+  var held = List<HeldParcel>()
+  for buyer: BuyerId, _ in @catalog.market.buyers {
+    parcels = @ledger.account(buyer).parcels
+    for slot in slots_in_order(parcels) {
+      if parcels[slot].books.is_empty() or @is_due(@catalog.ships(buyer, slot)) { continue }
+      held.push(@held_parcel(buyer, slot, parcels[slot]))
+    }
+  }
+
+  held
+}
+
+fn Settlement.held_parcel(self, buyer: BuyerId, slot: Slot, parcel: Parcel) -> HeldParcel {
+  HeldParcel {
+    buyer: @catalog.market.buyers[buyer].id,
+    seller: @catalog.market.sellers[slot.seller].id,
+    ships: @catalog.ships(buyer, slot),
+    postage: parcel.postage,
+    books: parcel.books.map(book => HeldBook {
+      listing: @catalog.listing(book.listing),
+      request: @catalog.request(book.request),
+      sold: @date_sold(book),
+    }),
+  }
 }
 
 fn Settlement.billed_buyers(self) -> List<Buyer> {
@@ -228,7 +262,11 @@ fn Settlement.billed_buyers(self) -> List<Buyer> {
     )
   }
 
+  // The catalog's buyers have had their held parcels refunded, so each is charged in full.
   var buyers = @catalog.market.buyers
-  for at, edit buyer in buyers { buyer.spend(@catalog.market.date, @ledger.accounts[at].bill) }
+  for at, edit buyer in buyers {
+    for slot, parcel in @ledger.accounts[at].parcels { buyer.spend(slot.month, parcel.total()) }
+  }
+
   buyers
 }

@@ -7,9 +7,11 @@ part offers, bundles, room, swaps, misses, results, proofs/swaps
 import time
 import ./account { Account, Refusal }
 import ./catalog { Catalog }
-import ./demand { Demand, Want }
+import ./demand { Demand, Want, fits_alone }
 import ./ledger { Ledger, Sale }
-import ./market { Buyer, BuyerId, Listing, ListingId, Market, Request, RequestId, SellerId }
+import ./market {
+  Buyer, BuyerId, HeldBook, HeldParcel, Listing, ListingId, Market, Request, RequestId, SellerId,
+}
 import ./money { Amount }
 import ./outcome {
   Line, LostBook, LowCondition, Miss, OneCopy, Outcome, OverBudget, OverPrice, OwnRequest, Reason,
@@ -85,11 +87,18 @@ pub fn settle(take market: Market) -> Settlement {
   claim if succeeds { result.is_of(old market) }
 
   catalog = Catalog(market)
-  ledger = Ledger(catalog)
+  ledger = open_ledger(catalog)
   demand = Demand(catalog)
   var settlement = Settlement { catalog, demand, ledger }
   while settlement.play_round() {}
   settlement
+}
+
+// A ledger that has just the held parcels.
+fn open_ledger(catalog: Catalog) -> Ledger {
+  var ledger = Ledger(catalog)
+  for _, hold in catalog.holds { ledger.restore(hold.buyer, hold.slot, hold.parcel) }
+  ledger
 }
 
 // Takes copies off the market, as when a seller finds that they've gone from the shelf. Each parcel
@@ -120,7 +129,7 @@ fn Settlement.play_round(edit self) -> Bool {
   var turns = Heap.of(@catalog.request_ids(), is_older), has_changed = false
   while turns.pop(is_older) is some(request) {
     if @ledger.sale_to(request) is some(sale) {
-      if not @promised.has(sale.book.listing) and @swap_for_cheaper(sale) { has_changed = true }
+      if not @is_promised(sale.book) and @swap_for_cheaper(sale) { has_changed = true }
       continue
     }
 
@@ -144,6 +153,11 @@ fn Settlement.fill(edit self, request: RequestId) -> List<Book>? {
 }
 
 fn is_older(a: RequestId, b: RequestId) -> Bool { a < b }
+
+// Only a withdrawal can take such a book from its buyer.
+fn Settlement.is_promised(self, book: Book) -> Bool {
+  book.is_held() or @promised.has(book.listing)
+}
 
 fn Settlement.is_unsold(self, listing: ListingId) -> Bool {
   @ledger.sale_of(listing) is none and not @withdrawn.has(listing)

@@ -1,0 +1,45 @@
+// What the held books mean for the rest of the day. Their copies and requests are off the market,
+// and their parcels have used some of a budget, but will share the postage of a later book.
+import ./catalog { Catalog }
+import ./market { BuyerId, ListingId, RequestId, SellerId }
+import ./money { Amount }
+
+pub type Holdings {
+  unlisted: Set<ListingId> = Set(),
+  filled: Set<RequestId> = Set(),
+
+  // These leave out the parcels from earlier months, which take no more books.
+  pub readonly sizes: Map<(BuyerId, SellerId), Size> = Map(),
+  totals: Map<BuyerId, Amount> = Map(),
+}
+
+pub fn Holdings.new(catalog: Catalog) -> Holdings {
+  var holdings = Holdings {}
+  for (buyer, seller), hold in catalog.holds {
+    for book in hold.parcel.books {
+      holdings.unlisted.add(book.listing)
+      holdings.filled.add(book.request)
+    }
+
+    if hold.slot.month == catalog.market.date.year_month() {
+      holdings.sizes[(buyer, seller)] = hold.parcel.books.size
+      holdings.totals.get_or_insert(buyer, 0) += hold.parcel.total()
+    }
+  }
+
+  holdings
+}
+
+pub fn Holdings.is_listed(self, listing: ListingId) -> Bool { not @unlisted.has(listing) }
+
+pub fn Holdings.has_filled(self, request: RequestId) -> Bool { @filled.has(request) }
+
+// How many held books would share the postage, if the request bought this copy.
+pub fn Holdings.sharing(self, catalog: Catalog, request: RequestId, listing: ListingId) -> Size {
+  @sizes.get((catalog.buyer_of[request], catalog.seller_of[listing])) else 0
+}
+
+// What the month's budget leaves for the day's purchases.
+pub fn Holdings.allowance(self, catalog: Catalog, buyer: BuyerId) -> Amount {
+  max(catalog.market.buyers[buyer].allowance(catalog.market.date) - (@totals.get(buyer) else 0), 0)
+}
