@@ -1,10 +1,11 @@
-// Which copies each request might buy, and which copies are contested. This is worked out once,
-// before any turn, so it doesn't depend on who wins what.
+// Which copies each request might buy, and which copies are contested. This is worked out before
+// any turn, and again only if held books are released, so it doesn't depend on who wins what.
 import graph
 import ./catalog { Catalog }
 import ./holdings { Holdings }
 import ./market { BuyerId, ListingId, RequestId, SellerId }
 import ./money { Amount }
+import ./parcel { Book }
 import ./rivals { Rivals }
 
 // A copy has the right edition and condition for a request, and could be within its top price if
@@ -56,7 +57,33 @@ spec fn seller_number(catalog: Catalog, want: Want) -> Int {
 pub fn Demand.new(catalog: Catalog) -> Demand {
   claim result.is_for(catalog)
 
-  holdings = Holdings(catalog)
+  Demand.given(catalog, Holdings(catalog))
+}
+
+// Takes the held books that a withdrawal took out of their parcels. Their requests wait again, and
+// the copies that weren't withdrawn go back on sale.
+pub fn Demand.release(edit self, catalog: Catalog, books: [Book], withdrawn: Set<ListingId>) {
+  claim @is_for(catalog)
+
+  relisted = books.map(book => book.listing).filter(listing => not withdrawn.has(listing))
+  for book in books { @holdings.release(catalog, book) }
+  for listing in relisted { @holdings.relist(listing) }
+  var fresh = Demand.given(catalog, @holdings)
+
+  // The other copies stay as they were marked, since some have been counted against the limit.
+  for listing in relisted { @is_contested[listing] = fresh.is_contested[listing] }
+
+  // As with any withdrawal, a copy that was within reach doesn't become too dear all along.
+  for shelf, size in @largest_parcels {
+    fresh.largest_parcels[shelf] = max(size, fresh.largest_parcels.get(shelf) else 0)
+  }
+
+  self = Demand { ..fresh, is_contested: @is_contested }
+}
+
+fn Demand.given(catalog: Catalog, take holdings: Holdings) -> Demand {
+  claim result.is_for(catalog)
+
   var requests_of = SideTable<BuyerId, List<RequestId>>.filled(catalog.market.buyers, [])
   for request in catalog.request_ids() {
     invariant every at, requests in requests_of.items {
@@ -182,7 +209,7 @@ fn find_largest_parcels(
 fn largest_parcel(catalog: Catalog, holdings: Holdings, shelf: [Want]) -> Size {
   held = holdings.sharing(catalog, shelf[0].request, shelf[0].listing)
   var size = held + shelf.chunks_by(want => want.request).size
-  while size > held + 1 {
+  while size > max(held, 1) {
     filled = held + most_books(shelf.filter(want => fits(catalog, want, size)))
     if filled >= size { break }
     size = filled

@@ -221,3 +221,99 @@ test "earlier days' books pay the odd cents, in whatever order they're given" {
   market.held[0].books.reverse()
   expect sold(settle(market)) == ["R1 L1 22.50 2027-01-15", "R2 L2 12.49 2027-01-15"]
 }
+
+fn withdrawing(market: Market, ids: [Text]) -> Settlement {
+  var settlement = settle(market)
+  for id in ids { settlement.withdraw([id]) }
+  settlement
+}
+
+test "case 3: a withdrawal pushes out the book that relied on it" {
+  settlement = withdrawing(after(second_day(), each("2027-01-13", "2027-01-15")), ["L1"])
+  expect sold(settlement) == ["R3 L2 16.00 {settlement.date()}"] and spent(settlement, 1) == 0
+  expect missed(settlement) == [
+    "R1: L1 was withdrawn",
+    "R2: its parcel lost L1, so L2 would cost 14.00 with postage, over the top price of 13.00",
+  ]
+
+  leftovers = settlement.leftovers()
+  expect leftovers.requests == first_day().requests
+  expect leftovers.held.is_empty() and leftovers.listings.is_empty()
+}
+
+test "case 4: a withdrawal comes off its parcel's own month" {
+  settlement = withdrawing(february(), ["L1"])
+  expect sold(settlement) == ["R2 L2 13.00 2027-02-09"]
+  expect missed(settlement) == ["R1: L1 was withdrawn"]
+  expect spent(settlement, 1) == 0 and spent(settlement, 2) == 13
+}
+
+test "only the request that had a held copy is told that it was withdrawn" {
+  market = after(second_day(), "2027-01-13")
+  settlement = withdrawing(market, ["L2"])
+  expect sold(settlement) == ["R1 L1 24.00 2027-01-15"] and spent(settlement, 1) == 24
+  expect missed(settlement) == ["R2: L2 was withdrawn", "R3: none of its editions is listed"]
+
+  // By the second withdrawal, L2 has been on sale again.
+  expect missed(withdrawing(market, ["L1", "L2"]))
+    == ["R1: L1 was withdrawn", "R2: L2 was withdrawn", "R3: L2 was withdrawn"]
+}
+
+test "a replacement goes in the emptied parcel, and the book that was pushed out can rejoin it" {
+  settlement = withdrawing(after(second_day(), "2027-01-13", [copy_of("L3", "emma", 21)]), ["L1"])
+  expect sold(settlement) == ["R1 L3 23.50 2027-01-15", "R2 L2 12.50 2027-01-15"]
+  expect settlement.leftovers().held[0].books.all(book => book.sold == january(13))
+  expect spent(settlement, 1) == 36
+}
+
+test "a held book stays if one of the day's shares its postage, until that's withdrawn too" {
+  market = after(
+    second_day(),
+    "2027-01-13",
+    [copy_of("L4", "nana", 10)],
+    [asks("R5", "ann", "nana", 20, "2026-04-01")],
+  )
+  expect sold(withdrawing(market, ["L1"])) == ["R2 L2 12.50 2027-01-15", "R5 L4 12.50 2027-01-15"]
+  expect sold(withdrawing(market, ["L1", "L4"])) == ["R3 L2 16.00 2027-01-13"]
+}
+
+test "a refund is spent only as far as a lowered budget allows" {
+  var market = after(first_day(), "2027-01-12", [copy_of("L3", "emma", 5)])
+  market.buyers[0].spent[january(1).year_month()] = 50
+  market.buyers[0].monthly_budget = 34.99
+  expect missed(withdrawing(market, ["L1"]))[0]
+    == "R1: getting L3 would add 9.00, with 8.99 left in the month's budget"
+
+  market.buyers[0].monthly_budget = 35
+  expect spent(withdrawing(market, ["L1"]), 1) == 35
+}
+
+test "a request that waits again, and a copy that's pushed out, come first in ties" {
+  var market = after(second_day(), "2027-01-13", [copy_of("L5", "kim", 10)])
+  market.requests = [asks("R7", "bo", "walden", 20, "2026-01-01")]
+  leftovers = withdrawing(market, ["L1"]).leftovers()
+  expect leftovers.requests.map(it => it.id) == ["R1", "R7", "R2"]
+  expect leftovers.listings.map(it => it.id) == ["L2", "L5"]
+}
+
+test "copies that are pushed out count toward the contested limit" {
+  var market = after(
+    after(
+      first_day(),
+      "2027-01-12",
+      [copy_of("L2", "kim", 10), copy_of("L4", "nana", 10)],
+      [asks("R5", "ann", "nana", 12, "2026-02-02")],
+    ),
+    "2027-01-13",
+    [],
+    [asks("R3", "bo", "kim", 20, "2026-03-01"), asks("R6", "bo", "nana", 20, "2026-03-02")],
+  )
+  expect sold(withdrawing(market, ["L1"])) == ["R3 L2 12.50 2027-01-13", "R6 L4 12.50 2027-01-13"]
+
+  market.buyers.push(Buyer { id: "cy", monthly_budget: 100 })
+  market.requests.extend([
+    asks("R8", "cy", "kim", 20, "2026-04-01"),
+    asks("R9", "cy", "nana", 20, "2026-04-02"),
+  ])
+  expect sold(withdrawing(market, ["L1"])) == ["R3 L2 14.00 2027-01-13", "R9 L4 14.00 2027-01-13"]
+}

@@ -3,9 +3,12 @@
 import ./catalog { Catalog }
 import ./market { BuyerId, ListingId, RequestId, SellerId }
 import ./money { Amount }
+import ./parcel { Book }
 
 pub type Holdings {
-  unlisted: Set<ListingId> = Set(),
+  // Each held copy and its request. One that's withdrawn from its parcel stays here.
+  unlisted: Map<ListingId, RequestId> = Map(),
+
   filled: Set<RequestId> = Set(),
 
   // These leave out the parcels from earlier months, which take no more books.
@@ -17,7 +20,7 @@ pub fn Holdings.new(catalog: Catalog) -> Holdings {
   var holdings = Holdings {}
   for (buyer, seller), hold in catalog.holds {
     for book in hold.parcel.books {
-      holdings.unlisted.add(book.listing)
+      holdings.unlisted[book.listing] = book.request
       holdings.filled.add(book.request)
     }
 
@@ -30,7 +33,27 @@ pub fn Holdings.new(catalog: Catalog) -> Holdings {
   holdings
 }
 
+// A held book has left its parcel, so its request is waiting again.
+pub fn Holdings.release(edit self, catalog: Catalog, book: Book) {
+  _ = @filled.swap_remove(book.request)
+  (buyer, slot) = (catalog.buyer_of[book.request], catalog.slot_for(book.listing))
+
+  // A buyer has only one held parcel from a seller, so this is the book's, unless it's too old to
+  // count.
+  edit size = @sizes.get((buyer, slot.seller)) else return
+  @totals[buyer] -= book.price + catalog.postage(buyer, slot).for_last_of(size)
+  size -= 1
+}
+
+pub fn Holdings.relist(edit self, listing: ListingId) { _ = @unlisted.swap_remove(listing) }
+
 pub fn Holdings.is_listed(self, listing: ListingId) -> Bool { not @unlisted.has(listing) }
+
+// Whether a miss may name the copy. Only its own request hears of one that was withdrawn while
+// held.
+pub fn Holdings.is_known_to(self, request: RequestId, listing: ListingId) -> Bool {
+  (@unlisted.get(listing) else request) == request
+}
 
 pub fn Holdings.has_filled(self, request: RequestId) -> Bool { @filled.has(request) }
 

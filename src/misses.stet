@@ -21,8 +21,8 @@ fn Settlement.misses(self) -> List<Miss> {
 }
 
 fn Settlement.explain(self, request: RequestId, edit known: Map<SellerId, Companions>) -> Reason {
-  listings =
-    @catalog.editions_listed(request).filter(listing => @demand.holdings.is_listed(listing))
+  listings = @catalog.editions_listed(request)
+    .filter(listing => @demand.holdings.is_known_to(request, listing))
   var reasons = listings.map(listing => @obstacle(request, listing))
 
   // No bundle could come closer than this, so there's no need to search for one.
@@ -64,6 +64,7 @@ fn distance(reason: Reason) -> (Int, Amount) {
 // What stands between a waiting request and one copy of an edition that it names.
 fn Settlement.obstacle(self, request: RequestId, listing: ListingId) -> Reason {
   id = @catalog.listing(listing).id
+  if not @demand.holdings.is_listed(listing) { return :withdrawn(OneCopy { listing: id }) }
   if not @catalog.is_good_enough(request, listing) {
     return :condition_too_low(LowCondition {
       listing: id,

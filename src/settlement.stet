@@ -105,7 +105,7 @@ fn open_ledger(catalog: Catalog) -> Ledger {
 // that loses a book is rechecked, and then the waiting requests are offered what's unsold. Books
 // that are still within their top prices stay where they are.
 //
-// It fails with UnknownListing, and changes nothing, if an id isn't one of the day's listings.
+// It fails with UnknownListing, and changes nothing, if an id isn't a listing or a held copy.
 pub fn Settlement.withdraw(edit self, ids: [Text]) {
   claim if succeeds {
     every id in ids { @has_withdrawn(id) }
@@ -114,11 +114,13 @@ pub fn Settlement.withdraw(edit self, ids: [Text]) {
   claim if fails { identical(self, old self) }
 
   listings = ids.map(id => @catalog.find_listing(id) else fail UnknownListing { id })
+  var released = List<Book>()
   for listing in listings {
-    _ = @take_back(listing)
+    released.append(@take_back(listing).filter(book => book.is_held()))
     @withdrawn.add(listing)
   }
 
+  if not released.is_empty() { @demand.release(@catalog, released, @withdrawn) }
   @promised = Set.of(@ledger.sold_listings())
   while @play_round() {}
 }
