@@ -1,22 +1,73 @@
 // Checks an outcome against the rules in NOTES.md, slowly and plainly. It sees only the market and
 // the outcome, and calls none of the library's code.
-import ./market { Listing, Market, Request }
+import time
+import ./market { HeldBook, HeldParcel, Listing, Market, Request }
 import ./money { Amount }
 import ./outcome { Line, Miss, Outcome, Reason, Shipment }
+import ./postage { Postage }
 
-pub data Audit { market: Market, outcome: Outcome, withdrawn: List<Text> = [] }
+pub data Audit {
+  market: Market,  // Without the held books that have been released, as `withdraw` explains.
+  outcome: Outcome,
+  withdrawn: List<Text> = [],
+  earlier: List<Market> = [],  // The market before each release.
+}
+
+fn Audit.given(self) -> read Market { @earlier.first() else @market }
+
+fn held_books(market: Market) -> List<HeldBook> { market.held.flat_map(parcel => parcel.books) }
 
 fn Audit.request(self, id: Str) -> Request {
-  @market.requests.first_where(request => request.id == id) else panic("no such request")
+  if @market.requests.first_where(request => request.id == id) is some(found) { return found }
+  (held_books(@market).first_where(it => it.request.id == id) else panic("no such request")).request
 }
 
 fn Audit.listing(self, id: Str) -> Listing {
-  @market.listings.first_where(listing => listing.id == id) else panic("no such listing")
+  if @market.listings.first_where(listing => listing.id == id) is some(found) { return found }
+  (held_books(@given()).first_where(it => it.listing.id == id)
+    else panic("no such listing")).listing
+}
+
+fn Audit.is_held(self, line: Line) -> Bool {
+  @market.held.any(parcel => parcel.books.any(book => book.listing.id == line.listing))
+}
+
+// The held copy that was withdrawn from this request, if it never went back on sale.
+fn Audit.withdrawn_from(self, request: Request) -> Text? {
+  id = (try held_books(@given()).first_where(it => it.request == request)).listing.id
+  if @market.listings.any(it => it.id == id) { none } else { id }
+}
+
+fn in_same_month(a: time.Date, b: time.Date) -> Bool { (a.year, a.month) == (b.year, b.month) }
+
+// The parcel that was held for the buyer by this seller, in the month of `date`.
+fn Audit.hold(self, buyer: Str, seller: Str, date: time.Date) -> read HeldParcel? {
+  @market.held.first_where(
+    it => it.buyer == buyer and it.seller == seller and in_same_month(it.ships, date)
+  )
+}
+
+// How many held books a purchase from this seller would join.
+fn Audit.held_size(self, buyer: Str, seller: Str) -> Int {
+  if @hold(buyer, seller, @market.date) is some(held) { held.books.size } else { 0 }
+}
+
+fn Audit.rates(self, buyer: Str, seller: Str, date: time.Date) -> Postage {
+  if @hold(buyer, seller, date) is some(held) { return held.postage }
+  (@market.sellers.first_where(it => it.id == seller) else panic("no such seller")).postage
+}
+
+fn Audit.date_for(self, shipment: Shipment) -> time.Date {
+  if @hold(shipment.buyer, shipment.seller, shipment.ships) is some(held) { return held.ships }
+
+  buyer = @market.buyers.first_where(it => it.id == shipment.buyer) else panic("no such buyer")
+  seller = @market.sellers.first_where(it => it.id == shipment.seller) else panic("no such seller")
+  last = @market.date.plus_days(min(buyer.hold_days, seller.hold_days)) else panic("too late")
+  if in_same_month(last, @market.date) { last } else { @market.date.year_month().last_day() }
 }
 
 // All amounts here are in cents.
-fn Audit.postage(self, seller: Str, books: Int) -> Int {
-  rates = (@market.sellers.first_where(it => it.id == seller) else panic("no such seller")).postage
+fn postage_at(rates: Postage, books: Int) -> Int {
   if books == 0 {
     0
   } else {
@@ -24,28 +75,63 @@ fn Audit.postage(self, seller: Str, books: Int) -> Int {
   }
 }
 
-fn Audit.cost(self, listing: Listing, books: Int) -> Int {
-  listing.price.units + @postage(listing.seller, books).ceil_div(books)
+fn total_of(parcel: HeldParcel) -> Int {
+  parcel.books.sum(it => it.listing.price.units) + postage_at(parcel.postage, parcel.books.size)
 }
 
-fn Audit.allowance(self, id: Str) -> Int {
-  buyer = @market.buyers.first_where(it => it.id == id) else panic("no such buyer")
-  max(buyer.monthly_budget.units - (buyer.spent.get(@market.date.year_month()) else 0).units, 0)
+fn Audit.postage(self, buyer: Str, seller: Str, books: Int) -> Int {
+  postage_at(@rates(buyer, seller, @market.date), books)
 }
 
-fn Audit.budget_left(self, buyer: Str) -> Int {
-  @allowance(buyer) - @outcome.shipments.filter(it => it.buyer == buyer).sum(it => it.total.units)
+fn Audit.cost(self, buyer: Str, listing: Listing, books: Int) -> Int {
+  listing.price.units + @postage(buyer, listing.seller, books).ceil_div(books)
+}
+
+fn unspent(market: Market, id: Str) -> Int {
+  buyer = market.buyers.first_where(it => it.id == id) else panic("no such buyer")
+  buyer.monthly_budget.units - (buyer.spent.get(market.date.year_month()) else 0).units
+}
+
+// It's negative for a buyer who has lowered their budget below their spending.
+fn Audit.unspent_after(self, buyer: Str) -> Int {
+  unspent(@market, buyer)
+    + @market.held.sum(it => if it.buyer == buyer and in_same_month(it.ships, @market.date) {
+      total_of(it)
+    } else {
+      0
+    })
+    - @sum_open(buyer, it => it.total.units)
+}
+
+fn Audit.budget_left(self, buyer: Str) -> Int { max(@unspent_after(buyer), 0) }
+
+fn Audit.parcels(self) -> List<Shipment> { @outcome.shipments + @outcome.held }
+
+// Adds something up over the buyer's parcels for this month.
+fn Audit.sum_open(self, buyer: Str, f: fn(Shipment) -> Int) -> Int {
+  [@outcome.shipments[..], @outcome.held[..]].sum(parcels => {
+    parcels.sum(it => if it.buyer == buyer and in_same_month(it.ships, @market.date) {
+      f(it)
+    } else {
+      0
+    })
+  })
 }
 
 fn Audit.parcel_size(self, buyer: Str, seller: Str) -> Int {
-  @outcome.shipments
-    .filter(it => it.buyer == buyer and it.seller == seller)
-    .sum(it => it.lines.size)
+  @sum_open(buyer, it => if it.seller == seller { it.lines.size } else { 0 })
 }
 
 fn Audit.winner(self, listing: Str) -> Request? {
-  lines = @outcome.shipments.flat_map(shipment => shipment.lines)
-  @request((try lines.first_where(line => line.listing == listing)).request)
+  for parcels in [@outcome.shipments[..], @outcome.held[..]] {
+    for parcel in parcels {
+      if parcel.lines.first_where(it => it.listing == listing) is some(line) {
+        return @request(line.request)
+      }
+    }
+  }
+
+  none
 }
 
 fn Audit.is_older(self, a: Request, b: Request) -> Bool {
@@ -57,16 +143,28 @@ fn suits(request: Request, listing: Listing) -> Bool {
 }
 
 fn Audit.is_rival(self, request: Request, listing: Listing) -> Bool {
-  largest_parcel = @market.requests.count(
+  if not suits(request, listing) { return false }
+
+  largest_parcel = @held_size(request.buyer, listing.seller) + @market.requests.count(
     other => other.buyer == request.buyer
       and @market.listings.any(it => it.seller == listing.seller and suits(other, it))
   )
-  suits(request, listing)
-    and @cost(listing, largest_parcel) <= request.top_price.units
-    and @cost(listing, 1) <= @allowance(request.buyer)
+  @fits(request, listing, largest_parcel) and @was_within_budget(request.buyer, listing)
 }
 
+// Whether the budget covered the copy at the start of the day.
+fn Audit.was_within_budget(self, buyer: Str, listing: Listing) -> Bool {
+  held = @held_size(buyer, listing.seller)
+  postage = @postage(buyer, listing.seller, held + 1) - @postage(buyer, listing.seller, held)
+  listing.price.units + postage <= max(unspent(@market, buyer), 0)
+}
+
+// It's decided when the copy goes on sale.
 fn Audit.is_contested(self, listing: Listing) -> Bool {
+  if @earlier.first_where(it => it.listings.has(listing)) is some(market) {
+    return Audit { market, outcome: @outcome }.is_contested(listing)
+  }
+
   rivals = @market.requests.filter(request => @is_rival(request, listing))
   rivals.any(rival => rival.buyer != rivals[0].buyer) and rivals.any(rival => {
     choices = @market.listings.filter(it => @can_afford_alone(rival, it))
@@ -88,15 +186,18 @@ fn Audit.count_rivals(self, listings: [Listing]) -> Int {
 }
 
 fn Audit.contested_left(self, buyer: Str) -> Int {
-  lines = @outcome.shipments.filter(it => it.buyer == buyer).flat_map(it => it.lines)
-  @market.contested_limit - lines.count(line => @is_contested(@listing(line.listing)))
+  @market.contested_limit - @sum_open(buyer, it => {
+    it.lines.count(line => not @is_held(line) and @is_contested(@listing(line.listing)))
+  })
 }
 
 // What these copies, all from one seller, would add to the buyer's bill.
 fn Audit.added_cost(self, buyer: Str, books: [Listing]) -> Int {
   seller = books[0].seller
   size = @parcel_size(buyer, seller)
-  books.sum(it => it.price.units) + @postage(seller, size + books.size) - @postage(seller, size)
+  books.sum(it => it.price.units)
+    + @postage(buyer, seller, size + books.size)
+    - @postage(buyer, seller, size)
 }
 
 // Whether one buyer's requests could add these copies, all from one seller, to what they've won.
@@ -105,23 +206,26 @@ fn Audit.could_add(self, pairs: [(Request, Listing)]) -> Bool {
   size = @parcel_size(buyer, seller)
   pairs.all(
     ((request, it)) => suits(request, it)
-      and @cost(it, size + pairs.size) <= request.top_price.units
+      and @cost(buyer, it, size + pairs.size) <= request.top_price.units
   )
     and @added_cost(buyer, pairs.map(((_, it)) => it)) <= @budget_left(buyer)
     and pairs.count(((_, it)) => @is_contested(it)) <= @contested_left(buyer)
 }
 
-// Rules 1 to 5.
+// Rules 1 to 5, 8 and 10.
 pub fn Audit.expect_safe(self) {
-  lines = @outcome.shipments.flat_map(shipment => shipment.lines)
+  (lines, given) = (@parcels().flat_map(shipment => shipment.lines), @given())
   expect (lines.map(it => it.listing) + @outcome.unsold + @withdrawn).sorted()
-    == @market.listings.map(it => it.id).sorted()
+    == (given.listings + held_books(given).map(it => it.listing)).map(it => it.id).sorted()
   expect (lines.map(it => it.request) + @outcome.misses.map(it => it.request)).sorted()
-    == @market.requests.map(it => it.id).sorted()
+    == (given.requests + held_books(given).map(it => it.request)).map(it => it.id).sorted()
 
-  for shipment in @outcome.shipments {
-    postage = @postage(shipment.seller, shipment.lines.size)
-    expect @parcel_size(shipment.buyer, shipment.seller) == shipment.lines.size > 0
+  expect Set.of(@parcels().map(it => (it.buyer, it.seller, it.ships.year_month()))).size
+    == @parcels().size
+  for shipment in @parcels() {
+    postage =
+      postage_at(@rates(shipment.buyer, shipment.seller, shipment.ships), shipment.lines.size)
+    expect shipment.lines.size > 0
     expect shipment.postage.units == postage == shipment.lines.sum(it => it.postage_share.units)
     expect shipment.total.units == postage + shipment.lines.sum(it => it.price.units)
     for line in shipment.lines {
@@ -133,7 +237,33 @@ pub fn Audit.expect_safe(self) {
   }
 
   for buyer in @market.buyers {
-    expect @budget_left(buyer.id) >= 0 and @contested_left(buyer.id) >= 0
+    expect @unspent_after(buyer.id) >= min(unspent(given, buyer.id), 0)
+    expect @contested_left(buyer.id) >= 0
+  }
+
+  @expect_dates_kept()
+}
+
+// Each parcel ships when it's due. Its held books come first, and only this month's takes others.
+fn Audit.expect_dates_kept(self) {
+  expect @outcome.shipments.all(it => it.ships <= @market.date)
+  expect @outcome.held.all(it => it.ships > @market.date)
+  for shipment in @parcels() {
+    expect shipment.ships == @date_for(shipment)
+    expect shipment.lines.map(it => it.sold).is_sorted()
+    expect shipment.lines.map(it => -it.postage_share.units).is_sorted()
+    expect shipment.lines.all(line => {
+      @is_held(line) or (line.sold == @market.date and in_same_month(shipment.ships, line.sold))
+    })
+  }
+
+  for held in @market.held {
+    lines = @parcels().filter(it => it.ships == held.ships).flat_map(it => it.lines)
+    for book in held.books {
+      expect lines.any(
+        it => (it.listing, it.request, it.sold) == (book.listing.id, book.request.id, book.sold)
+      )
+    }
   }
 }
 
@@ -154,7 +284,11 @@ pub fn Audit.expect_rare_copies_shared(self) {
 
 // Whether the request could have bought the copy by itself at the start of the day.
 fn Audit.can_afford_alone(self, request: Request, listing: Listing) -> Bool {
-  @fits(request, listing, 1) and @cost(listing, 1) <= @allowance(request.buyer)
+  @fits_alone(request, listing) and @was_within_budget(request.buyer, listing)
+}
+
+fn Audit.fits_alone(self, request: Request, listing: Listing) -> Bool {
+  @fits(request, listing, @held_size(request.buyer, listing.seller) + 1)
 }
 
 // Rule 6.
@@ -164,7 +298,7 @@ pub fn Audit.expect_served_by_age(self) {
     for listing in @market.listings {
       winner = @winner(listing.id) else continue
       if winner.buyer == request.buyer or @is_older(winner, request) { continue }
-      expect @cost(listing, 1) > request.top_price.units or not @could_add([(request, listing)])
+      expect not @fits_alone(request, listing) or not @could_add([(request, listing)])
     }
   }
 }
@@ -174,7 +308,7 @@ pub fn Audit.expect_own_requests_served_by_age(self) {
   for miss in @outcome.misses {
     request = @request(miss.request)
     earlier = @without_own_newer(request)
-    for listing in @market.listings.filter(it => @fits(request, it, 1)) {
+    for listing in @market.listings.filter(it => @fits_alone(request, it)) {
       expect not (earlier.is_open_to(request, listing) and earlier.could_add([(request, listing)]))
     }
   }
@@ -183,17 +317,19 @@ pub fn Audit.expect_own_requests_served_by_age(self) {
 // Takes away the books of the same buyer's newer requests, except in a parcel where an older book
 // relies on shared postage.
 fn Audit.without_own_newer(self, request: Request) -> Audit {
-  var shipments = @outcome.shipments
+  var shipments = @parcels()
   for edit shipment in shipments {
-    older = shipment.lines.filter(line => @is_older(@request(line.request), request))
+    older =
+      shipment.lines.filter(line => @is_held(line) or @is_older(@request(line.request), request))
     can_stand = older.all(it => @fits(@request(it.request), @listing(it.listing), older.size))
     if shipment.buyer != request.buyer or not can_stand { continue }
-    shipment.total =
-      Amount.units(older.sum(it => it.price.units) + @postage(shipment.seller, older.size))
+    shipment.total = Amount.units(
+      older.sum(it => it.price.units) + @postage(shipment.buyer, shipment.seller, older.size)
+    )
     shipment.lines = older
   }
 
-  Audit { ..self, outcome: Outcome { ..@outcome, shipments } }
+  Audit { ..self, outcome: Outcome { ..@outcome, shipments, held: [] } }
 }
 
 // No request that missed could have had an unsold copy, by itself or with one companion.
@@ -217,8 +353,8 @@ pub fn Audit.expect_nothing_wasted(self) {
 // swapped to that one before. An outcome doesn't show those, so `made` has their requests and
 // copies.
 pub fn Audit.expect_no_cheaper_swap(self, made: [(Text, Text)]) {
-  for shipment in @outcome.shipments {
-    for line in shipment.lines {
+  for shipment in @parcels() {
+    for line in shipment.lines.filter(it => not @is_held(it)) {
       for id in @outcome.unsold {
         expect not @is_good_swap(shipment, line, @listing(id)) or made.has((line.request, id))
       }
@@ -232,9 +368,12 @@ fn Audit.is_good_swap(self, from: Shipment, line: Line, wanted: Listing) -> Bool
   new_size = if is_same_parcel { size } else { @parcel_size(from.buyer, wanted.seller) + 1 }
   if not @fits(@request(line.request), wanted, new_size) { return false }
 
-  saved = held.price.units + @postage(from.seller, size) - @postage(from.seller, size - 1)
-  added =
-    wanted.price.units + @postage(wanted.seller, new_size) - @postage(wanted.seller, new_size - 1)
+  saved = held.price.units
+    + @postage(from.buyer, from.seller, size)
+    - @postage(from.buyer, from.seller, size - 1)
+  added = wanted.price.units
+    + @postage(from.buyer, wanted.seller, new_size)
+    - @postage(from.buyer, wanted.seller, new_size - 1)
   rest_fit = is_same_parcel or from.lines.all(other => {
     other == line or @fits(@request(other.request), @listing(other.listing), size - 1)
   })
@@ -244,19 +383,52 @@ fn Audit.is_good_swap(self, from: Shipment, line: Line, wanted: Listing) -> Bool
     and (@is_contested(held) or not @is_contested(wanted) or @contested_left(from.buyer) > 0)
 }
 
+// The books that stay in a parcel once the withdrawn copies have left it.
+fn Audit.survivors(self, shipment: Shipment) -> List<Line> {
+  rates = @rates(shipment.buyer, shipment.seller, shipment.ships)
+  var kept = shipment.lines.filter(line => not @withdrawn.has(line.listing))
+  for _ in shipment.lines {
+    size = kept.size
+    kept.retain(line => {
+      line.price.units + postage_at(rates, size).ceil_div(size)
+        <= @request(line.request).top_price.units
+    })
+  }
+
+  kept
+}
+
+// Moves on to the outcome after a withdrawal. The market becomes the one that would have been given
+// if the held books that this releases had never been sold, except that an emptied parcel stays.
+pub fn Audit.withdraw(edit self, ids: [Text], take outcome: Outcome) {
+  @withdrawn.extend(ids)
+  kept = @parcels().flat_map(shipment => @survivors(shipment)).map(line => line.listing)
+  @outcome = outcome
+  if held_books(@market).all(book => kept.has(book.listing.id)) { return }
+
+  @earlier.push(@market)
+  for edit parcel in @market.held {
+    before = total_of(parcel)
+    parcel.books.retain(book => kept.has(book.listing.id))
+    edit buyer = @market.buyers.first_where(it => it.id == parcel.buyer) else panic("no such buyer")
+    buyer.spent.get_or_insert(parcel.ships.year_month(), 0) -= Amount.units(
+      before - total_of(parcel)
+    )
+  }
+
+  released = held_books(@given()).filter(book => not held_books(@market).has(book))
+  relisted = released
+    .map(it => it.listing)
+    .filter(it => @market.listings.has(it) or not @withdrawn.has(it.id))
+  @market.listings = relisted + @given().listings
+  @market.requests = released.map(it => it.request) + @given().requests
+}
+
 // A withdrawal takes a book from nobody else, unless it would go over its top price in what's left
 // of its parcel.
 pub fn Audit.expect_kept(self, before: Outcome) {
-  for shipment in before.shipments {
-    var kept = shipment.lines.filter(line => not @withdrawn.has(line.listing))
-    for _ in shipment.lines {
-      size = kept.size
-      kept.retain(
-        line => @cost(@listing(line.listing), size) <= @request(line.request).top_price.units
-      )
-    }
-
-    for line in kept { expect @winner(line.listing) == @request(line.request) }
+  for shipment in before.shipments + before.held {
+    for line in @survivors(shipment) { expect @winner(line.listing) == @request(line.request) }
 
     // Whoever had a book is never told simply that the price or the condition was wrong.
     for miss in @outcome.misses.filter(
@@ -273,6 +445,7 @@ pub fn Audit.expect_true_reasons(self) {
   for miss in @outcome.misses {
     expect @is_true(miss)
     request = @request(miss.request)
+    expect @withdrawn_from(request) is none or standing_of(miss.reason) <= ranked(:withdrawn)
     for listing in @market.listings.filter(it => request.editions.has(it.edition)) {
       expect standing_of(miss.reason) <= @standing(request, listing)
       for standing in @pair_standings(request, listing) {
@@ -320,7 +493,7 @@ fn Audit.standing(self, request: Request, listing: Listing) -> Standing {
   if not suits(request, listing) { return ranked(:condition, -Int(listing.condition)) }
 
   size = @size_with(request, listing)
-  too_dear = ranked(:price, @cost(listing, size))
+  too_dear = ranked(:price, @cost(request.buyer, listing, size))
   is_own = @winner(listing.id)?.buyer == request.buyer
   if not is_own and not @is_open_to(request, listing) {
     if not @is_within_reach(request, listing) { return too_dear }
@@ -361,10 +534,25 @@ fn Audit.waiting_with(self, request: Request) -> List<Request> {
     .map(miss => @request(miss.request))
 }
 
+fn copy_named(reason: Reason) -> Text? {
+  match reason {
+    :not_listed => none
+    :condition_too_low(it) => it.listing
+    :over_top_price(it) => it.listing
+    :parcel_lost_book(it) => it.listing
+    :over_budget(it) => it.listing
+    :went_to_own_request(it) => it.listing
+    :withdrawn(it) | :contested_limit(it) | :went_to_older(it) | :went_to_newer(it) => it.listing
+  }
+}
+
 fn Audit.is_true(self, miss: Miss) -> Bool {
   request = @request(miss.request)
   copies = @market.listings.filter(listing => request.editions.has(listing.edition))
   if miss.buyer != request.buyer { return false }
+  if copy_named(miss.reason) is some(id) and not copies.any(it => it.id == id) {
+    return miss.reason is :withdrawn(_) and @withdrawn_from(request) == id
+  }
 
   match miss.reason {
     :not_listed => copies.is_empty()
@@ -375,7 +563,9 @@ fn Audit.is_true(self, miss: Miss) -> Bool {
       @is_too_dear(request, it.listing, it.cost.units) and it.top_price == request.top_price
     :parcel_lost_book(it) => @is_too_dear(request, it.listing, it.cost.units)
       and it.top_price == request.top_price
-      and @is_within_reach(request, @listing(it.listing))
+      and (@is_within_reach(request, @listing(it.listing))
+        or held_books(@given())
+          .any(book => book.request == request and book.listing.id == it.listing))
       and it.lost != it.listing
       and @winner(it.lost)?.buyer != miss.buyer
       and @listing(it.lost).seller == @listing(it.listing).seller
@@ -414,24 +604,32 @@ fn Audit.size_with(self, request: Request, listing: Listing) -> Int {
 }
 
 // Whether the top price covers the copy alone, or in some parcel that the buyer's requests could
-// fill if they had the seller to themselves.
+// fill if they had the seller to themselves, now or before a release.
 fn Audit.is_within_reach(self, request: Request, listing: Listing) -> Bool {
+  @fits_some_parcel(request, listing)
+    or @earlier.any(
+      market => Audit { market, outcome: @outcome }.fits_some_parcel(request, listing)
+    )
+}
+
+fn Audit.fits_some_parcel(self, request: Request, listing: Listing) -> Bool {
+  held = @held_size(request.buyer, listing.seller)
   requests = @market.requests.filter(it => it.buyer == request.buyer)
   shelf = @market.listings.filter(it => it.seller == listing.seller)
-  for size in 1..=requests.size {
+  for size in max(held, 1)..=held + requests.size {
     if not @fits(request, listing, size) { continue }
     choices = requests.map(other => shelf.filter(it => @fits(other, it, size)).map(it => it.id))
-    if not selections(choices, size).is_empty() { return true }
+    if not selections(choices, size - held).is_empty() { return true }
   }
 
   false
 }
 
 fn Audit.fits(self, request: Request, listing: Listing, parcel_size: Int) -> Bool {
-  suits(request, listing) and @cost(listing, parcel_size) <= request.top_price.units
+  suits(request, listing) and @cost(request.buyer, listing, parcel_size) <= request.top_price.units
 }
 
-// Whether the copy is unsold, or is held by another buyer's newer request.
+// Whether the copy is unsold, or went to another buyer's newer request.
 fn Audit.is_open_to(self, request: Request, listing: Listing) -> Bool {
   winner = @winner(listing.id) else return not @withdrawn.has(listing.id)
   winner.buyer != request.buyer and @is_older(request, winner)
@@ -483,7 +681,9 @@ fn Audit.is_blocked(self, request: Request, id: Str) -> Bool {
 fn Audit.is_too_dear(self, request: Request, id: Str, cost: Int) -> Bool {
   listing = @listing(id)
   suits(request, listing)
-    and request.top_price.units < cost == @cost(listing, @size_with(request, listing))
+    and request.top_price.units
+      < cost
+      == @cost(request.buyer, listing, @size_with(request, listing))
 }
 
 // With no postage to be saved by sharing, there's just one right answer: each request in turn takes
@@ -498,8 +698,10 @@ pub fn Audit.expect_plain_queue(self) {
     choices = @market.listings.filter(
       it => model.winner(it.id) is none and model.could_add([(request, it)])
     )
-    best = choices.min_by(it => (@cost(it, 1), -Int(it.condition), @is_contested(it))) else continue
-    postage = Amount.units(@postage(best.seller, 1))
+    best = choices.min_by(
+      it => (@cost(request.buyer, it, 1), -Int(it.condition), @is_contested(it))
+    ) else continue
+    postage = Amount.units(@postage(request.buyer, best.seller, 1))
     model.outcome.shipments.push(Shipment {
       buyer: request.buyer,
       seller: best.seller,

@@ -80,6 +80,37 @@ fn fragile_market(seed: u64) -> Market {
   market
 }
 
+// A later day of a market where parcels are held. Some of its listings and requests came earlier,
+// and rates and budgets may have changed since.
+pub fn holding_market(seed: u64) -> Market {
+  var rng = random.new(seed ^ 0x5eed)
+  var market = match rng.below(4) {
+    0 => crowded_market(seed)
+    1 => lopsided_market(seed)
+    else => fragile_market(seed)
+  }
+
+  for edit seller in market.sellers { seller.hold_days = 30 - rng.below(28) }
+  for edit buyer in market.buyers { buyer.hold_days = rng.below(31) }
+  (listings, requests) = (market.listings, market.requests)
+  market.requests.retain(_ => rng.below(3) > 0)
+  market.contested_limit += 2
+
+  var next = settle(market).leftovers()
+  next.date = next.date.plus_days([0, 1, 1, 2, 5, 12][rng.below(6)]) else panic("too late a date")
+  next.contested_limit -= 2
+  next.requests.extend(requests.filter(it => not market.requests.has(it)))
+  next.listings.extend(listings
+    .filter(_ => rng.below(3) == 0)
+    .map(it => Listing { ..it, id: "{it.id}b", seller: "s0" }))
+  if rng.below(2) == 0 {
+    next.sellers[0].postage = Postage { first_book: cents(edit rng, 100, 800), each_further: 1 }
+  }
+
+  if rng.below(3) == 0 { next.buyers[0].monthly_budget = cents(edit rng, 0, 5000) }
+  next
+}
+
 fn expect_good_settlement(market: Market) {
   var settlement = settle(market), audit = Audit { market, outcome: settlement.outcome() }
   audit.expect_safe()
@@ -89,11 +120,13 @@ fn expect_good_settlement(market: Market) {
   audit.expect_nothing_wasted()
   audit.expect_true_reasons()
 
-  for listing in market.listings.first_items(3) {
+  // The first book of a held parcel is the likeliest to have others relying on it.
+  held = market.held.flat_map(parcel => copy parcel.books.first_items(2)).map(book => book.listing)
+  later = held.filter(it => it != held[0]).reversed()
+  for listing in held.first_items(1) + market.listings.first_items(3) + later.first_items(2) {
     before = audit.outcome
     settlement.withdraw([listing.id])
-    audit.withdrawn.push(listing.id)
-    audit.outcome = settlement.outcome()
+    audit.withdraw([listing.id], settlement.outcome())
     audit.expect_safe()
     audit.expect_kept(before)
     audit.expect_nothing_wasted()
@@ -105,6 +138,7 @@ test "a settlement keeps every rule" (seed: u64) {
   expect_good_settlement(crowded_market(seed))
   expect_good_settlement(lopsided_market(seed))
   expect_good_settlement(fragile_market(seed))
+  expect_good_settlement(holding_market(seed))
 }
 
 // Generated seeds favor a few values, and few markets end with a parcel that has fallen apart.
@@ -121,6 +155,11 @@ test "so do a few thousand lopsided markets" {
 test "so do a few thousand fragile markets" {
   set_time_limit(120s)
   for seed in 0..3000 { expect_good_settlement(fragile_market(u64(seed))) }
+}
+
+test "so do a thousand markets with held parcels" {
+  set_time_limit(240s)
+  for seed in 0..1000 { expect_good_settlement(holding_market(u64(seed))) }
 }
 
 // A longer search found these. In each, a newer request ends up with a copy that an older one

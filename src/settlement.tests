@@ -1,6 +1,6 @@
 import time
 import ./audit { Audit }
-import ./generated { crowded_market, lopsided_market }
+import ./generated { crowded_market, holding_market, lopsided_market }
 import ./samples { january, listed, sample, wanted }
 
 // Each filled request, with its copy and what it pays including postage.
@@ -628,7 +628,11 @@ fn Settlement.swaps_made(self) -> List<(Text, Text)> {
 test "no swap that would lower a bill is left unmade" {
   set_time_limit(120s)
   for seed in 0..3000 {
-    for market in [crowded_market(u64(seed)), lopsided_market(u64(seed))] {
+    for market in [
+      crowded_market(u64(seed)),
+      lopsided_market(u64(seed)),
+      holding_market(u64(seed)),
+    ] {
       settlement = settle(market)
       Audit { market, outcome: settlement.outcome() }.expect_no_cheaper_swap(
         settlement.swaps_made()
