@@ -5,15 +5,15 @@ import random
 import time
 import ./audit { Audit }
 import ./generated { crowded_market }
-import ./market { Listing, Market, Request }
+import ./market { HeldBook, HeldParcel, Listing, Market, Request }
 import ./money { Amount }
-import ./outcome { Outcome }
+import ./outcome { Outcome, Shipment }
 import ./settlement { settle }
 
 data History {
   listings: List<Listing> = [],
   requests: List<Request> = [],
-  gone: Set<Text> = Set(),  // The copies that were sold or withdrawn.
+  gone: Set<Text> = Set(),  // The copies that have shipped or were withdrawn.
   filled: Set<Text> = Set(),
   spent: Map<Text, Map<time.YearMonth, Amount>> = Map(),
 }
@@ -28,7 +28,8 @@ fn History.start(market: Market) -> History {
   history
 }
 
-// Records a day, and expects that it did no harm in the light of all the days before.
+// Records a day, and expects that it did no harm in the light of all the days before. A parcel is
+// recorded only when it ships, so its final total is all that it ever adds.
 fn History.record(edit self, market: Market, outcome: Outcome, withdrawn: [Text]) {
   @gone.extend(withdrawn)
   for shipment in outcome.shipments {
@@ -38,26 +39,76 @@ fn History.record(edit self, market: Market, outcome: Outcome, withdrawn: [Text]
       @filled.add(line.request)
     }
 
-    edit spent = @spent[shipment.buyer].get_or_insert(market.date.year_month(), 0)
-    spent += shipment.total
-    expect market.buyers.any(buyer => buyer.id == shipment.buyer and spent <= buyer.monthly_budget)
+    @spent[shipment.buyer].get_or_insert(shipment.ships.year_month(), 0) += shipment.total
+  }
+
+  // A month stays in a buyer's spending even if its held parcel comes to nothing.
+  for parcel in outcome.held {
+    _ = @spent[parcel.buyer].get_or_insert(parcel.ships.year_month(), 0)
+  }
+
+  // A buyer who lowers their budget keeps what's held, but gets nothing more.
+  was_held = market.held.flat_map(parcel => parcel.books).map(book => book.listing.id)
+  for parcel in outcome.shipments + outcome.held {
+    if parcel.lines.all(line => was_held.has(line.listing)) { continue }
+    spent = @spent_by(parcel.buyer, outcome)[market.date.year_month()]
+    expect market.buyers.any(buyer => buyer.id == parcel.buyer and spent <= buyer.monthly_budget)
+  }
+}
+
+fn History.spent_by(self, buyer: Str, outcome: Outcome) -> Map<time.YearMonth, Amount> {
+  var spent = @spent[buyer]
+  for parcel in outcome.held.filter(it => it.buyer == buyer) {
+    spent[parcel.ships.year_month()] += parcel.total
+  }
+
+  spent
+}
+
+fn History.held_parcel(self, market: Market, parcel: Shipment) -> HeldParcel {
+  (buyer, seller, ships) = (parcel.buyer, parcel.seller, parcel.ships)
+  opened = market.held.first_where(it => (it.buyer, it.seller, it.ships) == (buyer, seller, ships))
+  rates_now = market.sellers.first_where(it => it.id == seller)?.postage
+  books = parcel.lines.map(line => HeldBook {
+    listing: @listings.first_where(it => it.id == line.listing) else panic("no such listing"),
+    request: @requests.first_where(it => it.id == line.request) else panic("no such request"),
+    sold: line.sold,
+  })
+
+  HeldParcel {
+    buyer,
+    seller,
+    ships,
+    postage: opened?.postage else rates_now else panic("no such seller"),
+    books,
   }
 }
 
 // Nothing is lost or changed, and the requests keep their places in the queue.
-fn History.expect_leftovers(self, market: Market, leftovers: Market) {
+fn History.expect_leftovers(edit self, market: Market, outcome: Outcome, leftovers: Market) {
+  held = outcome.held.map(parcel => @held_parcel(market, parcel))
+  books = held.flat_map(parcel => parcel.books)
   var expected = Market {
     ..market,
-    listings: @listings.filter(it => not @gone.has(it.id)),
-    requests: @requests.filter(it => not @filled.has(it.id)).sorted_by(it => it.placed),
+    listings: @listings.filter(
+      it => not @gone.has(it.id) and books.all(book => book.listing != it)
+    ),
+    requests: @requests
+      .filter(it => not @filled.has(it.id) and books.all(book => book.request != it))
+      .sorted_by(it => it.placed),
+    held,
   }
 
   for edit buyer in expected.buyers {
     buyer.spent.clear()
-    for month, amount in @spent[buyer.id] { buyer.spent[month] = amount }
+    for month, amount in @spent_by(buyer.id, outcome) { buyer.spent[month] = amount }
   }
 
   expect leftovers == expected
+
+  // If a held book is released, its copy and its request count as given first.
+  @listings.sort_by(it => books.find_where(book => book.listing == it) else books.size)
+  @requests.sort_by(it => books.find_where(book => book.request == it) else books.size)
 }
 
 // Adds a few listings and requests, and now and then changes a budget.
@@ -85,19 +136,30 @@ fn History.add_news(edit self, edit market: Market, edit rng: random.Rng) {
 // A day may be settled again, and a gap of a year comes back to a month with the same name.
 const gaps: List<Int> = [0, 1, 1, 1, 2, 3, 5, 11, 365]
 
-fn run_days(seed: u64, days: Size) {
+// Changes one seller's rates, and how long that seller and one buyer will hold a parcel.
+fn change_terms(edit market: Market, edit rng: random.Rng) {
+  edit seller = market.sellers[rng.below(market.sellers.size)]
+  seller.postage = crowded_market(u64(rng.below(1_000_000))).sellers[0].postage
+  seller.hold_days = rng.below(31)
+  market.buyers[rng.below(market.buyers.size)].hold_days = rng.below(31)
+}
+
+fn run_days(seed: u64, days: Size, has_holding: Bool) {
   var rng = random.new(seed), market = crowded_market(seed), history = History.start(market)
   for _ in 0..days {
-    withdrawn = market.listings.filter(_ => rng.below(8) == 0).map(it => it.id)
-    var settlement = settle(market)
+    if has_holding { change_terms(edit market, edit rng) }
+    copies = market.listings + market.held.flat_map(parcel => parcel.books).map(it => it.listing)
+    withdrawn = copies.filter(_ => rng.below(8) == 0).map(it => it.id)
+    var settlement = settle(market), audit = Audit { market, outcome: settlement.outcome() }
     settlement.withdraw(withdrawn)
     outcome = settlement.outcome()
-    Audit { market, outcome, withdrawn }.expect_safe()
+    audit.withdraw(withdrawn, outcome)
+    audit.expect_safe()
     history.record(market, outcome, withdrawn)
 
     // The command passes the leftovers on as JSON.
     leftovers = json.decode_strict<Market>(json.encode(settlement.leftovers()))
-    history.expect_leftovers(market, leftovers)
+    history.expect_leftovers(market, outcome, leftovers)
 
     market = leftovers
     market.date = market.date.plus_days(gaps[rng.below(gaps.size)]) else panic("too late a date")
@@ -105,9 +167,12 @@ fn run_days(seed: u64, days: Size) {
   }
 }
 
-test "budgets, copies and requests hold from day to day" (seed: u64) { run_days(seed, 10) }
+test "budgets, copies and requests hold from day to day" (seed: u64) {
+  run_days(seed, 10, each(false, true))
+}
 
 test "they hold over long runs too" {
   set_time_limit(120s)
-  for seed in 0..60 { run_days(u64(seed), 60) }
+  has_holding = each(false, true)
+  for seed in 0..60 { run_days(u64(seed), 60, has_holding) }
 }

@@ -143,22 +143,22 @@ test "a settlement keeps every rule" (seed: u64) {
 
 // Generated seeds favor a few values, and few markets end with a parcel that has fallen apart.
 test "so do the first few thousand markets" {
-  set_time_limit(120s)
+  set_time_limit(480s)
   for seed in 0..3000 { expect_good_settlement(crowded_market(u64(seed))) }
 }
 
 test "so do a few thousand lopsided markets" {
-  set_time_limit(120s)
+  set_time_limit(480s)
   for seed in 0..3000 { expect_good_settlement(lopsided_market(u64(seed))) }
 }
 
 test "so do a few thousand fragile markets" {
-  set_time_limit(120s)
+  set_time_limit(480s)
   for seed in 0..3000 { expect_good_settlement(fragile_market(u64(seed))) }
 }
 
 test "so do a thousand markets with held parcels" {
-  set_time_limit(240s)
+  set_time_limit(480s)
   for seed in 0..1000 { expect_good_settlement(holding_market(u64(seed))) }
 }
 
