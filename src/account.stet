@@ -125,7 +125,7 @@ pub fn Account.add(edit self, slot: Slot, postage: Postage, books: [Book]) {
 
 // Puts back a parcel whose books have already been sold, whatever the budget is now.
 pub fn Account.restore(edit self, slot: Slot, parcel: Parcel) {
-  require count_contested(parcel.books) <= @contested_limit - @contested_won
+  proved require count_contested(parcel.books) <= @contested_limit - @contested_won
   proved require not @parcels.has(slot)
   claim @has_limits_of(old self) and @ceiling == max(old @ceiling, @bill)
   claim @bill.units

@@ -36,6 +36,7 @@ pub type Catalog {
   pub readonly market: Market,
 
   pub readonly holds: Map<(BuyerId, SellerId), Hold>,
+  held_since: Map<Text, time.Date>,  // By listing.
   pub readonly seller_of: SideTable<ListingId, SellerId>,
   pub readonly buyer_of: SideTable<RequestId, BuyerId>,
   listing_positions: Map<Text, Size>,
@@ -85,6 +86,7 @@ pub fn Catalog.new(take market: Market) -> Catalog {
 
   holds = unpack_holds(edit market, found)
 
+  held_since = Map.of(held_books, book => (book.listing.id, book.sold))
   var seller_of = SideTable<ListingId, SellerId>(), by_edition = Map<Text, List<ListingId>>()
   for id: ListingId, listing in market.listings {
     at = found.sellers.get(listing.seller)
@@ -101,7 +103,15 @@ pub fn Catalog.new(take market: Market) -> Catalog {
     buyer_of.push(BuyerId.at(market.buyers, at))
   }
 
-  Catalog { market, holds, seller_of, buyer_of, listing_positions: take found.listings, by_edition }
+  Catalog {
+    market,
+    holds,
+    held_since,
+    seller_of,
+    buyer_of,
+    listing_positions: take found.listings,
+    by_edition,
+  }
 }
 
 // Maps each id to its position, and fails if one is repeated.
@@ -129,6 +139,7 @@ pub fn Catalog.slot_for(self, listing: ListingId) -> Slot {
 }
 
 fn Catalog.hold(self, buyer: BuyerId, slot: Slot) -> read Hold? {
+  if @holds.is_empty() { return none }  // This saves a hash for each copy that's priced.
   hold = try @holds.get((buyer, slot.seller))
   if hold.slot == slot { hold } else { none }
 }
@@ -143,6 +154,10 @@ pub fn Catalog.postage(self, buyer: BuyerId, slot: Slot) -> Postage {
 pub fn Catalog.ships(self, buyer: BuyerId, slot: Slot) -> time.Date {
   if @hold(buyer, slot) is some(hold) { return hold.ships }
   ship_date(@market.date, @market.buyers[buyer], @market.sellers[slot.seller])
+}
+
+pub fn Catalog.date_sold(self, book: Book) -> time.Date {
+  if book.is_held { @held_since[@listing(book.listing).id] } else { @market.date }
 }
 
 pub spec fn Catalog.charges(self, buyer: BuyerId, slot: Slot, postage: Postage) -> Bool {

@@ -234,11 +234,11 @@ fn most_books(wants: [Want]) -> Size {
   network.maximum_matching().count(partner => partner is not none) / 2
 }
 
-fn fits(catalog: Catalog, want: Want, parcel_size: Size) -> Bool {
+inline fn fits(catalog: Catalog, want: Want, parcel_size: Size) -> Bool {
   cost(catalog, want, parcel_size) <= catalog.request(want.request).top_price
 }
 
-fn cost(catalog: Catalog, want: Want, parcel_size: Size) -> Amount {
+inline fn cost(catalog: Catalog, want: Want, parcel_size: Size) -> Amount {
   postage = catalog.postage(catalog.buyer_of[want.request], catalog.slot_for(want.listing))
   catalog.listing(want.listing).price + postage.largest_share(parcel_size)
 }

@@ -78,7 +78,7 @@ fn number(market: Market, positions: Positions, held: HeldParcel) -> Hold {
     price: book.listing.price,
     top_price: book.request.top_price,
     is_contested: false,
-    held_since: book.sold,
+    is_held: true,
   })
 
   Hold {

@@ -47,18 +47,21 @@ pub fn Holdings.release(edit self, catalog: Catalog, book: Book) {
 
 pub fn Holdings.relist(edit self, listing: ListingId) { _ = @unlisted.swap_remove(listing) }
 
-pub fn Holdings.is_listed(self, listing: ListingId) -> Bool { not @unlisted.has(listing) }
+pub fn Holdings.is_listed(self, listing: ListingId) -> Bool {
+  @unlisted.is_empty() or not @unlisted.has(listing)
+}
 
 // Whether a miss may name the copy. Only its own request hears of one that was withdrawn while
 // held.
 pub fn Holdings.is_known_to(self, request: RequestId, listing: ListingId) -> Bool {
-  (@unlisted.get(listing) else request) == request
+  @is_listed(listing) or @unlisted[listing] == request
 }
 
 pub fn Holdings.has_filled(self, request: RequestId) -> Bool { @filled.has(request) }
 
 // How many held books would share the postage, if the request bought this copy.
 pub fn Holdings.sharing(self, catalog: Catalog, request: RequestId, listing: ListingId) -> Size {
+  if @sizes.is_empty() { return 0 }
   @sizes.get((catalog.buyer_of[request], catalog.seller_of[listing])) else 0
 }
 

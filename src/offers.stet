@@ -102,15 +102,19 @@ fn Settlement.parcel_for(self, book: Book) -> (BuyerId, Slot) {
 // A request may have a copy that's unsold, or that another buyer's newer request has taken.
 fn Settlement.is_open(self, want: Want) -> Bool {
   sale = @ledger.sale_of(want.listing) else return not @withdrawn.has(want.listing)
-  sale.buyer != @catalog.buyer_of[want.request] and not @outranks(sale.book, want.request)
+  @gives_way(sale, want.request)
+}
+
+fn Settlement.gives_way(self, sale: Sale, request: RequestId) -> Bool {
+  sale.buyer != @catalog.buyer_of[request] and not @outranks(sale.book, request)
 }
 
 // Parcels that rely on shared postage could break each other up in a circle forever. So a request
 // can seize a given copy only once, unless it can pay all the postage itself. Then only a still
 // older request can make it let go, which can't go on forever.
 fn Settlement.is_available(self, book: Book) -> Bool {
-  @is_open(want_of(book))
-    and (@is_unsold(book.listing) or @fits_alone(book) or not @seized.has(want_of(book)))
+  sale = @ledger.sale_of(book.listing) else return not @withdrawn.has(book.listing)
+  @gives_way(sale, book.request) and (@fits_alone(book) or not @seized.has(want_of(book)))
 }
 
 // Whether a book that's been sold comes before a waiting request.
@@ -123,7 +127,7 @@ fn Settlement.fits_alone(self, book: Book) -> Bool {
 }
 
 // Fails with the account's Refusal if the buyer can't take these books.
-fn Settlement.offer(self, books: [Book]) -> Offer {
+inline fn Settlement.offer(self, books: [Book]) -> Offer {
   claim if succeeds and books.size > 0 and @go_with(books[0], books) and are_distinct(books) {
     @is_sound(result)
   }

@@ -14,10 +14,8 @@ pub data Book {
   price: Money,
   top_price: Money,
   is_contested: Bool,
-  held_since: time.Date? = none,  // The day it was sold, if that was in an earlier settlement.
+  is_held: Bool = false,  // An earlier settlement sold it, and it hasn't left its parcel since.
 }
-
-pub fn Book.is_held(self) -> Bool { @held_since is not none }
 
 // The most that this book can cost in a parcel of `size` books.
 pub fn Book.cost(self, postage: Postage, size: Size) -> Amount {

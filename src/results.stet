@@ -26,8 +26,6 @@ pub fn Settlement.outcome(self) -> Outcome {
   Outcome { shipments, held, misses: @misses(), unsold }
 }
 
-fn Settlement.date_sold(self, book: Book) -> time.Date { book.held_since else @date() }
-
 fn Settlement.is_due(self, ships: time.Date) -> Bool { ships <= @date() }
 
 proof fn ledger_keeps_promises(settlement: Settlement, shipments: [Shipment]) {
@@ -150,7 +148,7 @@ fn Settlement.shipment(self, buyer: BuyerId, slot: Slot, parcel: Parcel) -> Ship
     listing: @catalog.listing(parcel.books[at].listing).id,
     price: parcel.books[at].price,
     postage_share: shares[at],
-    sold: @date_sold(parcel.books[at]),
+    sold: @catalog.date_sold(parcel.books[at]),
   })
 
   shipment = Shipment {
@@ -246,7 +244,7 @@ fn Settlement.held_parcel(self, buyer: BuyerId, slot: Slot, parcel: Parcel) -> H
     books: parcel.books.map(book => HeldBook {
       listing: @catalog.listing(book.listing),
       request: @catalog.request(book.request),
-      sold: @date_sold(book),
+      sold: @catalog.date_sold(book),
     }),
   }
 }

@@ -116,7 +116,7 @@ pub fn Settlement.withdraw(edit self, ids: [Text]) {
   listings = ids.map(id => @catalog.find_listing(id) else fail UnknownListing { id })
   var released = List<Book>()
   for listing in listings {
-    released.append(@take_back(listing).filter(book => book.is_held()))
+    released.append(@take_back(listing).filter(book => book.is_held))
     @withdrawn.add(listing)
   }
 
@@ -157,9 +157,7 @@ fn Settlement.fill(edit self, request: RequestId) -> List<Book>? {
 fn is_older(a: RequestId, b: RequestId) -> Bool { a < b }
 
 // Only a withdrawal can take such a book from its buyer.
-fn Settlement.is_promised(self, book: Book) -> Bool {
-  book.is_held() or @promised.has(book.listing)
-}
+fn Settlement.is_promised(self, book: Book) -> Bool { book.is_held or @promised.has(book.listing) }
 
 fn Settlement.is_unsold(self, listing: ListingId) -> Bool {
   @ledger.sale_of(listing) is none and not @withdrawn.has(listing)
