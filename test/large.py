@@ -64,23 +64,44 @@ def stuck_dealer(copies, requests, top_price, budget, dealers=1):
     return market
 
 
-def check(market):
+def run(market, *options):
     printed = subprocess.run(
-        [os.environ["PROGRAM"], "--print", "json"],
-        input=json.dumps(market), stdout=subprocess.PIPE, text=True, check=True, timeout=60,
+        [os.environ["PROGRAM"], *options],
+        input=json.dumps(market, default=float), stdout=subprocess.PIPE, text=True, check=True, timeout=60,
     ).stdout
-    outcome = json.loads(printed, parse_float=Decimal)
-    lines = [line for shipment in outcome["shipments"] for line in shipment["lines"]]
-    top_prices = {request["id"]: request["top_price"] for request in market["requests"]}
+    return json.loads(printed, parse_float=Decimal)
+
+
+def check(market, *options):
+    outcome = run(market, "--print", "json", *options)
+    parcels = outcome["shipments"] + outcome["held"]
+    lines = [line for parcel in parcels for line in parcel["lines"]]
+    held = [book["request"] for parcel in market.get("held", []) for book in parcel["books"]]
+    top_prices = {request["id"]: request["top_price"] for request in market["requests"] + held}
     bills = Counter()
-    for shipment in outcome["shipments"]:
-        bills[shipment["buyer"]] += shipment["total"]
+    for parcel in parcels:
+        bills[parcel["buyer"]] += parcel["total"]
 
     assert lines
     assert len({line["listing"] for line in lines}) == len(lines)
     assert sorted(each["request"] for each in lines + outcome["misses"]) == sorted(top_prices)
     assert all(it["price"] + it["postage_share"] <= top_prices[it["request"]] for it in lines)
     assert all(bills[buyer["id"]] <= buyer["monthly_budget"] for buyer in market["buyers"])
+    return lines
+
+
+def check_holding(market):
+    """Holds what half the copies sell for. The rest come the next day, and a held one is withdrawn."""
+    for each in market["sellers"] + market["buyers"]:
+        each["hold_days"] = 7
+    second_day = run({**market, "listings": market["listings"][::2]}, "--print", "leftovers")
+    second_day["date"] = "2027-01-09"
+    second_day["listings"] += market["listings"][1::2]
+
+    parcels = sorted(second_day["held"], key=lambda parcel: len(parcel["books"]))
+    lines = check(second_day, "--withdraw", parcels[-1]["books"][0]["listing"]["id"])
+    untouched = {book["listing"]["id"] for parcel in parcels[:-1] for book in parcel["books"]}
+    assert untouched <= {line["listing"] for line in lines if line["sold"] == "2027-01-08"}
 
 
 # A whole marketplace, then a few editions that everyone wants, first scarce and then plentiful, and
@@ -98,3 +119,8 @@ check(stuck_dealer(1000, 1000, top_price=13, budget=20))
 check(stuck_dealer(1000, 1000, top_price=12, budget=30))
 check(stuck_dealer(700, 1400, top_price=11.5, budget=9000, dealers=2))
 check(stuck_dealer(250, 2000, top_price=11.01, budget=9000))
+
+# With holding: a whole marketplace, the editions that everyone wants, and two dealers' long parcels.
+check_holding(make_market(1000, 20_000, 100_000, 200_000, editions=50_000, budget=60))
+check_holding(make_market(50, 600, 1000, 2000, editions=3, budget=100))
+check_holding(make_market(1, 2, 20_000, 20_000, editions=20_000, budget=500_000))
