@@ -60,6 +60,10 @@ pub spec fn Account.holds(self, slot: Slot, book: Book) -> Bool {
   @parcels.get(slot) is some(parcel) and parcel.books.has(book)
 }
 
+pub spec fn Account.contains(self, slot: Slot, core: Parcel) -> Bool {
+  @parcels.get(slot) is some(parcel) and parcel.contains(core)
+}
+
 // The rates that a parcel is priced at. They're fixed when it gets its first book.
 pub spec fn Account.rates(self, slot: Slot) -> Postage? {
   if @parcels.get(slot) is some(parcel) { parcel.postage } else { none }
@@ -104,6 +108,7 @@ pub fn Account.quote(self, slot: Slot, postage: Postage, books: [Book]) -> Amoun
 
 // Adds all the books to the slot's parcel, or fails and adds none.
 pub fn Account.add(edit self, slot: Slot, postage: Postage, books: [Book]) {
+  proved require slot.month == @month
   proved require has_no_repeats(books) and every book in books { not @holds(slot, book) }
   claim @has_limits_of(old self) and @ceiling == old @ceiling
   claim succeeds == (old self).can_take(slot, postage, books)
@@ -118,21 +123,32 @@ pub fn Account.add(edit self, slot: Slot, postage: Postage, books: [Book]) {
     @rates(from) == (old self).rates(from) or (from == slot and @rates(from) == postage)
   }
 
+  claim every from: Slot, core: Parcel {
+    if (old self).contains(from, core) { @contains(from, core) }
+  }
+
   @bill += @quote(slot, postage, books)
   @contested_won += count_contested(books)
   @parcels.get_or_insert(slot, Parcel(postage)).add(books)
+}
+
+// The account is as it was, except that it has this parcel too.
+pub spec fn Account.has_restored(self, before: Account, slot: Slot, parcel: Parcel) -> Bool {
+  (every from: Slot {
+    @parcels.get(from) == if from == slot { some(parcel) } else { before.parcels.get(from) }
+  })
+    and @has_limits_of(before)
+    and @ceiling == max(before.ceiling, @bill)
+    and @contested_won == before.contested_won + count_contested(parcel.books)
+    and @bill.units
+      == before.bill.units + if slot.month == @month { parcel.exact_total() } else { 0 }
 }
 
 // Puts back a parcel whose books have already been sold, whatever the budget is now.
 pub fn Account.restore(edit self, slot: Slot, parcel: Parcel) {
   proved require count_contested(parcel.books) <= @contested_limit - @contested_won
   proved require not @parcels.has(slot)
-  claim @has_limits_of(old self) and @ceiling == max(old @ceiling, @bill)
-  claim @bill.units
-    == (old @bill).units + if slot.month == @month { parcel.exact_total() } else { 0 }
-  claim every from: Slot {
-    @parcels.get(from) == if from == slot { some(parcel) } else { (old @parcels).get(from) }
-  }
+  claim @has_restored(old self, slot, parcel)
 
   if slot.month == @month { @bill += parcel.total() }
   @ceiling = max(@ceiling, @bill)
@@ -143,16 +159,32 @@ pub fn Account.restore(edit self, slot: Slot, parcel: Parcel) {
 // The account as it would be with only the books that `stays` picks, and the books that would go. A
 // parcel is kept whole if those books would be over their top prices without the others.
 pub fn Account.keeping(self, stays: fn(Book) -> Bool) -> (Account, List<Book>) {
+  claim every book in result.1 {
+    not stays(book) and any slot: Slot { @holds(slot, book) }
+  }
+
   var rest = Account(@month, @allowance, @contested_limit), given_up = List<Book>()
   slots = @parcels.keys()
+  prove slots.map(slot => contested_in(@parcels, slot))
+    == @parcels.values().map(parcel => count_contested(parcel.books))
+  prove slots.sum(slot => contested_in(@parcels, slot)) == @contested_won
   for at, slot in slots {
+    invariant rest.contested_limit == @contested_limit
+    invariant rest.contested_won <= slots[..at].sum(done => contested_in(@parcels, done))
+    invariant every book in given_up {
+      not stays(book) and any from: Slot { @holds(from, book) }
+    }
+
     invariant every from: Slot {
       if rest.parcels.has(from) { slots[..at].has(from) }
     }
 
     parcel = @parcels[slot]
+    prove slots[..at + 1].sum(done => contested_in(@parcels, done)) <= @contested_won
+    prove rest.contested_won + count_contested(parcel.books) <= @contested_limit
     if Parcel.of(parcel.postage, parcel.books.filter(book => stays(book))) is some(kept) {
       given_up.append(parcel.books.filter(book => not stays(book)))
+      prove count_contested(kept.books) <= count_contested(parcel.books)
       rest.restore(slot, kept)
     } else {
       rest.restore(slot, parcel)
@@ -160,6 +192,10 @@ pub fn Account.keeping(self, stays: fn(Book) -> Bool) -> (Account, List<Book>) {
   }
 
   (rest, given_up)
+}
+
+spec fn contested_in(parcels: Map<Slot, Parcel>, slot: Slot) -> Int {
+  if parcels.get(slot) is some(parcel) { count_contested(parcel.books) } else { 0 }
 }
 
 // The account is as it was, except that these books have left the slot's parcel.
@@ -188,6 +224,10 @@ pub fn Account.remove(edit self, slot: Slot, listing: ListingId) -> List<Book> {
   claim every book in result { (old self).holds(slot, book) }
   claim has_no_repeats(result)
   claim @has_lost(old self, slot, result)
+  claim every from: Slot, core: Parcel {
+    if (old self).contains(from, core) and core.lacks(listing) { @contains(from, core) }
+  }
+
   claim every book: Book {
     if (old @parcels).get(slot) is some(parcel) and parcel.lets_go(book, listing) {
       every other in result { other == book }

@@ -1,12 +1,12 @@
 // A market that has been checked, with its records numbered and its requests put in order of age.
-part held
+part held, proofs/held
 
 import time
 import ./market {
-  BuyerId, HeldBook, HeldParcel, Listing, ListingId, Market, Request, RequestId, SellerId,
-  ship_date,
+  Buyer, BuyerId, HeldBook, HeldParcel, Listing, ListingId, Market, Request, RequestId, SellerId,
+  are_refunded, ship_date,
 }
-import ./parcel { Book, Parcel, Slot }
+import ./parcel { Book, Parcel, Slot, are_distinct }
 import ./postage { Postage }
 
 // Why a market can't be settled.
@@ -35,7 +35,8 @@ pub type Catalog {
   // parcels aren't in the buyers' spending. So one that leaves its parcel already has its place.
   pub readonly market: Market,
 
-  pub readonly holds: Map<(BuyerId, SellerId), Hold>,
+  pub readonly holds: List<Hold>,
+  hold_positions: Map<(BuyerId, SellerId), Size>,
   held_since: Map<Text, time.Date>,  // By listing.
   pub readonly seller_of: SideTable<ListingId, SellerId>,
   pub readonly buyer_of: SideTable<RequestId, BuyerId>,
@@ -43,6 +44,9 @@ pub type Catalog {
   by_edition: Map<Text, List<ListingId>>,
 }
   claim @market.has_distinct_ids()
+  claim @market.buyers.size < 1 << 32  // So each has a BuyerId.
+  claim are_holds_of(@holds, @market) and is_index_of(@hold_positions, @holds)
+  claim are_apart(@market.held)
   claim @seller_of.items.size == @market.listings.size
   claim every at, seller in @seller_of.items {
     Int(seller) < @market.sellers.size and @market.sellers[seller].id == @market.listings[at].seller
@@ -68,7 +72,7 @@ pub spec fn Catalog.suits(self, request: RequestId, listing: ListingId) -> Bool 
 }
 
 pub fn Catalog.new(take market: Market) -> Catalog {
-  claim if succeeds { result.market.is_reordering_of(old market) }
+  claim if succeeds { result.market.is_unpacking_of(old market) }
 
   held_books = market.held.flat_map(parcel => parcel.books)
   if not held_books.is_empty() {
@@ -84,8 +88,9 @@ pub fn Catalog.new(take market: Market) -> Catalog {
     requests: positions("request", market.requests.map(request => request.id)),
   }
 
-  holds = unpack_holds(edit market, found)
-
+  proof held_books_are_apart(market, old market)
+  (holds, hold_positions) = number_holds(market, found)
+  market.buyers = refunded_buyers(market, holds)
   held_since = Map.of(held_books, book => (book.listing.id, book.sold))
   var seller_of = SideTable<ListingId, SellerId>(), by_edition = Map<Text, List<ListingId>>()
   for id: ListingId, listing in market.listings {
@@ -106,6 +111,7 @@ pub fn Catalog.new(take market: Market) -> Catalog {
   Catalog {
     market,
     holds,
+    hold_positions,
     held_since,
     seller_of,
     buyer_of,
@@ -116,7 +122,7 @@ pub fn Catalog.new(take market: Market) -> Catalog {
 
 // Maps each id to its position, and fails if one is repeated.
 fn positions(kind: Str, ids: [Text]) -> Map<Text, Size> {
-  claim if succeeds { ids.all_distinct(id => id) }
+  claim if succeeds { ids.all_distinct(id => id) and result.size == ids.size }
   claim if succeeds {
     every id, at in result { at < ids.size and ids[at] == id }
   }
@@ -138,9 +144,9 @@ pub fn Catalog.slot_for(self, listing: ListingId) -> Slot {
   Slot { seller: @seller_of[listing], month: @market.date.year_month() }
 }
 
-fn Catalog.hold(self, buyer: BuyerId, slot: Slot) -> read Hold? {
+pub fn Catalog.hold(self, buyer: BuyerId, slot: Slot) -> read Hold? {
   if @holds.is_empty() { return none }  // This saves a hash for each copy that's priced.
-  hold = try @holds.get((buyer, slot.seller))
+  hold = @holds[try @hold_positions.get((buyer, slot.seller))]
   if hold.slot == slot { hold } else { none }
 }
 

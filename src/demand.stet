@@ -64,6 +64,10 @@ pub fn Demand.new(catalog: Catalog) -> Demand {
 // the copies that weren't withdrawn go back on sale.
 pub fn Demand.release(edit self, catalog: Catalog, books: [Book], withdrawn: Set<ListingId>) {
   claim @is_for(catalog)
+  claim every listing: ListingId {
+    books.any(book => book.listing == listing)
+      or @is_contested.get(listing) == (old @is_contested).get(listing)
+  }
 
   relisted = books.map(book => book.listing).filter(listing => not withdrawn.has(listing))
   for book in books { @holdings.release(catalog, book) }

@@ -36,6 +36,38 @@ pub BadParcel is Shown {
   }
 }
 
+// The hold is that parcel, with its records numbered by these lists.
+pub spec fn Hold.is_of(self, held: HeldParcel, listings: [Listing], requests: [Request]) -> Bool {
+  @ships == held.ships
+    and @slot.month == held.ships.year_month()
+    and @parcel.postage == held.postage
+    and @parcel.exact_total() == held.exact_total()
+    and held.books.size > 0
+    and are_distinct(@parcel.books)
+    and (every book in @parcel.books {
+      any given in held.books {
+        is_book_of(book, given, listings, requests) and held.can_have(given)
+      }
+    })
+    and every given in held.books {
+      any book in @parcel.books { is_book_of(book, given, listings, requests) }
+    }
+}
+
+pub spec fn is_book_of(
+  book: Book,
+  given: HeldBook,
+  listings: [Listing],
+  requests: [Request],
+) -> Bool {
+  listings.get(Int(book.listing)) == given.listing
+    and requests.get(Int(book.request)) == given.request
+    and book.price == given.listing.price
+    and book.top_price == given.request.top_price
+    and book.is_held
+    and not book.is_contested
+}
+
 // Where each id is in the market's lists.
 data Positions {
   sellers: Map<Text, Size>,
@@ -44,21 +76,75 @@ data Positions {
   requests: Map<Text, Size>,
 }
 
-// Numbers the held parcels, and takes their totals off their buyers' spending.
-fn unpack_holds(edit market: Market, positions: Positions) -> Map<(BuyerId, SellerId), Hold> {
-  var holds = Map<(BuyerId, SellerId), Hold>(), buyers = market.buyers
-  for held in market.held {
-    hold = number(market, positions, held) catch problem { fail refusal(held, problem) }
-    if holds.has((hold.buyer, hold.slot.seller)) { fail refusal(held, :repeated) }
-    if not buyers[Int(hold.buyer)].refund(hold.slot.month, hold.parcel.total()) {
-      fail refusal(held, :over_spent(hold.slot.month))
-    }
+spec fn Positions.are_of(self, market: Market) -> Bool {
+  market.has_distinct_ids()
+    and (every id, at in @sellers { at < market.sellers.size and market.sellers[at].id == id })
+    and (every id, at in @buyers { at < market.buyers.size and market.buyers[at].id == id })
+    and (every id, at in @listings { at < market.listings.size and market.listings[at].id == id })
+    and (every id, at in @requests { at < market.requests.size and market.requests[at].id == id })
+}
 
-    holds[(hold.buyer, hold.slot.seller)] = hold
+// Each hold is the market's held parcel at the same position.
+spec fn are_holds_of(holds: [Hold], market: Market) -> Bool {
+  holds.size == market.held.size
+    and every at, hold in holds { is_hold_of(hold, market.held[at], market) }
+}
+
+pub spec fn is_hold_of(hold: Hold, held: HeldParcel, market: Market) -> Bool {
+  Int(hold.buyer) < market.buyers.size
+    and market.buyers[hold.buyer].id == held.buyer
+    and Int(hold.slot.seller) < market.sellers.size
+    and market.sellers[hold.slot.seller].id == held.seller
+    and hold.is_of(held, market.listings, market.requests)
+}
+
+spec fn is_index_of(found: Map<(BuyerId, SellerId), Size>, holds: [Hold]) -> Bool {
+  (every at, hold in holds { found.get((hold.buyer, hold.slot.seller)) == at })
+    and every key, at in found {
+      at < holds.size and (holds[at].buyer, holds[at].slot.seller) == key
+    }
+}
+
+// Takes the positions in a market whose lists already have the held books.
+fn number_holds(
+  market: Market,
+  positions: Positions,
+) -> (List<Hold>, Map<(BuyerId, SellerId), Size>) {
+  proved require positions.are_of(market)
+  proved require every held in market.held { is_among(held, market) }
+  claim if succeeds {
+    are_holds_of(result.0, market) and is_index_of(result.1, result.0)
   }
 
-  market.buyers = buyers
-  holds
+  var holds = List<Hold>(), found = Map<(BuyerId, SellerId), Size>()
+  for at, held in market.held {
+    invariant holds.size == at and is_index_of(found, holds)
+    invariant every done, hold in holds { is_hold_of(hold, market.held[done], market) }
+
+    hold = number(market, positions, held) catch problem { fail refusal(held, problem) }
+    if found.has((hold.buyer, hold.slot.seller)) { fail refusal(held, :repeated) }
+    found[(hold.buyer, hold.slot.seller)] = at
+    holds.push(hold)
+  }
+
+  (holds, found)
+}
+
+// The market's buyers, with the held parcels taken off their spending.
+fn refunded_buyers(market: Market, holds: [Hold]) -> List<Buyer> {
+  proved require market.has_distinct_ids() and are_holds_of(holds, market)
+  claim if succeeds { are_refunded(result, market.buyers, market.held) }
+
+  var buyers = market.buyers
+  for at, hold in holds {
+    invariant are_refunded(buyers, market.buyers, market.held[..at])
+
+    if not buyers[Int(hold.buyer)].refund(hold.slot.month, hold.parcel.total()) {
+      fail refusal(market.held[at], :over_spent(hold.slot.month))
+    }
+  }
+
+  buyers
 }
 
 fn refusal(held: HeldParcel, problem: BadParcel) -> BadMarket {
@@ -66,21 +152,25 @@ fn refusal(held: HeldParcel, problem: BadParcel) -> BadMarket {
 }
 
 fn number(market: Market, positions: Positions, held: HeldParcel) -> Hold {
+  proved require positions.are_of(market) and is_among(held, market)
+  claim if succeeds { is_hold_of(result, held, market) }
+
   buyer = positions.buyers.get(held.buyer) else fail BadParcel.unknown_buyer
   seller = positions.sellers.get(held.seller) else fail BadParcel.unknown_seller
   if held.books.is_empty() { fail BadParcel.no_books }
   for book in held.books { check_book(held, book, market.date) }
 
   // Earlier days' books pay the odd cents.
-  books = held.books.sorted_by(book => book.sold).map(book => Book {
-    request: RequestId.at(market.requests, positions.requests[book.request.id]),
-    listing: ListingId.at(market.listings, positions.listings[book.listing.id]),
-    price: book.listing.price,
-    top_price: book.request.top_price,
-    is_contested: false,
-    is_held: true,
-  })
+  oldest_first = held.books.sorted_by(book => book.sold)
+  books = oldest_first.map(book => number_book(market, positions, book))
+  prove every at, book in books {
+    is_book_of(book, oldest_first[at], market.listings, market.requests)
+  }
 
+  prove are_different(oldest_first)
+  prove are_distinct(books)
+  prove books.map(book => book.price.units) == oldest_first.map(book => book.listing.price.units)
+  prove books.sum(book => book.price.units) == held.books.sum(book => book.listing.price.units)
   Hold {
     buyer: BuyerId.at(market.buyers, buyer),
     slot: Slot { seller: SellerId.at(market.sellers, seller), month: held.ships.year_month() },
@@ -89,7 +179,24 @@ fn number(market: Market, positions: Positions, held: HeldParcel) -> Hold {
   }
 }
 
+fn number_book(market: Market, positions: Positions, book: HeldBook) -> Book {
+  proved require positions.are_of(market)
+  proved require market.listings.has(book.listing) and market.requests.has(book.request)
+  claim is_book_of(result, book, market.listings, market.requests)
+
+  Book {
+    request: RequestId.at(market.requests, positions.requests[book.request.id]),
+    listing: ListingId.at(market.listings, positions.listings[book.listing.id]),
+    price: book.listing.price,
+    top_price: book.request.top_price,
+    is_contested: false,
+    is_held: true,
+  }
+}
+
 fn check_book(held: HeldParcel, book: HeldBook, today: time.Date) {
+  claim if succeeds { held.can_have(book) }
+
   (listing, request) = (book.listing, book.request)
   if request.buyer != held.buyer { fail BadParcel.other_buyer(request.id) }
   if listing.seller != held.seller { fail BadParcel.other_seller(listing.id) }

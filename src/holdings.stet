@@ -18,15 +18,15 @@ pub type Holdings {
 
 pub fn Holdings.new(catalog: Catalog) -> Holdings {
   var holdings = Holdings {}
-  for (buyer, seller), hold in catalog.holds {
+  for hold in catalog.holds {
     for book in hold.parcel.books {
       holdings.unlisted[book.listing] = book.request
       holdings.filled.add(book.request)
     }
 
     if hold.slot.month == catalog.market.date.year_month() {
-      holdings.sizes[(buyer, seller)] = hold.parcel.books.size
-      holdings.totals.get_or_insert(buyer, 0) += hold.parcel.total()
+      holdings.sizes[(hold.buyer, hold.slot.seller)] = hold.parcel.books.size
+      holdings.totals.get_or_insert(hold.buyer, 0) += hold.parcel.total()
     }
   }
 

@@ -1,7 +1,7 @@
 // Who is getting which copy. A copy goes to one buyer, and a request gets at most one copy.
 import ./account { Account }
 import ./catalog { Catalog }
-import ./market { BuyerId, ListingId, RequestId }
+import ./market { BuyerId, ListingId, RequestId, cents_held }
 import ./parcel { Book, Parcel, Slot, are_distinct, has_no_repeats, no_repeats_means_apart }
 import ./postage { Postage }
 
@@ -24,20 +24,28 @@ pub type Ledger {
 // The sale's book is in the parcel from its seller to its buyer.
 pub spec fn Ledger.has(self, sale: Sale) -> Bool { has_sale(@accounts, sale) }
 
+// All the core's books are in that parcel.
+pub spec fn Ledger.contains(self, buyer: BuyerId, slot: Slot, core: Parcel) -> Bool {
+  Int(buyer) < @accounts.size and @accounts[Int(buyer)].contains(slot, core)
+}
+
 // Each account has its buyer's allowance and the market's contested limit, and each parcel is
 // priced at the catalog's rates.
 pub spec fn Ledger.is_on_terms_of(self, catalog: Catalog) -> Bool {
   market = catalog.market
-  @accounts.size == market.buyers.size and every at, account in @accounts {
-    account.month == market.date.year_month()
-      and account.allowance.units == market.buyers[at].cents_left(market.date)
-      and account.contested_limit == market.contested_limit
-      and every slot: Slot {
-        if account.rates(slot) is some(rates) {
-          catalog.charges(BuyerId.at(market.buyers, at), slot, rates)
-        }
+  @accounts.size == market.buyers.size
+    and (every at, account in @accounts {
+      held = cents_held(market.held, market.buyers[at].id, account.month)
+      account.month == market.date.year_month()
+        and account.allowance.units == market.buyers[at].cents_left(market.date)
+        and account.ceiling.units <= max(account.allowance.units, held)
+        and account.contested_limit == market.contested_limit
+    })
+    and every buyer: BuyerId, slot: Slot {
+      if Int(buyer) < @accounts.size and @accounts[Int(buyer)].rates(slot) is some(rates) {
+        catalog.charges(buyer, slot, rates)
       }
-  }
+    }
 }
 
 spec fn has_sale(accounts: [Account], sale: Sale) -> Bool {
@@ -62,6 +70,9 @@ pub proof fn nothing_is_sold_twice(ledger: Ledger, a: Sale, b: Sale) {
 pub fn Ledger.new(catalog: Catalog) -> Ledger {
   claim result.is_on_terms_of(catalog)
   claim every sale: Sale { not result.has(sale) }
+  claim every account in result.accounts {
+    account.parcels.is_empty() and account.bill == 0 and account.contested_won == 0
+  }
 
   market = catalog.market
   accounts = market.buyers.map(
@@ -115,6 +126,12 @@ pub fn Ledger.sell(edit self, buyer: BuyerId, slot: Slot, postage: Postage, book
     }
   }
 
+  claim every to: BuyerId, from: Slot, core: Parcel {
+    if (old self).contains(to, from, core) { @contains(to, from, core) }
+  }
+
+  prove has_no_repeats(books)
+  prove every book in books { not has_sale(@accounts, Sale { buyer, slot, book }) }
   record(edit @sales, edit @filled, buyer, slot, books)
   @accounts[Int(buyer)].add(slot, postage, books) catch _ {
     prove false  // Every caller proves that the account can take the books.
@@ -122,10 +139,20 @@ pub fn Ledger.sell(edit self, buyer: BuyerId, slot: Slot, postage: Postage, book
   }
 }
 
-// Puts back a parcel that an earlier settlement sold.
+// Puts back a parcel that an earlier settlement sold, whose books no longer count as contested.
 pub fn Ledger.restore(edit self, buyer: BuyerId, slot: Slot, parcel: Parcel) {
   proved require Int(buyer) < @accounts.size and not @accounts[Int(buyer)].parcels.has(slot)
-  proved require are_distinct(parcel.books) and every book in parcel.books { @is_free(book) }
+  proved require are_distinct(parcel.books)
+  proved require every book in parcel.books { @is_free(book) and not book.is_contested }
+  claim @accounts.size == (old @accounts).size
+  claim every at, account in old @accounts {
+    if at == Int(buyer) {
+      @accounts[at].has_restored(account, slot, parcel)
+    } else {
+      identical(@accounts[at], account)
+    }
+  }
+
   claim every sale: Sale {
     @has(sale)
       == ((old self).has(sale)
@@ -144,7 +171,51 @@ fn record(
   slot: Slot,
   books: [Book],
 ) {
-  for book in books {
+  proved require are_distinct(books)
+  proved require every book in books {
+    not sales.has(book.listing) and not filled.has(book.request)
+  }
+
+  claim every book in books { is_recorded(sales, filled, Sale { buyer, slot, book }) }
+  claim every listing, sale in old sales { sales.get(listing) == sale }
+  claim every request, listing in old filled { filled.get(request) == listing }
+  claim every listing, sale in sales {
+    (old sales).get(listing) == sale
+      or (sale.book.listing == listing
+        and sale.buyer == buyer
+        and sale.slot == slot
+        and books.has(sale.book))
+  }
+
+  claim every request, listing in filled {
+    (old filled).get(request) == listing
+      or (sales.get(listing) is some(sale) and sale.book.request == request)
+  }
+
+  for at, book in books {
+    invariant every done in books[..at] {
+      is_recorded(sales, filled, Sale { buyer, slot, book: done })
+    }
+
+    invariant every next in books[at..] {
+      not sales.has(next.listing) and not filled.has(next.request)
+    }
+
+    invariant every listing, sale in old sales { sales.get(listing) == sale }
+    invariant every request, listing in old filled { filled.get(request) == listing }
+    invariant every listing, sale in sales {
+      (old sales).get(listing) == sale
+        or (sale.book.listing == listing
+          and sale.buyer == buyer
+          and sale.slot == slot
+          and books.has(sale.book))
+    }
+
+    invariant every request, listing in filled {
+      (old filled).get(request) == listing
+        or (sales.get(listing) is some(sale) and sale.book.request == request)
+    }
+
     sales[book.listing] = Sale { buyer, slot, book }
     filled[book.request] = book.listing
   }
@@ -164,6 +235,12 @@ pub fn Ledger.take_back(edit self, listing: ListingId) -> List<Book> {
 
   claim @sale_of(listing) is none and are_distinct(result)
   claim every book in result { @is_free(book) }
+  claim every buyer: BuyerId, slot: Slot, core: Parcel {
+    if (old self).contains(buyer, slot, core) and core.lacks(listing) {
+      @contains(buyer, slot, core)
+    }
+  }
+
   claim if (old self).sale_of(listing) is some(sale) and (old self).can_spare(sale) {
     every book in result { book == sale.book }
   }

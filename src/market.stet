@@ -31,11 +31,18 @@ pub data Buyer {
 
 // When a parcel that's opened on this day is due. It's paid for in one month, so it stays in it.
 pub fn ship_date(opened: time.Date, buyer: Buyer, seller: Seller) -> time.Date {
+  claim result.year_month() == opened.year_month()
+
   opened.with_day(opened.day + min(buyer.hold_days, seller.hold_days))
 }
 
 pub spec fn Buyer.cents_spent(self, month: time.YearMonth) -> Int {
   if @spent.get(month) is some(amount) { amount.units } else { 0 }
+}
+
+// The two differ only in their spending.
+pub spec fn Buyer.has_terms_of(self, other: Buyer) -> Bool {
+  @id == other.id and @monthly_budget == other.monthly_budget and @hold_days == other.hold_days
 }
 
 pub spec fn Buyer.cents_left(self, date: time.Date) -> Int {
@@ -64,6 +71,10 @@ pub fn Buyer.spend(edit self, paid_in: time.YearMonth, amount: Amount) {
 // Takes an amount off a month's spending, or returns false if they haven't spent that much.
 pub fn Buyer.refund(edit self, month: time.YearMonth, amount: Amount) -> Bool {
   require amount >= 0
+  claim every other: time.YearMonth {
+    taken = if result and other == month { amount.units } else { 0 }
+    @cents_spent(other) == (old self).cents_spent(other) - taken
+  }
 
   spent: Amount = @spent.get(month) else 0
   if amount > spent { return false }
@@ -100,6 +111,17 @@ pub data HeldParcel {
   books: List<HeldBook>,
 }
 
+// The book is the parcel's buyer's and seller's, and its copy suits its request.
+pub spec fn HeldParcel.can_have(self, book: HeldBook) -> Bool {
+  book.request.buyer == @buyer
+    and book.listing.seller == @seller
+    and book.request.accepts(book.listing)
+}
+
+pub spec fn HeldParcel.exact_total(self) -> Int {
+  @books.sum(book => book.listing.price.units) + @postage.cents(@books.size)
+}
+
 pub data Market {
   date: time.Date,
   contested_limit: Size,  // The most contested copies that one buyer may win.
@@ -120,10 +142,39 @@ pub spec fn Market.has_distinct_ids(self) -> Bool {
     and @requests.all_distinct(request => request.id)
 }
 
-// The two differ only in the order of their requests.
-pub spec fn Market.is_reordering_of(self, other: Market) -> Bool {
-  is_permutation(@requests, other.requests)
-    and identical(self, Market { ..other, requests: @requests })
+pub spec fn Market.held_books(self) -> [HeldBook] { @held.flat_map(parcel => parcel.books) }
+
+pub spec fn Market.all_listings(self) -> [Listing] {
+  @held_books().map(book => book.listing) + @listings
+}
+
+pub spec fn Market.all_requests(self) -> [Request] {
+  @held_books().map(book => book.request) + @requests
+}
+
+// How much of a buyer's spending for a month went on these parcels.
+pub spec fn cents_held(held: [HeldParcel], buyer: Text, month: time.YearMonth) -> Int {
+  held.sum(parcel => if parcel.buyer == buyer and parcel.ships.year_month() == month {
+    parcel.exact_total()
+  } else {
+    0
+  })
+}
+
+// This is `given` as if its held books hadn't been sold, with its requests in any order.
+pub spec fn Market.is_unpacking_of(self, given: Market) -> Bool {
+  identical(self, Market { ..given, buyers: @buyers, listings: @listings, requests: @requests })
+    and @listings == given.all_listings()
+    and is_permutation(@requests, given.all_requests())
+    and are_refunded(@buyers, given.buyers, given.held)
+}
+
+pub spec fn are_refunded(buyers: [Buyer], given: [Buyer], held: [HeldParcel]) -> Bool {
+  buyers.size == given.size and every at, buyer in given {
+    buyers[at].has_terms_of(buyer) and every month: time.YearMonth {
+      buyers[at].cents_spent(month) == buyer.cents_spent(month) - cents_held(held, buyer.id, month)
+    }
+  }
 }
 
 pub type SellerId = index of Market.sellers

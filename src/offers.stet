@@ -13,6 +13,8 @@ spec fn Settlement.is_candidate(self, book: Book) -> Bool {
       slot: @catalog.slot_for(book.listing),
       book,
     })
+    and not book.is_held
+    and not @is_held(book.listing)
     and not @withdrawn.has(book.listing)
     and @ledger.sale_of(book.listing)?.buyer != @catalog.buyer_of[book.request]
 }

@@ -127,6 +127,27 @@ pub spec fn Parcel.lets_go(self, book: Book, listing: ListingId) -> Bool {
   }
 }
 
+// `core` is some of this parcel's books, at the same rates.
+pub spec fn Parcel.contains(self, core: Parcel) -> Bool {
+  core.postage == @postage and every book in core.books { @books.has(book) }
+}
+
+pub spec fn Parcel.lacks(self, listing: ListingId) -> Bool {
+  every book in @books { book.listing != listing }
+}
+
+// Books that fit a parcel of their own also fit among any others.
+proof fn core_fits(core: Parcel, books: [Book], size: Size) {
+  require size == books.size and every book in core.books { books.has(book) }
+  claim every book in core.books { book.fits(core.postage, size) }
+
+  no_repeats_means_apart(core.books)
+  pigeonhole(core.books, book => book, books)
+  if core.books.size > 0 {
+    sharing_never_costs_more(core.postage, core.books.size, size)
+  }
+}
+
 // Removes a copy. That raises the others' shares of postage, so it also removes each book that goes
 // over its top price, and so on until the rest fit. Returns all the books that left.
 pub fn Parcel.remove(edit self, listing: ListingId) -> List<Book> {
@@ -141,6 +162,11 @@ pub fn Parcel.remove(edit self, listing: ListingId) -> List<Book> {
   // Any other book that left couldn't be put back.
   claim every book in result {
     book.listing == listing or not book.fits(@postage, @books.size + 1)
+  }
+
+  // Books that could be a parcel by themselves all stay, unless one of them has that copy.
+  claim every core: Parcel {
+    if (old self).contains(core) and core.lacks(listing) { @contains(core) }
   }
 
   // No other book leaves if the parcel can spare the one with that copy.
@@ -171,7 +197,21 @@ pub fn Parcel.remove(edit self, listing: ListingId) -> List<Book> {
       book.listing == listing or not book.fits(@postage, @books.size + 1)
     }
 
+    invariant every core: Parcel {
+      if (old self).contains(core) and core.lacks(listing) {
+        every book in core.books { @books.has(book) }
+      }
+    }
+
     size = @books.size
+    prove every core: Parcel {
+      if (old self).contains(core) and core.lacks(listing) {
+        every book in core.books { book.fits(@postage, size) }
+      }
+    } by {
+      core_fits(core, @books, size)
+    }
+
     removed.extend(@books.filter(book => not book.fits(@postage, size)))
     @books.retain(book => book.fits(@postage, size))
     prove @books.size < size

@@ -1,16 +1,27 @@
 // The spec's promises, said of a market as it was given and an outcome as it's returned. They're
 // only for claims, and they use none of the code that settles a day. Sums are in cents.
 import time
-import ./market { Buyer, Listing, Market, Request }
+import ./market { Buyer, HeldParcel, Listing, Market, Request, cents_held }
 import ./outcome { Line, Outcome, Shipment }
 import ./postage { Postage }
 
 pub spec fn keeps_promises(market: Market, outcome: Outcome) -> Bool {
-  market.has_distinct_ids()
-    and sells_nothing_twice(outcome.parcels())
-    and has_one_parcel_per_seller(outcome.parcels())
-    and (every shipment in outcome.parcels() { is_fair(market, shipment) })
-    and keeps_budgets(market, outcome.parcels())
+  parcels = outcome.parcels()
+  has_distinct_ids(market)
+    and sells_nothing_twice(parcels)
+    and has_one_parcel_per_seller(parcels)
+    and (every shipment in parcels { is_fair(market, shipment) })
+    and keeps_budgets(market, parcels)
+    and (every shipment in outcome.shipments { shipment.ships <= market.date })
+    and every shipment in outcome.held { shipment.ships > market.date }
+}
+
+// An id names just one record, even counting the held books.
+pub spec fn has_distinct_ids(market: Market) -> Bool {
+  market.sellers.all_distinct(seller => seller.id)
+    and market.buyers.all_distinct(buyer => buyer.id)
+    and market.all_listings().all_distinct(listing => listing.id)
+    and market.all_requests().all_distinct(request => request.id)
 }
 
 // A copy goes to one buyer, and a request gets at most one copy.
@@ -35,22 +46,53 @@ pub spec fn share_nothing(a: Shipment, b: Shipment) -> Bool {
 
 spec fn are_apart(a: Line, b: Line) -> Bool { a.listing != b.listing and a.request != b.request }
 
-// A buyer never pays one seller's first-book postage twice.
+// A buyer never pays one seller's first-book postage twice on one month's parcels.
 pub spec fn has_one_parcel_per_seller(shipments: [Shipment]) -> Bool {
   every later in 0..shipments.size {
     every earlier in 0..later {
       shipments[earlier].buyer != shipments[later].buyer
         or shipments[earlier].seller != shipments[later].seller
+        or shipments[earlier].ships.year_month() != shipments[later].ships.year_month()
     }
   }
 }
 
-// The parcel is charged at its seller's rates, and each line is one of the seller's copies, which
-// fills one of the buyer's requests.
+// The parcel is on the right terms, and each line is one of the seller's copies, which fills one of
+// the buyer's requests.
 pub spec fn is_fair(market: Market, shipment: Shipment) -> Bool {
-  (any seller in market.sellers {
-    seller.id == shipment.seller and adds_up(shipment, seller.postage)
-  }) and every line in shipment.lines { is_asked_for(market, shipment, line) }
+  is_on_terms(market, shipment) and every line in shipment.lines {
+    is_asked_for(market.all_listings(), market.all_requests(), shipment, line)
+  }
+}
+
+// A held parcel keeps its date and its rates. Any other is this month's, at its seller's rates.
+pub spec fn is_on_terms(market: Market, shipment: Shipment) -> Bool {
+  if any held in market.held { continues(shipment, held) } {
+    any held in market.held {
+      continues(shipment, held) and shipment.ships == held.ships and adds_up(shipment, held.postage)
+    }
+  } else {
+    shipment.ships.year_month() == market.date.year_month() and any seller in market.sellers {
+      seller.id == shipment.seller and adds_up(shipment, seller.postage)
+    }
+  }
+}
+
+pub spec fn continues(shipment: Shipment, held: HeldParcel) -> Bool {
+  shipment.buyer == held.buyer
+    and shipment.seller == held.seller
+    and shipment.ships.year_month() == held.ships.year_month()
+}
+
+// Each of the held parcel's books is still in it, for the same request.
+pub spec fn is_kept(held: HeldParcel, shipments: [Shipment]) -> Bool {
+  any shipment in shipments {
+    continues(shipment, held) and shipment.ships == held.ships and every book in held.books {
+      any line in shipment.lines {
+        line.listing == book.listing.id and line.request == book.request.id
+      }
+    }
+  }
 }
 
 // The shares are even to within a cent, and the buyer is billed for the lines and nothing else.
@@ -67,9 +109,14 @@ pub spec fn adds_up(shipment: Shipment, rates: Postage) -> Bool {
     }
 }
 
-pub spec fn is_asked_for(market: Market, shipment: Shipment, line: Line) -> Bool {
-  any request in market.requests {
-    any listing in market.listings { fills(shipment, line, request, listing) }
+pub spec fn is_asked_for(
+  listings: [Listing],
+  requests: [Request],
+  shipment: Shipment,
+  line: Line,
+) -> Bool {
+  any request in requests {
+    any listing in listings { fills(shipment, line, request, listing) }
   }
 }
 
@@ -85,41 +132,86 @@ pub spec fn fills(shipment: Shipment, line: Line, request: Request, listing: Lis
     and listing.price.units + line.postage_share.units <= request.top_price.units
 }
 
-// A buyer who is billed at all is still within their budget for the month.
+// A buyer whose spending for the month rises at all is still within their budget.
 pub spec fn keeps_budgets(market: Market, shipments: [Shipment]) -> Bool {
+  month = market.date.year_month()
   every buyer in market.buyers {
-    bill = billed(shipments, buyer.id)
-    bill == 0 or buyer.cents_spent(market.date.year_month()) + bill <= buyer.monthly_budget.units
+    rise = billed(shipments, buyer.id, month) - cents_held(market.held, buyer.id, month)
+    rise <= 0 or buyer.cents_spent(month) + rise <= buyer.monthly_budget.units
   }
 }
 
-pub spec fn billed(shipments: [Shipment], buyer: Text) -> Int {
-  shipments.sum(shipment => if shipment.buyer == buyer { shipment.total.units } else { 0 })
+pub spec fn billed(shipments: [Shipment], buyer: Text, month: time.YearMonth) -> Int {
+  shipments.sum(shipment => cents_for(shipment, buyer, month))
 }
 
-// The next day starts on the same terms. Each buyer has spent what they were billed, and nothing
-// that has been sold or filled is left.
-pub spec fn carries_over(market: Market, shipments: [Shipment], next: Market) -> Bool {
+pub spec fn cents_for(shipment: Shipment, buyer: Text, month: time.YearMonth) -> Int {
+  if shipment.buyer == buyer and shipment.ships.year_month() == month {
+    shipment.total.units
+  } else {
+    0
+  }
+}
+
+// The next day starts on the same terms. Each buyer has spent what they were billed, nothing that
+// has been sold or filled is on the market, and just the parcels that didn't ship are held.
+pub spec fn carries_over(market: Market, outcome: Outcome, next: Market) -> Bool {
   (next.date, next.contested_limit) == (market.date, market.contested_limit)
     and next.sellers == market.sellers
     and next.buyers.size == market.buyers.size
     and (every at, buyer in market.buyers {
-      has_paid(buyer, next.buyers[at], market.date.year_month(), billed(shipments, buyer.id))
+      has_paid(buyer, next.buyers[at], market.held, outcome.parcels())
     })
-    and (every listing in next.listings { market.listings.has(listing) })
-    and (every request in next.requests { market.requests.has(request) })
-    and every shipment in shipments {
+    and (every listing in next.listings { market.all_listings().has(listing) })
+    and (every request in next.requests { market.all_requests().has(request) })
+    and (every shipment in outcome.parcels() {
       every line in shipment.lines { is_left_out(line, next) }
-    }
+    })
+    and are_held_as(outcome.held, next.held, market.all_listings(), market.all_requests())
 }
 
-// Only one month's spending has changed.
-pub spec fn has_paid(before: Buyer, after: Buyer, paid_in: time.YearMonth, bill: Int) -> Bool {
-  after.id == before.id
-    and after.monthly_budget == before.monthly_budget
-    and every month: time.YearMonth {
-      after.cents_spent(month)
-        == before.cents_spent(month) + if month == paid_in { bill } else { 0 }
+// In each month's spending, the parcels as they are now replace those that were held. So over all
+// its days, a parcel adds just its final total, to the month of its date.
+pub spec fn has_paid(
+  before: Buyer,
+  after: Buyer,
+  held: [HeldParcel],
+  shipments: [Shipment],
+) -> Bool {
+  after.has_terms_of(before) and every month: time.YearMonth {
+    after.cents_spent(month)
+      == before.cents_spent(month)
+        - cents_held(held, before.id, month)
+        + billed(shipments, before.id, month)
+  }
+}
+
+pub spec fn are_held_as(
+  shipments: [Shipment],
+  held: [HeldParcel],
+  listings: [Listing],
+  requests: [Request],
+) -> Bool {
+  held.size == shipments.size
+    and every at, parcel in held { is_held_as(shipments[at], parcel, listings, requests) }
+}
+
+// The held parcel is that shipment, with the market's own records for its lines.
+pub spec fn is_held_as(
+  shipment: Shipment,
+  held: HeldParcel,
+  listings: [Listing],
+  requests: [Request],
+) -> Bool {
+  (held.buyer, held.seller, held.ships) == (shipment.buyer, shipment.seller, shipment.ships)
+    and held.exact_total() == shipment.total.units
+    and adds_up(shipment, held.postage)
+    and held.books.size == shipment.lines.size
+    and every at, book in held.books {
+      line = shipment.lines[at]
+      (book.listing.id, book.request.id, book.sold) == (line.listing, line.request, line.sold)
+        and listings.has(book.listing)
+        and requests.has(book.request)
     }
 }
 

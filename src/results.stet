@@ -12,136 +12,99 @@ pub fn Settlement.outcome(self) -> Outcome {
     every line in shipment.lines { not @has_withdrawn(line.listing) }
   }
 
-  claim @is_shown_by(result.parcels())
+  // A held parcel keeps all its books and its date, unless one of those copies has been withdrawn.
+  claim every market: Market {
+    if @is_of(market) {
+      every held in market.held {
+        promises.is_kept(held, result.parcels())
+          or any book in held.books { @has_withdrawn(book.listing.id) }
+      }
+    }
+  }
 
-  var shipments = @shipments()
-  held = shipments.filter(parcel => not @is_due(parcel.ships))
-  shipments.retain(parcel => @is_due(parcel.ships))
-  proof ledger_keeps_promises(self, shipments + held)
+  claim @is_shown_by(result.parcels())
+  claim every shipment in result.parcels() {
+    every line in shipment.lines {
+      any sale: Sale { @is_line_of(sale, line) }
+    }
+  }
+
+  claim @shows(@places(due: false), result.held)
+
+  (due, later) = (@places(due: true), @places(due: false))
+  outcome = Outcome {
+    shipments: @shipments(due),
+    held: @shipments(later),
+    misses: @misses(),
+    unsold: @unsold(),
+  }
+
+  proof shows_every_parcel(self, due, later, outcome)
+  proof ledger_keeps_promises(self, outcome.parcels())
+  proof ledger_keeps_holds(self, outcome.parcels())
+  outcome
+}
+
+fn Settlement.unsold(self) -> List<Text> {
   var unsold = List<Text>()
   for id: ListingId, listing in @catalog.market.listings {
     if @is_unsold(id) { unsold.push(listing.id) }
   }
 
-  Outcome { shipments, held, misses: @misses(), unsold }
+  unsold
 }
 
-fn Settlement.is_due(self, ships: time.Date) -> Bool { ships <= @date() }
+// Where a parcel is in the ledger.
+data Place { buyer: BuyerId, slot: Slot }
 
-proof fn ledger_keeps_promises(settlement: Settlement, shipments: [Shipment]) {
-  require settlement.is_shown_by(shipments)
-  claim promises.sells_nothing_twice(shipments)
-  claim promises.keeps_budgets(settlement.catalog.market, shipments)
-  claim every market: Market {
-    if settlement.is_of(market) {
-      market.has_distinct_ids()
-        and every shipment in shipments { promises.is_fair(market, shipment) }
-    }
-  }
+fn Settlement.parcel(self, place: Place) -> read Parcel {
+  @ledger.account(place.buyer).parcels[place.slot]
 }
 
-// Each shipment is a different one of the ledger's parcels, and they add up to the buyers' bills.
-spec fn Settlement.is_shown_by(self, shipments: [Shipment]) -> Bool {
-  promises.has_one_parcel_per_seller(shipments)
-    and (every shipment in shipments { @is_sent(shipment) })
-    and every at, buyer in @catalog.market.buyers {
-      promises.billed(shipments, buyer.id) == @ledger.accounts[at].bill.units
-    }
+fn Settlement.is_due(self, place: Place) -> Bool {
+  @catalog.ships(place.buyer, place.slot) <= @date()
 }
 
-// The shipment is fair, and each of its lines is a different one of the ledger's sales.
-spec fn Settlement.is_sent(self, shipment: Shipment) -> Bool {
-  opaque
-  promises.is_fair(@catalog.market, shipment)
-    and promises.repeats_nothing(shipment.lines)
-    and every line in shipment.lines {
-      any sale: Sale { @is_line_of(sale, shipment, line) }
-    }
-}
+// The parcels that ship today, or else those that don't. They're by buyer, seller and then month.
+fn Settlement.places(self, due: Bool) -> List<Place> {
+  claim @are_places(result, due)
 
-spec fn Settlement.is_line_of(self, sale: Sale, shipment: Shipment, line: Line) -> Bool {
-  market = @catalog.market
-  @ledger.has(sale)
-    and market.requests[sale.book.request].id == line.request
-    and market.listings[sale.book.listing].id == line.listing
-    and market.buyers[sale.buyer].id == shipment.buyer
-    and market.sellers[sale.slot.seller].id == shipment.seller
-}
-
-fn Settlement.shipments(self) -> List<Shipment> {
-  claim @is_shown_by(result)
-
-  var shipments = List<Shipment>()
+  var places = List<Place>()
   for buyer: BuyerId, _ in @catalog.market.buyers {
-    invariant promises.has_one_parcel_per_seller(shipments)
-    invariant every shipment in shipments { @is_sent(shipment) }
-    invariant every at, other in @catalog.market.buyers {
-      if at < Int(buyer) {
-        promises.billed(shipments, other.id) == @ledger.accounts[at].bill.units
-      } else {
-        every shipment in shipments { shipment.buyer != other.id }
-      }
+    invariant places.all_distinct(place => place)
+    invariant every place: Place {
+      places.has(place) == (@has_books(place) and Int(place.buyer) < Int(buyer))
     }
 
-    shipments.append(@shipments_to(buyer))
+    places.append(@places_of(buyer))
   }
 
-  shipments
+  places.filter(place => @is_due(place) == due)
 }
 
-fn Settlement.shipments_to(self, buyer: BuyerId) -> List<Shipment> {
-  claim every shipment in result {
-    @is_sent(shipment) and shipment.buyer == @catalog.market.buyers[buyer].id
+fn Settlement.places_of(self, buyer: BuyerId) -> List<Place> {
+  claim result.all_distinct(place => place)
+  claim every place: Place {
+    result.has(place) == (@has_books(place) and place.buyer == buyer)
   }
-
-  claim promises.has_one_parcel_per_seller(result)
-  claim result.sum(shipment => shipment.total.units) == @ledger.accounts[Int(buyer)].bill.units
 
   parcels = @ledger.account(buyer).parcels
-  slots = slots_in_order(parcels)
-  spec cents = parcels.values().sum(parcel => parcel.exact_total())
-  prove parcels.keys().map(slot => cents_from(parcels, slot))
-    == parcels.values().map(parcel => parcel.exact_total())
-  prove parcels.keys().sum(slot => cents_from(parcels, slot)) == cents
-  prove slots.sum(slot => cents_from(parcels, slot)) == cents
-  var shipments = List<Shipment>()
-  for at, slot in slots {
-    invariant shipments.sum(shipment => shipment.total.units)
-      == slots[..at].sum(done => cents_from(parcels, done))
-    invariant every shipment in shipments {
-      @is_sent(shipment) and shipment.buyer == @catalog.market.buyers[buyer].id
-    }
-
-    invariant every shipment in shipments {
-      any done in slots[..at] {
-        @catalog.market.sellers.get(Int(done.seller))?.id == shipment.seller
-      }
-    }
-
-    invariant promises.has_one_parcel_per_seller(shipments)
-
-    parcel = parcels[slot]
-    if not parcel.books.is_empty() { shipments.push(@shipment(buyer, slot, parcel)) }
-  }
-
-  shipments
+  slots = parcels.keys().filter(slot => not parcels[slot].books.is_empty())
+  slots.sorted_by(slot => (slot.seller, slot.month)).map(slot => Place { buyer, slot })
 }
 
-fn slots_in_order(parcels: Map<Slot, Parcel>) -> List<Slot> {
-  parcels.keys().sorted_by(slot => (slot.seller, slot.month))
+fn Settlement.shipments(self, places: [Place]) -> List<Shipment> {
+  proved require every place in places { @has_books(place) }
+  claim @shows(places, result)
+
+  places.map(place => @shipment(place))
 }
 
-spec fn cents_from(parcels: Map<Slot, Parcel>, slot: Slot) -> Int {
-  if parcels.get(slot) is some(parcel) { parcel.exact_total() } else { 0 }
-}
+fn Settlement.shipment(self, place: Place) -> Shipment {
+  proved require @has_books(place)
+  claim @is_shipment_of(place, result)
 
-fn Settlement.shipment(self, buyer: BuyerId, slot: Slot, parcel: Parcel) -> Shipment {
-  proved require Int(buyer) < @ledger.accounts.size
-  proved require @ledger.accounts[Int(buyer)].parcels.get(slot) == parcel and parcel.books.size > 0
-  claim @is_sent(result) and result.total.units == parcel.exact_total()
-  claim result.buyer == @catalog.market.buyers[buyer].id
-  claim result.seller == @catalog.market.sellers[slot.seller].id
-
+  (buyer, slot, parcel) = (place.buyer, place.slot, @parcel(place))
   shares = parcel.shares()
   lines = List.filled_by(parcel.books.size, at => Line {
     request: @catalog.request(parcel.books[at].request).id,
@@ -162,7 +125,7 @@ fn Settlement.shipment(self, buyer: BuyerId, slot: Slot, parcel: Parcel) -> Ship
 
   prove every book in parcel.books { @ledger.has(Sale { buyer, slot, book }) }
   prove every at, line in shipment.lines {
-    @is_line_of(Sale { buyer, slot, book: parcel.books[at] }, shipment, line)
+    @is_line_of(Sale { buyer, slot, book: parcel.books[at] }, line)
   }
 
   prove every at, line in shipment.lines {
@@ -179,7 +142,6 @@ fn Settlement.shipment(self, buyer: BuyerId, slot: Slot, parcel: Parcel) -> Ship
   prove shipment.lines.map(line => line.postage_share) == shares
   prove shipment.lines.map(line => line.price.units) == parcel.books.map(book => book.price.units)
   prove promises.adds_up(shipment, parcel.postage)
-  prove promises.is_fair(@catalog.market, shipment)
   prove promises.repeats_nothing(shipment.lines)
   shipment
 }
@@ -191,7 +153,7 @@ pub fn Settlement.leftovers(self) -> Market {
   // Each buyer has spent just what the outcome bills them, and nothing in its parcels comes back.
   claim if @outcome() returns outcome {
     every market: Market {
-      if @is_of(market) { promises.carries_over(market, outcome.parcels(), result) }
+      if @is_of(market) { promises.carries_over(market, outcome, result) }
     }
   }
 
@@ -219,24 +181,55 @@ pub fn Settlement.leftovers(self) -> Market {
     if @ledger.sale_to(id) is none { requests.push(request) }
   }
 
-  Market { ..@catalog.market, buyers: @billed_buyers(), listings, requests, held: @held_parcels() }
+  places = @places(due: false)
+  held = @held_parcels(places)
+  prove if @outcome() returns outcome { @shows(places, outcome.held) }
+  next = Market { ..@catalog.market, buyers: @billed_buyers(), listings, requests, held }
+  prove every sale: Sale, line: Line {
+    if @is_line_of(sale, line) { promises.is_left_out(line, next) }
+  }
+
+  prove if @outcome() returns outcome {
+    promises.are_held_as(
+      outcome.held, next.held, @catalog.market.listings, @catalog.market.requests,
+    )
+  }
+
+  prove every market: Market, shipments: List<Shipment> {
+    if @is_of(market)
+        and promises.are_held_as(
+          shipments, next.held, @catalog.market.listings, @catalog.market.requests,
+        ) {
+      promises.are_held_as(shipments, next.held, market.all_listings(), market.all_requests())
+    }
+  } by {
+    reordering_keeps_held(shipments, next.held, @catalog.market, market)
+  }
+
+  next
 }
 
-fn Settlement.held_parcels(self) -> List<HeldParcel> {
-  var held = List<HeldParcel>()
-  for buyer: BuyerId, _ in @catalog.market.buyers {
-    parcels = @ledger.account(buyer).parcels
-    for slot in slots_in_order(parcels) {
-      if parcels[slot].books.is_empty() or @is_due(@catalog.ships(buyer, slot)) { continue }
-      held.push(@held_parcel(buyer, slot, parcels[slot]))
+fn Settlement.held_parcels(self, places: [Place]) -> List<HeldParcel> {
+  proved require every place in places { @has_books(place) }
+  claim every shipments: List<Shipment> {
+    if @shows(places, shipments) {
+      promises.are_held_as(shipments, result, @catalog.market.listings, @catalog.market.requests)
     }
   }
 
-  held
+  places.map(place => @held_parcel(place))
 }
 
-fn Settlement.held_parcel(self, buyer: BuyerId, slot: Slot, parcel: Parcel) -> HeldParcel {
-  HeldParcel {
+fn Settlement.held_parcel(self, place: Place) -> HeldParcel {
+  proved require @has_books(place)
+  claim every shipment: Shipment {
+    if @is_shipment_of(place, shipment) {
+      promises.is_held_as(shipment, result, @catalog.market.listings, @catalog.market.requests)
+    }
+  }
+
+  (buyer, slot, parcel) = (place.buyer, place.slot, @parcel(place))
+  held = HeldParcel {
     buyer: @catalog.market.buyers[buyer].id,
     seller: @catalog.market.sellers[slot.seller].id,
     ships: @catalog.ships(buyer, slot),
@@ -247,24 +240,34 @@ fn Settlement.held_parcel(self, buyer: BuyerId, slot: Slot, parcel: Parcel) -> H
       sold: @catalog.date_sold(book),
     }),
   }
+
+  prove every book in parcel.books { @ledger.has(Sale { buyer, slot, book }) }
+  prove held.books.map(book => book.listing.price.units)
+    == parcel.books.map(book => book.price.units)
+  prove held.exact_total() == parcel.exact_total()
+  held
 }
 
 fn Settlement.billed_buyers(self) -> List<Buyer> {
   claim result.size == @catalog.market.buyers.size
   claim every at, buyer in @catalog.market.buyers {
-    promises.has_paid(
-      buyer,
-      result[at],
-      @catalog.market.date.year_month(),
-      @ledger.accounts[at].bill.units,
-    )
+    result[at].has_terms_of(buyer) and every month: time.YearMonth {
+      result[at].cents_spent(month)
+        == buyer.cents_spent(month) + cents_in(@ledger.accounts[at].parcels, month)
+    }
   }
 
   // The catalog's buyers have had their held parcels refunded, so each is charged in full.
   var buyers = @catalog.market.buyers
-  for at, edit buyer in buyers {
-    for slot, parcel in @ledger.accounts[at].parcels { buyer.spend(slot.month, parcel.total()) }
+  for at, edit buyer in buyers { charge(edit buyer, @ledger.accounts[at].parcels) }
+  buyers
+}
+
+fn charge(edit buyer: Buyer, parcels: Map<Slot, Parcel>) {
+  claim buyer.has_terms_of(old buyer)
+  claim every month: time.YearMonth {
+    buyer.cents_spent(month) == (old buyer).cents_spent(month) + cents_in(parcels, month)
   }
 
-  buyers
+  for slot, parcel in parcels { buyer.spend(slot.month, parcel.total()) }
 }

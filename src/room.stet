@@ -14,6 +14,7 @@ fn Settlement.fill_by_making_room(edit self, request: RequestId) -> List<Book>? 
   var lost = try @books_in_the_way(request)
   for book in lost {
     invariant @ledger.sale_to(request) is none
+    invariant every other in lost { not @is_held(other.listing) }
 
     _ = @take_back(book.listing)
   }
@@ -26,6 +27,10 @@ fn Settlement.fill_by_making_room(edit self, request: RequestId) -> List<Book>? 
 
 // The books of the buyer's newer requests, if this one could buy a copy by itself without them.
 fn Settlement.books_in_the_way(self, request: RequestId) -> List<Book>? {
+  claim if result is some(books) {
+    every book in books { not @is_held(book.listing) }
+  }
+
   buyer = @catalog.buyer_of[request]
   account = @ledger.account(buyer)
   if account.parcels.all((_, parcel) => parcel.books.all(book => @outranks(book, request))) {
@@ -33,6 +38,10 @@ fn Settlement.books_in_the_way(self, request: RequestId) -> List<Book>? {
   }
 
   (rest, given_up) = account.keeping(book => @outranks(book, request))
+  prove every book in given_up {
+    not book.is_held and any slot: Slot { @ledger.has(Sale { buyer, slot, book }) }
+  }
+
   freed = Set.of(given_up.map(book => book.listing))
   for listing in @demand.by_request[request] {
     (book, slot) = (@book(request, listing), @catalog.slot_for(listing))

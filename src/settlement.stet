@@ -2,15 +2,16 @@
 //
 // This module chooses, and proves that the ledger can sell whatever it has chosen. The ledger, its
 // accounts and their parcels keep the rules about copies, budgets and top prices.
-part offers, bundles, room, swaps, misses, results, proofs/swaps
+part offers, bundles, room, swaps, misses, results, proofs/holds, proofs/swaps, proofs/results
 
 import time
-import ./account { Account, Refusal }
-import ./catalog { Catalog }
+import ./account { Account, Refusal, cents_in }
+import ./catalog { Catalog, Hold }
 import ./demand { Demand, Want, fits_alone }
 import ./ledger { Ledger, Sale }
 import ./market {
   Buyer, BuyerId, HeldBook, HeldParcel, Listing, ListingId, Market, Request, RequestId, SellerId,
+  cents_held,
 }
 import ./money { Amount }
 import ./outcome {
@@ -51,21 +52,30 @@ pub type Settlement {
       is_genuine(@catalog, @demand, sale) and not @withdrawn.has(sale.book.listing)
     }
   }
+  claim every hold in @catalog.holds {
+    @ledger.contains(hold.buyer, hold.slot, hold.parcel)
+      or any book in hold.parcel.books { @withdrawn.has(book.listing) }
+  }
 
 // The copy suits the request, and the sale has the market's own buyer, seller and prices.
 spec fn is_genuine(catalog: Catalog, demand: Demand, sale: Sale) -> Bool {
   book = sale.book
   catalog.suits(book.request, book.listing)
     and sale.buyer == catalog.buyer_of[book.request]
-    and sale.slot == catalog.slot_for(book.listing)
+    and sale.slot.seller == catalog.seller_of[book.listing]
     and book.price == catalog.market.listings[book.listing].price
     and book.top_price == catalog.market.requests[book.request].top_price
-    and demand.is_contested.get(book.listing) == book.is_contested
+    and if book.is_held {
+      catalog.hold(sale.buyer, sale.slot) is not none
+    } else {
+      sale.slot == catalog.slot_for(book.listing)
+        and demand.is_contested.get(book.listing) == book.is_contested
+    }
 }
 
 // This is the settlement of that market. No method changes that.
 pub spec fn Settlement.is_of(self, market: Market) -> Bool {
-  @catalog.market.is_reordering_of(market)
+  @catalog.market.is_unpacking_of(market)
 }
 
 // `withdraw` has taken the copy with this id. No method puts one back.
@@ -89,6 +99,7 @@ pub fn settle(take market: Market) -> Settlement {
   catalog = Catalog(market)
   ledger = open_ledger(catalog)
   demand = Demand(catalog)
+  proof held_sales_are_genuine(catalog, demand, ledger)
   var settlement = Settlement { catalog, demand, ledger }
   while settlement.play_round() {}
   settlement
@@ -96,8 +107,18 @@ pub fn settle(take market: Market) -> Settlement {
 
 // A ledger that has just the held parcels.
 fn open_ledger(catalog: Catalog) -> Ledger {
+  claim result.is_on_terms_of(catalog) and has_just(result, catalog.holds)
+
   var ledger = Ledger(catalog)
-  for _, hold in catalog.holds { ledger.restore(hold.buyer, hold.slot, hold.parcel) }
+  for at, hold in catalog.holds {
+    invariant has_restored(ledger, catalog, at)
+
+    spec before = ledger
+    proof can_restore(ledger, catalog, at)
+    ledger.restore(hold.buyer, hold.slot, hold.parcel)
+    proof restored_one_more(before, ledger, catalog, at)
+  }
+
   ledger
 }
 
@@ -116,13 +137,29 @@ pub fn Settlement.withdraw(edit self, ids: [Text]) {
   listings = ids.map(id => @catalog.find_listing(id) else fail UnknownListing { id })
   var released = List<Book>()
   for listing in listings {
-    released.append(@take_back(listing).filter(book => book.is_held))
-    @withdrawn.add(listing)
+    invariant every book in released { @ledger.sale_of(book.listing) is none }
+
+    released.append(@take_off_market(listing).filter(book => book.is_held))
   }
 
   if not released.is_empty() { @demand.release(@catalog, released, @withdrawn) }
   @promised = Set.of(@ledger.sold_listings())
   while @play_round() {}
+}
+
+// Returns all the books that left a parcel as a result.
+fn Settlement.take_off_market(edit self, listing: ListingId) -> List<Book> {
+  claim @withdrawn.has(listing)
+  claim every other in @withdrawn { other == listing or (old @withdrawn).has(other) }
+  claim every book in result { @ledger.sale_of(book.listing) is none }
+  claim every sale: Sale {
+    if @ledger.has(sale) { (old @ledger).has(sale) }
+  }
+
+  lost = @ledger.take_back(listing)
+  @withdrawn.add(listing)
+  note_pushed_out(edit @pushed_out, listing, lost)
+  lost
 }
 
 // Gives every request a turn, oldest first, and returns whether anything changed. If so, a request
@@ -190,8 +227,14 @@ fn Settlement.accept(edit self, offer: Offer) -> List<Book> {
   lost
 }
 
+// An earlier settlement sold the copy, and it's still in that parcel.
+spec fn Settlement.is_held(self, listing: ListingId) -> Bool {
+  @ledger.sale_of(listing) is some(sale) and sale.book.is_held
+}
+
 // Takes a copy out of its parcel, and returns all the books that left the parcel as a result.
 fn Settlement.take_back(edit self, listing: ListingId) -> List<Book> {
+  proved require not @is_held(listing)
   claim @ledger.sale_of(listing) is none
   claim every buyer: BuyerId {
     if Int(buyer) < @ledger.accounts.size and (old @ledger).sale_of(listing)?.buyer != buyer {
@@ -203,10 +246,14 @@ fn Settlement.take_back(edit self, listing: ListingId) -> List<Book> {
     if @ledger.has(sale) { (old @ledger).has(sale) }
   }
 
+  proof holds_lack(self, listing)
   lost = @ledger.take_back(listing)
-  for book in lost {
-    if book.listing != listing { @pushed_out.get_or_insert(want_of(book), []).push(listing) }
-  }
-
+  note_pushed_out(edit @pushed_out, listing, lost)
   lost
+}
+
+fn note_pushed_out(edit pushed_out: Map<Want, List<ListingId>>, listing: ListingId, lost: [Book]) {
+  for book in lost {
+    if book.listing != listing { pushed_out.get_or_insert(want_of(book), []).push(listing) }
+  }
 }

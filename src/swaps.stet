@@ -4,12 +4,13 @@ part of settlement
 
 // Makes the swap that saves the most, and returns whether there was one.
 fn Settlement.swap_for_cheaper(edit self, sale: Sale) -> Bool {
-  proved require @ledger.has(sale)
+  proved require @ledger.has(sale) and not sale.book.is_held
 
   book = @best_swap(sale) else return false
   slot = @catalog.slot_for(book.listing)
 
   // Other books only leave if the new copy is from the same seller, and then they go back in.
+  proof holds_lack(self, sale.book.listing)
   removed = @ledger.take_back(sale.book.listing)
   var books = removed.filter(other => other != sale.book)
   books.push(book)
@@ -66,16 +67,17 @@ spec fn is_no_worse(
   postage: Postage,
   book: Book,
 ) -> Bool {
-  held = sale.book
+  had = sale.book
   old_size = account.parcel_size(sale.slot)
   size = account.parcel_size(slot) + if slot == sale.slot { 0 } else { 1 }
   book.is_within(postage, size)
-    and (held.is_contested
+    and account.bill <= account.allowance
+    and (had.is_contested
       or not book.is_contested
       or account.contested_won < account.contested_limit)
     and account.rates(sale.slot) is some(rates)
     and book.price.units + postage.cents(size) - postage.cents(size - 1)
-      <= held.price.units + rates.cents(old_size) - rates.cents(old_size - 1)
+      <= had.price.units + rates.cents(old_size) - rates.cents(old_size - 1)
 }
 
 // How much the buyer would save by having `book` in place of the one in `sale`. It's none if they'd
@@ -87,7 +89,10 @@ fn Settlement.saving(self, sale: Sale, book: Book) -> Amount? {
 
   if not @is_unsold(book.listing) or @swapped.has(want_of(book)) { return none }
 
+  // If held parcels are over a lowered budget, any book that was bought today was free.
   account = @ledger.account(sale.buyer)
+  if account.bill > account.allowance { return none }
+
   adds_contested = book.is_contested and not sale.book.is_contested
   if adds_contested and account.contested_won == account.contested_limit { return none }
 

@@ -9,7 +9,7 @@ proof fn swap_can_be_sold(
   removed: [Book],
   book: Book,
 ) {
-  require settlement.ledger.has(sale) and settlement.can_swap(sale, book)
+  require settlement.ledger.has(sale) and not sale.book.is_held and settlement.can_swap(sale, book)
   require are_distinct(removed) and removed.has(sale.book)
   require every other in removed { settlement.ledger.has(Sale { ..sale, book: other }) }
   require settlement.catalog.slot_for(book.listing) == sale.slot
@@ -54,6 +54,7 @@ proof fn swap_is_affordable(
   postage: Postage,
   book: Book,
 ) {
+  require slot.month == before.month and sale.slot.month == before.month
   require after.has_lost(before, sale.slot, removed)
   require are_distinct(removed) and removed.has(sale.book)
   require every other in removed { before.holds(sale.slot, other) }
