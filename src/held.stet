@@ -119,7 +119,6 @@ fn number_holds(
   var holds = List<Hold>(), found = Map<(BuyerId, SellerId), Size>()
   for at, held in market.held {
     invariant holds.size == at and is_index_of(found, holds)
-    invariant every done, hold in holds { is_hold_of(hold, market.held[done], market) }
 
     hold = number(market, positions, held) catch problem { fail refusal(held, problem) }
     if found.has((hold.buyer, hold.slot.seller)) { fail refusal(held, :repeated) }

@@ -130,8 +130,6 @@ pub fn Ledger.sell(edit self, buyer: BuyerId, slot: Slot, postage: Postage, book
     if (old self).contains(to, from, core) { @contains(to, from, core) }
   }
 
-  prove has_no_repeats(books)
-  prove every book in books { not has_sale(@accounts, Sale { buyer, slot, book }) }
   record(edit @sales, edit @filled, buyer, slot, books)
   @accounts[Int(buyer)].add(slot, postage, books) catch _ {
     prove false  // Every caller proves that the account can take the books.
@@ -193,27 +191,8 @@ fn record(
   }
 
   for at, book in books {
-    invariant every done in books[..at] {
-      is_recorded(sales, filled, Sale { buyer, slot, book: done })
-    }
-
     invariant every next in books[at..] {
       not sales.has(next.listing) and not filled.has(next.request)
-    }
-
-    invariant every listing, sale in old sales { sales.get(listing) == sale }
-    invariant every request, listing in old filled { filled.get(request) == listing }
-    invariant every listing, sale in sales {
-      (old sales).get(listing) == sale
-        or (sale.book.listing == listing
-          and sale.buyer == buyer
-          and sale.slot == slot
-          and books.has(sale.book))
-    }
-
-    invariant every request, listing in filled {
-      (old filled).get(request) == listing
-        or (sales.get(listing) is some(sale) and sale.book.request == request)
     }
 
     sales[book.listing] = Sale { buyer, slot, book }

@@ -141,7 +141,6 @@ proof fn core_fits(core: Parcel, books: [Book], size: Size) {
   require size == books.size and every book in core.books { books.has(book) }
   claim every book in core.books { book.fits(core.postage, size) }
 
-  no_repeats_means_apart(core.books)
   pigeonhole(core.books, book => book, books)
   if core.books.size > 0 {
     sharing_never_costs_more(core.postage, core.books.size, size)

@@ -111,6 +111,7 @@ fn open_ledger(catalog: Catalog) -> Ledger {
 
   var ledger = Ledger(catalog)
   for at, hold in catalog.holds {
+    // Each account's bill is what its buyer has paid for the parcels so far.
     invariant has_restored(ledger, catalog, at)
 
     spec before = ledger
@@ -223,6 +224,8 @@ fn Settlement.accept(edit self, offer: Offer) -> List<Book> {
     lost.append(@take_back(book.listing))
   }
 
+  // The copies have been taken back, and no other buyer's loss fills one of these requests.
+  prove every book in offer.books { @ledger.is_free(book) }
   @ledger.sell(offer.buyer, offer.slot, @catalog.postage(offer.buyer, offer.slot), offer.books)
   lost
 }

@@ -14,6 +14,9 @@ fn Settlement.swap_for_cheaper(edit self, sale: Sale) -> Bool {
   removed = @ledger.take_back(sale.book.listing)
   var books = removed.filter(other => other != sale.book)
   books.push(book)
+
+  // The old book's request is waiting again, and the new copy is still unsold.
+  prove @ledger.is_free(book)
   proof swap_can_be_sold(old self, @ledger, sale, removed, book)
   @ledger.sell(sale.buyer, slot, @catalog.postage(sale.buyer, slot), books)
   @swapped.add(want_of(book))

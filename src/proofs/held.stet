@@ -31,17 +31,6 @@ proof fn held_books_are_apart(market: Market, given: Market) {
     and is_permutation(market.requests, given.all_requests())
   claim are_apart(given.held) and every held in given.held { is_among(held, market) }
 
-  spec books = given.held_books()
-  prove given.all_requests().all_distinct(request => request.id)
-  prove every at, book in books {
-    given.all_listings()[at] == book.listing and given.all_requests()[at] == book.request
-  }
-
-  prove are_different(books)
-  prove every book in books {
-    market.listings.has(book.listing) and market.requests.has(book.request)
-  }
-
   split_into_parcels(given.held)
 }
 
@@ -55,17 +44,5 @@ proof fn split_into_parcels(held: [HeldParcel]) {
     are_different(parcel.books) and every book in parcel.books { books.has(book) }
   }
 
-  if held.last() is some(last) {
-    spec rest = held[..held.size - 1]
-    spec earlier = rest.flat_map(parcel => parcel.books)
-    prove books == earlier + last.books
-    prove are_different(earlier) and are_different(last.books)
-    prove every a in earlier {
-      every b in last.books {
-        a.listing.id != b.listing.id and a.request.id != b.request.id
-      }
-    }
-
-    split_into_parcels(rest)
-  }
+  if held.size > 0 { split_into_parcels(held[..held.size - 1]) }
 }

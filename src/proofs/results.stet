@@ -95,9 +95,6 @@ proof fn shows_every_parcel(
   require settlement.shows(due, outcome.shipments) and settlement.shows(later, outcome.held)
   claim settlement.is_shown_by(outcome.parcels())
 
-  prove settlement.has_parcels_at(due + later)
-  prove settlement.shows(due + later, outcome.parcels())
-
   shows_all(settlement, due + later, outcome.parcels())
 }
 
@@ -159,9 +156,7 @@ proof fn bills_agree(
     }
   }
 
-  prove every slot in own { filled.has(slot) }
   prove every slot in filled { places.has(Place { buyer: owner, slot }) }
-  prove every slot in filled { own.has(slot) }
   same_slots(own, filled)
   prove filled.sum(slot => cents_from(parcels, slot, month))
     == parcels.keys().sum(slot => cents_from(parcels, slot, month))
@@ -220,7 +215,6 @@ proof fn parcel_is_fair(settlement: Settlement, market: Market, place: Place, sh
   claim promises.is_fair(market, shipment)
 
   spec catalog = settlement.catalog
-  prove promises.adds_up(shipment, catalog.postage(place.buyer, place.slot))
   prove every at, held in market.held {
     promises.continues(shipment, held)
       == (catalog.holds[at].buyer == place.buyer and catalog.holds[at].slot == place.slot)
@@ -301,10 +295,6 @@ proof fn same_slots(a: [Slot], b: [Slot]) {
   require a.all_distinct(slot => slot) and b.all_distinct(slot => slot)
   require (every slot in a { b.has(slot) }) and every slot in b { a.has(slot) }
   claim is_permutation(a, b)
-
-  prove every slot in a { a.count_of(slot) == 1 }
-  prove every slot in b { b.count_of(slot) == 1 }
-  prove every slot: Slot { a.count_of(slot) == b.count_of(slot) }
 }
 
 proof fn reordering_keeps_held(
@@ -316,6 +306,4 @@ proof fn reordering_keeps_held(
   require market.is_unpacking_of(given)
   require promises.are_held_as(shipments, held, market.listings, market.requests)
   claim promises.are_held_as(shipments, held, given.all_listings(), given.all_requests())
-
-  prove every request in market.requests { given.all_requests().has(request) }
 }
