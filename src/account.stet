@@ -92,7 +92,7 @@ pub spec fn Account.can_take(self, slot: Slot, postage: Postage, books: [Book]) 
 
 // Returns how much these books would add to the bill, or fails if the buyer can't take them all.
 pub fn Account.quote(self, slot: Slot, postage: Postage, books: [Book]) -> Amount {
-  require slot.month == @month
+  proved require slot.month == @month
   claim succeeds == @can_take(slot, postage, books)
 
   empty = Parcel(postage)
@@ -159,6 +159,7 @@ pub fn Account.restore(edit self, slot: Slot, parcel: Parcel) {
 // The account as it would be with only the books that `stays` picks, and the books that would go. A
 // parcel is kept whole if those books would be over their top prices without the others.
 pub fn Account.keeping(self, stays: fn(Book) -> Bool) -> (Account, List<Book>) {
+  claim result.0.month == @month
   claim every book in result.1 {
     not stays(book) and any slot: Slot { @holds(slot, book) }
   }
@@ -169,7 +170,7 @@ pub fn Account.keeping(self, stays: fn(Book) -> Bool) -> (Account, List<Book>) {
     == @parcels.values().map(parcel => count_contested(parcel.books))
   prove slots.sum(slot => contested_in(@parcels, slot)) == @contested_won
   for at, slot in slots {
-    invariant rest.contested_limit == @contested_limit
+    invariant rest.has_limits_of(self)
     invariant rest.contested_won <= slots[..at].sum(done => contested_in(@parcels, done))
     invariant every book in given_up {
       not stays(book) and any from: Slot { @holds(from, book) }

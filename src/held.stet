@@ -170,11 +170,13 @@ fn number(market: Market, positions: Positions, held: HeldParcel) -> Hold {
   prove are_distinct(books)
   prove books.map(book => book.price.units) == oldest_first.map(book => book.listing.price.units)
   prove books.sum(book => book.price.units) == held.books.sum(book => book.listing.price.units)
+  var parcel = Parcel(held.postage)
+  parcel.add(books)
   Hold {
     buyer: BuyerId.at(market.buyers, buyer),
     slot: Slot { seller: SellerId.at(market.sellers, seller), month: held.ships.year_month() },
     ships: held.ships,
-    parcel: Parcel.of(held.postage, books) else panic("each book was checked above"),
+    parcel,
   }
 }
 
@@ -194,7 +196,11 @@ fn number_book(market: Market, positions: Positions, book: HeldBook) -> Book {
 }
 
 fn check_book(held: HeldParcel, book: HeldBook, today: time.Date) {
-  claim if succeeds { held.can_have(book) }
+  require held.books.size > 0
+  claim if succeeds {
+    held.can_have(book)
+      and book.listing.price + held.postage.largest_share(held.books.size) <= book.request.top_price
+  }
 
   (listing, request) = (book.listing, book.request)
   if request.buyer != held.buyer { fail BadParcel.other_buyer(request.id) }
