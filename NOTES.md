@@ -5,7 +5,7 @@
   since it's only dropped if it ends the day empty. So a replacement from that seller goes in it.
 - **Is a held copy contested once it's pushed out?** We judge it as if it had been listed that morning,
   with the requests that lost held books among its rivals. The day's own copies stay as they were
-  marked, so those requests can take unsold ones that no limit protects from each other.
+  marked, so an unsold one isn't contested just because two such requests now want it.
 - **Who is told that a held copy was withdrawn?** Only the request that had it. To the others, it was
   never listed.
 

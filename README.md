@@ -2,8 +2,8 @@
 
 A library that shares a day's newly listed secondhand books among buyers' standing requests, and a
 small command that drives it. It serves the oldest requests first, limits how many contested copies
-one buyer wins, combines books into parcels to save postage, and explains each miss.
-[NOTES.md](NOTES.md) has the detailed rules.
+one buyer wins, combines books into parcels to save postage, holds those open for later books, and
+explains each miss. [NOTES.md](NOTES.md) has the detailed rules.
 
 ## The command
 
@@ -12,6 +12,7 @@ one buyer wins, combines books into parcels to save postage, and explains each m
     tmp/main examples/day.json --withdraw L4      # the same, after L4's parcel has lost it
     tmp/main examples/day.json --print json       # the same as the first, for another program
     tmp/main examples/day.json --print leftovers  # the market to start the next day from
+    tmp/main examples/held.json                   # a day that starts with a held parcel
 
 The first of those prints, in part:
 
@@ -24,11 +25,21 @@ The first of those prints, in part:
       R3 (bo): L1 went to an older request
       R7 (bo): getting L5 would add 33.50, with 31.00 left in the month's budget
 
-[examples/day.json](examples/day.json) shows every field of the input, and only `spent` is optional.
+If a buyer and a seller both give `hold_days`, from 0 to 30, a parcel waits for the smaller number of
+days, or until the month ends, and later books join it. The last command above prints, in part:
+
+    Held:
+      attic to ann: 2 books, 35.00 including 5.00 postage, ships 2027-01-15
+        R1 gets L1 for 20.00 + 2.50, sold 2027-01-08
+        R2 gets L2 for 10.00 + 2.50
+
+[examples/held.json](examples/held.json) shows every field of the input. Only `spent`, `hold_days`
+and `held` are optional, and the leftovers fill in `spent` and `held`.
 The conditions are `poor`, `fair`, `good`, `very_good`, `near_fine`, `fine` and `as_new`. With no
 file, the command reads standard input. It saves nothing, so to go on to the next day, take the
 leftovers, set `date`, and add the new listings and requests. For a further withdrawal on the same
-day, run it again with all of that day's withdrawals, in the order that they happened.
+day, run it again with all of that day's withdrawals, in the order that they happened. A held copy
+can be withdrawn in any settlement, up to the one that ships it.
 
 It exits with 1 for a bad market or an unknown listing, 2 for a bad option or an unreadable file,
 and 3 if its output was lost.
@@ -51,42 +62,51 @@ fn main() {
 }
 ```
 
-A day of 200,000 requests and 100,000 listings takes about 2 seconds and 230 MB. The time grows with
+A day of 200,000 requests and 100,000 listings takes about 2 seconds and 250 MB. The time grows with
 the number of requests times the copies that suit each, so 4,000 requests for 2,000 copies of just
-three editions take about as long. Each withdrawal adds about a fifth of a second to the larger day.
+three editions take about as long. Each withdrawal adds about a fifth of a second to the larger day,
+or nearly a second if it takes a held book out of its parcel.
 
 ## What's proved and what's tested
 
 These are **proved** of what `outcome` returns, for any market that `settle` accepts and after any
-withdrawals. [src/promises.stet](src/promises.stet) states them in terms of that market.
+withdrawals. [src/promises.stet](src/promises.stet) states them in terms of that market, and
+they cover the held parcels as well as those that ship.
 
 - A copy goes to one buyer, and a request gets at most one copy. A withdrawn copy goes to nobody.
 - A buyer gets only an edition that their request named, in at least its lowest condition, from the
   seller who listed it and at the listed price.
 - No book's price plus its share of postage is over its request's top price.
-- A buyer gets at most one parcel from each seller, at that seller's rates. The shares are even to
-  within a cent and add up to the postage, and the total is the prices plus the postage.
-- A buyer's parcels never take their spending for the month past their budget.
+- A buyer has at most one parcel from each seller for each month. One that was held keeps its date and
+  its rates, and any other is dated this month, at its seller's rates. The shares are even to within a
+  cent and add up to the postage, and the total is the prices plus the postage.
+- If a buyer's spending for the month rises at all, it's still within their budget.
+- A parcel that was held keeps all its books, for the same requests, unless one of those copies has
+  been withdrawn.
+- A parcel ships if its date has come, and is held if it hasn't.
 
 These are **proved** of what `leftovers` returns:
 
-- Each buyer's spending for the month has risen by just what the outcome bills them. Their other
-  months, the budgets, the postage rates and the contested limit are unchanged.
-- Every listing and request in it is one of the day's, and none was sold, withdrawn or filled.
+- In each month of a buyer's spending, the totals of their parcels in the outcome replace the totals
+  that were held for them. So over all its days, a parcel adds just its final total, to one month.
+- The budgets, the postage rates, everyone's `hold_days` and the contested limit are unchanged.
+- Its held parcels are just the outcome's, with the same dates, books and totals. So one that has
+  shipped can't ship again.
+- Every listing and request in it was given or held, and none is now sold, withdrawn or filled.
 
 These are **proved** further inside:
 
-- A buyer never holds more copies that are marked as contested than the market's limit.
+- A buyer never has more of the day's copies that are marked as contested than the market's limit.
 - When a parcel loses a copy, any other book that leaves with it would be over its top price if it
   were put back alone, with its share rounded up to the cent.
 - The ledger is never asked for a sale that it would have to refuse, so no rule above rests on a
   check that panics.
 - A withdrawal that fails changes nothing.
 
-**Where the proofs stop.** They're about calls that return, and a settlement that sold nothing would
+**Where the proofs stop.** They're about calls that return, and a settlement that sold nothing new would
 satisfy them. They take the order of the conditions from their table, and a date's month from the
 standard library. They don't cover JSON or the printed report. From one day to the next, a budget
-holds only if the caller starts from the last leftovers, taken after any withdrawals.
+or a held parcel is kept only if the caller starts from the last leftovers, taken after any withdrawals.
 
 These are **only tested**, by examples and by an independent audit of thousands of generated markets:
 
@@ -98,8 +118,11 @@ These are **only tested**, by examples and by an independent audit of thousands 
 - that each miss's reason is true, blames nothing else for a copy that was too dear anyway, and is
   at least as close as any other copy alone, or any pair of unsold copies
 - that a withdrawal leaves other parcels' books in place, through the library and the command
-- that the leftovers lose no waiting request or unsold copy, and that budgets hold over months of
-  days that are passed on as JSON
+- which day a new parcel is due, each book's `sold` date, that an earlier month's parcel takes no
+  more books, and that held books are left out of other requests' misses
+- which books stay in a held parcel after one of its copies is withdrawn, and what becomes of the rest
+- that the leftovers lose no waiting request or unsold copy and keep both of a held parcel's rates, and
+  that budgets hold over months of days that are passed on as JSON
 - that settling finishes, and doesn't panic
 
 The order of the conditions, the choice among bundles, most tie-breaks, the refusal of bad input and

@@ -9,6 +9,8 @@ import ./samples { listed, sample, wanted }
 
 const example: Str = embed "../examples/day.json"
 
+const held_example: Str = embed "../examples/held.json"
+
 fn with_tool(scene: fn()) {
   scenarios.run(main, autostart: false, files: [("day.json", example)], scene)
 }
@@ -48,6 +50,20 @@ test "the outcome as JSON" with scenarios {
     expect line.at("sold").text() == "2027-01-08" and outcome.at("held").json() == "[]"
     reason = outcome.at("misses").item(1).at("reason")
     expect reason.at("kind").text() == "went_to_older" and reason.at("listing").text() == "L1"
+  })
+}
+
+test "the example with a held parcel" with scenarios {
+  with_tool(() => {
+    printed = run_command("", input: held_example).stdout
+    expect printed.contains("Held:\n  attic to ann: 2 books, 35.00 including 5.00 postage, ships")
+
+    parcel = json.parse(run_command("--print json", input: held_example).stdout)
+    expect parcel.at("held").item(0).at("ships").text() == "2027-01-15"
+    expect parcel.at("held").item(0).at("lines").item(0).at("sold").text() == "2027-01-08"
+
+    withdrawn = run_command("--withdraw L1", input: held_example).stdout
+    expect withdrawn.contains("R3 gets L2 for 10.00 + 6.00") and not withdrawn.contains("Held")
   })
 }
 
