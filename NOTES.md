@@ -1,13 +1,13 @@
 # Notes
 
 ## Open questions
-- **Does a held parcel that's emptied keep its date and rates for the rest of that day?** We say yes,
-  since it's only dropped if it ends the day empty. So a replacement from that seller goes in it.
-- **Is a held copy contested once it's pushed out?** We judge it as if it had been listed that morning,
-  with the requests that lost held books among its rivals. The day's own copies stay as they were
-  marked, so an unsold one isn't contested just because two such requests now want it.
-- **Who is told that a held copy was withdrawn?** Only the request that had it. To the others, it was
-  never listed.
+- **Which month pays for a parcel that `back_on` puts off into a later month?** We say the month that
+  its books were sold in, as rules 4 and 9 need. So, like any parcel from an earlier month, it then
+  takes no more books. A buyer who's away over a month's end can come back to a parcel for each month
+  from one seller, each with its own first-book postage.
+- **May the leftovers mark such a parcel?** We give it one more field, `paid_in`, with its month. It
+  keeps its date if `back_on` is removed, and without the mark it would then look just like a parcel
+  whose `ships` was edited into another month, which has to be refused as before.
 
 ## Rules that must always hold
 1. A copy goes to one buyer, and a request gets at most one copy.
@@ -15,7 +15,9 @@
 3. I never pay more than my top price, counting my share of postage, even if the parcel loses a book.
 4. My parcels never take me past my monthly budget, over all the days of the month.
 5. Nobody wins more contested copies in a day's settlement than the limit. A copy counts if another
-   buyer's request could have bought it by itself, and was left with none that it could afford.
+   buyer's request could have bought it by itself, and was left with none that it could afford. But
+   copies keep their contested marks through a withdrawal, and the limit counts just the marked ones,
+   so replacements can leave one buyer with several copies that another went without.
 6. When a day is settled, another buyer's newer request doesn't get a copy that I missed and could
    have bought by itself, within my budget and the contested limit. Nor do my own newer requests
    keep me from such a copy, unless an older one of mine needs them to share its postage.
@@ -25,6 +27,7 @@
    withdrawal takes it or puts it over my top price.
 9. Over all its days, a parcel adds exactly its final total to my spending, in one month.
 10. Holding never takes me past a top price or my monthly budget.
+11. Nothing is sent to me before the day that I'm back.
 
 ## Other rules
 **Settled by the owner**
@@ -44,15 +47,24 @@
   seller withdraws it in any settlement up to the one that ships it. A buyer can't cancel.
 - When several things keep one copy from a request, the reason is the first of its condition, its
   price, a withdrawal or an older request, the budget, the contested limit, and a newer request.
+- A held parcel that's emptied keeps its date and rates for the rest of that day, so a replacement from
+  that seller goes in it.
+- A held copy that's pushed out is judged contested as if it had been listed that morning, with the
+  requests that lost held books among its rivals. The day's own copies stay as they were marked.
+- Only the request that had a held copy is told that it was withdrawn. To the others, it was never listed.
 
 **Input**
 - Amounts are in one currency, with two decimal places, from 0 to 1,000,000,000.
 - Editions and ids match only if their text is exactly the same.
 - The whole day is refused for a repeated id, an unknown buyer, seller or field, a request placed
-  after the day, or postage that's higher for a further book than for the first.
+  after the day, a `back_on` more than 60 days after it, or postage that's higher for a further book
+  than for the first.
 - It's also refused for a held parcel with an unknown or mismatched buyer or seller, no books, a book
   that's unsuitable or over its top price, or a sale after the day or outside the parcel's month, for
   two with one buyer and seller, and for totals above the buyer's `spent` for their month.
+- A held parcel's month is its `paid_in`, or else its date's. One with `paid_in` has to be dated in a
+  later month, and at most 60 days after the day. Its buyer may have others from that seller, for other
+  months.
 - A budget is for the calendar month of the day being settled.
 
 **Postage**
@@ -62,18 +74,25 @@
 
 **Holding**
 - A new parcel's date is the day plus the smaller of its buyer's and seller's `hold_days`, but no later
-  than the month's last day. It keeps that date and its opening rates, and ships at the first
-  settlement on or after the date.
+  than the month's last day. It keeps its opening rates, and that date unless its buyer is away, and
+  ships at the first settlement on or after its date.
 - Up to and in that settlement, the buyer's purchases from that seller join it, and count toward the
   month's spending at once. Shares are worked out afresh, with earlier days' books first.
-- A parcel from an earlier month takes no more books. If the day's purchases from that seller ship
-  too, it's shown before them.
+- A parcel from an earlier month takes no more books. Parcels with one buyer and seller that ship
+  together, or are held together, are shown earliest month first.
 - Wherever these notes say "by itself", "alone" or "with full postage", the copy is priced in the
   buyer's open parcel, with just the books that are held there. Those also share the postage when a
   rival or the largest parcel is judged.
 - Held books aren't listed to other requests, and are never swapped or given up. They don't count toward
   a later settlement's contested limit, and their requests are neither rivals nor misses.
 - A buyer who lowers their budget keeps their held books.
+
+**Being away**
+- A buyer is away if their `back_on` is after the day being settled. Their requests are served as usual,
+  but any parcel of theirs that would be dated earlier is dated `back_on`, whatever the `hold_days`.
+  That goes for new parcels and held ones, even if they're due or overdue.
+- If `back_on` is put off, those parcels are too. If it's brought forward or removed, they keep their dates.
+- The leftovers keep `back_on` as it was given, even once it has passed.
 
 **Who gets what**
 - Requests that were placed on the same date are served in the order that they were given.
