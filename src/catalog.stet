@@ -4,7 +4,7 @@ part held, proofs/held
 import time
 import ./market {
   Buyer, BuyerId, HeldBook, HeldParcel, Listing, ListingId, Market, Request, RequestId, SellerId,
-  are_refunded, ship_date,
+  are_refunded, is_too_far_off, ship_date,
 }
 import ./parcel { Book, Parcel, Slot, are_distinct }
 import ./postage { Postage }
@@ -36,7 +36,7 @@ pub type Catalog {
   pub readonly market: Market,
 
   pub readonly holds: List<Hold>,
-  hold_positions: Map<(BuyerId, SellerId), Size>,
+  hold_positions: Map<(BuyerId, Slot), Size>,
   held_since: Map<Text, time.Date>,  // By listing.
   pub readonly seller_of: SideTable<ListingId, SellerId>,
   pub readonly buyer_of: SideTable<RequestId, BuyerId>,
@@ -146,8 +146,7 @@ pub fn Catalog.slot_for(self, listing: ListingId) -> Slot {
 
 pub fn Catalog.hold(self, buyer: BuyerId, slot: Slot) -> read Hold? {
   if @holds.is_empty() { return none }  // This saves a hash for each copy that's priced.
-  hold = @holds[try @hold_positions.get((buyer, slot.seller))]
-  if hold.slot == slot { hold } else { none }
+  @holds[try @hold_positions.get((buyer, slot))]
 }
 
 // The rates for one of a buyer's parcels. A held one keeps those that it opened with.

@@ -1,3 +1,4 @@
+import ./money { Money }
 import ./samples { held, january, listed, sample, wanted }
 
 test "requests are ordered by age, and then as they were given" {
@@ -122,4 +123,45 @@ test "a held book was sold by now, in its parcel's month, and has been paid for"
     == "request ann/nana was placed after the day being settled"
   expect refusal_after(it => it.buyers[0].spent[january(1).year_month()] = 38.99)
     == "barn to ann takes the buyer's held parcels above what they spent in 2027-01"
+}
+
+// It's February 1, and the parcel from attic has been put off from January until February 10.
+fn put_off(edit market: Market) {
+  market.date = time.Date { year: 2027, month: 2, day: 1 }
+  market.held[0].ships = market.date.with_day(10)
+  market.held[0].paid_in = january(1).year_month()
+}
+
+fn refusal_if_put_off(change: fn(edit Market)) -> Text {
+  refusal_after(it => {
+    put_off(edit it)
+    change(edit it)
+  })
+}
+
+test "a parcel that's been put off was sold and paid for in an earlier month, and is due within 60 days" {
+  expect refusal_if_put_off(it => it.held[0].ships = time.Date { year: 2027, month: 4, day: 2 })
+    == "accepted"
+  for ships in [time.Date { year: 2027, month: 4, day: 3 }, january(31)] {
+    expect refusal_if_put_off(it => it.held[0].ships = ships)
+      == "attic to ann couldn't have been put off from 2027-01 until {ships}"
+  }
+
+  expect refusal_if_put_off(it => it.held[0].books[1].sold = it.date)
+    == "attic to ann has attic/kim, which wasn't sold in the month of `paid_in`"
+  expect refusal_if_put_off(it => it.held[0].paid_in = none)
+    == "attic to ann has attic/emma, which wasn't sold in the month that it ships"
+  expect refusal_if_put_off(it => {
+    it.buyers[0].spent = Map.of_pairs([(it.date.year_month(), Money(39))])
+  }) == "attic to ann takes the buyer's held parcels above what they spent in 2027-01"
+}
+
+test "beside one that's been put off, a seller may hold another month's parcel for that buyer" {
+  nana = held([(listed("attic/nana", 10), wanted("ann/nana", 20))])
+  expect refusal_if_put_off(it => it.held[1] = nana) == "attic to ann is given twice"
+  expect refusal_if_put_off(it => {
+    it.held[1] = nana
+    (it.held[1].ships, it.held[1].books[0].sold) = (it.held[0].ships, it.date)
+    it.buyers[0].spent[it.date.year_month()] = 14
+  }) == "accepted"
 }

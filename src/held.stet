@@ -16,6 +16,8 @@ pub type BadParcel =
   | over_top_price(listing: Text, request: Text)
   | sold_in_future(listing: Text)
   | sold_in_other_month(listing: Text)
+  | paid_in_other_month(listing: Text)
+  | not_put_off(month: time.YearMonth, ships: time.Date)
   | over_spent(month: time.YearMonth)
 
 pub BadParcel is Shown {
@@ -31,6 +33,8 @@ pub BadParcel is Shown {
       :over_top_price(listing, request) => "has {listing}, which is over the top price of {request}"
       :sold_in_future(listing) => "has {listing}, which was sold after the day being settled"
       :sold_in_other_month(listing) => "has {listing}, which wasn't sold in the month that it ships"
+      :paid_in_other_month(listing) => "has {listing}, which wasn't sold in the month of `paid_in`"
+      :not_put_off(month, ships) => "couldn't have been put off from {month} until {ships}"
       :over_spent(month) => "takes the buyer's held parcels above what they spent in {month}"
     }
   }
@@ -39,7 +43,7 @@ pub BadParcel is Shown {
 // The hold is that parcel, with its records numbered by these lists.
 pub spec fn Hold.is_of(self, held: HeldParcel, listings: [Listing], requests: [Request]) -> Bool {
   @ships == held.ships
-    and @slot.month == held.ships.year_month()
+    and @slot.month == held.month()
     and @parcel.postage == held.postage
     and @parcel.exact_total() == held.exact_total()
     and held.books.size > 0
@@ -98,31 +102,34 @@ pub spec fn is_hold_of(hold: Hold, held: HeldParcel, market: Market) -> Bool {
     and hold.is_of(held, market.listings, market.requests)
 }
 
-spec fn is_index_of(found: Map<(BuyerId, SellerId), Size>, holds: [Hold]) -> Bool {
-  (every at, hold in holds { found.get((hold.buyer, hold.slot.seller)) == at })
-    and every key, at in found {
-      at < holds.size and (holds[at].buyer, holds[at].slot.seller) == key
-    }
+spec fn is_index_of(found: Map<(BuyerId, Slot), Size>, holds: [Hold]) -> Bool {
+  (every at, hold in holds { found.get((hold.buyer, hold.slot)) == at })
+    and every key, at in found { at < holds.size and (holds[at].buyer, holds[at].slot) == key }
 }
 
 // Takes the positions in a market whose lists already have the held books.
-fn number_holds(
-  market: Market,
-  positions: Positions,
-) -> (List<Hold>, Map<(BuyerId, SellerId), Size>) {
+fn number_holds(market: Market, positions: Positions) -> (List<Hold>, Map<(BuyerId, Slot), Size>) {
   proved require positions.are_of(market)
   proved require every held in market.held { is_among(held, market) }
   claim if succeeds {
     are_holds_of(result.0, market) and is_index_of(result.1, result.0)
   }
 
-  var holds = List<Hold>(), found = Map<(BuyerId, SellerId), Size>()
+  var holds = List<Hold>(), found = Map<(BuyerId, Slot), Size>()
+  var in_own_month = Set<(BuyerId, SellerId)>()
   for at, held in market.held {
     invariant holds.size == at and is_index_of(found, holds)
 
     hold = number(market, positions, held) catch problem { fail refusal(held, problem) }
-    if found.has((hold.buyer, hold.slot.seller)) { fail refusal(held, :repeated) }
-    found[(hold.buyer, hold.slot.seller)] = at
+    if found.has((hold.buyer, hold.slot)) { fail refusal(held, :repeated) }
+
+    // Unless a parcel has been put off, it ships by the time that a later month's is opened.
+    if held.paid_in is none {
+      if in_own_month.has((hold.buyer, hold.slot.seller)) { fail refusal(held, :repeated) }
+      in_own_month.add((hold.buyer, hold.slot.seller))
+    }
+
+    found[(hold.buyer, hold.slot)] = at
     holds.push(hold)
   }
 
@@ -157,6 +164,11 @@ fn number(market: Market, positions: Positions, held: HeldParcel) -> Hold {
   buyer = positions.buyers.get(held.buyer) else fail BadParcel.unknown_buyer
   seller = positions.sellers.get(held.seller) else fail BadParcel.unknown_seller
   if held.books.is_empty() { fail BadParcel.no_books }
+  if held.paid_in is some(month)
+      and (held.ships.year_month() <= month or is_too_far_off(held.ships, market.date)) {
+    fail BadParcel.not_put_off(month, held.ships)
+  }
+
   for book in held.books { check_book(held, book, market.date) }
 
   // Earlier days' books pay the odd cents.
@@ -174,7 +186,7 @@ fn number(market: Market, positions: Positions, held: HeldParcel) -> Hold {
   parcel.add(books)
   Hold {
     buyer: BuyerId.at(market.buyers, buyer),
-    slot: Slot { seller: SellerId.at(market.sellers, seller), month: held.ships.year_month() },
+    slot: Slot { seller: SellerId.at(market.sellers, seller), month: held.month() },
     ships: held.ships,
     parcel,
   }
@@ -215,7 +227,8 @@ fn check_book(held: HeldParcel, book: HeldBook, today: time.Date) {
   }
 
   if book.sold > today { fail BadParcel.sold_in_future(listing.id) }
-  if book.sold.year_month() != held.ships.year_month() {
+  if book.sold.year_month() != held.month() {
+    if held.paid_in is not none { fail BadParcel.paid_in_other_month(listing.id) }
     fail BadParcel.sold_in_other_month(listing.id)
   }
 }

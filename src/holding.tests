@@ -317,3 +317,25 @@ test "copies that are pushed out count toward the contested limit" {
   ])
   expect sold(withdrawing(market, ["L1"])) == ["R3 L2 14.00 2027-01-13", "R9 L4 14.00 2027-01-13"]
 }
+
+// January's parcel has been put off until February 10, and Kim has opened another since.
+fn two_months() -> Market {
+  var market = february()
+  (market.held[0].ships, market.held[0].paid_in) = (day("2027-02-10"), january(1).year_month())
+  after(market, "2027-02-03")
+}
+
+test "a parcel that's been put off stays in its own month" {
+  settlement = settle(two_months())
+  expect sold(settlement) == ["R1 L1 24.00 2027-02-10", "R2 L2 13.00 2027-02-09"]
+  expect spent(settlement, 1) == 24 and spent(settlement, 2) == 13
+  expect settlement.leftovers().held.map(it => it.paid_in) == [some(january(1).year_month()), none]
+}
+
+test "a withdrawal from it leaves the other month's parcel to share a later book's postage" {
+  var market = two_months()
+  market.listings.push(copy_of("L4", "emma", 27.50))
+  settlement = withdrawing(market, ["L1"])
+  expect sold(settlement) == ["R2 L2 11.50 2027-02-09", "R1 L4 30.00 2027-02-09"]
+  expect spent(settlement, 1) == 0 and spent(settlement, 2) == 41.50
+}

@@ -38,9 +38,9 @@ pub fn Holdings.release(edit self, catalog: Catalog, book: Book) {
   _ = @filled.swap_remove(book.request)
   (buyer, slot) = (catalog.buyer_of[book.request], catalog.slot_for(book.listing))
 
-  // A buyer has only one held parcel from a seller, so this is the book's, unless it's too old to
-  // count.
-  edit size = @sizes.get((buyer, slot.seller)) else return
+  // An earlier month's parcel wasn't counted, though this month's from that seller may have been.
+  if catalog.date_sold(book).year_month() != slot.month { return }
+  edit size = @sizes[(buyer, slot.seller)]
   @totals[buyer] -= book.price + catalog.postage(buyer, slot).for_last_of(size)
   size -= 1
 }

@@ -20,6 +20,13 @@ pub fn Condition.is_at_least(self, lowest: Condition) -> Bool { Int(self) >= Int
 // How long a buyer or a seller will let a parcel wait for more books.
 pub type HoldDays = Int where 0 <= it <= 30
 
+// A buyer's `back_on` is at most this long after the day being settled.
+pub const max_days_away = 60
+
+pub fn is_too_far_off(date: time.Date, today: time.Date) -> Bool {
+  date.day_number() - today.day_number() > max_days_away
+}
+
 pub data Seller { id: Text, postage: Postage, hold_days: HoldDays = 0 }
 
 pub data Buyer {
@@ -109,7 +116,11 @@ pub data HeldParcel {
   ships: time.Date,
   postage: Postage,  // The seller's rates on the day that it was opened.
   books: List<HeldBook>,
+  paid_in: time.YearMonth? = none,  // Only given if it has been put off into a later month.
 }
+
+// The month that its books were sold in, and whose spending it counts toward.
+pub fn HeldParcel.month(self) -> time.YearMonth { @paid_in else @ships.year_month() }
 
 // The book is the parcel's buyer's and seller's, and its copy suits its request.
 pub spec fn HeldParcel.can_have(self, book: HeldBook) -> Bool {
@@ -154,7 +165,7 @@ pub spec fn Market.all_requests(self) -> [Request] {
 
 // How much of a buyer's spending for a month went on these parcels.
 pub spec fn cents_held(held: [HeldParcel], buyer: Text, month: time.YearMonth) -> Int {
-  held.sum(parcel => if parcel.buyer == buyer and parcel.ships.year_month() == month {
+  held.sum(parcel => if parcel.buyer == buyer and parcel.month() == month {
     parcel.exact_total()
   } else {
     0

@@ -229,16 +229,18 @@ fn Settlement.held_parcel(self, place: Place) -> HeldParcel {
   }
 
   (buyer, slot, parcel) = (place.buyer, place.slot, @parcel(place))
+  ships = @catalog.ships(buyer, slot)
   held = HeldParcel {
     buyer: @catalog.market.buyers[buyer].id,
     seller: @catalog.market.sellers[slot.seller].id,
-    ships: @catalog.ships(buyer, slot),
+    ships,
     postage: parcel.postage,
     books: parcel.books.map(book => HeldBook {
       listing: @catalog.listing(book.listing),
       request: @catalog.request(book.request),
       sold: @catalog.date_sold(book),
     }),
+    paid_in: if ships.year_month() == slot.month { none } else { slot.month },
   }
 
   prove every book in parcel.books { @ledger.has(Sale { buyer, slot, book }) }
