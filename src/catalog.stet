@@ -4,7 +4,7 @@ part held, proofs/held
 import time
 import ./market {
   Buyer, BuyerId, HeldBook, HeldParcel, Listing, ListingId, Market, Request, RequestId, SellerId,
-  are_refunded, is_too_far_off, ship_date,
+  are_refunded, is_too_far_off, max_days_away, ship_date,
 }
 import ./parcel { Book, Parcel, Slot, are_distinct }
 import ./postage { Postage }
@@ -15,6 +15,7 @@ pub type BadMarket =
   | unknown_seller(listing: Text, seller: Text)
   | unknown_buyer(request: Text, buyer: Text)
   | placed_in_future(request: Text)
+  | away_too_long(buyer: Text)
   | bad_parcel(seller: Text, buyer: Text, problem: BadParcel)
 
 pub BadMarket is Shown {
@@ -24,6 +25,8 @@ pub BadMarket is Shown {
       :unknown_seller(listing, seller) => "listing {listing} names an unknown seller, {seller}"
       :unknown_buyer(request, buyer) => "request {request} names an unknown buyer, {buyer}"
       :placed_in_future(request) => "request {request} was placed after the day being settled"
+      :away_too_long(buyer) =>
+        "buyer {buyer} has a back_on more than {max_days_away} days after the day being settled"
       :bad_parcel(seller, buyer, problem) => "the held parcel from {seller} to {buyer} {problem}"
     }
   }
@@ -73,6 +76,12 @@ pub spec fn Catalog.suits(self, request: RequestId, listing: ListingId) -> Bool 
 
 pub fn Catalog.new(take market: Market) -> Catalog {
   claim if succeeds { result.market.is_unpacking_of(old market) }
+
+  for buyer in market.buyers {
+    if buyer.back_on is some(back_on) and is_too_far_off(back_on, market.date) {
+      fail BadMarket.away_too_long(buyer.id)
+    }
+  }
 
   held_books = market.held.flat_map(parcel => parcel.books)
   if not held_books.is_empty() {
@@ -155,10 +164,11 @@ pub fn Catalog.postage(self, buyer: BuyerId, slot: Slot) -> Postage {
   @market.sellers[slot.seller].postage
 }
 
-// When one of a buyer's parcels is due. A held one keeps its date.
+// When one of a buyer's parcels is due. A held one keeps its date, unless they're away then.
 pub fn Catalog.ships(self, buyer: BuyerId, slot: Slot) -> time.Date {
-  if @hold(buyer, slot) is some(hold) { return hold.ships }
-  ship_date(@market.date, @market.buyers[buyer], @market.sellers[slot.seller])
+  ships = @hold(buyer, slot)?.ships
+    else ship_date(@market.date, @market.buyers[buyer], @market.sellers[slot.seller])
+  @market.buyers[buyer].put_off(ships, @market.date)
 }
 
 pub fn Catalog.date_sold(self, book: Book) -> time.Date {

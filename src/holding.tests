@@ -8,13 +8,13 @@ import ./report { report }
 import ./samples { january }
 import ./settlement { Settlement, settle }
 
-fn day(text: Str) -> time.Date { time.Date.parse(text) else panic("no such day") }
+pub fn day(text: Str) -> time.Date { time.Date.parse(text) else panic("no such day") }
 
-fn copy_of(id: Str, edition: Str, price: Money) -> Listing {
+pub fn copy_of(id: Str, edition: Str, price: Money) -> Listing {
   Listing { id, seller: "attic", edition, condition: :good, price }
 }
 
-fn asks(id: Str, buyer: Str, edition: Str, top_price: Money, placed: Str) -> Request {
+pub fn asks(id: Str, buyer: Str, edition: Str, top_price: Money, placed: Str) -> Request {
   Request {
     id,
     buyer,
@@ -44,10 +44,10 @@ pub fn first_day() -> Market {
   }
 }
 
-fn printed(settlement: Settlement) -> Text { report(settlement.outcome(), settlement.date()) }
+pub fn printed(settlement: Settlement) -> Text { report(settlement.outcome(), settlement.date()) }
 
 // Ann's spending in a month of 2027.
-fn spent(settlement: Settlement, month: time.Month) -> Amount {
+pub fn spent(settlement: Settlement, month: time.Month) -> Amount {
   settlement.leftovers().buyers[0].spent.get(time.YearMonth { year: 2027, month }) else 0
 }
 
@@ -72,7 +72,7 @@ test "a parcel that's opened on the month's last day ships at once" {
 }
 
 // The next settlement's market, which is passed on as JSON.
-fn after(
+pub fn after(
   market: Market,
   date: Str,
   listings: List<Listing> = [],
@@ -85,11 +85,11 @@ fn after(
   next
 }
 
-fn missed(settlement: Settlement) -> List<Text> {
+pub fn missed(settlement: Settlement) -> List<Text> {
   settlement.outcome().misses.map(miss => "{miss.request}: {miss.reason}")
 }
 
-fn sold(settlement: Settlement) -> List<Text> {
+pub fn sold(settlement: Settlement) -> List<Text> {
   outcome = settlement.outcome()
   (outcome.shipments + outcome.held).flat_map(parcel => parcel.lines.map(line => {
     "{line.request} {line.listing} {line.price + line.postage_share} {parcel.ships}"
@@ -222,7 +222,7 @@ test "earlier days' books pay the odd cents, in whatever order they're given" {
   expect sold(settle(market)) == ["R1 L1 22.50 2027-01-15", "R2 L2 12.49 2027-01-15"]
 }
 
-fn withdrawing(market: Market, ids: [Text]) -> Settlement {
+pub fn withdrawing(market: Market, ids: [Text]) -> Settlement {
   var settlement = settle(market)
   for id in ids { settlement.withdraw([id]) }
   settlement

@@ -2,6 +2,7 @@
 import tasks
 import server/scenarios { CommandResult, run_command, start_command }
 import ./audit { Audit }
+import ./away { ann_away }
 import ./generated { crowded_market }
 import ./holding { first_day }
 import ./outcome { Outcome }
@@ -187,6 +188,27 @@ test "case 8: leftovers whose held parcel has been tampered with are refused" wi
     expect run_command("", input: leftovers).stdout.contains("R1 gets L1 for 20.00 + 4.00\n")
     for (right, wrong, message) in cases {
       expect run_command("", input: leftovers.replace_first(right, wrong))
+        == CommandResult { exit_code: 1, stderr: "wantlists: {message}\n" }
+    }
+  })
+}
+
+test "case 7: back_on has to be a date, at most 60 days off" with scenarios {
+  input = json.encode(Market { ..ann_away(), listings: [] })
+  refusals = [
+    ("2027-03-10", "buyer ann has a back_on more than 60 days after the day being settled"),
+    ("2027-02-30", `"buyers[0].back_on": must be a date, such as 2026-01-02`),
+    ("soon", `"buyers[0].back_on": must be a date, such as 2026-01-02`),
+  ]
+
+  with_tool(() => {
+    for date in ["2027-03-09", "2026-12-01"] {
+      ran = run_command("--print leftovers", input: input.replace("2027-01-20", date))
+      expect ran.exit_code == 0 and ran.stdout.contains("\"back_on\": \"{date}\"")
+    }
+
+    for (date, message) in refusals {
+      expect run_command("", input: input.replace("2027-01-20", date))
         == CommandResult { exit_code: 1, stderr: "wantlists: {message}\n" }
     }
   })

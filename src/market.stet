@@ -34,9 +34,15 @@ pub data Buyer {
   monthly_budget: Money,
   spent: Map<time.YearMonth, Money> = Map(),  // Before this settlement, and including postage.
   hold_days: HoldDays = 0,
+  back_on: time.Date? = none,  // Nothing is sent to them before this day.
 }
 
-// When a parcel that's opened on this day is due. It's paid for in one month, so it stays in it.
+// A parcel's date, once it has waited for its buyer. A day that has come already changes nothing.
+pub fn Buyer.put_off(self, ships: time.Date, today: time.Date) -> time.Date {
+  if @back_on is some(back_on) and back_on > today and back_on > ships { back_on } else { ships }
+}
+
+// When a parcel that's opened on this day is due, unless its buyer is away. It's in the same month.
 pub fn ship_date(opened: time.Date, buyer: Buyer, seller: Seller) -> time.Date {
   claim result.year_month() == opened.year_month()
 
@@ -49,7 +55,10 @@ pub spec fn Buyer.cents_spent(self, month: time.YearMonth) -> Int {
 
 // The two differ only in their spending.
 pub spec fn Buyer.has_terms_of(self, other: Buyer) -> Bool {
-  @id == other.id and @monthly_budget == other.monthly_budget and @hold_days == other.hold_days
+  @id == other.id
+    and @monthly_budget == other.monthly_budget
+    and @hold_days == other.hold_days
+    and @back_on == other.back_on
 }
 
 pub spec fn Buyer.cents_left(self, date: time.Date) -> Int {
