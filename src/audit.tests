@@ -40,25 +40,46 @@ fn Audit.withdrawn_from(self, request: Request) -> Text? {
 
 fn in_same_month(a: time.Date, b: time.Date) -> Bool { (a.year, a.month) == (b.year, b.month) }
 
-// The parcel that was held for the buyer by this seller, in the month of `date`.
-fn Audit.hold(self, buyer: Str, seller: Str, date: time.Date) -> read HeldParcel? {
+// A parcel belongs to the month that its books were sold in, whenever it ships.
+pub fn month_sold(shipment: Shipment) -> time.YearMonth { shipment.lines[0].sold.year_month() }
+
+// This doesn't go by the books, since a withdrawal may have taken them all.
+fn month_paid(held: HeldParcel) -> time.YearMonth { held.paid_in else held.ships.year_month() }
+
+fn Audit.month(self) -> time.YearMonth { @market.date.year_month() }
+
+// The parcel that was held for the buyer by this seller, for that month.
+fn Audit.hold(self, buyer: Str, seller: Str, month: time.YearMonth) -> read HeldParcel? {
   @market.held.first_where(
-    it => it.buyer == buyer and it.seller == seller and in_same_month(it.ships, date)
+    it => it.buyer == buyer and it.seller == seller and month_paid(it) == month
   )
 }
 
 // How many held books a purchase from this seller would join.
 fn Audit.held_size(self, buyer: Str, seller: Str) -> Int {
-  if @hold(buyer, seller, @market.date) is some(held) { held.books.size } else { 0 }
+  if @hold(buyer, seller, @month()) is some(held) { held.books.size } else { 0 }
 }
 
-fn Audit.rates(self, buyer: Str, seller: Str, date: time.Date) -> Postage {
-  if @hold(buyer, seller, date) is some(held) { return held.postage }
+fn Audit.rates(self, buyer: Str, seller: Str, month: time.YearMonth) -> Postage {
+  if @hold(buyer, seller, month) is some(held) { return held.postage }
   (@market.sellers.first_where(it => it.id == seller) else panic("no such seller")).postage
 }
 
+// The day that the buyer is back, if that's still to come.
+fn Audit.away_until(self, buyer: Str) -> time.Date? {
+  back_on = try @market.buyers.first_where(it => it.id == buyer)?.back_on
+  if back_on <= @market.date { none } else { back_on }
+}
+
 fn Audit.date_for(self, shipment: Shipment) -> time.Date {
-  if @hold(shipment.buyer, shipment.seller, shipment.ships) is some(held) { return held.ships }
+  usual = @usual_date(shipment)
+  max(usual, @away_until(shipment.buyer) else usual)
+}
+
+fn Audit.usual_date(self, shipment: Shipment) -> time.Date {
+  if @hold(shipment.buyer, shipment.seller, month_sold(shipment)) is some(held) {
+    return held.ships
+  }
 
   buyer = @market.buyers.first_where(it => it.id == shipment.buyer) else panic("no such buyer")
   seller = @market.sellers.first_where(it => it.id == shipment.seller) else panic("no such seller")
@@ -80,7 +101,7 @@ fn total_of(parcel: HeldParcel) -> Int {
 }
 
 fn Audit.postage(self, buyer: Str, seller: Str, books: Int) -> Int {
-  postage_at(@rates(buyer, seller, @market.date), books)
+  postage_at(@rates(buyer, seller, @month()), books)
 }
 
 fn Audit.cost(self, buyer: Str, listing: Listing, books: Int) -> Int {
@@ -95,7 +116,7 @@ fn unspent(market: Market, id: Str) -> Int {
 // It's negative for a buyer who has lowered their budget below their spending.
 fn Audit.unspent_after(self, buyer: Str) -> Int {
   unspent(@market, buyer)
-    + @market.held.sum(it => if it.buyer == buyer and in_same_month(it.ships, @market.date) {
+    + @market.held.sum(it => if it.buyer == buyer and month_paid(it) == @month() {
       total_of(it)
     } else {
       0
@@ -110,11 +131,7 @@ fn Audit.parcels(self) -> List<Shipment> { @outcome.shipments + @outcome.held }
 // Adds something up over the buyer's parcels for this month.
 fn Audit.sum_open(self, buyer: Str, f: fn(Shipment) -> Int) -> Int {
   [@outcome.shipments[..], @outcome.held[..]].sum(parcels => {
-    parcels.sum(it => if it.buyer == buyer and in_same_month(it.ships, @market.date) {
-      f(it)
-    } else {
-      0
-    })
+    parcels.sum(it => if it.buyer == buyer and month_sold(it) == @month() { f(it) } else { 0 })
   })
 }
 
@@ -212,7 +229,7 @@ fn Audit.could_add(self, pairs: [(Request, Listing)]) -> Bool {
     and pairs.count(((_, it)) => @is_contested(it)) <= @contested_left(buyer)
 }
 
-// Rules 1 to 5, 8 and 10.
+// Rules 1 to 5, 8, 10 and 11.
 pub fn Audit.expect_safe(self) {
   (lines, given) = (@parcels().flat_map(shipment => shipment.lines), @given())
   expect (lines.map(it => it.listing) + @outcome.unsold + @withdrawn).sorted()
@@ -220,11 +237,10 @@ pub fn Audit.expect_safe(self) {
   expect (lines.map(it => it.request) + @outcome.misses.map(it => it.request)).sorted()
     == (given.requests + held_books(given).map(it => it.request)).map(it => it.id).sorted()
 
-  expect Set.of(@parcels().map(it => (it.buyer, it.seller, it.ships.year_month()))).size
-    == @parcels().size
+  expect Set.of(@parcels().map(it => (it.buyer, it.seller, month_sold(it)))).size == @parcels().size
   for shipment in @parcels() {
     postage =
-      postage_at(@rates(shipment.buyer, shipment.seller, shipment.ships), shipment.lines.size)
+      postage_at(@rates(shipment.buyer, shipment.seller, month_sold(shipment)), shipment.lines.size)
     expect shipment.lines.size > 0
     expect shipment.postage.units == postage == shipment.lines.sum(it => it.postage_share.units)
     expect shipment.total.units == postage + shipment.lines.sum(it => it.price.units)
@@ -246,19 +262,21 @@ pub fn Audit.expect_safe(self) {
 
 // Each parcel ships when it's due. Its held books come first, and only this month's takes others.
 fn Audit.expect_dates_kept(self) {
-  expect @outcome.shipments.all(it => it.ships <= @market.date)
+  expect @outcome.shipments.all(it => it.ships <= @market.date and @away_until(it.buyer) is none)
   expect @outcome.held.all(it => it.ships > @market.date)
   for shipment in @parcels() {
     expect shipment.ships == @date_for(shipment)
     expect shipment.lines.map(it => it.sold).is_sorted()
     expect shipment.lines.map(it => -it.postage_share.units).is_sorted()
     expect shipment.lines.all(line => {
-      @is_held(line) or (line.sold == @market.date and in_same_month(shipment.ships, line.sold))
+      line.sold.year_month() == month_sold(shipment)
+        and (@is_held(line) or line.sold == @market.date)
     })
   }
 
   for held in @market.held {
-    lines = @parcels().filter(it => it.ships == held.ships).flat_map(it => it.lines)
+    ships = max(held.ships, @away_until(held.buyer) else held.ships)
+    lines = @parcels().filter(it => it.ships == ships).flat_map(it => it.lines)
     for book in held.books {
       expect lines.any(
         it => (it.listing, it.request, it.sold) == (book.listing.id, book.request.id, book.sold)
@@ -329,6 +347,7 @@ fn Audit.without_own_newer(self, request: Request) -> Audit {
     shipment.lines = older
   }
 
+  shipments.retain(it => not it.lines.is_empty())
   Audit { ..self, outcome: Outcome { ..@outcome, shipments, held: [] } }
 }
 
@@ -385,7 +404,7 @@ fn Audit.is_good_swap(self, from: Shipment, line: Line, wanted: Listing) -> Bool
 
 // The books that stay in a parcel once the withdrawn copies have left it.
 fn Audit.survivors(self, shipment: Shipment) -> List<Line> {
-  rates = @rates(shipment.buyer, shipment.seller, shipment.ships)
+  rates = @rates(shipment.buyer, shipment.seller, month_sold(shipment))
   var kept = shipment.lines.filter(line => not @withdrawn.has(line.listing))
   for _ in shipment.lines {
     size = kept.size
@@ -411,9 +430,7 @@ pub fn Audit.withdraw(edit self, ids: [Text], take outcome: Outcome) {
     before = total_of(parcel)
     parcel.books.retain(book => kept.has(book.listing.id))
     edit buyer = @market.buyers.first_where(it => it.id == parcel.buyer) else panic("no such buyer")
-    buyer.spent.get_or_insert(parcel.ships.year_month(), 0) -= Amount.units(
-      before - total_of(parcel)
-    )
+    buyer.spent.get_or_insert(month_paid(parcel), 0) -= Amount.units(before - total_of(parcel))
   }
 
   released = held_books(@given()).filter(book => not held_books(@market).has(book))

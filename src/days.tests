@@ -3,8 +3,8 @@
 import json
 import random
 import time
-import ./audit { Audit }
-import ./generated { crowded_market }
+import ./audit { Audit, month_sold }
+import ./generated { change_trips, crowded_market }
 import ./market { HeldBook, HeldParcel, Listing, Market, Request }
 import ./money { Amount }
 import ./outcome { Outcome, Shipment }
@@ -33,18 +33,21 @@ fn History.start(market: Market) -> History {
 fn History.record(edit self, market: Market, outcome: Outcome, withdrawn: [Text]) {
   @gone.extend(withdrawn)
   for shipment in outcome.shipments {
+    expect market.buyers.all(
+      it => it.id != shipment.buyer or (it.back_on else market.date) <= market.date
+    )
     for line in shipment.lines {
       expect not @gone.has(line.listing) and not @filled.has(line.request)
       @gone.add(line.listing)
       @filled.add(line.request)
     }
 
-    @spent[shipment.buyer].get_or_insert(shipment.ships.year_month(), 0) += shipment.total
+    @spent[shipment.buyer].get_or_insert(month_sold(shipment), 0) += shipment.total
   }
 
   // A month stays in a buyer's spending even if its held parcel comes to nothing.
   for parcel in outcome.held {
-    _ = @spent[parcel.buyer].get_or_insert(parcel.ships.year_month(), 0)
+    _ = @spent[parcel.buyer].get_or_insert(month_sold(parcel), 0)
   }
 
   // A buyer who lowers their budget keeps what's held, but gets nothing more.
@@ -59,15 +62,17 @@ fn History.record(edit self, market: Market, outcome: Outcome, withdrawn: [Text]
 fn History.spent_by(self, buyer: Str, outcome: Outcome) -> Map<time.YearMonth, Amount> {
   var spent = @spent[buyer]
   for parcel in outcome.held.filter(it => it.buyer == buyer) {
-    spent[parcel.ships.year_month()] += parcel.total
+    spent[month_sold(parcel)] += parcel.total
   }
 
   spent
 }
 
 fn History.held_parcel(self, market: Market, parcel: Shipment) -> HeldParcel {
-  (buyer, seller, ships) = (parcel.buyer, parcel.seller, parcel.ships)
-  opened = market.held.first_where(it => (it.buyer, it.seller, it.ships) == (buyer, seller, ships))
+  (buyer, seller, ships, month) = (parcel.buyer, parcel.seller, parcel.ships, month_sold(parcel))
+  opened = market.held.first_where(
+    it => (it.buyer, it.seller, it.books[0].sold.year_month()) == (buyer, seller, month)
+  )
   rates_now = market.sellers.first_where(it => it.id == seller)?.postage
   books = parcel.lines.map(line => HeldBook {
     listing: @listings.first_where(it => it.id == line.listing) else panic("no such listing"),
@@ -81,6 +86,7 @@ fn History.held_parcel(self, market: Market, parcel: Shipment) -> HeldParcel {
     ships,
     postage: opened?.postage else rates_now else panic("no such seller"),
     books,
+    paid_in: if ships > month.last_day() { month } else { none },
   }
 }
 
@@ -144,10 +150,11 @@ fn change_terms(edit market: Market, edit rng: random.Rng) {
   market.buyers[rng.below(market.buyers.size)].hold_days = rng.below(31)
 }
 
-fn run_days(seed: u64, days: Size, has_holding: Bool) {
+fn run_days(seed: u64, days: Size, has_holding: Bool, has_trips: Bool) {
   var rng = random.new(seed), market = crowded_market(seed), history = History.start(market)
   for _ in 0..days {
     if has_holding { change_terms(edit market, edit rng) }
+    if has_trips { change_trips(edit market, edit rng) }
     copies = market.listings + market.held.flat_map(parcel => parcel.books).map(it => it.listing)
     withdrawn = copies.filter(_ => rng.below(8) == 0).map(it => it.id)
     var settlement = settle(market), audit = Audit { market, outcome: settlement.outcome() }
@@ -168,11 +175,11 @@ fn run_days(seed: u64, days: Size, has_holding: Bool) {
 }
 
 test "budgets, copies and requests hold from day to day" (seed: u64) {
-  run_days(seed, 10, each(false, true))
+  run_days(seed, 10, each(false, true), each(false, true))
 }
 
 test "they hold over long runs too" {
   set_time_limit(120s)
-  has_holding = each(false, true)
-  for seed in 0..60 { run_days(u64(seed), 60, has_holding) }
+  (has_holding, has_trips) = (each(false, true), each(false, true))
+  for seed in 0..60 { run_days(u64(seed), 60, has_holding, has_trips) }
 }

@@ -111,6 +111,42 @@ pub fn holding_market(seed: u64) -> Market {
   next
 }
 
+// Now and then, a buyer drops their `back_on`, or gives one from a few days ago up to the limit.
+pub fn change_trips(edit market: Market, edit rng: random.Rng) {
+  for edit buyer in market.buyers {
+    match rng.below(6) {
+      0 => buyer.back_on = none
+      1 => buyer.back_on = market.date.plus_days(rng.below(7) - 3)
+      2 | 3 => buyer.back_on = market.date.plus_days(rng.below(61))
+      else => {}
+    }
+  }
+}
+
+// The third day of a market whose buyers travel. The second is in the next month, so a seller may
+// be holding two parcels for one buyer.
+fn away_market(seed: u64) -> Market {
+  var rng = random.new(seed ^ 0xa3a7)
+  var market = if rng.below(3) == 0 { lopsided_market(seed) } else { fragile_market(seed) }
+  for edit seller in market.sellers { seller.hold_days = rng.below(31) }
+  for edit buyer in market.buyers { buyer.hold_days = [0, 9][rng.below(2)] }
+  (listings, requests) = (market.listings, market.requests)
+  market.contested_limit += 2
+  for round, gap in [12, [0, 1, 5, 30][rng.below(4)]] {
+    change_trips(edit market, edit rng)
+    market = settle(market).leftovers()
+    market.date = market.date.plus_days(gap) else panic("too late a date")
+    market.listings =
+      listings.filter(_ => rng.below(2) == 0).map(it => Listing { ..it, id: "{it.id}/{round}" })
+    market.requests =
+      requests.filter(_ => rng.below(2) == 0).map(it => Request { ..it, id: "{it.id}/{round}" })
+  }
+
+  market.contested_limit -= 2
+  change_trips(edit market, edit rng)
+  market
+}
+
 fn expect_good_settlement(market: Market) {
   var settlement = settle(market), audit = Audit { market, outcome: settlement.outcome() }
   audit.expect_safe()
@@ -139,6 +175,7 @@ test "a settlement keeps every rule" (seed: u64) {
   expect_good_settlement(lopsided_market(seed))
   expect_good_settlement(fragile_market(seed))
   expect_good_settlement(holding_market(seed))
+  expect_good_settlement(away_market(seed))
 }
 
 // Generated seeds favor a few values, and few markets end with a parcel that has fallen apart.
@@ -160,6 +197,17 @@ test "so do a few thousand fragile markets" {
 test "so do a thousand markets with held parcels" {
   set_time_limit(480s)
   for seed in 0..1000 { expect_good_settlement(holding_market(u64(seed))) }
+}
+
+test "so do a thousand markets whose buyers travel" {
+  set_time_limit(480s)
+  markets = List.filled_by(1000, seed => away_market(u64(seed)))
+  for market in markets { expect_good_settlement(market) }
+
+  // They'd test little if few sellers were holding two parcels for one buyer.
+  expect markets.count(market => {
+    Set.of(market.held.map(it => (it.buyer, it.seller))).size < market.held.size
+  }) >= 100
 }
 
 // A longer search found these. In each, a newer request ends up with a copy that an older one
