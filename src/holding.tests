@@ -339,3 +339,25 @@ test "a withdrawal from it leaves the other month's parcel to share a later book
   expect sold(settlement) == ["R2 L2 11.50 2027-02-09", "R1 L4 30.00 2027-02-09"]
   expect spent(settlement, 1) == 0 and spent(settlement, 2) == 41.50
 }
+
+test "replacements keep their marks, so one buyer may get several that another went without" {
+  var market = Market { ..first_day(), contested_limit: 2 }
+  market.buyers[1].hold_days = 7
+  market.listings = [
+    copy_of("L1", "emma", 5),
+    copy_of("L2", "kim", 5),
+    copy_of("L3", "emma", 5),
+    copy_of("L4", "kim", 5),
+  ]
+  market.requests.extend([
+    asks("R3", "bo", "emma", 20, "2026-03-01"),
+    asks("R4", "bo", "kim", 20, "2026-03-02"),
+  ])
+
+  // Nobody is waiting for these two in the morning, so they aren't contested.
+  next = after(market, "2027-01-12", [copy_of("L5", "emma", 6), copy_of("L6", "kim", 6)])
+  var settlement = settle(Market { ..next, contested_limit: 1 })
+  settlement.withdraw(["L1", "L2", "L3", "L4"])
+  expect sold(settlement) == ["R1 L5 8.50 2027-01-15", "R2 L6 8.50 2027-01-15"]
+  expect missed(settlement) == ["R3: L3 was withdrawn", "R4: L4 was withdrawn"]
+}
