@@ -80,13 +80,15 @@ def check(market, *options):
     top_prices = {request["id"]: request["top_price"] for request in market["requests"] + held}
     bills = Counter()
     for parcel in parcels:
-        bills[parcel["buyer"]] += parcel["total"]
+        bills[parcel["buyer"], parcel["lines"][0]["sold"][:7]] += parcel["total"]
+    buyers = {buyer["id"]: buyer for buyer in market["buyers"]}
 
     assert lines
     assert len({line["listing"] for line in lines}) == len(lines)
     assert sorted(each["request"] for each in lines + outcome["misses"]) == sorted(top_prices)
     assert all(it["price"] + it["postage_share"] <= top_prices[it["request"]] for it in lines)
-    assert all(bills[buyer["id"]] <= buyer["monthly_budget"] for buyer in market["buyers"])
+    assert all(bill <= buyers[buyer]["monthly_budget"] for (buyer, _), bill in bills.items())
+    assert all(buyers[it["buyer"]].get("back_on", "") <= market["date"] for it in outcome["shipments"])
     return lines
 
 
@@ -101,6 +103,20 @@ def check_holding(market):
     parcels = sorted(second_day["held"], key=lambda parcel: len(parcel["books"]))
     lines = check(second_day, "--withdraw", parcels[-1]["books"][0]["listing"]["id"])
     untouched = {book["listing"]["id"] for parcel in parcels[:-1] for book in parcel["books"]}
+    assert untouched <= {line["listing"] for line in lines if line["sold"] == "2027-01-08"}
+
+
+def check_away(market):
+    """Every other buyer is away for 60 days. Half the copies come a month later, and a held one is withdrawn."""
+    for buyer in market["buyers"][::2]:
+        buyer["back_on"] = "2027-03-09"
+    february = run({**market, "listings": market["listings"][::2]}, "--print", "leftovers")
+    february["date"] = "2027-02-08"
+    february["listings"] += market["listings"][1::2]
+
+    first, *others = february["held"]
+    lines = check(february, "--withdraw", first["books"][0]["listing"]["id"])
+    untouched = {book["listing"]["id"] for parcel in others for book in parcel["books"]}
     assert untouched <= {line["listing"] for line in lines if line["sold"] == "2027-01-08"}
 
 
@@ -124,3 +140,7 @@ check(stuck_dealer(250, 2000, top_price=11.01, budget=9000))
 check_holding(make_market(1000, 20_000, 100_000, 200_000, editions=50_000, budget=60))
 check_holding(make_market(50, 600, 1000, 2000, editions=3, budget=100))
 check_holding(make_market(1, 2, 20_000, 20_000, editions=20_000, budget=500_000))
+
+# With buyers away over a month's end: a whole marketplace, and the two dealers.
+check_away(make_market(1000, 20_000, 100_000, 200_000, editions=50_000, budget=60))
+check_away(make_market(1, 2, 20_000, 20_000, editions=20_000, budget=500_000))
