@@ -50,6 +50,9 @@ pub type Catalog {
   claim @market.buyers.size < 1 << 32  // So each has a BuyerId.
   claim are_holds_of(@holds, @market) and is_index_of(@hold_positions, @holds)
   claim are_apart(@market.held)
+  claim every held in @market.held {
+    every book in held.books { is_sold_in(@held_since, book.listing.id, held.month()) }
+  }
   claim @seller_of.items.size == @market.listings.size
   claim every at, seller in @seller_of.items {
     Int(seller) < @market.sellers.size and @market.sellers[seller].id == @market.listings[at].seller
@@ -173,6 +176,16 @@ pub fn Catalog.ships(self, buyer: BuyerId, slot: Slot) -> time.Date {
 
 pub fn Catalog.date_sold(self, book: Book) -> time.Date {
   if book.is_held { @held_since[@listing(book.listing).id] } else { @market.date }
+}
+
+// The copy was held at the start of the day, and had been sold in that month.
+pub spec fn Catalog.was_sold_in(self, listing: ListingId, month: time.YearMonth) -> Bool {
+  Int(listing) < @market.listings.size
+    and is_sold_in(@held_since, @market.listings[listing].id, month)
+}
+
+spec fn is_sold_in(held_since: Map<Text, time.Date>, listing: Text, month: time.YearMonth) -> Bool {
+  held_since.get(listing) is some(sold) and sold.year_month() == month
 }
 
 pub spec fn Catalog.charges(self, buyer: BuyerId, slot: Slot, postage: Postage) -> Bool {

@@ -47,6 +47,7 @@ pub spec fn Hold.is_of(self, held: HeldParcel, listings: [Listing], requests: [R
     and @parcel.postage == held.postage
     and @parcel.exact_total() == held.exact_total()
     and held.books.size > 0
+    and (every given in held.books { given.sold.year_month() == held.month() })
     and are_distinct(@parcel.books)
     and (every book in @parcel.books {
       any given in held.books {
@@ -211,6 +212,7 @@ fn check_book(held: HeldParcel, book: HeldBook, today: time.Date) {
   require held.books.size > 0
   claim if succeeds {
     held.can_have(book)
+      and book.sold.year_month() == held.month()
       and book.listing.price + held.postage.largest_share(held.books.size) <= book.request.top_price
   }
 

@@ -13,7 +13,22 @@ pub spec fn keeps_promises(market: Market, outcome: Outcome) -> Bool {
     and (every shipment in parcels { is_fair(market, shipment) })
     and keeps_budgets(market, parcels)
     and (every shipment in outcome.shipments { shipment.ships <= market.date })
-    and every shipment in outcome.held { shipment.ships > market.date }
+    and (every shipment in outcome.held { shipment.ships > market.date })
+    and sends_nothing_while_away(market, outcome)
+}
+
+// Nothing is sent to a buyer before the day that they're back.
+pub spec fn sends_nothing_while_away(market: Market, outcome: Outcome) -> Bool {
+  every buyer in market.buyers {
+    if buyer.back_on is some(back_on) and market.date < back_on {
+      every shipment in outcome.shipments { shipment.buyer != buyer.id }
+    }
+  }
+}
+
+// The month that a parcel is paid for in. `is_fair` says that all its books were sold then.
+pub spec fn month_of(shipment: Shipment) -> time.YearMonth {
+  (if shipment.lines.size > 0 { shipment.lines[0].sold } else { shipment.ships }).year_month()
 }
 
 // An id names just one record, even counting the held books.
@@ -52,46 +67,65 @@ pub spec fn has_one_parcel_per_seller(shipments: [Shipment]) -> Bool {
     every earlier in 0..later {
       shipments[earlier].buyer != shipments[later].buyer
         or shipments[earlier].seller != shipments[later].seller
-        or shipments[earlier].ships.year_month() != shipments[later].ships.year_month()
+        or month_of(shipments[earlier]) != month_of(shipments[later])
     }
   }
 }
 
 // The parcel is on the right terms, and each line is one of the seller's copies, which fills one of
-// the buyer's requests.
+// the buyer's requests, and was sold in the parcel's month.
 pub spec fn is_fair(market: Market, shipment: Shipment) -> Bool {
   is_on_terms(market, shipment) and every line in shipment.lines {
     is_asked_for(market.all_listings(), market.all_requests(), shipment, line)
+      and line.sold.year_month() == month_of(shipment)
   }
 }
 
-// A held parcel keeps its date and its rates. Any other is this month's, at its seller's rates.
+// A held parcel keeps its date and its rates. Any other is this month's, is dated in it, and is at
+// its seller's rates. Either date may have to wait for the buyer.
 pub spec fn is_on_terms(market: Market, shipment: Shipment) -> Bool {
   if any held in market.held { continues(shipment, held) } {
     any held in market.held {
-      continues(shipment, held) and shipment.ships == held.ships and adds_up(shipment, held.postage)
+      continues(shipment, held)
+        and is_dated(market, shipment, held.ships)
+        and adds_up(shipment, held.postage)
     }
   } else {
-    shipment.ships.year_month() == market.date.year_month() and any seller in market.sellers {
-      seller.id == shipment.seller and adds_up(shipment, seller.postage)
-    }
+    month_of(shipment) == market.date.year_month()
+      and (any date: time.Date {
+        date.year_month() == market.date.year_month() and is_dated(market, shipment, date)
+      })
+      and any seller in market.sellers {
+        seller.id == shipment.seller and adds_up(shipment, seller.postage)
+      }
+  }
+}
+
+// The parcel has that date, unless its buyer is away until a later one. Then it has that.
+pub spec fn is_dated(market: Market, shipment: Shipment, date: time.Date) -> Bool {
+  any buyer in market.buyers {
+    back_on = buyer.back_on else market.date
+    buyer.id == shipment.buyer
+      and shipment.ships == if back_on <= market.date or back_on <= date { date } else { back_on }
   }
 }
 
 pub spec fn continues(shipment: Shipment, held: HeldParcel) -> Bool {
   shipment.buyer == held.buyer
     and shipment.seller == held.seller
-    and shipment.ships.year_month() == held.ships.year_month()
+    and month_of(shipment) == held.month()
 }
 
 // Each of the held parcel's books is still in it, for the same request.
-pub spec fn is_kept(held: HeldParcel, shipments: [Shipment]) -> Bool {
+pub spec fn is_kept(market: Market, held: HeldParcel, shipments: [Shipment]) -> Bool {
   any shipment in shipments {
-    continues(shipment, held) and shipment.ships == held.ships and every book in held.books {
-      any line in shipment.lines {
-        line.listing == book.listing.id and line.request == book.request.id
+    continues(shipment, held)
+      and is_dated(market, shipment, held.ships)
+      and every book in held.books {
+        any line in shipment.lines {
+          line.listing == book.listing.id and line.request == book.request.id
+        }
       }
-    }
   }
 }
 
@@ -146,11 +180,7 @@ pub spec fn billed(shipments: [Shipment], buyer: Text, month: time.YearMonth) ->
 }
 
 pub spec fn cents_for(shipment: Shipment, buyer: Text, month: time.YearMonth) -> Int {
-  if shipment.buyer == buyer and shipment.ships.year_month() == month {
-    shipment.total.units
-  } else {
-    0
-  }
+  if shipment.buyer == buyer and month_of(shipment) == month { shipment.total.units } else { 0 }
 }
 
 // The next day starts on the same terms. Each buyer has spent what they were billed, nothing that
@@ -171,7 +201,7 @@ pub spec fn carries_over(market: Market, outcome: Outcome, next: Market) -> Bool
 }
 
 // In each month's spending, the parcels as they are now replace those that were held. So over all
-// its days, a parcel adds just its final total, to the month of its date.
+// its days, a parcel adds just its final total, to the month that its books were sold in.
 pub spec fn has_paid(
   before: Buyer,
   after: Buyer,
@@ -204,6 +234,7 @@ pub spec fn is_held_as(
   requests: [Request],
 ) -> Bool {
   (held.buyer, held.seller, held.ships) == (shipment.buyer, shipment.seller, shipment.ships)
+    and held.month() == month_of(shipment)
     and held.exact_total() == shipment.total.units
     and adds_up(shipment, held.postage)
     and held.books.size == shipment.lines.size

@@ -12,11 +12,12 @@ pub fn Settlement.outcome(self) -> Outcome {
     every line in shipment.lines { not @has_withdrawn(line.listing) }
   }
 
-  // A held parcel keeps all its books and its date, unless one of those copies has been withdrawn.
+  // A held parcel keeps all its books, unless one of those copies has been withdrawn. It keeps its
+  // date too, unless it has to wait for its buyer.
   claim every market: Market {
     if @is_of(market) {
       every held in market.held {
-        promises.is_kept(held, result.parcels())
+        promises.is_kept(market, held, result.parcels())
           or any book in held.books { @has_withdrawn(book.listing.id) }
       }
     }

@@ -67,6 +67,7 @@ spec fn is_genuine(catalog: Catalog, demand: Demand, sale: Sale) -> Bool {
     and book.top_price == catalog.market.requests[book.request].top_price
     and if book.is_held {
       catalog.hold(sale.buyer, sale.slot) is not none
+        and catalog.was_sold_in(book.listing, sale.slot.month)
     } else {
       sale.slot == catalog.slot_for(book.listing)
         and demand.is_contested.get(book.listing) == book.is_contested

@@ -39,7 +39,8 @@ spec fn Settlement.is_shipment_of(self, place: Place, shipment: Shipment) -> Boo
     and shipment.buyer == market.buyers[place.buyer].id
     and shipment.seller == market.sellers[place.slot.seller].id
     and shipment.ships == @catalog.ships(place.buyer, place.slot)
-    and shipment.ships.year_month() == place.slot.month
+    and promises.month_of(shipment) == place.slot.month
+    and (every line in shipment.lines { line.sold.year_month() == place.slot.month })
     and shipment.total.units == parcel.exact_total()
     and shipment.lines.size == parcel.books.size > 0
     and @has_lines_of(place, parcel, shipment)
@@ -226,13 +227,13 @@ proof fn parcel_is_fair(settlement: Settlement, market: Market, place: Place, sh
 proof fn ledger_keeps_holds(settlement: Settlement, shipments: [Shipment]) {
   require settlement.is_shown_by(shipments)
   claim every held in settlement.catalog.market.held {
-    promises.is_kept(held, shipments)
+    promises.is_kept(settlement.catalog.market, held, shipments)
       or any book in held.books { settlement.has_withdrawn(book.listing.id) }
   }
 
   prove every at, hold in settlement.catalog.holds {
     if settlement.ledger.contains(hold.buyer, hold.slot, hold.parcel) {
-      promises.is_kept(settlement.catalog.market.held[at], shipments)
+      promises.is_kept(settlement.catalog.market, settlement.catalog.market.held[at], shipments)
     }
   } by {
     hold_is_shown(settlement, shipments, at)
@@ -247,7 +248,7 @@ proof fn hold_is_shown(settlement: Settlement, shipments: [Shipment], at: Int) {
 
   require settlement.ledger.contains(hold.buyer, hold.slot, hold.parcel)
 
-  claim promises.is_kept(held, shipments)
+  claim promises.is_kept(settlement.catalog.market, held, shipments)
 
   spec place = Place { buyer: hold.buyer, slot: hold.slot }
   prove settlement.has_books(place)
@@ -266,7 +267,7 @@ proof fn hold_is_shown(settlement: Settlement, shipments: [Shipment], at: Int) {
   prove every shipment in shipments {
     if settlement.is_shipment_of(place, shipment) {
       promises.continues(shipment, held)
-        and shipment.ships == held.ships
+        and promises.is_dated(settlement.catalog.market, shipment, held.ships)
         and every book in held.books {
           any line in shipment.lines {
             line.listing == book.listing.id and line.request == book.request.id
