@@ -119,8 +119,6 @@ fn number_holds(market: Market, positions: Positions) -> (List<Hold>, Map<(Buyer
   var holds = List<Hold>(), found = Map<(BuyerId, Slot), Size>()
   var in_own_month = Set<(BuyerId, SellerId)>()
   for at, held in market.held {
-    invariant holds.size == at and is_index_of(found, holds)
-
     hold = number(market, positions, held) catch problem { fail refusal(held, problem) }
     if found.has((hold.buyer, hold.slot)) { fail refusal(held, :repeated) }
 

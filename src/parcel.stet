@@ -143,6 +143,7 @@ proof fn core_fits(core: Parcel, books: [Book], size: Size) {
 
   pigeonhole(core.books, book => book, books)
   if core.books.size > 0 {
+    // The parcel is at least as large as its core, so no share is any higher.
     sharing_never_costs_more(core.postage, core.books.size, size)
   }
 }

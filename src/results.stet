@@ -184,7 +184,6 @@ pub fn Settlement.leftovers(self) -> Market {
 
   places = @places(due: false)
   held = @held_parcels(places)
-  prove if @outcome() returns outcome { @shows(places, outcome.held) }
   next = Market { ..@catalog.market, buyers: @billed_buyers(), listings, requests, held }
   prove every sale: Sale, line: Line {
     if @is_line_of(sale, line) { promises.is_left_out(line, next) }

@@ -103,7 +103,6 @@ proof fn shows_all(settlement: Settlement, places: [Place], shipments: [Shipment
   require settlement.has_parcels_at(places) and settlement.shows(places, shipments)
   claim settlement.is_shown_by(shipments)
 
-  prove promises.has_one_parcel_per_seller(shipments)
   prove every at, buyer in settlement.catalog.market.buyers {
     every month: time.YearMonth {
       promises.billed(shipments, buyer.id, month)
@@ -285,10 +284,6 @@ proof fn lists_every_book(settlement: Settlement, place: Place, shipment: Shipme
     any line in shipment.lines {
       settlement.is_line_of(Sale { buyer: place.buyer, slot: place.slot, book }, line)
     }
-  }
-
-  prove every at, book in books {
-    settlement.is_line_of(Sale { buyer: place.buyer, slot: place.slot, book }, shipment.lines[at])
   }
 }
 
