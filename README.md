@@ -33,8 +33,13 @@ days, or until the month ends, and later books join it. The last command above p
         R1 gets L1 for 20.00 + 2.50, sold 2027-01-08
         R2 gets L2 for 10.00 + 2.50
 
-[examples/held.json](examples/held.json) shows every field of the input. Only `spent`, `hold_days`
-and `held` are optional, and the leftovers fill in `spent` and `held`.
+A buyer who's travelling can give `back_on`, a date up to 60 days ahead. Their requests are served as
+usual, but their parcels are held at least until that day, whatever the `hold_days`. Books are still
+paid for in the month that they're sold, so a trip over a month's end can leave a seller holding a
+parcel for each month. In the leftovers, one that's dated after its month names that month as `paid_in`.
+
+[examples/held.json](examples/held.json) shows every other field of the input. Only `spent`,
+`hold_days`, `back_on`, `held` and `paid_in` are optional, and the leftovers fill in `spent` and `held`.
 The conditions are `poor`, `fair`, `good`, `very_good`, `near_fine`, `fine` and `as_new`. With no
 file, the command reads standard input. It saves nothing, so to go on to the next day, take the
 leftovers, set `date`, and add the new listings and requests. For a further withdrawal on the same
@@ -77,21 +82,26 @@ they cover the held parcels as well as those that ship.
 - A buyer gets only an edition that their request named, in at least its lowest condition, from the
   seller who listed it and at the listed price.
 - No book's price plus its share of postage is over its request's top price.
-- A buyer has at most one parcel from each seller for each month. One that was held keeps its date and
-  its rates, and any other is dated this month, at its seller's rates. The shares are even to within a
-  cent and add up to the postage, and the total is the prices plus the postage.
+- A buyer has at most one parcel from each seller for each month, and all its books were sold in that
+  month. One that was held keeps its month and its rates, and any other is this month's, at its seller's
+  rates. The shares are even to within a cent and add up to the postage, and the total is the prices
+  plus the postage.
+- A parcel that was held keeps its date, unless its buyer is away until a later one, and then it's dated
+  `back_on`. Any other is dated this month, or else on the `back_on` of a buyer who's away.
 - If a buyer's spending for the month rises at all, it's still within their budget.
 - A parcel that was held keeps all its books, for the same requests, unless one of those copies has
   been withdrawn.
 - A parcel ships if its date has come, and is held if it hasn't.
+- Nothing ships to a buyer before their `back_on`.
 
 These are **proved** of what `leftovers` returns:
 
 - In each month of a buyer's spending, the totals of their parcels in the outcome replace the totals
   that were held for them. So over all its days, a parcel adds just its final total, to one month.
-- The budgets, the postage rates, everyone's `hold_days` and the contested limit are unchanged.
-- Its held parcels are just the outcome's, with the same dates, books and totals. So one that has
-  shipped can't ship again.
+- The budgets, the postage rates, everyone's `hold_days` and `back_on`, and the contested limit are
+  unchanged.
+- Its held parcels are just the outcome's, with the same dates, months, books and totals. So one
+  that has shipped can't ship again.
 - Every listing and request in it was given or held, and none is now sold, withdrawn or filled.
 
 These are **proved** further inside:
@@ -110,7 +120,8 @@ or a held parcel is kept only if the caller starts from the last leftovers, take
 
 These are **only tested**, by examples and by an independent audit of thousands of generated markets:
 
-- which copies are contested, and that nobody wins more than the limit of those that others went without
+- which copies are contested, and that, before any withdrawal, nobody wins more than the limit of those
+  that others went without
 - serving by age, between buyers and among one buyer's requests
 - that no request misses an unsold copy that it could have had alone or in a pair, and that no swap
   to a cheaper copy is left unmade
@@ -118,11 +129,11 @@ These are **only tested**, by examples and by an independent audit of thousands 
 - that each miss's reason is true, blames nothing else for a copy that was too dear anyway, and is
   at least as close as any other copy alone, or any pair of unsold copies
 - that a withdrawal leaves other parcels' books in place, through the library and the command
-- which day a new parcel is due, each book's `sold` date, that an earlier month's parcel takes no
-  more books, and that held books are left out of other requests' misses
+- which day a new parcel is due, which day of its month a book was `sold`, that an earlier month's
+  parcel takes no more books, and that held books are left out of other requests' misses
 - which books stay in a held parcel after one of its copies is withdrawn, and what becomes of the rest
 - that the leftovers lose no waiting request or unsold copy and keep both of a held parcel's rates, and
-  that budgets hold over months of days that are passed on as JSON
+  that they're accepted again, and budgets hold, over months of days that are passed on as JSON
 - that settling finishes, and doesn't panic
 
 The order of the conditions, the choice among bundles, most tie-breaks, the refusal of bad input and
