@@ -82,22 +82,21 @@ they cover the held parcels as well as those that ship.
 - A buyer gets only an edition that their request named, in at least its lowest condition, from the
   seller who listed it and at the listed price.
 - No book's price plus its share of postage is over its request's top price.
-- A buyer has at most one parcel from each seller for each month, and all its books were sold in that
-  month. One that was held keeps its month and its rates, and any other is this month's, at its seller's
-  rates. The shares are even to within a cent and add up to the postage, and the total is the prices
-  plus the postage.
-- A parcel that was held keeps its date, unless its buyer is away until a later one, and then it's dated
-  `back_on`. Any other is dated this month, or else on the `back_on` of a buyer who's away.
-- If a buyer's spending for the month rises at all, it's still within their budget.
-- A parcel that was held keeps all its books, for the same requests, unless one of those copies has
-  been withdrawn.
+- A parcel's total is its prices plus its postage. The shares add up to the postage, and are even to
+  within a cent.
+- A settlement never raises a buyer's spending for the month to more than their budget.
+- A parcel's books were all sold in one month. A settlement shows a buyer at most one parcel from each
+  seller for each month.
+- A new parcel is at its seller's rates, and is dated this month. A held one keeps its rates, its month
+  and its date. But if the buyer is away until a later day, either is dated `back_on`.
+- A held parcel keeps all its books, for the same requests, unless one of its copies is withdrawn.
 - A parcel ships if its date has come, and is held if it hasn't.
 - Nothing ships to a buyer before their `back_on`.
 
 These are **proved** of what `leftovers` returns:
 
-- In each month of a buyer's spending, the totals of their parcels in the outcome replace the totals
-  that were held for them. So over all its days, a parcel adds just its final total, to one month.
+- A buyer's spending rises by each new parcel's total, and changes by as much as each held one's total
+  has. So over all its days, a parcel adds just its final total, to the month that its books were sold in.
 - The budgets, the postage rates, everyone's `hold_days` and `back_on`, and the contested limit are
   unchanged.
 - Its held parcels are just the outcome's, with the same dates, months, books and totals. So one
@@ -107,15 +106,16 @@ These are **proved** of what `leftovers` returns:
 These are **proved** further inside:
 
 - A buyer never has more of the day's copies that are marked as contested than the market's limit.
-- When a parcel loses a copy, any other book that leaves with it would be over its top price if it
-  were put back alone, with its share rounded up to the cent.
-- The ledger is never asked for a sale that it would have to refuse, so no rule above rests on a
-  check that panics.
+- When a parcel loses a copy, another book drops out only if it would be over its top price in what's
+  left of the parcel, with its share rounded up to the cent.
+- Settling never chooses a sale that would break these rules, so none of them rests on a check that
+  panics.
 - A withdrawal that fails changes nothing.
 
 **Where the proofs stop.** They're about calls that return, and a settlement that sold nothing new would
-satisfy them. They take the order of the conditions from their table, and a date's month from the
-standard library. They don't cover JSON or the printed report. From one day to the next, a budget
+satisfy them. Every copy that you withdraw is proved to be withdrawn, but that no other copy is treated
+as withdrawn is only tested. The proofs trust the order of the conditions in src/market.stet and the
+standard library's calendar, and don't cover JSON or the printed report. From one day to the next, a budget
 or a held parcel is kept only if the caller starts from the last leftovers, taken after any withdrawals.
 
 These are **only tested**, by examples and by an independent audit of thousands of generated markets:
