@@ -86,3 +86,61 @@ README.md or NOTES.md names each of these, and I saw each happen. Postage is 4.0
    for A or B, A, C or D, and C, nothing is sold, and each is told that its copy would cost 15.00.
 5. **Withdrawals through the command add up.** A day of 200,000 requests and 100,000 listings took 1.4
    seconds, and 63 with 1% of its copies withdrawn. Each further withdrawal means running them all again.
+
+## 2027-01-09, of 02fe532
+
+One new bug, seen in the built program. The code hasn't changed, so the two above are still open. I found
+no wrong answer or panic.
+
+**Tried**, where the last review didn't look
+- 24,000 generated markets of four days each, with up to 12 buyers, holding, trips, a year's end and a
+  leap day. Half went through a caller that gives the library up to eight withdrawals in one call, with
+  repeats, after a call that fails. A separate checker found nothing wrong with rule 5, with rule 6 between
+  buyers, or with where the misses say that copies went, and no copy or request was lost.
+- Ids that look like options or hold commas, line separators or control characters, the same withdrawal
+  twice, nulls, a byte order mark, a link, a folder, and the outcome piped back in. Each was handled or refused.
+- Timing: about 3,700 days, most with up to 3,000 requests and copies, and one buyer's 20,000 requests
+  across up to 5,000 sellers. Marketplaces of 200,000 requests, with some editions, sellers and buyers far
+  busier than the rest, took at most 5 seconds and 440 MB.
+
+### Bug 3: a day that settles in under a second takes minutes to print
+
+A hundred sellers list 2,000 copies of one edition at 10.00 to 13.00. One dealer, with a budget of 100.00,
+has 4,000 requests for it at 12.00. With day.py from bug 1, run
+`python3 day.py 2000 4000 1 100 1 100 3 12 12 > day.json` and then `tmp/main day.json`.
+
+**Right answer:** the report in a few seconds. README.md says that 4,000 requests for 2,000 copies take
+about 2 seconds, and that the time grows with the requests times the copies that suit each.
+
+**What it did:** it took 258 seconds to print 8 books and 3,992 misses. Doubling just the requests makes it
+four times slower, and not two. `--print json` is slow too. It isn't bug 1, since no buyers compete
+here, and `--print leftovers` settles the same day in 0.6 seconds.
+
+| Arguments | The day | Report, seconds | Leftovers, seconds |
+|-|-|-|-|
+| `2000 4000 1 100 1 100 3 12 12` | as above | 258 | 0.6 |
+| `2000 2000 1 100 1 100 3 12 12` | half the requests | 64 | 0.3 |
+| `2000 1000 1 100 1 100 3 12 12` | a quarter | 18 | 0.2 |
+| `2000 4000 4 100 1 500 1 12 12` | four dealers, who miss for the contested limit | 65 | 0.5 |
+| `2000 4000 10 100 1 100 1 12 12` | ten such dealers | 28 | 0.4 |
+| `2000 4000 1 100 1 100 3 17 17` | as the first, but the top price covers full postage | 1.3 | 1.0 |
+
+### For the owner to decide
+
+NOTES.md allows each of these, and I saw each happen. Books cost 10.00, postage is 4.00 and 1.00 unless it
+says, and the contested limit is 1.
+
+6. **Two buyers can keep each other from common books for good.** A seller lists 50 copies of Emma and 50
+   of Kim. Ann and Bo each want one of each at 13.00, which a parcel of two would meet at 12.50. Nothing is
+   sold, and all four requests are told that a copy "would pass the limit on contested copies". The
+   leftovers sell nothing the next day or the next month either. Without Bo, Ann gets both, and with a
+   limit of 2, they both do. The owner settled that rivals can leave a copy unsold "until the next day",
+   for a buyer at the limit. These two have won nothing, and the wait doesn't end.
+7. **A held parcel can cost a buyer a book when the seller's rates fall.** Ann has one book held at 10.00
+   and 8.00. The seller now charges 4.00 and 1.00, and lists a book for which she'd pay 15.00. Alone it
+   would be 14.00, but she's told 19.00, and it stays unsold. If her held book is withdrawn that day, she's
+   told 20.00, the old rate for a parcel with nothing in it.
+8. **A held book can go to a newer request even though its parcel is mended.** Ann has A and B held, and
+   B, at 13.00, relies on A. On January 12 she wins a contested copy elsewhere, and A is withdrawn and
+   replaced from the same seller. B would be 12.50 again, but Bo asked for it that morning, so it's now
+   contested. She's at the limit, and the book that she paid for on January 8 goes to Bo.
