@@ -1,13 +1,7 @@
 # Notes
 
 ## Open questions
-- **Which month pays for a parcel that `back_on` puts off into a later month?** We say the month that
-  its books were sold in, as rules 4 and 9 need. So, like any parcel from an earlier month, it then
-  takes no more books. A buyer who's away over a month's end can come back to a parcel for each month
-  from one seller, each with its own first-book postage.
-- **May the leftovers mark such a parcel?** We give it one more field, `paid_in`, with its month. It
-  keeps its date if `back_on` is removed, and without the mark it would then look just like a parcel
-  whose `ships` was edited into another month, which has to be refused as before.
+None.
 
 ## Rules that must always hold
 1. A copy goes to one buyer, and a request gets at most one copy.
@@ -52,6 +46,9 @@
 - A held copy that's pushed out is judged contested as if it had been listed that morning, with the
   requests that lost held books among its rivals. The day's own copies stay as they were marked.
 - Only the request that had a held copy is told that it was withdrawn. To the others, it was never listed.
+- A parcel that's put off into a later month is paid for in the month of its sale, and takes no later
+  books. So a buyer who's away over a month's end can come back to a parcel for each month from one
+  seller, each with its own first-book postage. The leftovers mark such a parcel with `paid_in`.
 
 **Input**
 - Amounts are in one currency, with two decimal places, from 0 to 1,000,000,000.

@@ -44,7 +44,9 @@ The conditions are `poor`, `fair`, `good`, `very_good`, `near_fine`, `fine` and 
 file, the command reads standard input. It saves nothing, so to go on to the next day, take the
 leftovers, set `date`, and add the new listings and requests. For a further withdrawal on the same
 day, run it again with all of that day's withdrawals, in the order that they happened. A held copy
-can be withdrawn in any settlement, up to the one that ships it.
+can be withdrawn in any settlement, up to the one that ships it. A withdrawal that arrives between two
+settlements can be given to the earlier one, before its leftovers are taken. Then a request that loses
+a held copy is already waiting when the next day's listings are shared out.
 
 It exits with 1 for a bad market or an unknown listing, 2 for a bad option or an unreadable file,
 and 3 if its output was lost.
