@@ -102,6 +102,32 @@ test "a second choice that's spoken for doesn't let one buyer pass the contested
     == ["ann/emma+nana attic/emma 14.00", "bo/kim+nana attic/kim 14.00", "cy/nana barn/nana 14.00"]
 }
 
+// Ann and Bo each want Emma and Kim, at a top price that needs shared postage.
+fn two_pairs_wanted(listings: List<Listing>) -> Settlement {
+  requests = ["ann/emma", "ann/kim", "bo/emma", "bo/kim"].map(id => wanted(id, 13))
+  settle(Market { ..sample(listings, requests), contested_limit: 1 })
+}
+
+test "plentiful books are sold to buyers who need to share postage" {
+  listings = ["emma", "kim"].flat_map(it => List.filled_by(50, n => listed("attic/{it}/{n}", 10)))
+  outcome = two_pairs_wanted(listings).outcome()
+  expect outcome.shipments.map(it => "{it.buyer} {it.lines.size} {it.total}")
+    == ["ann 2 25.00", "bo 2 25.00"]
+  expect outcome.misses.is_empty() and outcome.unsold.size == 96
+}
+
+test "another seller's copies make those plentiful too, but scarce ones stay contested" {
+  attic = ["attic/emma", "attic/kim"].map(id => listed(id, 10))
+  barn = ["barn/emma", "barn/kim"].map(id => listed(id, 10.25))
+  expect two_pairs_wanted(attic).sold().is_empty()
+  expect two_pairs_wanted(attic + barn).sold() == [
+    "ann/emma attic/emma 12.50",
+    "ann/kim attic/kim 12.50",
+    "bo/emma barn/emma 12.75",
+    "bo/kim barn/kim 12.75",
+  ]
+}
+
 test "two books that are too dear alone are bought together" {
   listings = [listed("attic/emma", 10), listed("attic/kim", 10)]
   expect settle(sample(listings, [wanted("ann/emma", 12.50), wanted("ann/kim", 12.50)])).sold()
