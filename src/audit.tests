@@ -183,10 +183,15 @@ fn Audit.is_contested(self, listing: Listing) -> Bool {
   }
 
   rivals = @market.requests.filter(request => @is_rival(request, listing))
-  rivals.any(rival => rival.buyer != rivals[0].buyer) and rivals.any(rival => {
-    choices = @market.listings.filter(it => @can_afford_alone(rival, it))
-    choices.size < rivals.size or not @has_enough_to_go_around(choices)
+  rivals.any(rival => rival.buyer != rivals[0].buyer) and not rivals.all(rival => {
+    @has_plenty(@market.listings.filter(it => @can_afford_alone(rival, it)), rivals.size)
+      or (not @can_afford_alone(rival, listing)
+        and @has_plenty(@market.listings.filter(it => @is_rival(rival, it)), rivals.size))
   })
+}
+
+fn Audit.has_plenty(self, choices: [Listing], rivals: Int) -> Bool {
+  choices.size >= rivals and @has_enough_to_go_around(choices)
 }
 
 fn Audit.has_enough_to_go_around(self, choices: [Listing]) -> Bool {

@@ -4,7 +4,7 @@ import ./audit { Audit }
 import ./market { Buyer, Condition, Listing, Market, Request, Seller }
 import ./money { Amount }
 import ./postage { Postage }
-import ./samples { january }
+import ./samples { january, listed }
 import ./settlement { settle }
 
 fn cents(edit rng: random.Rng, low: Int, high: Int) -> Amount {
@@ -77,6 +77,20 @@ fn fragile_market(seed: u64) -> Market {
   for edit listing in market.listings { listing.condition = :fine }
   top_prices: List<Amount> = [12, 13, 14, 20, 20]
   for edit request in market.requests { request.top_price = top_prices[rng.below(5)] }
+  market
+}
+
+// A few requests that mostly need shared postage, with about enough copies to go around.
+fn stocked_market(seed: u64) -> Market {
+  var market = fragile_market(seed), rng = random.new(seed ^ 0x570c)
+  market.contested_limit = rng.below(2)
+  market.requests.truncate(6)
+  for edit listing in market.listings { listing.edition = "e{rng.below(2)}" }
+  for edit request in market.requests {
+    request.editions = List.filled_by(1 + rng.below(2), _ => "e{rng.below(2)}")
+    request.top_price = cents(edit rng, 1200, 1600)
+  }
+
   market
 }
 
@@ -174,6 +188,7 @@ test "a settlement keeps every rule" (seed: u64) {
   expect_good_settlement(crowded_market(seed))
   expect_good_settlement(lopsided_market(seed))
   expect_good_settlement(fragile_market(seed))
+  expect_good_settlement(stocked_market(seed))
   expect_good_settlement(holding_market(seed))
   expect_good_settlement(away_market(seed))
 }
@@ -192,6 +207,11 @@ test "so do a few thousand lopsided markets" {
 test "so do a few thousand fragile markets" {
   set_time_limit(480s)
   for seed in 0..3000 { expect_good_settlement(fragile_market(u64(seed))) }
+}
+
+test "so do a thousand well-stocked markets" {
+  set_time_limit(480s)
+  for seed in 0..1000 { expect_good_settlement(stocked_market(u64(seed))) }
 }
 
 test "so do a thousand markets with held parcels" {
@@ -219,6 +239,19 @@ test "so do markets where the order of age can't be kept" {
 // A longer search found these too.
 test "so do markets where a parcel loses a copy and gets it back" {
   expect_good_settlement(fragile_market(each(44141, 52383)))
+}
+
+// The sellers are alike and stock every edition, so no request has a reason to prefer one copy.
+test "the contested limit changes nothing if there's a copy for every request" (seed: u64) {
+  var market = fragile_market(seed)
+  editions = Set.of(market.requests.flat_map(request => request.editions))
+  each_has = market.requests.size.ceil_div(market.sellers.size)
+  market.listings = market.sellers.flat_map(seller => editions.keys().flat_map(edition => {
+    List.filled_by(each_has, n => listed("{seller.id}/{edition}/{n}", 10, :fine))
+  }))
+
+  expect settle(Market { ..market, contested_limit: each(0, 1) }).outcome()
+    == settle(Market { ..market, contested_limit: 99 }).outcome()
 }
 
 test "with flat postage, it matches a plain queue" (seed: u64) {
