@@ -111,11 +111,12 @@ None.
 **Contested copies**
 - A request is a rival for a copy if the edition and condition suit it, the buyer's budget covers the
   copy, and its top price would if all the buyer's suitable requests shared that seller's postage.
-- A copy is contested if it has rivals from two or more buyers, unless each rival can afford, with
-  full postage, at least as many copies as this one has rivals, and is sure of one of them. That's
-  fixed at the start of the day.
-- A request is sure of a copy if, for some n, the n least wanted of those that it can afford have at
-  most n rivals between them.
+- A copy is contested if it has rivals from two or more buyers, unless each rival has at least as many
+  choices as this copy has rivals, and is sure of one of them. That's fixed at the start of the day.
+- A rival's choices are the copies that it can afford with full postage. If this copy isn't one of
+  those, they may instead be all that it's a rival for. Copies from any seller count.
+- A request is sure of one of some copies if, for some n, the n least wanted of them have at most n
+  rivals between them.
 
 **Withdrawals**
 - After a withdrawal, books that are still within their top prices stay where they are, though their

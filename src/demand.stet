@@ -248,9 +248,8 @@ inline fn cost(catalog: Catalog, want: Want, parcel_size: Size) -> Amount {
 }
 
 // A copy is contested if several buyers want it, unless there are plainly enough to go around: each
-// of its rivals can afford, without sharing postage, as many copies as this one has rivals, and is
-// sure of one of them. Without that exception, common books would use up the limit that's meant for
-// rare ones.
+// of its rivals has as many choices as this copy has rivals, and is sure of one of them. Without
+// that exception, common books would use up the limit that's meant for rare ones.
 fn find_contested(
   catalog: Catalog,
   holdings: Holdings,
@@ -259,18 +258,40 @@ fn find_contested(
   rivals =
     Rivals(catalog, request => within_budget(catalog, holdings, request, by_request[request]))
 
-  // A request's choices count for nothing if other requests could take them all.
-  var choice_counts = SideTable<RequestId, Size>()
+  var choices = SideTable<RequestId, Choices>()
   for request in catalog.request_ids() {
-    choices = within_budget(catalog, holdings, request, by_request[request])
-      .filter(listing => fits_alone(catalog, holdings, Want { request, listing }))
-    choice_counts.push(if rivals.leave_one_of(catalog, choices) { choices.size } else { 0 })
+    copies = within_budget(catalog, holdings, request, by_request[request])
+    affordable = copies.filter(listing => fits_alone(catalog, holdings, Want { request, listing }))
+    alone = count_if_sure(catalog, rivals, affordable)
+    choices.push(Choices {
+      alone,
+      shared: if affordable == copies { alone } else { count_if_sure(catalog, rivals, copies) },
+    })
   }
 
-  SideTable<ListingId, Bool>.filled_by(rivals.by_listing.items, requests => {
-    requests.any(request => catalog.buyer_of[request] != catalog.buyer_of[requests[0]])
-      and requests.any(request => choice_counts[request] < requests.size)
-  })
+  var is_contested = SideTable<ListingId, Bool>()
+  for listing: ListingId, _ in catalog.market.listings {
+    requests = rivals.by_listing[listing]
+    has_two_buyers = requests.any(it => catalog.buyer_of[it] != catalog.buyer_of[requests[0]])
+    is_contested.push(
+      has_two_buyers and requests.any(request => {
+        choices[request].alone < requests.size
+          and (choices[request].shared < requests.size
+            or fits_alone(catalog, holdings, Want { request, listing }))
+      })
+    )
+  }
+
+  is_contested
+}
+
+// How many copies a request could buy by itself, and how many it's a rival for. The second is no
+// comfort for losing a copy that it could have bought by itself, since its parcel may never form.
+data Choices { alone: Size, shared: Size }
+
+// A request's choices count for nothing if other requests could take them all.
+fn count_if_sure(catalog: Catalog, rivals: Rivals, choices: List<ListingId>) -> Size {
+  if rivals.leave_one_of(catalog, choices) { choices.size } else { 0 }
 }
 
 fn within_budget(

@@ -35,6 +35,12 @@ test "copies aren't contested when there are enough to go around" {
   expect contested(listings, [ann, wanted("bo/emma", 14, :fine)]) == [true, false]
 }
 
+test "a rival that could buy the copy by itself isn't content with one that needs shared postage" {
+  listings = [listed("attic/emma", 9), listed("attic/emma/2", 10), listed("attic/kim", 10)]
+  requests = ["ann/emma", "ann/kim", "bo/emma", "bo/kim"].map(id => wanted(id, 13))
+  expect contested(listings, requests) == [true, false, true]
+}
+
 test "a choice that others may take doesn't make a copy plentiful" {
   listings = [listed("attic/emma", 10), listed("barn/kim", 10)]
   requests = ["ann/emma+kim", "bo/emma+kim", "cy/kim"].map(id => wanted(id, 14))
