@@ -1,0 +1,63 @@
+// Newer requests that share an older one's postage, and stand in the way of a request between them.
+import ./market { Buyer, Listing, Market, Request }
+import ./money { Money }
+import ./postage { Postage }
+import ./samples { listed, sample, wanted }
+import ./settlement { settle }
+
+// Bo has X when Ann's turn comes, but only until Cy takes Y. By then Ann has bought A, B and C.
+// Postage is 4.00 for a parcel of any size.
+fn freed_late(top_price_for_a: Money) -> Market {
+  var market = sample(
+    ["attic/a", "attic/b", "attic/c", "barn/x", "barn/y"].map(id => listed(id, 10)),
+    [wanted("bo/x", 12), wanted("ann/a", top_price_for_a)]
+      + ["ann/x", "ann/b", "ann/c", "cy/y"].map(id => wanted(id, 14))
+      + [wanted("bo/y", 12)],
+  )
+  for edit seller in market.sellers { seller.postage = Postage { first_book: 4, each_further: 0 } }
+  market.buyers[0].monthly_budget = 40
+  Market { ..market, contested_limit: 5 }
+}
+
+fn parcels(market: Market) -> List<Text> {
+  settle(market).outcome().shipments.map(parcel => {
+    "{parcel.buyer}: {parcel.lines.map(line => line.listing).sorted().join(" ")}, {parcel.total}"
+  })
+}
+
+fn missed(market: Market) -> List<Text> {
+  settle(market).outcome().misses.map(miss => "{miss.request}: {miss.reason}")
+}
+
+test "a companion that isn't needed gives back the budget" {
+  market = freed_late(12)
+  expect parcels(market)
+    == ["ann: attic/a attic/b, 24.00", "ann: barn/x, 14.00", "cy: barn/y, 14.00"]
+  expect missed(market)
+    .has("ann/c: getting attic/c would add 10.00, with 2.00 left in the month's budget")
+}
+
+test "companions that are both needed stay" {
+  market = freed_late(11.50)
+  expect parcels(market) == ["ann: attic/a attic/b attic/c, 34.00", "cy: barn/y, 14.00"]
+  expect missed(market)
+    .has("ann/x: getting barn/x would add 14.00, with 6.00 left in the month's budget")
+}
+
+// Ann may win three contested copies, and Di's requests make these editions contested.
+fn at_limit(editions: [Str]) -> Market {
+  var market = Market { ..freed_late(12), contested_limit: 3 }
+  market.buyers[0].monthly_budget = 100
+  market.buyers.push(Buyer { id: "di", monthly_budget: 100 })
+  market.requests.append(editions.map(edition => wanted("di/{edition}", 14)))
+  market
+}
+
+test "a companion that isn't needed gives back its place under the contested limit" {
+  expect parcels(at_limit(["a", "b", "c"])) == [
+    "ann: attic/a attic/b, 24.00",
+    "ann: barn/x, 14.00",
+    "cy: barn/y, 14.00",
+    "di: attic/c, 14.00",
+  ]
+}
