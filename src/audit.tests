@@ -326,34 +326,50 @@ pub fn Audit.expect_served_by_age(self) {
   }
 }
 
-// Rule 6, among one buyer's requests: none would have been filled if their newer ones had waited.
+// Rule 6, among one buyer's requests: none could be filled by giving up some of their newer ones'
+// books, whichever those are, while all that stay are within their top prices.
 pub fn Audit.expect_own_requests_served_by_age(self) {
   for miss in @outcome.misses {
     request = @request(miss.request)
-    earlier = @without_own_newer(request)
-    for listing in @market.listings.filter(it => @fits_alone(request, it)) {
-      expect not (earlier.is_open_to(request, listing) and earlier.could_add([(request, listing)]))
+    copies = @market.listings.filter(it => @fits_alone(request, it))
+    if copies.is_empty() { continue }
+    newer = @parcels().filter(it => it.buyer == request.buyer).flat_map(it => it.lines)
+      .filter(line => not @is_held(line) and @is_older(request, @request(line.request)))
+    for count in 0..=newer.size {
+      for given_up in selections(newer.map(line => [line.listing]), count) {
+        rest = @without(given_up)
+        expect not copies.any(it => {
+          rest.is_open_to(request, it)
+            and rest.would_stand_with(request.buyer, it)
+            and rest.could_add([(request, it)])
+        })
+      }
     }
   }
 }
 
-// Takes away the books of the same buyer's newer requests, except in a parcel where an older book
-// relies on shared postage.
-fn Audit.without_own_newer(self, request: Request) -> Audit {
+// As if these copies, which aren't held, hadn't been sold.
+fn Audit.without(self, ids: [Text]) -> Audit {
   var shipments = @parcels()
   for edit shipment in shipments {
-    older =
-      shipment.lines.filter(line => @is_held(line) or @is_older(@request(line.request), request))
-    can_stand = older.all(it => @fits(@request(it.request), @listing(it.listing), older.size))
-    if shipment.buyer != request.buyer or not can_stand { continue }
+    if not shipment.lines.any(line => ids.has(line.listing)) { continue }
+    shipment.lines.retain(line => not ids.has(line.listing))
     shipment.total = Amount.units(
-      older.sum(it => it.price.units) + @postage(shipment.buyer, shipment.seller, older.size)
+      shipment.lines.sum(it => it.price.units)
+        + @postage(shipment.buyer, shipment.seller, shipment.lines.size)
     )
-    shipment.lines = older
   }
 
   shipments.retain(it => not it.lines.is_empty())
   Audit { ..self, outcome: Outcome { ..@outcome, shipments, held: [] } }
+}
+
+// Whether the buyer's books for this month would be within their top prices, with this copy too.
+fn Audit.would_stand_with(self, buyer: Str, listing: Listing) -> Bool {
+  @parcels().filter(it => it.buyer == buyer and month_sold(it) == @month()).all(parcel => {
+    size = parcel.lines.size + if parcel.seller == listing.seller { 1 } else { 0 }
+    parcel.lines.all(it => @fits(@request(it.request), @listing(it.listing), size))
+  })
 }
 
 // No request that missed could have had an unsold copy, by itself or with one companion.

@@ -4,7 +4,7 @@ import ./audit { Audit }
 import ./market { Buyer, Condition, Listing, Market, Request, Seller }
 import ./money { Amount }
 import ./postage { Postage }
-import ./samples { january, listed }
+import ./samples { january, listed, sample, wanted }
 import ./settlement { settle }
 
 fn cents(edit rng: random.Rng, low: Int, high: Int) -> Amount {
@@ -91,6 +91,37 @@ fn stocked_market(seed: u64) -> Market {
     request.top_price = cents(edit rng, 1200, 1600)
   }
 
+  market
+}
+
+// Ann's oldest requests need companions. Her next wants X, which Bo has until Cy takes Y from his
+// parcel, and by then her newest have had their turns. Di makes some of the copies contested.
+fn late_copy_market(seed: u64) -> Market {
+  var rng = random.new(seed ^ 0x1a7e)
+  sellers = ["attic", "barn"]
+  (late, needy, editions) = (sellers[rng.below(2)], 1 + rng.below(2), 4 + rng.below(4))
+  var listings = List.filled_by(editions, n => {
+    listed(
+      "{sellers[rng.below(4) / 3]}/e{n}",
+      if n < needy { 10 } else { cents(edit rng, 2, 6) * 200 },
+    )
+  })
+
+  var requests = List.filled_by(editions, n => {
+    postage = if n < needy or rng.below(3) == 0 { cents(edit rng, 100, 250) } else { Amount(4) }
+    wanted("ann/e{n}", listings[n].price + postage)
+  })
+
+  second_choice = if rng.below(4) == 0 { "+e{rng.below(editions)}" } else { "" }
+  requests.insert(needy, wanted("ann/x{second_choice}", 14))
+  requests = [wanted("bo/x", 12)] + requests + [wanted("cy/y", 14), wanted("bo/y", 12)]
+  requests.append(listings.filter(_ => rng.below(2) == 0).map(it => wanted("di/{it.edition}", 20)))
+  listings.extend([listed("{late}/x", 10), listed("{late}/y", 10)])
+
+  var market = Market { ..sample(listings, requests), contested_limit: 2 + rng.below(4) }
+  for edit seller in market.sellers { seller.postage = Postage { first_book: 4, each_further: 0 } }
+  market.buyers[0].monthly_budget = cents(edit rng, 2400, 7000)
+  market.buyers.push(Buyer { id: "di", monthly_budget: 100 })
   market
 }
 
@@ -189,6 +220,7 @@ test "a settlement keeps every rule" (seed: u64) {
   expect_good_settlement(lopsided_market(seed))
   expect_good_settlement(fragile_market(seed))
   expect_good_settlement(stocked_market(seed))
+  expect_good_settlement(late_copy_market(seed))
   expect_good_settlement(holding_market(seed))
   expect_good_settlement(away_market(seed))
 }
@@ -212,6 +244,11 @@ test "so do a few thousand fragile markets" {
 test "so do a thousand well-stocked markets" {
   set_time_limit(480s)
   for seed in 0..1000 { expect_good_settlement(stocked_market(u64(seed))) }
+}
+
+test "so do a thousand markets where a copy comes free late" {
+  set_time_limit(480s)
+  for seed in 0..1000 { expect_good_settlement(late_copy_market(u64(seed))) }
 }
 
 test "so do a thousand markets with held parcels" {
