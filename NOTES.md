@@ -14,7 +14,7 @@ None.
    so replacements can leave one buyer with several copies that another went without.
 6. When a day is settled, another buyer's newer request doesn't get a copy that I missed and could
    have bought by itself, within my budget and the contested limit. Nor do my own newer requests
-   keep me from such a copy, unless an older one of mine needs them to share its postage.
+   keep me from such a copy, except as far as a still older one of mine needs them to share its postage.
 7. If my request isn't filled, I'm told why. The reason is true, and nothing else is blamed for a copy
    that was too dear for me anyway.
 8. A book that I've been sold stays mine and ships exactly once, when its parcel is due, unless a
@@ -102,7 +102,9 @@ None.
 - An older request may take a copy from another buyer's newer one. Requests that lose their books go
   again at once.
 - If only its own buyer's newer requests keep it from a copy that it could buy by itself, they give
-  up their books and go again. They keep a parcel in which an older book relies on shared postage.
+  up their books and go again. They keep only the books that an older one needs to share postage,
+  counting that copy if it joins the parcel. The request takes the best copy that any such choice of
+  books leaves room for. Where it makes no other difference, the newest give way.
 - A request that relies on shared postage can take a given copy that way only once, since parcels can
   break each other up in a circle. So, rarely, such a request loses a copy to a newer one.
 - A filled request swaps to an unsold copy if that lowers the bill and its parcel can spare it. It

@@ -156,47 +156,15 @@ pub fn Account.restore(edit self, slot: Slot, parcel: Parcel) {
   @parcels[slot] = parcel
 }
 
-// The account as it would be with only the books that `stays` picks, and the books that would go. A
-// parcel is kept whole if those books would be over their top prices without the others.
-pub fn Account.keeping(self, stays: fn(Book) -> Bool) -> (Account, List<Book>) {
-  claim result.0.month == @month
-  claim every book in result.1 {
-    not stays(book) and any slot: Slot { @holds(slot, book) }
+// The books in all the parcels.
+pub fn Account.books(self) -> List<Book> {
+  claim every book in result {
+    any slot: Slot { @holds(slot, book) }
   }
 
-  var rest = Account(@month, @allowance, @contested_limit), given_up = List<Book>()
-  slots = @parcels.keys()
-  prove slots.map(slot => contested_in(@parcels, slot))
-    == @parcels.values().map(parcel => count_contested(parcel.books))
-  prove slots.sum(slot => contested_in(@parcels, slot)) == @contested_won
-  for at, slot in slots {
-    invariant rest.has_limits_of(self)
-    invariant rest.contested_won <= slots[..at].sum(done => contested_in(@parcels, done))
-    invariant every book in given_up {
-      not stays(book) and any from: Slot { @holds(from, book) }
-    }
-
-    invariant every from: Slot {
-      if rest.parcels.has(from) { slots[..at].has(from) }
-    }
-
-    parcel = @parcels[slot]
-    prove slots[..at + 1].sum(done => contested_in(@parcels, done)) <= @contested_won
-    prove rest.contested_won + count_contested(parcel.books) <= @contested_limit
-    if Parcel.of(parcel.postage, parcel.books.filter(book => stays(book))) is some(kept) {
-      given_up.append(parcel.books.filter(book => not stays(book)))
-      prove count_contested(kept.books) <= count_contested(parcel.books)
-      rest.restore(slot, kept)
-    } else {
-      rest.restore(slot, parcel)
-    }
-  }
-
-  (rest, given_up)
-}
-
-spec fn contested_in(parcels: Map<Slot, Parcel>, slot: Slot) -> Int {
-  if parcels.get(slot) is some(parcel) { count_contested(parcel.books) } else { 0 }
+  var books = List<Book>()
+  for _, parcel in @parcels { books.extend(parcel.books) }
+  books
 }
 
 // The account is as it was, except that these books have left the slot's parcel.

@@ -333,7 +333,9 @@ pub fn Audit.expect_own_requests_served_by_age(self) {
     request = @request(miss.request)
     copies = @market.listings.filter(it => @fits_alone(request, it))
     if copies.is_empty() { continue }
-    newer = @parcels().filter(it => it.buyer == request.buyer).flat_map(it => it.lines)
+    newer = @parcels()
+      .filter(it => it.buyer == request.buyer)
+      .flat_map(it => it.lines)
       .filter(line => not @is_held(line) and @is_older(request, @request(line.request)))
     for count in 0..=newer.size {
       for given_up in selections(newer.map(line => [line.listing]), count) {

@@ -36,6 +36,11 @@ pub fn Book.fits(self, postage: Postage, size: Size) -> Bool {
   @cost(postage, size) <= @top_price
 }
 
+// The fewest books that a parcel can have with this one within its top price, if there's any such.
+pub fn Book.smallest_parcel(self, postage: Postage) -> Size? {
+  postage.fewest_books(@top_price - @price)
+}
+
 pub type Parcel { pub readonly postage: Postage, pub readonly books: List<Book> }
   claim every book in @books { book.fits(@postage, @books.size) }
   claim every book in @books { book.is_within(@postage, @books.size) }

@@ -27,6 +27,13 @@ pub fn Postage.largest_share(self, books: Size) -> Amount {
   @each_further + Amount.units(@saving().ceil_div(books))
 }
 
+// The fewest books that bring the largest share down to this much, if any number does.
+pub fn Postage.fewest_books(self, share: Amount) -> Size? {
+  if share >= @first_book { return 1 }
+  if share <= @each_further { return none }
+  @saving().ceil_div((share - @each_further).units)
+}
+
 // Splits the postage evenly. The first books take the odd cents.
 pub fn Postage.shares(self, books: Size) -> List<Amount> {
   claim result.size == books

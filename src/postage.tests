@@ -11,3 +11,9 @@ test "the first books take the odd cents" {
   expect rates.largest_share(3) == 2.34
   expect rates.shares(0).is_empty()
 }
+
+test "the fewest books for a share are just enough" {
+  share = Amount.units(each(-1..450))
+  expect rates.fewest_books(share)
+    == List.filled_by(300, n => n + 1).first_where(n => rates.largest_share(n) <= share)
+}

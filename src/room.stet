@@ -1,6 +1,7 @@
 // A copy can come free after a request's turn, as when another buyer's parcel falls apart. By then
 // the buyer's newer requests may have taken that copy, or used up the budget or the contested
-// limit. So they give up their books to make room, and go again.
+// limit. So they give up their books to make room, and go again. They keep only those that an older
+// book needs to share its postage.
 part of settlement
 
 // Fills a request that only its buyer's newer ones keep from a copy. Returns all the books that
@@ -9,26 +10,29 @@ part of settlement
 // The request has to be able to pay all the postage itself. Then only a still older request can
 // make it let go, so the rounds still end.
 fn Settlement.fill_by_making_room(edit self, request: RequestId) -> List<Book>? {
-  proved require @ledger.sale_to(request) is none
+  (wanted, given_up) = try @room_for(request)
+  var removed = List<Book>()
+  for book in given_up {
+    invariant every other in given_up { not @is_held(other.listing) }
 
-  var lost = try @books_in_the_way(request)
-  for book in lost {
-    invariant @ledger.sale_to(request) is none
-    invariant every other in lost { not @is_held(other.listing) }
-
-    _ = @take_back(book.listing)
+    removed.append(@take_back(book.listing))
   }
 
-  offer = @best_single_offer(@available_books(request).filter(book => @fits_alone(book)))
-    else panic("the account had room without those books")
-  lost.append(@accept(offer))
-  lost
+  // If the new book takes a companion's place, others drop out until it's there. They go back in
+  // with it, so their parcel isn't said to have lost anything.
+  leaving = Set.of(given_up)
+  rejoining = removed.filter(book => not leaving.has(book))
+  for book in rejoining { _ = @pushed_out[want_of(book)].pop() }
+  offer =
+    @checked_offer([wanted] + rejoining) else panic("the account had room without those books")
+  given_up + @accept(offer)
 }
 
-// The books of the buyer's newer requests, if this one could buy a copy by itself without them.
-fn Settlement.books_in_the_way(self, request: RequestId) -> List<Book>? {
-  claim if result is some(books) {
-    every book in books { not @is_held(book.listing) }
+// The best copy that the request could buy by itself if its buyer's newer requests made room, and
+// the books that they'd give up.
+fn Settlement.room_for(self, request: RequestId) -> (Book, List<Book>)? {
+  claim if result is some((_, given_up)) {
+    every book in given_up { not @is_held(book.listing) }
   }
 
   buyer = @catalog.buyer_of[request]
@@ -37,18 +41,50 @@ fn Settlement.books_in_the_way(self, request: RequestId) -> List<Book>? {
     return none
   }
 
-  (rest, given_up) = account.keeping(book => @outranks(book, request))
-  prove every book in given_up {
-    not book.is_held and any slot: Slot { @ledger.has(Sale { buyer, slot, book }) }
-  }
-
-  freed = Set.of(given_up.map(book => book.listing))
-  for listing in @demand.by_request[request] {
+  leeway = Leeway(account, book => @outranks(book, request))
+  choices = @demand.by_request[request].filter_map(listing => {
     (book, slot) = (@book(request, listing), @catalog.slot_for(listing))
-    if not @fits_alone(book) or not (freed.has(listing) or @is_available(book)) { continue }
-    _ = rest.quote(slot, @catalog.postage(buyer, slot), [book]) catch _ { continue }
-    return given_up
+    (sale, postage) = (@ledger.sale_of(listing), @catalog.postage(buyer, slot))
+    is_own = sale is some(own) and own.buyer == buyer and not @outranks(own.book, request)
+    if not @fits_alone(book) or not (is_own or @is_available(book)) { return none }
+    if not leeway.allows(slot, postage, book) { return none }
+
+    is_taken = sale is not none and not is_own
+    some(
+      (book, (leeway.added_cost(slot, postage, book), -@grade(book), is_taken, book.is_contested))
+    )
+  })
+
+  (wanted, _) = try choices.min_by(((_, rank)) => rank)
+  slot = @catalog.slot_for(wanted.listing)
+  kept = leeway.companions(slot, @catalog.postage(buyer, slot), wanted)
+  given_up =
+    account.books().filter(book => not (@outranks(book, request) or kept.has(book.request)))
+  prove every book in given_up {
+    not book.is_held and any from: Slot { @ledger.has(Sale { buyer, slot: from, book }) }
   }
 
-  none
+  (wanted, given_up)
+}
+
+// It's none unless these books can all be sold, in one parcel.
+fn Settlement.checked_offer(self, books: [Book]) -> Offer? {
+  claim if result is some(offer) { @is_sound(offer) }
+
+  first = try books.first()
+  are_free = books.all(book => {
+    @demand.by_request[book.request].has(book.listing)
+      and book == @book(book.request, book.listing)
+      and @is_available(book)
+      and @ledger.sale_to(book.request) is none
+      and @parcel_for(book) == @parcel_for(first)
+  })
+
+  are_apart = Set.of(books.map(book => book.listing)).size == books.size
+    and Set.of(books.map(book => book.request)).size == books.size
+  if are_free and are_apart {
+    @offer(books) catch _ { none }
+  } else {
+    none
+  }
 }

@@ -61,3 +61,25 @@ test "a companion that isn't needed gives back its place under the contested lim
     "di: attic/c, 14.00",
   ]
 }
+
+test "a newer companion stays in place of an older one, if only that leaves enough" {
+  var market = freed_late(12)
+  market.listings[2].price = 8
+  expect parcels(market)[0] == "ann: attic/a attic/b, 24.00"
+
+  market.buyers[0].monthly_budget = 36
+  expect parcels(market).first_items(2) == ["ann: attic/a attic/c, 22.00", "ann: barn/x, 14.00"]
+
+  expect parcels(Market { ..at_limit(["a", "b"]), contested_limit: 2 }) == [
+    "ann: attic/a attic/c, 24.00",
+    "ann: barn/x, 14.00",
+    "cy: barn/y, 14.00",
+    "di: attic/b, 14.00",
+  ]
+}
+
+test "a request that joins the parcel takes the newest companion's place" {
+  var market = freed_late(11.50)
+  for edit listing in market.listings { listing.seller = "attic" }
+  expect parcels(market)[0] == "ann: attic/a attic/b barn/x, 34.00"
+}

@@ -9,6 +9,7 @@ import ./account { Account, Refusal, cents_in }
 import ./catalog { Catalog, Hold }
 import ./demand { Demand, Want, fits_alone }
 import ./ledger { Ledger, Sale }
+import ./leeway { Leeway }
 import ./market {
   Buyer, BuyerId, HeldBook, HeldParcel, Listing, ListingId, Market, Request, RequestId, SellerId,
   cents_held,
