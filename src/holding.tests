@@ -318,6 +318,31 @@ test "copies that are pushed out count toward the contested limit" {
   expect sold(withdrawing(market, ["L1"])) == ["R3 L2 14.00 2027-01-13", "R9 L4 14.00 2027-01-13"]
 }
 
+// Ann's Emma and Kim are held, and Kim relies on Emma. Today she wins the one contested copy that
+// she may, and Bo asks for Kim.
+fn at_limit_with(replacements: List<Listing>) -> Market {
+  var market = first_day()
+  market.sellers.push(Seller { id: "barn", postage: market.sellers[0].postage })
+  market.listings = [copy_of("E1", "emma", 10), copy_of("K1", "kim", 10)]
+  market.requests.push(asks("R3", "ann", "nana", 30, "2026-03-01"))
+  after(
+    market,
+    "2027-01-12",
+    replacements + [Listing { ..copy_of("N1", "nana", 10), seller: "barn" }],
+    [asks("R4", "bo", "nana", 30, "2027-01-12"), asks("R5", "bo", "kim", 30, "2027-01-12")],
+  )
+}
+
+test "a held copy that goes back to its request doesn't count toward the contested limit" {
+  mended = withdrawing(at_limit_with([copy_of("E2", "emma", 10)]), ["E1"])
+  expect sold(mended)
+    == ["R3 N1 14.00 2027-01-12", "R1 E2 12.50 2027-01-15", "R2 K1 12.50 2027-01-15"]
+  expect spent(mended, 1) == 39
+
+  expect sold(withdrawing(at_limit_with([]), ["E1"]))
+    == ["R3 N1 14.00 2027-01-12", "R5 K1 14.00 2027-01-12"]
+}
+
 // January's parcel has been put off until February 10, and Kim has opened another since.
 fn two_months() -> Market {
   var market = february()
