@@ -1,5 +1,6 @@
 // Checks an outcome against the rules in NOTES.md, slowly and plainly. It sees only the market and
 // the outcome, and calls none of the library's code.
+import bitset { BitSet }
 import time
 import ./market { HeldBook, HeldParcel, Listing, Market, Request }
 import ./money { Amount }
@@ -209,8 +210,19 @@ fn Audit.count_rivals(self, listings: [Listing]) -> Int {
 
 fn Audit.contested_left(self, buyer: Str) -> Int {
   @market.contested_limit - @sum_open(buyer, it => {
-    it.lines.count(line => not @is_held(line) and @is_contested(@listing(line.listing)))
+    it.lines.count(line => @counts(@request(line.request), @listing(line.listing)))
   })
+}
+
+fn Audit.was_held_for(self, request: Request, listing: Listing) -> Bool {
+  @given().held.any(
+    parcel => parcel.books.any(it => it.request.id == request.id and it.listing.id == listing.id)
+  )
+}
+
+// Whether the copy would count toward the contested limit, if this request had it.
+fn Audit.counts(self, request: Request, listing: Listing) -> Bool {
+  not @was_held_for(request, listing) and @is_contested(listing)
 }
 
 // What these copies, all from one seller, would add to the buyer's bill.
@@ -231,7 +243,7 @@ fn Audit.could_add(self, pairs: [(Request, Listing)]) -> Bool {
       and @cost(buyer, it, size + pairs.size) <= request.top_price.units
   )
     and @added_cost(buyer, pairs.map(((_, it)) => it)) <= @budget_left(buyer)
-    and pairs.count(((_, it)) => @is_contested(it)) <= @contested_left(buyer)
+    and pairs.count(((request, it)) => @counts(request, it)) <= @contested_left(buyer)
 }
 
 // Rules 1 to 5, 8, 10 and 11.
@@ -337,15 +349,13 @@ pub fn Audit.expect_own_requests_served_by_age(self) {
       .filter(it => it.buyer == request.buyer)
       .flat_map(it => it.lines)
       .filter(line => not @is_held(line) and @is_older(request, @request(line.request)))
-    for count in 0..=newer.size {
-      for given_up in selections(newer.map(line => [line.listing]), count) {
-        rest = @without(given_up)
-        expect not copies.any(it => {
-          rest.is_open_to(request, it)
-            and rest.would_stand_with(request.buyer, it)
-            and rest.could_add([(request, it)])
-        })
-      }
+    for bits in 0..1 << newer.size {
+      rest = @without(BitSet.of_words([u64(bits)]).list().map(at => newer[at].listing))
+      expect not copies.any(it => {
+        rest.is_open_to(request, it)
+          and rest.would_stand_with(request.buyer, it)
+          and rest.could_add([(request, it)])
+      })
     }
   }
 }
@@ -405,10 +415,10 @@ pub fn Audit.expect_no_cheaper_swap(self, made: [(Text, Text)]) {
 }
 
 fn Audit.is_good_swap(self, from: Shipment, line: Line, wanted: Listing) -> Bool {
-  (held, size) = (@listing(line.listing), from.lines.size)
+  (request, held, size) = (@request(line.request), @listing(line.listing), from.lines.size)
   is_same_parcel = wanted.seller == from.seller
   new_size = if is_same_parcel { size } else { @parcel_size(from.buyer, wanted.seller) + 1 }
-  if not @fits(@request(line.request), wanted, new_size) { return false }
+  if not @fits(request, wanted, new_size) { return false }
 
   saved = held.price.units
     + @postage(from.buyer, from.seller, size)
@@ -422,7 +432,7 @@ fn Audit.is_good_swap(self, from: Shipment, line: Line, wanted: Listing) -> Bool
 
   added < saved
     and rest_fit
-    and (@is_contested(held) or not @is_contested(wanted) or @contested_left(from.buyer) > 0)
+    and (@counts(request, held) or not @counts(request, wanted) or @contested_left(from.buyer) > 0)
 }
 
 // The books that stay in a parcel once the withdrawn copies have left it.
@@ -541,7 +551,7 @@ fn Audit.standing(self, request: Request, listing: Listing) -> Standing {
   }
 
   if not @fits(request, listing, size) { return too_dear }
-  if is_own { ranked(:own) } else { @purchase_standing(request.buyer, [listing]) }
+  if is_own { ranked(:own) } else { @purchase_standing([(request, listing)]) }
 }
 
 // How close it came to buying an unsold copy together with one other waiting request.
@@ -549,22 +559,22 @@ fn Audit.pair_standings(self, request: Request, listing: Listing) -> List<Standi
   size = @parcel_size(request.buyer, listing.seller) + 2
   if not @outcome.unsold.has(listing.id) or not @fits(request, listing, size) { return [] }
 
-  partners = @outcome.unsold.map(id => @listing(id)).filter(it => {
-    it != listing
-      and it.seller == listing.seller
-      and @waiting_with(request).any(other => @fits(other, it, size))
+  partners = @outcome.unsold.map(id => @listing(id))
+    .filter(it => it != listing and it.seller == listing.seller)
+  @waiting_with(request).flat_map(other => {
+    partners
+      .filter(it => @fits(other, it, size))
+      .map(it => @purchase_standing([(request, listing), (other, it)]))
   })
-
-  partners.map(partner => @purchase_standing(request.buyer, [listing, partner]))
 }
 
-// Takes copies that are within their top prices.
-fn Audit.purchase_standing(self, buyer: Str, books: [Listing]) -> Standing {
-  added_cost = @added_cost(buyer, books)
+// Takes one buyer's requests, with copies that are within their top prices.
+fn Audit.purchase_standing(self, pairs: [(Request, Listing)]) -> Standing {
+  buyer = pairs[0].0.buyer
+  added_cost = @added_cost(buyer, pairs.map(((_, it)) => it))
   if added_cost > @budget_left(buyer) { return ranked(:budget, added_cost) }
-  ranked(
-    if books.count(it => @is_contested(it)) > @contested_left(buyer) { :limit } else { :newer }
-  )
+  contested = pairs.count(((request, it)) => @counts(request, it))
+  ranked(if contested > @contested_left(buyer) { :limit } else { :newer })
 }
 
 // The same buyer's other requests that weren't filled.
@@ -614,13 +624,13 @@ fn Audit.is_true(self, miss: Miss) -> Bool {
       })
     :over_budget(it) => @is_blocked(request, it.listing)
       and it.added_cost.units > it.left.units == @budget_left(miss.buyer)
-      and @any_purchase(request, @listing(it.listing), books => {
+      and @any_purchase(request, @listing(it.listing), (books, _) => {
         @added_cost(miss.buyer, books) == it.added_cost.units
       })
     :contested_limit(it) => @is_blocked(request, it.listing)
-      and @any_purchase(request, @listing(it.listing), books => {
+      and @any_purchase(request, @listing(it.listing), (books, new_books) => {
         @added_cost(miss.buyer, books) <= @budget_left(miss.buyer)
-          and books.count(book => @is_contested(book)) > @contested_left(miss.buyer)
+          and new_books.count(book => @is_contested(book)) > @contested_left(miss.buyer)
       })
     :withdrawn(it) => @withdrawn.has(it.listing) and @is_within_reach(request, @listing(it.listing))
     :went_to_older(it) => @winner(it.listing) is some(winner)
@@ -658,7 +668,7 @@ fn Audit.fits_some_parcel(self, request: Request, listing: Listing) -> Bool {
   shelf = @market.listings.filter(it => it.seller == listing.seller)
   for size in max(held, 1)..=held + requests.size {
     if not @fits(request, listing, size) { continue }
-    choices = requests.map(other => shelf.filter(it => @fits(other, it, size)).map(it => it.id))
+    choices = requests.map(other => @picks(other, shelf.filter(it => @fits(other, it, size))))
     if not selections(choices, size - held).is_empty() { return true }
   }
 
@@ -676,12 +686,13 @@ fn Audit.is_open_to(self, request: Request, listing: Listing) -> Bool {
 }
 
 // Tries every way for the request to buy this copy within all the top prices, by itself or with the
-// buyer's other waiting requests. It leaves the budget and the contested limit to `is_wanted`.
+// buyer's other waiting requests. It leaves the budget and the contested limit to `is_wanted`, which
+// is given all the copies, and then those that aren't going back to the requests that held them.
 fn Audit.any_purchase(
   self,
   request: Request,
   listing: Listing,
-  is_wanted: fn([Listing]) -> Bool,
+  is_wanted: fn([Listing], [Listing]) -> Bool,
 ) -> Bool {
   others = @waiting_with(request)
   shelf = @market.listings.filter(it => it.seller == listing.seller and it != listing)
@@ -689,24 +700,33 @@ fn Audit.any_purchase(
     size = @parcel_size(request.buyer, listing.seller) + 1 + count
     if not (@fits(request, listing, size) and @is_open_to(request, listing)) { continue }
     choices = others.map(other => {
-      shelf.filter(it => @fits(other, it, size) and @is_open_to(other, it)).map(it => it.id)
+      @picks(other, shelf.filter(it => @fits(other, it, size) and @is_open_to(other, it)))
     })
 
-    for ids in selections(choices, count) {
-      if is_wanted([listing] + ids.map(id => @listing(id))) { return true }
+    for companions in selections(choices, count) {
+      picks = @picks(request, [listing]) + companions
+      new_books = picks.filter(it => not it.1).map(it => @listing(it.0))
+      if is_wanted(picks.map(it => @listing(it.0)), new_books) { return true }
     }
   }
 
   false
 }
 
-// Every set of `count` different ids that takes at most one from each list.
-fn selections(choices: [List<Text>], count: Int) -> List<List<Text>> {
-  var found = Set.of([List<Text>()])
-  for ids in choices {
+// A copy's id, and whether it was held for the request that picks it.
+type Pick = (Text, Bool)
+
+fn Audit.picks(self, request: Request, listings: [Listing]) -> List<Pick> {
+  listings.map(it => (it.id, @was_held_for(request, it)))
+}
+
+// Every set of `count` different copies that takes at most one from each list.
+fn selections(choices: [List<Pick>], count: Int) -> List<List<Pick>> {
+  var found = Set.of([List<Pick>()])
+  for picks in choices {
     for so_far in found.keys().filter(it => it.size < count) {
-      for id in ids {
-        if not so_far.has(id) { found.add((so_far + [id]).sorted()) }
+      for pick in picks {
+        if so_far.all(it => it.0 != pick.0) { found.add((so_far + [pick]).sorted()) }
       }
     }
   }

@@ -156,6 +156,33 @@ pub fn holding_market(seed: u64) -> Market {
   next
 }
 
+// A day with a tight limit, when each held parcel's first book has a spare, and a newcomer asks for
+// the rest.
+fn mended_market(seed: u64) -> Market {
+  var market = fragile_market(seed), rng = random.new(seed ^ 0x3e4d)
+  for edit seller in market.sellers { seller.hold_days = 7 }
+  for edit buyer in market.buyers { buyer.hold_days = 7 }
+  market.requests.truncate(7)
+
+  var next = Market { ..settle(market).leftovers(), contested_limit: rng.below(2) }
+  next.buyers.push(Buyer { id: "new", monthly_budget: 100 })
+  for parcel in copy next.held {
+    next.listings.push(Listing { ..parcel.books[0].listing, id: "{parcel.books[0].listing.id}b" })
+    for book in parcel.books[1..] {
+      id = "{book.request.id}b"
+      next.requests.push(Request {
+        ..book.request,
+        id,
+        buyer: "new",
+        placed: next.date,
+        top_price: 20,
+      })
+    }
+  }
+
+  next
+}
+
 // Now and then, a buyer drops their `back_on`, or gives one from a few days ago up to the limit.
 pub fn change_trips(edit market: Market, edit rng: random.Rng) {
   for edit buyer in market.buyers {
@@ -222,6 +249,7 @@ test "a settlement keeps every rule" (seed: u64) {
   expect_good_settlement(stocked_market(seed))
   expect_good_settlement(late_copy_market(seed))
   expect_good_settlement(holding_market(seed))
+  expect_good_settlement(mended_market(seed))
   expect_good_settlement(away_market(seed))
 }
 
@@ -254,6 +282,11 @@ test "so do a thousand markets where a copy comes free late" {
 test "so do a thousand markets with held parcels" {
   set_time_limit(480s)
   for seed in 0..1000 { expect_good_settlement(holding_market(u64(seed))) }
+}
+
+test "so do a thousand markets whose held parcels can be mended" {
+  set_time_limit(480s)
+  for seed in 0..1000 { expect_good_settlement(mended_market(u64(seed))) }
 }
 
 test "so do a thousand markets whose buyers travel" {

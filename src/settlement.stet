@@ -75,6 +75,14 @@ spec fn is_genuine(catalog: Catalog, demand: Demand, sale: Sale) -> Bool {
     }
 }
 
+// A request that has the copy that was held for it uses none of the contested limit for that, even if
+// the copy has left its parcel and come back. An account counts just the books that say so.
+pub proof fn held_copies_never_count(settlement: Settlement, hold: Hold, held: Book, sale: Sale) {
+  require settlement.catalog.holds.has(hold) and hold.parcel.books.has(held)
+  require settlement.ledger.has(sale) and want_of(sale.book) == want_of(held)
+  claim not sale.book.is_contested
+}
+
 // This is the settlement of that market. No method changes that.
 pub spec fn Settlement.is_of(self, market: Market) -> Bool {
   @catalog.market.is_unpacking_of(market)
