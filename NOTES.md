@@ -22,6 +22,7 @@ None.
 9. Over all its days, a parcel adds exactly its final total to my spending, in one month.
 10. Holding never takes me past a top price or my monthly budget.
 11. Nothing is sent to me before the day that I'm back.
+12. A held book that comes back to my request never counts toward my contested limit.
 
 ## Other rules
 **Settled by the owner**
@@ -44,7 +45,8 @@ None.
 - A held parcel that's emptied keeps its date and rates for the rest of that day, so a replacement from
   that seller goes in it.
 - A held copy that's pushed out is judged contested as if it had been listed that morning, with the
-  requests that lost held books among its rivals. The day's own copies stay as they were marked.
+  requests that lost held books among its rivals. The day's own copies stay as they were marked. But
+  for the request that it was sold to, it isn't contested, just as if it had stayed.
 - Only the request that had a held copy is told that it was withdrawn. To the others, it was never listed.
 - A parcel that's put off into a later month is paid for in the month of its sale, and takes no later
   books. So a buyer who's away over a month's end can come back to a parcel for each month from one
@@ -129,6 +131,8 @@ None.
   is dropped.
 - Requests that lose held books wait again by their original dates, and copies that are pushed out go
   back on sale. In ties, both come first, in the order that `held` gave them.
+- A held copy that comes back to its request is shown as sold that day. One that's still unsold in the
+  leftovers is an ordinary listing from then on, for that request too.
 
 **Misses**
 - A miss gives one reason, about the copy that came closest. In order, that's one kept back by the

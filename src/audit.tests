@@ -559,7 +559,8 @@ fn Audit.pair_standings(self, request: Request, listing: Listing) -> List<Standi
   size = @parcel_size(request.buyer, listing.seller) + 2
   if not @outcome.unsold.has(listing.id) or not @fits(request, listing, size) { return [] }
 
-  partners = @outcome.unsold.map(id => @listing(id))
+  partners = @outcome.unsold
+    .map(id => @listing(id))
     .filter(it => it != listing and it.seller == listing.seller)
   @waiting_with(request).flat_map(other => {
     partners
@@ -686,8 +687,9 @@ fn Audit.is_open_to(self, request: Request, listing: Listing) -> Bool {
 }
 
 // Tries every way for the request to buy this copy within all the top prices, by itself or with the
-// buyer's other waiting requests. It leaves the budget and the contested limit to `is_wanted`, which
-// is given all the copies, and then those that aren't going back to the requests that held them.
+// buyer's other waiting requests. It leaves the budget and the contested limit to `is_wanted`,
+// which is given all the copies, and then those that aren't going back to the requests that held
+// them.
 fn Audit.any_purchase(
   self,
   request: Request,

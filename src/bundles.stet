@@ -34,13 +34,12 @@ fn Settlement.most_affordable(self, first: Book) -> Size {
   already_in_parcel = account.parcel_size(slot)
   var cost = first.price + postage.for_last_of(already_in_parcel + 1)
   var contested = account.contested_won + count_contested([first]), count = 1
-  for want in @demand.copies_from(@catalog, buyer, slot.seller) {
-    book = @book(want.request, want.listing)
-    if book.listing == first.listing or not @is_open(want) { continue }
-    if book.is_contested and contested >= account.contested_limit { continue }
-    cost += book.price + postage.each_further
+  for one in @demand.copies_from(@catalog, buyer, slot.seller) {
+    if one.oldest.listing == first.listing or not @is_open(one.oldest) { continue }
+    if one.is_contested and contested >= account.contested_limit { continue }
+    cost += @catalog.listing(one.oldest.listing).price + postage.each_further
     if cost > account.left() { break }
-    contested += count_contested([book])
+    contested += Int(one.is_contested)
     count += 1
   }
 
@@ -55,7 +54,7 @@ fn Settlement.bundle(self, book: Book, companions: Companions) -> Offer {
   (buyer, slot) = @parcel_for(book)
   postage = @catalog.postage(buyer, slot)
   already_in_parcel = @ledger.account(buyer).parcel_size(slot)
-  copies = @demand.copies_from(@catalog, buyer, slot.seller).count(want => @is_open(want))
+  copies = @demand.copies_from(@catalog, buyer, slot.seller).count(one => @is_open(one.oldest))
   most_affordable = @most_affordable(book)
   var refusal = Refusal.over_top_price
   for count in 2..=min(companions.by_age.size, copies) {

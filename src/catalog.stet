@@ -41,6 +41,7 @@ pub type Catalog {
   pub readonly holds: List<Hold>,
   hold_positions: Map<(BuyerId, Slot), Size>,
   held_since: Map<Text, time.Date>,  // By listing.
+  held_for: Set<(RequestId, ListingId)>,
   pub readonly seller_of: SideTable<ListingId, SellerId>,
   pub readonly buyer_of: SideTable<RequestId, BuyerId>,
   listing_positions: Map<Text, Size>,
@@ -50,6 +51,7 @@ pub type Catalog {
   claim @market.buyers.size < 1 << 32  // So each has a BuyerId.
   claim are_holds_of(@holds, @market) and is_index_of(@hold_positions, @holds)
   claim are_apart(@market.held)
+  claim are_all_in(@holds, @held_for)
   claim every held in @market.held {
     every book in held.books { is_sold_in(@held_since, book.listing.id, held.month()) }
   }
@@ -104,6 +106,7 @@ pub fn Catalog.new(take market: Market) -> Catalog {
   (holds, hold_positions) = number_holds(market, found)
   market.buyers = refunded_buyers(market, holds)
   held_since = Map.of(held_books, book => (book.listing.id, book.sold))
+  held_for = held_pairs(holds)
   var seller_of = SideTable<ListingId, SellerId>(), by_edition = Map<Text, List<ListingId>>()
   for id: ListingId, listing in market.listings {
     at = found.sellers.get(listing.seller)
@@ -125,11 +128,29 @@ pub fn Catalog.new(take market: Market) -> Catalog {
     holds,
     hold_positions,
     held_since,
+    held_for,
     seller_of,
     buyer_of,
     listing_positions: take found.listings,
     by_edition,
   }
+}
+
+spec fn are_all_in(holds: [Hold], pairs: Set<(RequestId, ListingId)>) -> Bool {
+  every hold in holds {
+    every book in hold.parcel.books { pairs.has((book.request, book.listing)) }
+  }
+}
+
+fn held_pairs(holds: [Hold]) -> Set<(RequestId, ListingId)> {
+  claim are_all_in(holds, result)
+
+  var pairs = Set<(RequestId, ListingId)>()
+  for hold in holds {
+    for book in hold.parcel.books { pairs.add((book.request, book.listing)) }
+  }
+
+  pairs
 }
 
 // Maps each id to its position, and fails if one is repeated.
@@ -176,6 +197,11 @@ pub fn Catalog.ships(self, buyer: BuyerId, slot: Slot) -> time.Date {
 
 pub fn Catalog.date_sold(self, book: Book) -> time.Date {
   if book.is_held { @held_since[@listing(book.listing).id] } else { @market.date }
+}
+
+// The copy was held for that request at the start of the day.
+pub fn Catalog.was_held_for(self, request: RequestId, listing: ListingId) -> Bool {
+  not @held_for.is_empty() and @held_for.has((request, listing))
 }
 
 // The copy was held at the start of the day, and had been sold in that month.

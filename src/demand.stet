@@ -12,19 +12,22 @@ import ./rivals { Rivals }
 // the buyer's other requests shared the postage.
 pub data Want { request: RequestId, listing: ListingId }
 
+// A copy that a buyer wants, and their oldest request for it. It's contested only if it would be
+// for all their requests.
+pub data WantedCopy { oldest: Want, is_contested: Bool }
+
 pub type Demand {
   pub readonly holdings: Holdings,
   pub readonly by_request: SideTable<RequestId, List<ListingId>>,  // In listing order.
   by_buyer: SideTable<BuyerId, List<Want>>,                        // By seller, and then by age.
-  pub readonly is_contested: SideTable<ListingId, Bool>,
+  pub readonly is_contested: Marks,
 
   // The most books that a buyer's requests could put in one parcel, if they had the seller to
   // themselves and no budget. That counts held books, and may be left out if it's under 2.
   largest_parcels: Map<(BuyerId, SellerId), Size>,
 
-  // Each copy that a buyer wants, just once, with their oldest request for it. By seller, and then
-  // by price.
-  copies_by_buyer: SideTable<BuyerId, List<Want>>,
+  // Each copy that a buyer wants, just once. By seller, and then by price.
+  copies_by_buyer: SideTable<BuyerId, List<WantedCopy>>,
 }
 
 // Every want is for a copy that suits its request, and is filed under the right request and buyer.
@@ -57,7 +60,7 @@ spec fn seller_number(catalog: Catalog, want: Want) -> Int {
 pub fn Demand.new(catalog: Catalog) -> Demand {
   claim result.is_for(catalog)
 
-  Demand.given(catalog, Holdings(catalog))
+  Demand.given(catalog, Holdings(catalog), found => found)
 }
 
 // Takes the held books that a withdrawal took out of their parcels. Their requests wait again, and
@@ -72,20 +75,37 @@ pub fn Demand.release(edit self, catalog: Catalog, books: [Book], withdrawn: Set
   relisted = books.map(book => book.listing).filter(listing => not withdrawn.has(listing))
   for book in books { @holdings.release(catalog, book) }
   for listing in relisted { @holdings.relist(listing) }
-  var fresh = Demand.given(catalog, @holdings)
 
   // The other copies stay as they were marked, since some have been counted against the limit.
-  for listing in relisted { @is_contested[listing] = fresh.is_contested[listing] }
+  var fresh = Demand.given(catalog, @holdings, found => {
+    var marks = @is_contested
+    for listing in relisted { marks[listing] = found[listing] }
+    marks
+  })
 
   // As with any withdrawal, a copy that was within reach doesn't become too dear all along.
   for shelf, size in @largest_parcels {
     fresh.largest_parcels[shelf] = max(size, fresh.largest_parcels.get(shelf) else 0)
   }
 
-  self = Demand { ..fresh, is_contested: @is_contested }
+  self = fresh
 }
 
-fn Demand.given(catalog: Catalog, take holdings: Holdings) -> Demand {
+// Which copies are contested.
+pub type Marks = SideTable<ListingId, Bool>
+
+// Whether the copy would count toward the contested limit, if that request had it. One that goes
+// back to the request that it was held for doesn't, just as if it had stayed.
+pub fn counts(catalog: Catalog, is_contested: Marks, want: Want) -> Bool {
+  is_contested[want.listing] and not catalog.was_held_for(want.request, want.listing)
+}
+
+// `mark` is given the copies that these requests would make contested, and has the last word.
+inline fn Demand.given(
+  catalog: Catalog,
+  take holdings: Holdings,
+  mark: fn(Marks) -> Marks,
+) -> Demand {
   claim result.is_for(catalog)
 
   var requests_of = SideTable<BuyerId, List<RequestId>>.filled(catalog.market.buyers, [])
@@ -110,10 +130,12 @@ fn Demand.given(catalog: Catalog, take holdings: Holdings) -> Demand {
   }
 
   for edit listings in by_request.items { listings.sort() }
-  is_contested = find_contested(catalog, holdings, by_request)
+  is_contested = mark(find_contested(catalog, holdings, by_request))
   largest_parcels = find_largest_parcels(catalog, holdings, by_buyer)
-  copies_by_buyer =
-    SideTable<BuyerId, List<Want>>.filled_by(by_buyer.items, wants => one_per_copy(catalog, wants))
+  copies_by_buyer = SideTable<BuyerId, List<WantedCopy>>.filled_by(
+    by_buyer.items,
+    wants => one_per_copy(catalog, is_contested, wants),
+  )
   Demand { holdings, by_request, by_buyer, is_contested, largest_parcels, copies_by_buyer }
 }
 
@@ -144,22 +166,30 @@ pub fn Demand.wants_from(self, catalog: Catalog, buyer: BuyerId, seller: SellerI
   copy wants[start..end]
 }
 
-// Each copy that the buyer wants from one seller, cheapest first, with their oldest request for it.
-pub fn Demand.copies_from(self, catalog: Catalog, buyer: BuyerId, seller: SellerId) -> [Want] {
-  wants = @copies_by_buyer[buyer][..]
-  start = wants.partition_point(want => catalog.seller_of[want.listing] < seller)
-  end = wants.partition_point(want => catalog.seller_of[want.listing] <= seller)
-  wants[start..end]
+// Each copy that the buyer wants from one seller, cheapest first.
+pub fn Demand.copies_from(
+  self,
+  catalog: Catalog,
+  buyer: BuyerId,
+  seller: SellerId,
+) -> [WantedCopy] {
+  copies = @copies_by_buyer[buyer][..]
+  start = copies.partition_point(it => catalog.seller_of[it.oldest.listing] < seller)
+  end = copies.partition_point(it => catalog.seller_of[it.oldest.listing] <= seller)
+  copies[start..end]
 }
 
-// Keeps the first want for each copy, and orders those by seller and then by price.
-fn one_per_copy(catalog: Catalog, wants: [Want]) -> List<Want> {
-  var seen = Set<ListingId>(), firsts = List<Want>()
+// Takes one buyer's wants, and orders their copies by seller and then by price.
+fn one_per_copy(catalog: Catalog, is_contested: Marks, wants: [Want]) -> List<WantedCopy> {
+  var copies = Map<ListingId, WantedCopy>()
   for want in wants {
-    if seen.add(want.listing) { firsts.push(want) }
+    edit one = copies.get_or_insert(want.listing, WantedCopy { oldest: want, is_contested: true })
+    if not counts(catalog, is_contested, want) { one.is_contested = false }
   }
 
-  firsts.sorted_by(want => (catalog.seller_of[want.listing], catalog.listing(want.listing).price))
+  copies.values().sorted_by(it => {
+    (catalog.seller_of[it.oldest.listing], catalog.listing(it.oldest.listing).price)
+  })
 }
 
 // Takes one buyer's requests, oldest first. The wants are ordered by seller, and then by age.
@@ -254,7 +284,7 @@ fn find_contested(
   catalog: Catalog,
   holdings: Holdings,
   by_request: SideTable<RequestId, List<ListingId>>,
-) -> SideTable<ListingId, Bool> {
+) -> Marks {
   rivals =
     Rivals(catalog, request => within_budget(catalog, holdings, request, by_request[request]))
 
@@ -269,7 +299,7 @@ fn find_contested(
     })
   }
 
-  var is_contested = SideTable<ListingId, Bool>()
+  var is_contested = Marks()
   for listing: ListingId, _ in catalog.market.listings {
     requests = rivals.by_listing[listing]
     has_two_buyers = requests.any(it => catalog.buyer_of[it] != catalog.buyer_of[requests[0]])

@@ -343,6 +343,16 @@ test "a held copy that goes back to its request doesn't count toward the contest
     == ["R3 N1 14.00 2027-01-12", "R5 K1 14.00 2027-01-12"]
 }
 
+// R1 could use K1 too, and is older, but K1 is contested for any request but R2.
+test "a held copy that goes back to its request can be a companion at the contested limit" {
+  var market = at_limit_with([copy_of("E2", "emma", 10)])
+  market.held[0].books[0].request.editions.push("kim")
+  market.held[0].books[0].request.top_price = 13
+  market.listings[0].price = 10.25
+  expect sold(withdrawing(market, ["E1"]))
+    == ["R3 N1 14.00 2027-01-12", "R1 E2 12.75 2027-01-15", "R2 K1 12.50 2027-01-15"]
+}
+
 // January's parcel has been put off until February 10, and Kim has opened another since.
 fn two_months() -> Market {
   var market = february()

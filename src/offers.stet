@@ -92,7 +92,7 @@ fn Settlement.book(self, request: RequestId, listing: ListingId) -> Book {
     listing,
     price: @catalog.listing(listing).price,
     top_price: @catalog.request(request).top_price,
-    is_contested: @demand.is_contested[listing],
+    is_contested: counts(@catalog, @demand.is_contested, Want { request, listing }),
   }
 }
 

@@ -7,7 +7,7 @@ part offers, bundles, room, swaps, misses, results, proofs/holds, proofs/swaps, 
 import time
 import ./account { Account, Refusal, cents_in }
 import ./catalog { Catalog, Hold }
-import ./demand { Demand, Want, fits_alone }
+import ./demand { Demand, Want, counts, fits_alone }
 import ./ledger { Ledger, Sale }
 import ./leeway { Leeway }
 import ./market {
@@ -71,12 +71,14 @@ spec fn is_genuine(catalog: Catalog, demand: Demand, sale: Sale) -> Bool {
         and catalog.was_sold_in(book.listing, sale.slot.month)
     } else {
       sale.slot == catalog.slot_for(book.listing)
-        and demand.is_contested.get(book.listing) == book.is_contested
+        and demand.is_contested.get(book.listing) is some(is_marked)
+        and book.is_contested
+          == (is_marked and not catalog.was_held_for(book.request, book.listing))
     }
 }
 
-// A request that has the copy that was held for it uses none of the contested limit for that, even if
-// the copy has left its parcel and come back. An account counts just the books that say so.
+// A request that has the copy that was held for it uses none of the contested limit for that, even
+// if the copy has left its parcel and come back. An account counts just the books that say so.
 pub proof fn held_copies_never_count(settlement: Settlement, hold: Hold, held: Book, sale: Sale) {
   require settlement.catalog.holds.has(hold) and hold.parcel.books.has(held)
   require settlement.ledger.has(sale) and want_of(sale.book) == want_of(held)
