@@ -1,0 +1,69 @@
+#!/usr/bin/env python3
+"""Times the built program on days of 4,000 requests for 2,000 copies, where postage has to be shared."""
+import json
+import os
+import random
+import resource
+import subprocess
+
+CPU_SECONDS = 10
+
+
+def day(buyers, sellers, editions, limit, top_prices, budget=100, prices=(10, 13)):
+    rng = random.Random(1)
+
+    def between(low, high):
+        return rng.randint(round(low * 100), round(high * 100)) / 100
+
+    return {
+        "date": "2027-01-08",
+        "contested_limit": limit,
+        "sellers": [
+            {"id": f"s{n}", "postage": {"first_book": 4, "each_further": 1}} for n in range(sellers)
+        ],
+        "buyers": [{"id": f"b{n}", "monthly_budget": budget} for n in range(buyers)],
+        "listings": [
+            {
+                "id": f"L{n}",
+                "seller": f"s{n % sellers}",
+                "edition": f"e{rng.randrange(editions)}",
+                "condition": "good",
+                "price": between(*prices),
+            }
+            for n in range(2000)
+        ],
+        "requests": [
+            {
+                "id": f"R{n}",
+                "buyer": f"b{rng.randrange(buyers)}",
+                "placed": "2026-01-01",
+                "editions": [f"e{rng.randrange(editions)}"],
+                "lowest_condition": "good",
+                "top_price": between(*top_prices),
+            }
+            for n in range(4000)
+        ],
+    }
+
+
+def printed(output, **terms):
+    """The limit is on the processor's time, so that a busy machine doesn't fail the test."""
+    done = subprocess.run(
+        [os.environ["PROGRAM"], "--print", output],
+        input=json.dumps(day(**terms)), stdout=subprocess.PIPE, text=True,
+        preexec_fn=lambda: resource.setrlimit(resource.RLIMIT_CPU, (CPU_SECONDS, CPU_SECONDS)),
+    )
+    assert done.returncode == 0, f"{output} failed or took over {CPU_SECONDS} s, for {terms}"
+    return done.stdout
+
+
+def check_report(**terms):
+    """Each request is shown with a book, or with a reason."""
+    lines = [line.split() for line in printed("report", **terms).splitlines()]
+    shown = [words[0] for words in lines if words[0].startswith("R") and len(words) > 2]
+    assert sorted(shown) == sorted(f"R{n}" for n in range(4000))
+
+
+# Many buyers, who break up each other's parcels.
+check_report(buyers=1000, sellers=10, editions=1, limit=3, top_prices=(12, 16))
+check_report(buyers=1000, sellers=1, editions=3, limit=5, top_prices=(13, 16))
