@@ -67,3 +67,17 @@ def check_report(**terms):
 # Many buyers, who break up each other's parcels.
 check_report(buyers=1000, sellers=10, editions=1, limit=3, top_prices=(12, 16))
 check_report(buyers=1000, sellers=1, editions=3, limit=5, top_prices=(13, 16))
+
+# Whoever is buying and selling, such a day settles in seconds.
+draws = random.Random(2)
+for buyers in [1, 4, 30, 300, 1000, 3000]:
+    for sellers in [1, 10, 100]:
+        printed(
+            "leftovers",
+            buyers=buyers,
+            sellers=sellers,
+            editions=draws.choice([1, 3, 30]),
+            limit=draws.choice([1, 3, 5, 1000]),
+            top_prices=draws.choice([(12, 12), (11, 13), (12, 16), (13, 16)]),
+            budget=draws.choice([30, 100, 500, 50_000]),
+        )
