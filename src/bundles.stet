@@ -2,21 +2,23 @@
 // seller and share the postage. Those books are its companions, and together they're a bundle.
 part of settlement
 
-// Takes books that are too dear for one request by themselves, and returns those that are worth
-// building a bundle for.
+// The books on a shelf that are worth building a bundle for, of those that are too dear by
+// themselves.
 //
-// Of a seller's contested copies, or of their others, the two cheapest will do: a companion may
-// need one of them, but a third has nothing more to offer a pair. Trying them all takes minutes
-// when an edition is common.
-fn Settlement.bundle_starters(self, take too_dear: List<Book>) -> List<Book> {
-  claim every book in result { (old too_dear).has(book) }
+// The two cheapest will do: a companion may need one of them, but a third has nothing more to offer
+// a pair. Trying them all takes minutes when an edition is common.
+fn Settlement.bundle_starters(self, shelf: Shelf, is_too_dear: fn(Book) -> Bool) -> List<Book> {
+  var starters = List<Book>()
+  while starters.size < 2 {
+    next = @cheapest(
+      shelf,
+      book => not starters.has(book) and @is_available(book) and is_too_dear(book),
+      book => -@grade(book),
+    ) else break
+    starters.push(next)
+  }
 
-  too_dear.sort_by(book => (@shelf_of(book), book.price, -@grade(book)))
-  too_dear.chunks_by(book => @shelf_of(book)).flat_map(shelf => copy shelf.first_items(2))
-}
-
-fn Settlement.shelf_of(self, book: Book) -> (SellerId, Bool) {
-  (@catalog.seller_of[book.listing], book.is_contested)
+  starters
 }
 
 // Whether the book would fit the largest bundle that the account might take. A dealer may want each

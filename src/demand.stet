@@ -7,6 +7,7 @@ import ./market { BuyerId, ListingId, RequestId, SellerId }
 import ./money { Amount }
 import ./parcel { Book }
 import ./rivals { Rivals }
+import ./shelves { Shelves }
 
 // A copy has the right edition and condition for a request, and could be within its top price if
 // the buyer's other requests shared the postage.
@@ -18,8 +19,8 @@ pub data WantedCopy { oldest: Want, is_contested: Bool }
 
 pub type Demand {
   pub readonly holdings: Holdings,
-  pub readonly by_request: SideTable<RequestId, List<ListingId>>,  // In listing order.
-  by_buyer: SideTable<BuyerId, List<Want>>,                        // By seller, and then by age.
+  pub readonly by_request: SideTable<RequestId, Shelves>,
+  by_buyer: SideTable<BuyerId, List<Want>>,  // By seller, and then by age.
   pub readonly is_contested: Marks,
 
   // The most books that a buyer's requests could put in one parcel, if they had the seller to
@@ -33,9 +34,7 @@ pub type Demand {
 // Every want is for a copy that suits its request, and is filed under the right request and buyer.
 pub spec fn Demand.is_for(self, catalog: Catalog) -> Bool {
   (every request: RequestId {
-    if @by_request.get(request) is some(listings) {
-      every listing in listings { catalog.suits(request, listing) }
-    }
+    if @by_request.get(request) is some(shelves) { shelves.are_for(catalog, request) }
   }) and every at, wants in @by_buyer.items { are_wants_of(catalog, at, wants) }
 }
 
@@ -124,13 +123,25 @@ inline fn Demand.given(
     requests => wants_of_buyer(catalog, holdings, requests),
   )
   prove every at, wants in by_buyer.items { are_wants_of(catalog, at, wants) }
-  var by_request = SideTable<RequestId, List<ListingId>>.filled(catalog.market.requests, [])
+  var copies_for = SideTable<RequestId, List<ListingId>>.filled(catalog.market.requests, [])
   for wants in by_buyer.items {
-    for want in wants { by_request[want.request].push(want.listing) }
+    for want in wants { copies_for[want.request].push(want.listing) }
   }
 
-  for edit listings in by_request.items { listings.sort() }
-  is_contested = mark(find_contested(catalog, holdings, by_request))
+  for edit listings in copies_for.items { listings.sort() }
+  is_contested = mark(find_contested(catalog, holdings, copies_for))
+  var by_request = SideTable<RequestId, Shelves>()
+  for request in catalog.request_ids() {
+    by_request.push(
+      Shelves(
+        catalog,
+        request,
+        replace(edit copies_for[request], []),
+        listing => counts(catalog, is_contested, Want { request, listing }),
+      )
+    )
+  }
+
   largest_parcels = find_largest_parcels(catalog, holdings, by_buyer)
   copies_by_buyer = SideTable<BuyerId, List<WantedCopy>>.filled_by(
     by_buyer.items,

@@ -11,6 +11,9 @@ pub type Ledger {
   pub readonly accounts: List<Account>,
   sales: Map<ListingId, Sale>,
   filled: Map<RequestId, ListingId>,
+
+  // Each copy's request again, since a turn may pass over thousands of sold copies.
+  holders: SideTable<ListingId, RequestId?>,
 }
   // The two Maps record every book in every parcel, and nothing else.
   claim every sale: Sale {
@@ -78,7 +81,8 @@ pub fn Ledger.new(catalog: Catalog) -> Ledger {
   accounts = market.buyers.map(
     buyer => Account(market.date.year_month(), buyer.allowance(market.date), market.contested_limit)
   )
-  Ledger { accounts, sales: Map(), filled: Map() }
+  holders = SideTable<ListingId, RequestId?>.filled(market.listings, none)
+  Ledger { accounts, sales: Map(), filled: Map(), holders }
 }
 
 pub fn Ledger.account(self, buyer: BuyerId) -> read Account { @accounts[Int(buyer)] }
@@ -86,6 +90,9 @@ pub fn Ledger.account(self, buyer: BuyerId) -> read Account { @accounts[Int(buye
 pub fn Ledger.sale_of(self, listing: ListingId) -> Sale? { @sales.get(listing) }
 
 pub fn Ledger.sale_to(self, request: RequestId) -> Sale? { @sale_of(try @filled.get(request)) }
+
+// The request that the copy is sold to. It's much quicker than `sale_of`.
+pub fn Ledger.holder_of(self, listing: ListingId) -> RequestId? { @holders[listing] }
 
 // Whether the rest of the sale's parcel would stay within their top prices without its book.
 pub fn Ledger.can_spare(self, sale: Sale) -> Bool {
@@ -131,6 +138,7 @@ pub fn Ledger.sell(edit self, buyer: BuyerId, slot: Slot, postage: Postage, book
   }
 
   record(edit @sales, edit @filled, buyer, slot, books)
+  note_holders(edit @holders, books)
   @accounts[Int(buyer)].add(slot, postage, books) catch _ {
     prove false  // Every caller proves that the account can take the books.
     panic("the account refused its quote")
@@ -158,6 +166,7 @@ pub fn Ledger.restore(edit self, buyer: BuyerId, slot: Slot, parcel: Parcel) {
   }
 
   record(edit @sales, edit @filled, buyer, slot, parcel.books)
+  note_holders(edit @holders, parcel.books)
   @accounts[Int(buyer)].restore(slot, parcel)
 }
 
@@ -198,6 +207,10 @@ fn record(
     sales[book.listing] = Sale { buyer, slot, book }
     filled[book.request] = book.listing
   }
+}
+
+fn note_holders(edit holders: SideTable<ListingId, RequestId?>, books: [Book]) {
+  for book in books { holders[book.listing] = book.request }
 }
 
 // Takes a copy out of its parcel, if it's in one. Returns that book, and any others that went over
@@ -278,6 +291,7 @@ pub fn Ledger.take_back(edit self, listing: ListingId) -> List<Book> {
 
     _ = @sales.swap_remove(book.listing)
     _ = @filled.swap_remove(book.request)
+    @holders[book.listing] = none
   }
 
   removed

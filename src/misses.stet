@@ -30,8 +30,8 @@ fn Settlement.explain(self, request: RequestId, edit known: Map<SellerId, Compan
     return closest
   }
 
-  too_dear = @available_books(request).filter(book => @is_too_dear(book))
-  for book in @bundle_starters(too_dear) {
+  shelves = @open_shelves(request)
+  for book in shelves.flat_map(shelf => @bundle_starters(shelf, book => @is_too_dear(book))) {
     companions = known.get_or_insert_by(@catalog.seller_of[book.listing], () => @companions(book))
     _ = @bundle(book, companions) catch refusal {
       reasons.push(@refused(book, refusal))

@@ -48,42 +48,94 @@ fn Settlement.best_offer(self, request: RequestId) -> Offer? {
   proved require @ledger.sale_to(request) is none
   claim if result is some(offer) { @is_sound(offer) }
 
-  books = @available_books(request)
+  shelves = @open_shelves(request)
 
   // Other requests are only brought along if this one can't be filled without them.
-  if @best_single_offer(books) is some(offer) { return offer }
-  too_dear = books.filter(book => @refusal([book]) == :over_top_price)
-  @bundle_starters(too_dear)
+  if @best_single_offer(shelves) is some(offer) { return offer }
+  shelves
+    .flat_map(shelf => @bundle_starters(shelf, _ => true))
     .filter(book => @is_worth_bundling(book))
     .filter_map(book => @bundle(book, @companions(book)) catch _ { none })
     .min_by(offer => @rank(offer))
 }
 
-// The best of one request's books that it can buy with no companions.
-fn Settlement.best_single_offer(self, books: [Book]) -> Offer? {
-  proved require every book in books { @go_with(book, [book]) }
-  claim if result is some(offer) { @is_sound(offer) }
+// The best book that one request can buy with no companions.
+fn Settlement.best_single_offer(self, shelves: [Shelf]) -> Offer? {
+  choices = shelves.filter_map(shelf => {
+    book = try @best_copy(shelf, other => @is_available(other))
+    cost = @quote([book]) catch _ { return none }
+    some((book, @standing(book, cost)))
+  })
 
-  books.filter_map(book => @offer([book]) catch _ { none }).min_by(offer => @rank(offer))
+  (book, _) = try choices.min_by(((book, standing)) => (standing, book.listing))
+  @offer([book]) catch _ { none }
 }
 
-// Lower is better. First come the fewest companions, and then the least price and added postage,
-// which favors a parcel that's already coming. Ties go to the best condition, and then to a copy
-// that costs nobody else their book or isn't contested.
-fn Settlement.rank(self, offer: Offer) -> (Size, Amount, Int, Bool, Bool) {
-  book = offer.books[0]
+// Lower is better. First come the fewest companions, and then the first book's standing.
+fn Settlement.rank(self, offer: Offer) -> (Size, Standing) {
   cost = offer.added_cost - offer.books[1..].sum(companion => Amount(companion.price))
-  is_taken = @ledger.sale_of(book.listing) is not none
-  (offer.books.size, cost, -@grade(book), is_taken, book.is_contested)
+  (offer.books.size, @standing(offer.books[0], cost))
+}
+
+// Lower is better. First comes the least price and added postage, which favors a parcel that's
+// already coming. Ties go to the best condition, and then to a copy that costs no other buyer their
+// book or isn't contested.
+type Standing = (Amount, Int, Bool, Bool)
+
+fn Settlement.standing(self, book: Book, cost: Amount) -> Standing {
+  (cost, -@grade(book), @is_taken(book), book.is_contested)
 }
 
 fn Settlement.grade(self, book: Book) -> Int { Int(@catalog.listing(book.listing).condition) }
 
-fn Settlement.available_books(self, request: RequestId) -> List<Book> {
-  claim every book in result { book.request == request and @is_candidate(book) }
+// Another buyer has the copy.
+fn Settlement.is_taken(self, book: Book) -> Bool {
+  @ledger.holder_of(book.listing) is some(holder)
+    and @catalog.buyer_of[holder] != @catalog.buyer_of[book.request]
+}
 
-  books = @demand.by_request[request].map(listing => @book(request, listing))
-  books.filter(book => @is_available(book))
+// The request's shelves that have an available copy, each from the first such one.
+fn Settlement.open_shelves(self, request: RequestId) -> List<Shelf> {
+  @demand.by_request[request].list().filter_map(shelf => {
+    first = try shelf.copies.find_where(listing => {
+      not @is_out_of_reach(request, listing) and @is_available(@book(request, listing))
+    })
+
+    some(Shelf { request, copies: shelf.copies[first..] })
+  })
+}
+
+// An older request has the copy. This rules out most copies at a glance, and `is_available` decides
+// the rest.
+fn Settlement.is_out_of_reach(self, request: RequestId, listing: ListingId) -> Bool {
+  @ledger.holder_of(listing) is some(holder) and is_older(holder, request)
+}
+
+// The book with the best standing, of those on the shelf that are wanted and within reach.
+fn Settlement.best_copy(self, shelf: Shelf, is_wanted: fn(Book) -> Bool) -> Book? {
+  @cheapest(shelf, is_wanted, book => (-@grade(book), @is_taken(book)))
+}
+
+// Of the wanted books that have the lowest price, it's the first whose `tie` is least.
+fn Settlement.cheapest<K: Ordered + Plain>(
+  self,
+  shelf: Shelf,
+  is_wanted: fn(Book) -> Bool,
+  tie: fn(Book) -> K,
+) -> Book? {
+  var best: Book? = none
+  for listing in shelf.copies {
+    if @is_out_of_reach(shelf.request, listing) { continue }
+    book = @book(shelf.request, listing)
+    if best is some(other) {
+      if book.price > other.price { break }
+      if tie(book) >= tie(other) { continue }
+    }
+
+    if is_wanted(book) { best = book }
+  }
+
+  best
 }
 
 fn Settlement.book(self, request: RequestId, listing: ListingId) -> Book {
@@ -103,6 +155,7 @@ fn Settlement.parcel_for(self, book: Book) -> (BuyerId, Slot) {
 
 // A request may have a copy that's unsold, or that another buyer's newer request has taken.
 fn Settlement.is_open(self, want: Want) -> Bool {
+  if @is_out_of_reach(want.request, want.listing) { return false }
   sale = @ledger.sale_of(want.listing) else return not @withdrawn.has(want.listing)
   @gives_way(sale, want.request)
 }
@@ -135,11 +188,17 @@ inline fn Settlement.offer(self, books: [Book]) -> Offer {
   }
 
   (buyer, slot) = @parcel_for(books[0])
-  added_cost = @ledger.account(buyer).quote(slot, @catalog.postage(buyer, slot), books)
+  added_cost = @quote(books)
   Offer { buyer, slot, books, added_cost }
 }
 
+// What the books would add to the bill. It fails as `offer` does.
+inline fn Settlement.quote(self, books: [Book]) -> Amount {
+  (buyer, slot) = @parcel_for(books[0])
+  @ledger.account(buyer).quote(slot, @catalog.postage(buyer, slot), books)
+}
+
 fn Settlement.refusal(self, books: [Book]) -> Refusal? {
-  _ = @offer(books) catch refusal { return refusal }
+  _ = @quote(books) catch refusal { return refusal }
   none
 }

@@ -41,21 +41,26 @@ fn Settlement.room_for(self, request: RequestId) -> (Book, List<Book>)? {
     return none
   }
 
-  leeway = Leeway(account, book => @outranks(book, request))
-  choices = @demand.by_request[request].filter_map(listing => {
-    (book, slot) = (@book(request, listing), @catalog.slot_for(listing))
-    (sale, postage) = (@ledger.sale_of(listing), @catalog.postage(buyer, slot))
-    is_own = sale is some(own) and own.buyer == buyer and not @outranks(own.book, request)
-    if not @fits_alone(book) or not (is_own or @is_available(book)) { return none }
-    if not leeway.allows(slot, postage, book) { return none }
-
-    is_taken = sale is not none and not is_own
-    some(
-      (book, (leeway.added_cost(slot, postage, book), -@grade(book), is_taken, book.is_contested))
+  // A copy that a newer request gives up can be had even if a cheaper one on its shelf can't.
+  books = @demand.by_request[request].list()
+    .flat_map(
+      shelf => [
+        @best_copy(shelf, book => @is_available(book)),
+        @best_copy(shelf, book => @is_with_own_newer(book)),
+      ].filter_map(it => it)
     )
+    .filter(book => @fits_alone(book))
+  if books.is_empty() { return none }
+
+  leeway = Leeway(account, book => @outranks(book, request))
+  choices = books.filter_map(book => {
+    slot = @catalog.slot_for(book.listing)
+    postage = @catalog.postage(buyer, slot)
+    if not leeway.allows(slot, postage, book) { return none }
+    some((book, @standing(book, leeway.added_cost(slot, postage, book))))
   })
 
-  (wanted, _) = try choices.min_by(((_, rank)) => rank)
+  (wanted, _) = try choices.min_by(((book, standing)) => (standing, book.listing))
   slot = @catalog.slot_for(wanted.listing)
   kept = leeway.companions(slot, @catalog.postage(buyer, slot), wanted)
   given_up =
@@ -67,13 +72,20 @@ fn Settlement.room_for(self, request: RequestId) -> (Book, List<Book>)? {
   (wanted, given_up)
 }
 
+// The same buyer has the copy for a newer request, which could give it up.
+fn Settlement.is_with_own_newer(self, book: Book) -> Bool {
+  not @is_taken(book)
+    and @ledger.sale_of(book.listing) is some(sale)
+    and not @outranks(sale.book, book.request)
+}
+
 // It's none unless these books can all be sold, in one parcel.
 fn Settlement.checked_offer(self, books: [Book]) -> Offer? {
   claim if result is some(offer) { @is_sound(offer) }
 
   first = try books.first()
   are_free = books.all(book => {
-    @demand.by_request[book.request].has(book.listing)
+    @demand.by_request[book.request].copies.has(book.listing)
       and book == @book(book.request, book.listing)
       and @is_available(book)
       and @ledger.sale_to(book.request) is none

@@ -22,6 +22,7 @@ import ./outcome {
 import ./parcel { Book, Parcel, Slot, are_distinct, count_contested }
 import ./postage { Postage }
 import ./promises
+import ./shelves { Shelf }
 
 pub type Settlement {
   catalog: Catalog,

@@ -37,7 +37,14 @@ fn Settlement.best_swap(self, sale: Sale) -> Book? {
   claim if result is some(book) { @can_swap(sale, book) }
 
   request = sale.book.request
-  var savings = @demand.by_request[request].filter_map(listing => {
+  var savings = @demand.by_request[request].list().filter_map(shelf => {
+    // If a shelf's cheapest copy won't do, nor will the rest.
+    listing = try shelf.copies.first_where(listing => {
+      @ledger.holder_of(listing) is none
+        and @is_unsold(listing)
+        and not @swapped.has(Want { request, listing })
+    })
+
     book = @book(request, listing)
     some((book, try @saving(sale, book)))
   })
@@ -46,7 +53,7 @@ fn Settlement.best_swap(self, sale: Sale) -> Book? {
     savings.retain(((book, _)) => @catalog.slot_for(book.listing) == sale.slot)
   }
 
-  (book, _) = try savings.max_by(((_, saving)) => saving)
+  (book, _) = try savings.min_by(((book, saving)) => (-saving, book.listing))
   book
 }
 
