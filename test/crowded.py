@@ -64,6 +64,18 @@ def check_report(**terms):
     assert sorted(shown) == sorted(f"R{n}" for n in range(4000))
 
 
+def check_json(**terms):
+    outcome = json.loads(printed("json", **terms))
+    lines = [line for parcel in outcome["shipments"] for line in parcel["lines"]]
+    assert sorted(it["request"] for it in lines + outcome["misses"]) == sorted(f"R{n}" for n in range(4000))
+    assert all(miss["reason"]["listing"] for miss in outcome["misses"])
+
+
+# Dealers, who have thousands of misses that a parcel would have filled.
+for check in [check_report, check_json]:
+    check(buyers=1, sellers=100, editions=1, limit=3, top_prices=(12, 12))
+    check(buyers=4, sellers=100, editions=1, limit=1, top_prices=(12, 12), budget=500)
+
 # Many buyers, who break up each other's parcels.
 check_report(buyers=1000, sellers=10, editions=1, limit=3, top_prices=(12, 16))
 check_report(buyers=1000, sellers=1, editions=3, limit=5, top_prices=(13, 16))
