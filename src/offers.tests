@@ -76,6 +76,20 @@ fn Settlement.plain_swap(self, sale: Sale) -> Book? {
     .max_by(book => @saving(sale, book) else 0)
 }
 
+fn Settlement.plain_reason(self, request: RequestId) -> Reason {
+  var reasons = @catalog.editions_listed(request)
+    .filter(listing => @demand.holdings.is_known_to(request, listing))
+    .map(listing => @obstacle(request, listing))
+  too_dear = @every_book(request).filter(book => @is_available(book) and @is_too_dear(book))
+  for book in @plain_starters(too_dear) {
+    for bundle in @plain_bundles(book) {
+      reasons.push(@refused(book, @refusal(bundle) else panic("it should have been sold")))
+    }
+  }
+
+  reasons.min_by(reason => distance(reason)) else :not_listed
+}
+
 // Dozens of requests for a few editions. Prices tie in some markets, and seldom do in others.
 fn busy_market(seed: u64) -> Market {
   var rng = random.new(seed)
@@ -140,6 +154,11 @@ fn expect_plain_search(market: Market) {
   released = settlement.take_off_market(first).filter(book => book.is_held)
   settlement.demand.release(catalog, released, settlement.withdrawn)
   settlement.expect_plain_turns()
+
+  while settlement.play_round() {}
+  waiting = catalog.request_ids().filter(request => settlement.ledger.sale_to(request) is none)
+  expect settlement.misses().map(miss => miss.reason)
+    == waiting.map(request => settlement.plain_reason(request))
 }
 
 test "the search finds what a plain one does" (seed: u64) { expect_plain_search(busy_market(seed)) }

@@ -80,12 +80,11 @@ for check in [check_report, check_json]:
 check_report(buyers=1000, sellers=10, editions=1, limit=3, top_prices=(12, 16))
 check_report(buyers=1000, sellers=1, editions=3, limit=5, top_prices=(13, 16))
 
-# Whoever is buying and selling, such a day settles in seconds.
+# Whoever is buying and selling, such a day is settled and explained in seconds.
 draws = random.Random(2)
 for buyers in [1, 4, 30, 300, 1000, 3000]:
     for sellers in [1, 10, 100]:
-        printed(
-            "leftovers",
+        check_report(
             buyers=buyers,
             sellers=sellers,
             editions=draws.choice([1, 3, 30]),
@@ -93,3 +92,8 @@ for buyers in [1, 4, 30, 300, 1000, 3000]:
             top_prices=draws.choice([(12, 12), (11, 13), (12, 16), (13, 16)]),
             budget=draws.choice([30, 100, 500, 50_000]),
         )
+
+# So it is if no two of a dealer's requests are alike, and whatever keeps them waiting.
+for limit, budget, top_prices in [(3, 100, (11, 13)), (1, 50_000, (11, 12.5)), (1000, 50_000, (11, 11.6))]:
+    for buyers, sellers in [(1, 100), (2, 10), (4, 300)]:
+        check_json(buyers=buyers, sellers=sellers, editions=1, limit=limit, top_prices=top_prices, budget=budget)
