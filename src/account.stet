@@ -156,6 +156,12 @@ pub fn Account.restore(edit self, slot: Slot, parcel: Parcel) {
   @parcels[slot] = parcel
 }
 
+pub fn Account.count_books(self) -> Size {
+  var count = 0
+  for _, parcel in @parcels { count += parcel.books.size }
+  count
+}
+
 // The books in all the parcels.
 pub fn Account.books(self) -> List<Book> {
   claim every book in result {

@@ -2,12 +2,66 @@
 // seller and share the postage. Those books are its companions, and together they're a bundle.
 part of settlement
 
+// The best bundle for one request, none of whose books can be bought by itself. The books are tried
+// in order of the best that each could do, so the first bundle that's found is usually the last.
+fn Settlement.best_bundle(self, shelves: [Shelf], edit known: KnownCompanions) -> Offer? {
+  proved require @is_fresh(known) and @are_waiting(shelves)
+  claim @is_fresh(known)
+  claim if result is some(offer) { @is_sound(offer) }
+
+  waiting = @count_waiting(@catalog.buyer_of[(try shelves.first()).request])
+  if waiting < 2 { return none }
+
+  var hopes = List<(Rank, Book)>()
+  for shelf in shelves {
+    for book in @bundle_starters(shelf, _ => true) {
+      count = @fewest_to_bundle(book) else break
+      if count <= waiting { hopes.push((@rank(book, count), book)) }
+    }
+  }
+
+  hopes.sort_by(((hope, _)) => hope)
+  var best: (Rank, Offer)? = none
+  for (hope, book) in hopes {
+    if best is some((rank, _)) and rank < hope { break }
+    offer = @bundle(book, waiting, :contested_limit, edit known) catch _ { continue }
+    rank = @rank(book, offer.books.size)
+    if best is not some((lowest, _)) or rank < lowest { best = (rank, offer) }
+  }
+
+  (try best).1
+}
+
+// Lower is better. First come the fewest companions, and then the first book's standing, with all
+// the postage and none of the companions' prices.
+type Rank = (Size, Standing, SellerId, ListingId)
+
+fn Settlement.rank(self, first: Book, count: Size) -> Rank {
+  (buyer, slot) = @parcel_for(first)
+  (size, postage) = (@ledger.account(buyer).parcel_size(slot), @catalog.postage(buyer, slot))
+  cost = first.price + postage.total(size + count) - postage.total(size)
+  (count, @standing(first, cost), slot.seller, first.listing)
+}
+
+fn Settlement.count_waiting(self, buyer: BuyerId) -> Int {
+  @demand.request_counts[buyer] - @ledger.account(buyer).count_books()
+}
+
+// The size of the smallest bundle in which the book would be within its top price.
+fn Settlement.fewest_to_bundle(self, book: Book) -> Size? {
+  (buyer, slot) = @parcel_for(book)
+  size = try book.smallest_parcel(@catalog.postage(buyer, slot))
+  max(size - @ledger.account(buyer).parcel_size(slot), 2)
+}
+
 // The books on a shelf that are worth building a bundle for, of those that are too dear by
 // themselves.
 //
 // The two cheapest will do: a companion may need one of them, but a third has nothing more to offer
 // a pair. Trying them all takes minutes when an edition is common.
 fn Settlement.bundle_starters(self, shelf: Shelf, is_too_dear: fn(Book) -> Bool) -> List<Book> {
+  claim every book in result { @is_on(shelf, book) and @is_available(book) }
+
   var starters = List<Book>()
   while starters.size < 2 {
     next = @cheapest(
@@ -21,59 +75,71 @@ fn Settlement.bundle_starters(self, shelf: Shelf, is_too_dear: fn(Book) -> Bool)
   starters
 }
 
-// Whether the book would fit the largest bundle that the account might take. A dealer may want each
-// of a thousand copies a thousand times, so it's slow to gather companions only to be refused.
-fn Settlement.is_worth_bundling(self, book: Book) -> Bool {
-  (buyer, slot) = @parcel_for(book)
-  size = @ledger.account(buyer).parcel_size(slot) + @most_affordable(book)
-  book.fits(@catalog.postage(buyer, slot), size)
-}
-
-// No bundle for this book with more books than this is within the budget and the contested limit.
-fn Settlement.most_affordable(self, first: Book) -> Size {
+// No bundle for this book with more books than this is within the budget and the contested limit,
+// and the number of requests that are waiting.
+fn Settlement.most_affordable(self, first: Book, waiting: Int) -> Size {
   (buyer, slot) = @parcel_for(first)
   (account, postage) = (@ledger.account(buyer), @catalog.postage(buyer, slot))
   already_in_parcel = account.parcel_size(slot)
   var cost = first.price + postage.for_last_of(already_in_parcel + 1)
   var contested = account.contested_won + count_contested([first]), count = 1
+  if contested > account.contested_limit { return 0 }
   for one in @demand.copies_from(@catalog, buyer, slot.seller) {
-    if one.oldest.listing == first.listing or not @is_open(one.oldest) { continue }
     if one.is_contested and contested >= account.contested_limit { continue }
+    if one.oldest.listing == first.listing or not @is_open(one.oldest) { continue }
     cost += @catalog.listing(one.oldest.listing).price + postage.each_further
     if cost > account.left() { break }
     contested += Int(one.is_contested)
     count += 1
+    if count >= waiting { break }
   }
 
   count
 }
 
-// Finds the smallest bundle for a book. If some met their top prices and the account refused them
-// all, it fails with the refusal that came closest.
-fn Settlement.bundle(self, book: Book, companions: Companions) -> Offer {
-  claim if succeeds and @go_with(book, [book]) and @are_for(book, companions) { @is_sound(result) }
+// Finds the smallest bundle for a book, from a buyer with this many requests waiting. If the
+// account refuses them all, it fails with the refusal that came closest, or with `to_beat` if none
+// came closer.
+fn Settlement.bundle(
+  self,
+  book: Book,
+  waiting: Int,
+  to_beat: Refusal,
+  edit known: KnownCompanions,
+) -> Offer {
+  proved require @is_fresh(known)
+  claim @is_fresh(known)
+  claim if succeeds and @go_with(book, [book]) { @is_sound(result) }
 
   (buyer, slot) = @parcel_for(book)
   postage = @catalog.postage(buyer, slot)
   already_in_parcel = @ledger.account(buyer).parcel_size(slot)
-  copies = @demand.copies_from(@catalog, buyer, slot.seller).count(one => @is_open(one.oldest))
-  most_affordable = @most_affordable(book)
-  var refusal = Refusal.over_top_price
-  for count in 2..=min(companions.by_age.size, copies) {
-    size = already_in_parcel + count
+  fewest = @fewest_to_bundle(book) else fail to_beat
+  most_affordable = @most_affordable(book, waiting)
+  var refusal = to_beat
+  var count = 1
+  var least_cost = book.price + postage.for_last_of(already_in_parcel + 1)
+  if refusal is :contested_limit and fewest > most_affordable { fail refusal }
+
+  // Each further book needs a copy of its own, and no bundle costs less than one of the cheapest.
+  for one in @demand.copies_from(@catalog, buyer, slot.seller) {
+    if one.oldest.listing == book.listing or not @is_open(one.oldest) { continue }
+    count += 1
+    least_cost += @catalog.listing(one.oldest.listing).price + postage.each_further
+    if count > waiting { break }
 
     // From here on, every bundle would be refused, and none can come closer than this.
     if refusal is :contested_limit and count > most_affordable { break }
-
-    // From here on, every bundle would be further over the budget than one that's been tried.
-    least_cost = book.price + companions.by_price[0].price * (count - 1)
     if refusal is :over_budget(added_cost) and least_cost >= added_cost { break }
 
     // A larger parcel with the same shares lets in no new books, so it can't do any better.
-    is_no_cheaper = count > 2 and postage.largest_share(size) == postage.largest_share(size - 1)
-    if is_no_cheaper or not book.fits(postage, size) { continue }
+    size = already_in_parcel + count
+    if count < fewest { continue }
+    if count > 2 and postage.largest_share(size) == postage.largest_share(size - 1) { continue }
+    companions =
+      known.get_or_insert_by((buyer, slot.seller, count), () => @companions(buyer, slot, count))
     for candidates in companions.preferences() {
-      books = fill_bundle(book, candidates, count, other => other.fits(postage, size)) else continue
+      books = fill_bundle(book, candidates, count) else continue
       return @offer(books) catch reason {
         if is_closer(reason, refusal) { refusal = reason }
         continue
@@ -93,8 +159,13 @@ fn is_closer(a: Refusal, b: Refusal) -> Bool {
   }
 }
 
-// The books that a buyer's waiting requests could have from one seller, in three orders.
+// The books that a buyer's waiting requests could put in a bundle of some size from one seller, in
+// three orders.
 data Companions { by_age: List<Book>, by_price: List<Book>, uncontested_first: List<Book> }
+
+// Those that have been gathered since the last sale, by the size of bundle. A dealer may have
+// thousands of requests that all try the same ones.
+type KnownCompanions = Map<(BuyerId, SellerId, Size), Companions>
 
 // The oldest requests come first. If the budget or the contested limit won't allow those, it may
 // allow the cheapest or the uncontested.
@@ -102,41 +173,69 @@ fn Companions.preferences(self) -> [[Book]; 3] {
   [@by_age[..], @by_price[..], @uncontested_first[..]]
 }
 
-spec fn Settlement.are_for(self, first: Book, companions: Companions) -> Bool {
-  @go_with(first, companions.by_age)
-    and @go_with(first, companions.by_price)
-    and @go_with(first, companions.uncontested_first)
+// The books are all candidates for waiting requests, in that buyer's parcel from that seller.
+spec fn Settlement.are_from(self, buyer: BuyerId, seller: SellerId, books: [Book]) -> Bool {
+  every book in books {
+    @is_candidate(book)
+      and @ledger.sale_to(book.request) is none
+      and @catalog.buyer_of[book.request] == buyer
+      and @catalog.seller_of[book.listing] == seller
+  }
 }
 
-// The companions for a book, from its buyer and its seller.
-fn Settlement.companions(self, first: Book) -> Companions {
-  claim if @is_candidate(first) { @are_for(first, result) }
+spec fn Settlement.are_for(self, buyer: BuyerId, seller: SellerId, companions: Companions) -> Bool {
+  @are_from(buyer, seller, companions.by_age)
+    and @are_from(buyer, seller, companions.by_price)
+    and @are_from(buyer, seller, companions.uncontested_first)
+}
 
-  (buyer, seller) = (@catalog.buyer_of[first.request], @catalog.seller_of[first.listing])
-  var books = List<Book>()
-  for want in @demand.wants_from(@catalog, buyer, seller) {
-    if @ledger.sale_to(want.request) is not none { continue }
-    book = @book(want.request, want.listing)
-    if @is_available(book) { books.push(book) }
+spec fn Settlement.is_fresh(self, known: KnownCompanions) -> Bool {
+  every key, companions in known { @are_for(key.0, key.1, companions) }
+}
+
+// The companions for a bundle of `count` books, in one of a buyer's parcels.
+//
+// The other books in a bundle have fewer than `count` copies and requests. So it never comes to
+// more than that many of a request's copies on one shelf, or of a copy's requests, and the rest are
+// left out. A dealer may want each of a thousand copies a thousand times.
+fn Settlement.companions(self, buyer: BuyerId, slot: Slot, count: Size) -> Companions {
+  claim @are_for(buyer, slot.seller, result)
+
+  postage = @catalog.postage(buyer, slot)
+  share = postage.largest_share(@ledger.account(buyer).parcel_size(slot) + count)
+  var books = List<Book>(), takers = Map<(ListingId, Bool), Int>(), requests = 0
+  for id in @demand.shelves_from(buyer, slot.seller) {
+    if @ledger.sale_to(id.request) is not none { continue }
+    var found = 0
+    for listing in @demand.shelf(id).copies {
+      if @is_out_of_reach(id.request, listing) { continue }
+      book = @book(id.request, listing)
+      if found == count or book.price + share > book.top_price { break }
+      if not @is_available(book) { continue }
+      found += 1
+      edit earlier = takers.get_or_insert((listing, book.is_contested), 0)
+      if earlier < count { books.push(book) }
+      earlier += 1
+    }
+
+    if found > 0 { requests += 1 }
   }
 
-  by_age = books.sorted_by(book => (book.request, book.price))
+  if min(takers.size, requests) < count { books.clear() }
+  by_age = books.sorted_by(book => (book.request, book.price, book.listing))
   by_price = by_age.sorted_by(book => book.price)
   Companions { by_age, by_price, uncontested_first: by_price.sorted_by(book => book.is_contested) }
 }
 
-// Adds the first candidates that fit until there are `count` books, with no request or copy twice.
-fn fill_bundle(
-  first: Book,
-  candidates: [Book],
-  count: Size,
-  fits: fn(Book) -> Bool,
-) -> List<Book>? {
+// Adds the first candidates until there are `count` books, with no request or copy twice.
+fn fill_bundle(first: Book, candidates: [Book], count: Size) -> List<Book>? {
   claim if result is some(books) {
     are_distinct(books)
       and books.first() == first
       and every book in books { book == first or candidates.has(book) }
   }
+
+  if candidates.size < count - 1 { return none }
 
   var books: List<Book> = [first]
   var requests = Set.of([first.request]), listings = Set.of([first.listing])
@@ -148,7 +247,7 @@ fn fill_bundle(
         and (chosen == first or candidates.has(chosen))
     }
 
-    if not fits(book) or requests.has(book.request) or listings.has(book.listing) { continue }
+    if requests.has(book.request) or listings.has(book.listing) { continue }
     books.push(book)
     if books.size == count { return books }
     requests.add(book.request)

@@ -7,7 +7,7 @@ import ./market { BuyerId, ListingId, RequestId, SellerId }
 import ./money { Amount }
 import ./parcel { Book }
 import ./rivals { Rivals }
-import ./shelves { Shelves }
+import ./shelves { Shelf, ShelfId, Shelves }
 
 // A copy has the right edition and condition for a request, and could be within its top price if
 // the buyer's other requests shared the postage.
@@ -20,7 +20,8 @@ pub data WantedCopy { oldest: Want, is_contested: Bool }
 pub type Demand {
   pub readonly holdings: Holdings,
   pub readonly by_request: SideTable<RequestId, Shelves>,
-  by_buyer: SideTable<BuyerId, List<Want>>,  // By seller, and then by age.
+  by_buyer: SideTable<BuyerId, List<ShelfId>>,            // By seller, and then by age.
+  pub readonly request_counts: SideTable<BuyerId, Size>,  // With those that are filled.
   pub readonly is_contested: Marks,
 
   // The most books that a buyer's requests could put in one parcel, if they had the seller to
@@ -35,25 +36,24 @@ pub type Demand {
 pub spec fn Demand.is_for(self, catalog: Catalog) -> Bool {
   (every request: RequestId {
     if @by_request.get(request) is some(shelves) { shelves.are_for(catalog, request) }
-  }) and every at, wants in @by_buyer.items { are_wants_of(catalog, at, wants) }
+  }) and every at, ids in @by_buyer.items { are_shelves_of(catalog, @by_request, at, ids) }
 }
 
-spec fn are_wants_of(catalog: Catalog, buyer: Int, wants: [Want]) -> Bool {
-  (every want in wants {
-    catalog.suits(want.request, want.listing) and Int(catalog.buyer_of[want.request]) == buyer
-  }) and is_by_seller(catalog, wants)
-}
-
-spec fn is_by_seller(catalog: Catalog, wants: [Want]) -> Bool {
-  every later in 0..wants.size {
-    every earlier in 0..later {
-      seller_number(catalog, wants[earlier]) <= seller_number(catalog, wants[later])
+spec fn are_shelves_of(
+  catalog: Catalog,
+  by_request: SideTable<RequestId, Shelves>,
+  buyer: Int,
+  ids: [ShelfId],
+) -> Bool {
+  (every id in ids {
+    catalog.buyer_of.get(id.request) is some(owner)
+      and Int(owner) == buyer
+      and by_request.get(id.request) is some(shelves)
+      and shelves.ids.has(id)
+  })
+    and every later in 0..ids.size {
+      every earlier in 0..later { ids[earlier].seller <= ids[later].seller }
     }
-  }
-}
-
-spec fn seller_number(catalog: Catalog, want: Want) -> Int {
-  if catalog.seller_of.get(want.listing) is some(seller) { Int(seller) } else { 0 }
 }
 
 pub fn Demand.new(catalog: Catalog) -> Demand {
@@ -108,46 +108,70 @@ inline fn Demand.given(
   claim result.is_for(catalog)
 
   var requests_of = SideTable<BuyerId, List<RequestId>>.filled(catalog.market.buyers, [])
-  for request in catalog.request_ids() {
-    invariant every at, requests in requests_of.items {
-      every id in requests {
-        Int(id) < catalog.buyer_of.items.size and Int(catalog.buyer_of[id]) == at
-      }
-    }
-
-    if not holdings.has_filled(request) { requests_of[catalog.buyer_of[request]].push(request) }
-  }
-
-  by_buyer = SideTable<BuyerId, List<Want>>.filled_by(
+  for request in catalog.request_ids() { requests_of[catalog.buyer_of[request]].push(request) }
+  wants_of = SideTable<BuyerId, List<Want>>.filled_by(
     requests_of.items,
-    requests => wants_of_buyer(catalog, holdings, requests),
+    requests => wants_of_buyer(
+      catalog,
+      holdings,
+      requests.filter(it => not holdings.has_filled(it)),
+    ),
   )
-  prove every at, wants in by_buyer.items { are_wants_of(catalog, at, wants) }
   var copies_for = SideTable<RequestId, List<ListingId>>.filled(catalog.market.requests, [])
-  for wants in by_buyer.items {
+  for wants in wants_of.items {
     for want in wants { copies_for[want.request].push(want.listing) }
   }
 
   for edit listings in copies_for.items { listings.sort() }
   is_contested = mark(find_contested(catalog, holdings, copies_for))
-  var by_request = SideTable<RequestId, Shelves>()
-  for request in catalog.request_ids() {
-    by_request.push(
-      Shelves(
-        catalog,
-        request,
-        replace(edit copies_for[request], []),
-        listing => counts(catalog, is_contested, Want { request, listing }),
-      )
-    )
-  }
-
-  largest_parcels = find_largest_parcels(catalog, holdings, by_buyer)
+  largest_parcels = find_largest_parcels(catalog, holdings, wants_of)
   copies_by_buyer = SideTable<BuyerId, List<WantedCopy>>.filled_by(
-    by_buyer.items,
+    wants_of.items,
     wants => one_per_copy(catalog, is_contested, wants),
   )
-  Demand { holdings, by_request, by_buyer, is_contested, largest_parcels, copies_by_buyer }
+
+  by_request = shelve(catalog, is_contested, copies_for)
+  Demand {
+    holdings,
+    by_buyer: file_by_buyer(catalog, by_request),
+    by_request,
+    request_counts: SideTable<BuyerId, Size>.filled_by(
+      requests_of.items,
+      requests => requests.size,
+    ),
+    is_contested,
+    largest_parcels,
+    copies_by_buyer,
+  }
+}
+
+fn shelve(
+  catalog: Catalog,
+  is_contested: Marks,
+  take copies_for: SideTable<RequestId, List<ListingId>>,
+) -> SideTable<RequestId, Shelves> {
+  var by_request = SideTable<RequestId, Shelves>()
+  for request in catalog.request_ids() {
+    copies = replace(edit copies_for[request], [])
+    by_request.push(Shelves(catalog, request, copies, listing => {
+      counts(catalog, is_contested, Want { request, listing })
+    }))
+  }
+
+  by_request
+}
+
+fn file_by_buyer(
+  catalog: Catalog,
+  by_request: SideTable<RequestId, Shelves>,
+) -> SideTable<BuyerId, List<ShelfId>> {
+  var by_buyer = SideTable<BuyerId, List<ShelfId>>.filled(catalog.market.buyers, [])
+  for shelves in by_request.items {
+    for id in shelves.ids { by_buyer[catalog.buyer_of[id.request]].push(id) }
+  }
+
+  for edit ids in by_buyer.items { ids.sort_by_int(id => Int(id.seller)) }
+  by_buyer
 }
 
 // Whether the top price covers the copy alone, or in the largest parcel that the buyer could fill.
@@ -162,20 +186,15 @@ pub fn fits_alone(catalog: Catalog, holdings: Holdings, want: Want) -> Bool {
   fits(catalog, want, holdings.sharing(catalog, want.request, want.listing) + 1)
 }
 
-// All that the buyer wants from one seller, oldest request first.
-pub fn Demand.wants_from(self, catalog: Catalog, buyer: BuyerId, seller: SellerId) -> List<Want> {
-  proved require @is_for(catalog)
-  claim every want in result {
-    catalog.suits(want.request, want.listing)
-      and catalog.buyer_of[want.request] == buyer
-      and catalog.seller_of[want.listing] == seller
-  }
-
-  wants = @by_buyer[buyer]
-  start = wants.partition_point(want => catalog.seller_of[want.listing] < seller)
-  end = wants.partition_point(want => catalog.seller_of[want.listing] <= seller)
-  copy wants[start..end]
+// One seller's shelves for all the buyer's requests, oldest request first.
+pub fn Demand.shelves_from(self, buyer: BuyerId, seller: SellerId) -> [ShelfId] {
+  ids = @by_buyer[buyer][..]
+  start = ids.partition_point(id => id.seller < seller)
+  end = ids.partition_point(id => id.seller <= seller)
+  ids[start..end]
 }
+
+pub fn Demand.shelf(self, id: ShelfId) -> Shelf { @by_request[id.request].get(id) }
 
 // Each copy that the buyer wants from one seller, cheapest first.
 pub fn Demand.copies_from(
@@ -209,8 +228,6 @@ fn wants_of_buyer(catalog: Catalog, holdings: Holdings, requests: [RequestId]) -
     catalog.suits(want.request, want.listing) and requests.has(want.request)
   }
 
-  claim is_by_seller(catalog, result)
-
   var suitable = List<Want>()
   for request in requests {
     invariant every want in suitable {
@@ -235,10 +252,10 @@ fn wants_of_buyer(catalog: Catalog, holdings: Holdings, requests: [RequestId]) -
 fn find_largest_parcels(
   catalog: Catalog,
   holdings: Holdings,
-  by_buyer: SideTable<BuyerId, List<Want>>,
+  wants_of: SideTable<BuyerId, List<Want>>,
 ) -> Map<(BuyerId, SellerId), Size> {
   var sizes = holdings.sizes
-  for wants in by_buyer.items {
+  for wants in wants_of.items {
     for shelf in wants.chunks_by(want => catalog.seller_of[want.listing]) {
       size = largest_parcel(catalog, holdings, shelf)
       if size < 2 { continue }
@@ -294,14 +311,14 @@ inline fn cost(catalog: Catalog, want: Want, parcel_size: Size) -> Amount {
 fn find_contested(
   catalog: Catalog,
   holdings: Holdings,
-  by_request: SideTable<RequestId, List<ListingId>>,
+  copies_for: SideTable<RequestId, List<ListingId>>,
 ) -> Marks {
   rivals =
-    Rivals(catalog, request => within_budget(catalog, holdings, request, by_request[request]))
+    Rivals(catalog, request => within_budget(catalog, holdings, request, copies_for[request]))
 
   var choices = SideTable<RequestId, Choices>()
   for request in catalog.request_ids() {
-    copies = within_budget(catalog, holdings, request, by_request[request])
+    copies = within_budget(catalog, holdings, request, copies_for[request])
     affordable = copies.filter(listing => fits_alone(catalog, holdings, Want { request, listing }))
     alone = count_if_sure(catalog, rivals, affordable)
     choices.push(Choices {

@@ -9,7 +9,7 @@ fn Settlement.misses(self) -> List<Miss> {
 
   // A dealer may have hundreds of misses, so those of one buyer share their lists of companions.
   for _, requests in waiting.group_by(request => @catalog.buyer_of[request]) {
-    var companions = Map<SellerId, Companions>()
+    var companions = KnownCompanions()
     for request in requests { reasons[request] = @explain(request, edit companions) }
   }
 
@@ -20,7 +20,10 @@ fn Settlement.misses(self) -> List<Miss> {
   })
 }
 
-fn Settlement.explain(self, request: RequestId, edit known: Map<SellerId, Companions>) -> Reason {
+fn Settlement.explain(self, request: RequestId, edit known: KnownCompanions) -> Reason {
+  proved require @is_fresh(known)
+  claim @is_fresh(known)
+
   listings = @catalog.editions_listed(request)
     .filter(listing => @demand.holdings.is_known_to(request, listing))
   var reasons = listings.map(listing => @obstacle(request, listing))
@@ -30,10 +33,9 @@ fn Settlement.explain(self, request: RequestId, edit known: Map<SellerId, Compan
     return closest
   }
 
-  shelves = @open_shelves(request)
+  (shelves, waiting) = (@open_shelves(request), @count_waiting(@catalog.buyer_of[request]))
   for book in shelves.flat_map(shelf => @bundle_starters(shelf, book => @is_too_dear(book))) {
-    companions = known.get_or_insert_by(@catalog.seller_of[book.listing], () => @companions(book))
-    _ = @bundle(book, companions) catch refusal {
+    _ = @bundle(book, waiting, :over_top_price, edit known) catch refusal {
       reasons.push(@refused(book, refusal))
       continue
     }

@@ -44,23 +44,33 @@ spec fn Settlement.is_sound(self, offer: Offer) -> Bool {
     )
 }
 
-fn Settlement.best_offer(self, request: RequestId) -> Offer? {
-  proved require @ledger.sale_to(request) is none
+// The shelves are for waiting requests, and have only copies that suit them.
+spec fn Settlement.are_waiting(self, shelves: [Shelf]) -> Bool {
+  every shelf in shelves {
+    @ledger.sale_to(shelf.request) is none
+      and every listing in shelf.copies { @catalog.suits(shelf.request, listing) }
+  }
+}
+
+spec fn Settlement.is_on(self, shelf: Shelf, book: Book) -> Bool {
+  shelf.copies.has(book.listing) and book == @book(shelf.request, book.listing)
+}
+
+fn Settlement.best_offer(self, request: RequestId, edit known: KnownCompanions) -> Offer? {
+  proved require @ledger.sale_to(request) is none and @is_fresh(known)
+  claim @is_fresh(known)
   claim if result is some(offer) { @is_sound(offer) }
 
-  shelves = @open_shelves(request)
-
   // Other requests are only brought along if this one can't be filled without them.
-  if @best_single_offer(shelves) is some(offer) { return offer }
-  shelves
-    .flat_map(shelf => @bundle_starters(shelf, _ => true))
-    .filter(book => @is_worth_bundling(book))
-    .filter_map(book => @bundle(book, @companions(book)) catch _ { none })
-    .min_by(offer => @rank(offer))
+  shelves = @open_shelves(request)
+  @best_single_offer(shelves) else @best_bundle(shelves, edit known)
 }
 
 // The best book that one request can buy with no companions.
 fn Settlement.best_single_offer(self, shelves: [Shelf]) -> Offer? {
+  proved require @are_waiting(shelves)
+  claim if result is some(offer) { @is_sound(offer) }
+
   choices = shelves.filter_map(shelf => {
     book = try @best_copy(shelf, other => @is_available(other))
     cost = @quote([book]) catch _ { return none }
@@ -69,12 +79,6 @@ fn Settlement.best_single_offer(self, shelves: [Shelf]) -> Offer? {
 
   (book, _) = try choices.min_by(((book, standing)) => (standing, book.listing))
   @offer([book]) catch _ { none }
-}
-
-// Lower is better. First come the fewest companions, and then the first book's standing.
-fn Settlement.rank(self, offer: Offer) -> (Size, Standing) {
-  cost = offer.added_cost - offer.books[1..].sum(companion => Amount(companion.price))
-  (offer.books.size, @standing(offer.books[0], cost))
 }
 
 // Lower is better. First comes the least price and added postage, which favors a parcel that's
@@ -96,6 +100,8 @@ fn Settlement.is_taken(self, book: Book) -> Bool {
 
 // The request's shelves that have an available copy, each from the first such one.
 fn Settlement.open_shelves(self, request: RequestId) -> List<Shelf> {
+  claim if @ledger.sale_to(request) is none { @are_waiting(result) }
+
   @demand.by_request[request].list().filter_map(shelf => {
     first = try shelf.copies.find_where(listing => {
       not @is_out_of_reach(request, listing) and @is_available(@book(request, listing))
@@ -123,6 +129,8 @@ fn Settlement.cheapest<K: Ordered + Plain>(
   is_wanted: fn(Book) -> Bool,
   tie: fn(Book) -> K,
 ) -> Book? {
+  claim if result is some(book) { @is_on(shelf, book) and is_wanted(book) }
+
   var best: Book? = none
   for listing in shelf.copies {
     if @is_out_of_reach(shelf.request, listing) { continue }
@@ -168,8 +176,9 @@ fn Settlement.gives_way(self, sale: Sale, request: RequestId) -> Bool {
 // can seize a given copy only once, unless it can pay all the postage itself. Then only a still
 // older request can make it let go, which can't go on forever.
 fn Settlement.is_available(self, book: Book) -> Bool {
-  sale = @ledger.sale_of(book.listing) else return not @withdrawn.has(book.listing)
-  @gives_way(sale, book.request) and (@fits_alone(book) or not @seized.has(want_of(book)))
+  is_sold = @ledger.holder_of(book.listing) is not none
+  if is_sold and @seized[book.request].has(book.listing) and not @fits_alone(book) { return false }
+  @is_open(want_of(book))
 }
 
 // Whether a book that's been sold comes before a waiting request.

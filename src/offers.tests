@@ -138,15 +138,23 @@ fn Settlement.expect_plain_turns(edit self) {
       expect @best_swap(sale) == @plain_swap(sale)
       _ = @swap_for_cheaper(sale)
     } else {
-      expect @best_offer(request) == @plain_offer(request)
-      _ = @fill(request)
+      var known = KnownCompanions()
+      expect @best_offer(request, edit known) == @plain_offer(request)
+      _ = @fill(request, edit known)
     }
   }
 }
 
 fn expect_plain_search(market: Market) {
   catalog = Catalog(market)
-  var settlement = Settlement { catalog, demand: Demand(catalog), ledger: open_ledger(catalog) }
+  seized = SideTable<RequestId, Set<ListingId>>.filled(catalog.market.requests, Set())
+  var settlement = Settlement {
+    catalog,
+    demand: Demand(catalog),
+    ledger: open_ledger(catalog),
+    seized,
+  }
+
   settlement.expect_plain_turns()
 
   // A withdrawal's first step, so that held books are released too.

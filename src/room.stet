@@ -10,6 +10,8 @@ part of settlement
 // The request has to be able to pay all the postage itself. Then only a still older request can
 // make it let go, so the rounds still end.
 fn Settlement.fill_by_making_room(edit self, request: RequestId) -> List<Book>? {
+  claim if result is none { identical(self, old self) }
+
   (wanted, given_up) = try @room_for(request)
   var removed = List<Book>()
   for book in given_up {

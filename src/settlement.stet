@@ -29,8 +29,8 @@ pub type Settlement {
   demand: Demand,
   ledger: Ledger,
 
-  // Each time that a request has taken a copy from a newer one.
-  seized: Set<Want> = Set(),
+  // The copies that each request has taken from newer ones.
+  seized: SideTable<RequestId, Set<ListingId>>,
 
   // Each copy that a request has swapped to. It may do so only once, so that the rounds end.
   swapped: Set<Want> = Set(),
@@ -113,7 +113,8 @@ pub fn settle(take market: Market) -> Settlement {
   ledger = open_ledger(catalog)
   demand = Demand(catalog)
   proof held_sales_are_genuine(catalog, demand, ledger)
-  var settlement = Settlement { catalog, demand, ledger }
+  seized = SideTable<RequestId, Set<ListingId>>.filled(catalog.market.requests, Set())
+  var settlement = Settlement { catalog, demand, ledger, seized }
   while settlement.play_round() {}
   settlement
 }
@@ -180,17 +181,21 @@ fn Settlement.take_off_market(edit self, listing: ListingId) -> List<Book> {
 // may do better in another round, since it might now have a parcel to join or more to spend.
 fn Settlement.play_round(edit self) -> Bool {
   var turns = Heap.of(@catalog.request_ids(), is_older), has_changed = false
+  var known = KnownCompanions()
   while turns.pop(is_older) is some(request) {
+    invariant @is_fresh(known)
+
     if @ledger.sale_to(request) is some(sale) {
-      if not @is_promised(sale.book) and @swap_for_cheaper(sale) { has_changed = true }
-      continue
+      if @is_promised(sale.book) or not @swap_for_cheaper(sale) { continue }
+    } else {
+      lost = @fill(request, edit known) else continue
+
+      // A request that loses its book goes again before any newer one, even if it has had its turn.
+      for book in lost { turns.push(book.request, is_older) }
     }
 
-    lost = @fill(request) else continue
-
-    // A request that loses its book goes again before any newer one, even if it has had its turn.
-    for book in lost { turns.push(book.request, is_older) }
     has_changed = true
+    known = KnownCompanions()
   }
 
   has_changed
@@ -198,10 +203,11 @@ fn Settlement.play_round(edit self) -> Bool {
 
 // Buys a book for a waiting request, and returns those that other requests lost as a result. It
 // returns none if there's nothing that the request can have.
-fn Settlement.fill(edit self, request: RequestId) -> List<Book>? {
-  proved require @ledger.sale_to(request) is none
+fn Settlement.fill(edit self, request: RequestId, edit known: KnownCompanions) -> List<Book>? {
+  proved require @ledger.sale_to(request) is none and @is_fresh(known)
+  claim if result is none { @is_fresh(known) }
 
-  offer = @best_offer(request) else return @fill_by_making_room(request)
+  offer = @best_offer(request, edit known) else return @fill_by_making_room(request)
   @accept(offer)
 }
 
@@ -233,7 +239,7 @@ fn Settlement.accept(edit self, offer: Offer) -> List<Book> {
     invariant every freed in offer.books[..at] { @ledger.sale_of(freed.listing) is none }
 
     if @ledger.sale_of(book.listing) is none { continue }
-    @seized.add(want_of(book))
+    @seized[book.request].add(book.listing)
     lost.append(@take_back(book.listing))
   }
 

@@ -1,16 +1,26 @@
 // The copies that one request wants, arranged so that a turn needn't price them all.
 import ./catalog { Catalog }
-import ./market { ListingId, RequestId }
+import ./market { ListingId, RequestId, SellerId }
 
 // One seller's contested copies, or their others. They're by price, and then in listing order. They
 // all add the same postage, so if one is too dear or over the budget, so are those after it.
 pub data Shelf { request: RequestId, copies: [ListingId] }
 
+// Where a shelf is among its request's copies.
+pub data ShelfId { request: RequestId, seller: SellerId, start: u32, end: u32 }
+
 // By seller, with the contested copies last.
-pub type Shelves { request: RequestId, pub readonly copies: List<ListingId>, ends: List<u32> }
+pub type Shelves { pub readonly copies: List<ListingId>, pub readonly ids: List<ShelfId> }
 
 pub spec fn Shelves.are_for(self, catalog: Catalog, request: RequestId) -> Bool {
-  @request == request and every listing in @copies { catalog.suits(request, listing) }
+  (every listing in @copies { catalog.suits(request, listing) })
+    and every id in @ids { id.request == request and id.is_in(catalog, @copies) }
+}
+
+// Its copies are all its seller's.
+pub spec fn ShelfId.is_in(self, catalog: Catalog, copies: [ListingId]) -> Bool {
+  @start <= @end <= copies.size
+    and every at in Int(@start)..Int(@end) { catalog.seller_of.get(copies[at]) == @seller }
 }
 
 // Takes the copies in listing order.
@@ -20,20 +30,29 @@ pub fn Shelves.new(
   take copies: List<ListingId>,
   is_contested: fn(ListingId) -> Bool,
 ) -> Shelves {
-  copies.sort_by_int(listing => catalog.listing(listing).price.units)
-  copies.sort_by_int(listing => Int(catalog.seller_of[listing]) * 2 + Int(is_contested(listing)))
-  var ends = List<u32>(), end = 0
-  for shelf in copies.chunks_by(listing => (catalog.seller_of[listing], is_contested(listing))) {
-    end += shelf.size
-    ends.push(u32(end))
+  claim if (every listing in old copies { catalog.suits(request, listing) }) {
+    result.are_for(catalog, request)
   }
 
-  Shelves { request, copies, ends }
+  copies.sort_by_int(listing => catalog.listing(listing).price.units)
+  copies.sort_by_int(listing => Int(catalog.seller_of[listing]) * 2 + Int(is_contested(listing)))
+  var ids = List<ShelfId>(), start = 0
+  while start < copies.size {
+    invariant every id in ids { id.request == request and id.is_in(catalog, copies) }
+
+    (seller, mark) = (catalog.seller_of[copies[start]], is_contested(copies[start]))
+    size = copies[start..].find_where(
+      it => catalog.seller_of[it] != seller or is_contested(it) != mark
+    ) else (copies.size - start)
+    ids.push(ShelfId { request, seller, start: u32(start), end: u32(start + size) })
+    start += size
+  }
+
+  Shelves { copies, ids }
 }
 
-pub fn Shelves.get(self, at: Size) -> Shelf {
-  start = if at == 0 { 0 } else { Int(@ends[at - 1]) }
-  Shelf { request: @request, copies: @copies[start..Int(@ends[at])] }
+pub fn Shelves.get(self, id: ShelfId) -> Shelf {
+  Shelf { request: id.request, copies: @copies[Int(id.start)..Int(id.end)] }
 }
 
-pub fn Shelves.list(self) -> List<Shelf> { List.filled_by(@ends.size, at => @get(at)) }
+pub fn Shelves.list(self) -> List<Shelf> { @ids.map(id => @get(id)) }

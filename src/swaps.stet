@@ -5,6 +5,7 @@ part of settlement
 // Makes the swap that saves the most, and returns whether there was one.
 fn Settlement.swap_for_cheaper(edit self, sale: Sale) -> Bool {
   proved require @ledger.has(sale) and not sale.book.is_held
+  claim if not result { identical(self, old self) }
 
   book = @best_swap(sale) else return false
   slot = @catalog.slot_for(book.listing)
