@@ -26,24 +26,29 @@ fn Settlement.explain(self, request: RequestId, edit known: KnownCompanions) -> 
 
   listings = @catalog.editions_listed(request)
     .filter(listing => @demand.holdings.is_known_to(request, listing))
-  var reasons = listings.map(listing => @obstacle(request, listing))
+  var closest = listings.map(listing => @obstacle(request, listing)).min_by(it => distance(it))
+    else return :not_listed
 
-  // No bundle could come closer than this, so there's no need to search for one.
-  if reasons.first_where(reason => reason is :contested_limit(_)) is some(closest) {
-    return closest
-  }
-
+  // A bundle's miss is closer than that only if it's for the contested limit, or less over budget.
   (shelves, waiting) = (@open_shelves(request), @count_waiting(@catalog.buyer_of[request]))
-  for book in shelves.flat_map(shelf => @bundle_starters(shelf, book => @is_too_dear(book))) {
-    _ = @bundle(book, waiting, :over_top_price, edit known) catch refusal {
-      reasons.push(@refused(book, refusal))
-      continue
-    }
+  for shelf in shelves {
+    for book in @bundle_starters(shelf, book => @is_too_dear(book)) {
+      to_beat: Refusal = match closest {
+        :contested_limit(_) => return closest
+        :over_budget(detail) => :over_budget(detail.added_cost)
+        else => :over_top_price
+      }
 
-    panic("the last round would have sold this bundle")
+      _ = @bundle(book, waiting, to_beat, edit known) catch refusal {
+        if refusal != to_beat { closest = @refused(book, refusal) }
+        continue
+      }
+
+      panic("the last round would have sold this bundle")
+    }
   }
 
-  reasons.min_by(reason => distance(reason)) else :not_listed
+  closest
 }
 
 // Lower is closer. First come the copies that the buyer's own limits kept from them, then those
