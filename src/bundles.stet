@@ -14,6 +14,8 @@ fn Settlement.best_bundle(self, shelves: [Shelf], edit known: KnownCompanions) -
 
   var hopes = List<(Rank, Book)>()
   for shelf in shelves {
+    invariant every hope in hopes { @go_with(hope.1, [hope.1]) }
+
     for book in @bundle_starters(shelf, _ => true) {
       count = @fewest_to_bundle(book) else break
       if count <= waiting { hopes.push((@rank(book, count), book)) }
@@ -23,6 +25,9 @@ fn Settlement.best_bundle(self, shelves: [Shelf], edit known: KnownCompanions) -
   hopes.sort_by(((hope, _)) => hope)
   var best: (Rank, Offer)? = none
   for (hope, book) in hopes {
+    invariant @is_fresh(known)
+    invariant if best is some((_, offer)) { @is_sound(offer) }
+
     if best is some((rank, _)) and rank < hope { break }
     offer = @bundle(book, waiting, :contested_limit, edit known) catch _ { continue }
     rank = @rank(book, offer.books.size)
@@ -60,13 +65,15 @@ fn Settlement.fewest_to_bundle(self, book: Book) -> Size? {
 // The two cheapest will do: a companion may need one of them, but a third has nothing more to offer
 // a pair. Trying them all takes minutes when an edition is common.
 fn Settlement.bundle_starters(self, shelf: Shelf, is_too_dear: fn(Book) -> Bool) -> List<Book> {
-  claim every book in result { @is_on(shelf, book) and @is_available(book) }
+  claim if @is_waiting(shelf) {
+    every book in result { @go_with(book, [book]) }
+  }
 
   var starters = List<Book>()
   while starters.size < 2 {
     next = @cheapest(
       shelf,
-      book => not starters.has(book) and @is_available(book) and is_too_dear(book),
+      book => not starters.has(book) and is_too_dear(book),
       book => -@grade(book),
     ) else break
     starters.push(next)

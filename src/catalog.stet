@@ -201,6 +201,12 @@ pub fn Catalog.date_sold(self, book: Book) -> time.Date {
 
 // The copy was held for that request at the start of the day.
 pub fn Catalog.was_held_for(self, request: RequestId, listing: ListingId) -> Bool {
+  claim every hold in @holds {
+    every book in hold.parcel.books {
+      if book.request == request and book.listing == listing { result }
+    }
+  }
+
   not @held_for.is_empty() and @held_for.has((request, listing))
 }
 

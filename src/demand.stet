@@ -34,9 +34,22 @@ pub type Demand {
 
 // Every want is for a copy that suits its request, and is filed under the right request and buyer.
 pub spec fn Demand.is_for(self, catalog: Catalog) -> Bool {
-  (every request: RequestId {
-    if @by_request.get(request) is some(shelves) { shelves.are_for(catalog, request) }
-  }) and every at, ids in @by_buyer.items { are_shelves_of(catalog, @by_request, at, ids) }
+  are_shelved(catalog, @by_request)
+    and every at, ids in @by_buyer.items { are_shelves_of(catalog, @by_request, at, ids) }
+}
+
+spec fn are_shelved(catalog: Catalog, by_request: SideTable<RequestId, Shelves>) -> Bool {
+  every request: RequestId {
+    if by_request.get(request) is some(shelves) { shelves.are_for(catalog, request) }
+  }
+}
+
+spec fn all_suit(catalog: Catalog, copies_for: SideTable<RequestId, List<ListingId>>) -> Bool {
+  every request: RequestId {
+    if copies_for.get(request) is some(listings) {
+      every listing in listings { catalog.suits(request, listing) }
+    }
+  }
 }
 
 spec fn are_shelves_of(
@@ -45,15 +58,21 @@ spec fn are_shelves_of(
   buyer: Int,
   ids: [ShelfId],
 ) -> Bool {
-  (every id in ids {
-    catalog.buyer_of.get(id.request) is some(owner)
-      and Int(owner) == buyer
-      and by_request.get(id.request) is some(shelves)
-      and shelves.ids.has(id)
-  })
-    and every later in 0..ids.size {
-      every earlier in 0..later { ids[earlier].seller <= ids[later].seller }
-    }
+  (every id in ids { is_shelf_of(catalog, by_request, buyer, id) }) and every later in 0..ids.size {
+    every earlier in 0..later { ids[earlier].seller <= ids[later].seller }
+  }
+}
+
+spec fn is_shelf_of(
+  catalog: Catalog,
+  by_request: SideTable<RequestId, Shelves>,
+  buyer: Int,
+  id: ShelfId,
+) -> Bool {
+  catalog.buyer_of.get(id.request) is some(owner)
+    and Int(owner) == buyer
+    and by_request.get(id.request) is some(shelves)
+    and shelves.ids.has(id)
 }
 
 pub fn Demand.new(catalog: Catalog) -> Demand {
@@ -117,12 +136,7 @@ inline fn Demand.given(
       requests.filter(it => not holdings.has_filled(it)),
     ),
   )
-  var copies_for = SideTable<RequestId, List<ListingId>>.filled(catalog.market.requests, [])
-  for wants in wants_of.items {
-    for want in wants { copies_for[want.request].push(want.listing) }
-  }
-
-  for edit listings in copies_for.items { listings.sort() }
+  copies_for = file_by_request(catalog, wants_of.items)
   is_contested = mark(find_contested(catalog, holdings, copies_for))
   largest_parcels = find_largest_parcels(catalog, holdings, wants_of)
   copies_by_buyer = SideTable<BuyerId, List<WantedCopy>>.filled_by(
@@ -145,13 +159,39 @@ inline fn Demand.given(
   }
 }
 
+// Each request's copies, in listing order.
+fn file_by_request(
+  catalog: Catalog,
+  wants_of: [List<Want>],
+) -> SideTable<RequestId, List<ListingId>> {
+  proved require every wants in wants_of {
+    every want in wants { catalog.suits(want.request, want.listing) }
+  }
+
+  claim all_suit(catalog, result)
+
+  var copies_for = SideTable<RequestId, List<ListingId>>.filled(catalog.market.requests, [])
+  for wants in wants_of {
+    for want in wants { copies_for[want.request].push(want.listing) }
+  }
+
+  for edit listings in copies_for.items { listings.sort() }
+  copies_for
+}
+
 fn shelve(
   catalog: Catalog,
   is_contested: Marks,
   take copies_for: SideTable<RequestId, List<ListingId>>,
 ) -> SideTable<RequestId, Shelves> {
+  proved require all_suit(catalog, copies_for)
+  claim are_shelved(catalog, result)
+
   var by_request = SideTable<RequestId, Shelves>()
-  for request in catalog.request_ids() {
+  for at, request in catalog.request_ids() {
+    invariant by_request.items.size == at and are_shelved(catalog, by_request)
+    invariant all_suit(catalog, copies_for)
+
     copies = replace(edit copies_for[request], [])
     by_request.push(Shelves(catalog, request, copies, listing => {
       counts(catalog, is_contested, Want { request, listing })
@@ -165,9 +205,16 @@ fn file_by_buyer(
   catalog: Catalog,
   by_request: SideTable<RequestId, Shelves>,
 ) -> SideTable<BuyerId, List<ShelfId>> {
+  proved require are_shelved(catalog, by_request)
+  claim every at, ids in result.items { are_shelves_of(catalog, by_request, at, ids) }
+
   var by_buyer = SideTable<BuyerId, List<ShelfId>>.filled(catalog.market.buyers, [])
-  for shelves in by_request.items {
-    for id in shelves.ids { by_buyer[catalog.buyer_of[id.request]].push(id) }
+  for request in catalog.request_ids() {
+    invariant every at, ids in by_buyer.items {
+      every id in ids { is_shelf_of(catalog, by_request, at, id) }
+    }
+
+    by_buyer[catalog.buyer_of[request]].extend(by_request[request].ids)
   }
 
   for edit ids in by_buyer.items { ids.sort_by_int(id => Int(id.seller)) }

@@ -44,16 +44,14 @@ spec fn Settlement.is_sound(self, offer: Offer) -> Bool {
     )
 }
 
-// The shelves are for waiting requests, and have only copies that suit them.
-spec fn Settlement.are_waiting(self, shelves: [Shelf]) -> Bool {
-  every shelf in shelves {
-    @ledger.sale_to(shelf.request) is none
-      and every listing in shelf.copies { @catalog.suits(shelf.request, listing) }
-  }
+// The shelf is for a waiting request, and has only copies that suit it.
+spec fn Settlement.is_waiting(self, shelf: Shelf) -> Bool {
+  @ledger.sale_to(shelf.request) is none
+    and every listing in shelf.copies { @catalog.suits(shelf.request, listing) }
 }
 
-spec fn Settlement.is_on(self, shelf: Shelf, book: Book) -> Bool {
-  shelf.copies.has(book.listing) and book == @book(shelf.request, book.listing)
+spec fn Settlement.are_waiting(self, shelves: [Shelf]) -> Bool {
+  every shelf in shelves { @is_waiting(shelf) }
 }
 
 fn Settlement.best_offer(self, request: RequestId, edit known: KnownCompanions) -> Offer? {
@@ -71,11 +69,14 @@ fn Settlement.best_single_offer(self, shelves: [Shelf]) -> Offer? {
   proved require @are_waiting(shelves)
   claim if result is some(offer) { @is_sound(offer) }
 
-  choices = shelves.filter_map(shelf => {
-    book = try @best_copy(shelf, other => @is_available(other))
-    cost = @quote([book]) catch _ { return none }
-    some((book, @standing(book, cost)))
-  })
+  var choices = List<(Book, Standing)>()
+  for shelf in shelves {
+    invariant every choice in choices { @go_with(choice.0, [choice.0]) }
+
+    book = @best_copy(shelf) else continue
+    cost = @quote([book]) catch _ { continue }
+    choices.push((book, @standing(book, cost)))
+  }
 
   (book, _) = try choices.min_by(((book, standing)) => (standing, book.listing))
   @offer([book]) catch _ { none }
@@ -117,19 +118,22 @@ fn Settlement.is_out_of_reach(self, request: RequestId, listing: ListingId) -> B
   @ledger.holder_of(listing) is some(holder) and is_older(holder, request)
 }
 
-// The book with the best standing, of those on the shelf that are wanted and within reach.
-fn Settlement.best_copy(self, shelf: Shelf, is_wanted: fn(Book) -> Bool) -> Book? {
-  @cheapest(shelf, is_wanted, book => (-@grade(book), @is_taken(book)))
+// The available book with the best standing.
+fn Settlement.best_copy(self, shelf: Shelf) -> Book? {
+  claim if @is_waiting(shelf) and result is some(book) { @go_with(book, [book]) }
+
+  @cheapest(shelf, _ => true, book => (-@grade(book), @is_taken(book)))
 }
 
-// Of the wanted books that have the lowest price, it's the first whose `tie` is least.
+// Of the wanted and available books that have the lowest price, it's the first whose `tie` is
+// least.
 fn Settlement.cheapest<K: Ordered + Plain>(
   self,
   shelf: Shelf,
   is_wanted: fn(Book) -> Bool,
   tie: fn(Book) -> K,
 ) -> Book? {
-  claim if result is some(book) { @is_on(shelf, book) and is_wanted(book) }
+  claim if @is_waiting(shelf) and result is some(book) { @go_with(book, [book]) }
 
   var best: Book? = none
   for listing in shelf.copies {
@@ -140,7 +144,7 @@ fn Settlement.cheapest<K: Ordered + Plain>(
       if tie(book) >= tie(other) { continue }
     }
 
-    if is_wanted(book) { best = book }
+    if is_wanted(book) and @is_available(book) { best = book }
   }
 
   best

@@ -45,12 +45,7 @@ fn Settlement.room_for(self, request: RequestId) -> (Book, List<Book>)? {
 
   // A copy that a newer request gives up can be had even if a cheaper one on its shelf can't.
   books = @demand.by_request[request].list()
-    .flat_map(
-      shelf => [
-        @best_copy(shelf, book => @is_available(book)),
-        @best_copy(shelf, book => @is_with_own_newer(book)),
-      ].filter_map(it => it)
-    )
+    .flat_map(shelf => [@best_copy(shelf), @best_own_copy(shelf)].filter_map(it => it))
     .filter(book => @fits_alone(book))
   if books.is_empty() { return none }
 
@@ -74,11 +69,16 @@ fn Settlement.room_for(self, request: RequestId) -> (Book, List<Book>)? {
   (wanted, given_up)
 }
 
-// The same buyer has the copy for a newer request, which could give it up.
-fn Settlement.is_with_own_newer(self, book: Book) -> Bool {
-  not @is_taken(book)
-    and @ledger.sale_of(book.listing) is some(sale)
-    and not @outranks(sale.book, book.request)
+// The best copy on the shelf that one of the same buyer's newer requests could give up.
+fn Settlement.best_own_copy(self, shelf: Shelf) -> Book? {
+  own = shelf.copies.filter_map(listing => {
+    holder = try @ledger.holder_of(listing)
+    if is_older(holder, shelf.request) { return none }
+    book = @book(shelf.request, listing)
+    if @is_taken(book) or @is_promised((try @ledger.sale_of(listing)).book) { none } else { book }
+  })
+
+  own.min_by(book => (book.price, -@grade(book)))
 }
 
 // It's none unless these books can all be sold, in one parcel.

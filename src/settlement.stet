@@ -70,6 +70,7 @@ spec fn is_genuine(catalog: Catalog, demand: Demand, sale: Sale) -> Bool {
     and if book.is_held {
       catalog.hold(sale.buyer, sale.slot) is not none
         and catalog.was_sold_in(book.listing, sale.slot.month)
+        and not book.is_contested
     } else {
       sale.slot == catalog.slot_for(book.listing)
         and demand.is_contested.get(book.listing) is some(is_marked)
@@ -84,6 +85,8 @@ pub proof fn held_copies_never_count(settlement: Settlement, hold: Hold, held: B
   require settlement.catalog.holds.has(hold) and hold.parcel.books.has(held)
   require settlement.ledger.has(sale) and want_of(sale.book) == want_of(held)
   claim not sale.book.is_contested
+
+  prove settlement.catalog.was_held_for(held.request, held.listing)
 }
 
 // This is the settlement of that market. No method changes that.

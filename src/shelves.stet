@@ -55,4 +55,11 @@ pub fn Shelves.get(self, id: ShelfId) -> Shelf {
   Shelf { request: id.request, copies: @copies[Int(id.start)..Int(id.end)] }
 }
 
-pub fn Shelves.list(self) -> List<Shelf> { @ids.map(id => @get(id)) }
+pub fn Shelves.list(self) -> List<Shelf> {
+  claim every shelf in result {
+    (any id in @ids { id.request == shelf.request })
+      and every listing in shelf.copies { @copies.has(listing) }
+  }
+
+  @ids.map(id => @get(id))
+}

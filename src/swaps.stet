@@ -38,7 +38,12 @@ fn Settlement.best_swap(self, sale: Sale) -> Book? {
   claim if result is some(book) { @can_swap(sale, book) }
 
   request = sale.book.request
-  var savings = @demand.by_request[request].list().filter_map(shelf => {
+  shelves = @demand.by_request[request].list()
+  prove every shelf in shelves {
+    every listing in shelf.copies { @catalog.suits(request, listing) }
+  }
+
+  var savings = shelves.filter_map(shelf => {
     // If a shelf's cheapest copy won't do, nor will the rest.
     listing = try shelf.copies.first_where(listing => {
       @ledger.holder_of(listing) is none
