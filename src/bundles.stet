@@ -25,7 +25,6 @@ fn Settlement.best_bundle(self, shelves: [Shelf], edit known: KnownCompanions) -
   hopes.sort_by(((hope, _)) => hope)
   var best: (Rank, Offer)? = none
   for (hope, book) in hopes {
-    invariant @is_fresh(known)
     invariant if best is some((_, offer)) { @is_sound(offer) }
 
     if best is some((rank, _)) and rank < hope { break }

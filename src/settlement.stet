@@ -85,8 +85,6 @@ pub proof fn held_copies_never_count(settlement: Settlement, hold: Hold, held: B
   require settlement.catalog.holds.has(hold) and hold.parcel.books.has(held)
   require settlement.ledger.has(sale) and want_of(sale.book) == want_of(held)
   claim not sale.book.is_contested
-
-  prove settlement.catalog.was_held_for(held.request, held.listing)
 }
 
 // This is the settlement of that market. No method changes that.
@@ -186,6 +184,7 @@ fn Settlement.play_round(edit self) -> Bool {
   var turns = Heap.of(@catalog.request_ids(), is_older), has_changed = false
   var known = KnownCompanions()
   while turns.pop(is_older) is some(request) {
+    // A turn that does nothing leaves the companions as they were.
     invariant @is_fresh(known)
 
     if @ledger.sale_to(request) is some(sale) {

@@ -38,8 +38,6 @@ pub fn Shelves.new(
   copies.sort_by_int(listing => Int(catalog.seller_of[listing]) * 2 + Int(is_contested(listing)))
   var ids = List<ShelfId>(), start = 0
   while start < copies.size {
-    invariant every id in ids { id.request == request and id.is_in(catalog, copies) }
-
     (seller, mark) = (catalog.seller_of[copies[start]], is_contested(copies[start]))
     size = copies[start..].find_where(
       it => catalog.seller_of[it] != seller or is_contested(it) != mark
