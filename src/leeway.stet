@@ -20,8 +20,12 @@ data Need {
   slot: Slot,
   postage: Postage,
   least_size: Size,
-  companions: List<Book>,  // Those that it has to choose from, cheapest first.
+  companions: List<Book>,   // Those that it has to choose from, cheapest first.
+  floor: Floor = Floor {},  // If no new book joins it.
 }
+
+// No choice of a parcel's companions costs less than this, and none has fewer contested copies.
+data Floor { cost: Amount = 0, contested: Size = 0 }
 
 // For each number of contested copies, the least that some companions with that many would cost.
 type Costs = Map<Size, Amount>
@@ -45,7 +49,8 @@ pub fn Leeway.new(account: Account, stays: fn(Book) -> Bool) -> Leeway {
     too_dear = parcel.books.filter(book => stays(book) and not book.fits(postage, size))
     least_size = too_dear.map(book => smallest_parcel(book, postage)).max() else continue
     companions = others.sorted_by(book => book.price)
-    leeway.needs.push(Need { slot, postage, least_size, companions })
+    need = Need { slot, postage, least_size, companions }
+    leeway.needs.push(Need { ..need, floor: need.floor_at(size) })
   }
 
   leeway
@@ -62,7 +67,15 @@ pub fn Leeway.added_cost(self, slot: Slot, postage: Postage, book: Book) -> Amou
 
 // Whether some choice of companions leaves enough for a book that needs none itself.
 pub fn Leeway.allows(self, slot: Slot, postage: Postage, book: Book) -> Bool {
-  @allows_with(slot, postage, book, _ => true)
+  // A dealer may ask this of a hundred copies, with a hundred parcels. The floors rule out most.
+  var cost = @added_cost(slot, postage, book), contested = count_contested([book])
+  for need in @needs {
+    floor = if need.slot == slot { need.floor_at(@sizes[slot] + 1) } else { need.floor }
+    cost += floor.cost
+    contested += floor.contested
+  }
+
+  cost <= @left and contested <= @contested_left and @allows_with(slot, postage, book, _ => true)
 }
 
 // The requests that keep their books as companions, for a book that `allows` accepts. Of the
@@ -124,6 +137,13 @@ fn Need.costs(self, size: Size, companions: [Book]) -> Costs {
   }
 
   costs
+}
+
+fn Need.floor_at(self, size: Size) -> Floor {
+  costs = @costs(size, @companions)
+  (some(cost), some(contested)) =
+    (costs.values().min(), costs.keys().min()) else panic("the companions that it has are enough")
+  Floor { cost, contested }
 }
 
 // What none of the books would add to the parcel, and then the first, the first two, and so on.

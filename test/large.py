@@ -64,6 +64,30 @@ def stuck_dealer(copies, requests, top_price, budget, dealers=1):
     return market
 
 
+def dealer_with_needs(parcels, companions, waiting):
+    """A dealer's oldest requests need their newest to share postage, and those between must wait."""
+    market = make_market(2 * parcels, 1, 0, 0, editions=1, budget=parcels * (14 + 11 * companions))
+
+    def add(edition, sellers, price, requests, top_price):
+        for seller in sellers:
+            market["listings"].append({
+                "id": f"L{len(market['listings'])}", "seller": f"s{seller}", "edition": edition,
+                "condition": "good", "price": price,
+            })
+        for _ in range(requests):
+            market["requests"].append({
+                "id": f"R{len(market['requests'])}", "buyer": "b0", "placed": "2026-01-01",
+                "editions": [edition], "lowest_condition": "good", "top_price": top_price,
+            })
+
+    for seller in range(parcels):
+        add(f"old{seller}", [seller], 10, 1, 11 + Decimal(3) / (companions + 1))
+    add("between", range(2 * parcels), 50, waiting, 60)
+    for seller in range(parcels):
+        add(f"new{seller}", [seller] * companions, 10, companions, 14)
+    return market
+
+
 def run(market, *options):
     printed = subprocess.run(
         [os.environ["PROGRAM"], *options],
@@ -135,6 +159,9 @@ check(stuck_dealer(1000, 1000, top_price=13, budget=20))
 check(stuck_dealer(1000, 1000, top_price=12, budget=30))
 check(stuck_dealer(700, 1400, top_price=11.5, budget=9000, dealers=2))
 check(stuck_dealer(250, 2000, top_price=11.01, budget=9000))
+
+# Thousands of requests each find that no companion in a hundred parcels can be spared.
+check(dealer_with_needs(parcels=100, companions=9, waiting=3000))
 
 # With holding: a whole marketplace, the editions that everyone wants, and two dealers' long parcels.
 check_holding(make_market(1000, 20_000, 100_000, 200_000, editions=50_000, budget=60))
