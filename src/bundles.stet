@@ -28,6 +28,8 @@ fn Settlement.best_bundle(self, shelves: [Shelf], edit known: KnownCompanions) -
     invariant if best is some((_, offer)) { @is_sound(offer) }
 
     if best is some((rank, _)) and rank < hope { break }
+
+    // No refusal is closer than the contested limit, so this looks for nothing less than a sale.
     offer = @bundle(book, waiting, :contested_limit, edit known) catch _ { continue }
     rank = @rank(book, offer.books.size)
     if best is not some((lowest, _)) or rank < lowest { best = (rank, offer) }
@@ -214,7 +216,7 @@ fn Settlement.companions(self, buyer: BuyerId, slot: Slot, count: Size) -> Compa
     if @ledger.sale_to(id.request) is not none { continue }
     var found = 0
     for listing in @demand.shelf(id).copies {
-      if @is_out_of_reach(id.request, listing) { continue }
+      if @is_with_older(id.request, listing) { continue }
       book = @book(id.request, listing)
       if found == count or book.price + share > book.top_price { break }
       if not @is_available(book) { continue }
@@ -227,6 +229,7 @@ fn Settlement.companions(self, buyer: BuyerId, slot: Slot, count: Size) -> Compa
     if found > 0 { requests += 1 }
   }
 
+  // With too few copies or requests there's no bundle, whichever book comes first.
   if min(takers.size, requests) < count { books.clear() }
   by_age = books.sorted_by(book => (book.request, book.price, book.listing))
   by_price = by_age.sorted_by(book => book.price)
@@ -241,7 +244,7 @@ fn fill_bundle(first: Book, candidates: [Book], count: Size) -> List<Book>? {
       and every book in books { book == first or candidates.has(book) }
   }
 
-  if candidates.size < count - 1 { return none }
+  if candidates.is_empty() { return none }
 
   var books: List<Book> = [first]
   var requests = Set.of([first.request]), listings = Set.of([first.listing])

@@ -1,5 +1,4 @@
 import random
-import ./parcel { Parcel }
 import ./samples { book, seller }
 
 const rates = Postage { first_book: 6, each_further: 1 }

@@ -3,7 +3,7 @@ part of settlement
 
 // Books from one seller that the buyer's account would accept. The first is for the request whose
 // turn it is.
-data Offer { buyer: BuyerId, slot: Slot, books: List<Book>, added_cost: Amount }
+data Offer { buyer: BuyerId, slot: Slot, books: List<Book> }
 
 // The book is true to the market, and its copy is there to be had.
 spec fn Settlement.is_candidate(self, book: Book) -> Bool {
@@ -105,16 +105,15 @@ fn Settlement.open_shelves(self, request: RequestId) -> List<Shelf> {
 
   @demand.by_request[request].list().filter_map(shelf => {
     first = try shelf.copies.find_where(listing => {
-      not @is_out_of_reach(request, listing) and @is_available(@book(request, listing))
+      not @is_with_older(request, listing) and @is_available(@book(request, listing))
     })
 
     some(Shelf { request, copies: shelf.copies[first..] })
   })
 }
 
-// An older request has the copy. This rules out most copies at a glance, and `is_available` decides
-// the rest.
-fn Settlement.is_out_of_reach(self, request: RequestId, listing: ListingId) -> Bool {
+// This rules out most copies at a glance, and `is_available` decides the rest.
+fn Settlement.is_with_older(self, request: RequestId, listing: ListingId) -> Bool {
   @ledger.holder_of(listing) is some(holder) and is_older(holder, request)
 }
 
@@ -137,7 +136,7 @@ fn Settlement.cheapest<K: Ordered + Plain>(
 
   var best: Book? = none
   for listing in shelf.copies {
-    if @is_out_of_reach(shelf.request, listing) { continue }
+    if @is_with_older(shelf.request, listing) { continue }
     book = @book(shelf.request, listing)
     if best is some(other) {
       if book.price > other.price { break }
@@ -167,7 +166,7 @@ fn Settlement.parcel_for(self, book: Book) -> (BuyerId, Slot) {
 
 // A request may have a copy that's unsold, or that another buyer's newer request has taken.
 fn Settlement.is_open(self, want: Want) -> Bool {
-  if @is_out_of_reach(want.request, want.listing) { return false }
+  if @is_with_older(want.request, want.listing) { return false }
   sale = @ledger.sale_of(want.listing) else return not @withdrawn.has(want.listing)
   @gives_way(sale, want.request)
 }
@@ -201,8 +200,8 @@ inline fn Settlement.offer(self, books: [Book]) -> Offer {
   }
 
   (buyer, slot) = @parcel_for(books[0])
-  added_cost = @quote(books)
-  Offer { buyer, slot, books, added_cost }
+  _ = @quote(books)
+  Offer { buyer, slot, books }
 }
 
 // What the books would add to the bill. It fails as `offer` does.

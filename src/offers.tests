@@ -23,7 +23,7 @@ fn Settlement.plain_offer(self, request: RequestId) -> Offer? {
   offers.dedup_by(offer => offer.books[0])
   offers.min_by(offer => {
     book = offer.books[0]
-    cost = offer.added_cost - offer.books[1..].sum(companion => Amount(companion.price))
+    cost = @quote(offer.books) - offer.books[1..].sum(companion => Amount(companion.price))
     is_taken = @ledger.sale_of(book.listing) is not none
     (offer.books.size, cost, -@grade(book), is_taken, book.is_contested)
   })

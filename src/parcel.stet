@@ -65,17 +65,6 @@ pub proof fn no_repeats_means_apart(books: [Book]) {
 
 pub fn Parcel.new(postage: Postage) -> Parcel { Parcel { postage, books: [] } }
 
-// It's none if any of the books would be over its top price.
-pub fn Parcel.of(postage: Postage, books: [Book]) -> Parcel? {
-  proved require has_no_repeats(books)
-  claim if result is some(parcel) { parcel.books == books and parcel.postage == postage }
-
-  var parcel = Parcel(postage)
-  if not parcel.can_add(books) { return none }
-  parcel.add(books)
-  parcel
-}
-
 // The books' prices and the postage, in cents.
 pub spec fn Parcel.exact_total(self) -> Int {
   further = @postage.each_further.units * (@books.size - 1)

@@ -5,7 +5,7 @@ import ./market {
   SellerId,
 }
 import ./money { Money }
-import ./parcel { Book, Slot }
+import ./parcel { Book, Parcel, Slot }
 import ./postage { Postage }
 
 pub fn january(day: Int) -> time.Date { time.Date.of(2027, 1, day) else panic("no such day") }
@@ -70,4 +70,10 @@ pub fn book(n: Size, price: Money, top_price: Money) -> Book {
     top_price,
     is_contested: false,
   }
+}
+
+pub fn parcel_of(postage: Postage, books: [Book]) -> Parcel {
+  var parcel = Parcel(postage)
+  parcel.add(books)
+  parcel
 }
