@@ -51,7 +51,7 @@ pub type Catalog {
   claim @market.buyers.size < 1 << 32  // So each has a BuyerId.
   claim are_holds_of(@holds, @market) and is_index_of(@hold_positions, @holds)
   claim are_apart(@market.held)
-  claim are_all_in(@holds, @held_for)
+  claim are_pairs_of(@holds, @held_for)
   claim every held in @market.held {
     every book in held.books { is_sold_in(@held_since, book.listing.id, held.month()) }
   }
@@ -136,14 +136,20 @@ pub fn Catalog.new(take market: Market) -> Catalog {
   }
 }
 
-spec fn are_all_in(holds: [Hold], pairs: Set<(RequestId, ListingId)>) -> Bool {
-  every hold in holds {
+// The pairs are the held books' requests and copies, and no others.
+spec fn are_pairs_of(holds: [Hold], pairs: Set<(RequestId, ListingId)>) -> Bool {
+  (every hold in holds {
     every book in hold.parcel.books { pairs.has((book.request, book.listing)) }
-  }
+  })
+    and every pair in pairs {
+      any hold in holds {
+        any book in hold.parcel.books { (book.request, book.listing) == pair }
+      }
+    }
 }
 
 fn held_pairs(holds: [Hold]) -> Set<(RequestId, ListingId)> {
-  claim are_all_in(holds, result)
+  claim are_pairs_of(holds, result)
 
   var pairs = Set<(RequestId, ListingId)>()
   for hold in holds {
@@ -201,10 +207,8 @@ pub fn Catalog.date_sold(self, book: Book) -> time.Date {
 
 // The copy was held for that request at the start of the day.
 pub fn Catalog.was_held_for(self, request: RequestId, listing: ListingId) -> Bool {
-  claim every hold in @holds {
-    every book in hold.parcel.books {
-      if book.request == request and book.listing == listing { result }
-    }
+  claim result == any hold in @holds {
+    any book in hold.parcel.books { book.request == request and book.listing == listing }
   }
 
   not @held_for.is_empty() and @held_for.has((request, listing))
