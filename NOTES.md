@@ -1,7 +1,9 @@
 # Notes
 
 ## Open questions
-None.
+- **May the slow days that README.md describes have other answers?** We say no, since other answers were
+  to stay as they are. Their time goes on requests taking copies from each other, which each may do once
+  for every copy. A tighter limit on that should make them quick, but would change who gets what.
 
 ## Rules that must always hold
 1. A copy goes to one buyer, and a request gets at most one copy.

@@ -69,10 +69,26 @@ fn main() {
 }
 ```
 
-A day of 200,000 requests and 100,000 listings takes about 2 seconds and 250 MB. The time grows with
-the number of requests times the copies that suit each, so 4,000 requests for 2,000 copies of just
-three editions take about as long. Each withdrawal adds about a fifth of a second to the larger day,
-or nearly a second if it takes a held book out of its parcel.
+A day of 200,000 requests and 100,000 listings takes about 2 seconds and 260 MB. Each withdrawal adds
+about a fifth of a second, or nearly a second if it takes a held book out of its parcel. The time grows
+with the number of requests times the copies that suit each. So 4,000 requests for 2,000 copies of one
+to three editions usually take a second or two, with the report, even if a few dealers have all the
+requests and need to share postage. They take about 4 seconds if a thousand buyers do, at top prices of
+12.00 to 16.00 for copies at 10.00 to 13.00.
+
+**One kind of day stays slow.** If a hundred or more buyers want the same few editions, nearly all of
+them need shared postage, and their budgets and the contested limit let their parcels form, they can
+break up each other's parcels a million times or more. Doubling such a day makes it about eight times
+slower. Of 800 assorted days of the size above, 29 took over 10 seconds, and all were of this kind. It's
+worst when the copies cost much the same or the parcels have to be large. These are for one edition,
+with postage of 4.00 and 1.00:
+
+| Buyers | Sellers | Prices | Top prices | Budgets | Contested limit | Time |
+|-|-|-|-|-|-|-|
+| 1,000 | 30 | 10.00 to 13.00 | 12.00 to 14.00 | 100.00 | 5 | 40 seconds |
+| 2,000 | 1 | 10.00 | 12.00 to 14.00 | 100.00 | 3 | 2 minutes |
+| 300 | 100 | 10.00 to 11.00 | 12.00 | 500.00 | 5,000 | 7 minutes |
+| 100 | 30 | 10.00 | 11.20 | 500.00 | 5,000 | 17 minutes, the worst that we timed |
 
 ## What's proved and what's tested
 
@@ -107,7 +123,9 @@ These are **proved** of what `leftovers` returns:
 
 These are **proved** further inside:
 
-- A buyer never has more of the day's copies that are marked as contested than the market's limit.
+- A buyer never has more copies that are marked as contested than the market's limit, leaving out just
+  those that are with the requests that they were held for. Those never count, even if they left their
+  parcels and came back.
 - When a parcel loses a copy, another book drops out only if it would be over its top price in what's
   left of the parcel, with its share rounded up to the cent.
 - Settling never chooses a sale that would break these rules, so none of them rests on a check that
@@ -124,7 +142,9 @@ These are **only tested**, by examples and by an independent audit of thousands 
 
 - which copies are contested, and that, before any withdrawal, nobody wins more than the limit of those
   that others went without
-- serving by age, between buyers and among one buyer's requests
+- serving by age, between buyers and among one buyer's requests, and that newer ones keep only the
+  books that an older one needs for postage
+- that the quick search makes the same choices, and gives the same reasons, as one that tries every copy
 - that no request misses an unsold copy that it could have had alone or in a pair, and that no swap
   to a cheaper copy is left unmade
 - that each request is either filled or listed as a miss, and that the unsold copies are all listed
@@ -138,7 +158,7 @@ These are **only tested**, by examples and by an independent audit of thousands 
   that they're accepted again, and budgets hold, over months of days that are passed on as JSON
 - that settling finishes, and doesn't panic
 
-The order of the conditions, the choice among bundles, most tie-breaks, the refusal of bad input and
+The order of the conditions, the preference among bundles, most tie-breaks, the refusal of bad input and
 the rest of the command are tested by examples alone.
 
 Two things are **checked at run time**. `outcome` panics if, in explaining a miss, it comes upon a
