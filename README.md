@@ -73,19 +73,19 @@ A day of 200,000 requests and 100,000 listings takes about 2 seconds and 260 MB.
 about a fifth of a second, or nearly a second if it takes a held book out of its parcel. The time grows
 with the number of requests times the copies that suit each. So 4,000 requests for 2,000 copies of one
 to three editions usually take a second or two, with the report, even if a few dealers have all the
-requests and need to share postage. They take about 4 seconds if a thousand buyers do, at top prices of
+requests and need to share postage. They take 3 to 5 seconds if a thousand buyers do, at top prices of
 12.00 to 16.00 for copies at 10.00 to 13.00.
 
 **One kind of day stays slow.** If a hundred or more buyers want the same few editions, nearly all of
 them need shared postage, and their budgets and the contested limit let their parcels form, they can
-break up each other's parcels a million times or more. Doubling such a day makes it about eight times
-slower. Of 800 assorted days of the size above, 29 took over 10 seconds, and all were of this kind. It's
+break up each other's parcels a million times or more. Doubling such a day makes it six to eight times
+slower. Of 500 assorted days of the size above, 18 took over 10 seconds, and all were of this kind. It's
 worst when the copies cost much the same or the parcels have to be large. These are for one edition,
 with postage of 4.00 and 1.00:
 
 | Buyers | Sellers | Prices | Top prices | Budgets | Contested limit | Time |
 |-|-|-|-|-|-|-|
-| 1,000 | 30 | 10.00 to 13.00 | 12.00 to 14.00 | 100.00 | 5 | 40 seconds |
+| 1,000 | 30 | 10.00 to 13.00 | 12.00 to 14.00 | 100.00 | 5 | 30 to 40 seconds |
 | 2,000 | 1 | 10.00 | 12.00 to 14.00 | 100.00 | 3 | 2 minutes |
 | 300 | 100 | 10.00 to 11.00 | 12.00 | 500.00 | 5,000 | 7 minutes |
 | 100 | 30 | 10.00 | 11.20 | 500.00 | 5,000 | 17 minutes, the worst that we timed |
