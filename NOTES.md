@@ -1,15 +1,11 @@
 # Notes
 
-## Open questions
-- **May the slow days that README.md describes have other answers?** We say no, since other answers were
-  to stay as they are. Their time goes on requests taking copies from each other, which each may do once
-  for every copy. A tighter limit on that should make them quick, but would change who gets what.
-
 ## Rules that must always hold
 1. A copy goes to one buyer, and a request gets at most one copy.
 2. I only get an edition that I named, in at least the condition that I asked for.
-3. I never pay more than my top price, counting my share of postage, even if the parcel loses a book.
-4. My parcels never take me past my monthly budget, over all the days of the month.
+3. I never pay more than my top price, counting my share of postage, even if the parcel is held or
+   loses a book.
+4. My parcels, held or shipped, never take me past my monthly budget, over all the days of the month.
 5. Nobody wins more contested copies in a day's settlement than the limit. A copy counts if another
    buyer's request could have bought it by itself, and was left with none that it could afford. But
    copies keep their contested marks through a withdrawal, and the limit counts just the marked ones,
@@ -22,38 +18,11 @@
 8. A book that I've been sold stays mine and ships exactly once, when its parcel is due, unless a
    withdrawal takes it or puts it over my top price.
 9. Over all its days, a parcel adds exactly its final total to my spending, in one month.
-10. Holding never takes me past a top price or my monthly budget.
+10. A book that was held for my request never counts toward a later settlement's contested limit,
+    whether it stays in its parcel, or is pushed out and comes back to that request.
 11. Nothing is sent to me before the day that I'm back.
-12. A held book that comes back to my request never counts toward my contested limit.
 
 ## Other rules
-**Settled by the owner**
-- A parcel's postage is split evenly, and a generous top price doesn't carry another book's share.
-  Each share is rounded up, so 5.01 can't be split between books with 2.51 and 2.50 to spare.
-- Contested copies are counted for one settlement, so settling the leftovers starts the count again,
-  even on the same date.
-- A rival needn't be able to buy the copy. So two hopeless requests can keep a copy from a buyer who
-  is at the limit, and leave it unsold until the next day.
-- A buyer can't pass that limit even if nobody else takes the copy. It's offered again with the leftovers.
-- A newer request passes an older one of the same buyer's only to share postage. A companion for the
-  oldest request can use up the budget that a request between them needed, and a request that needs
-  shared postage itself doesn't get back what newer ones have used.
-- A filled request doesn't move to help a waiting one, even if that would cost just a cent.
-- The library is laid out as a program, so `stet add` refuses it, and callers have to be in src/.
-- A parcel loses a book when an older request takes the copy on the day that it's sold, or when the
-  seller withdraws it in any settlement up to the one that ships it. A buyer can't cancel.
-- When several things keep one copy from a request, the reason is the first of its condition, its
-  price, a withdrawal or an older request, the budget, the contested limit, and a newer request.
-- A held parcel that's emptied keeps its date and rates for the rest of that day, so a replacement from
-  that seller goes in it.
-- A held copy that's pushed out is judged contested as if it had been listed that morning, with the
-  requests that lost held books among its rivals. The day's own copies stay as they were marked. But
-  for the request that it was sold to, it isn't contested, just as if it had stayed.
-- Only the request that had a held copy is told that it was withdrawn. To the others, it was never listed.
-- A parcel that's put off into a later month is paid for in the month of its sale, and takes no later
-  books. So a buyer who's away over a month's end can come back to a parcel for each month from one
-  seller, each with its own first-book postage. The leftovers mark such a parcel with `paid_in`.
-
 **Input**
 - Amounts are in one currency, with two decimal places, from 0 to 1,000,000,000.
 - Editions and ids match only if their text is exactly the same.
@@ -69,31 +38,29 @@
 - A budget is for the calendar month of the day being settled.
 
 **Postage**
-- A buyer has one open parcel from each seller, at one rate for the first book and another for each
-  further one.
+- A buyer has one open parcel from each seller.
+- Its postage is split evenly, and a generous top price doesn't carry another book's share.
 - The first books in a parcel pay the odd cents, but every top price has to cover the rounded-up share.
+  So 5.01 can't be split between books with 2.51 and 2.50 to spare.
 
 **Holding**
-- A new parcel's date is the day plus the smaller of its buyer's and seller's `hold_days`, but no later
-  than the month's last day. It keeps its opening rates, and that date unless its buyer is away, and
-  ships at the first settlement on or after its date.
-- Up to and in that settlement, the buyer's purchases from that seller join it, and count toward the
-  month's spending at once. Shares are worked out afresh, with earlier days' books first.
-- A parcel from an earlier month takes no more books. Parcels with one buyer and seller that ship
+- A held parcel ships at the first settlement on or after its date. Up to and in that settlement, the
+  buyer's purchases from that seller join it, and count toward the month's spending at once. Shares are
+  worked out afresh, with earlier days' books first.
+- A parcel from an earlier month takes no more books, even if it has been put off into this one. So
+  each month's parcel has its own first-book postage. Parcels with one buyer and seller that ship
   together, or are held together, are shown earliest month first.
 - Wherever these notes say "by itself", "alone" or "with full postage", the copy is priced in the
   buyer's open parcel, with just the books that are held there. Those also share the postage when a
   rival or the largest parcel is judged.
-- Held books aren't listed to other requests, and are never swapped or given up. They don't count toward
-  a later settlement's contested limit, and their requests are neither rivals nor misses.
+- Held books aren't listed to other requests, and are never swapped or given up. Their requests are
+  neither rivals nor misses.
 - A buyer who lowers their budget keeps their held books.
 
 **Being away**
-- A buyer is away if their `back_on` is after the day being settled. Their requests are served as usual,
-  but any parcel of theirs that would be dated earlier is dated `back_on`, whatever the `hold_days`.
-  That goes for new parcels and held ones, even if they're due or overdue.
-- If `back_on` is put off, those parcels are too. If it's brought forward or removed, they keep their dates.
-- The leftovers keep `back_on` as it was given, even once it has passed.
+- A buyer is away if their `back_on` is after the day being settled. Then even a parcel that's due or
+  overdue waits for them.
+- If `back_on` is put off, their parcels are too. If it's brought forward or removed, they keep their dates.
 
 **Who gets what**
 - Requests that were placed on the same date are served in the order that they were given.
@@ -101,16 +68,18 @@
   to an unsold copy, then to an uncontested one, and then to the first listed.
 - If no copy is within its top price, it brings along as few of the buyer's waiting requests as will
   share the postage enough: the oldest, or else the cheapest, or else the uncontested.
-- The search is greedy. It can miss a parcel that needs three or more books at once, and it never
-  moves a filled request's book just to help another request.
-- An older request may take a copy from another buyer's newer one. Requests that lose their books go
-  again at once.
-- If only its own buyer's newer requests keep it from a copy that it could buy by itself, they give
-  up their books and go again. They keep only the books that an older one needs to share postage,
-  counting that copy if it joins the parcel. The request takes the best copy that any such choice of
-  books leaves room for. Where it makes no other difference, the newest give way.
+- Those companions can use up the budget that a request older than they are needed. If that request
+  needs shared postage itself, it doesn't get back what newer ones have used.
+- The search is greedy, so it can miss a parcel that needs three or more books at once.
+- A filled request never moves just to help a waiting one, even if that would cost only a cent.
+- An older request may take a copy from another buyer's newer one, on the day that it's sold. Requests
+  that lose their books go again at once.
 - A request that relies on shared postage can take a given copy that way only once, since parcels can
   break each other up in a circle. So, rarely, such a request loses a copy to a newer one.
+- If only its own buyer's newer requests keep a request from a copy that it could buy by itself, they
+  give up their books and go again. They keep only the books that an older one needs to share postage,
+  counting that copy if it joins the parcel. The request takes the best copy that any such choice of
+  books leaves room for. Where it makes no other difference, the newest give way.
 - A filled request swaps to an unsold copy if that lowers the bill and its parcel can spare it. It
   swaps to a given copy only once, so, rarely, it keeps a dearer one.
 
@@ -123,14 +92,21 @@
   those, they may instead be all that it's a rival for. Copies from any seller count.
 - A request is sure of one of some copies if, for some n, the n least wanted of them have at most n
   rivals between them.
+- A rival needn't be able to buy the copy, and a buyer can't pass the limit even if nobody else takes
+  it. So two hopeless requests can keep a copy from a buyer who is at the limit, and leave it unsold.
+- Settling the leftovers starts the count again, even on the same date.
+- A held copy that's pushed out is judged contested as if it had been listed that morning, with the
+  requests that lost held books among its rivals.
 
 **Withdrawals**
+- A seller can withdraw a copy, but a buyer can't cancel.
 - After a withdrawal, books that are still within their top prices stay where they are, though their
   shares may rise. Waiting requests are offered only the unsold copies, oldest first.
 - Copies that are given to one call of `withdraw` go at once. The command withdraws them one at a
   time, so the first to lose a copy has the first choice of a replacement.
-- When a held parcel's total falls, that comes off its own month's spending. One that ends the day empty
-  is dropped.
+- When a held parcel's total falls, that comes off its own month's spending.
+- A held parcel that's emptied keeps its date and rates for the rest of that day, so a replacement from
+  that seller goes in it. One that ends the day empty is dropped.
 - Requests that lose held books wait again by their original dates, and copies that are pushed out go
   back on sale. In ties, both come first, in the order that `held` gave them.
 - A held copy that comes back to its request is shown as sold that day. One that's still unsold in the
@@ -140,11 +116,14 @@
 - A miss gives one reason, about the copy that came closest. In order, that's one kept back by the
   contested limit, by the budget or by a parcel that lost a book, then one that was withdrawn or went
   to another request, then the cheapest that's too dear, and then the best in too low a condition.
+- When several things keep one copy from a request, the reason is the first of its condition, its
+  price, a withdrawal or an older request, the budget, the contested limit, and a newer request.
 - The budget or the contested limit is blamed only for a purchase that all its top prices allow. Of
   those that are over budget, the cheapest that the search found is named.
 - A copy that was withdrawn or went to another buyer's older request is called too dear instead, unless
   the top price covers it alone, or in the largest parcel that the buyer's requests could fill from
   that seller. Any other copy is priced in the buyer's parcel as it stands.
-- A request whose held copy was withdrawn is told so, unless another copy came closer.
+- A request whose held copy was withdrawn is told so, unless another copy came closer. To other
+  requests, that copy was never listed.
 - A parcel isn't said to have lost a copy that it got back.
 - A reason never names another buyer or their request.
