@@ -1,6 +1,5 @@
-import ./samples { book, parcel_of, seller }
+import ./samples { book, parcel_of, rates, seller }
 
-const rates = Postage { first_book: 4, each_further: 1 }
 const this_month = time.YearMonth { year: 2027, month: 1 }
 
 test "the budget covers the postage of every parcel, to the cent" {
@@ -43,7 +42,7 @@ test "a contested copy counts only while it's held" {
 test "a held parcel stays when the budget is lowered, but then only a free book can join it" {
   var account = Account(this_month, 20, 0)
   held = [book(0, 10, 99), book(1, 10, 99)]
-  account.restore(seller(0), parcel_of(rates, held))
+  account.restore(seller(0), parcel_of(held))
   expect account.bill == 25 and account.left() == 0
   expect account.quote(seller(0), rates, [book(2, 0, 99)]) fails :over_budget(1)
   expect account.quote(seller(1), Postage { first_book: 0, each_further: 0 }, [book(2, 0, 99)]) == 0
@@ -56,7 +55,7 @@ test "an earlier month's parcel neither uses nor frees this month's budget" {
   var account = Account(this_month, 30, 0)
   december = Slot { ..seller(0), month: time.YearMonth { year: 2026, month: 12 } }
   held = book(0, 10, 99)
-  account.restore(december, parcel_of(rates, [held]))
+  account.restore(december, parcel_of([held]))
   account.add(seller(0), rates, [book(1, 10, 99)])
   expect account.left() == 16
   expect account.remove(december, held.listing) == [held] and account.left() == 16

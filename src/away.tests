@@ -1,9 +1,10 @@
 // Nothing is sent while a buyer is away. The numbered cases are the owner's.
 import json
-import ./holding { after, asks, copy_of, day, first_day, missed, printed, sold, spent, withdrawing }
+import ./holding { asks, copy_of, first_day }
 import ./market { HoldDays, Market }
 import ./money { Money }
-import ./samples { january }
+import ./samples { day, january }
+import ./settled { after, missed, printed, sold, spent, withdrawing }
 import ./settlement { settle }
 
 // January 8, with Ann away until the 20th. She and attic both give these `hold_days`.

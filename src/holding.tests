@@ -1,14 +1,10 @@
 // Parcels that are held open for later books. The numbered cases are the owner's.
-import json
-import time
 import ./market { Buyer, Listing, Market, Request, Seller }
-import ./money { Amount, Money }
+import ./money { Money }
 import ./postage { Postage }
-import ./report { report }
-import ./samples { january }
-import ./settlement { Settlement, settle }
-
-pub fn day(text: Str) -> time.Date { time.Date.parse(text) else panic("no such day") }
+import ./samples { day, january }
+import ./settled { after, missed, printed, sold, spent, withdrawing }
+import ./settlement { settle }
 
 pub fn copy_of(id: Str, edition: Str, price: Money) -> Listing {
   Listing { id, seller: "attic", edition, condition: :good, price }
@@ -44,13 +40,6 @@ pub fn first_day() -> Market {
   }
 }
 
-pub fn printed(settlement: Settlement) -> Text { report(settlement.outcome(), settlement.date()) }
-
-// Ann's spending in a month of 2027.
-pub fn spent(settlement: Settlement, month: time.Month) -> Amount {
-  settlement.leftovers().buyers[0].spent.get(time.YearMonth { year: 2027, month }) else 0
-}
-
 test "case 1: a parcel is held, and is paid for at once" {
   settlement = settle(first_day())
   expect spent(settlement, 1) == 24
@@ -69,31 +58,6 @@ test "case 1: a parcel is held, and is paid for at once" {
 test "a parcel that's opened on the month's last day ships at once" {
   outcome = settle(Market { ..first_day(), date: january(31) }).outcome()
   expect outcome.held.is_empty() and outcome.shipments.map(it => it.ships) == [january(31)]
-}
-
-// The next settlement's market, which is passed on as JSON.
-pub fn after(
-  market: Market,
-  date: Str,
-  listings: List<Listing> = [],
-  requests: List<Request> = [],
-) -> Market {
-  var next = json.decode_strict<Market>(json.encode(settle(market).leftovers()))
-  next.date = day(date)
-  next.listings.append(listings)
-  next.requests.append(requests)
-  next
-}
-
-pub fn missed(settlement: Settlement) -> List<Text> {
-  settlement.outcome().misses.map(miss => "{miss.request}: {miss.reason}")
-}
-
-pub fn sold(settlement: Settlement) -> List<Text> {
-  outcome = settlement.outcome()
-  (outcome.shipments + outcome.held).flat_map(parcel => parcel.lines.map(line => {
-    "{line.request} {line.listing} {line.price + line.postage_share} {parcel.ships}"
-  }))
 }
 
 fn second_day() -> Market {
@@ -144,7 +108,8 @@ test "a parcel keeps its date, and takes books in the settlement that ships it" 
   var market =
     after(first_day(), each("2027-01-12", "2027-01-15", "2027-01-31"), [copy_of("L2", "kim", 10)])
   market.buyers[0].hold_days = each(0, 30)
-  expect sold(settle(market)) == ["R1 L1 22.50 2027-01-15", "R2 L2 12.50 2027-01-15"]
+  ships = if market.date == january(15) { "" } else { " 2027-01-15" }
+  expect sold(settle(market)) == ["R1 L1 22.50{ships}", "R2 L2 12.50{ships}"]
 }
 
 fn february() -> Market {
@@ -200,8 +165,7 @@ test "case 7: a held book shares a rival's postage, but doesn't count toward the
     )
   )
 
-  expect sold(settlement)
-    == ["R6 L4 14.00 2027-01-12", "R1 L1 22.50 2027-01-15", "R2 L2 12.50 2027-01-15"]
+  expect sold(settlement) == ["R6 L4 14.00", "R1 L1 22.50 2027-01-15", "R2 L2 12.50 2027-01-15"]
   expect missed(settlement)[0] == "R5: getting L4 would pass the limit on contested copies"
 }
 
@@ -212,7 +176,7 @@ test "a request with a held book is no rival for another copy" {
     [copy_of("L3", "emma", 5)],
     [asks("R4", "bo", "emma", 30, "2026-06-01")],
   )
-  expect sold(settle(Market { ..market, contested_limit: 0 }))[0] == "R4 L3 9.00 2027-01-12"
+  expect sold(settle(Market { ..market, contested_limit: 0 }))[0] == "R4 L3 9.00"
 }
 
 test "earlier days' books pay the odd cents, in whatever order they're given" {
@@ -222,15 +186,9 @@ test "earlier days' books pay the odd cents, in whatever order they're given" {
   expect sold(settle(market)) == ["R1 L1 22.50 2027-01-15", "R2 L2 12.49 2027-01-15"]
 }
 
-pub fn withdrawing(market: Market, ids: [Text]) -> Settlement {
-  var settlement = settle(market)
-  for id in ids { settlement.withdraw([id]) }
-  settlement
-}
-
 test "case 3: a withdrawal pushes out the book that relied on it" {
   settlement = withdrawing(after(second_day(), each("2027-01-13", "2027-01-15")), ["L1"])
-  expect sold(settlement) == ["R3 L2 16.00 {settlement.date()}"] and spent(settlement, 1) == 0
+  expect sold(settlement) == ["R3 L2 16.00"] and spent(settlement, 1) == 0
   expect missed(settlement) == [
     "R1: L1 was withdrawn",
     "R2: its parcel lost L1, so L2 would cost 14.00 with postage, over the top price of 13.00",
@@ -274,7 +232,7 @@ test "a held book stays if one of the day's shares its postage, until that's wit
     [asks("R5", "ann", "nana", 20, "2026-04-01")],
   )
   expect sold(withdrawing(market, ["L1"])) == ["R2 L2 12.50 2027-01-15", "R5 L4 12.50 2027-01-15"]
-  expect sold(withdrawing(market, ["L1", "L4"])) == ["R3 L2 16.00 2027-01-13"]
+  expect sold(withdrawing(market, ["L1", "L4"])) == ["R3 L2 16.00"]
 }
 
 test "a refund is spent only as far as a lowered budget allows" {
@@ -308,14 +266,14 @@ test "copies that are pushed out count toward the contested limit" {
     [],
     [asks("R3", "bo", "kim", 20, "2026-03-01"), asks("R6", "bo", "nana", 20, "2026-03-02")],
   )
-  expect sold(withdrawing(market, ["L1"])) == ["R3 L2 12.50 2027-01-13", "R6 L4 12.50 2027-01-13"]
+  expect sold(withdrawing(market, ["L1"])) == ["R3 L2 12.50", "R6 L4 12.50"]
 
   market.buyers.push(Buyer { id: "cy", monthly_budget: 100 })
   market.requests.extend([
     asks("R8", "cy", "kim", 20, "2026-04-01"),
     asks("R9", "cy", "nana", 20, "2026-04-02"),
   ])
-  expect sold(withdrawing(market, ["L1"])) == ["R3 L2 14.00 2027-01-13", "R9 L4 14.00 2027-01-13"]
+  expect sold(withdrawing(market, ["L1"])) == ["R3 L2 14.00", "R9 L4 14.00"]
 }
 
 // Ann's Emma and Kim are held, and Kim relies on Emma. Today she wins the one contested copy that
@@ -335,12 +293,10 @@ fn at_limit_with(replacements: List<Listing>) -> Market {
 
 test "a held copy that goes back to its request doesn't count toward the contested limit" {
   mended = withdrawing(at_limit_with([copy_of("E2", "emma", 10)]), ["E1"])
-  expect sold(mended)
-    == ["R3 N1 14.00 2027-01-12", "R1 E2 12.50 2027-01-15", "R2 K1 12.50 2027-01-15"]
+  expect sold(mended) == ["R3 N1 14.00", "R1 E2 12.50 2027-01-15", "R2 K1 12.50 2027-01-15"]
   expect spent(mended, 1) == 39
 
-  expect sold(withdrawing(at_limit_with([]), ["E1"]))
-    == ["R3 N1 14.00 2027-01-12", "R5 K1 14.00 2027-01-12"]
+  expect sold(withdrawing(at_limit_with([]), ["E1"])) == ["R3 N1 14.00", "R5 K1 14.00"]
 }
 
 // R1 could use K1 too, and is older, but K1 is contested for any request but R2.
@@ -350,7 +306,7 @@ test "a held copy that goes back to its request can be a companion at the contes
   market.held[0].books[0].request.top_price = 13
   market.listings[0].price = 10.25
   expect sold(withdrawing(market, ["E1"]))
-    == ["R3 N1 14.00 2027-01-12", "R1 E2 12.75 2027-01-15", "R2 K1 12.50 2027-01-15"]
+    == ["R3 N1 14.00", "R1 E2 12.75 2027-01-15", "R2 K1 12.50 2027-01-15"]
 }
 
 // January's parcel has been put off until February 10, and Kim has opened another since.

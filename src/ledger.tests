@@ -1,7 +1,5 @@
 import ./market { Market }
-import ./samples { book, listed, parcel_of, sample, seller }
-
-const rates = Postage { first_book: 4, each_further: 1 }
+import ./samples { book, listed, parcel_of, rates, sample, seller }
 
 fn two_copies() -> Market {
   sample([listed("attic/emma", 10), listed("attic/kim", 10)], [])
@@ -31,7 +29,7 @@ test "a parcel that's restored is sold, and can lose its books like any other" {
   (ann, slot) = (BuyerId.at(market.buyers, 0), seller(0))
   pair = [book(0, 10, 12.50), book(1, 10, 14)]
   var ledger = Ledger(Catalog(market))
-  ledger.restore(ann, slot, parcel_of(rates, pair))
+  ledger.restore(ann, slot, parcel_of(pair))
   expect ledger.sale_to(pair[0].request) == Sale { buyer: ann, slot, book: pair[0] }
   expect ledger.take_back(pair[1].listing) == [pair[1], pair[0]]
   expect ledger.sold_listings().is_empty() and ledger.account(ann).bill == 0

@@ -1,11 +1,6 @@
-import ./samples { book }
-
-// A share is 4.00 alone, 2.50 among two, 2.00 among three and 1.75 among four.
-fn parcel_of(books: [Book]) -> Parcel {
-  var parcel = Parcel(Postage { first_book: 4, each_further: 1 })
-  parcel.add(books)
-  parcel
-}
+// At the sample's rates, a share is 4.00 alone, 2.50 among two, 2.00 among three and 1.75 among
+// four.
+import ./samples { book, parcel_of }
 
 test "two books can fit together when neither fits alone" {
   pair = [book(0, 10, 12.50), book(1, 20, 22.50)]

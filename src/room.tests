@@ -3,6 +3,7 @@ import ./market { Buyer, Listing, Market, Request }
 import ./money { Money }
 import ./postage { Postage }
 import ./samples { listed, sample, wanted }
+import ./settled { missed }
 import ./settlement { settle }
 
 // Bo has X when Ann's turn comes, but only until Cy takes Y. By then Ann has bought A, B and C.
@@ -25,22 +26,18 @@ fn parcels(market: Market) -> List<Text> {
   })
 }
 
-fn missed(market: Market) -> List<Text> {
-  settle(market).outcome().misses.map(miss => "{miss.request}: {miss.reason}")
-}
-
 test "a companion that isn't needed gives back the budget" {
   market = freed_late(12)
   expect parcels(market)
     == ["ann: attic/a attic/b, 24.00", "ann: barn/x, 14.00", "cy: barn/y, 14.00"]
-  expect missed(market)
+  expect missed(settle(market))
     .has("ann/c: getting attic/c would add 10.00, with 2.00 left in the month's budget")
 }
 
 test "companions that are both needed stay" {
   market = freed_late(11.50)
   expect parcels(market) == ["ann: attic/a attic/b attic/c, 34.00", "cy: barn/y, 14.00"]
-  expect missed(market)
+  expect missed(settle(market))
     .has("ann/x: getting barn/x would add 14.00, with 6.00 left in the month's budget")
 }
 

@@ -8,15 +8,19 @@ import ./money { Money }
 import ./parcel { Book, Parcel, Slot }
 import ./postage { Postage }
 
+pub fn day(text: Str) -> time.Date { time.Date.parse(text) else panic("no such day") }
+
 pub fn january(day: Int) -> time.Date { time.Date.of(2027, 1, day) else panic("no such day") }
 
-// Both sellers charge 4.00 for one book, 5.00 for two and 6.00 for three. Each buyer has 100.00.
+// One book costs 4.00 to send, two cost 5.00 and three cost 6.00.
+pub const rates = Postage { first_book: 4, each_further: 1 }
+
+// Both sellers charge those rates, and each buyer has 100.00.
 pub fn sample(listings: List<Listing>, requests: List<Request>) -> Market {
-  postage = Postage { first_book: 4, each_further: 1 }
   Market {
     date: january(20),
     contested_limit: 9,
-    sellers: ["attic", "barn"].map(id => Seller { id, postage }),
+    sellers: ["attic", "barn"].map(id => Seller { id, postage: rates }),
     buyers: ["ann", "bo", "cy"].map(id => Buyer { id, monthly_budget: 100 }),
     listings,
     requests,
@@ -49,7 +53,7 @@ pub fn held(books: List<(Listing, Request)>) -> HeldParcel {
     buyer: books[0].1.buyer,
     seller: books[0].0.seller,
     ships: january(25),
-    postage: Postage { first_book: 4, each_further: 1 },
+    postage: rates,
     books: books.map(((listing, request)) => HeldBook { listing, request, sold: january(15) }),
   }
 }
@@ -72,8 +76,8 @@ pub fn book(n: Size, price: Money, top_price: Money) -> Book {
   }
 }
 
-pub fn parcel_of(postage: Postage, books: [Book]) -> Parcel {
-  var parcel = Parcel(postage)
+pub fn parcel_of(books: [Book]) -> Parcel {
+  var parcel = Parcel(rates)
   parcel.add(books)
   parcel
 }

@@ -2,21 +2,12 @@ import time
 import ./audit { Audit }
 import ./generated { crowded_market, holding_market, lopsided_market }
 import ./samples { january, listed, sample, wanted }
-
-// Each filled request, with its copy and what it pays including postage.
-fn Settlement.sold(self) -> List<Text> {
-  lines = @outcome().shipments.flat_map(shipment => shipment.lines)
-  lines.map(line => "{line.request} {line.listing} {line.price + line.postage_share}").sorted()
-}
-
-fn Settlement.missed(self) -> List<Text> {
-  @outcome().misses.map(miss => "{miss.request}: {miss.reason}")
-}
+import ./settled { missed, sold }
 
 test "a rare copy goes to the oldest request, and not the highest" {
   oldest = Request { ..wanted("bo/emma", 14), placed: january(1) }
   settlement = settle(sample([listed("attic/emma", 10)], [wanted("ann/emma", 90), oldest]))
-  expect settlement.sold() == ["bo/emma attic/emma 14.00"]
+  expect sold(settlement) == ["bo/emma attic/emma 14.00"]
   expect settlement.outcome().misses.map(miss => miss.request) == ["ann/emma"]
 }
 
@@ -28,7 +19,7 @@ test "a request is passed over for its edition, condition or top price" {
     wanted("cy/kim+emma", 14),
   ]
 
-  expect settle(sample([listed("attic/emma", 10)], requests)).sold()
+  expect sold(settle(sample([listed("attic/emma", 10)], requests)))
     == ["cy/kim+emma attic/emma 14.00"]
 }
 
@@ -40,22 +31,21 @@ test "a request gets just the cheapest copy, and the better of two that cost the
   ]
 
   settlement = settle(sample(listings, [wanted("ann/emma+kim", 90)]))
-  expect settlement.sold() == ["ann/emma+kim barn/emma 14.00"]
+  expect sold(settlement) == ["ann/emma+kim barn/emma 14.00"]
   expect settlement.outcome().unsold == ["attic/emma", "attic/kim"]
 }
 
 test "a tie goes to a copy that nobody holds, then to an uncontested one, then to the first listed" {
   kims = [listed("attic/kim", 10), listed("barn/kim", 10)]
   requests = [wanted("ann/emma", 12.50), wanted("bo/kim", 20), wanted("ann/kim", 20)]
-  expect settle(sample([listed("attic/emma", 10)] + kims, requests))
-    .sold()
+  expect sold(settle(sample([listed("attic/emma", 10)] + kims, requests)))
     .has("bo/kim barn/kim 14.00")
 
   rivals = [wanted("ann/emma+kim", 20), wanted("bo/emma", 20)]
-  expect settle(sample([listed("attic/emma", 10), kims[0]], rivals)).sold()
+  expect sold(settle(sample([listed("attic/emma", 10), kims[0]], rivals)))
     == ["ann/emma+kim attic/kim 14.00", "bo/emma attic/emma 14.00"]
 
-  expect settle(sample([kims[1], kims[0]], [wanted("ann/kim", 20)])).sold()
+  expect sold(settle(sample([kims[1], kims[0]], [wanted("ann/kim", 20)])))
     == ["ann/kim barn/kim 14.00"]
 }
 
@@ -71,14 +61,14 @@ test "parcels are in the order of their sellers, and their first books pay the o
 test "a dearer copy is chosen if it saves more in postage" {
   listings = [listed("attic/emma", 10), listed("barn/kim", 8), listed("attic/kim", 10)]
   settlement = settle(sample(listings, [wanted("ann/emma", 90), wanted("ann/kim", 90)]))
-  expect settlement.sold() == ["ann/emma attic/emma 12.50", "ann/kim attic/kim 12.50"]
+  expect sold(settlement) == ["ann/emma attic/emma 12.50", "ann/kim attic/kim 12.50"]
   expect settlement.outcome().shipments.map(parcel => (parcel.postage, parcel.total)) == [(5, 25)]
 }
 
 test "a budget goes to the oldest requests that it can cover" {
   listings = [listed("attic/emma", 60), listed("attic/kim", 35.01), listed("barn/nana", 32)]
   requests = [wanted("ann/emma", 90), wanted("ann/kim", 90), wanted("ann/nana", 90)]
-  expect settle(sample(listings, requests)).sold()
+  expect sold(settle(sample(listings, requests)))
     == ["ann/emma attic/emma 64.00", "ann/nana barn/nana 36.00"]
 }
 
@@ -90,7 +80,7 @@ test "an empty day settles to nothing" {
 test "a buyer at the contested limit is passed over, but still gets other copies" {
   listings = [listed("attic/emma", 10), listed("attic/kim", 10), listed("attic/nana", 10)]
   requests = ["ann/emma", "ann/kim", "ann/nana", "bo/emma", "bo/kim"].map(id => wanted(id, 20))
-  expect settle(Market { ..sample(listings, requests), contested_limit: 1 }).sold()
+  expect sold(settle(Market { ..sample(listings, requests), contested_limit: 1 }))
     == ["ann/emma attic/emma 12.50", "ann/nana attic/nana 12.50", "bo/kim attic/kim 14.00"]
 }
 
@@ -98,7 +88,7 @@ test "a second choice that's spoken for doesn't let one buyer pass the contested
   listings = ["attic/emma", "attic/kim", "barn/nana"].map(id => listed(id, 10))
   ids = ["cy/nana", "ann/emma+nana", "ann/kim+nana", "bo/emma+nana", "bo/kim+nana"]
   market = Market { ..sample(listings, ids.map(id => wanted(id, 20))), contested_limit: 1 }
-  expect settle(market).sold()
+  expect sold(settle(market))
     == ["ann/emma+nana attic/emma 14.00", "bo/kim+nana attic/kim 14.00", "cy/nana barn/nana 14.00"]
 }
 
@@ -119,8 +109,8 @@ test "plentiful books are sold to buyers who need to share postage" {
 test "another seller's copies make those plentiful too, but scarce ones stay contested" {
   attic = ["attic/emma", "attic/kim"].map(id => listed(id, 10))
   barn = ["barn/emma", "barn/kim"].map(id => listed(id, 10.25))
-  expect two_pairs_wanted(attic).sold().is_empty()
-  expect two_pairs_wanted(attic + barn).sold() == [
+  expect sold(two_pairs_wanted(attic)).is_empty()
+  expect sold(two_pairs_wanted(attic + barn)) == [
     "ann/emma attic/emma 12.50",
     "ann/kim attic/kim 12.50",
     "bo/emma barn/emma 12.75",
@@ -130,37 +120,36 @@ test "another seller's copies make those plentiful too, but scarce ones stay con
 
 test "two books that are too dear alone are bought together" {
   listings = [listed("attic/emma", 10), listed("attic/kim", 10)]
-  expect settle(sample(listings, [wanted("ann/emma", 12.50), wanted("ann/kim", 12.50)])).sold()
+  expect sold(settle(sample(listings, [wanted("ann/emma", 12.50), wanted("ann/kim", 12.50)])))
     == ["ann/emma attic/emma 12.50", "ann/kim attic/kim 12.50"]
-  expect settle(sample(listings, [wanted("ann/emma", 12.50), wanted("ann/kim", 12.49)])).sold()
-    == []
+  expect sold(settle(sample(listings, [wanted("ann/emma", 12.50), wanted("ann/kim", 12.49)]))) == []
 }
 
 test "a parcel grows until its books fit, but one copy can't count twice" {
   listings = [listed("attic/emma", 10), listed("attic/kim", 10), listed("attic/nana", 10)]
-  expect settle(sample(listings, ["ann/emma", "ann/kim", "ann/nana"].map(id => wanted(id, 12))))
-      .sold().size
-    == 3
-  expect settle(sample(listings, ["ann/emma", "ann/kim", "ann/kim/2"].map(id => wanted(id, 12))))
-      .sold()
-    == []
-  expect settle(sample(listings, ["ann/emma", "ann/kim+nana"].map(id => wanted(id, 12)))).sold()
+  expect sold(
+    settle(sample(listings, ["ann/emma", "ann/kim", "ann/nana"].map(id => wanted(id, 12))))
+  ).size == 3
+  expect sold(
+    settle(sample(listings, ["ann/emma", "ann/kim", "ann/kim/2"].map(id => wanted(id, 12))))
+  ) == []
+  expect sold(settle(sample(listings, ["ann/emma", "ann/kim+nana"].map(id => wanted(id, 12)))))
     == []
 }
 
 test "the oldest request keeps a rare copy by sharing postage with a newer one" {
   listings = [listed("attic/emma", 10), listed("attic/kim", 10)]
   requests = [wanted("ann/emma", 12.50), wanted("bo/emma", 90), wanted("ann/kim", 90)]
-  expect settle(sample(listings, requests)).sold()
+  expect sold(settle(sample(listings, requests)))
     == ["ann/emma attic/emma 12.50", "ann/kim attic/kim 12.50"]
 }
 
 test "the oldest companion is chosen, or else one that the budget allows" {
   requests = [wanted("ann/emma", 12.50), wanted("ann/kim", 99), wanted("ann/nana", 99)]
   (emma, nana) = (listed("attic/emma", 10), listed("attic/nana", 5))
-  expect settle(sample([emma, listed("attic/kim", 85), nana], requests)).sold()
+  expect sold(settle(sample([emma, listed("attic/kim", 85), nana], requests)))
     == ["ann/emma attic/emma 12.50", "ann/kim attic/kim 87.50"]
-  expect settle(sample([emma, listed("attic/kim", 85.01), nana], requests)).sold()
+  expect sold(settle(sample([emma, listed("attic/kim", 85.01), nana], requests)))
     == ["ann/emma attic/emma 12.50", "ann/nana attic/nana 7.50"]
 }
 
@@ -168,7 +157,7 @@ test "at the contested limit, an uncontested companion is found" {
   listings = [listed("attic/emma", 10), listed("attic/kim", 5), listed("attic/nana", 10)]
   requests = [wanted("ann/emma", 12.50)]
     + ["ann/kim", "ann/nana", "bo/emma", "bo/kim"].map(id => wanted(id, 20))
-  expect settle(Market { ..sample(listings, requests), contested_limit: 1 }).sold()
+  expect sold(settle(Market { ..sample(listings, requests), contested_limit: 1 }))
     == ["ann/emma attic/emma 12.50", "ann/nana attic/nana 12.50", "bo/kim attic/kim 9.00"]
 }
 
@@ -179,7 +168,7 @@ test "if the contested limit stops a pair, a larger bundle of uncontested copies
     + ["ann/pip", "ann/kim", "bo/kim"].map(id => wanted(id, 99))
     + ["ann/nana", "ann/olga"].map(id => wanted(id, 12))
   market = Market { ..sample(listings + [listed("barn/pip", 80)], requests), contested_limit: 0 }
-  expect settle(market).sold()
+  expect sold(settle(market))
     == ["ann/emma attic/emma 12.00", "ann/nana attic/nana 12.00", "ann/olga attic/olga 12.00"]
 }
 
@@ -197,7 +186,7 @@ test "a bundle is chosen for having the fewest companions, even if it costs more
     + ["bo/emma", "ann/kim", "ann/nana", "ann/olga"].map(id => wanted(id, 20))
   var market = sample(listings, requests)
   market.sellers[1].postage = Postage { first_book: 9, each_further: 0 }
-  expect settle(market).sold().has("ann/emma barn/emma 12.00")
+  expect sold(settle(market)).has("ann/emma barn/emma 12.00")
 }
 
 // Ann can't swap later, since Bo takes whichever Emma she leaves.
@@ -214,11 +203,10 @@ test "a bundle is chosen for its first book's price and condition, and not its c
     wanted("ann/kim", 99),
     wanted("ann/nana", 99),
   ]
-  expect settle(sample(listings, requests)).sold().has("ann/emma attic/emma 12.49")
+  expect sold(settle(sample(listings, requests))).has("ann/emma attic/emma 12.49")
 
   copies = [listed("attic/emma", 10), listed("attic/emma/2", 10), listed("attic/emma/3", 10, :fine)]
-  expect settle(sample(copies + [listings[1]], [requests[0], requests[2]]))
-    .sold()
+  expect sold(settle(sample(copies + [listings[1]], [requests[0], requests[2]])))
     .has("ann/emma attic/emma/3 12.50")
 }
 
@@ -236,14 +224,14 @@ test "at the contested limit, a bundle starts from a dearer copy that's uncontes
     wanted("cy/emma", 20),
   ]
   market = Market { ..sample(listings + [listed("barn/nana", 1)], requests), contested_limit: 0 }
-  expect settle(market).sold() == ["ann/emma+kim attic/kim 12.50", "ann/nana attic/nana 12.50"]
+  expect sold(settle(market)) == ["ann/emma+kim attic/kim 12.50", "ann/nana attic/nana 12.50"]
 }
 
 test "a request that loses its book goes again before a newer one can spend the budget" {
   listings = ["attic/emma", "attic/kim", "barn/emma", "barn/nana"].map(id => listed(id, 10))
   requests = [wanted("ann/emma", 12.50)]
     + ["bo/kim", "ann/kim", "ann/olga", "ann/nana"].map(id => wanted(id, 99))
-  expect settle(sample(listings + [listed("attic/olga", 90)], requests)).sold()
+  expect sold(settle(sample(listings + [listed("attic/olga", 90)], requests)))
     == ["ann/emma barn/emma 12.50", "ann/nana barn/nana 12.50", "bo/kim attic/kim 14.00"]
 }
 
@@ -254,7 +242,7 @@ test "a parcel that falls apart doesn't let a buyer's newer request spend an old
   var market = sample(listings, [wanted("ann/emma", 12.50)] + ids.map(id => wanted(id, 20)))
   market.buyers[2].monthly_budget = 20
   if each(false, true) { market.requests.swap(2, 3) }
-  expect settle(market).sold() == ["bo/kim attic/kim 14.00", "cy/emma attic/emma 14.00"]
+  expect sold(settle(market)) == ["bo/kim attic/kim 14.00", "cy/emma attic/emma 14.00"]
 }
 
 // Bo's older request for Olga has used one of his two contested wins.
@@ -262,7 +250,7 @@ test "nor does it let the newer request use up the contested limit" {
   listings = ["attic/emma", "attic/kim", "barn/nana", "barn/olga"].map(id => listed(id, 10))
   ids = ["bo/olga", "bo/emma", "bo/nana", "cy/kim", "ann/kim", "cy/nana", "cy/olga"]
   market = sample(listings, [wanted("ann/emma", 12.50)] + ids.map(id => wanted(id, 20)))
-  expect settle(Market { ..market, contested_limit: 2 }).sold() == [
+  expect sold(settle(Market { ..market, contested_limit: 2 })) == [
     "bo/emma attic/emma 14.00",
     "bo/olga barn/olga 14.00",
     "cy/kim attic/kim 14.00",
@@ -274,7 +262,7 @@ test "nor does it let the newer request take the older one's copy" {
   listings = [listed("attic/emma", 10), listed("attic/kim", 10)]
   requests = [wanted("ann/emma", 12.50)]
     + ["cy/emma", "bo/kim", "ann/kim", "cy/emma/2"].map(id => wanted(id, 20))
-  expect settle(sample(listings, requests)).sold()
+  expect sold(settle(sample(listings, requests)))
     == ["bo/kim attic/kim 14.00", "cy/emma attic/emma 14.00"]
 }
 
@@ -283,7 +271,7 @@ test "a newer request keeps its book if an older one in its parcel needs it" {
   var market =
     sample(listings, [wanted("ann/emma", 12.50), wanted("ann/nana", 20), wanted("ann/kim", 20)])
   market.buyers[0].monthly_budget = 30
-  expect settle(market).sold() == ["ann/emma attic/emma 12.50", "ann/kim attic/kim 12.50"]
+  expect sold(settle(market)) == ["ann/emma attic/emma 12.50", "ann/kim attic/kim 12.50"]
 }
 
 test "a companion can't jump the queue, and its parcel is rechecked without it" {
@@ -294,7 +282,7 @@ test "a companion can't jump the queue, and its parcel is rechecked without it" 
     wanted("ann/kim", 20),
     wanted("cy/emma", 20),
   ]
-  expect settle(sample(listings, requests)).sold()
+  expect sold(settle(sample(listings, requests)))
     == ["bo/kim attic/kim 14.00", "cy/emma attic/emma 14.00"]
 }
 
@@ -309,7 +297,7 @@ test "a request whose parcel falls apart keeps its place in the queue" {
   ]
 
   // By the time that Bo takes Kim, Cy has the barn's Emma. Ann is older, so they change places.
-  expect settle(sample(listings, requests)).sold() == [
+  expect sold(settle(sample(listings, requests))) == [
     "ann/emma barn/emma 12.50",
     "ann/nana barn/nana 12.50",
     "bo/kim attic/kim 14.00",
@@ -322,8 +310,8 @@ test "three parcels that break each other up in a circle still settle" {
   listings = ["attic/emma", "attic/kim", "attic/nana"].map(id => listed(id, 10))
   ids = ["ann/emma", "bo/kim", "cy/nana", "ann/kim", "bo/nana", "cy/emma"]
   settlement = settle(sample(listings, ids.map(id => wanted(id, 12.50))))
-  expect settlement.sold() == ["ann/emma attic/emma 12.50", "ann/kim attic/kim 12.50"]
-  expect settlement.missed()[0]
+  expect sold(settlement).sorted() == ["ann/emma attic/emma 12.50", "ann/kim attic/kim 12.50"]
+  expect missed(settlement)[0]
     == "bo/kim: its parcel lost attic/nana, so attic/kim would cost 14.00 with postage, "
       + "over the top price of 12.50"
 }
@@ -335,7 +323,7 @@ test "a miss names the copy that came closest" {
     listed("barn/emma", 20, :very_good),
   ]
   requests = [wanted("ann/kim", 90), wanted("bo/emma", 90, :fine), wanted("cy/emma", 23.99)]
-  expect settle(sample(listings, requests)).missed() == [
+  expect missed(settle(sample(listings, requests))) == [
     "ann/kim: none of its editions is listed",
     "bo/emma: the best copy, barn/emma, is only very good",
     "cy/emma: barn/emma would cost 24.00 with postage, over the top price of 23.99",
@@ -367,7 +355,7 @@ test "a miss says where the copy went, unless it was too dear anyway" {
     wanted("bo/emma", 14),
     wanted("cy/emma", 9),
   ]
-  expect settle(sample([listed("attic/emma", 10)], requests)).missed() == [
+  expect missed(settle(sample([listed("attic/emma", 10)], requests))) == [
     "ann/emma/2: attic/emma went to the same buyer's request ann/emma",
     "bo/emma: attic/emma went to an older request",
     "cy/emma: attic/emma would cost 14.00 with postage, over the top price of 9.00",
@@ -378,7 +366,7 @@ test "a request that the copy was too dear for isn't told that the buyer's other
   var requests: List<Request> = [wanted("ann/emma", each(5, 13.99)), wanted("ann/emma/2", 20)]
   top_price = requests[0].top_price
   if each(false, true) { requests.reverse() }
-  expect settle(sample([listed("attic/emma", 10)], requests)).missed()
+  expect missed(settle(sample([listed("attic/emma", 10)], requests)))
     == ["ann/emma: attic/emma would cost 14.00 with postage, over the top price of {top_price}"]
 }
 
@@ -397,13 +385,13 @@ test "a copy that's gone was too dear anyway, unless the buyer could have filled
   for (companion, reason) in cases {
     var settlement = settle(sample(listings, [bo, ann, companion]))
     if is_withdrawn { settlement.withdraw(["attic/emma"]) }
-    expect settlement.missed().has("ann/emma: attic/emma {reason}")
+    expect missed(settlement).has("ann/emma: attic/emma {reason}")
   }
 }
 
 test "a bundle that's over budget is blamed on the budget" {
   listings = [listed("attic/emma", 50), listed("attic/kim", 50)]
-  expect settle(sample(listings, [wanted("ann/emma", 53), wanted("ann/kim", 53)])).missed() == [
+  expect missed(settle(sample(listings, [wanted("ann/emma", 53), wanted("ann/kim", 53)]))) == [
     "ann/emma: getting attic/emma would add 105.00, with 100.00 left in the month's budget",
     "ann/kim: getting attic/kim would add 105.00, with 100.00 left in the month's budget",
   ]
@@ -419,7 +407,7 @@ test "neither the budget nor the contested limit is blamed for a copy that's too
     market.contested_limit = 0
   }
 
-  expect settle(market).missed().first_items(2) == [
+  expect missed(settle(market)).first_items(2) == [
     "ann/emma: attic/emma would cost 14.00 with postage, over the top price of 13.00",
     "ann/emma/2: attic/emma would cost 14.00 with postage, over the top price of 13.00",
   ]
@@ -430,7 +418,7 @@ test "a budget is told the cost of the cheapest bundle, even if one book alone i
   var market =
     sample(listings, [wanted("ann/emma", 13), wanted("ann/kim", 99), wanted("ann/nana", 8)])
   market.buyers[0].monthly_budget = 10
-  expect settle(market).missed()[0]
+  expect missed(settle(market))[0]
     == "ann/emma: getting attic/emma would add 20.00, with 10.00 left in the month's budget"
 }
 
@@ -449,14 +437,14 @@ test "the cheapest bundle may be a larger one" {
   ]
   var market = sample(listings, requests)
   market.buyers[0].monthly_budget = 10
-  expect settle(market).missed()[0]
+  expect missed(settle(market))[0]
     == "ann/emma: getting attic/emma would add 25.00, with 10.00 left in the month's budget"
 }
 
 test "a miss names the book that its parcel lost" {
   listings = [listed("attic/emma", 10), listed("attic/kim", 10)]
   requests = [wanted("ann/emma", 13), wanted("bo/kim", 20), wanted("ann/kim", 20)]
-  expect settle(sample(listings, requests)).missed() == [
+  expect missed(settle(sample(listings, requests))) == [
     "ann/emma: its parcel lost attic/kim, so attic/emma would cost 14.00 with postage, "
       + "over the top price of 13.00",
     "ann/kim: attic/kim went to an older request",
@@ -473,23 +461,23 @@ test "a miss doesn't blame a lost book that's in the buyer's parcel" {
     wanted("ann/nana", 14),
   ]
   settlement = settle(sample(listings, requests))
-  expect settlement.sold() == ["ann/kim+nana attic/nana 13.00"]
-  expect settlement.missed()[0]
+  expect sold(settlement) == ["ann/kim+nana attic/nana 13.00"]
+  expect missed(settlement)[0]
     == "ann/emma: attic/emma would cost 12.50 with postage, over the top price of 12.00"
 }
 
 test "a book moves into a later parcel if that lowers the bill" {
   requests = [wanted("ann/emma", 20), wanted("ann/kim", 20), wanted("bo/emma", 14)]
   (emma, kim) = (listed("attic/emma", 10), listed("barn/kim", 10))
-  expect settle(sample([emma, kim, listed("barn/emma", 12.99)], requests)).sold()
+  expect sold(settle(sample([emma, kim, listed("barn/emma", 12.99)], requests))).sorted()
     == ["ann/emma barn/emma 15.49", "ann/kim barn/kim 12.50", "bo/emma attic/emma 14.00"]
-  expect settle(sample([emma, kim, listed("barn/emma", 13)], requests)).sold()
+  expect sold(settle(sample([emma, kim, listed("barn/emma", 13)], requests)))
     == ["ann/emma attic/emma 14.00", "ann/kim barn/kim 14.00"]
 }
 
 test "a book doesn't move if its parcel can't do without it" {
   listings = [listed("attic/emma", 10), listed("attic/kim", 10), listed("barn/kim", 1)]
-  expect settle(sample(listings, [wanted("ann/emma", 12.50), wanted("ann/kim", 20)])).sold()
+  expect sold(settle(sample(listings, [wanted("ann/emma", 12.50), wanted("ann/kim", 20)])))
     == ["ann/emma attic/emma 12.50", "ann/kim attic/kim 12.50"]
 }
 
@@ -503,9 +491,9 @@ test "a withdrawal rechecks the parcel, and what drops out goes to the next in l
   ]
   var settlement = settle(sample(listings, requests))
   settlement.withdraw(["attic/kim"])
-  expect settlement.sold() == ["ann/nana attic/nana 14.00", "bo/emma attic/emma 14.00"]
+  expect sold(settlement) == ["ann/nana attic/nana 14.00", "bo/emma attic/emma 14.00"]
   expect settlement.outcome().unsold.is_empty()
-  expect settlement.missed() == [
+  expect missed(settlement) == [
     "ann/emma: its parcel lost attic/kim, so attic/emma would cost 12.50 with postage, "
       + "over the top price of 12.00",
     "ann/kim: attic/kim was withdrawn",
@@ -516,11 +504,11 @@ test "a withdrawn copy is replaced by an unsold one, and never by someone else's
   listings = [listed("attic/emma", 10), listed("attic/emma/2", 11), listed("barn/emma", 12)]
   var settlement = settle(sample(listings, [wanted("ann/emma", 20), wanted("bo/emma", 20)]))
   settlement.withdraw(["attic/emma"])
-  expect settlement.sold() == ["ann/emma barn/emma 16.00", "bo/emma attic/emma/2 15.00"]
+  expect sold(settlement) == ["ann/emma barn/emma 16.00", "bo/emma attic/emma/2 15.00"]
 
   settlement.withdraw(["barn/emma", "barn/emma"])
-  expect settlement.sold() == ["bo/emma attic/emma/2 15.00"]
-  expect settlement.missed() == ["ann/emma: attic/emma was withdrawn"]
+  expect sold(settlement) == ["bo/emma attic/emma/2 15.00"]
+  expect missed(settlement) == ["ann/emma: attic/emma was withdrawn"]
 }
 
 test "a book that drops out comes back if the lost copy can be replaced" {
@@ -528,10 +516,10 @@ test "a book that drops out comes back if the lost copy can be replaced" {
   requests = [wanted("ann/emma", 12.50), wanted("bo/emma", 20), wanted("ann/kim", 20)]
   var settlement = settle(sample(listings, requests))
   settlement.withdraw(["attic/kim"])
-  expect settlement.sold() == ["ann/emma attic/emma 12.50", "ann/kim attic/kim/2 13.50"]
+  expect sold(settlement) == ["ann/emma attic/emma 12.50", "ann/kim attic/kim/2 13.50"]
 
   settlement.withdraw(["attic/kim/2"])
-  expect settlement.missed()[0].starts_with("ann/emma: its parcel lost attic/kim/2,")
+  expect missed(settlement)[0].starts_with("ann/emma: its parcel lost attic/kim/2,")
 }
 
 test "a withdrawal that frees a budget doesn't take back what a newer request was promised" {
@@ -539,7 +527,7 @@ test "a withdrawal that frees a budget doesn't take back what a newer request wa
   var settlement =
     settle(sample(listings, ["ann/emma", "ann/kim", "bo/kim"].map(id => wanted(id, 99))))
   settlement.withdraw(["attic/emma"])
-  expect settlement.missed() == [
+  expect missed(settlement) == [
     "ann/emma: attic/emma was withdrawn",
     "ann/kim: barn/kim had already gone to a newer request",
   ]
@@ -549,13 +537,13 @@ test "nor does an older request take back what the same buyer's newer one was pr
   listings = [listed("attic/emma", 10), listed("attic/emma/2", 90), listed("barn/kim", 10)]
   var settlement = settle(sample(listings, [wanted("ann/emma", 99), wanted("ann/kim", 99)]))
   settlement.withdraw(["attic/emma"])
-  expect settlement.sold() == ["ann/kim barn/kim 14.00"]
+  expect sold(settlement) == ["ann/kim barn/kim 14.00"]
 }
 
 test "an unknown id withdraws nothing" {
   var settlement = settle(sample([listed("attic/emma", 10)], [wanted("ann/emma", 20)]))
   expect settlement.withdraw(["attic/emma", "attic/kim"]) fails UnknownListing { id: "attic/kim" }
-  expect settlement.sold() == ["ann/emma attic/emma 14.00"]
+  expect sold(settlement) == ["ann/emma attic/emma 14.00"]
 }
 
 test "a budget holds from one day to the next, and starts again with the month" {
@@ -565,12 +553,12 @@ test "a budget holds from one day to the next, and starts again with the month" 
 
   market.date = january(31)
   market.listings.push(listed("attic/kim", 60))
-  expect settle(market).missed()
+  expect missed(settle(market))
     == ["ann/kim: getting attic/kim would add 64.00, with 36.00 left in the month's budget"]
 
   market = settle(market).leftovers()
   market.date = market.date.plus_days(1) else panic("February follows January")
-  expect settle(market).sold() == ["ann/kim attic/kim 64.00"]
+  expect sold(settle(market)) == ["ann/kim attic/kim 64.00"]
 }
 
 test "the leftovers leave out a withdrawn copy, and keep its request and other months' spending" {
@@ -586,7 +574,8 @@ test "the leftovers leave out a withdrawn copy, and keep its request and other m
 
 test "a request leaves the cheapest copy to a companion that can use no other" {
   listings = [listed("attic/emma", 9), listed("attic/kim", 10), listed("attic/kim/2", 10)]
-  expect settle(sample(listings, [wanted("ann/emma+kim", 12.50), wanted("ann/emma", 11.50)])).sold()
+  expect sold(settle(sample(listings, [wanted("ann/emma+kim", 12.50), wanted("ann/emma", 11.50)])))
+      .sorted()
     == ["ann/emma attic/emma 11.50", "ann/emma+kim attic/kim 12.50"]
 }
 
@@ -599,16 +588,16 @@ fn at_contested_limit(listings: List<Listing>, request: Request) -> Market {
 test "a copy that only the contested limit keeps back is closer than one that's over budget" {
   var listings: List<Listing> = [listed("barn/nana", 83), listed("barn/kim", 10)]
   if each(false, true) { listings.reverse() }
-  expect settle(at_contested_limit(listings, wanted("ann/kim+nana", 90))).missed()[0]
+  expect missed(settle(at_contested_limit(listings, wanted("ann/kim+nana", 90))))[0]
     == "ann/kim+nana: getting barn/kim would pass the limit on contested copies"
-  expect settle(at_contested_limit(listings, wanted("ann/nana", 90))).missed()[0]
+  expect missed(settle(at_contested_limit(listings, wanted("ann/nana", 90))))[0]
     == "ann/nana: getting barn/nana would add 87.00, with 86.00 left in the month's budget"
 }
 
 test "a copy that's over both the budget and the contested limit is blamed on the budget" {
   var market = at_contested_limit([listed("barn/kim", 10)], wanted("ann/kim", 20))
   market.buyers[0].monthly_budget = 27.99
-  expect settle(market).missed()[0]
+  expect missed(settle(market))[0]
     == "ann/kim: getting barn/kim would add 14.00, with 13.99 left in the month's budget"
 }
 
@@ -636,14 +625,15 @@ fn swap_at_limit(attic_emma: Listing) -> Market {
 test "a buyer at the contested limit may swap one contested copy for another" {
   settlement = settle(swap_at_limit(listed("attic/emma", 10)))
   expect settlement.demand.is_contested.items == [true, false, false, true, false]
-  expect settlement.sold().first_items(2) == ["ann/emma barn/emma 13.50", "ann/kim barn/kim 12.50"]
+  expect sold(settlement).sorted().first_items(2)
+    == ["ann/emma barn/emma 13.50", "ann/kim barn/kim 12.50"]
 }
 
 test "a swap from an uncontested copy to a contested one needs room under the limit" {
   market = swap_at_limit(listed("attic/emma", 10, :fair))
-  expect settle(market).sold().first_items(2)
+  expect sold(settle(market)).sorted().first_items(2)
     == ["ann/emma barn/emma 13.50", "ann/kim barn/kim 12.50"]
-  expect settle(Market { ..market, contested_limit: 0 }).sold().first_items(2)
+  expect sold(settle(Market { ..market, contested_limit: 0 })).first_items(2)
     == ["ann/emma attic/emma 14.00", "ann/kim barn/kim 14.00"]
 }
 
@@ -671,5 +661,5 @@ test "no swap that would lower a bill is left unmade" {
 test "a request swaps to a given copy only once" {
   settlement = settle(crowded_market(101264))
   expect settlement.swaps_made().has(("R4", "L4")) and settlement.outcome().unsold.has("L4")
-  expect settlement.sold().has("R4 L9 11.44")
+  expect sold(settlement).has("R4 L9 11.44")
 }
