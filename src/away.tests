@@ -1,21 +1,10 @@
 // Nothing is sent while a buyer is away. The numbered cases are the owner's.
 import json
-import ./holding { asks, copy_of, first_day }
-import ./market { HoldDays, Market }
+import ./market { Market }
 import ./money { Money }
-import ./samples { day, january }
+import ./samples { ann_away, day, listed }
 import ./settled { after, missed, printed, sold, spent, withdrawing }
 import ./settlement { settle }
-
-// January 8, with Ann away until the 20th. She and attic both give these `hold_days`.
-pub fn ann_away(hold_days: HoldDays = 0) -> Market {
-  var market = first_day()
-  (market.sellers[0].hold_days, market.buyers[0].hold_days) = (hold_days, hold_days)
-  market.buyers[0].back_on = january(20)
-  market.listings.push(copy_of("L3", "nana", 10))
-  market.requests.push(asks("R3", "bo", "nana", 20, "2026-03-01"))
-  market
-}
 
 fn back_on(take market: Market, date: Str?) -> Market {
   market.buyers[0].back_on = date.map(text => day(text))
@@ -37,12 +26,12 @@ test "case 1: a parcel is held until its buyer is back, and is paid for at once"
   expect printed(settlement) == """
     Parcels:
       attic to bo: 1 book, 14.00 including 4.00 postage
-        R3 gets L3 for 10.00 + 4.00
+        bo/nana gets attic/nana for 10.00 + 4.00
     Held:
       attic to ann: 1 book, 24.00 including 4.00 postage, ships 2027-01-20
-        R1 gets L1 for 20.00 + 4.00
+        ann/emma gets attic/emma for 20.00 + 4.00
     Misses:
-      R2 (ann): none of its editions is listed
+      ann/kim (ann): none of its editions is listed
     Unsold: none
 
     """
@@ -53,8 +42,9 @@ test "case 1: a parcel is held until its buyer is back, and is paid for at once"
 }
 
 test "case 2: a later book joins it, and it ships on the day that she's back" {
-  joined = after(ann_away(), "2027-01-12", [copy_of("L2", "kim", 10)])
-  expect sold(settle(joined)) == ["R1 L1 22.50 2027-01-20", "R2 L2 12.50 2027-01-20"]
+  joined = after(ann_away(), "2027-01-12", [listed("attic/kim", 10)])
+  expect sold(settle(joined))
+    == ["ann/emma attic/emma 22.50 2027-01-20", "ann/kim attic/kim 12.50 2027-01-20"]
   expect settle(joined).outcome().held[0].total == 35
 
   eve = after(joined, "2027-01-19")
@@ -84,9 +74,9 @@ test "case 5: a parcel is put off with her, but isn't brought forward" {
 }
 
 test "case 6: its copy can be withdrawn" {
-  settlement = withdrawing(after(ann_away(), "2027-01-12"), ["L1"])
+  settlement = withdrawing(after(ann_away(), "2027-01-12"), ["attic/emma"])
   expect settlement.outcome().held.is_empty() and settlement.leftovers().held.is_empty()
-  expect spent(settlement, 1) == 0 and missed(settlement)[0] == "R1: L1 was withdrawn"
+  expect spent(settlement, 1) == 0 and missed(settlement)[0] == "ann/emma: attic/emma was withdrawn"
 }
 
 test "a day that has come changes nothing, and is kept as it was given" {
@@ -97,12 +87,12 @@ test "a day that has come changes nothing, and is kept as it was given" {
 
 // Ann is away until March 9, and a month after Emma was sold to her, Kim is listed.
 fn long_trip(price: Money) -> Market {
-  after(back_on(ann_away(), "2027-03-09"), "2027-02-08", [copy_of("L2", "kim", price)])
+  after(back_on(ann_away(), "2027-03-09"), "2027-02-08", [listed("attic/kim", price)])
 }
 
 test "over a month's end, each book is paid for in the month that it's sold" {
   expect missed(settle(long_trip(10)))
-    == ["R2: L2 would cost 14.00 with postage, over the top price of 13.00"]
+    == ["ann/kim: attic/kim would cost 14.00 with postage, over the top price of 13.00"]
 
   expect fates(long_trip(9)) == ["held until 2027-03-09", "held until 2027-03-09"]
   settlement = settle(after(after(long_trip(9), "2027-03-08"), "2027-03-09"))
@@ -110,9 +100,9 @@ test "over a month's end, each book is paid for in the month that it's sold" {
   expect printed(settlement) == """
     Parcels:
       attic to ann: 1 book, 24.00 including 4.00 postage
-        R1 gets L1 for 20.00 + 4.00, sold 2027-01-08
+        ann/emma gets attic/emma for 20.00 + 4.00, sold 2027-01-08
       attic to ann: 1 book, 13.00 including 4.00 postage
-        R2 gets L2 for 9.00 + 4.00, sold 2027-02-08
+        ann/kim gets attic/kim for 9.00 + 4.00, sold 2027-02-08
     Misses: none
     Unsold: none
 
@@ -120,13 +110,14 @@ test "over a month's end, each book is paid for in the month that it's sold" {
 }
 
 test "a parcel that's dated next month takes this month's books, from this month's budget" {
-  var market = after(back_on(ann_away(), "2027-02-10"), "2027-01-31", [copy_of("L2", "kim", 10)])
-  expect sold(settle(market)) == ["R1 L1 22.50 2027-02-10", "R2 L2 12.50 2027-02-10"]
+  var market = after(back_on(ann_away(), "2027-02-10"), "2027-01-31", [listed("attic/kim", 10)])
+  expect sold(settle(market))
+    == ["ann/emma attic/emma 22.50 2027-02-10", "ann/kim attic/kim 12.50 2027-02-10"]
   expect spent(settle(market), 1) == 35 and spent(settle(market), 2) == 0
 
   market.buyers[0].monthly_budget = 34.99
   expect missed(settle(market))
-    == ["R2: getting L2 would add 11.00, with 10.99 left in the month's budget"]
+    == ["ann/kim: getting attic/kim would add 11.00, with 10.99 left in the month's budget"]
 }
 
 test "parcels keep a later month's date if she comes back early" {
@@ -139,7 +130,7 @@ test "last month's overdue parcel waits, and a withdrawal comes off last month's
   expect fates(market) == ["held until 2027-02-10"]
 
   next = after(market, "2027-02-03")
-  expect spent(settle(next), 1) == 24 and spent(withdrawing(next, ["L1"]), 1) == 0
+  expect spent(settle(next), 1) == 24 and spent(withdrawing(next, ["attic/emma"]), 1) == 0
 }
 
 test "the calendar's last day will do" {

@@ -2,7 +2,7 @@ import ./money { Money }
 import ./samples { held, january, listed, sample, wanted }
 
 test "requests are ordered by age, and then as they were given" {
-  oldest = Request { ..wanted("cy/emma", 9), placed: january(2) }
+  oldest = wanted("cy/emma", 9, placed: "2025-12-31")
   catalog = Catalog(sample([], [wanted("bo/emma", 9), wanted("ann/emma", 9), oldest]))
   expect catalog.market.requests.map(request => request.id) == ["cy/emma", "bo/emma", "ann/emma"]
 }

@@ -2,11 +2,9 @@
 import tasks
 import server/scenarios { CommandResult, run_command, start_command }
 import ./audit { Audit }
-import ./away { ann_away }
 import ./generated { crowded_market }
-import ./holding { first_day }
 import ./outcome { Outcome }
-import ./samples { listed, sample, wanted }
+import ./samples { ann_away, ann_holding, listed, sample, wanted }
 
 const example: Str = embed "../examples/day.json"
 
@@ -172,20 +170,30 @@ test "a bad market is refused, and nothing is settled" with scenarios {
 }
 
 test "case 8: leftovers whose held parcel has been tampered with are refused" with scenarios {
-  leftovers = json.encode(settle(first_day()).leftovers())
-  copy_again = `[{"id":"L1","seller":"attic","edition":"emma","condition":"good","price":20}]`
+  leftovers = json.encode(settle(ann_holding()).leftovers())
+  copy_again =
+    `[{"id":"attic/emma","seller":"attic","edition":"emma","condition":"good","price":20}]`
   parcel = "the held parcel from attic to ann"
   cases = [
-    (`"listings":[]`, `"listings":` + copy_again, "two listings have the id L1"),
+    (`"listings":[]`, `"listings":` + copy_again, "two listings have the id attic/emma"),
     ("24.00", "23.99", "{parcel} takes the buyer's held parcels above what they spent in 2027-01"),
-    ("30.00", "23.99", "{parcel} has L1, which is over the top price of R1"),
-    ("2027-01-15", "2027-02-01", "{parcel} has L1, which wasn't sold in the month that it ships"),
-    ("2027-01-08", "2027-01-07", "{parcel} has L1, which was sold after the day being settled"),
+    ("30.00", "23.99", "{parcel} has attic/emma, which is over the top price of ann/emma"),
+    (
+      "2027-01-15",
+      "2027-02-01",
+      "{parcel} has attic/emma, which wasn't sold in the month that it ships",
+    ),
+    (
+      "2027-01-08",
+      "2027-01-07",
+      "{parcel} has attic/emma, which was sold after the day being settled",
+    ),
     (`"hold_days":7`, `"hold_days":31`, `"buyers[0].hold_days": must be 0 to 30`),
   ]
 
   with_tool(() => {
-    expect run_command("", input: leftovers).stdout.contains("R1 gets L1 for 20.00 + 4.00\n")
+    expect run_command("", input: leftovers).stdout
+      .contains("ann/emma gets attic/emma for 20.00 + 4.00\n")
     for (right, wrong, message) in cases {
       expect run_command("", input: leftovers.replace_first(right, wrong))
         == CommandResult { exit_code: 1, stderr: "wantlists: {message}\n" }

@@ -1,8 +1,8 @@
 // Short ways to write a market in a test.
 import time
 import ./market {
-  Buyer, Condition, HeldBook, HeldParcel, Listing, ListingId, Market, Request, RequestId, Seller,
-  SellerId,
+  Buyer, Condition, HeldBook, HeldParcel, HoldDays, Listing, ListingId, Market, Request, RequestId,
+  Seller, SellerId,
 }
 import ./money { Money }
 import ./parcel { Book, Parcel, Slot }
@@ -10,7 +10,7 @@ import ./postage { Postage }
 
 pub fn day(text: Str) -> time.Date { time.Date.parse(text) else panic("no such day") }
 
-pub fn january(day: Int) -> time.Date { time.Date.of(2027, 1, day) else panic("no such day") }
+pub fn january(n: Int) -> time.Date { time.Date.of(2027, 1, n) else panic("no such day") }
 
 // One book costs 4.00 to send, two cost 5.00 and three cost 6.00.
 pub const rates = Postage { first_book: 4, each_further: 1 }
@@ -34,17 +34,42 @@ pub fn listed(id: Str, price: Money, condition: Condition = :good) -> Listing {
 }
 
 // The id names the buyer and then the editions, as in "ann/emma" or "ann/emma+kim/2". Requests that
-// are made this way are all placed on one day, so they're served in the order that they're given.
-pub fn wanted(id: Str, top_price: Money, lowest_condition: Condition = :good) -> Request {
+// are placed on the same day are served in the order that they're given.
+pub fn wanted(
+  id: Str,
+  top_price: Money,
+  lowest_condition: Condition = :good,
+  placed: Str = "2026-01-01",
+) -> Request {
   [buyer, editions, ..] = id.split('/').list() else panic("expected buyer/editions")
   Request {
     id,
     buyer,
-    placed: january(10),
+    placed: day(placed),
     editions: editions.split('+').map(edition => copy edition),
     lowest_condition,
     top_price,
   }
+}
+
+// January 8, when Ann buys Emma from attic, who holds it for a week. She also wants Kim, which she
+// can afford only if it shares that parcel.
+pub fn ann_holding() -> Market {
+  requests = [wanted("ann/emma", 30), wanted("ann/kim", 13, placed: "2026-02-01")]
+  var market = sample([listed("attic/emma", 20)], requests)
+  (market.sellers[0].hold_days, market.buyers[0].hold_days) = (14, 7)
+  Market { ..market, date: january(8), contested_limit: 1 }
+}
+
+// The same day, but Ann is away until the 20th, and Bo buys Nana. Ann and attic both give these
+// `hold_days`.
+pub fn ann_away(hold_days: HoldDays = 0) -> Market {
+  var market = ann_holding()
+  (market.sellers[0].hold_days, market.buyers[0].hold_days) = (hold_days, hold_days)
+  market.buyers[0].back_on = january(20)
+  market.listings.push(listed("attic/nana", 10))
+  market.requests.push(wanted("bo/nana", 20, placed: "2026-03-01"))
+  market
 }
 
 // A parcel at the sample's rates, whose books were sold on January 15 and ship on the 25th.

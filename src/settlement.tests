@@ -5,7 +5,7 @@ import ./samples { january, listed, sample, wanted }
 import ./settled { missed, sold }
 
 test "a rare copy goes to the oldest request, and not the highest" {
-  oldest = Request { ..wanted("bo/emma", 14), placed: january(1) }
+  oldest = wanted("bo/emma", 14, placed: "2025-12-31")
   settlement = settle(sample([listed("attic/emma", 10)], [wanted("ann/emma", 90), oldest]))
   expect sold(settlement) == ["bo/emma attic/emma 14.00"]
   expect settlement.outcome().misses.map(miss => miss.request) == ["ann/emma"]
