@@ -1,4 +1,4 @@
-// Nothing is sent while a buyer is away. The numbered cases are the owner's.
+// Nothing is sent while a buyer is away.
 import json
 import ./market { Market }
 import ./money { Money }
@@ -20,7 +20,7 @@ fn fates(market: Market) -> List<Text> {
     + outcome.held.filter(it => it.buyer == "ann").map(it => "held until {it.ships}")
 }
 
-test "case 1: a parcel is held until its buyer is back, and is paid for at once" {
+test "a parcel is held until its buyer is back, and is paid for at once" {
   settlement = settle(ann_away())
   expect spent(settlement, 1) == 24
   expect printed(settlement) == """
@@ -41,7 +41,7 @@ test "case 1: a parcel is held until its buyer is back, and is paid for at once"
   expect leftovers.count("back_on") == 1 and not leftovers.contains("paid_in")
 }
 
-test "case 2: a later book joins it, and it ships on the day that she's back" {
+test "a later book joins an away buyer's parcel, which ships on the day that they're back" {
   joined = after(ann_away(), "2027-01-12", [listed("attic/kim", 10)])
   expect sold(settle(joined))
     == ["ann/emma attic/emma 22.50 2027-01-20", "ann/kim attic/kim 12.50 2027-01-20"]
@@ -53,12 +53,12 @@ test "case 2: a later book joins it, and it ships on the day that she's back" {
   expect spent(settle(after(eve, "2027-01-20")), 1) == 35
 }
 
-test "case 3: the later of the two dates counts" {
+test "a parcel waits for the later of its own date and its buyer's return" {
   expect fates(ann_away(14)) == ["held until 2027-01-22"]
   expect fates(ann_away(7)) == ["held until 2027-01-20"]
 }
 
-test "case 4: an overdue parcel waits too, unless she's back" {
+test "an overdue parcel waits for its buyer, unless they're back" {
   home = back_on(ann_away(7), none)
   expect fates(home) == ["held until 2027-01-15"]
   expect fates(back_on(after(home, "2027-01-17"), "2027-01-20")) == ["held until 2027-01-20"]
@@ -66,20 +66,20 @@ test "case 4: an overdue parcel waits too, unless she's back" {
   expect fates(back_on(after(home, "2027-01-15"), "2027-01-16")) == ["held until 2027-01-16"]
 }
 
-test "case 5: a parcel is put off with her, but isn't brought forward" {
+test "a parcel is put off with its buyer's return, but isn't brought forward" {
   market = after(ann_away(), "2027-01-12")
   expect fates(back_on(market, "2027-01-25")) == ["held until 2027-01-25"]
   expect fates(back_on(market, "2027-01-14")) == ["held until 2027-01-20"]
   expect fates(back_on(market, none)) == ["held until 2027-01-20"]
 }
 
-test "case 6: its copy can be withdrawn" {
+test "a copy that's waiting for its buyer can be withdrawn" {
   settlement = withdrawing(after(ann_away(), "2027-01-12"), ["attic/emma"])
   expect settlement.outcome().held.is_empty() and settlement.leftovers().held.is_empty()
   expect spent(settlement, 1) == 0 and missed(settlement)[0] == "ann/emma: attic/emma was withdrawn"
 }
 
-test "a day that has come changes nothing, and is kept as it was given" {
+test "a back_on that has come changes nothing, and is kept as it was given" {
   market = back_on(ann_away(each(0, 7)), each("2027-01-08", "2026-12-01"))
   expect settle(market).outcome() == settle(back_on(market, none)).outcome()
   expect settle(market).leftovers().buyers[0].back_on == market.buyers[0].back_on
@@ -120,7 +120,7 @@ test "a parcel that's dated next month takes this month's books, from this month
     == ["ann/kim: getting attic/kim would add 11.00, with 10.99 left in the month's budget"]
 }
 
-test "parcels keep a later month's date if she comes back early" {
+test "parcels keep a later month's date if their buyer comes back early" {
   market = back_on(after(long_trip(9), "2027-02-09"), each(none, some("2027-02-10")))
   expect fates(after(market, "2027-03-08")) == ["held until 2027-03-09", "held until 2027-03-09"]
 }
@@ -133,7 +133,7 @@ test "last month's overdue parcel waits, and a withdrawal comes off last month's
   expect spent(settle(next), 1) == 24 and spent(withdrawing(next, ["attic/emma"]), 1) == 0
 }
 
-test "the calendar's last day will do" {
+test "a buyer can be away until the calendar's last day" {
   market = back_on(Market { ..ann_away(), date: day("9999-11-30") }, "9999-12-31")
   expect fates(after(market, "9999-12-30")) == ["held until 9999-12-31"]
 }

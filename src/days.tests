@@ -174,11 +174,11 @@ fn run_days(seed: u64, days: Size, has_holding: Bool, has_trips: Bool) {
   }
 }
 
-test "budgets, copies and requests hold from day to day" (seed: u64) {
+test "budgets, copies and requests carry over from day to day" (seed: u64) {
   run_days(seed, 10, each(false, true), each(false, true))
 }
 
-test "they hold over long runs too" {
+test "budgets, copies and requests carry over through runs of 60 days" {
   set_time_limit(120s)
   (has_holding, has_trips) = (each(false, true), each(false, true))
   for seed in 0..60 { run_days(u64(seed), 60, has_holding, has_trips) }

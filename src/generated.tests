@@ -242,7 +242,7 @@ fn expect_good_settlement(market: Market) {
   }
 }
 
-test "a settlement keeps every rule" (seed: u64) {
+test "every rule is kept in each kind of generated market" (seed: u64) {
   expect_good_settlement(crowded_market(seed))
   expect_good_settlement(lopsided_market(seed))
   expect_good_settlement(fragile_market(seed))
@@ -254,42 +254,42 @@ test "a settlement keeps every rule" (seed: u64) {
 }
 
 // Generated seeds favor a few values, and few markets end with a parcel that has fallen apart.
-test "so do the first few thousand markets" {
+test "every rule is kept in the first few thousand crowded markets" {
   set_time_limit(480s)
   for seed in 0..3000 { expect_good_settlement(crowded_market(u64(seed))) }
 }
 
-test "so do a few thousand lopsided markets" {
+test "every rule is kept in a few thousand lopsided markets" {
   set_time_limit(480s)
   for seed in 0..3000 { expect_good_settlement(lopsided_market(u64(seed))) }
 }
 
-test "so do a few thousand fragile markets" {
+test "every rule is kept in a few thousand fragile markets" {
   set_time_limit(480s)
   for seed in 0..3000 { expect_good_settlement(fragile_market(u64(seed))) }
 }
 
-test "so do a thousand well-stocked markets" {
+test "every rule is kept in a thousand well-stocked markets" {
   set_time_limit(480s)
   for seed in 0..1000 { expect_good_settlement(stocked_market(u64(seed))) }
 }
 
-test "so do a thousand markets where a copy comes free late" {
+test "every rule is kept in a thousand markets where a copy comes free late" {
   set_time_limit(480s)
   for seed in 0..1000 { expect_good_settlement(late_copy_market(u64(seed))) }
 }
 
-test "so do a thousand markets with held parcels" {
+test "every rule is kept in a thousand markets with held parcels" {
   set_time_limit(480s)
   for seed in 0..1000 { expect_good_settlement(holding_market(u64(seed))) }
 }
 
-test "so do a thousand markets whose held parcels can be mended" {
+test "every rule is kept in a thousand markets whose held parcels can be mended" {
   set_time_limit(480s)
   for seed in 0..1000 { expect_good_settlement(mended_market(u64(seed))) }
 }
 
-test "so do a thousand markets whose buyers travel" {
+test "every rule is kept in a thousand markets whose buyers travel" {
   set_time_limit(480s)
   markets = List.filled_by(1000, seed => away_market(u64(seed)))
   for market in markets { expect_good_settlement(market) }
@@ -300,14 +300,13 @@ test "so do a thousand markets whose buyers travel" {
   }) >= 100
 }
 
-// A longer search found these. In each, a newer request ends up with a copy that an older one
-// wanted.
-test "so do markets where the order of age can't be kept" {
+// A longer search found these. In each, the order of age can't be kept.
+test "every rule is kept in markets where a newer request ends up with an older one's copy" {
   expect_good_settlement(crowded_market(each(15182, 17798, 25507, 28309, 34890)))
 }
 
 // A longer search found these too.
-test "so do markets where a parcel loses a copy and gets it back" {
+test "every rule is kept in markets where a parcel loses a copy and gets it back" {
   expect_good_settlement(fragile_market(each(44141, 52383)))
 }
 
@@ -324,7 +323,7 @@ test "the contested limit changes nothing if there's a copy for every request" (
     == settle(Market { ..market, contested_limit: 99 }).outcome()
 }
 
-test "with flat postage, it matches a plain queue" (seed: u64) {
+test "with flat postage, a settlement matches a plain queue" (seed: u64) {
   var market = crowded_market(seed)
   for edit seller in market.sellers { seller.postage.first_book = seller.postage.each_further }
   Audit { market, outcome: settle(market).outcome() }.expect_plain_queue()

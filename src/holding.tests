@@ -1,4 +1,4 @@
-// Parcels that are held open for later books. The numbered cases are the owner's.
+// Parcels that are held open for later books.
 import ./market { Listing, Market }
 import ./money { Money }
 import ./postage { Postage }
@@ -6,7 +6,7 @@ import ./samples { ann_holding, day, january, listed, wanted }
 import ./settled { after, missed, printed, sold, spent, withdrawing }
 import ./settlement { settle }
 
-test "case 1: a parcel is held, and is paid for at once" {
+test "a parcel is held, and is paid for at once" {
   settlement = settle(ann_holding())
   expect spent(settlement, 1) == 24
   expect printed(settlement) == """
@@ -37,7 +37,7 @@ fn second_day() -> Market {
   market
 }
 
-test "case 2: a later book joins at the opening rates" {
+test "a later book joins a held parcel at its opening rates" {
   settlement = settle(second_day())
   expect spent(settlement, 1) == 35
   expect printed(settlement) == """
@@ -53,7 +53,7 @@ test "case 2: a later book joins at the opening rates" {
     """
 }
 
-test "case 2: the parcel ships at the first settlement on or after its date" {
+test "a held parcel ships at the first settlement on or after its date" {
   expect settle(after(second_day(), "2027-01-14")).outcome().shipments.is_empty()
 
   settlement = settle(after(second_day(), each("2027-01-15", "2027-01-20", "2028-01-01")))
@@ -83,7 +83,7 @@ fn february() -> Market {
   after(Market { ..ann_holding(), date: january(28) }, "2027-02-02", [listed("attic/kim", 9)])
 }
 
-test "case 4: a parcel from an earlier month takes no more books" {
+test "a parcel from an earlier month takes no more books" {
   settlement = settle(february())
   expect sold(settlement)
     == ["ann/emma attic/emma 24.00 2027-01-31", "ann/kim attic/kim 13.00 2027-02-09"]
@@ -95,7 +95,7 @@ test "case 4: a parcel from an earlier month takes no more books" {
   expect settle(market).outcome().shipments.map(it => it.ships) == [january(31), market.date]
 }
 
-test "case 5: a lowered budget stops a later book, but takes none away" {
+test "a lowered budget stops a later book, but takes none away" {
   var market = after(ann_holding(), "2027-01-12", [listed("attic/kim", 10)])
   market.buyers[0].monthly_budget = 35
   expect missed(settle(market)).is_empty()
@@ -110,7 +110,7 @@ test "case 5: a lowered budget stops a later book, but takes none away" {
   }
 }
 
-test "case 6: a held book isn't listed to an older request, and isn't swapped" {
+test "a held book isn't listed to an older request, and isn't swapped" {
   older =
     settle(after(ann_holding(), "2027-01-12", [], [wanted("bo/emma", 30, placed: "2025-01-01")]))
   expect missed(older)[0] == "bo/emma: none of its editions is listed"
@@ -120,7 +120,7 @@ test "case 6: a held book isn't listed to an older request, and isn't swapped" {
     and cheaper.outcome().unsold == ["attic/emma/2"]
 }
 
-test "case 7: a held book shares a rival's postage, but doesn't count toward the contested limit" {
+test "a held book shares a rival's postage, but doesn't count toward the contested limit" {
   var market = ann_holding()
   market.requests.push(wanted("bo/emma", 30, placed: "2026-06-01"))
   settlement = settle(
@@ -163,7 +163,7 @@ test "earlier days' books pay the odd cents, in whatever order they're given" {
     == ["ann/emma attic/emma 22.50 2027-01-15", "ann/kim attic/kim 12.49 2027-01-15"]
 }
 
-test "case 3: a withdrawal pushes out the book that relied on it" {
+test "a withdrawal pushes out the held book that relied on it" {
   settlement = withdrawing(after(second_day(), each("2027-01-13", "2027-01-15")), ["attic/emma"])
   expect sold(settlement) == ["bo/kim attic/kim 16.00"] and spent(settlement, 1) == 0
   expect missed(settlement) == [
@@ -177,7 +177,7 @@ test "case 3: a withdrawal pushes out the book that relied on it" {
   expect leftovers.held.is_empty() and leftovers.listings.is_empty()
 }
 
-test "case 4: a withdrawal comes off its parcel's own month" {
+test "a withdrawal comes off its parcel's own month" {
   settlement = withdrawing(february(), ["attic/emma"])
   expect sold(settlement) == ["ann/kim attic/kim 13.00 2027-02-09"]
   expect missed(settlement) == ["ann/emma: attic/emma was withdrawn"]
@@ -316,7 +316,7 @@ test "a parcel that's been put off stays in its own month" {
   expect settlement.leftovers().held.map(it => it.paid_in) == [some(january(1).year_month()), none]
 }
 
-test "a withdrawal from it leaves the other month's parcel to share a later book's postage" {
+test "a withdrawal from a put-off parcel leaves this month's to share a later book's postage" {
   var market = two_months()
   market.listings.push(listed("attic/emma/2", 27.50))
   settlement = withdrawing(market, ["attic/emma"])

@@ -169,7 +169,7 @@ test "a bad market is refused, and nothing is settled" with scenarios {
   })
 }
 
-test "case 8: leftovers whose held parcel has been tampered with are refused" with scenarios {
+test "leftovers whose held parcel has been tampered with are refused" with scenarios {
   leftovers = json.encode(settle(ann_holding()).leftovers())
   copy_again =
     `[{"id":"attic/emma","seller":"attic","edition":"emma","condition":"good","price":20}]`
@@ -201,7 +201,7 @@ test "case 8: leftovers whose held parcel has been tampered with are refused" wi
   })
 }
 
-test "case 7: back_on has to be a date, at most 60 days off" with scenarios {
+test "back_on has to be a date, at most 60 days off" with scenarios {
   input = json.encode(Market { ..ann_away(), listings: [] })
   refusals = [
     ("2027-03-10", "buyer ann has a back_on more than 60 days after the day being settled"),

@@ -171,7 +171,7 @@ fn expect_plain_search(market: Market) {
 
 test "the search finds what a plain one does" (seed: u64) { expect_plain_search(busy_market(seed)) }
 
-test "the search finds the same in a thousand more markets, and with held parcels" {
+test "the search finds what a plain one does in a thousand busy markets, and with held parcels" {
   set_time_limit(240s)
   for seed in 0..1000 {
     expect_plain_search(busy_market(u64(seed)))

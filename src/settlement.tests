@@ -106,7 +106,7 @@ test "plentiful books are sold to buyers who need to share postage" {
   expect outcome.misses.is_empty() and outcome.unsold.size == 96
 }
 
-test "another seller's copies make those plentiful too, but scarce ones stay contested" {
+test "another seller's copies make an edition plentiful, but scarce ones stay contested" {
   attic = ["attic/emma", "attic/kim"].map(id => listed(id, 10))
   barn = ["barn/emma", "barn/kim"].map(id => listed(id, 10.25))
   expect sold(two_pairs_wanted(attic)).is_empty()
@@ -246,7 +246,7 @@ test "a parcel that falls apart doesn't let a buyer's newer request spend an old
 }
 
 // Bo's older request for Olga has used one of his two contested wins.
-test "nor does it let the newer request use up the contested limit" {
+test "a parcel that falls apart doesn't let a buyer's newer request use up the contested limit" {
   listings = ["attic/emma", "attic/kim", "barn/nana", "barn/olga"].map(id => listed(id, 10))
   ids = ["bo/olga", "bo/emma", "bo/nana", "cy/kim", "ann/kim", "cy/nana", "cy/olga"]
   market = sample(listings, [wanted("ann/emma", 12.50)] + ids.map(id => wanted(id, 20)))
@@ -258,7 +258,7 @@ test "nor does it let the newer request use up the contested limit" {
   ]
 }
 
-test "nor does it let the newer request take the older one's copy" {
+test "a parcel that falls apart doesn't let a buyer's newer request take an older one's copy" {
   listings = [listed("attic/emma", 10), listed("attic/kim", 10)]
   requests = [wanted("ann/emma", 12.50)]
     + ["cy/emma", "bo/kim", "ann/kim", "cy/emma/2"].map(id => wanted(id, 20))
@@ -533,7 +533,7 @@ test "a withdrawal that frees a budget doesn't take back what a newer request wa
   ]
 }
 
-test "nor does an older request take back what the same buyer's newer one was promised" {
+test "after a withdrawal, a request doesn't take what its buyer's newer one was promised" {
   listings = [listed("attic/emma", 10), listed("attic/emma/2", 90), listed("barn/kim", 10)]
   var settlement = settle(sample(listings, [wanted("ann/emma", 99), wanted("ann/kim", 99)]))
   settlement.withdraw(["attic/emma"])
