@@ -1,5 +1,11 @@
 # Notes
 
+## Open question
+- **Should a request that loses the day's copy hear of that one, if an earlier listing was withdrawn too?**
+  Ann has E1 and Bo has E2, and one call of `withdraw` takes both. Bo is told that E1 was withdrawn,
+  since it's listed first. The owner's case gave E2 as today's answer, but also said that no answer may
+  change, so it's still E1.
+
 ## Rules that must always hold
 1. A copy goes to one buyer, and a request gets at most one copy.
 2. I only get an edition that I named, in at least the condition that I asked for.
@@ -116,6 +122,7 @@
 - A miss gives one reason, about the copy that came closest. In order, that's one kept back by the
   contested limit, by the budget or by a parcel that lost a book, then one that was withdrawn or went
   to another request, then the cheapest that's too dear, and then the best in too low a condition.
+  Of copies that were withdrawn, it names the first listed.
 - When several things keep one copy from a request, the reason is the first of its condition, its
   price, a withdrawal or an older request, the budget, the contested limit, and a newer request.
 - The budget or the contested limit is blamed only for a purchase that all its top prices allow. Of

@@ -301,6 +301,28 @@ test "a held copy that goes back to its request can be a companion at the contes
   ]
 }
 
+test "a held copy that's left unsold is an ordinary listing the next day, for its own request too" {
+  var market = Market { ..ann_holding(), contested_limit: 0 }
+  market.sellers[0].hold_days = 7
+  market.listings = [listed("attic/emma", 10), listed("attic/kim", 10)]
+  expect sold(settle(market))
+    == ["ann/emma attic/emma 12.50 2027-01-15", "ann/kim attic/kim 12.50 2027-01-15"]
+
+  var next = withdrawing(after(market, "2027-01-12"), ["attic/emma"]).leftovers()
+  expect next.listings == [listed("attic/kim", 10)]
+
+  next.date = january(13)
+  next.listings.push(listed("attic/emma/2", 10))
+  next.requests.push(wanted("bo/kim", 20, placed: "2027-01-13"))
+  settlement = settle(next)
+  expect sold(settlement) == ["ann/emma attic/emma/2 14.00 2027-01-20"]
+  expect settlement.outcome().unsold == ["attic/kim"]
+  expect missed(settlement) == [
+    "ann/kim: getting attic/kim would pass the limit on contested copies",
+    "bo/kim: getting attic/kim would pass the limit on contested copies",
+  ]
+}
+
 // January's parcel has been put off until February 10, and Kim has opened another since.
 fn two_months() -> Market {
   var market = february()

@@ -1,5 +1,5 @@
 // Newer requests that share an older one's postage, and stand in the way of a request between them.
-import ./market { Buyer, Listing, Market, Request }
+import ./market { Buyer, Listing, Market, Request, Seller }
 import ./money { Money }
 import ./postage { Postage }
 import ./samples { listed, sample, wanted }
@@ -79,4 +79,24 @@ test "a request that joins the parcel takes the newest companion's place" {
   var market = freed_late(11.50)
   for edit listing in market.listings { listing.seller = "attic" }
   expect parcels(market)[0] == "ann: attic/a attic/b barn/x, 34.00"
+}
+
+// Ann's A and D each need one companion. X comes free late, as in `freed_late`.
+test "the companions of two parcels are chosen together, and the newest give way" {
+  ids = ["s/a", "s/b", "s/c", "t/d", "t/e", "t/f", "u/x", "u/y"]
+  var market = sample(
+    ids.map(id => listed(id, if id == "s/c" or id == "t/f" { 8 } else { 10 })),
+    ["bo/x", "ann/a", "ann/d"].map(id => wanted(id, 12))
+      + ["ann/x", "ann/b", "ann/e", "ann/c", "ann/f", "cy/y"].map(id => wanted(id, 14))
+      + [wanted("bo/y", 12)],
+  )
+  postage = Postage { first_book: 4, each_further: 0 }
+  market.sellers = ["s", "t", "u"].map(id => Seller { id, postage })
+  others: List<Text> = ["ann: t/d t/e, 24.00", "ann: u/x, 14.00", "cy: u/y, 14.00"]
+
+  market.buyers[0].monthly_budget = 64
+  expect parcels(market) == ["ann: s/a s/b, 24.00"] + others
+
+  market.buyers[0].monthly_budget = 60
+  expect parcels(market) == ["ann: s/a s/c, 22.00"] + others
 }

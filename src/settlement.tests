@@ -2,7 +2,7 @@ import time
 import ./audit { Audit }
 import ./generated { crowded_market, holding_market, lopsided_market }
 import ./samples { january, listed, sample, wanted }
-import ./settled { missed, sold }
+import ./settled { after, missed, sold, withdrawing }
 
 test "a rare copy goes to the oldest request, and not the highest" {
   oldest = wanted("bo/emma", 14, placed: "2025-12-31")
@@ -58,6 +58,31 @@ test "parcels are in the order of their sellers, and their first books pay the o
     == ["attic/kim 2.51", "attic/nana 2.50", "barn/emma 4.00"]
 }
 
+test "each top price has to cover a share that's rounded up, though only one book pays the odd cent" {
+  listings = [listed("attic/emma", 10), listed("attic/kim", 10)]
+  var market = sample(listings, [wanted("ann/emma", 12.51), wanted("ann/kim", 12.50)])
+  market.sellers[0].postage.first_book = 4.01
+  expect sold(settle(market)).is_empty()
+  expect missed(settle(market)) == [
+    "ann/emma: attic/emma would cost 14.01 with postage, over the top price of 12.51",
+    "ann/kim: attic/kim would cost 14.01 with postage, over the top price of 12.50",
+  ]
+
+  market.requests[1].top_price = 12.51
+  expect sold(settle(market)) == ["ann/emma attic/emma 12.51", "ann/kim attic/kim 12.50"]
+  expect settle(market).outcome().shipments.map(parcel => parcel.total) == [25.01]
+}
+
+test "a filled request doesn't move to help a waiting one, and editions have to match exactly" {
+  listings = [listed("attic/Emma", 10), listed("attic/Kim", 10.01)]
+  settlement =
+    settle(sample(listings, ["ann/Emma+Kim", "bo/Emma", "cy/kim"].map(id => wanted(id, 20))))
+  expect sold(settlement) == ["ann/Emma+Kim attic/Emma 14.00"]
+  expect missed(settlement)
+    == ["bo/Emma: attic/Emma went to an older request", "cy/kim: none of its editions is listed"]
+  expect settlement.outcome().unsold == ["attic/Kim"]
+}
+
 test "a dearer copy is chosen if it saves more in postage" {
   listings = [listed("attic/emma", 10), listed("barn/kim", 8), listed("attic/kim", 10)]
   settlement = settle(sample(listings, [wanted("ann/emma", 90), wanted("ann/kim", 90)]))
@@ -82,6 +107,18 @@ test "a buyer at the contested limit is passed over, but still gets other copies
   requests = ["ann/emma", "ann/kim", "ann/nana", "bo/emma", "bo/kim"].map(id => wanted(id, 20))
   expect sold(settle(Market { ..sample(listings, requests), contested_limit: 1 }))
     == ["ann/emma attic/emma 12.50", "ann/nana attic/nana 12.50", "bo/kim attic/kim 14.00"]
+}
+
+test "settling the leftovers starts the contested count again, even on the same date" {
+  editions = ["emma", "kim", "nana"]
+  requests =
+    editions.map(it => wanted("ann/{it}", 20)) + editions.map(it => wanted("bo/{it}", 12.50))
+  var market = sample(editions.map(it => listed("attic/{it}", 10)), requests)
+  market.contested_limit = 1
+  for edition in editions {
+    expect sold(settle(market)) == ["ann/{edition} attic/{edition} 14.00"]
+    market = after(market, "{market.date}")
+  }
 }
 
 test "a second choice that's spoken for doesn't let one buyer pass the contested limit" {
@@ -509,6 +546,23 @@ test "a withdrawn copy is replaced by an unsold one, and never by someone else's
   settlement.withdraw(["barn/emma", "barn/emma"])
   expect sold(settlement) == ["bo/emma attic/emma/2 15.00"]
   expect missed(settlement) == ["ann/emma: attic/emma was withdrawn"]
+}
+
+test "the oldest gets the replacement if copies are withdrawn at once, and else the first to lose" {
+  listings = [listed("attic/emma", 10), listed("attic/emma/2", 11), listed("attic/emma/3", 12)]
+  market = sample(listings, [wanted("ann/emma", 20), wanted("bo/emma", 20)])
+  var at_once = settle(market)
+  expect sold(at_once) == ["ann/emma attic/emma 14.00", "bo/emma attic/emma/2 15.00"]
+
+  at_once.withdraw(["attic/emma/2", "attic/emma"])
+  expect sold(at_once) == ["ann/emma attic/emma/3 16.00"]
+
+  // Both withdrawn copies came equally close, so Bo hears of the first listed, and not of his own.
+  expect missed(at_once) == ["bo/emma: attic/emma was withdrawn"]
+
+  in_turn = withdrawing(market, ["attic/emma/2", "attic/emma"])
+  expect sold(in_turn) == ["bo/emma attic/emma/3 16.00"]
+  expect missed(in_turn) == ["ann/emma: attic/emma was withdrawn"]
 }
 
 test "a book that drops out comes back if the lost copy can be replaced" {

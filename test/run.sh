@@ -38,5 +38,14 @@ expect_text err 'date'
 expect_exit 2 "$PROGRAM" missing
 expect_text err 'no such file or folder'
 
+expect_exit 2 "$PROGRAM" day.json --print xml
+expect_text err '--print has to be one of report, json, leftovers'
+
+expect_exit 2 "$PROGRAM" day.json --colour
+expect_text err 'unknown option --colour'
+
+expect_exit 3 sh -c '"$PROGRAM" day.json > /dev/full'
+expect_text err 'the output is incomplete'
+
 expect_exit 0 "$PROGRAM" --help
 expect_text out usage
