@@ -1,10 +1,10 @@
 #!/usr/bin/env python3
 """Times the built program on days of 4,000 requests for 2,000 copies, where postage has to be shared."""
 import json
-import os
 import random
-import resource
-import subprocess
+from subprocess import CalledProcessError
+
+from markets import add_listing, add_request, new_market, run
 
 CPU_SECONDS = 10
 
@@ -15,46 +15,25 @@ def day(buyers, sellers, editions, limit, top_prices, budget=100, prices=(10, 13
     def between(low, high):
         return rng.randint(round(low * 100), round(high * 100)) / 100
 
-    return {
-        "date": "2027-01-08",
-        "contested_limit": limit,
-        "sellers": [
-            {"id": f"s{n}", "postage": {"first_book": 4, "each_further": 1}} for n in range(sellers)
-        ],
-        "buyers": [{"id": f"b{n}", "monthly_budget": budget} for n in range(buyers)],
-        "listings": [
-            {
-                "id": f"L{n}",
-                "seller": f"s{n % sellers}",
-                "edition": f"e{rng.randrange(editions)}",
-                "condition": "good",
-                "price": between(*prices),
-            }
-            for n in range(2000)
-        ],
-        "requests": [
-            {
-                "id": f"R{n}",
-                "buyer": f"b{rng.randrange(buyers)}",
-                "placed": "2026-01-01",
-                "editions": [f"e{rng.randrange(editions)}"],
-                "lowest_condition": "good",
-                "top_price": between(*top_prices),
-            }
-            for n in range(4000)
-        ],
-    }
+    market = new_market(sellers, buyers, budget, limit)
+    for n in range(2000):
+        add_listing(market, seller=n % sellers, edition=f"e{rng.randrange(editions)}", price=between(*prices))
+    for _ in range(4000):
+        add_request(
+            market,
+            buyer=rng.randrange(buyers),
+            editions=[f"e{rng.randrange(editions)}"],
+            top_price=between(*top_prices),
+        )
+    return market
 
 
 def printed(output, **terms):
     """The limit is on the processor's time, so that a busy machine doesn't fail the test."""
-    done = subprocess.run(
-        [os.environ["PROGRAM"], "--print", output],
-        input=json.dumps(day(**terms)), stdout=subprocess.PIPE, text=True,
-        preexec_fn=lambda: resource.setrlimit(resource.RLIMIT_CPU, (CPU_SECONDS, CPU_SECONDS)),
-    )
-    assert done.returncode == 0, f"{output} failed or took over {CPU_SECONDS} s, for {terms}"
-    return done.stdout
+    try:
+        return run(day(**terms), "--print", output, cpu_seconds=CPU_SECONDS)
+    except CalledProcessError as error:
+        raise AssertionError(f"{output} failed or took over {CPU_SECONDS} s, for {terms}") from error
 
 
 def check_report(**terms):
