@@ -7,22 +7,28 @@ import ./postage { Postage }
 
 pub data Sale { buyer: BuyerId, slot: Slot, book: Book }
 
+// Each copy's sale, if it has one. It isn't a Map, since a turn may pass over thousands of copies.
+type Sales = SideTable<ListingId, Sale?>
+
 pub type Ledger {
   pub readonly accounts: List<Account>,
-  sales: Map<ListingId, Sale>,
+  sales: Sales,
   filled: Map<RequestId, ListingId>,
-
-  // Each copy's request again, since a turn may pass over thousands of sold copies.
-  holders: SideTable<ListingId, RequestId?>,
 }
-  // The two Maps record every book in every parcel, and nothing else.
+  // `sales` and `filled` record every book in every parcel, and nothing else.
   claim every sale: Sale {
     if has_sale(@accounts, sale) { is_recorded(@sales, @filled, sale) }
   }
-  claim every listing, sale in @sales { sale.book.listing == listing and has_sale(@accounts, sale) }
-  claim every request, listing in @filled {
-    @sales.get(listing) is some(sale) and sale.book.request == request
+  claim every listing: ListingId {
+    if sale_in(@sales, listing) is some(sale) {
+      sale.book.listing == listing and has_sale(@accounts, sale)
+    }
   }
+  claim every request, listing in @filled {
+    sale_in(@sales, listing) is some(sale) and sale.book.request == request
+  }
+
+fn sale_in(sales: Sales, listing: ListingId) -> Sale? { try sales.get(listing) }
 
 // The sale's book is in the parcel from its seller to its buyer.
 pub spec fn Ledger.has(self, sale: Sale) -> Bool { has_sale(@accounts, sale) }
@@ -55,12 +61,8 @@ spec fn has_sale(accounts: [Account], sale: Sale) -> Bool {
   accounts.get(Int(sale.buyer)) is some(account) and account.holds(sale.slot, sale.book)
 }
 
-spec fn is_recorded(
-  sales: Map<ListingId, Sale>,
-  filled: Map<RequestId, ListingId>,
-  sale: Sale,
-) -> Bool {
-  sales.get(sale.book.listing) == sale and filled.get(sale.book.request) == sale.book.listing
+spec fn is_recorded(sales: Sales, filled: Map<RequestId, ListingId>, sale: Sale) -> Bool {
+  sale_in(sales, sale.book.listing) == sale and filled.get(sale.book.request) == sale.book.listing
 }
 
 // If two books in the parcels share a copy or a request, they're the same book in the same parcel.
@@ -81,25 +83,21 @@ pub fn Ledger.new(catalog: Catalog) -> Ledger {
   accounts = market.buyers.map(
     buyer => Account(market.date.year_month(), buyer.allowance(market.date), market.contested_limit)
   )
-  holders = SideTable<ListingId, RequestId?>.filled(market.listings, none)
-  Ledger { accounts, sales: Map(), filled: Map(), holders }
+  Ledger { accounts, sales: Sales.filled(market.listings, none), filled: Map() }
 }
 
 pub fn Ledger.account(self, buyer: BuyerId) -> read Account { @accounts[Int(buyer)] }
 
-pub fn Ledger.sale_of(self, listing: ListingId) -> Sale? { @sales.get(listing) }
+pub fn Ledger.sale_of(self, listing: ListingId) -> Sale? { sale_in(@sales, listing) }
 
 pub fn Ledger.sale_to(self, request: RequestId) -> Sale? { @sale_of(try @filled.get(request)) }
-
-// The request that the copy is sold to. It's much quicker than `sale_of`.
-pub fn Ledger.holder_of(self, listing: ListingId) -> RequestId? { @holders[listing] }
 
 // Whether the rest of the sale's parcel would stay within their top prices without its book.
 pub fn Ledger.can_spare(self, sale: Sale) -> Bool {
   @account(sale.buyer).parcels[sale.slot].can_spare(sale.book)
 }
 
-pub fn Ledger.sold_listings(self) -> List<ListingId> { @sales.keys() }
+pub fn Ledger.sold_listings(self) -> List<ListingId> { @filled.values() }
 
 // The buyer exists, and their account can take the books.
 pub spec fn Ledger.can_take(
@@ -114,7 +112,7 @@ pub spec fn Ledger.can_take(
 
 // The copy is unsold, and the request is waiting.
 pub spec fn Ledger.is_free(self, book: Book) -> Bool {
-  not @sales.has(book.listing) and not @filled.has(book.request)
+  @sale_of(book.listing) is none and not @filled.has(book.request)
 }
 
 // Sells unsold copies to waiting requests, as one step.
@@ -138,7 +136,6 @@ pub fn Ledger.sell(edit self, buyer: BuyerId, slot: Slot, postage: Postage, book
   }
 
   record(edit @sales, edit @filled, buyer, slot, books)
-  note_holders(edit @holders, books)
   @accounts[Int(buyer)].add(slot, postage, books) catch _ {
     prove false  // Every caller proves that the account can take the books.
     panic("the account refused its quote")
@@ -166,13 +163,12 @@ pub fn Ledger.restore(edit self, buyer: BuyerId, slot: Slot, parcel: Parcel) {
   }
 
   record(edit @sales, edit @filled, buyer, slot, parcel.books)
-  note_holders(edit @holders, parcel.books)
   @accounts[Int(buyer)].restore(slot, parcel)
 }
 
-// Adds the books of one parcel to the ledger's two Maps.
+// Adds the books of one parcel to the ledger's two indexes.
 fn record(
-  edit sales: Map<ListingId, Sale>,
+  edit sales: Sales,
   edit filled: Map<RequestId, ListingId>,
   buyer: BuyerId,
   slot: Slot,
@@ -180,15 +176,19 @@ fn record(
 ) {
   proved require are_distinct(books)
   proved require every book in books {
-    not sales.has(book.listing) and not filled.has(book.request)
+    sale_in(sales, book.listing) is none and not filled.has(book.request)
   }
 
   claim every book in books { is_recorded(sales, filled, Sale { buyer, slot, book }) }
-  claim every listing, sale in old sales { sales.get(listing) == sale }
+  claim every listing: ListingId {
+    if sale_in(old sales, listing) is some(sale) { sale_in(sales, listing) == sale }
+  }
+
   claim every request, listing in old filled { filled.get(request) == listing }
-  claim every listing, sale in sales {
-    (old sales).get(listing) == sale
-      or (sale.book.listing == listing
+  claim every listing: ListingId {
+    sale_in(old sales, listing) == sale_in(sales, listing)
+      or (sale_in(sales, listing) is some(sale)
+        and sale.book.listing == listing
         and sale.buyer == buyer
         and sale.slot == slot
         and books.has(sale.book))
@@ -196,21 +196,17 @@ fn record(
 
   claim every request, listing in filled {
     (old filled).get(request) == listing
-      or (sales.get(listing) is some(sale) and sale.book.request == request)
+      or (sale_in(sales, listing) is some(sale) and sale.book.request == request)
   }
 
   for at, book in books {
     invariant every next in books[at..] {
-      not sales.has(next.listing) and not filled.has(next.request)
+      sale_in(sales, next.listing) is none and not filled.has(next.request)
     }
 
     sales[book.listing] = Sale { buyer, slot, book }
     filled[book.request] = book.listing
   }
-}
-
-fn note_holders(edit holders: SideTable<ListingId, RequestId?>, books: [Book]) {
-  for book in books { holders[book.listing] = book.request }
 }
 
 // Takes a copy out of its parcel, if it's in one. Returns that book, and any others that went over
@@ -270,15 +266,17 @@ pub fn Ledger.take_back(edit self, listing: ListingId) -> List<Book> {
   proof no_repeats_means_apart(removed)
   prove are_distinct(removed)
   for at, book in removed {
-    invariant every sold, other in @sales {
-      other.book.listing == sold and (has_sale(@accounts, other) or removed[at..].has(other.book))
+    invariant every sold: ListingId {
+      if sale_in(@sales, sold) is some(other) {
+        sale_in(old @sales, sold) == other
+          and (has_sale(@accounts, other) or removed[at..].has(other.book))
+      }
     }
 
     invariant every request, sold in @filled {
-      @sales.get(sold) is some(other) and other.book.request == request
+      sale_in(@sales, sold) is some(other) and other.book.request == request
     }
 
-    invariant every sold, other in @sales { (old @sales).get(sold) == other }
     invariant every kept: Sale {
       if has_sale(@accounts, kept) { is_recorded(@sales, @filled, kept) }
     }
@@ -289,9 +287,8 @@ pub fn Ledger.take_back(edit self, listing: ListingId) -> List<Book> {
       }
     }
 
-    _ = @sales.swap_remove(book.listing)
+    @sales[book.listing] = none
     _ = @filled.swap_remove(book.request)
-    @holders[book.listing] = none
   }
 
   removed

@@ -13,11 +13,10 @@ test "a copy that's taken back frees the books that relied on it" {
   var ledger = Ledger(Catalog(market))
   ledger.sell(ann, slot, rates, pair)
   expect ledger.sale_to(pair[0].request) == Sale { buyer: ann, slot, book: pair[0] }
-  expect ledger.holder_of(pair[0].listing) == pair[0].request
+  expect ledger.sale_of(pair[0].listing) == ledger.sale_to(pair[0].request)
 
   expect ledger.take_back(pair[1].listing) == [pair[1], pair[0]]
   expect ledger.sale_to(pair[0].request) is none and ledger.sale_of(pair[0].listing) is none
-  expect ledger.holder_of(pair[0].listing) is none
   expect ledger.take_back(pair[1].listing).is_empty()
 
   ledger.sell(bo, slot, rates, [pair[1]])

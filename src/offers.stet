@@ -95,8 +95,7 @@ fn Settlement.grade(self, book: Book) -> Int { Int(@catalog.listing(book.listing
 
 // Another buyer has the copy.
 fn Settlement.is_taken(self, book: Book) -> Bool {
-  @ledger.holder_of(book.listing) is some(holder)
-    and @catalog.buyer_of[holder] != @catalog.buyer_of[book.request]
+  @ledger.sale_of(book.listing) is some(sale) and sale.buyer != @catalog.buyer_of[book.request]
 }
 
 // The request's shelves that have an available copy, each from the first such one.
@@ -114,7 +113,7 @@ fn Settlement.open_shelves(self, request: RequestId) -> List<Shelf> {
 
 // This rules out most copies at a glance, and `is_available` decides the rest.
 fn Settlement.is_with_older(self, request: RequestId, listing: ListingId) -> Bool {
-  @ledger.holder_of(listing) is some(holder) and is_older(holder, request)
+  @ledger.sale_of(listing) is some(sale) and is_older(sale.book.request, request)
 }
 
 // The available book with the best standing.
@@ -179,7 +178,7 @@ fn Settlement.gives_way(self, sale: Sale, request: RequestId) -> Bool {
 // can seize a given copy only once, unless it can pay all the postage itself. Then only a still
 // older request can make it let go, which can't go on forever.
 fn Settlement.is_available(self, book: Book) -> Bool {
-  is_sold = @ledger.holder_of(book.listing) is not none
+  is_sold = @ledger.sale_of(book.listing) is not none
   if is_sold and @seized[book.request].has(book.listing) and not @fits_alone(book) { return false }
   @is_open(want_of(book))
 }

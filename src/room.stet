@@ -72,10 +72,10 @@ fn Settlement.room_for(self, request: RequestId) -> (Book, List<Book>)? {
 // The best copy on the shelf that one of the same buyer's newer requests could give up.
 fn Settlement.best_own_copy(self, shelf: Shelf) -> Book? {
   own = shelf.copies.filter_map(listing => {
-    holder = try @ledger.holder_of(listing)
-    if is_older(holder, shelf.request) { return none }
+    sale = try @ledger.sale_of(listing)
+    if is_older(sale.book.request, shelf.request) { return none }
     book = @book(shelf.request, listing)
-    if @is_taken(book) or @is_promised((try @ledger.sale_of(listing)).book) { none } else { book }
+    if @is_taken(book) or @is_promised(sale.book) { none } else { book }
   })
 
   own.min_by(book => (book.price, -@grade(book)))

@@ -46,9 +46,7 @@ fn Settlement.best_swap(self, sale: Sale) -> Book? {
   var savings = shelves.filter_map(shelf => {
     // If a shelf's cheapest copy won't do, nor will the rest.
     listing = try shelf.copies.first_where(listing => {
-      @ledger.holder_of(listing) is none
-        and @is_unsold(listing)
-        and not @swapped.has(Want { request, listing })
+      @is_unsold(listing) and not @swapped.has(Want { request, listing })
     })
 
     book = @book(request, listing)
