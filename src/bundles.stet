@@ -94,7 +94,7 @@ fn Settlement.most_affordable(self, first: Book, waiting: Int) -> Size {
   if contested > account.contested_limit { return 0 }
   for one in @demand.copies_from(@catalog, buyer, slot.seller) {
     if one.is_contested and contested >= account.contested_limit { continue }
-    if one.oldest.listing == first.listing or not @is_open(one.oldest) { continue }
+    if one.oldest.listing == first.listing or @access(one.oldest) is :own_buyer | :gone { continue }
     cost += @catalog.listing(one.oldest.listing).price + postage.each_further
     if cost > account.left() { break }
     contested += Int(one.is_contested)
@@ -131,7 +131,7 @@ fn Settlement.bundle(
 
   // Each further book needs a copy of its own, and no bundle costs less than one of the cheapest.
   for one in @demand.copies_from(@catalog, buyer, slot.seller) {
-    if one.oldest.listing == book.listing or not @is_open(one.oldest) { continue }
+    if one.oldest.listing == book.listing or @access(one.oldest) is :own_buyer | :gone { continue }
     count += 1
     least_cost += @catalog.listing(one.oldest.listing).price + postage.each_further
     if count > waiting { break }
@@ -216,10 +216,10 @@ fn Settlement.companions(self, buyer: BuyerId, slot: Slot, count: Size) -> Compa
     if @ledger.sale_to(id.request) is not none { continue }
     var found = 0
     for listing in @demand.shelf(id).copies {
-      if @is_with_older(id.request, listing) { continue }
+      if found == count { break }
+      if not @is_available(Want { request: id.request, listing }) { continue }
       book = @book(id.request, listing)
-      if found == count or book.price + share > book.top_price { break }
-      if not @is_available(book) { continue }
+      if book.price + share > book.top_price { break }
       found += 1
       edit earlier = takers.get_or_insert((listing, book.is_contested), 0)
       if earlier < count { books.push(book) }

@@ -88,39 +88,26 @@ fn Settlement.best_single_offer(self, shelves: [Shelf]) -> Offer? {
 type Standing = (Amount, Int, Bool, Bool)
 
 fn Settlement.standing(self, book: Book, cost: Amount) -> Standing {
-  (cost, -@grade(book), @is_taken(book), book.is_contested)
+  (cost, -@grade(book), @access(want_of(book)) is :other_buyer, book.is_contested)
 }
 
 fn Settlement.grade(self, book: Book) -> Int { Int(@catalog.listing(book.listing).condition) }
-
-// Another buyer has the copy.
-fn Settlement.is_taken(self, book: Book) -> Bool {
-  @ledger.sale_of(book.listing) is some(sale) and sale.buyer != @catalog.buyer_of[book.request]
-}
 
 // The request's shelves that have an available copy, each from the first such one.
 fn Settlement.open_shelves(self, request: RequestId) -> List<Shelf> {
   claim if @ledger.sale_to(request) is none { @are_waiting(result) }
 
   @demand.by_request[request].list().filter_map(shelf => {
-    first = try shelf.copies.find_where(listing => {
-      not @is_with_older(request, listing) and @is_available(@book(request, listing))
-    })
-
+    first = try shelf.copies.find_where(listing => @is_available(Want { request, listing }))
     some(Shelf { request, copies: shelf.copies[first..] })
   })
-}
-
-// This rules out most copies at a glance, and `is_available` decides the rest.
-fn Settlement.is_with_older(self, request: RequestId, listing: ListingId) -> Bool {
-  @ledger.sale_of(listing) is some(sale) and is_older(sale.book.request, request)
 }
 
 // The available book with the best standing.
 fn Settlement.best_copy(self, shelf: Shelf) -> Book? {
   claim if @is_waiting(shelf) and result is some(book) { @go_with(book, [book]) }
 
-  @cheapest(shelf, _ => true, book => (-@grade(book), @is_taken(book)))
+  @cheapest(shelf, _ => true, book => (-@grade(book), @access(want_of(book)) is :other_buyer))
 }
 
 // Of the wanted and available books that have the lowest price, it's the first whose `tie` is
@@ -133,19 +120,18 @@ fn Settlement.cheapest<K: Ordered + Plain>(
 ) -> Book? {
   claim if @is_waiting(shelf) and result is some(book) { @go_with(book, [book]) }
 
-  var best: Book? = none
+  var best: (Book, K)? = none
   for listing in shelf.copies {
-    if @is_with_older(shelf.request, listing) { continue }
     book = @book(shelf.request, listing)
-    if best is some(other) {
+    if best is some((other, least)) {
       if book.price > other.price { break }
-      if tie(book) >= tie(other) { continue }
+      if tie(book) >= least { continue }
     }
 
-    if is_wanted(book) and @is_available(book) { best = book }
+    if @is_available(want_of(book)) and is_wanted(book) { best = (book, tie(book)) }
   }
 
-  best
+  (try best).0
 }
 
 fn Settlement.book(self, request: RequestId, listing: ListingId) -> Book {
@@ -161,35 +147,6 @@ fn Settlement.book(self, request: RequestId, listing: ListingId) -> Book {
 // Where the book would go if it were bought today.
 fn Settlement.parcel_for(self, book: Book) -> (BuyerId, Slot) {
   (@catalog.buyer_of[book.request], @catalog.slot_for(book.listing))
-}
-
-// A request may have a copy that's unsold, or that another buyer's newer request has taken.
-fn Settlement.is_open(self, want: Want) -> Bool {
-  if @is_with_older(want.request, want.listing) { return false }
-  sale = @ledger.sale_of(want.listing) else return not @withdrawn.has(want.listing)
-  @gives_way(sale, want.request)
-}
-
-fn Settlement.gives_way(self, sale: Sale, request: RequestId) -> Bool {
-  sale.buyer != @catalog.buyer_of[request] and not @outranks(sale.book, request)
-}
-
-// Parcels that rely on shared postage could break each other up in a circle forever. So a request
-// can seize a given copy only once, unless it can pay all the postage itself. Then only a still
-// older request can make it let go, which can't go on forever.
-fn Settlement.is_available(self, book: Book) -> Bool {
-  is_sold = @ledger.sale_of(book.listing) is not none
-  if is_sold and @seized[book.request].has(book.listing) and not @fits_alone(book) { return false }
-  @is_open(want_of(book))
-}
-
-// Whether a book that's been sold comes before a waiting request.
-fn Settlement.outranks(self, book: Book, request: RequestId) -> Bool {
-  is_older(book.request, request) or @is_promised(book)
-}
-
-fn Settlement.fits_alone(self, book: Book) -> Bool {
-  fits_alone(@catalog, @demand.holdings, want_of(book))
 }
 
 // Fails with the account's Refusal if the buyer can't take these books.

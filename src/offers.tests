@@ -12,7 +12,7 @@ fn Settlement.every_book(self, request: RequestId) -> List<Book> {
 }
 
 fn Settlement.plain_offer(self, request: RequestId) -> Offer? {
-  books = @every_book(request).filter(book => @is_available(book))
+  books = @every_book(request).filter(book => @is_available(want_of(book)))
   var offers = books.filter_map(book => @offer([book]) catch _ { none })
   if offers.is_empty() {
     bundles = @plain_starters(books).flat_map(book => @plain_bundles(book))
@@ -44,7 +44,7 @@ fn Settlement.plain_bundles(self, first: Book) -> List<List<Book>> {
     .filter(request => @catalog.buyer_of[request] == buyer and @ledger.sale_to(request) is none)
   by_age = waiting.flat_map(request => {
     @every_book(request)
-      .filter(book => @parcel_for(book).1 == slot and @is_available(book))
+      .filter(book => @parcel_for(book).1 == slot and @is_available(want_of(book)))
       .sorted_by(book => book.price)
   })
 
@@ -71,6 +71,7 @@ fn Settlement.plain_bundles(self, first: Book) -> List<List<Book>> {
 
 fn Settlement.plain_swap(self, sale: Sale) -> Book? {
   @every_book(sale.book.request)
+    .filter(book => @is_unsold(book.listing) and not @swapped.has(want_of(book)))
     .filter(book => @saving(sale, book) is not none)
     .filter(book => @parcel_for(book).1 == sale.slot or @ledger.can_spare(sale))
     .max_by(book => @saving(sale, book) else 0)
@@ -80,7 +81,8 @@ fn Settlement.plain_reason(self, request: RequestId) -> Reason {
   var reasons = @catalog.editions_listed(request)
     .filter(listing => @demand.holdings.is_known_to(request, listing))
     .map(listing => @obstacle(request, listing))
-  too_dear = @every_book(request).filter(book => @is_available(book) and @is_too_dear(book))
+  too_dear =
+    @every_book(request).filter(book => @is_available(want_of(book)) and @is_too_dear(book))
   for book in @plain_starters(too_dear) {
     for bundle in @plain_bundles(book) {
       reasons.push(@refused(book, @refusal(bundle) else panic("it should have been sold")))

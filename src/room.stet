@@ -46,7 +46,7 @@ fn Settlement.room_for(self, request: RequestId) -> (Book, List<Book>)? {
   // A copy that a newer request gives up can be had even if a cheaper one on its shelf can't.
   books = @demand.by_request[request].list()
     .flat_map(shelf => [@best_copy(shelf), @best_own_copy(shelf)].filter_map(it => it))
-    .filter(book => @fits_alone(book))
+    .filter(book => @fits_alone(want_of(book)))
   if books.is_empty() { return none }
 
   leeway = Leeway(account, book => @outranks(book, request))
@@ -71,14 +71,10 @@ fn Settlement.room_for(self, request: RequestId) -> (Book, List<Book>)? {
 
 // The best copy on the shelf that one of the same buyer's newer requests could give up.
 fn Settlement.best_own_copy(self, shelf: Shelf) -> Book? {
-  own = shelf.copies.filter_map(listing => {
-    sale = try @ledger.sale_of(listing)
-    if is_older(sale.book.request, shelf.request) { return none }
-    book = @book(shelf.request, listing)
-    if @is_taken(book) or @is_promised(sale.book) { none } else { book }
-  })
-
-  own.min_by(book => (book.price, -@grade(book)))
+  shelf.copies
+    .filter(listing => @access(Want { request: shelf.request, listing }) is :own_buyer)
+    .map(listing => @book(shelf.request, listing))
+    .min_by(book => (book.price, -@grade(book)))
 }
 
 // It's none unless these books can all be sold, in one parcel.
@@ -89,7 +85,7 @@ fn Settlement.checked_offer(self, books: [Book]) -> Offer? {
   are_free = books.all(book => {
     @demand.by_request[book.request].copies.has(book.listing)
       and book == @book(book.request, book.listing)
-      and @is_available(book)
+      and @is_available(want_of(book))
       and @ledger.sale_to(book.request) is none
       and @parcel_for(book) == @parcel_for(first)
   })

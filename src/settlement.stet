@@ -2,8 +2,18 @@
 //
 // This module chooses, and proves that the ledger can sell whatever it has chosen. The ledger, its
 // accounts and their parcels keep the rules about copies, budgets and top prices.
-part offers, bundles, room, swaps, misses, results, proofs/holds, proofs/swaps, proofs/results
+part access
+part offers
+part bundles
+part room
+part swaps
+part misses
+part results
+part proofs/holds
+part proofs/swaps
+part proofs/results
 
+import bitset { BitSet }
 import time
 import ./account { Account, Refusal, cents_in }
 import ./catalog { Catalog, Hold }
@@ -41,7 +51,8 @@ pub type Settlement {
   withdrawn: Set<ListingId> = Set(),
 
   // The copies that had been sold before the latest withdrawal. Their buyers may have been told.
-  promised: Set<ListingId> = Set(),
+  // They're bits, since a turn asks this of every copy that a newer request has.
+  promised: BitSet = BitSet(),
 }
   claim every method { identical(@catalog, old @catalog) }
   claim every method {
@@ -159,7 +170,7 @@ pub fn Settlement.withdraw(edit self, ids: [Text]) {
   }
 
   if not released.is_empty() { @demand.release(@catalog, released, @withdrawn) }
-  @promised = Set.of(@ledger.sold_listings())
+  @promised = BitSet.of(@ledger.sold_listings().map(listing => Size(Int(listing))))
   while @play_round() {}
 }
 
@@ -214,9 +225,6 @@ fn Settlement.fill(edit self, request: RequestId, edit known: KnownCompanions) -
 }
 
 fn is_older(a: RequestId, b: RequestId) -> Bool { a < b }
-
-// Only a withdrawal can take such a book from its buyer.
-fn Settlement.is_promised(self, book: Book) -> Bool { book.is_held or @promised.has(book.listing) }
 
 fn Settlement.is_unsold(self, listing: ListingId) -> Bool {
   @ledger.sale_of(listing) is none and not @withdrawn.has(listing)

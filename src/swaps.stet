@@ -94,14 +94,12 @@ spec fn is_no_worse(
       <= had.price.units + rates.cents(old_size) - rates.cents(old_size - 1)
 }
 
-// How much the buyer would save by having `book` in place of the one in `sale`. It's none if they'd
-// save nothing, or can't have it.
+// How much the buyer would save by having an unsold `book` in place of the one in `sale`. It's none
+// if they'd save nothing, or their limits don't allow it.
 fn Settlement.saving(self, sale: Sale, book: Book) -> Amount? {
   claim if result is not none and @ledger.has(sale) and @catalog.suits(book.request, book.listing) {
     @is_no_worse(sale, book)
   }
-
-  if not @is_unsold(book.listing) or @swapped.has(want_of(book)) { return none }
 
   // If held parcels are over a lowered budget, any book that was bought today was free.
   account = @ledger.account(sale.buyer)
