@@ -14,7 +14,7 @@ fn Settlement.best_bundle(self, shelves: [Shelf], edit known: KnownCompanions) -
 
   var hopes = List<(Rank, Book)>()
   for shelf in shelves {
-    invariant every hope in hopes { @go_with(hope.1, [hope.1]) }
+    invariant every hope in hopes { @can_offer(hope.1) }
 
     for book in @bundle_starters(shelf, _ => true) {
       count = @fewest_to_bundle(book) else break
@@ -67,7 +67,7 @@ fn Settlement.fewest_to_bundle(self, book: Book) -> Size? {
 // a pair. Trying them all takes minutes when an edition is common.
 fn Settlement.bundle_starters(self, shelf: Shelf, is_too_dear: fn(Book) -> Bool) -> List<Book> {
   claim if @is_waiting(shelf) {
-    every book in result { @go_with(book, [book]) }
+    every book in result { @can_offer(book) }
   }
 
   var starters = List<Book>()
@@ -117,7 +117,7 @@ fn Settlement.bundle(
 ) -> Offer {
   proved require @is_fresh(known)
   claim @is_fresh(known)
-  claim if succeeds and @go_with(book, [book]) { @is_sound(result) }
+  claim if succeeds and @can_offer(book) { @is_sound(result) }
 
   (buyer, slot) = @parcel_for(book)
   postage = @catalog.postage(buyer, slot)
@@ -179,16 +179,6 @@ type KnownCompanions = Map<(BuyerId, SellerId, Size), Companions>
 // allow the cheapest or the uncontested.
 fn Companions.preferences(self) -> [[Book]; 3] {
   [@by_age[..], @by_price[..], @uncontested_first[..]]
-}
-
-// The books are all candidates for waiting requests, in that buyer's parcel from that seller.
-spec fn Settlement.are_from(self, buyer: BuyerId, seller: SellerId, books: [Book]) -> Bool {
-  every book in books {
-    @is_candidate(book)
-      and @ledger.sale_to(book.request) is none
-      and @catalog.buyer_of[book.request] == buyer
-      and @catalog.seller_of[book.listing] == seller
-  }
 }
 
 spec fn Settlement.are_for(self, buyer: BuyerId, seller: SellerId, companions: Companions) -> Bool {

@@ -19,22 +19,25 @@ spec fn Settlement.is_candidate(self, book: Book) -> Bool {
     and @ledger.sale_of(book.listing)?.buyer != @catalog.buyer_of[book.request]
 }
 
-// The books are all candidates for one parcel, which is the one that `first` would go in.
-spec fn Settlement.go_with(self, first: Book, books: [Book]) -> Bool {
-  @is_candidate(first) and every book in books {
-    @is_candidate(book)
-      and @ledger.sale_to(book.request) is none
-      and @catalog.buyer_of[book.request] == @catalog.buyer_of[first.request]
-      and @catalog.seller_of[book.listing] == @catalog.seller_of[first.listing]
+// The book is a candidate, and its request is waiting.
+spec fn Settlement.can_offer(self, book: Book) -> Bool {
+  @is_candidate(book) and @ledger.sale_to(book.request) is none
+}
+
+// The books can all be offered, in that buyer's parcel from that seller.
+spec fn Settlement.are_from(self, buyer: BuyerId, seller: SellerId, books: [Book]) -> Bool {
+  every book in books {
+    @can_offer(book)
+      and @catalog.buyer_of[book.request] == buyer
+      and @catalog.seller_of[book.listing] == seller
   }
 }
 
 // The ledger can sell the offer, once any other buyers have given up its copies.
 spec fn Settlement.is_sound(self, offer: Offer) -> Bool {
   offer.books.size > 0
-    and @go_with(offer.books[0], offer.books)
+    and @are_from(offer.buyer, offer.slot.seller, offer.books)
     and are_distinct(offer.books)
-    and offer.buyer == @catalog.buyer_of[offer.books[0].request]
     and offer.slot == @catalog.slot_for(offer.books[0].listing)
     and @ledger.can_take(
       offer.buyer,
@@ -71,7 +74,7 @@ fn Settlement.best_single_offer(self, shelves: [Shelf]) -> Offer? {
 
   var choices = List<(Book, Standing)>()
   for shelf in shelves {
-    invariant every choice in choices { @go_with(choice.0, [choice.0]) }
+    invariant every choice in choices { @can_offer(choice.0) }
 
     book = @best_copy(shelf) else continue
     cost = @quote([book]) catch _ { continue }
@@ -105,7 +108,7 @@ fn Settlement.open_shelves(self, request: RequestId) -> List<Shelf> {
 
 // The available book with the best standing.
 fn Settlement.best_copy(self, shelf: Shelf) -> Book? {
-  claim if @is_waiting(shelf) and result is some(book) { @go_with(book, [book]) }
+  claim if @is_waiting(shelf) and result is some(book) { @can_offer(book) }
 
   @cheapest(shelf, _ => true, book => (-@grade(book), @access(want_of(book)) is :other_buyer))
 }
@@ -118,7 +121,7 @@ fn Settlement.cheapest<K: Ordered + Plain>(
   is_wanted: fn(Book) -> Bool,
   tie: fn(Book) -> K,
 ) -> Book? {
-  claim if @is_waiting(shelf) and result is some(book) { @go_with(book, [book]) }
+  claim if @is_waiting(shelf) and result is some(book) { @can_offer(book) }
 
   var best: (Book, K)? = none
   for listing in shelf.copies {
@@ -151,8 +154,10 @@ fn Settlement.parcel_for(self, book: Book) -> (BuyerId, Slot) {
 
 // Fails with the account's Refusal if the buyer can't take these books.
 inline fn Settlement.offer(self, books: [Book]) -> Offer {
-  claim if succeeds and books.size > 0 and @go_with(books[0], books) and are_distinct(books) {
-    @is_sound(result)
+  claim every buyer: BuyerId, seller: SellerId {
+    if succeeds and books.size > 0 and @are_from(buyer, seller, books) and are_distinct(books) {
+      @is_sound(result)
+    }
   }
 
   (buyer, slot) = @parcel_for(books[0])
