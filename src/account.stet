@@ -50,6 +50,9 @@ pub fn Account.left(self) -> Amount {
   if @bill < @allowance { @allowance - @bill } else { 0 }
 }
 
+// How many more contested copies the buyer may win.
+pub fn Account.contested_left(self) -> Int { @contested_limit - @contested_won }
+
 pub spec fn Account.has_limits_of(self, other: Account) -> Bool {
   @month == other.month
     and @allowance == other.allowance
@@ -99,7 +102,7 @@ pub fn Account.quote(self, slot: Slot, postage: Postage, books: [Book]) -> Amoun
   parcel = @parcels.get(slot) else empty
   added_cost = parcel.added_cost(books)
   if added_cost > @left() { fail Refusal.over_budget(added_cost) }
-  if count_contested(books) > @contested_limit - @contested_won { fail Refusal.contested_limit }
+  if count_contested(books) > @contested_left() { fail Refusal.contested_limit }
 
   // This comes last, since it's the only refusal that more books could cure.
   if not parcel.can_add(books) { fail Refusal.over_top_price }

@@ -28,9 +28,7 @@ fn Settlement.best_bundle(self, shelves: [Shelf], edit known: KnownCompanions) -
     invariant if best is some((_, offer)) { @is_sound(offer) }
 
     if best is some((rank, _)) and rank < hope { break }
-
-    // No refusal is closer than the contested limit, so this looks for nothing less than a sale.
-    offer = @bundle(book, waiting, :contested_limit, edit known) catch _ { continue }
+    offer = @bundle(book, waiting, edit known) else continue
     rank = @rank(book, offer.books.size)
     if best is not some((lowest, _)) or rank < lowest { best = (rank, offer) }
   }
@@ -51,13 +49,6 @@ fn Settlement.rank(self, first: Book, count: Size) -> Rank {
 
 fn Settlement.count_waiting(self, buyer: BuyerId) -> Int {
   @demand.request_counts[buyer] - @ledger.account(buyer).count_books()
-}
-
-// The size of the smallest bundle in which the book would be within its top price.
-fn Settlement.fewest_to_bundle(self, book: Book) -> Size? {
-  (buyer, slot) = @parcel_for(book)
-  size = try book.smallest_parcel(@catalog.postage(buyer, slot))
-  max(size - @ledger.account(buyer).parcel_size(slot), 2)
 }
 
 // The books on a shelf that are worth building a bundle for, of those that are too dear by
@@ -83,88 +74,28 @@ fn Settlement.bundle_starters(self, shelf: Shelf, is_too_dear: fn(Book) -> Bool)
   starters
 }
 
-// No bundle for this book with more books than this is within the budget and the contested limit,
-// and the number of requests that are waiting.
-fn Settlement.most_affordable(self, first: Book, waiting: Int) -> Size {
-  (buyer, slot) = @parcel_for(first)
-  (account, postage) = (@ledger.account(buyer), @catalog.postage(buyer, slot))
-  already_in_parcel = account.parcel_size(slot)
-  var cost = first.price + postage.for_last_of(already_in_parcel + 1)
-  var contested = account.contested_won + count_contested([first]), count = 1
-  if contested > account.contested_limit { return 0 }
-  for one in @demand.copies_from(@catalog, buyer, slot.seller) {
-    if one.is_contested and contested >= account.contested_limit { continue }
-    if one.oldest.listing == first.listing or @access(one.oldest) is :own_buyer | :gone { continue }
-    cost += @catalog.listing(one.oldest.listing).price + postage.each_further
-    if cost > account.left() { break }
-    contested += Int(one.is_contested)
-    count += 1
-    if count >= waiting { break }
-  }
-
-  count
-}
-
-// Finds the smallest bundle for a book, from a buyer with this many requests waiting. If the
-// account refuses them all, it fails with the refusal that came closest, or with `to_beat` if none
-// came closer.
-fn Settlement.bundle(
-  self,
-  book: Book,
-  waiting: Int,
-  to_beat: Refusal,
-  edit known: KnownCompanions,
-) -> Offer {
+// The smallest bundle for a book that its buyer can take, if they have this many requests waiting.
+fn Settlement.bundle(self, first: Book, waiting: Int, edit known: KnownCompanions) -> Offer? {
   proved require @is_fresh(known)
   claim @is_fresh(known)
-  claim if succeeds and @can_offer(book) { @is_sound(result) }
+  claim if @can_offer(first) and result is some(offer) { @is_sound(offer) }
 
-  (buyer, slot) = @parcel_for(book)
-  postage = @catalog.postage(buyer, slot)
-  already_in_parcel = @ledger.account(buyer).parcel_size(slot)
-  fewest = @fewest_to_bundle(book) else fail to_beat
-  most_affordable = @most_affordable(book, waiting)
-  var refusal = to_beat
-  var count = 1
-  var least_cost = book.price + postage.for_last_of(already_in_parcel + 1)
-  if refusal is :contested_limit and fewest > most_affordable { fail refusal }
+  (buyer, slot) = @parcel_for(first)
+  account = @ledger.account(buyer)
+  if first.is_contested and account.contested_left() == 0 { return none }
 
-  // Each further book needs a copy of its own, and no bundle costs less than one of the cheapest.
-  for one in @demand.copies_from(@catalog, buyer, slot.seller) {
-    if one.oldest.listing == book.listing or @access(one.oldest) is :own_buyer | :gone { continue }
-    count += 1
-    least_cost += @catalog.listing(one.oldest.listing).price + postage.each_further
-    if count > waiting { break }
-
-    // From here on, every bundle would be refused, and none can come closer than this.
-    if refusal is :contested_limit and count > most_affordable { break }
-    if refusal is :over_budget(added_cost) and least_cost >= added_cost { break }
-
-    // A larger parcel with the same shares lets in no new books, so it can't do any better.
-    size = already_in_parcel + count
-    if count < fewest { continue }
-    if count > 2 and postage.largest_share(size) == postage.largest_share(size - 1) { continue }
+  limits = BundleLimits { cost: account.left(), contested: account.contested_left() }
+  var sizes = try @bundle_sizes(first, waiting)
+  while @next_size(edit sizes, limits) is some(count) {
     companions =
       known.get_or_insert_by((buyer, slot.seller, count), () => @companions(buyer, slot, count))
     for candidates in companions.preferences() {
-      books = fill_bundle(book, candidates, count) else continue
-      return @offer(books) catch reason {
-        if is_closer(reason, refusal) { refusal = reason }
-        continue
-      }
+      books = fill_bundle(first, candidates, count) else continue
+      return @offer(books) catch _ { continue }
     }
   }
 
-  fail refusal
-}
-
-// Whether a bundle that was refused for `a` came closer to being bought than one refused for `b`.
-fn is_closer(a: Refusal, b: Refusal) -> Bool {
-  match (a, b) {
-    (:over_budget(less), :over_budget(more)) => less < more
-    (:contested_limit, _) | (_, :over_top_price) => true
-    else => false
-  }
+  none
 }
 
 // The books that a buyer's waiting requests could put in a bundle of some size from one seller, in
@@ -201,26 +132,27 @@ fn Settlement.companions(self, buyer: BuyerId, slot: Slot, count: Size) -> Compa
 
   postage = @catalog.postage(buyer, slot)
   share = postage.largest_share(@ledger.account(buyer).parcel_size(slot) + count)
-  var books = List<Book>(), takers = Map<(ListingId, Bool), Int>(), requests = 0
+  var books = List<Book>(), takers = Map<(ListingId, Bool), Int>(), shelves_used = 0
   for id in @demand.shelves_from(buyer, slot.seller) {
     if @ledger.sale_to(id.request) is not none { continue }
     var found = 0
-    for listing in @demand.shelf(id).copies {
+    (copies, most) = (@demand.shelf(id).copies, @catalog.request(id.request).top_price - share)
+    for listing in copies[..copies.partition_point(it => @catalog.listing(it).price <= most)] {
       if found == count { break }
       if not @is_available(Want { request: id.request, listing }) { continue }
       book = @book(id.request, listing)
-      if book.price + share > book.top_price { break }
       found += 1
       edit earlier = takers.get_or_insert((listing, book.is_contested), 0)
       if earlier < count { books.push(book) }
       earlier += 1
     }
 
-    if found > 0 { requests += 1 }
+    if found > 0 { shelves_used += 1 }
   }
 
-  // With too few copies or requests there's no bundle, whichever book comes first.
-  if min(takers.size, requests) < count { books.clear() }
+  // With too few copies or requests there's no bundle, whichever book comes first. These two
+  // counts may be too high, as a request can have two shelves, but they're never too low.
+  if min(takers.size, shelves_used) < count { books.clear() }
   by_age = books.sorted_by(book => (book.request, book.price, book.listing))
   by_price = by_age.sorted_by(book => book.price)
   Companions { by_age, by_price, uncontested_first: by_price.sorted_by(book => book.is_contested) }

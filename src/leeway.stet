@@ -31,10 +31,7 @@ data Floor { cost: Amount = 0, contested: Size = 0 }
 type Costs = Map<Size, Amount>
 
 pub fn Leeway.new(account: Account, stays: fn(Book) -> Bool) -> Leeway {
-  var leeway = Leeway {
-    left: account.left(),
-    contested_left: account.contested_limit - account.contested_won,
-  }
+  var leeway = Leeway { left: account.left(), contested_left: account.contested_left() }
 
   for slot, parcel in account.parcels {
     (postage, others) = (parcel.postage, parcel.books.filter(book => not stays(book)))

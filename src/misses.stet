@@ -29,26 +29,49 @@ fn Settlement.explain(self, request: RequestId, edit known: KnownCompanions) -> 
   var closest = listings.map(listing => @obstacle(request, listing)).min_by(it => distance(it))
     else return :not_listed
 
-  // A bundle's miss is closer than that only if it's for the contested limit, or less over budget.
-  (shelves, waiting) = (@open_shelves(request), @count_waiting(@catalog.buyer_of[request]))
-  for shelf in shelves {
+  waiting = @count_waiting(@catalog.buyer_of[request])
+  for shelf in @open_shelves(request) {
+    if closest is :contested_limit(_) { break }
     for book in @bundle_starters(shelf, book => @is_too_dear(book)) {
-      to_beat: Refusal = match closest {
-        :contested_limit(_) => return closest
-        :over_budget(detail) => :over_budget(detail.added_cost)
-        else => :over_top_price
-      }
-
-      _ = @bundle(book, waiting, to_beat, edit known) catch refusal {
-        if refusal != to_beat { closest = @refused(book, refusal) }
-        continue
-      }
-
-      panic("the last round would have sold this bundle")
+      @find_closer_bundle(book, waiting, edit closest, edit known)
     }
   }
 
   closest
+}
+
+// Tries the book's bundles, and puts the refusal of any that comes closer in place of `closest`.
+fn Settlement.find_closer_bundle(
+  self,
+  first: Book,
+  waiting: Int,
+  edit closest: Reason,
+  edit known: KnownCompanions,
+) {
+  proved require @is_fresh(known)
+  claim @is_fresh(known)
+
+  (buyer, slot) = @parcel_for(first)
+  var sizes = @bundle_sizes(first, waiting) else return
+  while limits_to_beat(closest) is some(limits) and @next_size(edit sizes, limits) is some(count) {
+    companions =
+      known.get_or_insert_by((buyer, slot.seller, count), () => @companions(buyer, slot, count))
+    for candidates in companions.preferences() {
+      books = fill_bundle(first, candidates, count) else continue
+      refusal = @refusal(books) else panic("the last round would have sold this bundle")
+      reason = @refused(first, refusal)
+      if distance(reason) < distance(closest) { closest = reason }
+    }
+  }
+}
+
+// What a bundle has to be within to come closer than that, or none if no bundle could.
+fn limits_to_beat(closest: Reason) -> BundleLimits? {
+  match closest {
+    :contested_limit(_) => none
+    :over_budget(detail) => BundleLimits { cost: detail.added_cost - 0.01 }
+    else => BundleLimits {}
+  }
 }
 
 // Lower is closer. First come the copies that the buyer's own limits kept from them, then those

@@ -5,6 +5,7 @@
 part access
 part offers
 part bundles
+part bundle_sizes
 part room
 part swaps
 part misses
@@ -17,7 +18,7 @@ import bitset { BitSet }
 import time
 import ./account { Account, Refusal, cents_in }
 import ./catalog { Catalog, Hold }
-import ./demand { Demand, Want, counts, fits_alone }
+import ./demand { Demand, Want, WantedCopy, counts, fits_alone }
 import ./ledger { Ledger, Sale }
 import ./leeway { Leeway }
 import ./market {
