@@ -129,7 +129,9 @@ fn Need.costs(self, size: Size, companions: [Book]) -> Costs {
     contested = @running_costs(fitting.filter(book => book.is_contested))
     others = @running_costs(fitting.filter(book => not book.is_contested))
     for count, cost in contested {
-      if others.get(total - size - count) is some(rest) { offer(edit costs, count, cost + rest) }
+      if others.get(total - size - count) is some(rest) {
+        keep_cheaper(edit costs, count, cost + rest)
+      }
     }
   }
 
@@ -153,13 +155,13 @@ fn Need.running_costs(self, books: [Book]) -> List<Amount> {
 fn combined(a: Costs, b: Costs) -> Costs {
   var costs = Costs()
   for count, cost in a {
-    for more, extra in b { offer(edit costs, count + more, cost + extra) }
+    for more, extra in b { keep_cheaper(edit costs, count + more, cost + extra) }
   }
 
   costs
 }
 
-fn offer(edit costs: Costs, contested: Size, cost: Amount) {
+fn keep_cheaper(edit costs: Costs, contested: Size, cost: Amount) {
   edit least = costs.get_or_insert(contested, cost)
   least = min(least, cost)
 }

@@ -148,21 +148,14 @@ fn Settlement.expect_plain_turns(edit self) {
 }
 
 fn expect_plain_search(market: Market) {
-  catalog = Catalog(market)
-  seized = SideTable<RequestId, Set<ListingId>>.filled(catalog.market.requests, Set())
-  var settlement = Settlement {
-    catalog,
-    demand: Demand(catalog),
-    ledger: open_ledger(catalog),
-    seized,
-  }
-
+  var settlement = open_settlement(market)
+  catalog = settlement.catalog
   settlement.expect_plain_turns()
 
-  // A withdrawal's first step, so that held books are released too.
+  // This releases held books too. Unlike `withdraw`, it promises nothing, so copies still change
+  // hands.
   first = catalog.find_listing(catalog.market.listings.first()?.id else "") else return
-  released = settlement.take_off_market(first).filter(book => book.is_held)
-  settlement.demand.release(catalog, released, settlement.withdrawn)
+  settlement.take_off_market([first])
   settlement.expect_plain_turns()
 
   while settlement.play_round() {}

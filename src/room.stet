@@ -13,20 +13,20 @@ fn Settlement.fill_by_making_room(edit self, request: RequestId) -> List<Book>? 
   claim if result is none { identical(self, old self) }
 
   (wanted, given_up) = try @room_for(request)
-  var removed = List<Book>()
-  for book in given_up {
-    invariant every other in given_up { not @is_held(other.listing) }
-
-    removed.append(@take_back(book.listing))
-  }
+  leaving = Set.of(given_up)
 
   // If the new book takes a companion's place, others drop out until it's there. They go back in
   // with it, so their parcel isn't said to have lost anything.
-  leaving = Set.of(given_up)
-  rejoining = removed.filter(book => not leaving.has(book))
-  for book in rejoining { _ = @pushed_out[want_of(book)].pop() }
-  offer =
-    @checked_offer([wanted] + rejoining) else panic("the account had room without those books")
+  var books: List<Book> = [wanted]
+  for book in given_up {
+    invariant every other in given_up { not @is_held(other.listing) }
+
+    removed = @take_back(book.listing, :older_request)
+    note_pushed_out(edit @pushed_out, book.listing, removed.filter(other => leaving.has(other)))
+    books.extend(removed.filter(other => not leaving.has(other)))
+  }
+
+  offer = @checked_offer(books) else panic("the account had room without those books")
   given_up + @accept(offer)
 }
 
@@ -78,6 +78,10 @@ fn Settlement.best_own_copy(self, shelf: Shelf) -> Book? {
 }
 
 // It's none unless these books can all be sold, in one parcel.
+//
+// Other offers are proved sound as they're built. This one is sound only if Leeway's search chose
+// the right companions, which is tested but not proved. So it's checked here, and a slip in that
+// search would be a panic, and never a sale that breaks a rule.
 fn Settlement.checked_offer(self, books: [Book]) -> Offer? {
   claim if result is some(offer) { @is_sound(offer) }
 

@@ -122,14 +122,21 @@ pub UnknownListing is Shown {
 pub fn settle(take market: Market) -> Settlement {
   claim if succeeds { result.is_of(old market) }
 
+  var settlement = open_settlement(market)
+  while settlement.play_round() {}
+  settlement
+}
+
+// The settlement before any request has had a turn.
+fn open_settlement(take market: Market) -> Settlement {
+  claim if succeeds { result.is_of(old market) }
+
   catalog = Catalog(market)
   ledger = open_ledger(catalog)
   demand = Demand(catalog)
   proof held_sales_are_genuine(catalog, demand, ledger)
   seized = SideTable<RequestId, Set<ListingId>>.filled(catalog.market.requests, Set())
-  var settlement = Settlement { catalog, demand, ledger, seized }
-  while settlement.play_round() {}
-  settlement
+  Settlement { catalog, demand, ledger, seized }
 }
 
 // A ledger that has just the held parcels.
@@ -163,31 +170,29 @@ pub fn Settlement.withdraw(edit self, ids: [Text]) {
   claim if fails { identical(self, old self) }
 
   listings = ids.map(id => @catalog.find_listing(id) else fail UnknownListing { id })
-  var released = List<Book>()
-  for listing in listings {
-    invariant every book in released { @ledger.sale_of(book.listing) is none }
-
-    released.append(@take_off_market(listing).filter(book => book.is_held))
-  }
-
-  if not released.is_empty() { @demand.release(@catalog, released, @withdrawn) }
+  @take_off_market(listings)
   @promised = BitSet.of(@ledger.sold_listings().map(listing => Size(Int(listing))))
   while @play_round() {}
 }
 
-// Returns all the books that left a parcel as a result.
-fn Settlement.take_off_market(edit self, listing: ListingId) -> List<Book> {
-  claim @withdrawn.has(listing)
-  claim every other in @withdrawn { other == listing or (old @withdrawn).has(other) }
-  claim every book in result { @ledger.sale_of(book.listing) is none }
+// Withdraws the copies, and releases the held books that leave their parcels as a result.
+fn Settlement.take_off_market(edit self, listings: [ListingId]) {
+  claim every listing in listings { @withdrawn.has(listing) }
+  claim every listing in @withdrawn { listings.has(listing) or (old @withdrawn).has(listing) }
   claim every sale: Sale {
     if @ledger.has(sale) { (old @ledger).has(sale) }
   }
 
-  lost = @ledger.take_back(listing)
-  @withdrawn.add(listing)
-  note_pushed_out(edit @pushed_out, listing, lost)
-  lost
+  var released = List<Book>()
+  for listing in listings {
+    invariant every book in released { @ledger.sale_of(book.listing) is none }
+
+    lost = @take_back(listing, :withdrawal)
+    note_pushed_out(edit @pushed_out, listing, lost)
+    released.append(lost.filter(book => book.is_held))
+  }
+
+  if not released.is_empty() { @demand.release(@catalog, released, @withdrawn) }
 }
 
 // Gives every request a turn, oldest first, and returns whether anything changed. If so, a request
@@ -251,7 +256,9 @@ fn Settlement.accept(edit self, offer: Offer) -> List<Book> {
 
     if @ledger.sale_of(book.listing) is none { continue }
     @seized[book.request].add(book.listing)
-    lost.append(@take_back(book.listing))
+    removed = @take_back(book.listing, :older_request)
+    note_pushed_out(edit @pushed_out, book.listing, removed)
+    lost.append(removed)
   }
 
   // The copies have been taken back, and no other buyer's loss fills one of these requests.
@@ -265,10 +272,19 @@ spec fn Settlement.is_held(self, listing: ListingId) -> Bool {
   @ledger.sale_of(listing) is some(sale) and sale.book.is_held
 }
 
+// Why a copy has to leave its parcel. Only a withdrawal can take a held one.
+type Cause = withdrawal | older_request
+
 // Takes a copy out of its parcel, and returns all the books that left the parcel as a result.
-fn Settlement.take_back(edit self, listing: ListingId) -> List<Book> {
-  proved require not @is_held(listing)
+fn Settlement.take_back(edit self, listing: ListingId, cause: Cause) -> List<Book> {
+  proved require cause is :withdrawal or not @is_held(listing)
   claim @ledger.sale_of(listing) is none
+  claim every book in result { @ledger.sale_of(book.listing) is none }
+  claim every other: ListingId {
+    @withdrawn.has(other)
+      == ((old @withdrawn).has(other) or (cause is :withdrawal and other == listing))
+  }
+
   claim every buyer: BuyerId {
     if Int(buyer) < @ledger.accounts.size and (old @ledger).sale_of(listing)?.buyer != buyer {
       identical(@ledger.accounts[Int(buyer)], (old @ledger).accounts[Int(buyer)])
@@ -279,12 +295,16 @@ fn Settlement.take_back(edit self, listing: ListingId) -> List<Book> {
     if @ledger.has(sale) { (old @ledger).has(sale) }
   }
 
-  proof holds_lack(self, listing)
+  if cause is :older_request {
+    proof holds_lack(self, listing)
+  }
+
   lost = @ledger.take_back(listing)
-  note_pushed_out(edit @pushed_out, listing, lost)
+  if cause is :withdrawal { @withdrawn.add(listing) }
   lost
 }
 
+// Notes that these books left their parcel because it lost that copy, so that a miss can say so.
 fn note_pushed_out(edit pushed_out: Map<Want, List<ListingId>>, listing: ListingId, lost: [Book]) {
   for book in lost {
     if book.listing != listing { pushed_out.get_or_insert(want_of(book), []).push(listing) }
