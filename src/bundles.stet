@@ -133,10 +133,11 @@ fn Settlement.companions(self, buyer: BuyerId, slot: Slot, count: Size) -> Compa
   postage = @catalog.postage(buyer, slot)
   share = postage.largest_share(@ledger.account(buyer).parcel_size(slot) + count)
   var books = List<Book>(), takers = Map<(ListingId, Bool), Int>(), shelves_used = 0
-  for id in @demand.shelves_from(buyer, slot.seller) {
+  for id in @demand.shelves.ids_from(buyer, slot.seller) {
     if @ledger.sale_to(id.request) is not none { continue }
     var found = 0
-    (copies, most) = (@demand.shelf(id).copies, @catalog.request(id.request).top_price - share)
+    (copies, most) =
+      (@demand.shelves.get(id).copies, @catalog.request(id.request).top_price - share)
     for listing in copies[..copies.partition_point(it => @catalog.listing(it).price <= most)] {
       if found == count { break }
       if not @is_available(Want { request: id.request, listing }) { continue }

@@ -100,7 +100,7 @@ fn Settlement.grade(self, book: Book) -> Int { Int(@catalog.listing(book.listing
 fn Settlement.open_shelves(self, request: RequestId) -> List<Shelf> {
   claim if @ledger.sale_to(request) is none { @are_waiting(result) }
 
-  @demand.by_request[request].list().filter_map(shelf => {
+  @demand.shelves.of_request(request).filter_map(shelf => {
     first = try shelf.copies.find_where(listing => @is_available(Want { request, listing }))
     some(Shelf { request, copies: shelf.copies[first..] })
   })
@@ -143,7 +143,7 @@ fn Settlement.book(self, request: RequestId, listing: ListingId) -> Book {
     listing,
     price: @catalog.listing(listing).price,
     top_price: @catalog.request(request).top_price,
-    is_contested: counts(@catalog, @demand.is_contested, Want { request, listing }),
+    is_contested: counts_toward_limit(@catalog, @demand.is_contested, Want { request, listing }),
   }
 }
 

@@ -44,7 +44,7 @@ fn Settlement.room_for(self, request: RequestId) -> (Book, List<Book>)? {
   }
 
   // A copy that a newer request gives up can be had even if a cheaper one on its shelf can't.
-  books = @demand.by_request[request].list()
+  books = @demand.shelves.of_request(request)
     .flat_map(shelf => [@best_copy(shelf), @best_own_copy(shelf)].filter_map(it => it))
     .filter(book => @fits_alone(want_of(book)))
   if books.is_empty() { return none }
@@ -87,7 +87,7 @@ fn Settlement.checked_offer(self, books: [Book]) -> Offer? {
 
   first = try books.first()
   are_free = books.all(book => {
-    @demand.by_request[book.request].copies.has(book.listing)
+    @demand.shelves.has(want_of(book))
       and book == @book(book.request, book.listing)
       and @is_available(want_of(book))
       and @ledger.sale_to(book.request) is none

@@ -18,7 +18,8 @@ import bitset { BitSet }
 import time
 import ./account { Account, Refusal, cents_in }
 import ./catalog { Catalog, Hold }
-import ./demand { Demand, Want, WantedCopy, counts, fits_alone }
+import ./contested { counts_toward_limit }
+import ./demand { Demand, WantedCopy }
 import ./ledger { Ledger, Sale }
 import ./leeway { Leeway }
 import ./market {
@@ -34,6 +35,7 @@ import ./parcel { Book, Parcel, Slot, are_distinct, count_contested }
 import ./postage { Postage }
 import ./promises
 import ./shelves { Shelf }
+import ./wants { Want, fits_alone }
 
 pub type Settlement {
   catalog: Catalog,

@@ -38,7 +38,7 @@ fn Settlement.best_swap(self, sale: Sale) -> Book? {
   claim if result is some(book) { @can_swap(sale, book) }
 
   request = sale.book.request
-  shelves = @demand.by_request[request].list()
+  shelves = @demand.shelves.of_request(request)
   prove every shelf in shelves {
     every listing in shelf.copies { @catalog.suits(request, listing) }
   }
