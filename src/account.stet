@@ -59,7 +59,7 @@ pub spec fn Account.has_limits_of(self, other: Account) -> Bool {
     and @contested_limit == other.contested_limit
 }
 
-pub spec fn Account.holds(self, slot: Slot, book: Book) -> Bool {
+pub spec fn Account.has_book(self, slot: Slot, book: Book) -> Bool {
   @parcels.get(slot) is some(parcel) and parcel.books.has(book)
 }
 
@@ -112,13 +112,14 @@ pub fn Account.quote(self, slot: Slot, postage: Postage, books: [Book]) -> Amoun
 // Adds all the books to the slot's parcel, or fails and adds none.
 pub fn Account.add(edit self, slot: Slot, postage: Postage, books: [Book]) {
   proved require slot.month == @month
-  proved require has_no_repeats(books) and every book in books { not @holds(slot, book) }
+  proved require has_no_repeats(books) and every book in books { not @has_book(slot, book) }
   claim @has_limits_of(old self) and @ceiling == old @ceiling
   claim succeeds == (old self).can_take(slot, postage, books)
   claim if fails { identical(self, old self) }
   claim if succeeds {
     every from: Slot, book: Book {
-      @holds(from, book) == ((old self).holds(from, book) or (from == slot and books.has(book)))
+      @has_book(from, book)
+        == ((old self).has_book(from, book) or (from == slot and books.has(book)))
     }
   }
 
@@ -168,7 +169,7 @@ pub fn Account.count_books(self) -> Size {
 // The books in all the parcels.
 pub fn Account.books(self) -> List<Book> {
   claim every book in result {
-    any slot: Slot { @holds(slot, book) }
+    any slot: Slot { @has_book(slot, book) }
   }
 
   var books = List<Book>()
@@ -196,10 +197,10 @@ pub fn Account.remove(edit self, slot: Slot, listing: ListingId) -> List<Book> {
   claim @has_limits_of(old self) and @ceiling == old @ceiling
   claim every from: Slot { @rates(from) == (old self).rates(from) }
   claim every book: Book {
-    if @holds(slot, book) { book.listing != listing }
+    if @has_book(slot, book) { book.listing != listing }
   }
 
-  claim every book in result { (old self).holds(slot, book) }
+  claim every book in result { (old self).has_book(slot, book) }
   claim has_no_repeats(result)
   claim @has_lost(old self, slot, result)
   claim every from: Slot, core: Parcel {
@@ -213,7 +214,8 @@ pub fn Account.remove(edit self, slot: Slot, listing: ListingId) -> List<Book> {
   }
 
   claim every from: Slot, book: Book {
-    @holds(from, book) == ((old self).holds(from, book) and not (from == slot and result.has(book)))
+    @has_book(from, book)
+      == ((old self).has_book(from, book) and not (from == slot and result.has(book)))
   }
 
   edit parcel = @parcels.get(slot) else return []

@@ -25,7 +25,7 @@ test "a parcel that falls apart costs nothing" {
   expect account.bill == 0 and account.parcel_size(seller(0)) == 0
 }
 
-test "a contested copy counts only while it's held" {
+test "a contested copy stops counting toward the limit when it leaves its parcel" {
   var account = Account(this_month, 90, 1)
   first = Book { ..book(0, 10, 99), is_contested: true }
   second = Book { ..book(1, 10, 99), is_contested: true }

@@ -40,8 +40,7 @@ pub type Catalog {
 
   pub readonly holds: List<Hold>,
   hold_positions: Map<(BuyerId, Slot), Size>,
-  held_since: Map<Text, time.Date>,  // By listing.
-  held_for: Set<(RequestId, ListingId)>,
+  held_copies: HeldCopies,
   pub readonly seller_of: SideTable<ListingId, SellerId>,
   pub readonly buyer_of: SideTable<RequestId, BuyerId>,
   listing_positions: Map<Text, Size>,
@@ -51,10 +50,7 @@ pub type Catalog {
   claim @market.buyers.size < 1 << 32  // So each has a BuyerId.
   claim are_holds_of(@holds, @market) and is_index_of(@hold_positions, @holds)
   claim are_apart(@market.held)
-  claim are_pairs_of(@holds, @held_for)
-  claim every held in @market.held {
-    every book in held.books { is_sold_in(@held_since, book.listing.id, held.month()) }
-  }
+  claim are_copies_of(@held_copies, @holds)
   claim @seller_of.items.size == @market.listings.size
   claim every at, seller in @seller_of.items {
     Int(seller) < @market.sellers.size and @market.sellers[seller].id == @market.listings[at].seller
@@ -105,8 +101,7 @@ pub fn Catalog.new(take market: Market) -> Catalog {
   proof held_books_are_apart(market, old market)
   (holds, hold_positions) = number_holds(market, found)
   market.buyers = refunded_buyers(market, holds)
-  held_since = Map.of(held_books, book => (book.listing.id, book.sold))
-  held_for = held_pairs(holds)
+  held_copies = number_held_copies(market, found, held_books)
   var seller_of = SideTable<ListingId, SellerId>(), by_edition = Map<Text, List<ListingId>>()
   for id: ListingId, listing in market.listings {
     at = found.sellers.get(listing.seller)
@@ -127,36 +122,12 @@ pub fn Catalog.new(take market: Market) -> Catalog {
     market,
     holds,
     hold_positions,
-    held_since,
-    held_for,
+    held_copies,
     seller_of,
     buyer_of,
     listing_positions: take found.listings,
     by_edition,
   }
-}
-
-// The pairs are the held books' requests and copies, and no others.
-spec fn are_pairs_of(holds: [Hold], pairs: Set<(RequestId, ListingId)>) -> Bool {
-  (every hold in holds {
-    every book in hold.parcel.books { pairs.has((book.request, book.listing)) }
-  })
-    and every pair in pairs {
-      any hold in holds {
-        any book in hold.parcel.books { (book.request, book.listing) == pair }
-      }
-    }
-}
-
-fn held_pairs(holds: [Hold]) -> Set<(RequestId, ListingId)> {
-  claim are_pairs_of(holds, result)
-
-  var pairs = Set<(RequestId, ListingId)>()
-  for hold in holds {
-    for book in hold.parcel.books { pairs.add((book.request, book.listing)) }
-  }
-
-  pairs
 }
 
 // Maps each id to its position, and fails if one is repeated.
@@ -202,7 +173,7 @@ pub fn Catalog.ships(self, buyer: BuyerId, slot: Slot) -> time.Date {
 }
 
 pub fn Catalog.date_sold(self, book: Book) -> time.Date {
-  if book.is_held { @held_since[@listing(book.listing).id] } else { @market.date }
+  if book.is_held { @held_copies[book.listing].sold } else { @market.date }
 }
 
 // The copy was held for that request at the start of the day.
@@ -211,17 +182,12 @@ pub fn Catalog.was_held_for(self, request: RequestId, listing: ListingId) -> Boo
     any book in hold.parcel.books { book.request == request and book.listing == listing }
   }
 
-  not @held_for.is_empty() and @held_for.has((request, listing))
+  @held_copies.get(listing) is some(held) and held.request == request
 }
 
 // The copy was held at the start of the day, and had been sold in that month.
 pub spec fn Catalog.was_sold_in(self, listing: ListingId, month: time.YearMonth) -> Bool {
-  Int(listing) < @market.listings.size
-    and is_sold_in(@held_since, @market.listings[listing].id, month)
-}
-
-spec fn is_sold_in(held_since: Map<Text, time.Date>, listing: Text, month: time.YearMonth) -> Bool {
-  held_since.get(listing) is some(sold) and sold.year_month() == month
+  @held_copies.get(listing) is some(held) and held.sold.year_month() == month
 }
 
 pub spec fn Catalog.charges(self, buyer: BuyerId, slot: Slot, postage: Postage) -> Bool {

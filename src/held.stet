@@ -4,6 +4,12 @@ part of catalog
 // A held parcel as it was at the start of the day.
 pub data Hold { buyer: BuyerId, slot: Slot, ships: time.Date, parcel: Parcel }
 
+// The request that a held copy was sold to, and when.
+data HeldCopy { request: RequestId, sold: time.Date }
+
+// The held copies are the first listings, so this table stops short of the others.
+type HeldCopies = SideTable<ListingId, HeldCopy>
+
 // Why no earlier settlement could have left a held parcel.
 pub type BadParcel =
   | unknown_buyer
@@ -106,6 +112,32 @@ pub spec fn is_hold_of(hold: Hold, held: HeldParcel, market: Market) -> Bool {
 spec fn is_index_of(found: Map<(BuyerId, Slot), Size>, holds: [Hold]) -> Bool {
   (every at, hold in holds { found.get((hold.buyer, hold.slot)) == at })
     and every key, at in found { at < holds.size and (holds[at].buyer, holds[at].slot) == key }
+}
+
+// The table has each hold's copies, with their requests and a day in its month, and no others.
+spec fn are_copies_of(copies: HeldCopies, holds: [Hold]) -> Bool {
+  (every hold in holds {
+    every book in hold.parcel.books {
+      copies.get(book.listing) is some(held)
+        and held.request == book.request
+        and held.sold.year_month() == hold.slot.month
+    }
+  })
+    and every listing: ListingId {
+      if copies.get(listing) is some(held) {
+        any hold in holds {
+          any book in hold.parcel.books { book.listing == listing and book.request == held.request }
+        }
+      }
+    }
+}
+
+// Takes the held books in the order of their listings.
+fn number_held_copies(market: Market, positions: Positions, books: [HeldBook]) -> HeldCopies {
+  HeldCopies.filled_by(books, book => HeldCopy {
+    request: RequestId.at(market.requests, positions.requests[book.request.id]),
+    sold: book.sold,
+  })
 }
 
 // Takes the positions in a market whose lists already have the held books.

@@ -6,9 +6,7 @@ import ./money { Amount }
 import ./parcel { Book }
 
 pub type Holdings {
-  // Each held copy and its request. One that's withdrawn from its parcel stays here.
-  unlisted: Map<ListingId, RequestId> = Map(),
-
+  unlisted: Set<ListingId> = Set(),  // A copy that's withdrawn from its parcel stays here.
   filled: Set<RequestId> = Set(),
 
   // These leave out the parcels from earlier months, which take no more books.
@@ -20,7 +18,7 @@ pub fn Holdings.new(catalog: Catalog) -> Holdings {
   var holdings = Holdings {}
   for hold in catalog.holds {
     for book in hold.parcel.books {
-      holdings.unlisted[book.listing] = book.request
+      holdings.unlisted.add(book.listing)
       holdings.filled.add(book.request)
     }
 
@@ -53,8 +51,13 @@ pub fn Holdings.is_listed(self, listing: ListingId) -> Bool {
 
 // Whether a miss may name the copy. Only its own request hears of one that was withdrawn while
 // held.
-pub fn Holdings.is_known_to(self, request: RequestId, listing: ListingId) -> Bool {
-  @is_listed(listing) or @unlisted[listing] == request
+pub fn Holdings.is_known_to(
+  self,
+  catalog: Catalog,
+  request: RequestId,
+  listing: ListingId,
+) -> Bool {
+  @is_listed(listing) or catalog.was_held_for(request, listing)
 }
 
 pub fn Holdings.has_filled(self, request: RequestId) -> Bool { @filled.has(request) }

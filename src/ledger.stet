@@ -58,7 +58,7 @@ pub spec fn Ledger.is_on_terms_of(self, catalog: Catalog) -> Bool {
 }
 
 spec fn has_sale(accounts: [Account], sale: Sale) -> Bool {
-  accounts.get(Int(sale.buyer)) is some(account) and account.holds(sale.slot, sale.book)
+  accounts.get(Int(sale.buyer)) is some(account) and account.has_book(sale.slot, sale.book)
 }
 
 spec fn is_recorded(sales: Sales, filled: Map<RequestId, ListingId>, sale: Sale) -> Bool {

@@ -16,8 +16,8 @@ test "only this month's spending counts against a budget" {
 // The claims and the audit both take the order of the grades from their table.
 test "the grades are in the book trade's order" {
   grades: List<Condition> = [:poor, :fair, :good, :very_good, :near_fine, :fine, :as_new]
-  (held, lowest) = (each(0..7), each(0..7))
-  expect grades[held].is_at_least(grades[lowest]) == (held >= lowest)
+  (grade, lowest) = (each(0..7), each(0..7))
+  expect grades[grade].is_at_least(grades[lowest]) == (grade >= lowest)
 }
 
 fn due(opened: time.Date, buyer_days: HoldDays, seller_days: HoldDays) -> Text {

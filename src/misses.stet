@@ -25,7 +25,7 @@ fn Settlement.explain(self, request: RequestId, edit known: KnownCompanions) -> 
   claim @is_fresh(known)
 
   listings = @catalog.editions_listed(request)
-    .filter(listing => @demand.holdings.is_known_to(request, listing))
+    .filter(listing => @demand.holdings.is_known_to(@catalog, request, listing))
   var closest = listings.map(listing => @obstacle(request, listing)).min_by(it => distance(it))
     else return :not_listed
 

@@ -79,7 +79,7 @@ fn Settlement.plain_swap(self, sale: Sale) -> Book? {
 
 fn Settlement.plain_reason(self, request: RequestId) -> Reason {
   var reasons = @catalog.editions_listed(request)
-    .filter(listing => @demand.holdings.is_known_to(request, listing))
+    .filter(listing => @demand.holdings.is_known_to(@catalog, request, listing))
     .map(listing => @obstacle(request, listing))
   too_dear =
     @every_book(request).filter(book => @is_available(want_of(book)) and @is_too_dear(book))

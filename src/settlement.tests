@@ -35,7 +35,7 @@ test "a request gets just the cheapest copy, and the better of two that cost the
   expect settlement.outcome().unsold == ["attic/emma", "attic/kim"]
 }
 
-test "a tie goes to a copy that nobody holds, then to an uncontested one, then to the first listed" {
+test "a tie goes to an unsold copy, then to an uncontested one, then to the first listed" {
   kims = [listed("attic/kim", 10), listed("barn/kim", 10)]
   requests = [wanted("ann/emma", 12.50), wanted("bo/kim", 20), wanted("ann/kim", 20)]
   expect sold(settle(sample([listed("attic/emma", 10)] + kims, requests)))
@@ -272,7 +272,7 @@ test "a request that loses its book goes again before a newer one can spend the 
     == ["ann/emma barn/emma 12.50", "ann/nana barn/nana 12.50", "bo/kim attic/kim 14.00"]
 }
 
-// Ann holds Emma when Cy's turn comes, but only until Bo takes Kim, and she ends up with nothing.
+// Ann has Emma when Cy's turn comes, but only until Bo takes Kim, and she ends up with nothing.
 test "a parcel that falls apart doesn't let a buyer's newer request spend an older one's budget" {
   listings = ["attic/emma", "attic/kim", "barn/nana"].map(id => listed(id, 10))
   ids = ["cy/emma", "bo/kim", "cy/nana", "ann/kim", "bo/emma"]
@@ -600,7 +600,7 @@ test "an unknown id withdraws nothing" {
   expect sold(settlement) == ["ann/emma attic/emma 14.00"]
 }
 
-test "a budget holds from one day to the next, and starts again with the month" {
+test "a budget carries over from one day to the next, and starts again with the month" {
   requests = [wanted("ann/emma", 90), wanted("ann/kim", 90)]
   var market = settle(sample([listed("attic/emma", 60)], requests)).leftovers()
   expect market.listings.is_empty() and market.requests == [requests[1]]

@@ -57,7 +57,7 @@ proof fn swap_is_affordable(
   require slot.month == before.month and sale.slot.month == before.month
   require after.has_lost(before, sale.slot, removed)
   require are_distinct(removed) and removed.has(sale.book)
-  require every other in removed { before.holds(sale.slot, other) }
+  require every other in removed { before.has_book(sale.slot, other) }
   require slot == sale.slot or every other in removed { other == sale.book }
   require (before.rates(slot) else postage) == postage
   require is_no_worse(before, sale, slot, postage, book)
