@@ -136,16 +136,15 @@ fn Settlement.companions(self, buyer: BuyerId, slot: Slot, count: Size) -> Compa
   for id in @demand.shelves.ids_from(buyer, slot.seller) {
     if @ledger.sale_to(id.request) is not none { continue }
     var found = 0
-    (copies, most) =
-      (@demand.shelves.get(id).copies, @catalog.request(id.request).top_price - share)
-    for listing in copies[..copies.partition_point(it => @catalog.listing(it).price <= most)] {
-      if found == count { break }
+    for listing in @demand.shelves.get(id).copies {
       if not @is_available(Want { request: id.request, listing }) { continue }
       book = @book(id.request, listing)
+      if book.price + share > book.top_price { break }
       found += 1
       edit earlier = takers.get_or_insert((listing, book.is_contested), 0)
       if earlier < count { books.push(book) }
       earlier += 1
+      if found == count { break }
     }
 
     if found > 0 { shelves_used += 1 }
