@@ -102,6 +102,7 @@ pub fn Catalog.new(take market: Market) -> Catalog {
   (holds, hold_positions) = number_holds(market, found)
   market.buyers = refunded_buyers(market, holds)
   held_copies = number_held_copies(market, found, held_books)
+  proof copies_match_holds(market, held_books, held_copies, holds)
   var seller_of = SideTable<ListingId, SellerId>(), by_edition = Map<Text, List<ListingId>>()
   for id: ListingId, listing in market.listings {
     at = found.sellers.get(listing.seller)

@@ -132,8 +132,19 @@ spec fn are_copies_of(copies: HeldCopies, holds: [Hold]) -> Bool {
     }
 }
 
+// Each of the copies is the book at the same position.
+spec fn are_numbered(copies: HeldCopies, books: [HeldBook], market: Market) -> Bool {
+  copies.items.size == books.size and every at, held in copies.items {
+    market.requests.get(Int(held.request))?.id == books[at].request.id
+      and held.sold == books[at].sold
+  }
+}
+
 // Takes the held books in the order of their listings.
 fn number_held_copies(market: Market, positions: Positions, books: [HeldBook]) -> HeldCopies {
+  proved require positions.are_of(market)
+  claim are_numbered(result, books, market)
+
   HeldCopies.filled_by(books, book => HeldCopy {
     request: RequestId.at(market.requests, positions.requests[book.request.id]),
     sold: book.sold,

@@ -255,6 +255,9 @@ fn Settlement.accept(edit self, offer: Offer) -> List<Book> {
       (old @ledger).accounts[Int(offer.buyer)],
     )
     invariant every freed in offer.books[..at] { @ledger.sale_of(freed.listing) is none }
+    invariant every offered in offer.books {
+      @ledger.sale_to(offered.request) is none and not @withdrawn.has(offered.listing)
+    }
 
     if @ledger.sale_of(book.listing) is none { continue }
     @seized[book.request].add(book.listing)

@@ -1,4 +1,5 @@
-// Why no two held books share a copy or a request, once the market's ids are known to be distinct.
+// Why no two held books share a copy or a request, once the market's ids are known to be distinct,
+// and why the table of held copies agrees with the holds.
 part of catalog
 
 spec fn are_different(books: [HeldBook]) -> Bool {
@@ -45,4 +46,28 @@ proof fn split_into_parcels(held: [HeldParcel]) {
   }
 
   if held.size > 0 { split_into_parcels(held[..held.size - 1]) }
+}
+
+proof fn copies_match_holds(market: Market, books: [HeldBook], copies: HeldCopies, holds: [Hold]) {
+  require market.has_distinct_ids() and are_holds_of(holds, market)
+  require books == market.held_books() and are_numbered(copies, books, market)
+  require books.size <= market.listings.size
+    and every at, book in books { market.listings[at] == book.listing }
+  claim are_copies_of(copies, holds)
+
+  prove every held in market.held {
+    every given in held.books { books.has(given) }
+  }
+
+  prove every given in books {
+    any held in market.held { held.books.has(given) }
+  }
+
+  prove every at, given in books {
+    every book: Book {
+      if is_book_of(book, given, market.listings, market.requests) {
+        Int(book.listing) == at and book.request == copies.items[at].request
+      }
+    }
+  }
 }
