@@ -199,11 +199,7 @@ fn record(
       or (sale_in(sales, listing) is some(sale) and sale.book.request == request)
   }
 
-  for at, book in books {
-    invariant every next in books[at..] {
-      sale_in(sales, next.listing) is none and not filled.has(next.request)
-    }
-
+  for book in books {
     sales[book.listing] = Sale { buyer, slot, book }
     filled[book.request] = book.listing
   }

@@ -55,14 +55,6 @@ proof fn copies_match_holds(market: Market, books: [HeldBook], copies: HeldCopie
     and every at, book in books { market.listings[at] == book.listing }
   claim are_copies_of(copies, holds)
 
-  prove every held in market.held {
-    every given in held.books { books.has(given) }
-  }
-
-  prove every given in books {
-    any held in market.held { held.books.has(given) }
-  }
-
   prove every at, given in books {
     every book: Book {
       if is_book_of(book, given, market.listings, market.requests) {
