@@ -128,6 +128,29 @@ test "the leftovers can be settled on another day" with scenarios {
   })
 }
 
+test "the README's next day fills a waiting request from a new listing" with scenarios {
+  kim = `{"id": "L6", "seller": "barn", "edition": "kim-1901", "condition": "good", "price": 20.00}`
+  with_tool(() => {
+    next_day = run_command("day.json --print leftovers").stdout
+      .replace(`"date": "2027-01-08"`, `"date": "2027-01-09"`)
+      .replace(`"listings": [`, `"listings": [` + kim + ",")
+    expected = """
+      Parcels:
+        barn to ann: 1 book, 23.50 including 3.50 postage
+          R2 gets L6 for 20.00 + 3.50
+      Misses:
+        R3 (bo): none of its editions is listed
+        R7 (bo): getting L5 would add 33.50, with 31.00 left in the month's budget
+        R8 (ann): the best copy, L5, is only fair
+      Unsold:
+        L5
+
+      """
+
+    expect run_command("", input: next_day) == CommandResult { stdout: expected }
+  })
+}
+
 test "an id can't add a line to the report" with scenarios {
   with_tool(() => {
     printed = run_command("", input: example.replace(`"L1"`, `"L1\nforged"`)).stdout
